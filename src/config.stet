@@ -6,7 +6,8 @@ import system { Setting }
 import web
 import client/credential_file
 
-pub data Config is Json { directory: Setting }
+pub data Config is Json { directory: Setting, systems: Map<Text, Setting> }
+  where not systems.is_empty(), "has to list at least one system"
 
 const call_time_limit = 30s
 

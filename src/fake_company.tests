@@ -17,14 +17,41 @@ fn usual_staff() -> List<Employee> {
   ]
 }
 
-pub shared type Company { pub staff: List<Employee> = usual_staff() }
+pub data Thing is Json {
+  system: Text,
+  id: Text,
+  owner: Text = "dana",
+  kind: Text = "document",
+  title: Text = "Untitled",
+  group: Text? = "billing",
+  requesters: List<Text> = [],
+  version: Text = "1",
+  appears_after_listings: Int = 0,  // of its system
+}
+
+data Page is Json { has_account: Bool, items: List<Thing>, next: Text? }
+
+const system_names: List<Text> = ["docs", "jobs", "spend"]
+const page_size = 2
+
+pub shared type Company {
+  pub staff: List<Employee> = usual_staff(),
+  pub things: List<Thing> = [],
+  pub accounts: Set<Text> = Set.of(system_names),  // the systems in which Dana has one
+  pub fails_to_delete: Bool = false,
+  pub listings: Map<Text, Int> = Map(),
+  pub listed_empty_at: Map<Text, Moment> = Map(),
+}
 
 pub Company is Peers {
   fn respond(edit self, request: PeerRequest) -> FakeResponse {
     expect request.header("authorization") == "Bearer token-for-{request.peer}"
-    @respond_as_directory(request)
+    if request.peer == "directory" { return @respond_as_directory(request) }
+    @respond_as_system(request.peer, request)
   }
 }
+
+// ## The directory
 
 pub fn Company.is_suspended(self, id: Str) -> Bool {
   @staff.any(person => person.id == id and person.status == "suspended")
@@ -38,13 +65,59 @@ fn Company.respond_as_directory(edit self, request: PeerRequest) -> FakeResponse
   FakeResponse { body: json.encode(person) }
 }
 
+// ## The systems
+
+fn Company.owned_by_dana(self, system: Str) -> List<Thing> {
+  listings = @listings.get(system) else 0
+  @things.filter(thing => {
+    thing.system == system and thing.owner == "dana" and listings >= thing.appears_after_listings
+  })
+}
+
+fn Company.respond_as_system(edit self, system: Str, request: PeerRequest) -> FakeResponse {
+  match request.route {
+    ["GET", "accounts", "dana", "items"] => @list(system, request)
+    ["DELETE", "accounts", "dana"] => @delete(system, request.at)
+    else => FakeResponse { status: 404 }
+  }
+}
+
+fn Company.list(edit self, system: Str, request: PeerRequest) -> FakeResponse {
+  cursor = request.query.get("cursor") else ""
+  rest = @owned_by_dana(system).filter(thing => thing.id > cursor).sorted_by(thing => thing.id)
+  items = copy rest.first_items(page_size)
+  next = if rest.size > page_size { items.last()?.id } else { none }
+  if next is none { @listings.increment(system) }
+  if cursor == "" and items.is_empty() { @listed_empty_at[system] = request.at }
+  FakeResponse { body: json.encode(Page { has_account: @accounts.has(system), items, next }) }
+}
+
+fn Company.delete(edit self, system: Str, now: Moment) -> FakeResponse {
+  // Rule 1. A call may be held up on its way here for 30 seconds.
+  expect @listed_empty_at.get(system) is some(listed_at) and now - listed_at <= 1m
+  expect @owned_by_dana(system).is_empty() and @is_suspended("dana")
+
+  if @fails_to_delete { return FakeResponse { status: 503 } }
+  FakeResponse { status: if @accounts.swap_remove(system) { 204 } else { 404 } }
+}
+
+// ## Running the program
+
 // Runs a story on a machine that's set up to call the company's services.
 pub fn with_company(main: concurrent fn() -> u8, story: fn()) {
-  config = json.object().put("directory", peer_address("directory")).finish()
+  systems = Map.of(system_names, name => (name, peer_address(name)))
+  config =
+    json.object().put("directory", peer_address("directory")).put("systems", systems).finish()
   scenarios.run(
     main,
     autostart: false,
-    files: [("company.json", config), ("tokens/directory", "token-for-directory")],
+    files: [
+      ("company.json", config),
+      ("tokens/directory", "token-for-directory"),
+      ("tokens/systems/docs", "token-for-docs"),
+      ("tokens/systems/jobs", "token-for-jobs"),
+      ("tokens/systems/spend", "token-for-spend"),
+    ],
     story,
   )
 }

@@ -9,6 +9,10 @@ import system
 import ./config { Config }
 import ./directory { Directory }
 import ./people { PersonId }
+import ./record { Record }
+import ./report
+import ./systems { System }
+import ./worker { Worker }
 
 // Suspends a departing employee's sign-in, finds successors for what they own, and closes their
 // accounts.
@@ -21,18 +25,26 @@ data Options {
 Options is cli.Cli { employee as "EMPLOYEE" }
 
 // The ways that a run can fail. Each one holds the message for the user.
-type Failure = bad_setup(Text) | not_suspended(Text)
+type Failure = bad_setup(Text) | not_suspended(Text) | output_lost(Text)
 
-fn connect(tokens: Path) -> Directory {
+fn connect(tokens: Path) -> (Directory, List<System>) {
   addresses = settings.load(() => {
     settings.read_json<Config>(cli.given<Options>().config?.path() else "company.json")
   })
 
-  Directory { api: config.connect("directory", addresses.directory, "{tokens}/directory") }
+  (
+    Directory { api: config.connect("directory", addresses.directory, "{tokens}/directory") },
+    addresses.systems.map((name, address) => {
+      System { name, api: config.connect(name, address, "{tokens}/systems/{name}") }
+    }),
+  )
 }
 
 fn run(options: Options) -> u8 {
-  people = connect(options.tokens?.path() else "tokens") catch e { fail Failure.bad_setup("{e}") }
+  (people, all_systems) = connect(options.tokens?.path() else "tokens") catch e {
+    fail Failure.bad_setup("{e}")
+  }
+
   employee = people.suspend(options.employee) catch e {
     fail Failure.not_suspended(
       "{options.employee} may still be able to sign in: {e.operator_message()}"
@@ -40,7 +52,13 @@ fn run(options: Options) -> u8 {
   }
 
   Log.line("suspended the sign-in of {employee}")
-  0
+  var handover = Worker.new(all_systems, Record { employee })
+  handover.run()
+  io.write_stdout(report.summary(handover.record)) catch e {
+    fail Failure.output_lost("can't print the summary: {e}")
+  }
+
+  if handover.record.is_complete() { 0 } else { 1 }
 }
 
 fn report_error(exit_code: u8, message: Str) -> u8 {
@@ -56,6 +74,7 @@ fn main() -> u8 {
       match failure {
         :bad_setup(message) => report_error(2, message)
         :not_suspended(message) => report_error(3, message)
+        :output_lost(message) => report_error(4, message)
       }
     }
   }

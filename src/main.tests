@@ -1,10 +1,10 @@
 // These tests run the real main against a fake company, on a simulated network, disk and clock.
 import tasks
 import server/scenarios {
-  Behavior, CommandResult, Peers, remove_file, run_command, set_peer, set_peer_behavior,
+  Behavior, CommandResult, Peers, checkpoint, remove_file, run_command, set_peer, set_peer_behavior,
   start_command, wait, write_file,
 }
-import ./fake_company { Company, with_company }
+import ./fake_company { Company, Thing, with_company }
 
 with scenarios
 with Peers = Company {}
@@ -53,12 +53,96 @@ test "an unknown employee is reported at once" {
 
 test "a mistake in the setup changes nothing" {
   with_company(main, () => {
-    match each(0..3) {
+    match each(0..5) {
       0 => remove_file("company.json")
       1 => remove_file("tokens/directory")
-      else => write_file("company.json", `{"directory":"nonsense"}`)
+      2 => remove_file("tokens/systems/jobs")
+      3 => write_file("company.json", `{"directory":"https://a.example","systems":{}}`)
+      else => write_file("company.json", `{"directory":"nonsense","systems":{"docs":"nonsense"}}`)
     }
 
     expect run_command("dana").exit_code == 2 and not Peers.is_suspended("dana")
+  })
+}
+
+// ## Listing and closing accounts
+
+test "empty accounts are closed, however the employee's id is spelled" {
+  with_company(main, () => {
+    Peers.accounts.swap_remove("jobs")
+    run = run_command(each("dana", "Dana"))
+    expect run.exit_code == 0 and Peers.accounts.is_empty()
+    expect run.stdout == """
+      Sign-in is suspended for dana.
+      Accounts closed: docs, spend
+      No account in: jobs
+
+      """
+  })
+}
+
+test "an account that owns anything stays open, and every page of it is reported" {
+  with_company(main, () => {
+    Peers.staff = [fake_company.Employee { id: "dana" }]
+    Peers.things = ["a", "b/..", "c&d"].map(id => Thing { system: "docs", id, title: "Plan\n" })
+    run = run_command("dana")
+    expect run.exit_code == 1 and Peers.accounts.keys() == ["docs"]
+    expect run.stdout == """
+      Sign-in is suspended for dana.
+      Accounts closed: jobs, spend
+      Accounts that couldn't be safely closed:
+        docs: it still owns 3 items
+          document a (Plan\u{fffd}): it has no successor
+          document b/.. (Plan\u{fffd}): it has no successor
+          document c&d (Plan\u{fffd}): it has no successor
+
+      """
+  })
+}
+
+test "an item that appears after the inventory stops the deletion" {
+  with_company(main, () => {
+    Peers.staff = [fake_company.Employee { id: "dana" }]
+    Peers.things = [Thing { system: "docs", id: "late", appears_after_listings: 1 }]
+    expect run_command("dana").exit_code == 1 and Peers.accounts.keys() == ["docs"]
+  })
+}
+
+test "a listing that can't be trusted is never taken for an empty one" {
+  with_company(main, () => {
+    behavior = each(
+      Behavior { response: :down },
+      Behavior { response: :stall },
+      Behavior { response: :status(404) },
+      Behavior { body: `{"has_account":true}` },
+      Behavior { body: `{"has_account":true,"items":null}` },
+      Behavior { body: `{"has_account":true,"items":[],"next":"again"}` },
+      Behavior { body: `{"has_account":false,"items":[],"next":"more"}` },
+    )
+    set_peer_behavior("docs", behavior)
+    run = run_command("dana")
+    expect run.exit_code == 1 and run.stdout.contains("docs: couldn't list it")
+    expect Peers.accounts.keys() == ["docs"]
+  })
+}
+
+test "each try at a deletion has a listing of its own" {
+  with_company(main, () => {
+    Peers.accounts = Set.of(["docs"])
+    Peers.fails_to_delete = true
+    since = checkpoint()
+    run = run_command("dana")
+    expect run.exit_code == 1 and run.stdout.contains("docs: couldn't confirm its deletion")
+    expect since.outgoing_calls("DELETE").size == 5
+    expect since.outgoing_calls("GET /accounts").size == 3 + 5
+  })
+}
+
+test "the systems are listed and closed at the same time" {
+  with_company(main, () => {
+    for system in ["docs", "jobs", "spend"] { set_peer(system, :slow(10s)) }
+
+    // Each one takes two listings and a deletion.
+    expect start_command("dana").wait_for_exit(35s) == 0
   })
 }

@@ -1,0 +1,34 @@
+// The summary of a record that's printed when a run ends.
+import printf
+import ./record { Account, AccountStatus, Record }
+
+pub fn summary(record: Record) -> Text {
+  var lines: List<Text> = ["Sign-in is suspended for {record.employee}."]
+  lines += listed("Accounts closed", systems_where(record, :closed))
+  lines += listed("No account in", systems_where(record, :no_account))
+  if not record.is_complete() { lines.push("Accounts that couldn't be safely closed:") }
+  for system, account in record.accounts {
+    if account.status.may_be_open { lines += obstacles(system, account) }
+  }
+
+  // Names and titles are other people's text, which mustn't pass for lines of the summary.
+  lines.map(line => printf.replace_control_chars(line) + "\n").join("")
+}
+
+fn systems_where(record: Record, status: AccountStatus) -> List<Text> {
+  record.accounts.filter((_, account) => account.status == status).keys()
+}
+
+fn listed(label: Str, names: [Text]) -> List<Text> {
+  if names.is_empty() { [] } else { ["{label}: {names.join(", ")}"] }
+}
+
+fn obstacles(system: Str, account: Account) -> List<Text> {
+  owns = "it still owns {account.items_left.size.with_noun("item", "items")}"
+  var lines: List<Text> = ["  {system}: {account.problem else owns}"]
+  for item in account.items_left {
+    lines.push("    {item.kind} {item.id} ({item.title}): {item.reason}")
+  }
+
+  lines
+}

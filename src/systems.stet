@@ -1,0 +1,72 @@
+// The internal systems in which an employee may have an account.
+import backoff
+import error
+import json { Json }
+import web
+import ./items { Item, ItemKey }
+import ./people { PersonId }
+
+pub data System { name: Text, api: web.Client }
+
+pub type Listing = no_account | owns(List<Item>)
+
+// The fields that decide whether an account is deleted, or who may approve, have no defaults. For
+// the same reason a missing account is an answer and not a 404, which a wrong address gives too.
+data Page is Json { has_account: Bool, items: List<ListedItem>, next: Text? }
+
+data ListedItem {
+  id: Text,
+  kind: Text,
+  title: Text,
+  group: Text?,
+  requesters: List<PersonId>,
+  version: Text,
+}
+
+// Lists all that the account owns. It fails unless it has read every page.
+pub fn System.list(self, account: PersonId) -> Listing {
+  var found = Map<Text, Item>(), cursors = Set<Text>()
+  var page = @api.get_json<Page>("/accounts/{account}/items")
+  if not page.has_account and page.items.is_empty() and page.next is none { return :no_account }
+
+  loop {
+    if not page.has_account { fail error.other("its listing contradicts itself") }
+    for listed in page.items { found[listed.id] = @item_from(listed) }
+    cursor = page.next else return :owns(found.values())
+    if not cursors.add(cursor) { fail error.other("its listing goes round in circles") }
+    page = @api.get_json<Page>("/accounts/{account}/items?cursor={cursor}")
+  }
+}
+
+fn System.item_from(self, listed: ListedItem) -> Item {
+  Item {
+    key: ItemKey { system: @name, id: listed.id },
+    kind: listed.kind,
+    title: listed.title,
+    group: listed.group else "other items in {@name}",
+    requesters: listed.requesters,
+    version: listed.version,
+  }
+}
+
+// Deletes the account if it owns nothing, and returns what's there afterward.
+pub fn System.close_if_empty(self, account: PersonId) -> Listing {
+  backoff.retry_any_failure(max_attempts: 5, first_delay: 2s, () => {
+    listing = @list(account)
+    if listing is :owns(items) and items.is_empty() {
+      @delete_account(account)
+      return :no_account
+    }
+
+    listing
+  })
+}
+
+fn System.delete_account(self, account: PersonId) {
+  // The client mustn't repeat this by itself, since each try needs a listing of its own.
+  response = @api.request("/accounts/{account}", web.Request { method: "DELETE", effect: :once })
+  if not is_done(response) { fail error.other("it didn't confirm the deletion") }
+}
+
+// Any other 2xx, such as 202, doesn't say that the work has been done.
+fn is_done(response: web.Response) -> Bool { response.status is 200 | 204 }
