@@ -10,6 +10,7 @@ import ./config { Config }
 import ./directory { Directory }
 import ./people { PersonId }
 import ./record { Record }
+import ./record_file { RecordFile }
 import ./report
 import ./systems { System }
 import ./worker { Worker }
@@ -20,12 +21,13 @@ data Options {
   employee: PersonId,  // their id in the directory
   config: cli.File?,   // the services' addresses (default: company.json)
   tokens: cli.File?,   // the folder of the services' tokens (default: tokens)
+  records: cli.File?,  // the folder of handover records (default: records)
 }
 
 Options is cli.Cli { employee as "EMPLOYEE" }
 
 // The ways that a run can fail. Each one holds the message for the user.
-type Failure = bad_setup(Text) | not_suspended(Text) | output_lost(Text)
+type Failure = bad_setup(Text) | not_suspended(Text) | unfinished(Text)
 
 fn connect(tokens: Path) -> (Directory, List<System>) {
   addresses = settings.load(() => {
@@ -40,6 +42,14 @@ fn connect(tokens: Path) -> (Directory, List<System>) {
   )
 }
 
+fn hand_over(employee: PersonId, all_systems: [System], options: Options) -> Record {
+  file = RecordFile.open(options.records?.path() else "records", employee)
+  so_far = file.load(employee) else Record { employee, suspended_at: Clock.now() }
+  var handover = Worker.new(all_systems, file, so_far)
+  handover.run()
+  handover.record
+}
+
 fn run(options: Options) -> u8 {
   (people, all_systems) = connect(options.tokens?.path() else "tokens") catch e {
     fail Failure.bad_setup("{e}")
@@ -52,13 +62,17 @@ fn run(options: Options) -> u8 {
   }
 
   Log.line("suspended the sign-in of {employee}")
-  var handover = Worker.new(all_systems, Record { employee })
-  handover.run()
-  io.write_stdout(report.summary(handover.record)) catch e {
-    fail Failure.output_lost("can't print the summary: {e}")
+
+  // The record is opened afterward, so that no trouble with it can hold up the suspension.
+  outcome = hand_over(employee, all_systems, options) catch e {
+    fail Failure.unfinished("can't keep the record of {employee}: {e}")
   }
 
-  if handover.record.is_complete() { 0 } else { 1 }
+  io.write_stdout(report.summary(outcome)) catch e {
+    fail Failure.unfinished("can't print the summary: {e}")
+  }
+
+  if outcome.is_complete() { 0 } else { 1 }
 }
 
 fn report_error(exit_code: u8, message: Str) -> u8 {
@@ -74,7 +88,7 @@ fn main() -> u8 {
       match failure {
         :bad_setup(message) => report_error(2, message)
         :not_suspended(message) => report_error(3, message)
-        :output_lost(message) => report_error(4, message)
+        :unfinished(message) => report_error(4, message)
       }
     }
   }

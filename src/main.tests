@@ -1,8 +1,9 @@
 // These tests run the real main against a fake company, on a simulated network, disk and clock.
+import json
 import tasks
 import server/scenarios {
-  Behavior, CommandResult, Peers, checkpoint, remove_file, run_command, set_peer, set_peer_behavior,
-  start_command, wait, write_file,
+  Behavior, CommandResult, Peers, checkpoint, read_file, remove_file, run_command, set_peer,
+  set_peer_behavior, start_command, wait, write_file,
 }
 import ./fake_company { Company, Thing, with_company }
 
@@ -144,5 +145,53 @@ test "the systems are listed and closed at the same time" {
 
     // Each one takes two listings and a deletion.
     expect start_command("dana").wait_for_exit(35s) == 0
+  })
+}
+
+// ## The record
+
+fn saved_record() -> json.Doc {
+  json.parse(read_file("records/dana.json") else panic("no record was saved"))
+}
+
+test "a later run finishes the job, and the record remembers what an earlier one closed" {
+  with_company(main, () => {
+    set_peer("jobs", :down)
+    expect run_command("dana").exit_code == 1
+    expect saved_record().at("accounts").at("docs").at("status").text() == "closed"
+    expect saved_record().at("accounts").at("jobs").at("status").text() == "unknown"
+
+    set_peer("jobs", :ok)
+    run = run_command("dana")
+    expect run.exit_code == 0 and run.stdout.contains("Accounts closed: docs, jobs, spend")
+  })
+}
+
+test "an account that an earlier run closed is looked at again" {
+  with_company(main, () => {
+    expect run_command("dana").exit_code == 0
+    Peers.accounts.add("docs")
+    set_peer("docs", :down)
+    expect run_command("dana").exit_code == 1
+  })
+}
+
+test "a record that can't be used is left alone, and doesn't hold up the suspension" {
+  with_company(main, () => {
+    contents = each(`{"employee":`, `{"employee":"tess","suspended_at":"2027-01-01T00:00:00Z"}`)
+    write_file("records/dana.json", contents)
+    run = run_command("dana")
+    expect run.exit_code == 4 and run.stderr.contains("can't keep the record of dana")
+    expect Peers.is_suspended("dana") and Peers.accounts.size == 3
+    expect read_file("records/dana.json") == contents
+  })
+}
+
+test "of two runs at once for one employee, only one does the work" {
+  with_company(main, () => {
+    set_peer("docs", :slow(5s))
+    runs = simulate(only: [], () => tasks.map_index(2, _ => run_command("dana")))
+    expect runs.map(run => run.exit_code).sorted() == [0, 4] and Peers.accounts.is_empty()
+    expect runs.any(run => run.stderr.contains("another run is working on it"))
   })
 }

@@ -1,8 +1,15 @@
 // The handover record: what has been done for one employee, and what's left.
+import json { Json }
 import ./items { Item, ItemKey }
 import ./people { PersonId }
 
-pub data Record { employee: PersonId, accounts: Map<Text, Account> = Map() }
+pub data Record {
+  employee: PersonId,
+  suspended_at: Moment,  // when a run first had it confirmed
+  accounts: Map<Text, Account> = Map(),
+}
+
+pub Record is Json { is_saved = true }
 
 pub data Account {
   status: AccountStatus = :unknown,

@@ -2,19 +2,28 @@
 import tasks
 import ./items { Item }
 import ./record { Leftover, Record }
+import ./record_file { RecordFile }
 import ./systems { Listing, System }
 
-pub type Worker { systems: List<System>, pub readonly record: Record }
+pub type Worker { systems: List<System>, file: RecordFile, pub readonly record: Record }
 
-pub fn Worker.new(take systems: List<System>, take record: Record) -> Worker {
+pub fn Worker.new(
+  take systems: List<System>,
+  take file: RecordFile,
+  take record: Record,
+) -> Worker {
   for system in systems { record.expect_account(system.name) }
-  Worker { systems, record }
+  Worker { systems, file, record }
 }
 
 pub fn Worker.run(edit self) {
   _ = @take_inventory()
+  @save()
   _ = @close_empty_accounts()
+  @save()
 }
+
+fn Worker.save(self) { @file.save(@record) }
 
 // What the systems had to say. `items` leaves out those of a system that `failed`.
 data Inventory { items: List<Item> = [], failed: Set<Text> = Set() }

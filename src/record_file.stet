@@ -1,0 +1,30 @@
+// The file that holds an employee's record. It's also the state from which a later run goes on.
+import error
+import io
+import json
+import ./people { PersonId }
+import ./record { Record }
+
+// Only one run at a time has an employee's file.
+pub type RecordFile { path: Path, lock: io.Lock }
+
+pub fn RecordFile.open(folder: Path, employee: PersonId) -> RecordFile {
+  io.make_folders(folder)
+  lock = io.lock("{folder}/{employee}.lock", 0s) catch io.Error { reason: :busy, .. } {
+    fail error.other("another run is working on it")
+  }
+
+  RecordFile { path: "{folder}/{employee}.json", lock }
+}
+
+// Returns what earlier runs saved, or none if there were none.
+pub fn RecordFile.load(self, employee: PersonId) -> Record? {
+  saved = io.read(@path) catch io.Error { reason: :missing, .. } { return none }
+  record = json.decode_saved<Record>(saved)
+  if record.employee != employee { fail error.other("it's about {record.employee}") }
+  record
+}
+
+pub fn RecordFile.save(self, record: Record) {
+  io.save(@path, json.pretty(json.encode(record)) + "\n")
+}
