@@ -1,0 +1,23 @@
+// A request to a colleague to take over a group of items.
+import ./items { ItemKey }
+import ./people { PersonId }
+
+pub data Request {
+  key: Text,  // what the inbox calls it
+  colleague: PersonId,
+  group: Text,
+  status: RequestStatus = :unsent,
+  items: Map<ItemKey, Text>,  // each with its description
+}
+
+pub type RequestStatus =
+  | unsent  // or sent without a confirmation
+  | waiting(due: Moment)
+  | accepted
+  | declined
+  | unanswered
+  | withdrawn  // because it was no longer needed
+
+pub fn Request.is_open(self) -> Bool { @status is :unsent | :waiting(_) }
+
+pub fn Request.is_refusal(self) -> Bool { @status is :declined | :unanswered }

@@ -1,0 +1,100 @@
+// The rules for who gets an item. Nothing here calls a service.
+import ./items { Item }
+import ./people { Person, PersonId }
+import ./requests { Request }
+
+// An item and its new owner. Only `next_step` makes one, and a transfer needs one.
+pub type Move { pub readonly item: Item, pub readonly to: PersonId }
+  // Nobody is made the approver of their own requests.
+  claim not @item.requesters.has(@to)
+
+pub type Step = transfer(Move) | wait_for(PersonId) | ask(PersonId) | nobody_left
+
+// `rejected` has the people to whom the item's system has refused to transfer it.
+fn is_eligible(person: Person, item: Item, rejected: [PersonId]) -> Bool {
+  person.status is :active and not rejected.has(person.id) and not is_requester(person.id, item)
+}
+
+// Systems don't always agree on the case of an id, and a false match only costs a candidate.
+fn is_requester(id: PersonId, item: Item) -> Bool {
+  item.requesters.any(requester => requester.lower_ascii() == id.lower_ascii())
+}
+
+fn has_accepted(id: PersonId, item: Item, requests: [Request]) -> Bool {
+  requests.any(
+    each => each.colleague == id and each.status is :accepted and each.items.has(item.key)
+  )
+}
+
+fn is_considering(id: PersonId, item: Item, requests: [Request]) -> Bool {
+  requests.any(each => each.colleague == id and each.is_open() and each.items.has(item.key))
+}
+
+fn has_refused(id: PersonId, requests: [Request]) -> Bool {
+  requests.any(each => each.colleague == id and each.is_refusal())
+}
+
+fn owes_answer(id: PersonId, requests: [Request]) -> Bool {
+  requests.any(each => each.colleague == id and each.is_open())
+}
+
+// Decides what happens to an item next. `line` has the colleagues in the order in which they're
+// asked, and `requests` are those that have been made for the item's group.
+pub fn next_step(item: Item, line: [Person], requests: [Request], rejected: [PersonId]) -> Step {
+  // An item goes only to an active colleague who accepted a request that listed it.
+  claim if result is :transfer(move) {
+    move.item == item
+      and line.any(person => person.id == move.to and person.status is :active)
+      and requests.any(each => {
+        each.colleague == move.to and each.status is :accepted and each.items.has(item.key)
+      })
+  }
+
+  // Nobody is asked to approve their own requests, or about a group that they've refused or are
+  // still thinking about.
+  claim if result is :ask(id) {
+    not item.requesters.has(id) and every each in requests {
+      if each.colleague == id { each.status is :accepted | :withdrawn }
+    }
+  }
+
+  // It only waits for an answer that's owed, and only gives up when everyone eligible has refused.
+  claim if result is :wait_for(id) {
+    requests.any(each => each.colleague == id and each.status is :unsent | :waiting(_))
+  }
+
+  claim if result is :nobody_left {
+    every person in line {
+      if is_eligible(person, item, rejected) {
+        requests.any(each => each.colleague == person.id and each.status is :declined | :unanswered)
+      }
+    }
+  }
+
+  for person in line {
+    if has_accepted(person.id, item, requests) and is_eligible(person, item, rejected) {
+      return :transfer(Move { item, to: person.id })
+    }
+  }
+
+  for person in line {
+    if is_considering(person.id, item, requests) and is_eligible(person, item, rejected) {
+      return :wait_for(person.id)
+    }
+  }
+
+  for person in line {
+    if is_eligible(person, item, rejected) and not has_refused(person.id, requests) {
+      return if owes_answer(person.id, requests) { :wait_for(person.id) } else { :ask(person.id) }
+    }
+  }
+
+  :nobody_left
+}
+
+// Puts those who have taken part of a group first, so that what turns up later joins the rest.
+pub fn line_for_group(colleagues: [Person], requests: [Request]) -> List<Person> {
+  colleagues.sorted_by(person => {
+    not requests.any(each => each.colleague == person.id and each.status is :accepted)
+  })
+}

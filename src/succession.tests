@@ -1,0 +1,74 @@
+import ./items { ItemKey }
+import ./requests { RequestStatus }
+
+fn item(id: Str, requesters: List<PersonId> = []) -> Item {
+  key = ItemKey { system: "spend", id }
+  Item { key, kind: "approval", title: "Expenses", group: "billing", requesters, version: "1" }
+}
+
+fn asked(colleague: PersonId, id: Str, status: RequestStatus) -> Request {
+  items: Map<ItemKey, Text> = Map.of_pairs([(item(id).key, "")])
+  Request { key: "k", colleague, group: "billing", status, items }
+}
+
+fn active(id: PersonId) -> Person { Person { id, status: :active, manager: none } }
+
+fn step(item: Item, requests: [Request], rejected: [PersonId] = []) -> Step {
+  line = line_for_group([active("ravi"), active("tess"), active("meg")], requests)
+  next_step(item, line, requests, rejected)
+}
+
+test "refusals and silence move the request along the line" {
+  refusals = [
+    asked("ravi", "a", :declined),
+    asked("tess", "a", :unanswered),
+    asked("meg", "a", :declined),
+  ]
+  expect step(item("a"), []) == :ask("ravi")
+  expect step(item("a"), refusals[..1]) == :ask("tess")
+  expect step(item("a"), refusals[..2]) == :ask("meg")
+  expect step(item("a"), refusals) == :nobody_left
+}
+
+test "an open request keeps its item, even if somebody is now ahead in the line" {
+  open = asked("meg", "a", each(:unsent, :waiting(Moment.epoch())))
+  expect step(item("a"), [open]) == :wait_for("meg")
+}
+
+test "a withdrawn request isn't a refusal" {
+  expect step(item("a"), [asked("ravi", "a", :withdrawn)]) == :ask("ravi")
+}
+
+test "an acceptance covers the items that were listed, and puts its giver first for the rest" {
+  accepted = [asked("meg", "a", :accepted)]
+  expect step(item("a"), accepted) == :transfer(Move { item: item("a"), to: "meg" })
+  expect step(item("new"), accepted) == :ask("meg")
+}
+
+test "a new item waits for the answer about the rest of its group" {
+  expect step(item("new"), [asked("ravi", "a", :unsent)]) == :wait_for("ravi")
+}
+
+test "declining more doesn't take back an acceptance" {
+  requests = [asked("ravi", "a", :accepted), asked("ravi", "new", :declined)]
+  expect step(item("a"), requests) is :transfer(_)
+  expect step(item("new"), requests) == :ask("tess")
+}
+
+test "a requester is passed over, even after accepting, and in any spelling" {
+  duty = item("a", requesters: [each("ravi", "Ravi")])
+  expect step(duty, []) == :ask("tess")
+  expect step(duty, [asked("ravi", "a", each(:unsent, :accepted))]) == :ask("tess")
+  expect step(item("a", requesters: ["meg", "tess", "ravi"]), []) == :nobody_left
+}
+
+test "so is somebody whom the system won't have" {
+  expect step(item("a"), [asked("ravi", "a", :accepted)], rejected: ["ravi"]) == :ask("tess")
+}
+
+test "and so is somebody who's on their way out" {
+  line = [Person { ..active("ravi"), status: each(:leaving, :suspended) }]
+  expect next_step(item("a"), line, [asked("ravi", "a", :accepted)], []) == :nobody_left
+}
+
+expect next_step(item("a"), [], [], []) == :nobody_left
