@@ -24,3 +24,44 @@ pub fn Directory.suspend(self, id: PersonId) -> PersonId {
 fn is_refusal(e: error.Error) -> Bool {
   e.code.to_int() is some(status) and 400 <= status < 500 and status is not 408 | 429
 }
+
+// Returns the leaver's colleagues in the order in which they're asked: direct reports, teammates,
+// the manager and each manager above. Last come any of `already_asked` whom the chart no longer
+// puts near the leaver, since a team is often reorganized when somebody leaves.
+pub fn Directory.colleagues(self, leaver: PersonId, already_asked: [PersonId]) -> List<Person> {
+  claim if succeeds {
+    every person in result { person.id != leaver }
+  }
+
+  var line = @reports_of(leaver)
+  managers = @managers_of(@api.get_json<Person>("/people/{leaver}"))
+  if managers.first() is some(manager) { line += @reports_of(manager.id) }
+  line += managers
+  for id in already_asked {
+    if not line.any(person => person.id == id) and @find(id) is some(person) { line.push(person) }
+  }
+
+  var seen = Set<PersonId>()
+  line.retain(person => seen.add(person.id))
+  line.filter(person => person.id != leaver)
+}
+
+// The nearest comes first. A chart with a cycle in it is followed once round.
+fn Directory.managers_of(self, employee: Person) -> List<Person> {
+  var managers = List<Person>(), seen = Set<PersonId>(), next = employee.manager
+  while next is some(id) and seen.add(id) {
+    manager = @find(id) else break
+    next = manager.manager
+    managers.push(manager)
+  }
+
+  managers
+}
+
+fn Directory.reports_of(self, id: PersonId) -> List<Person> {
+  @api.get_json<List<Person>>("/people/{id}/reports")
+}
+
+fn Directory.find(self, id: PersonId) -> Person? {
+  @api.get_json<Person>("/people/{id}") catch error.Error { cause: :missing, .. } { none }
+}

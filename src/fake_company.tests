@@ -59,6 +59,10 @@ pub fn Company.is_suspended(self, id: Str) -> Bool {
 
 fn Company.respond_as_directory(edit self, request: PeerRequest) -> FakeResponse {
   [method, "people", id, ..] = request.route else return FakeResponse { status: 404 }
+  if request.route.last() == "reports" {
+    return FakeResponse { body: json.encode(@staff.filter(each => each.manager == id)) }
+  }
+
   edit person = @staff.first_where(each => each.id == id.lower_ascii())
     else return FakeResponse { status: 404 }
   if method == "POST" { person.status = "suspended" }

@@ -1,0 +1,52 @@
+import settings
+import server/scenarios { Peers, run_command, set_peer }
+import ./config { Config }
+import ./fake_company { Company, Employee, with_company }
+
+with scenarios
+with Peers = Company {}
+
+// A program that prints Dana's line, supposing that Zoe and Tess have been asked.
+fn print_line() -> u8 {
+  {
+    addresses = settings.load(() => settings.read_json<Config>("company.json"))
+    api = config.connect("directory", addresses.directory, "tokens/directory")
+    line = Directory { api }.colleagues("dana", ["zoe", "tess"])
+    Console.print(line.map(person => person.id).join(" "))
+    0
+  } catch _ {
+    1
+  }
+}
+
+test "the line is reports, teammates, and then the managers upward" {
+  with_company(print_line, () => { expect run_command("").stdout == "ravi tess meg vic\n" })
+}
+
+test "somebody who was asked stays in the line after a reorganization" {
+  with_company(print_line, () => {
+    Peers.staff.push(Employee { id: "zoe", manager: "vic" })
+    expect run_command("").stdout == "ravi tess meg vic zoe\n"
+  })
+}
+
+test "a cycle in the chart has each colleague once, and never the leaver" {
+  with_company(print_line, () => {
+    Peers.staff[0].manager = each("vic", "meg", "dana", "ravi")
+    expect run_command("").stdout.words().list().sorted() == ["meg", "ravi", "tess", "vic"]
+  })
+}
+
+test "the line ends at a manager who has gone" {
+  with_company(print_line, () => {
+    Peers.staff.retain(person => person.id != "vic")
+    expect run_command("").stdout == "ravi tess meg\n"
+  })
+}
+
+test "a directory in trouble isn't taken for an empty chart" {
+  with_company(print_line, () => {
+    set_peer("directory", :status(each(404, 500)))
+    expect run_command("").exit_code == 1
+  })
+}
