@@ -5,8 +5,9 @@ import settings
 import system { Setting }
 import web
 import client/credential_file
+import ./items { SystemName }
 
-pub data Config is Json { directory: Setting, systems: Map<Text, Setting> }
+pub data Config is Json { directory: Setting, inbox: Setting, systems: Map<SystemName, Setting> }
   where not systems.is_empty(), "has to list at least one system"
 
 const call_time_limit = 30s

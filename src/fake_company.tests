@@ -31,6 +31,18 @@ pub data Thing is Json {
 
 data Page is Json { has_account: Bool, items: List<Thing>, next: Text? }
 
+// How a colleague treats a request. Those who answer take `thinking_time` over it.
+pub type Attitude = accepts | declines | ignores | unreachable
+
+pub data Message is Json {
+  to: Text,
+  group: Text,
+  answer_by: Moment,
+  items: Map<Text, Text>,
+  sent_at: Moment = Moment.epoch(),
+  status: Text = "pending",
+}
+
 const system_names: List<Text> = ["docs", "jobs", "spend"]
 const page_size = 2
 
@@ -38,6 +50,9 @@ pub shared type Company {
   pub staff: List<Employee> = usual_staff(),
   pub things: List<Thing> = [],
   pub accounts: Set<Text> = Set.of(system_names),  // the systems in which Dana has one
+  pub attitudes: Map<Text, Attitude> = Map(),      // Everyone else accepts.
+  pub thinking_time: Duration = 0s,
+  pub messages: Map<Text, Message> = Map(),
   pub fails_to_delete: Bool = false,
   pub listings: Map<Text, Int> = Map(),
   pub listed_empty_at: Map<Text, Moment> = Map(),
@@ -47,6 +62,7 @@ pub Company is Peers {
   fn respond(edit self, request: PeerRequest) -> FakeResponse {
     expect request.header("authorization") == "Bearer token-for-{request.peer}"
     if request.peer == "directory" { return @respond_as_directory(request) }
+    if request.peer == "inbox" { return @respond_as_inbox(request) }
     @respond_as_system(request.peer, request)
   }
 }
@@ -67,6 +83,35 @@ fn Company.respond_as_directory(edit self, request: PeerRequest) -> FakeResponse
     else return FakeResponse { status: 404 }
   if method == "POST" { person.status = "suspended" }
   FakeResponse { body: json.encode(person) }
+}
+
+// ## The inbox
+
+// Each request so far, in order, as in "ravi: docs/a jobs/b".
+pub fn Company.asked(self) -> List<Text> {
+  @messages.map((_, message) => "{message.to}: {message.items.keys().join(" ")}")
+}
+
+fn Company.respond_as_inbox(edit self, request: PeerRequest) -> FakeResponse {
+  expect @is_suspended("dana")  // Rule 3.
+  [method, "requests", key, ..] = request.route else return FakeResponse { status: 404 }
+  if method == "PUT" and not @messages.has(key) {
+    sent = json.try_decode<Message>(request.body) else return FakeResponse { status: 400 }
+    if @attitudes.get(sent.to) == :unreachable { return FakeResponse { status: 422 } }
+    @messages[key] = Message { ..sent, sent_at: request.at }
+  }
+
+  edit message = @messages.get(key) else return FakeResponse { status: 404 }
+  if message.status == "pending" and request.at - message.sent_at >= @thinking_time {
+    match @attitudes.get(message.to) else :accepts {
+      :accepts => message.status = "accepted"
+      :declines => message.status = "declined"
+      :ignores | :unreachable => {}
+    }
+  }
+
+  if method == "POST" and message.status == "pending" { message.status = "withdrawn" }
+  FakeResponse { body: json.object().put("status", message.status).finish() }
 }
 
 // ## The systems
@@ -110,14 +155,18 @@ fn Company.delete(edit self, system: Str, now: Moment) -> FakeResponse {
 // Runs a story on a machine that's set up to call the company's services.
 pub fn with_company(main: concurrent fn() -> u8, story: fn()) {
   systems = Map.of(system_names, name => (name, peer_address(name)))
-  config =
-    json.object().put("directory", peer_address("directory")).put("systems", systems).finish()
+  config = json.object()
+    .put("directory", peer_address("directory"))
+    .put("inbox", peer_address("inbox"))
+    .put("systems", systems)
+    .finish()
   scenarios.run(
     main,
     autostart: false,
     files: [
       ("company.json", config),
       ("tokens/directory", "token-for-directory"),
+      ("tokens/inbox", "token-for-inbox"),
       ("tokens/systems/docs", "token-for-docs"),
       ("tokens/systems/jobs", "token-for-jobs"),
       ("tokens/systems/spend", "token-for-spend"),

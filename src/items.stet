@@ -1,8 +1,22 @@
 // The things that an account can own.
-import json { Json }
 import ./people { PersonId }
 
-pub data ItemKey is Json { system: Text, id: Text }
+pub type SystemName = Text
+  where not it.is_empty() and not it.contains("/"), "has to be a name with no slash"
+
+// It's written as "docs/42". The id may have slashes of its own.
+pub data ItemKey { system: Text, id: Text }
+
+pub ItemKey is Shown {
+  fn text(self) -> Text { "{@system}/{@id}" }
+}
+
+pub ItemKey is FromText {
+  fn read(text: Str) -> ItemKey? {
+    (system, id) = text.cut('/')
+    ItemKey { system, id: try id }
+  }
+}
 
 pub data Item {
   key: ItemKey,

@@ -8,54 +8,64 @@ import settings
 import system
 import ./config { Config }
 import ./directory { Directory }
+import ./inbox { Inbox }
 import ./people { PersonId }
 import ./record { Record }
 import ./record_file { RecordFile }
 import ./report
 import ./systems { System }
-import ./worker { Worker }
+import ./worker { Pace, Services, Worker }
 
 // Suspends a departing employee's sign-in, finds successors for what they own, and closes their
 // accounts.
 data Options {
-  employee: PersonId,  // their id in the directory
-  config: cli.File?,   // the services' addresses (default: company.json)
-  tokens: cli.File?,   // the folder of the services' tokens (default: tokens)
-  records: cli.File?,  // the folder of handover records (default: records)
+  employee: PersonId,             // their id in the directory
+  config: cli.File?,              // the services' addresses (default: company.json)
+  tokens: cli.File?,              // the folder of the services' tokens (default: tokens)
+  records: cli.File?,             // the folder of handover records (default: records)
+  answer_within: Interval = 48h,  // how long each colleague has to answer
+  poll_every: Interval = 1m,      // how often to look for answers
 }
+
+type Interval = Duration where 0s < it <= 365 * 24h, "has to be over 0s, and at most a year"
 
 Options is cli.Cli { employee as "EMPLOYEE" }
 
 // The ways that a run can fail. Each one holds the message for the user.
 type Failure = bad_setup(Text) | not_suspended(Text) | unfinished(Text)
 
-fn connect(tokens: Path) -> (Directory, List<System>) {
+fn connect(options: Options) -> Services {
   addresses = settings.load(() => {
     settings.read_json<Config>(cli.given<Options>().config?.path() else "company.json")
   })
 
-  (
-    Directory { api: config.connect("directory", addresses.directory, "{tokens}/directory") },
-    addresses.systems.map((name, address) => {
+  tokens: Path = options.tokens?.path() else "tokens"
+  Services {
+    directory: Directory {
+      api: config.connect("directory", addresses.directory, "{tokens}/directory"),
+    },
+    inbox: Inbox {
+      api: config.connect("inbox", addresses.inbox, "{tokens}/inbox"),
+      answer_time: options.answer_within,
+    },
+    systems: addresses.systems.map((name, address) => {
       System { name, api: config.connect(name, address, "{tokens}/systems/{name}") }
     }),
-  )
+  }
 }
 
-fn hand_over(employee: PersonId, all_systems: [System], options: Options) -> Record {
+fn hand_over(employee: PersonId, services: Services, options: Options) -> Record {
   file = RecordFile.open(options.records?.path() else "records", employee)
   so_far = file.load(employee) else Record { employee, suspended_at: Clock.now() }
-  var handover = Worker.new(all_systems, file, so_far)
+  pace = Pace { poll_every: options.poll_every }
+  var handover = Worker.new(services, pace, file, so_far)
   handover.run()
   handover.record
 }
 
 fn run(options: Options) -> u8 {
-  (people, all_systems) = connect(options.tokens?.path() else "tokens") catch e {
-    fail Failure.bad_setup("{e}")
-  }
-
-  employee = people.suspend(options.employee) catch e {
+  services = connect(options) catch e { fail Failure.bad_setup("{e}") }
+  employee = services.directory.suspend(options.employee) catch e {
     fail Failure.not_suspended(
       "{options.employee} may still be able to sign in: {e.operator_message()}"
     )
@@ -64,7 +74,7 @@ fn run(options: Options) -> u8 {
   Log.line("suspended the sign-in of {employee}")
 
   // The record is opened afterward, so that no trouble with it can hold up the suspension.
-  outcome = hand_over(employee, all_systems, options) catch e {
+  outcome = hand_over(employee, services, options) catch e {
     fail Failure.unfinished("can't keep the record of {employee}: {e}")
   }
 

@@ -5,7 +5,7 @@ import server/scenarios {
   Behavior, CommandResult, Peers, checkpoint, read_file, remove_file, run_command, set_peer,
   set_peer_behavior, start_command, wait, write_file,
 }
-import ./fake_company { Company, Thing, with_company }
+import ./fake_company { Company, Employee, Thing, with_company }
 
 with scenarios
 with Peers = Company {}
@@ -58,8 +58,14 @@ test "a mistake in the setup changes nothing" {
       0 => remove_file("company.json")
       1 => remove_file("tokens/directory")
       2 => remove_file("tokens/systems/jobs")
-      3 => write_file("company.json", `{"directory":"https://a.example","systems":{}}`)
-      else => write_file("company.json", `{"directory":"nonsense","systems":{"docs":"nonsense"}}`)
+      3 => write_file(
+        "company.json",
+        `{"directory":"https://a.example","inbox":"https://a.example","systems":{}}`,
+      )
+      else => write_file(
+        "company.json",
+        `{"directory":"nonsense","inbox":"","systems":{"docs":"nonsense"}}`,
+      )
     }
 
     expect run_command("dana").exit_code == 2 and not Peers.is_suspended("dana")
@@ -84,7 +90,7 @@ test "empty accounts are closed, however the employee's id is spelled" {
 
 test "an account that owns anything stays open, and every page of it is reported" {
   with_company(main, () => {
-    Peers.staff = [fake_company.Employee { id: "dana" }]
+    Peers.staff = [Employee { id: "dana" }]
     Peers.things = ["a", "b/..", "c&d"].map(id => Thing { system: "docs", id, title: "Plan\n" })
     run = run_command("dana")
     expect run.exit_code == 1 and Peers.accounts.keys() == ["docs"]
@@ -93,9 +99,9 @@ test "an account that owns anything stays open, and every page of it is reported
       Accounts closed: jobs, spend
       Accounts that couldn't be safely closed:
         docs: it still owns 3 items
-          document a (Plan\u{fffd}): it has no successor
-          document b/.. (Plan\u{fffd}): it has no successor
-          document c&d (Plan\u{fffd}): it has no successor
+          document a (Plan\u{fffd}): no eligible colleague took it
+          document b/.. (Plan\u{fffd}): no eligible colleague took it
+          document c&d (Plan\u{fffd}): no eligible colleague took it
 
       """
   })
@@ -103,7 +109,7 @@ test "an account that owns anything stays open, and every page of it is reported
 
 test "an item that appears after the inventory stops the deletion" {
   with_company(main, () => {
-    Peers.staff = [fake_company.Employee { id: "dana" }]
+    Peers.staff = [Employee { id: "dana" }]
     Peers.things = [Thing { system: "docs", id: "late", appears_after_listings: 1 }]
     expect run_command("dana").exit_code == 1 and Peers.accounts.keys() == ["docs"]
   })
@@ -193,5 +199,78 @@ test "of two runs at once for one employee, only one does the work" {
     runs = simulate(only: [], () => tasks.map_index(2, _ => run_command("dana")))
     expect runs.map(run => run.exit_code).sorted() == [0, 4] and Peers.accounts.is_empty()
     expect runs.any(run => run.stderr.contains("another run is working on it"))
+  })
+}
+
+// ## Asking colleagues
+
+// Short times keep the number of polls small.
+const hurried = "dana --answer-within 1h --poll-every 10m"
+
+fn finish(arguments: Str = hurried) -> CommandResult {
+  process = start_command(arguments)
+  exit_code = process.wait_for_exit(24h) else panic("the run didn't end")
+  CommandResult { exit_code, stdout: process.stdout(), stderr: process.stderr() }
+}
+
+fn billing_things() -> List<Thing> {
+  [Thing { system: "docs", id: "a" }, Thing { system: "jobs", id: "b", kind: "job" }]
+}
+
+test "related items make one request, which refusals and silence move along the chart" {
+  with_company(main, () => {
+    Peers.things = billing_things()
+    Peers.attitudes["ravi"] = :declines
+    Peers.attitudes["tess"] = :ignores
+    Peers.attitudes["meg"] = :unreachable
+    Peers.attitudes["vic"] = :declines
+    run = finish()
+    expect Peers.asked() == ["ravi: docs/a jobs/b", "tess: docs/a jobs/b", "vic: docs/a jobs/b"]
+    expect run.exit_code == 1 and Peers.accounts.keys().sorted() == ["docs", "jobs"]
+    expect run.stdout.contains("job b (Untitled): no eligible colleague took it")
+
+    [_, ignored, next] = Peers.messages.values() else panic("there were three")
+    expect ignored.status == "withdrawn" and 1h <= next.sent_at - ignored.sent_at <= 1h + 11m
+  })
+}
+
+test "sign-in is suspended, and every group is asked about, before anyone has answered" {
+  with_company(main, () => {
+    Peers.things = billing_things() + [Thing { system: "docs", id: "c", group: none }]
+    Peers.attitudes["ravi"] = :ignores
+    process = start_command("dana")
+    wait(1s)
+    expect Peers.is_suspended("dana") and process.exit_code() is none
+    expect Peers.asked().sorted() == ["ravi: docs/a jobs/b", "ravi: docs/c"]
+    process.signal(:kill)
+  })
+}
+
+test "an answer between the last poll and the deadline counts" {
+  with_company(main, () => {
+    Peers.things = billing_things()
+    Peers.thinking_time = 59m
+    _ = finish()
+    expect Peers.asked() == ["ravi: docs/a jobs/b"]
+  })
+}
+
+test "a run that's killed while it waits goes on with the same request" {
+  with_company(main, () => {
+    Peers.things = billing_things()
+    Peers.thinking_time = 30m
+    process = start_command(hurried)
+    wait(5m)
+    process.signal(:kill)
+    wait(2h)
+    _ = finish()
+    expect Peers.asked() == ["ravi: docs/a jobs/b"]
+  })
+}
+
+test "a time that makes no sense is refused" {
+  with_company(main, () => {
+    option = each("--poll-every 0s", "--answer-within 99999999h")
+    expect run_command("dana {option}").exit_code == 2
   })
 }

@@ -26,8 +26,8 @@ fn listed(label: Str, names: [Text]) -> List<Text> {
 fn obstacles(system: Str, account: Account) -> List<Text> {
   owns = "it still owns {account.items_left.size.with_noun("item", "items")}"
   var lines: List<Text> = ["  {system}: {account.problem else owns}"]
-  for item in account.items_left {
-    lines.push("    {item.kind} {item.id} ({item.title}): {item.reason}")
+  for id, item in account.items_left {
+    lines.push("    {item.kind} {id} ({item.title}): {item.reason}")
   }
 
   lines

@@ -1,29 +1,112 @@
 // The worker, which takes one employee's handover from the inventory to the closed accounts.
 import tasks
+import ./directory { Directory }
+import ./inbox { Inbox }
 import ./items { Item }
-import ./record { Leftover, Record }
+import ./plan { Plan }
+import ./record { Record }
 import ./record_file { RecordFile }
+import ./requests { RequestStatus }
 import ./systems { Listing, System }
 
-pub type Worker { systems: List<System>, file: RecordFile, pub readonly record: Record }
+// The most calls that are made to one service at a time.
+const max_calls = 8
+
+pub data Services { directory: Directory, inbox: Inbox, systems: List<System> }
+
+pub data Pace { poll_every: Duration }
+
+pub type Worker { services: Services, pace: Pace, file: RecordFile, pub readonly record: Record }
 
 pub fn Worker.new(
-  take systems: List<System>,
+  take services: Services,
+  pace: Pace,
   take file: RecordFile,
   take record: Record,
 ) -> Worker {
-  for system in systems { record.expect_account(system.name) }
-  Worker { systems, file, record }
+  for system in services.systems { record.expect_account(system.name) }
+  Worker { services, pace, file, record }
 }
 
 pub fn Worker.run(edit self) {
-  _ = @take_inventory()
-  @save()
+  @find_successors()
   _ = @close_empty_accounts()
   @save()
 }
 
 fn Worker.save(self) { @file.save(@record) }
+
+// Works until no answer is awaited. The systems are only listed again when something has changed.
+fn Worker.find_successors(edit self) {
+  var needs_plan = true
+  loop {
+    if needs_plan { _ = @make_plan() }
+    now = Clock.now()
+    needs_plan = @follow_up_requests()
+    if needs_plan { continue }
+    if not @record.requests.any(request => request.status is :waiting(due) and now < due) { return }
+    _ = tasks.sleep(@pace.poll_every)
+  }
+}
+
+// ## Requests
+
+// The plan is saved before it's acted on, so that a later run knows what may have been done.
+fn Worker.make_plan(edit self) -> Plan {
+  inventory = @take_inventory()
+  var next = Plan {}
+  if not inventory.items.is_empty() {
+    asked = Set.of(@record.requests.map(request => request.colleague)).keys()
+    {
+      colleagues = @services.directory.colleagues(@record.employee, asked)
+      next = plan.make_plan(edit @record, inventory.items, colleagues)
+    } catch e {
+      problem = "couldn't read the organization chart: {e.operator_message()}"
+      Log.line("{problem}")
+      for item in inventory.items { @record.explain(item.key, problem) }
+    }
+  }
+
+  @save()
+  next
+}
+
+// Follows up all the open requests at once, and returns whether any of them has been settled.
+fn Worker.follow_up_requests(edit self) -> Bool {
+  open = List
+    .filled_by(@record.requests.size, index => index)
+    .filter(index => @record.requests[index].is_open())
+  statuses = tasks.map(open, max_tasks: max_calls, index => {
+    request = @record.requests[index]
+    @services.inbox.follow_up(request, @record.employee) catch e {
+      Log.line("couldn't follow up the request to {request.colleague}: {e}")
+      request.status
+    }
+  })
+
+  var has_changed = false
+  for at, index in open {
+    edit request = @record.requests[index]
+    if request.status == statuses[at] { continue }
+    request.status = statuses[at]
+    Log.line("request to {request.colleague} for {request.group}: {news(request.status)}")
+    has_changed = true
+  }
+
+  if has_changed { @save() }
+  open.any(index => not @record.requests[index].is_open())
+}
+
+table news(status: RequestStatus) -> LogLine {
+  :unsent     => "not sent"
+  :waiting(_) => "sent"
+  :accepted   => "accepted"
+  :declined   => "declined"
+  :unanswered => "unanswered"
+  :withdrawn  => "no longer needed"
+}
+
+// ## Accounts
 
 // What the systems had to say. `items` leaves out those of a system that `failed`.
 data Inventory { items: List<Item> = [], failed: Set<Text> = Set() }
@@ -31,7 +114,7 @@ data Inventory { items: List<Item> = [], failed: Set<Text> = Set() }
 type Finding = listed(Listing) | failed(Text)
 
 fn Worker.take_inventory(edit self) -> Inventory {
-  systems = @systems.filter(system => @record.account(system.name).status.may_be_open)
+  systems = @services.systems.filter(system => @record.account(system.name).status.may_be_open)
   findings = tasks.map(systems, system => {
     Finding.listed(system.list(@record.employee)) catch e {
       :failed("couldn't list it: {e.operator_message()}")
@@ -42,7 +125,7 @@ fn Worker.take_inventory(edit self) -> Inventory {
 }
 
 fn Worker.close_empty_accounts(edit self) -> Inventory {
-  systems = @systems.filter(system => {
+  systems = @services.systems.filter(system => {
     account = @record.account(system.name)
     account.status is :open and account.problem is none and account.items_left.is_empty()
   })
@@ -64,7 +147,7 @@ fn Worker.note_findings(edit self, systems: [System], take findings: List<Findin
     match take finding {
       :listed(:no_account) => account.note_gone()
       :listed(:owns(items)) => {
-        account.note_open(items.map(item => Leftover.of(item, "it has no successor")))
+        account.note_open(items)
         inventory.items.append(items)
       }
       :failed(problem) => {

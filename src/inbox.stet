@@ -1,0 +1,71 @@
+// The service that puts a request in front of a colleague, and holds their answer.
+import error
+import json { Json }
+import web
+import ./items { ItemKey }
+import ./people { PersonId }
+import ./requests { Request, RequestStatus }
+
+// `answer_time` is how long a colleague has to answer, once a request has reached them.
+pub data Inbox { api: web.Client, answer_time: Duration }
+
+data Message is Json {
+  leaver: PersonId,
+  to: PersonId,
+  group: Text,
+  answer_by: Moment,
+  items: Map<ItemKey, Text>,
+}
+
+data Reply is Json { status: Answer }
+type Answer = pending | accepted | declined | withdrawn
+
+// Sends an open request, looks for its answer or ends it, and returns its new status.
+pub fn Inbox.follow_up(self, request: Request, leaver: PersonId) -> RequestStatus {
+  :waiting(due) = request.status else return @send(request, leaver)
+  if Clock.now() >= due { return @withdraw(request) }
+  status_from(@api.get_json<Reply>("/requests/{request.key}").status, due)
+}
+
+// The key was saved beforehand, so sending a request again never makes a second one.
+fn Inbox.send(self, request: Request, leaver: PersonId) -> RequestStatus {
+  due = Clock.now() + @answer_time
+  message = Message {
+    leaver,
+    to: request.colleague,
+    group: request.group,
+    answer_by: due,
+    items: request.items,
+  }
+
+  call = web.Request { method: "PUT", body: :json(json.encode(message)) }
+  response = @api.request("/requests/{request.key}", call) catch e {
+    if e.code == "422" { return :unanswered }  // The inbox has no way to reach them.
+    fail e
+  }
+
+  status_from(response.parse_json<Reply>().status, due)
+}
+
+// The inbox keeps an answer that came first, so one that's given at the last moment still counts.
+fn Inbox.withdraw(self, request: Request) -> RequestStatus {
+  reply = @api.post_json<Reply>(
+    "/requests/{request.key}/withdraw",
+    `{}`,
+    :repeatable,
+  ) catch error.Error { cause: :missing, .. } {
+    return :unanswered
+  }
+
+  if reply.status is :pending { fail error.other("the inbox didn't withdraw it") }
+  status_from(reply.status, Clock.now())
+}
+
+fn status_from(answer: Answer, due: Moment) -> RequestStatus {
+  match answer {
+    :pending => :waiting(due)
+    :accepted => :accepted
+    :declined => :declined
+    :withdrawn => :unanswered
+  }
+}
