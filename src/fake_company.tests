@@ -27,6 +27,8 @@ pub data Thing is Json {
   requesters: List<Text> = [],
   version: Text = "1",
   appears_after_listings: Int = 0,  // of its system
+  uncovered_by: Text? = none,       // It isn't listed while Dana has the thing with this id.
+  barred: List<Text> = [],          // people whom its system won't accept as its owner
 }
 
 data Page is Json { has_account: Bool, items: List<Thing>, next: Text? }
@@ -119,13 +121,17 @@ fn Company.respond_as_inbox(edit self, request: PeerRequest) -> FakeResponse {
 fn Company.owned_by_dana(self, system: Str) -> List<Thing> {
   listings = @listings.get(system) else 0
   @things.filter(thing => {
-    thing.system == system and thing.owner == "dana" and listings >= thing.appears_after_listings
+    thing.system == system
+      and thing.owner == "dana"
+      and listings >= thing.appears_after_listings
+      and not @things.any(cover => thing.uncovered_by == cover.id and cover.owner == "dana")
   })
 }
 
 fn Company.respond_as_system(edit self, system: Str, request: PeerRequest) -> FakeResponse {
   match request.route {
     ["GET", "accounts", "dana", "items"] => @list(system, request)
+    ["POST", "transfers"] => @transfer(system, request)
     ["DELETE", "accounts", "dana"] => @delete(system, request.at)
     else => FakeResponse { status: 404 }
   }
@@ -139,6 +145,30 @@ fn Company.list(edit self, system: Str, request: PeerRequest) -> FakeResponse {
   if next is none { @listings.increment(system) }
   if cursor == "" and items.is_empty() { @listed_empty_at[system] = request.at }
   FakeResponse { body: json.encode(Page { has_account: @accounts.has(system), items, next }) }
+}
+
+// Each thing's owner, as in "a:ravi".
+pub fn Company.owners(self) -> List<Text> { @things.map(thing => "{thing.id}:{thing.owner}") }
+
+fn Company.transfer(edit self, system: Str, request: PeerRequest) -> FakeResponse {
+  id = request.text_at("item")
+  to = request.text_at("to")
+
+  // Rule 4.
+  expect @messages.any((_, message) => {
+    message.to == to and message.status == "accepted" and message.items.has("{system}/{id}")
+  })
+
+  edit thing = @things.first_where(each => each.system == system and each.id == id)
+    else return FakeResponse { status: 404 }
+  if thing.owner != request.text_at("from") or thing.version != request.text_at("version") {
+    return FakeResponse { status: 409 }
+  }
+
+  expect not thing.requesters.has(to)  // Rule 2.
+  if thing.barred.has(to) { return FakeResponse { status: 422 } }
+  thing.owner = to
+  FakeResponse { status: 204 }
 }
 
 fn Company.delete(edit self, system: Str, now: Moment) -> FakeResponse {

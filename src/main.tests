@@ -250,8 +250,8 @@ test "an answer between the last poll and the deadline counts" {
   with_company(main, () => {
     Peers.things = billing_things()
     Peers.thinking_time = 59m
-    _ = finish()
-    expect Peers.asked() == ["ravi: docs/a jobs/b"]
+    expect finish().exit_code == 0
+    expect Peers.asked() == ["ravi: docs/a jobs/b"] and Peers.owners() == ["a:ravi", "b:ravi"]
   })
 }
 
@@ -263,8 +263,8 @@ test "a run that's killed while it waits goes on with the same request" {
     wait(5m)
     process.signal(:kill)
     wait(2h)
-    _ = finish()
-    expect Peers.asked() == ["ravi: docs/a jobs/b"]
+    expect finish().exit_code == 0
+    expect Peers.asked() == ["ravi: docs/a jobs/b"] and Peers.owners() == ["a:ravi", "b:ravi"]
   })
 }
 
@@ -272,5 +272,75 @@ test "a time that makes no sense is refused" {
   with_company(main, () => {
     option = each("--poll-every 0s", "--answer-within 99999999h")
     expect run_command("dana {option}").exit_code == 2
+  })
+}
+
+// ## Transfers
+
+fn expenses(requesters: List<Text>) -> Thing {
+  Thing { system: "spend", id: "e", kind: "approval", requesters }
+}
+
+test "a group goes to whoever accepts it, apart from approving their own requests" {
+  with_company(main, () => {
+    Peers.things = billing_things() + [expenses(["ravi", "tess"])]
+    run = finish()
+    expect run.exit_code == 0 and Peers.accounts.is_empty()
+    expect Peers.owners() == ["a:ravi", "b:ravi", "e:meg"]
+    expect run.stdout == """
+      Sign-in is suspended for dana.
+      Handed over:
+        billing: 1 item to meg
+        billing: 2 items to ravi
+      Accounts closed: docs, jobs, spend
+
+      """
+    transfer = saved_record().at("transfers").at("spend/e").item(0).tree()
+    expect transfer.at("to").text() == "meg" and transfer.at("status").text() == "done"
+  })
+}
+
+test "a duty that only its requesters could take keeps its account open" {
+  with_company(main, () => {
+    Peers.things = [expenses(["ravi", "tess", "meg", "vic"])]
+    expect finish().exit_code == 1 and Peers.asked().is_empty()
+    expect Peers.accounts.keys() == ["spend"]
+  })
+}
+
+test "a colleague who stops being eligible while thinking it over doesn't get the item" {
+  with_company(main, () => {
+    Peers.things = [expenses([])]
+    Peers.thinking_time = 30m
+    process = start_command(hurried)
+    wait(5m)
+    if each(true, false) {
+      Peers.things = [Thing { ..expenses(["ravi"]), version: "2" }]
+    } else {
+      Peers.staff[4].status = "leaving"
+    }
+
+    expect process.wait_for_exit(3h) == 0 and Peers.owners() == ["e:tess"]
+  })
+}
+
+test "what a transfer uncovers is offered to the same successor, before any account is closed" {
+  with_company(main, () => {
+    Peers.things = [
+      expenses(["ravi"]),
+      Thing { system: "jobs", id: "b", uncovered_by: "e" },
+      Thing { system: "docs", id: "c", uncovered_by: "b", group: "audit" },
+    ]
+    expect finish().exit_code == 0
+    expect Peers.asked() == ["tess: spend/e", "tess: jobs/b", "ravi: docs/c"]
+    expect Peers.owners() == ["e:tess", "b:tess", "c:ravi"]
+  })
+}
+
+test "an item moves on if its system won't have the successor" {
+  with_company(main, () => {
+    Peers.things = billing_things()
+    Peers.things[1].barred = ["ravi"]
+    expect finish().exit_code == 0 and Peers.owners() == ["a:ravi", "b:tess"]
   })
 }

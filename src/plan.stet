@@ -18,10 +18,13 @@ pub fn make_plan(edit record: Record, items: [Item], colleagues: [Person]) -> Pl
     // A group normally makes one request. It makes more if the next colleague can't take all of it.
     var offers = Map<PersonId, List<Item>>()
     for item in members {
-      step = succession.next_step(item, line, requests, [])
+      step = succession.next_step(item, line, requests, record.rejected_owners(item.key))
       record.explain(item.key, reason(step))
       match take step {
-        :transfer(move) => plan.moves.push(move)
+        :transfer(move) => {
+          record.begin_transfer(item, move.to, Clock.now())
+          plan.moves.push(move)
+        }
         :ask(colleague) => offers.get_or_insert(colleague, []).push(item)
         :wait_for(_) | :nobody_left => {}
       }
@@ -47,7 +50,7 @@ fn new_request(colleague: PersonId, group: Str, items: [Item]) -> Request {
 // Why an item is still with the leaver.
 fn reason(step: Step) -> Text {
   match step {
-    :transfer(move) => "{move.to} accepted it, but it hasn't moved"
+    :transfer(move) => "{move.to} accepted it, but it's still listed"
     :ask(colleague) | :wait_for(colleague) => "the request to {colleague} isn't settled"
     :nobody_left => "no eligible colleague took it"
   }

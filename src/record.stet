@@ -9,6 +9,7 @@ pub data Record {
   suspended_at: Moment,  // when a run first had it confirmed
   accounts: Map<Text, Account> = Map(),
   requests: List<Request> = [],
+  transfers: Map<ItemKey, List<Transfer>> = Map(),  // at most one to each colleague
 }
 
 pub Record is Json { is_saved = true }
@@ -28,6 +29,15 @@ pub table AccountStatus | may_be_open: Bool {
 }
 
 pub data Leftover { kind: Text, title: Text, reason: Text = "no successor has been sought yet" }
+
+pub data Transfer { to: PersonId, group: Text, status: TransferStatus, at: Moment }
+
+pub type TransferStatus =
+  | unconfirmed  // It was about to be made, and may have been.
+  | done
+  | rejected  // The system won't let this colleague own the item.
+
+// ## Accounts
 
 // What an earlier run saw may no longer be true, so each account has to be looked at again.
 pub fn Record.expect_account(edit self, system: Str) {
@@ -56,4 +66,34 @@ pub fn Account.note_gone(edit self) {
 pub fn Account.note_open(edit self, items: [Item]) {
   items_left = Map.of(items, item => (item.key.id, Leftover { kind: item.kind, title: item.title }))
   self = Account { status: :open, was_found: true, items_left }
+}
+
+// ## Transfers
+
+pub fn Record.begin_transfer(edit self, item: Item, to: PersonId, at: Moment) {
+  edit transfers = @transfers.get_or_insert(item.key, [])
+  if not transfers.any(transfer => transfer.to == to) {
+    transfers.push(Transfer { to, group: item.group, status: :unconfirmed, at })
+  }
+}
+
+// Returns whether that's news, which it isn't if a system goes on listing what it has transferred.
+pub fn Record.settle_transfer(
+  edit self,
+  key: ItemKey,
+  to: PersonId,
+  status: TransferStatus,
+  at: Moment,
+) -> Bool {
+  edit transfers = @transfers.get(key) else panic("a transfer is begun before it's settled")
+  edit transfer = transfers.first_where(each => each.to == to) else panic("it was begun")
+  if transfer.status == status { return false }
+  transfer.status = status
+  transfer.at = at
+  true
+}
+
+pub fn Record.rejected_owners(self, key: ItemKey) -> List<PersonId> {
+  transfers = @transfers.get(key) else return []
+  transfers.filter(transfer => transfer.status is :rejected).map(transfer => transfer.to)
 }

@@ -1,9 +1,11 @@
 // The summary of a record that's printed when a run ends.
 import printf
-import ./record { Account, AccountStatus, Record }
+import ./record { Account, AccountStatus, Record, TransferStatus }
 
 pub fn summary(record: Record) -> Text {
   var lines: List<Text> = ["Sign-in is suspended for {record.employee}."]
+  lines += transfers(record, :done, "Handed over:")
+  lines += transfers(record, :unconfirmed, "Perhaps handed over, but not confirmed:")
   lines += listed("Accounts closed", systems_where(record, :closed))
   lines += listed("No account in", systems_where(record, :no_account))
   if not record.is_complete() { lines.push("Accounts that couldn't be safely closed:") }
@@ -13,6 +15,22 @@ pub fn summary(record: Record) -> Text {
 
   // Names and titles are other people's text, which mustn't pass for lines of the summary.
   lines.map(line => printf.replace_control_chars(line) + "\n").join("")
+}
+
+fn transfers(record: Record, status: TransferStatus, heading: Str) -> List<Text> {
+  var counts = Map<(Text, Text), Int>()
+  for _, of_item in record.transfers {
+    for transfer in of_item {
+      if transfer.status == status { counts.increment((transfer.group, transfer.to)) }
+    }
+  }
+
+  if counts.is_empty() { return [] }
+  var lines =
+    counts.map(((group, to), count) => "  {group}: {count.with_noun("item", "items")} to {to}")
+  lines.sort()
+  lines.insert(0, heading)
+  lines
 }
 
 fn systems_where(record: Record, status: AccountStatus) -> List<Text> {

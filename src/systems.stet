@@ -5,6 +5,7 @@ import json { Json }
 import web
 import ./items { Item, ItemKey }
 import ./people { PersonId }
+import ./succession { Move }
 
 pub data System { name: Text, api: web.Client }
 
@@ -47,6 +48,24 @@ fn System.item_from(self, listed: ListedItem) -> Item {
     requesters: listed.requesters,
     version: listed.version,
   }
+}
+
+data TransferOrder is Json { item: Text, version: Text, from: PersonId, to: PersonId }
+
+// `rejected` means that this person can't own the item, perhaps for lack of an account there.
+pub type TransferAnswer = done | rejected
+
+// The system refuses it if the item has changed since it was listed, and so may have a requester
+// that the move wasn't checked against.
+pub fn System.transfer(self, move: Move, from: PersonId) -> TransferAnswer {
+  order = TransferOrder { item: move.item.key.id, version: move.item.version, from, to: move.to }
+  response = @api.post("/transfers", :json(json.encode(order))) catch e {
+    if e.code == "422" { return :rejected }
+    fail e
+  }
+
+  if not is_done(response) { fail error.other("it answered {response.status}") }
+  :done
 }
 
 // Deletes the account if it owns nothing, and returns what's there afterward.

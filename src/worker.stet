@@ -8,8 +8,9 @@ import ./record { Record }
 import ./record_file { RecordFile }
 import ./requests { RequestStatus }
 import ./systems { Listing, System }
+import ./transfers
 
-// The most calls that are made to one service at a time.
+// The most calls that are made to the inbox at a time.
 const max_calls = 8
 
 pub data Services { directory: Directory, inbox: Inbox, systems: List<System> }
@@ -40,9 +41,13 @@ fn Worker.save(self) { @file.save(@record) }
 fn Worker.find_successors(edit self) {
   var needs_plan = true
   loop {
-    if needs_plan { _ = @make_plan() }
+    next = if needs_plan { @make_plan() } else { Plan {} }
     now = Clock.now()
-    needs_plan = @follow_up_requests()
+    has_answers = @follow_up_requests()
+    has_moved = @make_moves(next)
+
+    // A transfer can uncover more items, in any system.
+    needs_plan = has_answers or has_moved
     if needs_plan { continue }
     if not @record.requests.any(request => request.status is :waiting(due) and now < due) { return }
     _ = tasks.sleep(@pace.poll_every)
@@ -104,6 +109,15 @@ table news(status: RequestStatus) -> LogLine {
   :declined   => "declined"
   :unanswered => "unanswered"
   :withdrawn  => "no longer needed"
+}
+
+// ## Transfers
+
+fn Worker.make_moves(edit self, next: Plan) -> Bool {
+  if next.moves.is_empty() { return false }
+  has_news = transfers.make_moves(edit @record, @services.systems, next.moves)
+  @save()
+  has_news
 }
 
 // ## Accounts
