@@ -28,6 +28,8 @@ pub data Thing is Json {
   version: Text = "1",
   appears_after_listings: Int = 0,  // of its system
   uncovered_by: Text? = none,       // It isn't listed while Dana has the thing with this id.
+  flickers: Bool = false,           // It is only in every second listing.
+  is_stuck: Bool = false,           // Its transfers hang, and then fail.
   barred: List<Text> = [],          // people whom its system won't accept as its owner
 }
 
@@ -124,6 +126,7 @@ fn Company.owned_by_dana(self, system: Str) -> List<Thing> {
     thing.system == system
       and thing.owner == "dana"
       and listings >= thing.appears_after_listings
+      and (not thing.flickers or listings % 2 == 1)
       and not @things.any(cover => thing.uncovered_by == cover.id and cover.owner == "dana")
   })
 }
@@ -161,6 +164,7 @@ fn Company.transfer(edit self, system: Str, request: PeerRequest) -> FakeRespons
 
   edit thing = @things.first_where(each => each.system == system and each.id == id)
     else return FakeResponse { status: 404 }
+  if thing.is_stuck { return FakeResponse { status: 500, delay_ms: 29_000 } }
   if thing.owner != request.text_at("from") or thing.version != request.text_at("version") {
     return FakeResponse { status: 409 }
   }

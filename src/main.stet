@@ -24,7 +24,8 @@ data Options {
   tokens: cli.File?,              // the folder of the services' tokens (default: tokens)
   records: cli.File?,             // the folder of handover records (default: records)
   answer_within: Interval = 48h,  // how long each colleague has to answer
-  poll_every: Interval = 1m,      // how often to look for answers
+  poll_every: Interval = 1m,      // how often to look for answers, or try again
+  give_up_after: Interval = 15m,  // how long to keep trying a service that fails
 }
 
 type Interval = Duration where 0s < it <= 365 * 24h, "has to be over 0s, and at most a year"
@@ -57,7 +58,7 @@ fn connect(options: Options) -> Services {
 fn hand_over(employee: PersonId, services: Services, options: Options) -> Record {
   file = RecordFile.open(options.records?.path() else "records", employee)
   so_far = file.load(employee) else Record { employee, suspended_at: Clock.now() }
-  pace = Pace { poll_every: options.poll_every }
+  pace = Pace { poll_every: options.poll_every, give_up_after: options.give_up_after }
   var handover = Worker.new(services, pace, file, so_far)
   handover.run()
   handover.record

@@ -10,6 +10,15 @@ import ./fake_company { Company, Employee, Thing, with_company }
 with scenarios
 with Peers = Company {}
 
+// Short times keep the number of polls small.
+const hurried = "dana --answer-within 1h --poll-every 10m"
+
+fn finish(arguments: Str = hurried) -> CommandResult {
+  process = start_command(arguments)
+  exit_code = process.wait_for_exit(24h) else panic("the run didn't end")
+  CommandResult { exit_code, stdout: process.stdout(), stderr: process.stderr() }
+}
+
 // ## Suspending sign-in
 
 test "it suspends the employee and nobody else" {
@@ -127,7 +136,7 @@ test "a listing that can't be trusted is never taken for an empty one" {
       Behavior { body: `{"has_account":false,"items":[],"next":"more"}` },
     )
     set_peer_behavior("docs", behavior)
-    run = run_command("dana")
+    run = finish()
     expect run.exit_code == 1 and run.stdout.contains("docs: couldn't list it")
     expect Peers.accounts.keys() == ["docs"]
   })
@@ -163,7 +172,7 @@ fn saved_record() -> json.Doc {
 test "a later run finishes the job, and the record remembers what an earlier one closed" {
   with_company(main, () => {
     set_peer("jobs", :down)
-    expect run_command("dana").exit_code == 1
+    expect finish().exit_code == 1
     expect saved_record().at("accounts").at("docs").at("status").text() == "closed"
     expect saved_record().at("accounts").at("jobs").at("status").text() == "unknown"
 
@@ -178,7 +187,7 @@ test "an account that an earlier run closed is looked at again" {
     expect run_command("dana").exit_code == 0
     Peers.accounts.add("docs")
     set_peer("docs", :down)
-    expect run_command("dana").exit_code == 1
+    expect finish().exit_code == 1
   })
 }
 
@@ -203,15 +212,6 @@ test "of two runs at once for one employee, only one does the work" {
 }
 
 // ## Asking colleagues
-
-// Short times keep the number of polls small.
-const hurried = "dana --answer-within 1h --poll-every 10m"
-
-fn finish(arguments: Str = hurried) -> CommandResult {
-  process = start_command(arguments)
-  exit_code = process.wait_for_exit(24h) else panic("the run didn't end")
-  CommandResult { exit_code, stdout: process.stdout(), stderr: process.stderr() }
-}
 
 fn billing_things() -> List<Thing> {
   [Thing { system: "docs", id: "a" }, Thing { system: "jobs", id: "b", kind: "job" }]
@@ -342,5 +342,77 @@ test "an item moves on if its system won't have the successor" {
     Peers.things = billing_things()
     Peers.things[1].barred = ["ravi"]
     expect finish().exit_code == 0 and Peers.owners() == ["a:ravi", "b:tess"]
+  })
+}
+
+// ## Services in trouble
+
+test "a service that comes back in time is tried again" {
+  with_company(main, () => {
+    Peers.things = billing_things()
+    Peers.thinking_time = 3m
+    process = start_command("dana")
+    wait(each(1s, 2m))
+    service = each("directory", "inbox", "jobs")
+    set_peer(service, :down)
+    wait(10m)
+    set_peer(service, :ok)
+    expect process.wait_for_exit(10m) == 0 and Peers.owners() == ["a:ravi", "b:ravi"]
+  })
+}
+
+test "a system that stays down doesn't keep the others from closing" {
+  with_company(main, () => {
+    Peers.things = billing_things()
+    set_peer("jobs", :down)
+    expect finish().exit_code == 1
+    expect Peers.owners() == ["a:ravi", "b:dana"] and Peers.accounts.keys() == ["jobs"]
+  })
+}
+
+test "an inbox that's down isn't taken for a colleague's silence" {
+  with_company(main, () => {
+    Peers.things = billing_things()
+    set_peer("inbox", :down)
+    run = finish("{hurried} --give-up-after 3h")
+    expect run.exit_code == 1 and run.stdout.contains("the request to ravi isn't settled")
+
+    set_peer("inbox", :ok)
+    expect finish().exit_code == 0 and Peers.asked() == ["ravi: docs/a jobs/b"]
+  })
+}
+
+test "an item that turns up just before the deletion gets a successor too" {
+  with_company(main, () => {
+    Peers.things = [Thing { system: "docs", id: "late", appears_after_listings: 1 }]
+    expect finish().exit_code == 0 and Peers.owners() == ["late:ravi"]
+  })
+}
+
+test "a system that only shows an item just before each deletion doesn't keep the run going" {
+  with_company(main, () => {
+    Peers.things = [Thing { system: "docs", id: "shy", flickers: true }]
+    expect finish().exit_code == 1 and Peers.accounts.keys() == ["docs"]
+  })
+}
+
+test "transfers that hang don't keep the ones behind them from being made" {
+  with_company(main, () => {
+    // One round has time for 88 of these.
+    Peers.things = List.filled_by(100, n => Thing { system: "docs", id: "a{n}", is_stuck: true })
+    Peers.things.push(Thing { system: "docs", id: "z" })
+    run = finish("dana --give-up-after 1s")
+    expect run.exit_code == 1 and Peers.owners().last() == "z:ravi"
+    expect run.stdout.contains("couldn't confirm its transfer to ravi")
+  })
+}
+
+test "a system that says yes and moves nothing keeps its account, and the run ends" {
+  with_company(main, () => {
+    Peers.things = billing_things()
+    set_peer_behavior("jobs", Behavior { path: "/transfers", response: :status(200) })
+    run = finish()
+    expect run.exit_code == 1 and Peers.accounts.keys() == ["jobs"]
+    expect run.stdout.contains("ravi accepted it, but it's still listed")
   })
 }

@@ -1,5 +1,6 @@
 // Makes a plan's transfers, in all the systems at once, and notes how each one went.
 import tasks
+import ./items { ItemKey }
 import ./people { PersonId }
 import ./record { Record }
 import ./succession { Move }
@@ -7,13 +8,29 @@ import ./systems { System }
 
 const max_calls_per_system = 8
 
-type Attempt = done(at: Moment) | rejected(at: Moment) | failed(Text)
+// After this long no more calls are begun, so that a slow system doesn't hold up the requests, and
+// no transfer rests on an old look at the directory. The next plan takes up the rest.
+const round_time_limit = 5m
+
+type Attempt = done(at: Moment) | rejected(at: Moment) | failed(Text) | postponed
+
+// Items that keep failing go last, or they could use up every round.
+pub type Mover { failures: Map<ItemKey, Int> }
+
+pub fn Mover.new() -> Mover { Mover { failures: Map() } }
 
 // Returns whether the record has a new outcome.
-pub fn make_moves(edit record: Record, systems: [System], moves: [Move]) -> Bool {
-  lanes = systems.map(system => moves.filter(move => move.item.key.system == system.name))
+pub fn Mover.make_moves(edit self, edit record: Record, systems: [System], moves: [Move]) -> Bool {
+  lanes = systems.map(system => {
+    var lane = moves.filter(move => move.item.key.system == system.name)
+    lane.sort_by_int(move => @failures.get(move.item.key) else 0)
+    lane
+  })
+
+  deadline = Clock.monotonic() + round_time_limit
   results = tasks.map_index(systems.size, lane => {
     tasks.map(lanes[lane], max_tasks: max_calls_per_system, move => {
+      if Clock.monotonic() >= deadline { return Attempt.postponed }
       try_move(systems[lane], record.employee, move)
     })
   })
@@ -21,7 +38,7 @@ pub fn make_moves(edit record: Record, systems: [System], moves: [Move]) -> Bool
   var has_news = false
   for lane, attempts in results {
     for index, attempt in attempts {
-      if note(edit record, lanes[lane][index], attempt) { has_news = true }
+      if @note(edit record, lanes[lane][index], attempt) { has_news = true }
     }
 
     done = attempts.count(attempt => attempt is :done(_))
@@ -41,11 +58,13 @@ fn try_move(system: System, leaver: PersonId, move: Move) -> Attempt {
   }
 }
 
-fn note(edit record: Record, move: Move, attempt: Attempt) -> Bool {
+fn Mover.note(edit self, edit record: Record, move: Move, attempt: Attempt) -> Bool {
   match attempt {
     :done(at) => record.settle_transfer(move.item.key, move.to, :done, at)
     :rejected(at) => record.settle_transfer(move.item.key, move.to, :rejected, at)
+    :postponed => false
     :failed(problem) => {
+      @failures.increment(move.item.key)
       record.explain(move.item.key, "couldn't confirm its transfer to {move.to}: {problem}")
       false
     }

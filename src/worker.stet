@@ -1,4 +1,5 @@
 // The worker, which takes one employee's handover from the inventory to the closed accounts.
+import system { unquoted_line }
 import tasks
 import ./directory { Directory }
 import ./inbox { Inbox }
@@ -8,16 +9,22 @@ import ./record { Record }
 import ./record_file { RecordFile }
 import ./requests { RequestStatus }
 import ./systems { Listing, System }
-import ./transfers
+import ./transfers { Mover }
 
 // The most calls that are made to the inbox at a time.
 const max_calls = 8
 
 pub data Services { directory: Directory, inbox: Inbox, systems: List<System> }
 
-pub data Pace { poll_every: Duration }
+pub data Pace { poll_every: Duration, give_up_after: Duration }
 
-pub type Worker { services: Services, pace: Pace, file: RecordFile, pub readonly record: Record }
+pub type Worker {
+  services: Services,
+  pace: Pace,
+  file: RecordFile,
+  pub readonly record: Record,
+  mover: Mover = Mover.new(),
+}
 
 pub fn Worker.new(
   take services: Services,
@@ -30,35 +37,69 @@ pub fn Worker.new(
 }
 
 pub fn Worker.run(edit self) {
-  @find_successors()
-  _ = @close_empty_accounts()
-  @save()
+  _ = @find_successors()
+
+  // The listing before a deletion may show new items, which need successors in their turn.
+  var has_advanced = true
+  loop {
+    found = @close_empty_accounts()
+    if found.items.is_empty() or not has_advanced { return }
+    has_advanced = @find_successors()
+  }
 }
 
 fn Worker.save(self) { @file.save(@record) }
 
-// Works until no answer is awaited. The systems are only listed again when something has changed.
-fn Worker.find_successors(edit self) {
-  var needs_plan = true
-  loop {
-    next = if needs_plan { @make_plan() } else { Plan {} }
-    now = Clock.now()
-    has_answers = @follow_up_requests()
-    has_moved = @make_moves(next)
+// How one round of work went.
+data Round {
+  has_advanced: Bool = false,  // A request or a transfer was settled.
+  needs_plan: Bool = false,    // The systems have to be listed again.
+  inbox_failed: Bool = false,
+}
 
-    // A transfer can uncover more items, in any system.
-    needs_plan = has_answers or has_moved
-    if needs_plan { continue }
-    if not @record.requests.any(request => request.status is :waiting(due) and now < due) { return }
-    _ = tasks.sleep(@pace.poll_every)
+// Works until nothing is left to do, or until no answer is awaited and all that's left has been
+// failing for too long. Returns whether it settled anything.
+fn Worker.find_successors(edit self) -> Bool {
+  var needs_plan = true, has_advanced = false
+  var stuck_since: MonotonicTime? = none
+  loop {
+    began = Clock.now()
+    round = @work_a_round(needs_plan)
+    needs_plan = round.needs_plan
+    if round.has_advanced {
+      has_advanced = true
+      stuck_since = none
+      continue
+    }
+
+    if @record.requests.any(request => request.status is :waiting(due) and began < due) {
+      stuck_since = none
+    } else {
+      if not needs_plan and not round.inbox_failed { return has_advanced }
+      since = stuck_since else Clock.monotonic()
+      if Clock.monotonic() - since >= @pace.give_up_after { return has_advanced }
+      stuck_since = since
+    }
+
+    _ = tasks.sleep(@pace.poll_every)  // Nothing cancels the worker, so this always waits.
   }
+}
+
+// While it's only waiting for answers, a round calls nothing but the inbox.
+fn Worker.work_a_round(edit self, needs_plan: Bool) -> Round {
+  var round = Round {}
+  next = if needs_plan { @make_plan(edit round) } else { Plan {} }
+  @follow_up_requests(edit round)
+  @make_moves(next, edit round)
+  round
 }
 
 // ## Requests
 
 // The plan is saved before it's acted on, so that a later run knows what may have been done.
-fn Worker.make_plan(edit self) -> Plan {
+fn Worker.make_plan(edit self, edit round: Round) -> Plan {
   inventory = @take_inventory()
+  if not inventory.failed.is_empty() { round.needs_plan = true }
   var next = Plan {}
   if not inventory.items.is_empty() {
     asked = Set.of(@record.requests.map(request => request.colleague)).keys()
@@ -67,7 +108,8 @@ fn Worker.make_plan(edit self) -> Plan {
       next = plan.make_plan(edit @record, inventory.items, colleagues)
     } catch e {
       problem = "couldn't read the organization chart: {e.operator_message()}"
-      Log.line("{problem}")
+      Log.line("{unquoted_line(problem)}")
+      round.needs_plan = true
       for item in inventory.items { @record.explain(item.key, problem) }
     }
   }
@@ -76,30 +118,37 @@ fn Worker.make_plan(edit self) -> Plan {
   next
 }
 
-// Follows up all the open requests at once, and returns whether any of them has been settled.
-fn Worker.follow_up_requests(edit self) -> Bool {
+fn Worker.follow_up_requests(edit self, edit round: Round) {
   open = List
     .filled_by(@record.requests.size, index => index)
     .filter(index => @record.requests[index].is_open())
   statuses = tasks.map(open, max_tasks: max_calls, index => {
     request = @record.requests[index]
-    @services.inbox.follow_up(request, @record.employee) catch e {
+    some(@services.inbox.follow_up(request, @record.employee)) catch e {
       Log.line("couldn't follow up the request to {request.colleague}: {e}")
-      request.status
+      none
     }
   })
 
   var has_changed = false
   for at, index in open {
     edit request = @record.requests[index]
-    if request.status == statuses[at] { continue }
-    request.status = statuses[at]
-    Log.line("request to {request.colleague} for {request.group}: {news(request.status)}")
+    status = statuses[at] else {
+      round.inbox_failed = true
+      continue
+    }
+
+    if status == request.status { continue }
+    request.status = status
     has_changed = true
+    Log.line("request to {request.colleague} for {request.group}: {news(status)}")
+    if not request.is_open() {
+      round.has_advanced = true
+      round.needs_plan = true
+    }
   }
 
   if has_changed { @save() }
-  open.any(index => not @record.requests[index].is_open())
 }
 
 table news(status: RequestStatus) -> LogLine {
@@ -113,11 +162,13 @@ table news(status: RequestStatus) -> LogLine {
 
 // ## Transfers
 
-fn Worker.make_moves(edit self, next: Plan) -> Bool {
-  if next.moves.is_empty() { return false }
-  has_news = transfers.make_moves(edit @record, @services.systems, next.moves)
+fn Worker.make_moves(edit self, next: Plan, edit round: Round) {
+  if next.moves.is_empty() { return }
+  if @mover.make_moves(edit @record, @services.systems, next.moves) { round.has_advanced = true }
   @save()
-  has_news
+
+  // A transfer can uncover more items, in any system, and one that failed has to be tried again.
+  round.needs_plan = true
 }
 
 // ## Accounts
@@ -138,6 +189,7 @@ fn Worker.take_inventory(edit self) -> Inventory {
   @note_findings(systems, findings)
 }
 
+// Returns what turned up in the accounts that had seemed empty.
 fn Worker.close_empty_accounts(edit self) -> Inventory {
   systems = @services.systems.filter(system => {
     account = @record.account(system.name)
@@ -150,7 +202,9 @@ fn Worker.close_empty_accounts(edit self) -> Inventory {
     }
   })
 
-  @note_findings(systems, findings)
+  inventory = @note_findings(systems, findings)
+  @save()
+  inventory
 }
 
 fn Worker.note_findings(edit self, systems: [System], take findings: List<Finding>) -> Inventory {
@@ -165,7 +219,7 @@ fn Worker.note_findings(edit self, systems: [System], take findings: List<Findin
         inventory.items.append(items)
       }
       :failed(problem) => {
-        if account.problem != problem { Log.line("{name}: {problem}") }
+        if account.problem != problem { Log.line("{name}: {unquoted_line(problem)}") }
         account.problem = problem
         inventory.failed.add(name)
       }
