@@ -135,6 +135,11 @@ fn Company.respond_as_system(edit self, system: Str, request: PeerRequest) -> Fa
   match request.route {
     ["GET", "accounts", "dana", "items"] => @list(system, request)
     ["POST", "transfers"] => @transfer(system, request)
+    ["GET", "owner"] => {
+      thing =
+        @things.first_where(each => each.system == system and request.query.get("item") == each.id)
+      FakeResponse { body: json.object().put("owner", thing?.owner).finish() }
+    }
     ["DELETE", "accounts", "dana"] => @delete(system, request.at)
     else => FakeResponse { status: 404 }
   }

@@ -138,7 +138,7 @@ test "a listing that can't be trusted is never taken for an empty one" {
     set_peer_behavior("docs", behavior)
     run = finish()
     expect run.exit_code == 1 and run.stdout.contains("docs: couldn't list it")
-    expect Peers.accounts.keys() == ["docs"]
+    expect Peers.accounts.size == 3
   })
 }
 
@@ -171,12 +171,12 @@ fn saved_record() -> json.Doc {
 
 test "a later run finishes the job, and the record remembers what an earlier one closed" {
   with_company(main, () => {
-    set_peer("jobs", :down)
+    Peers.things = [expenses(["ravi", "tess", "meg", "vic"])]
     expect finish().exit_code == 1
     expect saved_record().at("accounts").at("docs").at("status").text() == "closed"
-    expect saved_record().at("accounts").at("jobs").at("status").text() == "unknown"
+    expect saved_record().at("accounts").at("spend").at("status").text() == "open"
 
-    set_peer("jobs", :ok)
+    Peers.things = []
     run = run_command("dana")
     expect run.exit_code == 0 and run.stdout.contains("Accounts closed: docs, jobs, spend")
   })
@@ -188,6 +188,7 @@ test "an account that an earlier run closed is looked at again" {
     Peers.accounts.add("docs")
     set_peer("docs", :down)
     expect finish().exit_code == 1
+    expect saved_record().at("accounts").at("docs").at("status").text() == "unknown"
   })
 }
 
@@ -361,12 +362,24 @@ test "a service that comes back in time is tried again" {
   })
 }
 
-test "a system that stays down doesn't keep the others from closing" {
+test "a system that stays down holds up the deletions, but not the others' transfers" {
   with_company(main, () => {
     Peers.things = billing_things()
     set_peer("jobs", :down)
     expect finish().exit_code == 1
-    expect Peers.owners() == ["a:ravi", "b:dana"] and Peers.accounts.keys() == ["jobs"]
+    expect Peers.owners() == ["a:ravi", "b:dana"] and Peers.accounts.size == 3
+  })
+}
+
+test "an empty account is kept while an outage holds up a transfer that would uncover its items" {
+  with_company(main, () => {
+    Peers.things = billing_things()
+    Peers.things[1].uncovered_by = "a"
+    set_peer("inbox", :down)
+    expect finish().stdout.contains("jobs: it's empty, but") and Peers.accounts.size == 3
+
+    set_peer("inbox", :ok)
+    expect finish().exit_code == 0 and Peers.owners() == ["a:ravi", "b:ravi"]
   })
 }
 
@@ -412,7 +425,93 @@ test "a system that says yes and moves nothing keeps its account, and the run en
     Peers.things = billing_things()
     set_peer_behavior("jobs", Behavior { path: "/transfers", response: :status(200) })
     run = finish()
-    expect run.exit_code == 1 and Peers.accounts.keys() == ["jobs"]
+    expect run.exit_code == 1 and Peers.accounts.size == 3
     expect run.stdout.contains("ravi accepted it, but it's still listed")
+  })
+}
+
+// ## Lost replies, kills and power cuts
+
+// Each transfer in the record that has this status, as in "a:ravi".
+fn recorded(status: Str) -> List<Text> {
+  var found = List<Text>()
+  saved = saved_record()
+  for member in saved.at("transfers").entries() {
+    for transfer in member.value.items() {
+      if transfer.at("status").text() == status {
+        found.push("{member.name.cut('/').1 else ""}:{transfer.at("to").text()}")
+      }
+    }
+  }
+
+  found.sorted()
+}
+
+test "a transfer that's made after it was reported to have failed is recorded" {
+  with_company(main, () => {
+    Peers.things = billing_things()
+    set_peer_behavior("jobs", Behavior { path: "/transfers", response: :late(20s) })
+    expect finish().exit_code == 0 and recorded("done") == ["a:ravi", "b:ravi"]
+  })
+}
+
+test "a transfer that can't be confirmed is reported as that, until a later run finds out" {
+  with_company(main, () => {
+    Peers.things = billing_things()
+    set_peer_behavior("jobs", Behavior { path: "/transfers", response: :drop })
+    expect finish().stdout.contains("Perhaps handed over, but not confirmed:\n  billing: 1 item")
+    expect recorded("unconfirmed") == ["b:ravi"]
+
+    // Somebody sorts it out by hand.
+    if each(true, false) { Peers.things[1].owner = "vic" } else { _ = Peers.things.pop() }
+    expect finish().exit_code == 0
+    expect recorded("done") == ["a:ravi"] and recorded("overtaken") == ["b:ravi"]
+  })
+}
+
+// The duty has a group of its own, or who is asked next would depend on which answer came first.
+fn set_up_a_tangle() {
+  Peers.things = [
+    Thing { system: "docs", id: "a" },
+    Thing { system: "jobs", id: "b", uncovered_by: "a" },
+    Thing { ..expenses(["tess"]), group: "travel" },
+  ]
+  Peers.attitudes["ravi"] = :declines
+}
+
+fn expect_tangle_handed_over() {
+  expect Peers.owners() == ["a:tess", "b:tess", "e:meg"] and Peers.accounts.is_empty()
+  expect recorded("done") == Peers.owners() and recorded("unconfirmed").is_empty()
+
+  // Rule 7: nobody is asked about an item twice.
+  questions = Peers.messages.values()
+    .flat_map(message => { message.items.keys().map(item => (message.to, item)) })
+  expect Set.of(questions).size == questions.size
+}
+
+test "whatever fails, running it again finishes the handover, and the record is true" {
+  set_time_limit(120s)
+  with_company(main, () => {
+    set_up_a_tangle()
+    first = simulate(() => run_command("dana --poll-every 5s --give-up-after 30s"))
+    if first.exit_code == 0 { expect Peers.accounts.is_empty() }
+
+    run = finish()
+    expect run.exit_code == 0 and run.stdout.contains("Accounts closed: docs, jobs, spend")
+    expect_tangle_handed_over()
+  })
+}
+
+test "it gets there when every service is flaky" {
+  set_time_limit(120s)
+  with_company(main, () => {
+    set_up_a_tangle()
+    services: [Str] = ["directory", "inbox", "docs", "jobs", "spend"]
+    for service in services { set_peer(service, :flaky(25)) }
+    _ = simulate(only: [], () => finish("dana"))
+
+    for service in services { set_peer(service, :ok) }
+    expect finish().exit_code == 0
+    expect_tangle_handed_over()
   })
 }

@@ -35,7 +35,8 @@ pub data Transfer { to: PersonId, group: Text, status: TransferStatus, at: Momen
 pub type TransferStatus =
   | unconfirmed  // It was about to be made, and may have been.
   | done
-  | rejected  // The system won't let this colleague own the item.
+  | rejected   // The system won't let this colleague own the item.
+  | overtaken  // It was never confirmed, and the item has since gone elsewhere or been deleted.
 
 // ## Accounts
 
@@ -57,6 +58,10 @@ pub fn Record.explain(edit self, key: ItemKey, reason: Str) {
 
 pub fn Record.is_complete(self) -> Bool {
   @accounts.all((_, account) => not account.status.may_be_open)
+}
+
+pub fn Account.seems_empty(self) -> Bool {
+  @status is :open and @problem is none and @items_left.is_empty()
 }
 
 pub fn Account.note_gone(edit self) {
@@ -96,4 +101,18 @@ pub fn Record.settle_transfer(
 pub fn Record.rejected_owners(self, key: ItemKey) -> List<PersonId> {
   transfers = @transfers.get(key) else return []
   transfers.filter(transfer => transfer.status is :rejected).map(transfer => transfer.to)
+}
+
+// The unconfirmed transfers in a system whose items have left its latest listing.
+pub fn Record.doubtful_transfers(self, system: Str) -> List<(ItemKey, PersonId)> {
+  var doubtful = List<(ItemKey, PersonId)>()
+  account = @account(system)
+  for key, transfers in @transfers {
+    if key.system != system or account.items_left.has(key.id) { continue }
+    for transfer in transfers {
+      if transfer.status is :unconfirmed { doubtful.push((key, transfer.to)) }
+    }
+  }
+
+  doubtful
 }

@@ -68,6 +68,13 @@ pub fn System.transfer(self, move: Move, from: PersonId) -> TransferAnswer {
   :done
 }
 
+data Ownership is Json { owner: PersonId? }
+
+// Returns none if the item no longer exists.
+pub fn System.owner_of(self, item_id: Str) -> PersonId? {
+  @api.get_json<Ownership>("/owner?item={item_id}").owner
+}
+
 // Deletes the account if it owns nothing, and returns what's there afterward.
 pub fn System.close_if_empty(self, account: PersonId) -> Listing {
   backoff.retry_any_failure(max_attempts: 5, first_delay: 2s, () => {

@@ -2,7 +2,7 @@
 import tasks
 import ./items { ItemKey }
 import ./people { PersonId }
-import ./record { Record }
+import ./record { Record, TransferStatus }
 import ./succession { Move }
 import ./systems { System }
 
@@ -69,4 +69,43 @@ fn Mover.note(edit self, edit record: Record, move: Move, attempt: Attempt) -> B
       false
     }
   }
+}
+
+// ## Transfers whose replies were lost
+
+// Asks who owns each item that has left the listing without a confirmation. `systems` are those
+// that were just listed. Returns how many were settled, and how many are still in doubt.
+pub fn confirm_doubtful(edit record: Record, systems: [System]) -> (Int, Int) {
+  lanes = systems.map(system => record.doubtful_transfers(system.name))
+  deadline = Clock.monotonic() + round_time_limit
+  results = tasks.map_index(systems.size, lane => {
+    tasks.map(lanes[lane], max_tasks: max_calls_per_system, ((key, to)) => {
+      if Clock.monotonic() >= deadline { return none }
+      look_up(systems[lane], key, record.employee, to)
+    })
+  })
+
+  var settled = 0, in_doubt = 0
+  for lane, statuses in results {
+    for index, (key, to) in lanes[lane] {
+      if statuses[index] is some(status) {
+        _ = record.settle_transfer(key, to, status, Clock.now())
+        settled += 1
+      } else {
+        in_doubt += 1
+      }
+    }
+  }
+
+  (settled, in_doubt)
+}
+
+// Returns none if it's still in doubt.
+fn look_up(system: System, key: ItemKey, leaver: PersonId, to: PersonId) -> TransferStatus? {
+  owner = system.owner_of(key.id) catch e {
+    Log.line("couldn't find out who owns {key}: {e}")
+    return none
+  }
+
+  if owner == leaver { none } else if owner == to { :done } else { :overtaken }
 }

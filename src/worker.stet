@@ -37,15 +37,17 @@ pub fn Worker.new(
 }
 
 pub fn Worker.run(edit self) {
-  _ = @find_successors()
-
-  // The listing before a deletion may show new items, which need successors in their turn.
-  var has_advanced = true
-  loop {
+  var ending = @find_successors()
+  var may_go_again = true
+  while ending is not :gave_up {
+    // The listing before a deletion may show new items, which need successors in their turn.
     found = @close_empty_accounts()
-    if found.items.is_empty() or not has_advanced { return }
-    has_advanced = @find_successors()
+    if found.items.is_empty() or not may_go_again { return }
+    ending = @find_successors()
+    may_go_again = ending is :advanced
   }
+
+  @keep_empty_accounts()
 }
 
 fn Worker.save(self) { @file.save(@record) }
@@ -57,17 +59,20 @@ data Round {
   inbox_failed: Bool = false,
 }
 
+// With the first two, no more transfers are in prospect.
+type Ending = advanced | nothing_to_do | gave_up
+
 // Works until nothing is left to do, or until no answer is awaited and all that's left has been
-// failing for too long. Returns whether it settled anything.
-fn Worker.find_successors(edit self) -> Bool {
-  var needs_plan = true, has_advanced = false
+// failing for too long.
+fn Worker.find_successors(edit self) -> Ending {
+  var needs_plan = true, ending = Ending.nothing_to_do
   var stuck_since: MonotonicTime? = none
   loop {
     began = Clock.now()
     round = @work_a_round(needs_plan)
     needs_plan = round.needs_plan
     if round.has_advanced {
-      has_advanced = true
+      ending = :advanced
       stuck_since = none
       continue
     }
@@ -75,9 +80,9 @@ fn Worker.find_successors(edit self) -> Bool {
     if @record.requests.any(request => request.status is :waiting(due) and began < due) {
       stuck_since = none
     } else {
-      if not needs_plan and not round.inbox_failed { return has_advanced }
+      if not needs_plan and not round.inbox_failed { return ending }
       since = stuck_since else Clock.monotonic()
-      if Clock.monotonic() - since >= @pace.give_up_after { return has_advanced }
+      if Clock.monotonic() - since >= @pace.give_up_after { return :gave_up }
       stuck_since = since
     }
 
@@ -100,6 +105,7 @@ fn Worker.work_a_round(edit self, needs_plan: Bool) -> Round {
 fn Worker.make_plan(edit self, edit round: Round) -> Plan {
   inventory = @take_inventory()
   if not inventory.failed.is_empty() { round.needs_plan = true }
+  @confirm_transfers(inventory, edit round)
   var next = Plan {}
   if not inventory.items.is_empty() {
     asked = Set.of(@record.requests.map(request => request.colleague)).keys()
@@ -171,6 +177,13 @@ fn Worker.make_moves(edit self, next: Plan, edit round: Round) {
   round.needs_plan = true
 }
 
+fn Worker.confirm_transfers(edit self, inventory: Inventory, edit round: Round) {
+  systems = @services.systems.filter(system => not inventory.failed.has(system.name))
+  (settled, in_doubt) = transfers.confirm_doubtful(edit @record, systems)
+  if settled > 0 { round.has_advanced = true }
+  if in_doubt > 0 { round.needs_plan = true }
+}
+
 // ## Accounts
 
 // What the systems had to say. `items` leaves out those of a system that `failed`.
@@ -191,10 +204,7 @@ fn Worker.take_inventory(edit self) -> Inventory {
 
 // Returns what turned up in the accounts that had seemed empty.
 fn Worker.close_empty_accounts(edit self) -> Inventory {
-  systems = @services.systems.filter(system => {
-    account = @record.account(system.name)
-    account.status is :open and account.problem is none and account.items_left.is_empty()
-  })
+  systems = @services.systems.filter(system => @record.account(system.name).seems_empty())
 
   findings = tasks.map(systems, system => {
     Finding.listed(system.close_if_empty(@record.employee)) catch e {
@@ -205,6 +215,17 @@ fn Worker.close_empty_accounts(edit self) -> Inventory {
   inventory = @note_findings(systems, findings)
   @save()
   inventory
+}
+
+fn Worker.keep_empty_accounts(edit self) {
+  for system in @services.systems {
+    edit account = @record.account(system.name)
+    if account.seems_empty() {
+      account.problem = "it's empty, but a transfer that's still to come may uncover items in it"
+    }
+  }
+
+  @save()
 }
 
 fn Worker.note_findings(edit self, systems: [System], take findings: List<Finding>) -> Inventory {
