@@ -27,6 +27,12 @@ pub fn Inbox.follow_up(self, request: Request, leaver: PersonId) -> RequestStatu
   status_from(@api.get_json<Reply>("/requests/{request.key}").status, due)
 }
 
+// Takes back an open request whose items have gone elsewhere, and returns its new status.
+pub fn Inbox.call_off(self, request: Request) -> RequestStatus {
+  status = @withdraw(request)
+  if status is :unanswered { :withdrawn } else { status }
+}
+
 // The key was saved beforehand, so sending a request again never makes a second one.
 fn Inbox.send(self, request: Request, leaver: PersonId) -> RequestStatus {
   due = Clock.now() + @answer_time

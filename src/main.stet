@@ -26,6 +26,7 @@ data Options {
   answer_within: Interval = 48h,  // how long each colleague has to answer
   poll_every: Interval = 1m,      // how often to look for answers, or try again
   give_up_after: Interval = 15m,  // how long to keep trying a service that fails
+  ask_again: Bool,                // ask those who declined or didn't answer in earlier runs
 }
 
 type Interval = Duration where 0s < it <= 365 * 24h, "has to be over 0s, and at most a year"
@@ -57,7 +58,8 @@ fn connect(options: Options) -> Services {
 
 fn hand_over(employee: PersonId, services: Services, options: Options) -> Record {
   file = RecordFile.open(options.records?.path() else "records", employee)
-  so_far = file.load(employee) else Record { employee, suspended_at: Clock.now() }
+  var so_far = file.load(employee) else Record { employee, suspended_at: Clock.now() }
+  if options.ask_again { so_far.set_refusals_aside() }
   pace = Pace { poll_every: options.poll_every, give_up_after: options.give_up_after }
   var handover = Worker.new(services, pace, file, so_far)
   handover.run()

@@ -269,6 +269,48 @@ test "a run that's killed while it waits goes on with the same request" {
   })
 }
 
+test "those who refused aren't asked again, unless the operator says so" {
+  with_company(main, () => {
+    Peers.things = [Thing { ..expenses(["tess", "vic"]), barred: ["meg"] }]
+    Peers.attitudes["ravi"] = each(:declines, :ignores)
+    expect finish().exit_code == 1 and Peers.asked() == ["ravi: spend/e", "meg: spend/e"]
+
+    Peers.attitudes["ravi"] = :accepts
+    expect finish().exit_code == 1 and Peers.asked().size == 2
+    expect finish("{hurried} --ask-again").exit_code == 0 and Peers.owners() == ["e:ravi"]
+  })
+}
+
+test "asking again also tries a successor whom the system had rejected" {
+  with_company(main, () => {
+    Peers.things = [Thing { ..expenses(["ravi", "tess", "vic"]), barred: ["meg"] }]
+    expect finish().exit_code == 1
+    Peers.things[0].barred = []
+    expect finish("{hurried} --ask-again").exit_code == 0 and Peers.asked() == ["meg: spend/e"]
+  })
+}
+
+test "a request whose items have gone is called off, unless a system can't be listed" {
+  with_company(main, () => {
+    Peers.things = [Thing { system: "docs", id: "a" }]
+    Peers.attitudes["ravi"] = :ignores
+    first = start_command("dana")
+    wait(1s)
+    first.signal(:kill)
+    wait(1s)
+
+    Peers.things = []
+    set_peer("docs", :down)
+    second = start_command("dana")
+    wait(2m)
+    expect Peers.messages.values()[0].status == "pending"
+
+    set_peer("docs", :ok)
+    expect second.wait_for_exit(2m) == 0 and Peers.messages.values()[0].status == "withdrawn"
+    expect saved_record().at("requests").item(0).at("status").text() == "withdrawn"
+  })
+}
+
 test "a time that makes no sense is refused" {
   with_company(main, () => {
     option = each("--poll-every 0s", "--answer-within 99999999h")

@@ -6,11 +6,15 @@ import ./record { Record }
 import ./requests { Request }
 import ./succession { Move, Step }
 
-pub data Plan { moves: List<Move> = [] }
+pub data Plan {
+  moves: List<Move> = [],
+  needless: Set<Text> = Set(),  // the keys of open requests on which no item is waiting
+}
 
 pub fn make_plan(edit record: Record, items: [Item], colleagues: [Person]) -> Plan {
-  var plan = Plan {}
-  requests_by_group = record.requests.group_by(request => request.group)
+  var plan = Plan {}, awaited = Set<(Text, PersonId)>()
+  requests_by_group =
+    record.requests.filter(request => not request.is_set_aside).group_by(request => request.group)
   for group, members in items.group_by(item => item.group) {
     requests = requests_by_group.get(group) else []
     line = succession.line_for_group(colleagues, requests)
@@ -26,12 +30,20 @@ pub fn make_plan(edit record: Record, items: [Item], colleagues: [Person]) -> Pl
           plan.moves.push(move)
         }
         :ask(colleague) => offers.get_or_insert(colleague, []).push(item)
-        :wait_for(_) | :nobody_left => {}
+        :wait_for(colleague) => awaited.add((group, colleague))
+        :nobody_left => {}
       }
     }
 
     for colleague, offered in offers {
       record.requests.push(new_request(colleague, group, offered))
+      awaited.add((group, colleague))
+    }
+  }
+
+  for request in record.requests {
+    if request.is_open() and not awaited.has((request.group, request.colleague)) {
+      plan.needless.add(request.key)
     }
   }
 

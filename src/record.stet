@@ -38,6 +38,16 @@ pub type TransferStatus =
   | rejected   // The system won't let this colleague own the item.
   | overtaken  // It was never confirmed, and the item has since gone elsewhere or been deleted.
 
+// Lets those who refused be asked again, and those whom a system rejected be tried again.
+pub fn Record.set_refusals_aside(edit self) {
+  for edit request in @requests {
+    if request.is_refusal() { request.is_set_aside = true }
+  }
+
+  for _, edit transfers in @transfers { transfers.retain(each => each.status is not :rejected) }
+  @transfers.retain((_, transfers) => not transfers.is_empty())
+}
+
 // ## Accounts
 
 // What an earlier run saw may no longer be true, so each account has to be looked at again.

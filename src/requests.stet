@@ -7,7 +7,8 @@ pub data Request {
   colleague: PersonId,
   group: Text,
   status: RequestStatus = :unsent,
-  items: Map<ItemKey, Text>,  // each with its description
+  is_set_aside: Bool = false,  // It was refused, but the colleague may be asked again.
+  items: Map<ItemKey, Text>,   // each with its description
 }
 
 pub type RequestStatus =

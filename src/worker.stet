@@ -4,10 +4,11 @@ import tasks
 import ./directory { Directory }
 import ./inbox { Inbox }
 import ./items { Item }
+import ./people { Person }
 import ./plan { Plan }
 import ./record { Record }
 import ./record_file { RecordFile }
-import ./requests { RequestStatus }
+import ./requests { Request, RequestStatus }
 import ./systems { Listing, System }
 import ./transfers { Mover }
 
@@ -24,6 +25,7 @@ pub type Worker {
   file: RecordFile,
   pub readonly record: Record,
   mover: Mover = Mover.new(),
+  needless: Set<Text> = Set(),  // the requests that the latest plan would call off
 }
 
 pub fn Worker.new(
@@ -107,21 +109,30 @@ fn Worker.make_plan(edit self, edit round: Round) -> Plan {
   if not inventory.failed.is_empty() { round.needs_plan = true }
   @confirm_transfers(inventory, edit round)
   var next = Plan {}
-  if not inventory.items.is_empty() {
-    asked = Set.of(@record.requests.map(request => request.colleague)).keys()
-    {
-      colleagues = @services.directory.colleagues(@record.employee, asked)
-      next = plan.make_plan(edit @record, inventory.items, colleagues)
-    } catch e {
-      problem = "couldn't read the organization chart: {e.operator_message()}"
-      Log.line("{unquoted_line(problem)}")
-      round.needs_plan = true
-      for item in inventory.items { @record.explain(item.key, problem) }
-    }
+  {
+    colleagues = if inventory.items.is_empty() { [] } else { @colleagues() }
+    next = plan.make_plan(edit @record, inventory.items, colleagues)
+  } catch e {
+    problem = "couldn't read the organization chart: {e.operator_message()}"
+    Log.line("{unquoted_line(problem)}")
+    round.needs_plan = true
+    for item in inventory.items { @record.explain(item.key, problem) }
   }
 
+  // A system that couldn't be listed may still have items that are waiting on a request.
+  @needless = if inventory.failed.is_empty() { next.needless } else { Set() }
   @save()
   next
+}
+
+fn Worker.colleagues(self) -> List<Person> {
+  asked = Set.of(@record.requests.map(request => request.colleague))
+  @services.directory.colleagues(@record.employee, asked.keys())
+}
+
+fn Worker.follow_up(self, request: Request) -> RequestStatus {
+  if @needless.has(request.key) { return @services.inbox.call_off(request) }
+  @services.inbox.follow_up(request, @record.employee)
 }
 
 fn Worker.follow_up_requests(edit self, edit round: Round) {
@@ -130,7 +141,7 @@ fn Worker.follow_up_requests(edit self, edit round: Round) {
     .filter(index => @record.requests[index].is_open())
   statuses = tasks.map(open, max_tasks: max_calls, index => {
     request = @record.requests[index]
-    some(@services.inbox.follow_up(request, @record.employee)) catch e {
+    some(@follow_up(request)) catch e {
       Log.line("couldn't follow up the request to {request.colleague}: {e}")
       none
     }
@@ -148,7 +159,7 @@ fn Worker.follow_up_requests(edit self, edit round: Round) {
     request.status = status
     has_changed = true
     Log.line("request to {request.colleague} for {request.group}: {news(status)}")
-    if not request.is_open() {
+    if status is :accepted | :declined | :unanswered {
       round.has_advanced = true
       round.needs_plan = true
     }
