@@ -6,6 +6,7 @@ import client
 import io
 import settings
 import system
+import web
 import ./config { Config }
 import ./directory { Directory }
 import ./inbox { Inbox }
@@ -15,6 +16,35 @@ import ./record_file { RecordFile }
 import ./report
 import ./systems { System }
 import ./worker { Pace, Services, Worker }
+
+// An account is deleted only if the latest listing, made for that very try, showed it owning
+// nothing.
+claim before System.delete_account(target, account) inside System.try_to_close {
+  last System.list(listed, owner) returned listing
+    and listed.name == target.name
+    and owner == account
+    and listing is :owns(items)
+    and items.is_empty()
+}
+
+// Sign-in has been suspended before anyone is asked anything, so it can't wait for an answer.
+claim before Inbox.follow_up(_, _, _) { Directory.suspend returned _ }
+claim before Inbox.call_off(_, _) { Directory.suspend returned _ }
+
+// Nor can the employee sign in to make something between a listing and a deletion.
+claim before System.delete_account(_, _) { Directory.suspend returned _ }
+
+// There's no other way to reach the services.
+claim never uses web.Http except [
+  Directory.suspend,
+  Directory.colleagues,
+  Inbox.follow_up,
+  Inbox.call_off,
+  System.list,
+  System.transfer,
+  System.owner_of,
+  System.delete_account,
+]
 
 // Suspends a departing employee's sign-in, finds successors for what they own, and closes their
 // accounts.

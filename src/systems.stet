@@ -77,15 +77,17 @@ pub fn System.owner_of(self, item_id: Str) -> PersonId? {
 
 // Deletes the account if it owns nothing, and returns what's there afterward.
 pub fn System.close_if_empty(self, account: PersonId) -> Listing {
-  backoff.retry_any_failure(max_attempts: 5, first_delay: 2s, () => {
-    listing = @list(account)
-    if listing is :owns(items) and items.is_empty() {
-      @delete_account(account)
-      return :no_account
-    }
+  backoff.retry_any_failure(max_attempts: 5, first_delay: 2s, () => @try_to_close(account))
+}
 
-    listing
-  })
+fn System.try_to_close(self, account: PersonId) -> Listing {
+  listing = @list(account)
+  if listing is :owns(items) and items.is_empty() {
+    @delete_account(account)
+    return :no_account
+  }
+
+  listing
 }
 
 fn System.delete_account(self, account: PersonId) {
