@@ -5,7 +5,7 @@ import server/scenarios {
   Behavior, CommandResult, Peers, checkpoint, read_file, remove_file, run_command, set_peer,
   set_peer_behavior, start_command, wait, write_file,
 }
-import ./fake_company { Company, Employee, Thing, with_company }
+import ./fake_company { Attitude, Company, Employee, Thing, with_company }
 
 with scenarios
 with Peers = Company {}
@@ -367,6 +367,19 @@ test "a colleague who stops being eligible while thinking it over doesn't get th
   })
 }
 
+test "nor does one who becomes a requester between the listing and the transfer" {
+  with_company(main, () => {
+    Peers.things = [expenses([])]
+    set_peer_behavior("spend", Behavior { path: "/transfers", response: :slow(10s) })
+    since = checkpoint()
+    process = start_command("dana")
+    wait(5s)
+    expect since.outgoing_calls("POST /transfers").size == 1 and Peers.owners() == ["e:dana"]
+    Peers.things = [Thing { ..expenses(["ravi"]), version: "2" }]
+    expect process.wait_for_exit(5m) == 0 and Peers.owners() == ["e:tess"]
+  })
+}
+
 test "what a transfer uncovers is offered to the same successor, before any account is closed" {
   with_company(main, () => {
     Peers.things = [
@@ -524,8 +537,10 @@ fn set_up_a_tangle() {
 fn expect_tangle_handed_over() {
   expect Peers.owners() == ["a:tess", "b:tess", "e:meg"] and Peers.accounts.is_empty()
   expect recorded("done") == Peers.owners() and recorded("unconfirmed").is_empty()
+  expect_nobody_asked_twice()
+}
 
-  // Rule 7: nobody is asked about an item twice.
+fn expect_nobody_asked_twice() {
   questions = Peers.messages.values()
     .flat_map(message => { message.items.keys().map(item => (message.to, item)) })
   expect Set.of(questions).size == questions.size
@@ -555,5 +570,73 @@ test "it gets there when every service is flaky" {
     for service in services { set_peer(service, :ok) }
     expect finish().exit_code == 0
     expect_tangle_handed_over()
+  })
+}
+
+// ## A model
+
+// In the order in which they're asked.
+type Colleague = ravi | tess | meg | vic
+type Place = docs | jobs | spend
+
+data Belonging {
+  system: Place,
+  is_in_shared_group: Bool,
+  is_behind_previous: Bool,
+  requesters: List<Colleague>,
+  barred: Colleague?,
+}
+
+type Belongings = List<Belonging> where it.size <= 6
+
+test "each item ends with a willing and eligible colleague, if it has one" (
+  belongings: Belongings,
+  attitudes: [Attitude; 4],
+  leaving: Colleague?,
+) {
+  with_company(main, () => {
+    for colleague in Colleague.all { Peers.attitudes[colleague.name] = attitudes[Int(colleague)] }
+    Peers.staff = Peers.staff.map(person => {
+      Employee { ..person, status: if leaving?.name == person.id { "leaving" } else { "active" } }
+    })
+
+    Peers.thinking_time = 15m
+    for n, belonging in belongings {
+      Peers.things.push(Thing {
+        system: belonging.system.name,
+        id: "{n}",
+        group: if belonging.is_in_shared_group { "shared" } else { "only {n}" },
+        requesters: belonging.requesters.map(colleague => "{colleague.name}"),
+        barred: Colleague.all.filter(each => belonging.barred == each).map(each => "{each.name}"),
+        uncovered_by: if belonging.is_behind_previous { "{n - 1}" } else { none },
+      })
+    }
+
+    run = finish()
+    var kept = Set<Text>(), previous_stayed = false
+    for n, belonging in belongings {
+      is_hidden = belonging.is_behind_previous and previous_stayed
+      willing = Colleague.all.filter(colleague => {
+        attitudes[Int(colleague)] is :accepts
+          and leaving != colleague
+          and belonging.barred != colleague
+          and not belonging.requesters.has(colleague)
+      })
+
+      owner = Peers.things[n].owner
+      previous_stayed = is_hidden or willing.is_empty()
+      if previous_stayed {
+        expect owner == "dana"
+        if not is_hidden { kept.add(belonging.system.name) }
+      } else if belonging.is_in_shared_group {
+        expect willing.any(colleague => colleague.name == owner)
+      } else {
+        expect owner == willing[0].name
+      }
+    }
+
+    expect Peers.accounts == kept and run.exit_code == if kept.is_empty() { 0 } else { 1 }
+    expect recorded("done") == Peers.owners().filter(each => not each.ends_with(":dana"))
+    expect_nobody_asked_twice()
   })
 }
