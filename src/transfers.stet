@@ -43,7 +43,7 @@ pub fn Mover.make_moves(edit self, edit record: Record, systems: [System], moves
 
     done = attempts.count(attempt => attempt is :done(_))
     if not attempts.is_empty() {
-      Log.line("{systems[lane].name}: transferred {done} of {attempts.size}")
+      Log.line("transfers in {systems[lane].name}: {done} of {attempts.size} done")
     }
   }
 

@@ -1,0 +1,34 @@
+#!/usr/bin/env python3
+"""Runs the built program on the demo's company, and kills it once while it waits for an answer."""
+import os
+import pathlib
+import subprocess
+import sys
+
+sys.dont_write_bytecode = True
+sys.path.insert(0, str(pathlib.Path(__file__).resolve().parent.parent / "demo"))
+from company import sample, serving
+
+command = [os.environ["PROGRAM"], "dana", "--answer-within", "2s", "--poll-every", "100ms"]
+company = sample()
+with serving(company, pathlib.Path(".")):
+    with subprocess.Popen(command, stderr=subprocess.PIPE, text=True) as first:
+        assert any("request to meg for travel: sent" in line for line in first.stderr)
+        first.kill()
+    assert company.people["dana"]["status"] == "suspended"
+    run = subprocess.run(command, stdout=subprocess.PIPE, text=True, timeout=60)
+
+assert run.returncode == 1, run
+assert run.stdout == """\
+Sign-in is suspended for dana.
+Handed over:
+  billing: 3 items to tess
+  travel: 1 item to vic
+Accounts closed: docs, scheduler, expenses
+Accounts that couldn't be safely closed:
+  wiki: it still owns 1 item
+    document fax (Fax gateway): no eligible colleague took it
+""", run.stdout
+assert list(company.accounts) == ["wiki"]
+asked = [(each["to"], item) for each in company.requests.values() for item in each["items"]]
+assert len(asked) == len(set(asked)), asked
