@@ -23,6 +23,6 @@ pub fn connect(service: Str, address: Setting, token_file: Path) -> web.Client {
       retry: web.Retry { max_attempts: 3, time_limit: 2 * call_time_limit },
     }
   } catch e {
-    fail error.other("{service}: can't use its address and token: {e}")
+    fail error.other("{service}: can't use its address and the token in {token_file}: {e}")
   }
 }

@@ -81,6 +81,13 @@ test "a mistake in the setup changes nothing" {
   })
 }
 
+test "a missing token is named" {
+  with_company(main, () => {
+    remove_file("tokens/systems/jobs")
+    expect run_command("dana").stderr.contains("tokens/systems/jobs")
+  })
+}
+
 // ## Listing and closing accounts
 
 test "empty accounts are closed, however the employee's id is spelled" {
