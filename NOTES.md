@@ -1,9 +1,10 @@
 # Notes
 
 ## Open questions
-- **What do the company's services look like?** SPEC.md names none. The program speaks a small HTTP API of its own to a directory, an inbox and each system, so a real system needs an adapter.
+- **What do the company's services look like?** SPEC.md names none. The program speaks a small HTTP API of its own (API.md) to a directory, an inbox and each system, so a real system needs an adapter.
 - **Who is asked first?** SPEC.md says only that a request moves along the organization chart. The order chosen is direct reports, teammates, the manager, and then each manager above.
 - **Should the directory have to confirm that the person is leaving?** It doesn't have to, so that an urgent departure isn't held up by paperwork. A mistyped id that belongs to somebody else therefore suspends them.
+- **May an empty account close while another is stuck?** It does if the stuck items have run out of people to ask. It doesn't if the run gave up on a failing service, since a transfer that's still to come may uncover items in it. So one dead system keeps every account open until it's mended or taken out of company.json. On the other hand, a transfer after `--ask-again` could uncover an item in an account that was already closed on an empty listing.
 
 ## Rules that must always hold
 1. My account is deleted only after a fresh listing shows that it owns nothing.
@@ -13,3 +14,19 @@
 5. A refusal or silence never strands an item while there is an eligible colleague left to ask.
 6. The record tells the truth: every transfer is in it, and every account that may still be open is reported.
 7. If the worker is killed and started again, I am not asked the same thing twice, and my answer still counts.
+
+## Other rules
+- A colleague is eligible for an item if they're active and not leaving, aren't one of its requesters (ignoring ASCII case), and its system hasn't rejected them as its owner. That's checked again after they accept.
+- A group is offered whole, less any items for which the colleague isn't eligible. Those go on to the next colleague at once.
+- Items with no group make one group for each system.
+- Items that turn up later need a request of their own. It goes first to whoever has taken part of the group.
+- A refusal or silence covers the whole group, including later items, but doesn't undo an earlier acceptance.
+- The time to answer starts when the inbox confirms the request. A colleague whom the inbox can't reach counts as silent.
+- An answer that comes after the deadline counts, if the request hasn't been withdrawn yet.
+- A request on which no item is waiting any longer is withdrawn, which isn't a refusal. The systems aren't listed while the worker only waits, so this may not be noticed until an answer comes.
+- Someone who was asked stays a candidate if the chart is reorganized.
+- `--ask-again` also tries again a successor whom a system had rejected.
+- No account is deleted while an answer is awaited.
+- A transfer that was never confirmed is recorded as `unconfirmed`, then as `done` if the successor has the item, or as `overtaken` if it has gone elsewhere.
+- A system that's taken out of company.json keeps its last status in the record, and is still reported if that wasn't closed.
+- Each of the three times in the options is over 0s and at most a year.

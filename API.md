@@ -1,0 +1,48 @@
+# What the services have to do
+Each service speaks JSON over HTTPS (or plain HTTP on the same machine), below its address in `company.json`, and gets its token as `Authorization: Bearer …`. All of them use the directory's ids for people. A call has 30 seconds. demo/company.py is a small example.
+
+## The directory
+A person is `{"id": "dana", "status": "active", "manager": "meg"}`. The status is `active`, `leaving` or `suspended`, and the manager may be left out. The leaver has to stay in the directory until the handover is over.
+
+| Call | Reply |
+|-|-|
+| `POST /people/ID/suspend` | The person, now `suspended`. It ends their sign-in everywhere but leaves their jobs running, and can be repeated |
+| `GET /people/ID` | The person, or 404 |
+| `GET /people/ID/reports` | A list of their direct reports, in the order in which to ask them |
+
+## The inbox
+Each call is answered with `{"status": "pending"}`, or `accepted`, `declined` or `withdrawn`. Only `pending` can change.
+
+| Call | What it does |
+|-|-|
+| `PUT /requests/KEY` | Shows a request to a colleague, unless this key has been sent before. 422 means that they can't be reached |
+| `GET /requests/KEY` | Nothing |
+| `POST /requests/KEY/withdraw` | Withdraws it if it's still pending. 404 if it never came |
+
+    {
+      "leaver": "dana", "to": "tess", "group": "billing", "answer_by": "2027-03-03T09:00:00.000Z",
+      "items": { "docs/runbook": "document: Billing runbook" }
+    }
+
+## A system
+`GET /accounts/ID/items` lists everything that would be orphaned or stop running without the account. If there's a `next`, the following page is at `?cursor=NEXT`. With no account, the reply is `{"has_account": false, "items": []}`, and not a 404.
+
+    {
+      "has_account": true,
+      "items": [{
+        "id": "travel", "kind": "approval", "title": "Team travel", "group": "travel",
+        "requesters": ["ravi", "tess"], "version": "7"
+      }],
+      "next": "500"
+    }
+
+- `kind` is any word, such as `document`, `job` or `approval`.
+- `group` is the same for related items, in all systems. It may be left out.
+- `requesters` has everyone whose requests the item's owner approves, with teams spelled out. It's required, and `[]` for most items.
+- `version` has to change whenever `requesters` does.
+
+| Call | Reply |
+|-|-|
+| `POST /transfers` with `{"item": ID, "version": …, "from": "dana", "to": "tess"}` | 200 or 204 once it's done. 409 if the owner or the version is another, checked in the same step as the transfer. 422 if `to` can't own it |
+| `GET /owner?item=ID` | `{"owner": "tess"}`, or `{"owner": null}` if the item no longer exists |
+| `DELETE /accounts/ID` | 200 or 204 once it's gone |
