@@ -39,11 +39,13 @@ data Page is Json { has_account: Bool, items: List<Thing>, next: Text? }
 pub type Attitude = accepts | declines | ignores | unreachable
 
 pub data Message is Json {
+  leaver: Text,
   to: Text,
   group: Text,
   answer_by: Moment,
   items: Map<Text, Text>,
   sent_at: Moment = Moment.epoch(),
+  withdrawn_at: Moment? = none,
   status: Text = "pending",
 }
 
@@ -96,11 +98,25 @@ pub fn Company.asked(self) -> List<Text> {
   @messages.map((_, message) => "{message.to}: {message.items.keys().join(" ")}")
 }
 
+// A colleague agrees to what the request says, so it has to say whose things they are, and what.
+fn Company.is_truthful(self, message: Message) -> Bool {
+  message.leaver == "dana"
+    and not message.items.is_empty()
+    and message.items.all((key, description) => {
+      @things.any(thing => {
+        key == "{thing.system}/{thing.id}"
+          and description == "{thing.kind}: {thing.title}"
+          and message.group == (thing.group else "other items in {thing.system}")
+      })
+    })
+}
+
 fn Company.respond_as_inbox(edit self, request: PeerRequest) -> FakeResponse {
   expect @is_suspended("dana")  // Rule 3.
   [method, "requests", key, ..] = request.route else return FakeResponse { status: 404 }
   if method == "PUT" and not @messages.has(key) {
     sent = json.try_decode<Message>(request.body) else return FakeResponse { status: 400 }
+    expect @is_truthful(sent)  // Rule 4.
     if @attitudes.get(sent.to) == :unreachable { return FakeResponse { status: 422 } }
     @messages[key] = Message { ..sent, sent_at: request.at }
   }
@@ -114,7 +130,11 @@ fn Company.respond_as_inbox(edit self, request: PeerRequest) -> FakeResponse {
     }
   }
 
-  if method == "POST" and message.status == "pending" { message.status = "withdrawn" }
+  if method == "POST" and message.status == "pending" {
+    message.status = "withdrawn"
+    message.withdrawn_at = request.at
+  }
+
   FakeResponse { body: json.object().put("status", message.status).finish() }
 }
 

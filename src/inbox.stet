@@ -22,6 +22,27 @@ type Answer = pending | accepted | declined | withdrawn
 
 // Sends an open request, looks for its answer or ends it, and returns its new status.
 pub fn Inbox.follow_up(self, request: Request, leaver: PersonId) -> RequestStatus {
+  // The colleague is shown the request as it is in the record.
+  claim before Inbox.show(_, key, message) {
+    key == request.key
+      and message.leaver == leaver
+      and message.to == request.colleague
+      and message.group == request.group
+      and identical(message.items, request.items)
+  }
+
+  // The deadline is the one that they were shown, and it doesn't move.
+  claim if succeeds and result is :waiting(due) {
+    request.status == result
+      or (request.status is not :waiting(_)
+        and any Inbox.show(_, _, message) returned _ { message.answer_by == due })
+  }
+
+  // Silence only counts once that time has come.
+  claim before Inbox.withdraw(_, _) {
+    request.status is :waiting(due) and any Clock.now() returned now { now >= due }
+  }
+
   :waiting(due) = request.status else return @send(request, leaver)
   if Clock.now() >= due { return @withdraw(request) }
   status_from(@api.get_json<Reply>("/requests/{request.key}").status, due)
@@ -44,13 +65,17 @@ fn Inbox.send(self, request: Request, leaver: PersonId) -> RequestStatus {
     items: request.items,
   }
 
-  call = web.Request { method: "PUT", body: :json(json.encode(message)) }
-  response = @api.request("/requests/{request.key}", call) catch e {
+  answer = @show(request.key, message) catch e {
     if e.code == "422" { return :unanswered }  // The inbox has no way to reach them.
     fail e
   }
 
-  status_from(response.parse_json<Reply>().status, due)
+  status_from(answer, due)
+}
+
+fn Inbox.show(self, key: Str, message: Message) -> Answer {
+  call = web.Request { method: "PUT", body: :json(json.encode(message)) }
+  @api.request("/requests/{key}", call).parse_json<Reply>().status
 }
 
 // The inbox keeps an answer that came first, so one that's given at the last moment still counts.

@@ -242,6 +242,31 @@ test "related items make one request, which refusals and silence move along the 
   })
 }
 
+test "a request says who is leaving, what's offered and by when to answer" {
+  with_company(main, () => {
+    Peers.things = [
+      Thing { system: "docs", id: "a", title: "Billing runbook" },
+      Thing { system: "jobs", id: "b", kind: "job", title: "Nightly invoices" },
+    ]
+    expect finish("Dana").exit_code == 0
+    [message] = Peers.messages.values() else panic("there was one")
+    expect (message.leaver, message.to, message.group) == ("dana", "ravi", "billing")
+    expect message.items.keys() == ["docs/a", "jobs/b"]
+    expect message.items.values() == ["document: Billing runbook", "job: Nightly invoices"]
+    expect 48h - 1s <= message.answer_by - message.sent_at <= 48h
+  })
+}
+
+test "a request stays open until the time that it shows, and no longer than one more poll" {
+  with_company(main, () => {
+    Peers.things = billing_things()
+    Peers.attitudes["ravi"] = :ignores
+    expect finish("dana --answer-within 1h --poll-every 7m").exit_code == 0
+    message = Peers.messages.values()[0]
+    expect message.withdrawn_at is some(ended) and 0s <= ended - message.answer_by <= 7m
+  })
+}
+
 test "sign-in is suspended, and every group is asked about, before anyone has answered" {
   with_company(main, () => {
     Peers.things = billing_things() + [Thing { system: "docs", id: "c", group: none }]
