@@ -1,5 +1,5 @@
 # What the services have to do
-Each service speaks JSON over HTTPS (or plain HTTP on the same machine), below its address in `company.json`, and gets its token as `Authorization: Bearer …`. All of them use the directory's ids for people. A call has 30 seconds. demo/company.py is a small example.
+Each service speaks JSON over HTTPS (or plain HTTP on the same machine), below its address in `company.json`, and gets its token as `Authorization: Bearer …`. All of them use the directory's ids for people. A call has 30 seconds. A reply with a body to read has to be a 200, or a 201 to a POST or a PUT. Any other 2xx, such as 202 or 206, counts as a failure, and the call is tried again. demo/company.py is a small example.
 
 ## The directory
 A person is `{"id": "dana", "status": "active", "manager": "meg"}`. The status is `active`, `leaving` or `suspended`, and the manager may be left out. The leaver has to stay in the directory until the handover is over.

@@ -3,6 +3,7 @@ import backoff
 import error
 import web
 import ./people { Person, PersonId }
+import ./replies
 
 pub data Directory { api: web.Client }
 
@@ -11,7 +12,7 @@ pub data Directory { api: web.Client }
 pub fn Directory.suspend(self, id: PersonId) -> PersonId {
   var retries = backoff.Backoff.new(max_attempts: 7, first_delay: 1s, max_delay: 30s)
   loop {
-    person = @api.post_json<Person>("/people/{id}/suspend", `{}`, :repeatable) catch e {
+    person = replies.ask<Person>(@api, "/people/{id}/suspend", "POST", :json(`{}`)) catch e {
       if not is_refusal(e) and retries.wait() { continue }
       fail e
     }
@@ -34,7 +35,7 @@ pub fn Directory.colleagues(self, leaver: PersonId, already_asked: [PersonId]) -
   }
 
   var line = @reports_of(leaver)
-  managers = @managers_of(@api.get_json<Person>("/people/{leaver}"))
+  managers = @managers_of(replies.get<Person>(@api, "/people/{leaver}"))
   if managers.first() is some(manager) { line += @reports_of(manager.id) }
   line += managers
   for id in already_asked {
@@ -59,9 +60,9 @@ fn Directory.managers_of(self, employee: Person) -> List<Person> {
 }
 
 fn Directory.reports_of(self, id: PersonId) -> List<Person> {
-  @api.get_json<List<Person>>("/people/{id}/reports")
+  replies.get<List<Person>>(@api, "/people/{id}/reports")
 }
 
 fn Directory.find(self, id: PersonId) -> Person? {
-  @api.get_json<Person>("/people/{id}") catch error.Error { cause: :missing, .. } { none }
+  replies.get<Person>(@api, "/people/{id}") catch error.Error { cause: :missing, .. } { none }
 }

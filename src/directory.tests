@@ -1,5 +1,5 @@
 import settings
-import server/scenarios { Peers, run_command, set_peer }
+import server/scenarios { Behavior, Peers, run_command, set_peer, set_peer_behavior }
 import ./config { Config }
 import ./fake_company { Company, Employee, with_company }
 
@@ -47,6 +47,19 @@ test "the line ends at a manager who has gone" {
 test "a directory in trouble isn't taken for an empty chart" {
   with_company(print_line, () => {
     set_peer("directory", :status(each(404, 500)))
+    expect run_command("").exit_code == 1
+  })
+}
+
+test "nor is a list of reports that's unfinished or partial" {
+  with_company(print_line, () => {
+    behavior = Behavior {
+      path: "/people/meg/reports",
+      response: :status(each(202, 206)),
+      body: "[]",
+    }
+
+    set_peer_behavior("directory", behavior)
     expect run_command("").exit_code == 1
   })
 }

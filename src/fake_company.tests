@@ -114,7 +114,8 @@ fn Company.is_truthful(self, message: Message) -> Bool {
 fn Company.respond_as_inbox(edit self, request: PeerRequest) -> FakeResponse {
   expect @is_suspended("dana")  // Rule 3.
   [method, "requests", key, ..] = request.route else return FakeResponse { status: 404 }
-  if method == "PUT" and not @messages.has(key) {
+  is_new = method == "PUT" and not @messages.has(key)
+  if is_new {
     sent = json.try_decode<Message>(request.body) else return FakeResponse { status: 400 }
     expect @is_truthful(sent)  // Rule 4.
     if @attitudes.get(sent.to) == :unreachable { return FakeResponse { status: 422 } }
@@ -135,7 +136,8 @@ fn Company.respond_as_inbox(edit self, request: PeerRequest) -> FakeResponse {
     message.withdrawn_at = request.at
   }
 
-  FakeResponse { body: json.object().put("status", message.status).finish() }
+  body = json.object().put("status", message.status).finish()
+  FakeResponse { status: if is_new { 201 } else { 200 }, body }
 }
 
 // ## The systems

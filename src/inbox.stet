@@ -4,6 +4,7 @@ import json { Json }
 import web
 import ./items { ItemKey }
 import ./people { PersonId }
+import ./replies
 import ./requests { Request, RequestStatus }
 
 // `answer_time` is how long a colleague has to answer, once a request has reached them.
@@ -45,7 +46,7 @@ pub fn Inbox.follow_up(self, request: Request, leaver: PersonId) -> RequestStatu
 
   :waiting(due) = request.status else return @send(request, leaver)
   if Clock.now() >= due { return @withdraw(request) }
-  status_from(@api.get_json<Reply>("/requests/{request.key}").status, due)
+  status_from(replies.get<Reply>(@api, "/requests/{request.key}").status, due)
 }
 
 // Takes back an open request whose items have gone elsewhere, and returns its new status.
@@ -74,16 +75,16 @@ fn Inbox.send(self, request: Request, leaver: PersonId) -> RequestStatus {
 }
 
 fn Inbox.show(self, key: Str, message: Message) -> Answer {
-  call = web.Request { method: "PUT", body: :json(json.encode(message)) }
-  @api.request("/requests/{key}", call).parse_json<Reply>().status
+  replies.ask<Reply>(@api, "/requests/{key}", "PUT", :json(json.encode(message))).status
 }
 
 // The inbox keeps an answer that came first, so one that's given at the last moment still counts.
 fn Inbox.withdraw(self, request: Request) -> RequestStatus {
-  reply = @api.post_json<Reply>(
+  reply = replies.ask<Reply>(
+    @api,
     "/requests/{request.key}/withdraw",
-    `{}`,
-    :repeatable,
+    "POST",
+    :json(`{}`),
   ) catch error.Error { cause: :missing, .. } {
     return :unanswered
   }

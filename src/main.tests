@@ -47,6 +47,7 @@ test "a suspension that isn't confirmed stops the run" {
         Behavior { response: :down },
         Behavior { response: :status(403) },
         Behavior { body: `{"id":"dana","status":"active"}` },
+        Behavior { response: :status(202), body: `{"id":"dana","status":"suspended"}` },
       ),
     )
     run = run_command("dana")
@@ -146,6 +147,23 @@ test "a listing that can't be trusted is never taken for an empty one" {
     run = finish()
     expect run.exit_code == 1 and run.stdout.contains("docs: couldn't list it")
     expect Peers.accounts.size == 3
+  })
+}
+
+test "nor is one that's unfinished or partial, on any page" {
+  with_company(main, () => {
+    Peers.things = ["a", "b", "c"].map(id => Thing { system: "docs", id })
+    behavior = Behavior {
+      path: each("/accounts/dana/items", "/accounts/dana/items?cursor"),
+      response: :status(each(201, 202, 203, 204, 206)),
+      body: each(`{"has_account":true,"items":[]}`, `{"has_account":false,"items":[]}`),
+    }
+
+    set_peer_behavior("docs", behavior)
+    since = checkpoint()
+    run = finish()
+    expect run.exit_code == 1 and run.stdout.contains("docs: couldn't list it")
+    expect since.outgoing_calls("DELETE").is_empty() and Peers.asked().is_empty()
   })
 }
 
@@ -479,6 +497,16 @@ test "an inbox that's down isn't taken for a colleague's silence" {
 
     set_peer("inbox", :ok)
     expect finish().exit_code == 0 and Peers.asked() == ["ravi: docs/a jobs/b"]
+  })
+}
+
+test "a request that the inbox has only queued hasn't been sent" {
+  with_company(main, () => {
+    Peers.things = billing_things()
+    set_peer_behavior("inbox", Behavior { response: :status(202), body: `{"status":"pending"}` })
+    run = finish("{hurried} --give-up-after 3h")
+    expect run.exit_code == 1 and run.stdout.contains("the request to ravi isn't settled")
+    expect saved_record().at("requests").item(0).at("status").text() == "unsent"
   })
 }
 

@@ -5,6 +5,7 @@ import json { Json }
 import web
 import ./items { Item, ItemKey }
 import ./people { PersonId }
+import ./replies
 import ./succession { Move }
 
 pub data System { name: Text, api: web.Client }
@@ -26,17 +27,42 @@ data ListedItem {
 
 // Lists all that the account owns. It fails unless it has read every page.
 pub fn System.list(self, account: PersonId) -> Listing {
+  claim if succeeds {
+    every web.Client.request returned response { response.status == 200 }
+  }
+
+  claim if succeeds { last replies.get<Page> returned page and page.next is none }
+
+  // An account is only said to be missing, or empty, if every page says so.
+  claim if succeeds and result is :no_account {
+    every replies.get<Page> returned page { not page.has_account and page.items.is_empty() }
+  }
+
+  claim if succeeds and result is :owns(items) and items.is_empty() { were_all_pages_empty() }
+
   var found = Map<Text, Item>(), cursors = Set<Text>()
-  var page = @api.get_json<Page>("/accounts/{account}/items")
+  var page = replies.get<Page>(@api, "/accounts/{account}/items")
   if not page.has_account and page.items.is_empty() and page.next is none { return :no_account }
 
   loop {
+    invariant if found.is_empty() and page.items.is_empty() { were_all_pages_empty() }
+
     if not page.has_account { fail error.other("its listing contradicts itself") }
-    for listed in page.items { found[listed.id] = @item_from(listed) }
+    spec had_none = found.is_empty()
+    for at, listed in page.items {
+      invariant found.is_empty() == (had_none and at == 0)
+
+      found[listed.id] = @item_from(listed)
+    }
+
     cursor = page.next else return :owns(found.values())
     if not cursors.add(cursor) { fail error.other("its listing goes round in circles") }
-    page = @api.get_json<Page>("/accounts/{account}/items?cursor={cursor}")
+    page = replies.get<Page>(@api, "/accounts/{account}/items?cursor={cursor}")
   }
+}
+
+spec fn were_all_pages_empty() -> Bool {
+  every replies.get<Page> returned page { page.items.is_empty() }
 }
 
 fn System.item_from(self, listed: ListedItem) -> Item {
@@ -72,7 +98,7 @@ data Ownership is Json { owner: PersonId? }
 
 // Returns none if the item no longer exists.
 pub fn System.owner_of(self, item_id: Str) -> PersonId? {
-  @api.get_json<Ownership>("/owner?item={item_id}").owner
+  replies.get<Ownership>(@api, "/owner?item={item_id}").owner
 }
 
 // Deletes the account if it owns nothing, and returns what's there afterward.
