@@ -59,7 +59,7 @@ pub shared type Company {
   pub attitudes: Map<Text, Attitude> = Map(),      // Everyone else accepts.
   pub thinking_time: Duration = 0s,
   pub messages: Map<Text, Message> = Map(),
-  pub fails_to_delete: Bool = false,
+  pub puts_off_deletion: Int? = none,  // It answers with this status, and keeps the account.
   pub listings: Map<Text, Int> = Map(),
   pub listed_empty_at: Map<Text, Moment> = Map(),
 }
@@ -207,7 +207,7 @@ fn Company.delete(edit self, system: Str, now: Moment) -> FakeResponse {
   expect @listed_empty_at.get(system) is some(listed_at) and now - listed_at <= 1m
   expect @owned_by_dana(system).is_empty() and @is_suspended("dana")
 
-  if @fails_to_delete { return FakeResponse { status: 503 } }
+  if @puts_off_deletion is some(status) { return FakeResponse { status } }
   FakeResponse { status: if @accounts.swap_remove(system) { 204 } else { 404 } }
 }
 

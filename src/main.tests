@@ -170,12 +170,25 @@ test "nor is one that's unfinished or partial, on any page" {
 test "each try at a deletion has a listing of its own" {
   with_company(main, () => {
     Peers.accounts = Set.of(["docs"])
-    Peers.fails_to_delete = true
+    Peers.puts_off_deletion = 503
     since = checkpoint()
     run = run_command("dana")
     expect run.exit_code == 1 and run.stdout.contains("docs: couldn't confirm its deletion")
     expect since.outgoing_calls("DELETE").size == 5
     expect since.outgoing_calls("GET /accounts").size == 3 + 5
+  })
+}
+
+test "a deletion that's only queued isn't recorded as done, until the account has gone" {
+  with_company(main, () => {
+    Peers.accounts = Set.of(["docs"])
+    Peers.puts_off_deletion = each(201, 202, 206)
+    run = run_command("dana")
+    expect run.exit_code == 1 and run.stdout.contains("docs: couldn't confirm its deletion")
+    expect saved_record().at("accounts").at("docs").at("status").text() == "open"
+
+    Peers.accounts = Set()
+    expect run_command("dana").stdout.contains("Accounts closed: docs\n")
   })
 }
 
@@ -581,6 +594,22 @@ test "a transfer that can't be confirmed is reported as that, until a later run 
     if each(true, false) { Peers.things[1].owner = "vic" } else { _ = Peers.things.pop() }
     expect finish().exit_code == 0
     expect recorded("done") == ["a:ravi"] and recorded("overtaken") == ["b:ravi"]
+  })
+}
+
+test "a transfer that's only queued isn't recorded as done, until the successor has the item" {
+  with_company(main, () => {
+    Peers.things = billing_things()
+    set_peer_behavior("jobs", Behavior {
+      path: "/transfers",
+      response: :status(each(201, 202, 206)),
+    })
+
+    expect finish().exit_code == 1
+    expect recorded("done") == ["a:ravi"] and recorded("unconfirmed") == ["b:ravi"]
+
+    Peers.things[1].owner = "ravi"
+    expect finish().exit_code == 0 and recorded("done") == ["a:ravi", "b:ravi"]
   })
 }
 

@@ -84,6 +84,17 @@ pub type TransferAnswer = done | rejected
 // The system refuses it if the item has changed since it was listed, and so may have a requester
 // that the move wasn't checked against.
 pub fn System.transfer(self, move: Move, from: PersonId) -> TransferAnswer {
+  claim before json.encode<TransferOrder>(order) {
+    order.item == move.item.key.id
+      and order.version == move.item.version
+      and order.from == from
+      and order.to == move.to
+  }
+
+  claim if succeeds and result is :done {
+    last web.Client.post returned response and response.status is 200 | 204
+  }
+
   order = TransferOrder { item: move.item.key.id, version: move.item.version, from, to: move.to }
   response = @api.post("/transfers", :json(json.encode(order))) catch e {
     if e.code == "422" { return :rejected }
@@ -107,6 +118,11 @@ pub fn System.close_if_empty(self, account: PersonId) -> Listing {
 }
 
 fn System.try_to_close(self, account: PersonId) -> Listing {
+  // It only says that the account has gone if the system said so.
+  claim if succeeds and result is :no_account {
+    System.list returned :no_account or System.delete_account returned _
+  }
+
   listing = @list(account)
   if listing is :owns(items) and items.is_empty() {
     @delete_account(account)
@@ -117,6 +133,12 @@ fn System.try_to_close(self, account: PersonId) -> Listing {
 }
 
 fn System.delete_account(self, account: PersonId) {
+  claim if succeeds {
+    last web.Client.request returned response and response.status is 200 | 204
+  }
+
+  claim web.Http.send.calls.size <= 1
+
   // The client mustn't repeat this by itself, since each try needs a listing of its own.
   response = @api.request("/accounts/{account}", web.Request { method: "DELETE", effect: :once })
   if not is_done(response) { fail error.other("it didn't confirm the deletion") }
