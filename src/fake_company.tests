@@ -196,7 +196,7 @@ fn Company.transfer(edit self, system: Str, request: PeerRequest) -> FakeRespons
     return FakeResponse { status: 409 }
   }
 
-  expect not thing.requesters.has(to)  // Rule 2.
+  expect not thing.requesters.any(each => each.equals_no_case_ascii(to))  // Rule 2.
   if thing.barred.has(to) { return FakeResponse { status: 422 } }
   thing.owner = to
   FakeResponse { status: 204 }

@@ -139,6 +139,7 @@ test "a listing that can't be trusted is never taken for an empty one" {
       Behavior { response: :stall },
       Behavior { response: :status(404) },
       Behavior { body: `{"has_account":true}` },
+      Behavior { body: `{"items":[]}` },
       Behavior { body: `{"has_account":true,"items":null}` },
       Behavior { body: `{"has_account":true,"items":[],"next":"again"}` },
       Behavior { body: `{"has_account":false,"items":[],"next":"more"}` },
@@ -389,7 +390,7 @@ fn expenses(requesters: List<Text>) -> Thing {
 
 test "a group goes to whoever accepts it, apart from approving their own requests" {
   with_company(main, () => {
-    Peers.things = billing_things() + [expenses(["ravi", "tess"])]
+    Peers.things = billing_things() + [expenses([each("ravi", "RAVI"), "tess"])]
     run = finish()
     expect run.exit_code == 0 and Peers.accounts.is_empty()
     expect Peers.owners() == ["a:ravi", "b:ravi", "e:meg"]
@@ -411,6 +412,24 @@ test "a duty that only its requesters could take keeps its account open" {
     Peers.things = [expenses(["ravi", "tess", "meg", "vic"])]
     expect finish().exit_code == 1 and Peers.asked().is_empty()
     expect Peers.accounts.keys() == ["spend"]
+  })
+}
+
+test "a listing that doesn't say who an item's requesters are isn't used" {
+  with_company(main, () => {
+    Peers.things = [expenses(["ravi"])]
+    fields = each(
+      `"version":"1"`,
+      `"version":"1","requesters":null`,
+      `"version":"1","requesters":"ravi"`,
+      `"requesters":[]`,  // Without a version, the system can't tell whether that's still so.
+    )
+    item = `{"id":"e","kind":"approval","title":"Untitled","group":"billing",` + fields + "}"
+    body = `{"has_account":true,"items":[` + item + "]}"
+    set_peer_behavior("spend", Behavior { path: "/accounts", body })
+    run = finish()
+    expect run.exit_code == 1 and run.stdout.contains("spend: couldn't list it")
+    expect Peers.asked().is_empty() and Peers.owners() == ["e:dana"]
   })
 }
 

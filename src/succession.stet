@@ -5,8 +5,9 @@ import ./requests { Request }
 
 // An item and its new owner. Only `next_step` makes one, and a transfer needs one.
 pub type Move { pub readonly item: Item, pub readonly to: PersonId }
-  // Nobody is made the approver of their own requests.
+  // Nobody is made the approver of their own requests, in whatever case their id is written.
   claim not @item.requesters.has(@to)
+  claim every requester in @item.requesters { requester.lower_ascii() != @to.lower_ascii() }
 
 pub type Step = transfer(Move) | wait_for(PersonId) | ask(PersonId) | nobody_left
 
@@ -38,16 +39,28 @@ fn owes_answer(id: PersonId, requests: [Request]) -> Bool {
   requests.any(each => each.colleague == id and each.is_open())
 }
 
+// The claims' own words for eligibility and consent. They share nothing with the code above, so
+// that a slip there can't change them too.
+spec fn could_own(person: Person, item: Item, rejected: [PersonId]) -> Bool {
+  person.status is :active
+    and not rejected.has(person.id)
+    and every requester in item.requesters { requester.lower_ascii() != person.id.lower_ascii() }
+}
+
+pub spec fn has_agreed(id: PersonId, item: Item, requests: [Request]) -> Bool {
+  any request in requests {
+    request.colleague == id and request.status is :accepted and request.items.has(item.key)
+  }
+}
+
 // Decides what happens to an item next. `line` has the colleagues in the order in which they're
 // asked, and `requests` are those that have been made for the item's group.
 pub fn next_step(item: Item, line: [Person], requests: [Request], rejected: [PersonId]) -> Step {
-  // An item goes only to an active colleague who accepted a request that listed it.
+  // An item goes only to an eligible colleague who accepted a request that listed it.
   claim if result is :transfer(move) {
     move.item == item
-      and line.any(person => person.id == move.to and person.status is :active)
-      and requests.any(each => {
-        each.colleague == move.to and each.status is :accepted and each.items.has(item.key)
-      })
+      and line.any(person => person.id == move.to and could_own(person, item, rejected))
+      and has_agreed(move.to, item, requests)
   }
 
   // Nobody is asked to approve their own requests, or about a group that they've refused or are
@@ -65,9 +78,16 @@ pub fn next_step(item: Item, line: [Person], requests: [Request], rejected: [Per
 
   claim if result is :nobody_left {
     every person in line {
-      if is_eligible(person, item, rejected) {
+      if could_own(person, item, rejected) {
         requests.any(each => each.colleague == person.id and each.status is :declined | :unanswered)
       }
+    }
+  }
+
+  // An acceptance counts, whatever anyone else has said.
+  claim every person in line {
+    if could_own(person, item, rejected) and has_agreed(person.id, item, requests) {
+      result is :transfer(_)
     }
   }
 
