@@ -59,7 +59,8 @@ pub shared type Company {
   pub attitudes: Map<Text, Attitude> = Map(),      // Everyone else accepts.
   pub thinking_time: Duration = 0s,
   pub messages: Map<Text, Message> = Map(),
-  pub puts_off_deletion: Int? = none,  // It answers with this status, and keeps the account.
+  pub fails_to_withdraw: Bool = false,  // It answers that the request is still pending.
+  pub puts_off_deletion: Int? = none,   // It answers with this status, and keeps the account.
   pub listings: Map<Text, Int> = Map(),
   pub listed_empty_at: Map<Text, Moment> = Map(),
 }
@@ -131,7 +132,7 @@ fn Company.respond_as_inbox(edit self, request: PeerRequest) -> FakeResponse {
     }
   }
 
-  if method == "POST" and message.status == "pending" {
+  if method == "POST" and message.status == "pending" and not @fails_to_withdraw {
     message.status = "withdrawn"
     message.withdrawn_at = request.at
   }

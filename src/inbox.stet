@@ -44,6 +44,8 @@ pub fn Inbox.follow_up(self, request: Request, leaver: PersonId) -> RequestStatu
     request.status is :waiting(due) and any Clock.now() returned now { now >= due }
   }
 
+  claim if succeeds { is_inboxs_answer(result) and result is not :withdrawn }
+
   :waiting(due) = request.status else return @send(request, leaver)
   if Clock.now() >= due { return @withdraw(request) }
   status_from(replies.get<Reply>(@api, "/requests/{request.key}").status, due)
@@ -51,8 +53,26 @@ pub fn Inbox.follow_up(self, request: Request, leaver: PersonId) -> RequestStatu
 
 // Takes back an open request whose items have gone elsewhere, and returns its new status.
 pub fn Inbox.call_off(self, request: Request) -> RequestStatus {
+  claim if succeeds {
+    is_inboxs_answer(result) and result is not :waiting(_) | :unanswered
+  }
+
   status = @withdraw(request)
   if status is :unanswered { :withdrawn } else { status }
+}
+
+// A request's new status is what the inbox has just said. So one that's still pending isn't taken
+// for silence, and only a 404 or a 422 ends one without a reply.
+spec fn is_inboxs_answer(status: RequestStatus) -> Bool {
+  is_reply = last replies.ask<Reply> returned reply and match reply.status {
+    :pending => status is :waiting(_)
+    :accepted => status is :accepted
+    :declined => status is :declined
+    :withdrawn => status is :unanswered | :withdrawn
+  }
+
+  is_absent = any replies.ask<Reply> failed e { e.cause is :missing or e.code == "422" }
+  is_reply or (is_absent and status is :unanswered | :withdrawn)
 }
 
 // The key was saved beforehand, so sending a request again never makes a second one.

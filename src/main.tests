@@ -320,6 +320,32 @@ test "an answer between the last poll and the deadline counts" {
   })
 }
 
+test "a request that the inbox hasn't withdrawn isn't silence, and its answer still counts" {
+  with_company(main, () => {
+    Peers.things = billing_things()
+    Peers.attitudes["ravi"] = :ignores
+    Peers.fails_to_withdraw = true
+    run = finish()
+    expect run.exit_code == 1 and run.stdout.contains("the request to ravi isn't settled")
+    expect Peers.asked() == ["ravi: docs/a jobs/b"] and Peers.accounts.size == 3
+
+    Peers.attitudes["ravi"] = :accepts
+    expect finish().exit_code == 0 and Peers.owners() == ["a:ravi", "b:ravi"]
+  })
+}
+
+test "a request that the inbox has lost moves on at its deadline" {
+  with_company(main, () => {
+    Peers.things = billing_things()
+    Peers.attitudes["ravi"] = :ignores
+    process = start_command(hurried)
+    wait(5m)
+    Peers.messages.clear()
+    expect process.wait_for_exit(50m) is none and Peers.asked().is_empty()
+    expect process.wait_for_exit(20m) == 0 and Peers.owners() == ["a:tess", "b:tess"]
+  })
+}
+
 test "a run that's killed while it waits goes on with the same request" {
   with_company(main, () => {
     Peers.things = billing_things()
@@ -372,6 +398,26 @@ test "a request whose items have gone is called off, unless a system can't be li
     set_peer("docs", :ok)
     expect second.wait_for_exit(2m) == 0 and Peers.messages.values()[0].status == "withdrawn"
     expect saved_record().at("requests").item(0).at("status").text() == "withdrawn"
+  })
+}
+
+test "a request that's called off is only settled when the inbox says how it ended" {
+  with_company(main, () => {
+    Peers.things = [Thing { system: "docs", id: "a" }]
+    Peers.attitudes["ravi"] = :ignores
+    first = start_command("dana")
+    wait(1s)
+    first.signal(:kill)
+    wait(1s)
+
+    Peers.things = []
+    Peers.fails_to_withdraw = true
+    second = start_command("dana")
+    expect second.wait_for_exit(5m) is none and Peers.accounts.size == 3
+
+    Peers.attitudes["ravi"] = :declines
+    expect second.wait_for_exit(2m) == 0
+    expect saved_record().at("requests").item(0).at("status").text() == "declined"
   })
 }
 
