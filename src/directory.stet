@@ -10,6 +10,14 @@ pub data Directory { api: web.Client }
 // Suspends sign-in, and returns the id as the directory spells it. It tries for about a minute
 // while the directory is in trouble, and not at all once it has been refused.
 pub fn Directory.suspend(self, id: PersonId) -> PersonId {
+  // It only succeeds if the directory has said that this very person is suspended.
+  claim if succeeds {
+    result.lower_ascii() == id.lower_ascii()
+      and last replies.ask<Person> returned person
+      and person.id == result
+      and person.status is :suspended
+  }
+
   var retries = backoff.Backoff.new(max_attempts: 7, first_delay: 1s, max_delay: 30s)
   loop {
     person = replies.ask<Person>(@api, "/people/{id}/suspend", "POST", :json(`{}`)) catch e {
@@ -17,8 +25,15 @@ pub fn Directory.suspend(self, id: PersonId) -> PersonId {
       fail e
     }
 
+    check_is_about(id, person)
     if person.status is not :suspended { fail error.other("the directory left it working") }
     return person.id
+  }
+}
+
+fn check_is_about(id: PersonId, reply: Person) {
+  if not people.is_same_id(reply.id, id) {
+    fail error.other("the directory was asked about {id}, and answered about {reply.id}")
   }
 }
 
@@ -35,7 +50,7 @@ pub fn Directory.colleagues(self, leaver: PersonId, already_asked: [PersonId]) -
   }
 
   var line = @reports_of(leaver)
-  managers = @managers_of(replies.get<Person>(@api, "/people/{leaver}"))
+  managers = @managers_of(@person(leaver))
   if managers.first() is some(manager) { line += @reports_of(manager.id) }
   line += managers
   for id in already_asked {
@@ -64,5 +79,11 @@ fn Directory.reports_of(self, id: PersonId) -> List<Person> {
 }
 
 fn Directory.find(self, id: PersonId) -> Person? {
-  replies.get<Person>(@api, "/people/{id}") catch error.Error { cause: :missing, .. } { none }
+  @person(id) catch error.Error { cause: :missing, .. } { none }
+}
+
+fn Directory.person(self, id: PersonId) -> Person {
+  person = replies.get<Person>(@api, "/people/{id}")
+  check_is_about(id, person)
+  person
 }

@@ -63,3 +63,12 @@ test "nor is a list of reports that's unfinished or partial" {
     expect run_command("").exit_code == 1
   })
 }
+
+test "a reply about somebody else isn't used" {
+  with_company(print_line, () => {
+    body = `{"id":"ravi","status":"active"}`
+    path = each("/people/vic", "/people/zoe")
+    set_peer_behavior("directory", Behavior { path, response: :status(200), body })
+    expect run_command("").exit_code == 1
+  })
+}

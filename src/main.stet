@@ -34,6 +34,19 @@ claim before Inbox.call_off(_, _) { Directory.suspend returned _ }
 // Nor can the employee sign in to make something between a listing and a deletion.
 claim before System.delete_account(_, _) { Directory.suspend returned _ }
 
+// The handover is that of the person who was named on the command line, and of nobody else.
+claim before Directory.suspend(_, id) { was_named(id) }
+claim before System.list(_, account) { was_named(account) }
+claim before Inbox.follow_up(_, _, leaver) { was_named(leaver) }
+claim before System.transfer(_, _, from) { was_named(from) }
+claim before System.delete_account(_, account) { was_named(account) }
+
+spec fn was_named(id: PersonId) -> Bool {
+  any cli.read<Options>(_, _, _, _, _) returned options {
+    options.employee.lower_ascii() == id.lower_ascii()
+  }
+}
+
 // There's no other way to reach the services.
 claim never uses web.Http except [
   Directory.suspend,

@@ -47,11 +47,17 @@ test "a suspension that isn't confirmed stops the run" {
         Behavior { response: :down },
         Behavior { response: :status(403) },
         Behavior { body: `{"id":"dana","status":"active"}` },
+        Behavior { body: `{"id":"dana","status":"leaving"}` },
+        Behavior { body: `{"id":"dana"}` },
+        Behavior { body: `{"id":"tess","status":"suspended"}` },
+        Behavior { body: `{"id":"dana2","status":"suspended"}` },
         Behavior { response: :status(202), body: `{"id":"dana","status":"suspended"}` },
       ),
     )
+    since = checkpoint()
     run = run_command("dana")
     expect run.exit_code == 3 and run.stderr.contains("dana may still be able to sign in")
+    expect run.stdout == "" and since.outgoing_calls("GET").is_empty()
   })
 }
 

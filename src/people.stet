@@ -7,3 +7,6 @@ pub type PersonId = Text where not it.is_empty(), "can't be empty"
 pub type Status = active | leaving | suspended
 
 pub data Person is Json { id: PersonId, status: Status, manager: PersonId? }
+
+// Services and operators don't always agree on the case of an id.
+pub fn is_same_id(a: PersonId, b: PersonId) -> Bool { a.lower_ascii() == b.lower_ascii() }

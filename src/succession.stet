@@ -16,9 +16,8 @@ fn is_eligible(person: Person, item: Item, rejected: [PersonId]) -> Bool {
   person.status is :active and not rejected.has(person.id) and not is_requester(person.id, item)
 }
 
-// Systems don't always agree on the case of an id, and a false match only costs a candidate.
 fn is_requester(id: PersonId, item: Item) -> Bool {
-  item.requesters.any(requester => requester.lower_ascii() == id.lower_ascii())
+  item.requesters.any(requester => people.is_same_id(requester, id))
 }
 
 fn has_accepted(id: PersonId, item: Item, requests: [Request]) -> Bool {
