@@ -1,6 +1,7 @@
 # Notes
 
 ## Open questions
+- **What if the leaver's sign-in is restored during the handover?** SPEC.md doesn't say. The departure may have been called off, and a deletion can't be undone, so the run stops with exit code 5 and doesn't suspend them again. Transfers that were made stay made, and open requests stay open. Any new run suspends them and goes on, even one that a supervisor starts after a kill.
 - **What do the company's services look like?** SPEC.md names none. The program speaks a small HTTP API of its own (API.md) to a directory, an inbox and each system, so a real system needs an adapter.
 - **Who is asked first?** SPEC.md says only that a request moves along the organization chart. The order chosen is direct reports, teammates, the manager, and then each manager above.
 - **Should the directory have to confirm that the person is leaving?** It doesn't have to, so that an urgent departure isn't held up by paperwork. A mistyped id that belongs to somebody else therefore suspends them.
@@ -14,8 +15,11 @@
 5. A refusal or silence never strands an item while there is an eligible colleague left to ask.
 6. The record tells the truth: every transfer is in it, and every account that may still be open is reported.
 7. If the worker is killed and started again, I am not asked the same thing twice, and my answer still counts.
+8. A handover only touches the person who was named, and only goes on while the directory shows them as suspended.
 
 ## Other rules
+- The directory may spell the leaver's id in another ASCII case. A reply about any other id counts as a failure.
+- The suspension is checked after each inventory, before each try at a deletion and when the run ends. It isn't checked while the worker only waits, or between one plan's transfers, which are begun within 5 minutes.
 - A colleague is eligible for an item if they're active and not leaving, aren't one of its requesters (ignoring ASCII case), and its system hasn't rejected them as its owner. That's checked again after they accept.
 - A group is offered whole, less any items for which the colleague isn't eligible. Those go on to the next colleague at once.
 - Items with no group make one group for each system.

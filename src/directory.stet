@@ -31,6 +31,23 @@ pub fn Directory.suspend(self, id: PersonId) -> PersonId {
   }
 }
 
+// The leaver can sign in again. Whoever allowed that may have meant it, so the run has to stop.
+pub data SignInRestored {}
+
+pub fn Directory.confirm_suspension(self, id: PersonId) {
+  claim if succeeds {
+    last replies.get<Person> returned person
+      and person.id.lower_ascii() == id.lower_ascii()
+      and person.status is :suspended
+  }
+
+  person = @person(id) catch e {
+    fail error.other("the directory didn't confirm the suspension: {e.operator_message()}")
+  }
+
+  if person.status is not :suspended { fail SignInRestored {} }
+}
+
 fn check_is_about(id: PersonId, reply: Person) {
   if not people.is_same_id(reply.id, id) {
     fail error.other("the directory was asked about {id}, and answered about {reply.id}")

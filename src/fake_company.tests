@@ -54,6 +54,7 @@ const page_size = 2
 
 pub shared type Company {
   pub staff: List<Employee> = usual_staff(),
+  pub was_suspended: Bool = false,  // Dana was, even if that has since been undone.
   pub things: List<Thing> = [],
   pub accounts: Set<Text> = Set.of(system_names),  // the systems in which Dana has one
   pub attitudes: Map<Text, Attitude> = Map(),      // Everyone else accepts.
@@ -80,6 +81,12 @@ pub fn Company.is_suspended(self, id: Str) -> Bool {
   @staff.any(person => person.id == id and person.status == "suspended")
 }
 
+pub fn Company.set_status(edit self, id: Str, status: Str) {
+  for edit person in @staff {
+    if person.id == id { person.status = status }
+  }
+}
+
 fn Company.respond_as_directory(edit self, request: PeerRequest) -> FakeResponse {
   [method, "people", id, ..] = request.route else return FakeResponse { status: 404 }
   if request.route.last() == "reports" {
@@ -88,7 +95,11 @@ fn Company.respond_as_directory(edit self, request: PeerRequest) -> FakeResponse
 
   edit person = @staff.first_where(each => each.id == id.lower_ascii())
     else return FakeResponse { status: 404 }
-  if method == "POST" { person.status = "suspended" }
+  if method == "POST" {
+    person.status = "suspended"
+    if person.id == "dana" { @was_suspended = true }
+  }
+
   FakeResponse { body: json.encode(person) }
 }
 
@@ -113,12 +124,13 @@ fn Company.is_truthful(self, message: Message) -> Bool {
 }
 
 fn Company.respond_as_inbox(edit self, request: PeerRequest) -> FakeResponse {
-  expect @is_suspended("dana")  // Rule 3.
+  expect @was_suspended  // Rule 3.
   [method, "requests", key, ..] = request.route else return FakeResponse { status: 404 }
   is_new = method == "PUT" and not @messages.has(key)
   if is_new {
     sent = json.try_decode<Message>(request.body) else return FakeResponse { status: 400 }
-    expect @is_truthful(sent)  // Rule 4.
+    expect @is_truthful(sent)     // Rule 4.
+    expect @is_suspended("dana")  // Rule 8.
     if @attitudes.get(sent.to) == :unreachable { return FakeResponse { status: 422 } }
     @messages[key] = Message { ..sent, sent_at: request.at }
   }
@@ -184,6 +196,8 @@ pub fn Company.owners(self) -> List<Text> { @things.map(thing => "{thing.id}:{th
 fn Company.transfer(edit self, system: Str, request: PeerRequest) -> FakeResponse {
   id = request.text_at("item")
   to = request.text_at("to")
+
+  expect @is_suspended("dana")  // Rule 8.
 
   // Rule 4.
   expect @messages.any((_, message) => {

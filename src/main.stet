@@ -31,8 +31,17 @@ claim before System.delete_account(target, account) inside System.try_to_close {
 claim before Inbox.follow_up(_, _, _) { Directory.suspend returned _ }
 claim before Inbox.call_off(_, _) { Directory.suspend returned _ }
 
-// Nor can the employee sign in to make something between a listing and a deletion.
+// It's also suspended before any deletion. That may be days later, so each try asks again.
 claim before System.delete_account(_, _) { Directory.suspend returned _ }
+
+claim before System.delete_account(_, account) inside System.try_to_close {
+  Directory.confirm_suspension(id: account) returned _
+}
+
+// So does each round that makes transfers.
+claim before System.transfer(_, _, _) inside Worker.work_a_round {
+  Directory.confirm_suspension returned _
+}
 
 // The handover is that of the person who was named on the command line, and of nobody else.
 claim before Directory.suspend(_, id) { was_named(id) }
@@ -50,6 +59,7 @@ spec fn was_named(id: PersonId) -> Bool {
 // There's no other way to reach the services.
 claim never uses web.Http except [
   Directory.suspend,
+  Directory.confirm_suspension,
   Directory.colleagues,
   Inbox.follow_up,
   Inbox.call_off,
@@ -110,6 +120,13 @@ fn hand_over(employee: PersonId, services: Services, options: Options) -> Record
 }
 
 fn run(options: Options) -> u8 {
+  // Success means that the record shows sign-in as suspended, and every account in it as gone.
+  claim if succeeds and result == 0 {
+    last report.summary(shown) returned _
+      and shown.sign_in is :suspended
+      and every _, account in shown.accounts { account.status is :closed | :no_account }
+  }
+
   services = connect(options) catch e { fail Failure.bad_setup("{e}") }
   employee = services.directory.suspend(options.employee) catch e {
     fail Failure.not_suspended(
@@ -128,7 +145,11 @@ fn run(options: Options) -> u8 {
     fail Failure.unfinished("can't print the summary: {e}")
   }
 
-  if outcome.is_complete() { 0 } else { 1 }
+  match outcome.sign_in {
+    :suspended => if outcome.is_complete() { 0 } else { 1 }
+    :unconfirmed => 1
+    :restored => report_error(5, "{employee} can sign in again, so the handover was stopped")
+  }
 }
 
 fn report_error(exit_code: u8, message: Str) -> u8 {

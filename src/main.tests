@@ -95,6 +95,79 @@ test "a missing token is named" {
   })
 }
 
+// ## Sign-in that's restored
+
+test "the run stops if the employee can sign in again after an answer was awaited" {
+  with_company(main, () => {
+    Peers.things = [Thing { system: "docs", id: "a" }]
+    Peers.attitudes["ravi"] = each(:accepts, :declines, :ignores)
+    Peers.thinking_time = 30m
+    process = start_command(hurried)
+    wait(5m)
+    Peers.set_status("dana", each("active", "leaving"))
+    expect process.wait_for_exit(2h) == 5 and not Peers.is_suspended("dana")
+    expect Peers.accounts.size == 3 and Peers.owners() == ["a:dana"] and Peers.asked().size == 1
+    expect saved_record().at("sign_in").text() == "restored"
+    expect process.stdout() == """
+      Stopped: dana can sign in again.
+      Accounts that couldn't be safely closed:
+        docs: it still owns 1 item
+          document a (Untitled): the handover was stopped
+        jobs: it's empty, but the handover was stopped
+        spend: it's empty, but the handover was stopped
+
+      """
+
+    // Running it again is the operator's way to say that she's leaving after all.
+    expect finish().exit_code == 0 and saved_record().at("sign_in").text() == "suspended"
+    expect_nobody_asked_twice()
+  })
+}
+
+test "each try at a deletion checks the suspension again" {
+  with_company(main, () => {
+    Peers.puts_off_deletion = 503
+    since = checkpoint()
+    process = start_command("dana")
+    wait(500ms)
+    Peers.set_status("dana", "active")
+    expect process.wait_for_exit(3s) == 5 and since.outgoing_calls("DELETE").size == 3
+  })
+}
+
+test "a sign-in that's restored during the last deletion is reported, with what was closed" {
+  with_company(main, () => {
+    set_peer_behavior("docs", Behavior { delay: 10s })
+    process = start_command("dana")
+    wait(25s)
+    expect Peers.accounts.is_empty() and process.exit_code() is none
+    Peers.set_status("dana", "active")
+    expect process.wait_for_exit(1m) == 5
+    expect process.stdout()
+      == "Stopped: dana can sign in again.\nAccounts closed: docs, jobs, spend\n"
+  })
+}
+
+test "nothing is deleted, or said to be suspended, while the directory can't confirm it" {
+  with_company(main, () => {
+    behavior = each(
+      Behavior { response: :down },
+      Behavior { response: :status(404) },
+      Behavior { response: :status(202), body: `{"id":"dana","status":"suspended"}` },
+      Behavior { body: `{"id":"tess","status":"suspended"}` },
+    )
+    if each(true, false) { Peers.accounts = Set() }
+    accounts = copy Peers.accounts
+    set_peer("docs", :slow(10s))
+    process = start_command(hurried)
+    wait(5s)
+    set_peer_behavior("directory", behavior)
+    expect process.wait_for_exit(14m) is none and process.wait_for_exit(1h) == 1
+    expect Peers.accounts == accounts and saved_record().at("sign_in").text() == "unconfirmed"
+    expect process.stdout().starts_with("The directory couldn't confirm that dana is still")
+  })
+}
+
 // ## Listing and closing accounts
 
 test "empty accounts are closed, however the employee's id is spelled" {

@@ -6,13 +6,19 @@ import ./requests { Request }
 
 pub data Record {
   employee: PersonId,
-  suspended_at: Moment,  // when a run first had it confirmed
+  suspended_at: Moment,          // when a run first had it confirmed
+  sign_in: SignIn = :suspended,  // as the latest run left it
   accounts: Map<Text, Account> = Map(),
   requests: List<Request> = [],
   transfers: Map<ItemKey, List<Transfer>> = Map(),  // at most one to each colleague
 }
 
 pub Record is Json { is_saved = true }
+
+pub type SignIn =
+  | suspended
+  | restored     // The directory shows that they can sign in again.
+  | unconfirmed  // The directory couldn't say.
 
 pub data Account {
   status: AccountStatus = :unknown,

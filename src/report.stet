@@ -3,7 +3,7 @@ import printf
 import ./record { Account, AccountStatus, Record, TransferStatus }
 
 pub fn summary(record: Record) -> Text {
-  var lines: List<Text> = ["Sign-in is suspended for {record.employee}."]
+  var lines: List<Text> = [headline(record)]
   lines += transfers(record, :done, "Handed over:")
   lines += transfers(record, :unconfirmed, "Perhaps handed over, but not confirmed:")
   lines += listed("Accounts closed", systems_where(record, :closed))
@@ -15,6 +15,14 @@ pub fn summary(record: Record) -> Text {
 
   // Names and titles are other people's text, which mustn't pass for lines of the summary.
   lines.map(line => printf.replace_control_chars(line) + "\n").join("")
+}
+
+fn headline(record: Record) -> Text {
+  match record.sign_in {
+    :suspended => "Sign-in is suspended for {record.employee}."
+    :restored => "Stopped: {record.employee} can sign in again."
+    :unconfirmed => "The directory couldn't confirm that {record.employee} is still suspended."
+  }
 }
 
 fn transfers(record: Record, status: TransferStatus, heading: Str) -> List<Text> {

@@ -3,6 +3,7 @@ import backoff
 import error
 import json { Json }
 import web
+import ./directory { Directory }
 import ./items { Item, ItemKey }
 import ./people { PersonId }
 import ./replies
@@ -112,17 +113,26 @@ pub fn System.owner_of(self, item_id: Str) -> PersonId? {
   replies.get<Ownership>(@api, "/owner?item={item_id}").owner
 }
 
-// Deletes the account if it owns nothing, and returns what's there afterward.
-pub fn System.close_if_empty(self, account: PersonId) -> Listing {
-  backoff.retry_any_failure(max_attempts: 5, first_delay: 2s, () => @try_to_close(account))
+// Deletes the account if its holder is still suspended and it owns nothing, and returns what's
+// there afterward.
+pub fn System.close_if_empty(self, account: PersonId, staff: Directory) -> Listing {
+  var retries = backoff.Backoff.new(max_attempts: 5, first_delay: 2s)
+  loop {
+    return @try_to_close(account, staff) catch error.Error(e) {
+      if retries.wait() { continue }
+      fail e
+    }
+  }
 }
 
-fn System.try_to_close(self, account: PersonId) -> Listing {
+fn System.try_to_close(self, account: PersonId, staff: Directory) -> Listing {
   // It only says that the account has gone if the system said so.
   claim if succeeds and result is :no_account {
     System.list returned :no_account or System.delete_account returned _
   }
 
+  // The listing comes last, so that a slow directory can't make it stale.
+  staff.confirm_suspension(account)
   listing = @list(account)
   if listing is :owns(items) and items.is_empty() {
     @delete_account(account)

@@ -1,12 +1,13 @@
 // The worker, which takes one employee's handover from the inventory to the closed accounts.
+import error
 import system { unquoted_line }
 import tasks
-import ./directory { Directory }
+import ./directory { Directory, SignInRestored }
 import ./inbox { Inbox }
 import ./items { Item }
 import ./people { Person }
 import ./plan { Plan }
-import ./record { Record }
+import ./record { Record, SignIn }
 import ./record_file { RecordFile }
 import ./requests { Request, RequestStatus }
 import ./systems { Listing, System }
@@ -35,10 +36,29 @@ pub fn Worker.new(
   take record: Record,
 ) -> Worker {
   for system in services.systems { record.expect_account(system.name) }
+  record.sign_in = :suspended
   Worker { services, pace, file, record }
 }
 
 pub fn Worker.run(edit self) {
+  // The record only ends with sign-in as suspended if that was the directory's last word.
+  claim if succeeds and @record.sign_in is :suspended {
+    last Worker.look_at_sign_in returned :suspended
+  }
+
+  sign_in = {
+    @hand_over()
+    @look_at_sign_in()
+  } catch SignInRestored(_) {
+    :restored
+  }
+
+  @record.sign_in = sign_in
+  @explain_empty_accounts()
+  @save()
+}
+
+fn Worker.hand_over(edit self) {
   var ending = @find_successors()
   var may_go_again = true
   while ending is not :gave_up {
@@ -48,8 +68,18 @@ pub fn Worker.run(edit self) {
     ending = @find_successors()
     may_go_again = ending is :advanced
   }
+}
 
-  @keep_empty_accounts()
+// The suspension may be days old by the time that the run reports it.
+fn Worker.look_at_sign_in(self) -> SignIn {
+  claim if succeeds and result is :suspended { Directory.confirm_suspension returned _ }
+
+  @services.directory.confirm_suspension(@record.employee) catch error.Error(e) {
+    Log.line("{unquoted_line(e.operator_message())}")
+    return :unconfirmed
+  }
+
+  :suspended
 }
 
 fn Worker.save(self) { @file.save(@record) }
@@ -110,13 +140,22 @@ fn Worker.make_plan(edit self, edit round: Round) -> Plan {
   @confirm_transfers(inventory, edit round)
   var next = Plan {}
   {
+    @services.directory.confirm_suspension(@record.employee)
     colleagues = if inventory.items.is_empty() { [] } else { @colleagues() }
     next = plan.make_plan(edit @record, inventory.items, colleagues)
-  } catch e {
-    problem = "couldn't read the organization chart: {e.operator_message()}"
-    Log.line("{unquoted_line(problem)}")
-    round.needs_plan = true
-    for item in inventory.items { @record.explain(item.key, problem) }
+  } catch failure {
+    match failure {
+      SignInRestored(restored) => {
+        for item in inventory.items { @record.explain(item.key, "the handover was stopped") }
+        fail restored
+      }
+      error.Error(e) => {
+        problem = "couldn't read the organization chart: {e.operator_message()}"
+        Log.line("{unquoted_line(problem)}")
+        round.needs_plan = true
+        for item in inventory.items { @record.explain(item.key, problem) }
+      }
+    }
   }
 
   // A system that couldn't be listed may still have items that are waiting on a request.
@@ -200,7 +239,7 @@ fn Worker.confirm_transfers(edit self, inventory: Inventory, edit round: Round) 
 // What the systems had to say. `items` leaves out those of a system that `failed`.
 data Inventory { items: List<Item> = [], failed: Set<Text> = Set() }
 
-type Finding = listed(Listing) | failed(Text)
+type Finding = listed(Listing) | failed(Text) | sign_in_restored
 
 fn Worker.take_inventory(edit self) -> Inventory {
   systems = @services.systems.filter(system => @record.account(system.name).status.may_be_open)
@@ -218,25 +257,35 @@ fn Worker.close_empty_accounts(edit self) -> Inventory {
   systems = @services.systems.filter(system => @record.account(system.name).seems_empty())
 
   findings = tasks.map(systems, system => {
-    Finding.listed(system.close_if_empty(@record.employee)) catch e {
-      :failed("couldn't confirm its deletion: {e.operator_message()}")
+    Finding.listed(system.close_if_empty(@record.employee, @services.directory)) catch failure {
+      match failure {
+        SignInRestored(_) => :sign_in_restored
+        error.Error(e) => :failed("couldn't confirm its deletion: {e.operator_message()}")
+      }
     }
   })
 
+  // Other accounts may have been deleted meanwhile, so that's noted before the run stops.
+  must_stop = findings.any(finding => finding is :sign_in_restored)
   inventory = @note_findings(systems, findings)
+  if must_stop { fail SignInRestored {} }
   @save()
   inventory
 }
 
-fn Worker.keep_empty_accounts(edit self) {
+// Says why each empty account is still there when the run ends.
+fn Worker.explain_empty_accounts(edit self) {
+  reason = reason_to_keep(@record.sign_in)
   for system in @services.systems {
     edit account = @record.account(system.name)
-    if account.seems_empty() {
-      account.problem = "it's empty, but a transfer that's still to come may uncover items in it"
-    }
+    if account.seems_empty() { account.problem = "it's empty, but {reason}" }
   }
+}
 
-  @save()
+table reason_to_keep(sign_in: SignIn) -> Text {
+  :suspended   => "a transfer that's still to come may uncover items in it"
+  :restored    => "the handover was stopped"
+  :unconfirmed => "the suspension isn't confirmed"
 }
 
 fn Worker.note_findings(edit self, systems: [System], take findings: List<Finding>) -> Inventory {
@@ -255,6 +304,7 @@ fn Worker.note_findings(edit self, systems: [System], take findings: List<Findin
         account.problem = problem
         inventory.failed.add(name)
       }
+      :sign_in_restored => {}
     }
   }
 
