@@ -741,6 +741,55 @@ test "a transfer that can't be confirmed is reported as that, until a later run 
   })
 }
 
+// Leaves the transfer of "b" to Ravi unconfirmed, and not made.
+fn lose_a_transfer() {
+  Peers.things = billing_things()
+  set_peer_behavior("jobs", Behavior { path: "/transfers", response: :drop })
+  expect finish().exit_code == 1 and recorded("unconfirmed") == ["b:ravi"]
+}
+
+test "a transfer stays in doubt, and every account open, until its system says who has the item" {
+  with_company(main, () => {
+    lose_a_transfer()
+    Peers.things[1].owner = "ravi"
+    behavior = each(
+      Behavior { response: :status(404) },
+      Behavior { response: :status(202), body: `{"owner":null}` },
+      Behavior { body: `{}` },
+      Behavior { body: `{"owner":"dana"}` },
+      Behavior { body: `{"owner":"Dana"}` },
+    )
+    set_peer_behavior("jobs", Behavior { ..behavior, path: "/owner" })
+    expect finish().exit_code == 1 and Peers.accounts.size == 3
+    expect recorded("unconfirmed") == ["b:ravi"]
+
+    set_peer_behavior("jobs", Behavior {})
+    expect finish().exit_code == 0 and recorded("done") == ["a:ravi", "b:ravi"]
+  })
+}
+
+test "a transfer is confirmed however the system spells the successor" {
+  with_company(main, () => {
+    lose_a_transfer()
+    Peers.things[1].owner = "Ravi"
+    expect finish().exit_code == 0 and recorded("done") == ["a:ravi", "b:ravi"]
+  })
+}
+
+test "an overtaken transfer is followed up again if its item comes back" {
+  with_company(main, () => {
+    lose_a_transfer()
+    Peers.things[1].owner = "vic"
+    Peers.puts_off_deletion = 503
+    expect finish().exit_code == 1 and recorded("overtaken") == ["b:ravi"]
+
+    Peers.things[1].owner = "dana"
+    Peers.puts_off_deletion = none
+    set_peer_behavior("jobs", Behavior { path: "/transfers", response: :late(20s) })
+    expect finish().exit_code == 0 and recorded("done") == ["a:ravi", "b:ravi"]
+  })
+}
+
 test "a transfer that's only queued isn't recorded as done, until the successor has the item" {
   with_company(main, () => {
     Peers.things = billing_things()

@@ -93,6 +93,9 @@ pub fn Account.note_open(edit self, items: [Item]) {
 
 pub fn Record.begin_transfer(edit self, item: Item, to: PersonId, at: Moment) {
   edit transfers = @transfers.get_or_insert(item.key, [])
+
+  // If an overtaken item has come back, this try may succeed without a reply too.
+  transfers.retain(transfer => transfer.to != to or transfer.status is not :overtaken)
   if not transfers.any(transfer => transfer.to == to) {
     transfers.push(Transfer { to, group: item.group, status: :unconfirmed, at })
   }

@@ -106,11 +106,13 @@ pub fn System.transfer(self, move: Move, from: PersonId) -> TransferAnswer {
   :done
 }
 
-data Ownership is Json { owner: PersonId? }
+// A null owner is an answer, but a missing one isn't.
+data Ownership is Json { owner: PersonId?? }
 
 // Returns none if the item no longer exists.
 pub fn System.owner_of(self, item_id: Str) -> PersonId? {
-  replies.get<Ownership>(@api, "/owner?item={item_id}").owner
+  ownership = replies.get<Ownership>(@api, "/owner?item={item_id}")
+  ownership.owner else fail error.other("its reply has no owner")
 }
 
 // Deletes the account if its holder is still suspended and it owns nothing, and returns what's

@@ -51,6 +51,8 @@ pub fn Mover.make_moves(edit self, edit record: Record, systems: [System], moves
 }
 
 fn try_move(system: System, leaver: PersonId, move: Move) -> Attempt {
+  claim if result is :done(_) { System.transfer returned :done }
+
   answer = system.transfer(move, leaver) catch e { return :failed(e.operator_message()) }
   match answer {
     :done => :done(Clock.now())
@@ -102,10 +104,18 @@ pub fn confirm_doubtful(edit record: Record, systems: [System]) -> (Int, Int) {
 
 // Returns none if it's still in doubt.
 fn look_up(system: System, key: ItemKey, leaver: PersonId, to: PersonId) -> TransferStatus? {
-  owner = system.owner_of(key.id) catch e {
+  claim if result == :done {
+    last System.owner_of(_, id) returned some(holder)
+      and id == key.id
+      and holder.lower_ascii() == to.lower_ascii()
+  }
+
+  found = system.owner_of(key.id) catch e {
     Log.line("couldn't find out who owns {key}: {e}")
     return none
   }
 
-  if owner == leaver { none } else if owner == to { :done } else { :overtaken }
+  owner = found else return :overtaken
+  if people.is_same_id(owner, leaver) { return none }
+  if people.is_same_id(owner, to) { :done } else { :overtaken }
 }
