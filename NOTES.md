@@ -25,7 +25,8 @@
 - Items with no group make one group for each system.
 - Items that turn up later need a request of their own. It goes first to whoever has taken part of the group.
 - A refusal or silence covers the whole group, including later items, but doesn't undo an earlier acceptance.
-- The time to answer starts when the inbox confirms the request. A colleague whom the inbox can't reach counts as silent.
+- The time to answer starts with the try at sending that the inbox confirms. If an earlier try got through, the colleague sees an earlier `answer_by`, and never a later one. A request keeps the `--answer-within` of the run that made it.
+- A colleague whom the inbox can't reach counts as silent. So does one whose request the inbox no longer knows at its deadline.
 - An answer that comes after the deadline counts, if the request hasn't been withdrawn yet.
 - A request on which no item is waiting any longer is withdrawn, which isn't a refusal. The systems aren't listed while the worker only waits, so this may not be noticed until an answer comes.
 - Someone who was asked stays a candidate if the chart is reorganized.

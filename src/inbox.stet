@@ -7,8 +7,7 @@ import ./people { PersonId }
 import ./replies
 import ./requests { Request, RequestStatus }
 
-// `answer_time` is how long a colleague has to answer, once a request has reached them.
-pub data Inbox { api: web.Client, answer_time: Duration }
+pub data Inbox { api: web.Client }
 
 data Message is Json {
   leaver: PersonId,
@@ -77,7 +76,7 @@ spec fn is_inboxs_answer(status: RequestStatus) -> Bool {
 
 // The key was saved beforehand, so sending a request again never makes a second one.
 fn Inbox.send(self, request: Request, leaver: PersonId) -> RequestStatus {
-  due = Clock.now() + @answer_time
+  due = Clock.now() + request.answer_time
   message = Message {
     leaver,
     to: request.colleague,

@@ -99,10 +99,7 @@ fn connect(options: Options) -> Services {
     directory: Directory {
       api: config.connect("directory", addresses.directory, "{tokens}/directory"),
     },
-    inbox: Inbox {
-      api: config.connect("inbox", addresses.inbox, "{tokens}/inbox"),
-      answer_time: options.answer_within,
-    },
+    inbox: Inbox { api: config.connect("inbox", addresses.inbox, "{tokens}/inbox") },
     systems: addresses.systems.map((name, address) => {
       System { name, api: config.connect(name, address, "{tokens}/systems/{name}") }
     }),
@@ -113,7 +110,12 @@ fn hand_over(employee: PersonId, services: Services, options: Options) -> Record
   file = RecordFile.open(options.records?.path() else "records", employee)
   var so_far = file.load(employee) else Record { employee, suspended_at: Clock.now() }
   if options.ask_again { so_far.set_refusals_aside() }
-  pace = Pace { poll_every: options.poll_every, give_up_after: options.give_up_after }
+  pace = Pace {
+    answer_time: options.answer_within,
+    poll_every: options.poll_every,
+    give_up_after: options.give_up_after,
+  }
+
   var handover = Worker.new(services, pace, file, so_far)
   handover.run()
   handover.record

@@ -378,6 +378,21 @@ test "a request stays open until the time that it shows, and no longer than one 
   })
 }
 
+test "a run with less patience doesn't cut short a request that was sent without a confirmation" {
+  with_company(main, () => {
+    Peers.things = billing_things()
+    Peers.attitudes["ravi"] = :ignores
+    set_peer("inbox", :late(1s))
+    expect finish("dana --answer-within 5h").exit_code == 1 and Peers.asked().size == 1
+
+    set_peer("inbox", :ok)
+    expect finish(hurried).exit_code == 0
+    [first, second] = Peers.messages.values() else panic("there were two")
+    expect first.withdrawn_at is some(ended) and ended >= first.answer_by
+    expect second.answer_by - second.sent_at <= 1h
+  })
+}
+
 test "sign-in is suspended, and every group is asked about, before anyone has answered" {
   with_company(main, () => {
     Peers.things = billing_things() + [Thing { system: "docs", id: "c", group: none }]

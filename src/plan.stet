@@ -11,7 +11,12 @@ pub data Plan {
   needless: Set<Text> = Set(),  // the keys of open requests on which no item is waiting
 }
 
-pub fn make_plan(edit record: Record, items: [Item], colleagues: [Person]) -> Plan {
+pub fn make_plan(
+  edit record: Record,
+  items: [Item],
+  colleagues: [Person],
+  answer_time: Duration,
+) -> Plan {
   var plan = Plan {}, awaited = Set<(Text, PersonId)>()
   requests_by_group =
     record.requests.filter(request => not request.is_set_aside).group_by(request => request.group)
@@ -36,7 +41,7 @@ pub fn make_plan(edit record: Record, items: [Item], colleagues: [Person]) -> Pl
     }
 
     for colleague, offered in offers {
-      record.requests.push(new_request(colleague, group, offered))
+      record.requests.push(new_request(colleague, group, offered, answer_time))
       awaited.add((group, colleague))
     }
   }
@@ -50,12 +55,13 @@ pub fn make_plan(edit record: Record, items: [Item], colleagues: [Person]) -> Pl
   plan
 }
 
-fn new_request(colleague: PersonId, group: Str, items: [Item]) -> Request {
+fn new_request(colleague: PersonId, group: Str, items: [Item], answer_time: Duration) -> Request {
   Request {
     key: "{uuid.v4(Random.bytes(16))}",
     colleague,
     group,
     items: Map.of(items, item => (item.key, "{item.kind}: {item.title}")),
+    answer_time,
   }
 }
 

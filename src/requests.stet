@@ -1,4 +1,5 @@
 // A request to a colleague to take over a group of items.
+import time
 import ./items { ItemKey }
 import ./people { PersonId }
 
@@ -9,6 +10,10 @@ pub data Request {
   status: RequestStatus = :unsent,
   is_set_aside: Bool = false,  // It was refused, but the colleague may be asked again.
   items: Map<ItemKey, Text>,   // each with its description
+
+  // It's fixed before the first try at sending, since the inbox may be showing that try's deadline.
+  // The default is for records that were saved without one.
+  answer_time: time.Seconds = 48h,
 }
 
 pub type RequestStatus =

@@ -18,7 +18,7 @@ const max_calls = 8
 
 pub data Services { directory: Directory, inbox: Inbox, systems: List<System> }
 
-pub data Pace { poll_every: Duration, give_up_after: Duration }
+pub data Pace { answer_time: Duration, poll_every: Duration, give_up_after: Duration }
 
 pub type Worker {
   services: Services,
@@ -142,7 +142,7 @@ fn Worker.make_plan(edit self, edit round: Round) -> Plan {
   {
     @services.directory.confirm_suspension(@record.employee)
     colleagues = if inventory.items.is_empty() { [] } else { @colleagues() }
-    next = plan.make_plan(edit @record, inventory.items, colleagues)
+    next = plan.make_plan(edit @record, inventory.items, colleagues, @pace.answer_time)
   } catch failure {
     match failure {
       SignInRestored(restored) => {
