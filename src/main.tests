@@ -230,6 +230,23 @@ test "a listing that can't be trusted is never taken for an empty one" {
   })
 }
 
+test "nor is one that loses its account between pages, or has items and no account" {
+  with_company(main, () => {
+    Peers.things = ["a", "b", "c"].map(id => Thing { system: "docs", id })
+    if each(true, false) {
+      body = `{"has_account":false,"items":[]}`
+      set_peer_behavior("docs", Behavior { path: "/accounts/dana/items?cursor", body })
+    } else {
+      Peers.things.truncate(1)
+      Peers.accounts.swap_remove("docs")
+    }
+
+    run = finish()
+    expect run.exit_code == 1 and run.stdout.contains("its listing contradicts itself")
+    expect Peers.asked().is_empty()
+  })
+}
+
 test "nor is one that's unfinished or partial, on any page" {
   with_company(main, () => {
     Peers.things = ["a", "b", "c"].map(id => Thing { system: "docs", id })
@@ -615,6 +632,17 @@ test "what a transfer uncovers is offered to the same successor, before any acco
   })
 }
 
+test "an acceptance counts though the chart has been reorganized meanwhile" {
+  with_company(main, () => {
+    Peers.things = billing_things()
+    Peers.thinking_time = 30m
+    process = start_command(hurried)
+    wait(5m)
+    Peers.staff[4].manager = "vic"
+    expect process.wait_for_exit(3h) == 0 and Peers.owners() == ["a:ravi", "b:ravi"]
+  })
+}
+
 test "an item moves on if its system won't have the successor" {
   with_company(main, () => {
     Peers.things = billing_things()
@@ -636,6 +664,21 @@ test "a service that comes back in time is tried again" {
     wait(10m)
     set_peer(service, :ok)
     expect process.wait_for_exit(10m) == 0 and Peers.owners() == ["a:ravi", "b:ravi"]
+  })
+}
+
+test "each outage gets the whole time to come back" {
+  with_company(main, () => {
+    Peers.things = billing_things()
+    Peers.thinking_time = each(0s, 30m)
+    set_peer("inbox", :down)
+    process = start_command("dana")
+    wait(10m)
+    set_peer("inbox", :ok)
+    set_peer_behavior("jobs", Behavior { path: "/transfers", response: :status(500) })
+    wait(Peers.thinking_time + 12m)
+    set_peer_behavior("jobs", Behavior {})
+    expect process.wait_for_exit(5m) == 0
   })
 }
 
@@ -663,12 +706,38 @@ test "an empty account is kept while an outage holds up a transfer that would un
 test "an inbox that's down isn't taken for a colleague's silence" {
   with_company(main, () => {
     Peers.things = billing_things()
-    set_peer("inbox", :down)
+    set_peer("inbox", each(:down, :status(401), :status(404), :status(429)))
     run = finish("{hurried} --give-up-after 3h")
     expect run.exit_code == 1 and run.stdout.contains("the request to ravi isn't settled")
 
     set_peer("inbox", :ok)
     expect finish().exit_code == 0 and Peers.asked() == ["ravi: docs/a jobs/b"]
+  })
+}
+
+test "nor is one that fails at the deadline, so the answer that it holds still counts" {
+  with_company(main, () => {
+    Peers.things = billing_things()
+    Peers.thinking_time = 30m
+    process = start_command(hurried)
+    wait(5m)
+    set_peer("inbox", each(:down, :status(401), :status(500)))
+    expect process.wait_for_exit(2h) == 1 and Peers.accounts.size == 3
+
+    set_peer("inbox", :ok)
+    expect finish().exit_code == 0 and Peers.owners() == ["a:ravi", "b:ravi"]
+  })
+}
+
+test "a transfer that fails isn't taken for a rejection of the successor" {
+  with_company(main, () => {
+    Peers.things = billing_things()
+    status = each(400, 403, 404, 409, 429, 500)
+    set_peer_behavior("jobs", Behavior { path: "/transfers", response: :status(status) })
+    expect finish().exit_code == 1 and Peers.asked() == ["ravi: docs/a jobs/b"]
+
+    set_peer_behavior("jobs", Behavior {})
+    expect finish().exit_code == 0 and Peers.owners() == ["a:ravi", "b:ravi"]
   })
 }
 
@@ -686,6 +755,16 @@ test "an item that turns up just before the deletion gets a successor too" {
   with_company(main, () => {
     Peers.things = [Thing { system: "docs", id: "late", appears_after_listings: 1 }]
     expect finish().exit_code == 0 and Peers.owners() == ["late:ravi"]
+  })
+}
+
+test "so does one that turns up before the next try at the deletion" {
+  with_company(main, () => {
+    Peers.things = [
+      Thing { system: "docs", id: "late", appears_after_listings: 1 },
+      Thing { system: "docs", id: "later", appears_after_listings: 5 },
+    ]
+    expect finish().exit_code == 0 and Peers.owners() == ["late:ravi", "later:ravi"]
   })
 }
 
