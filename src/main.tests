@@ -88,6 +88,20 @@ test "a mistake in the setup changes nothing" {
   })
 }
 
+test "the options say where the setup and the record are" {
+  with_company(main, () => {
+    for name in ["company.json", "tokens/directory", "tokens/inbox"] { move_to_etc(name) }
+    for system in ["docs", "jobs", "spend"] { move_to_etc("tokens/systems/{system}") }
+    run = run_command("dana --config etc/company.json --tokens etc/tokens --records var")
+    expect run.exit_code == 0 and read_file("var/dana.json") is not none
+  })
+}
+
+fn move_to_etc(name: Str) {
+  write_file("etc/{name}", read_file(name) else panic("it's part of the setup"))
+  remove_file(name)
+}
+
 test "a missing token is named" {
   with_company(main, () => {
     remove_file("tokens/systems/jobs")
@@ -338,6 +352,19 @@ test "a record that can't be used is left alone, and doesn't hold up the suspens
   })
 }
 
+test "a system that's taken out of the setup is still reported" {
+  with_company(main, () => {
+    Peers.things = [expenses(["ravi", "tess", "meg", "vic"])]
+    expect finish().exit_code == 1
+
+    setup = read_file("company.json") else panic("it's part of the setup")
+    write_file("company.json", setup.cut_text(`,"spend"`).0 + "}}")
+    Peers.things = []
+    run = finish()
+    expect run.exit_code == 1 and run.stdout.contains("spend: it still owns 1 item")
+  })
+}
+
 test "of two runs at once for one employee, only one does the work" {
   with_company(main, () => {
     set_peer("docs", :slow(5s))
@@ -467,6 +494,21 @@ test "a run that's killed while it waits goes on with the same request" {
     wait(2h)
     expect finish().exit_code == 0
     expect Peers.asked() == ["ravi: docs/a jobs/b"] and Peers.owners() == ["a:ravi", "b:ravi"]
+  })
+}
+
+test "it keeps the request's deadline too, even when the operator says to ask again" {
+  with_company(main, () => {
+    Peers.things = billing_things()
+    Peers.attitudes["ravi"] = :ignores
+    process = start_command(hurried)
+    wait(45m)
+    process.signal(:kill)
+    wait(1s)
+    expect finish("{hurried}{each("", " --ask-again")}").exit_code == 0
+    expect Peers.asked() == ["ravi: docs/a jobs/b", "tess: docs/a jobs/b"]
+    message = Peers.messages.values()[0]
+    expect message.withdrawn_at is some(ended) and 0s <= ended - message.answer_by <= 10m
   })
 }
 
@@ -783,6 +825,21 @@ test "transfers that hang don't keep the ones behind them from being made" {
     run = finish("dana --give-up-after 1s")
     expect run.exit_code == 1 and Peers.owners().last() == "z:ravi"
     expect run.stdout.contains("couldn't confirm its transfer to ravi")
+    expect recorded("done") == ["z:ravi"] and recorded("unconfirmed").size == 100
+  })
+}
+
+test "nor do they go on being sent long after the employee can sign in again" {
+  with_company(main, () => {
+    Peers.things = List.filled_by(200, n => Thing { system: "docs", id: "a{n}", is_stuck: true })
+    process = start_command("dana --poll-every 1s")
+    wait(1m)
+
+    // Only the reply changes, or the fake would object to the transfers that this round still
+    // sends.
+    body = `{"id":"dana","status":"active"}`
+    set_peer_behavior("directory", Behavior { body })
+    expect process.wait_for_exit(5m) == 5
   })
 }
 
@@ -818,6 +875,19 @@ test "a transfer that's made after it was reported to have failed is recorded" {
     Peers.things = billing_things()
     set_peer_behavior("jobs", Behavior { path: "/transfers", response: :late(20s) })
     expect finish().exit_code == 0 and recorded("done") == ["a:ravi", "b:ravi"]
+  })
+}
+
+test "a transfer is in the record before it's sent, and done as soon as it's confirmed" {
+  with_company(main, () => {
+    Peers.things = [Thing { system: "docs", id: "a" }]
+    set_peer("docs", :slow(10s))
+    process = start_command("dana")
+    wait(25s)
+    expect Peers.owners() == ["a:dana"] and recorded("unconfirmed") == ["a:ravi"]
+    wait(10s)
+    expect Peers.owners() == ["a:ravi"] and recorded("done") == ["a:ravi"]
+    process.signal(:kill)
   })
 }
 
@@ -859,6 +929,15 @@ test "a transfer stays in doubt, and every account open, until its system says w
 
     set_peer_behavior("jobs", Behavior {})
     expect finish().exit_code == 0 and recorded("done") == ["a:ravi", "b:ravi"]
+  })
+}
+
+test "asking again forgets no transfer that was made, or may have been" {
+  with_company(main, () => {
+    lose_a_transfer()
+    Peers.things[1].owner = "ravi"
+    expect finish("{hurried} --ask-again").exit_code == 0
+    expect recorded("done") == ["a:ravi", "b:ravi"]
   })
 }
 

@@ -19,6 +19,11 @@ pub fn RecordFile.open(folder: Path, employee: PersonId) -> RecordFile {
 
 // Returns what earlier runs saved, or none if there were none.
 pub fn RecordFile.load(self, employee: PersonId) -> Record? {
+  // A record that can't be read is never taken for a missing one, which would be saved over.
+  claim if succeeds and result is none {
+    any io.read failed e { e.reason is :missing }
+  }
+
   saved = io.read(@path) catch io.Error { reason: :missing, .. } { return none }
   record = json.decode_saved<Record>(saved)
   if record.employee != employee { fail error.other("it's about {record.employee}") }
