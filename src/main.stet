@@ -11,9 +11,11 @@ import ./config { Config }
 import ./directory { Directory }
 import ./inbox { Inbox }
 import ./people { PersonId }
+import ./plan
 import ./record { Record }
 import ./record_file { RecordFile }
 import ./report
+import ./succession
 import ./systems { System }
 import ./worker { Pace, Services, Worker }
 
@@ -68,6 +70,10 @@ claim never uses web.Http except [
   System.owner_of,
   System.delete_account,
 ]
+
+// Nor can other code choose a transfer, or delete an account, and so get round the claims on these.
+claim never uses succession.next_step except [plan.make_plan]
+claim never uses System.delete_account except [Worker.close_empty_accounts]
 
 // Suspends a departing employee's sign-in, finds successors for what they own, and closes their
 // accounts.

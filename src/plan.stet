@@ -17,16 +17,24 @@ pub fn make_plan(
   colleagues: [Person],
   answer_time: Duration,
 ) -> Plan {
+  // An item only goes to a colleague whose acceptance of it is in the record.
+  claim are_agreed(result.moves, old record.requests)
+
   var plan = Plan {}, awaited = Set<(Text, PersonId)>()
   requests_by_group =
     record.requests.filter(request => not request.is_set_aside).group_by(request => request.group)
   for group, members in items.group_by(item => item.group) {
+    invariant are_agreed(plan.moves, old record.requests)
+
     requests = requests_by_group.get(group) else []
+    prove every request in requests { (old record.requests).has(request) }
     line = succession.line_for_group(colleagues, requests)
 
     // A group normally makes one request. It makes more if the next colleague can't take all of it.
     var offers = Map<PersonId, List<Item>>()
     for item in members {
+      invariant are_agreed(plan.moves, old record.requests)
+
       step = succession.next_step(item, line, requests, record.rejected_owners(item.key))
       record.explain(item.key, reason(step))
       match take step {
@@ -53,6 +61,10 @@ pub fn make_plan(
   }
 
   plan
+}
+
+spec fn are_agreed(moves: [Move], requests: [Request]) -> Bool {
+  every move in moves { succession.has_agreed(move.to, move.item, requests) }
 }
 
 fn new_request(colleague: PersonId, group: Str, items: [Item], answer_time: Duration) -> Request {

@@ -88,7 +88,6 @@ fn Worker.save(self) { @file.save(@record) }
 data Round {
   has_advanced: Bool = false,  // A request or a transfer was settled.
   needs_plan: Bool = false,    // The systems have to be listed again.
-  inbox_failed: Bool = false,
 }
 
 // With the first two, no more transfers are in prospect.
@@ -97,6 +96,8 @@ type Ending = advanced | nothing_to_do | gave_up
 // Works until nothing is left to do, or until no answer is awaited and all that's left has been
 // failing for too long.
 fn Worker.find_successors(edit self) -> Ending {
+  claim if succeeds and result is not :gave_up { is_settled(@record.requests) }
+
   var needs_plan = true, ending = Ending.nothing_to_do
   var stuck_since: MonotonicTime? = none
   loop {
@@ -112,7 +113,7 @@ fn Worker.find_successors(edit self) -> Ending {
     if @record.requests.any(request => request.status is :waiting(due) and began < due) {
       stuck_since = none
     } else {
-      if not needs_plan and not round.inbox_failed { return ending }
+      if not needs_plan and not @record.requests.any(request => request.is_open()) { return ending }
       since = stuck_since else Clock.monotonic()
       if Clock.monotonic() - since >= @pace.give_up_after { return :gave_up }
       stuck_since = since
@@ -120,6 +121,10 @@ fn Worker.find_successors(edit self) -> Ending {
 
     _ = tasks.sleep(@pace.poll_every)  // Nothing cancels the worker, so this always waits.
   }
+}
+
+spec fn is_settled(requests: [Request]) -> Bool {
+  every request in requests { request.status is not :unsent | :waiting(_) }
 }
 
 // While it's only waiting for answers, a round calls nothing but the inbox.
@@ -189,11 +194,7 @@ fn Worker.follow_up_requests(edit self, edit round: Round) {
   var has_changed = false
   for at, index in open {
     edit request = @record.requests[index]
-    status = statuses[at] else {
-      round.inbox_failed = true
-      continue
-    }
-
+    status = statuses[at] else continue
     if status == request.status { continue }
     request.status = status
     has_changed = true
@@ -254,6 +255,9 @@ fn Worker.take_inventory(edit self) -> Inventory {
 
 // Returns what turned up in the accounts that had seemed empty.
 fn Worker.close_empty_accounts(edit self) -> Inventory {
+  // No account is deleted while an answer is awaited.
+  proved require is_settled(@record.requests)
+
   systems = @services.systems.filter(system => @record.account(system.name).seems_empty())
 
   findings = tasks.map(systems, system => {
