@@ -44,5 +44,5 @@ Each call is answered with `{"status": "pending"}`, or `accepted`, `declined` or
 | Call | Reply |
 |-|-|
 | `POST /transfers` with `{"item": ID, "version": …, "from": "dana", "to": "tess"}` | 200 or 204 once it's done. 409 if the owner or the version is another, checked in the same step as the transfer. 422 if `to` can't own it |
-| `GET /owner?item=ID` | `{"owner": "tess"}`, or `{"owner": null}` if the item no longer exists |
+| `GET /owner?item=ID` | `{"owner": "tess"}`, or `{"owner": null}` if the item no longer exists. The field is required |
 | `DELETE /accounts/ID` | 200 or 204 once it's gone |
