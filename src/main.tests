@@ -1001,16 +1001,40 @@ fn expect_nobody_asked_twice() {
   expect Set.of(questions).size == questions.size
 }
 
+const impatient = "dana --poll-every 5s --give-up-after 30s"
+
+fn expect_next_run_to_finish_tangle(first: CommandResult) {
+  if first.exit_code == 0 { expect Peers.accounts.is_empty() }
+
+  run = finish()
+  expect run.exit_code == 0 and run.stdout.contains("Accounts closed: docs, jobs, spend")
+  expect_tangle_handed_over()
+}
+
 test "whatever fails, running it again finishes the handover, and the record is true" {
   set_time_limit(120s)
   with_company(main, () => {
     set_up_a_tangle()
-    first = simulate(() => run_command("dana --poll-every 5s --give-up-after 30s"))
-    if first.exit_code == 0 { expect Peers.accounts.is_empty() }
+    expect_next_run_to_finish_tangle(simulate(() => run_command(impatient)))
+  })
+}
 
-    run = finish()
-    expect run.exit_code == 0 and run.stdout.contains("Accounts closed: docs, jobs, spend")
-    expect_tangle_handed_over()
+// That run is too long for one simulation to try every single fault, so these two share them out.
+test "it does so after each kill, power cut and error" {
+  set_time_limit(120s)
+  with_company(main, () => {
+    set_up_a_tangle()
+    first = simulate(only: [:crash, :power_loss, :error], () => run_command(impatient))
+    expect_next_run_to_finish_tangle(first)
+  })
+}
+
+test "and after each fault of another kind" {
+  set_time_limit(120s)
+  with_company(main, () => {
+    set_up_a_tangle()
+    first = simulate(except: [:crash, :power_loss, :error], () => run_command(impatient))
+    expect_next_run_to_finish_tangle(first)
   })
 }
 
