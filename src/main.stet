@@ -47,6 +47,7 @@ claim before System.transfer(_, _, _) inside Worker.work_a_round {
 
 // The handover is that of the person who was named on the command line, and of nobody else.
 claim before Directory.suspend(_, id) { was_named(id) }
+claim before Directory.confirm_suspension(_, id) { was_named(id) }
 claim before System.list(_, account) { was_named(account) }
 claim before Inbox.follow_up(_, _, leaver) { was_named(leaver) }
 claim before System.transfer(_, _, from) { was_named(from) }
