@@ -138,6 +138,49 @@ test "the run stops if the employee can sign in again after an answer was awaite
   })
 }
 
+test "once sign-in is back, a request that an outage held up isn't sent" {
+  with_company(main, () => {
+    Peers.things = billing_things()
+    set_peer("inbox", :down)
+    process = start_command("dana")
+    wait(150s)
+    Peers.set_status("dana", "active")
+    set_peer("inbox", :ok)
+    expect process.wait_for_exit(1m) == 5 and Peers.asked().is_empty()
+  })
+}
+
+test "once sign-in is back, the run doesn't wait on and count a colleague as silent" {
+  with_company(main, () => {
+    Peers.things = billing_things()
+    Peers.attitudes["ravi"] = :ignores
+    process = start_command(hurried)
+    wait(5m)
+    Peers.set_status("dana", "active")
+    expect process.wait_for_exit(10m) == 5 and Peers.messages.values()[0].status == "pending"
+  })
+}
+
+test "once sign-in is back, an inbox that hangs doesn't keep the run going, or put off a transfer" {
+  with_company(main, () => {
+    // It takes 20 minutes to follow up these, eight at a time.
+    Peers.things = List.filled_by(160, n => Thing { system: "docs", id: "a{n}", group: "g{n}" })
+    Peers.attitudes["ravi"] = :ignores
+
+    // The inbox hangs just after Tess has accepted this, while its system is being listed.
+    Peers.things.push(expenses(["ravi"]))
+    Peers.thinking_time = 5m
+    set_peer("spend", :slow(10s))
+    process = start_command(hurried)
+    wait(10m + 15s)
+    set_peer("inbox", :stall)
+
+    wait(2m)
+    Peers.set_status("dana", "active")
+    expect process.wait_for_exit(5m) == 5 and Peers.owners().last() == "e:tess"
+  })
+}
+
 test "each try at a deletion checks the suspension again" {
   with_company(main, () => {
     Peers.puts_off_deletion = 503
