@@ -54,7 +54,8 @@ const page_size = 2
 
 pub shared type Company {
   pub staff: List<Employee> = usual_staff(),
-  pub was_suspended: Bool = false,  // Dana was, even if that has since been undone.
+  pub was_suspended: Bool = false,         // Dana was, even if that has since been undone.
+  pub shown_suspended_at: Moment? = none,  // when the directory last said so of Dana
   pub things: List<Thing> = [],
   pub accounts: Set<Text> = Set.of(system_names),  // the systems in which Dana has one
   pub attitudes: Map<Text, Attitude> = Map(),      // Everyone else accepts.
@@ -100,7 +101,17 @@ fn Company.respond_as_directory(edit self, request: PeerRequest) -> FakeResponse
     if person.id == "dana" { @was_suspended = true }
   }
 
+  if person.id == "dana" {
+    @shown_suspended_at = if person.status == "suspended" { request.at } else { none }
+  }
+
   FakeResponse { body: json.encode(person) }
+}
+
+// Rule 8. Work may be begun for 5 minutes after a look at the directory. The rest is for the
+// client's retries, and for a reply and a call that are held up.
+fn Company.was_shown_suspended_lately(self, now: Moment) -> Bool {
+  @shown_suspended_at is some(shown_at) and now - shown_at <= 7m
 }
 
 // ## The inbox
@@ -125,6 +136,7 @@ fn Company.is_truthful(self, message: Message) -> Bool {
 
 fn Company.respond_as_inbox(edit self, request: PeerRequest) -> FakeResponse {
   expect @was_suspended  // Rule 3.
+  expect @was_shown_suspended_lately(request.at)
   [method, "requests", key, ..] = request.route else return FakeResponse { status: 404 }
   is_new = method == "PUT" and not @messages.has(key)
   if is_new {
@@ -197,7 +209,7 @@ fn Company.transfer(edit self, system: Str, request: PeerRequest) -> FakeRespons
   id = request.text_at("item")
   to = request.text_at("to")
 
-  expect @is_suspended("dana")  // Rule 8.
+  expect @is_suspended("dana") and @was_shown_suspended_lately(request.at)  // Rule 8.
 
   // Rule 4.
   expect @messages.any((_, message) => {
@@ -221,6 +233,7 @@ fn Company.delete(edit self, system: Str, now: Moment) -> FakeResponse {
   // Rule 1. A call may be held up on its way here for 30 seconds.
   expect @listed_empty_at.get(system) is some(listed_at) and now - listed_at <= 1m
   expect @owned_by_dana(system).is_empty() and @is_suspended("dana")
+  expect @was_shown_suspended_lately(now)
 
   if @puts_off_deletion is some(status) { return FakeResponse { status } }
   FakeResponse { status: if @accounts.swap_remove(system) { 204 } else { 404 } }

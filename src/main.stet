@@ -40,10 +40,12 @@ claim before System.delete_account(_, account) inside System.try_to_close {
   Directory.confirm_suspension(id: account) returned _
 }
 
-// So does each round that makes transfers.
-claim before System.transfer(_, _, _) inside Worker.work_a_round {
-  Directory.confirm_suspension returned _
-}
+// So does each round that makes transfers or calls the inbox, and the latest answer counts.
+claim before System.transfer(_, _, _) inside Worker.work_a_round { is_still_suspended() }
+claim before Inbox.follow_up(_, _, _) inside Worker.work_a_round { is_still_suspended() }
+claim before Inbox.call_off(_, _) inside Worker.work_a_round { is_still_suspended() }
+
+spec fn is_still_suspended() -> Bool { last Directory.confirm_suspension returned _ }
 
 // The handover is that of the person who was named on the command line, and of nobody else.
 claim before Directory.suspend(_, id) { was_named(id) }
