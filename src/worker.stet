@@ -16,6 +16,10 @@ import ./transfers { Mover }
 // The most calls that are made to the inbox at a time.
 const max_calls = 8
 
+// The requests that are followed up after one look at the suspension. A call to an inbox that hangs
+// takes a minute, so even then they're all begun within 5 minutes.
+const batch_size = 5 * max_calls
+
 pub data Services { directory: Directory, inbox: Inbox, systems: List<System> }
 
 pub data Pace { answer_time: Duration, poll_every: Duration, give_up_after: Duration }
@@ -54,7 +58,7 @@ pub fn Worker.run(edit self) {
   }
 
   @record.sign_in = sign_in
-  @explain_empty_accounts()
+  @explain_open_accounts()
   @save()
 }
 
@@ -70,9 +74,10 @@ fn Worker.hand_over(edit self) {
   }
 }
 
-// The suspension may be days old by the time that the run reports it.
+// The suspension may be days old by the time that the run acts on it, or reports it. This fails if
+// sign-in has been restored.
 fn Worker.look_at_sign_in(self) -> SignIn {
-  claim if succeeds and result is :suspended { Directory.confirm_suspension returned _ }
+  claim if succeeds and result is :suspended { last Directory.confirm_suspension returned _ }
 
   @services.directory.confirm_suspension(@record.employee) catch error.Error(e) {
     Log.line("{unquoted_line(e.operator_message())}")
@@ -127,12 +132,13 @@ spec fn is_settled(requests: [Request]) -> Bool {
   every request in requests { request.status is not :unsent | :waiting(_) }
 }
 
-// While it's only waiting for answers, a round calls nothing but the inbox.
+// While it's only waiting for answers, a round calls none of the systems. The transfers come first,
+// so that a slow inbox can't leave them resting on an old look at who's eligible.
 fn Worker.work_a_round(edit self, needs_plan: Bool) -> Round {
   var round = Round {}
   next = if needs_plan { @make_plan(edit round) } else { Plan {} }
-  @follow_up_requests(edit round)
   @make_moves(next, edit round)
+  @follow_up_requests(edit round)
   round
 }
 
@@ -148,19 +154,11 @@ fn Worker.make_plan(edit self, edit round: Round) -> Plan {
     @services.directory.confirm_suspension(@record.employee)
     colleagues = if inventory.items.is_empty() { [] } else { @colleagues() }
     next = plan.make_plan(edit @record, inventory.items, colleagues, @pace.answer_time)
-  } catch failure {
-    match failure {
-      SignInRestored(restored) => {
-        for item in inventory.items { @record.explain(item.key, "the handover was stopped") }
-        fail restored
-      }
-      error.Error(e) => {
-        problem = "couldn't read the organization chart: {e.operator_message()}"
-        Log.line("{unquoted_line(problem)}")
-        round.needs_plan = true
-        for item in inventory.items { @record.explain(item.key, problem) }
-      }
-    }
+  } catch error.Error(e) {
+    problem = "couldn't read the organization chart: {e.operator_message()}"
+    Log.line("{unquoted_line(problem)}")
+    round.needs_plan = true
+    for item in inventory.items { @record.explain(item.key, problem) }
   }
 
   // A system that couldn't be listed may still have items that are waiting on a request.
@@ -183,7 +181,18 @@ fn Worker.follow_up_requests(edit self, edit round: Round) {
   open = List
     .filled_by(@record.requests.size, index => index)
     .filter(index => @record.requests[index].is_open())
-  statuses = tasks.map(open, max_tasks: max_calls, index => {
+  var has_changed = false
+  for batch in open.chunks(batch_size) {
+    if @look_at_sign_in() is not :suspended { break }
+    if @follow_up_batch(batch, edit round) { has_changed = true }
+  }
+
+  if has_changed { @save() }
+}
+
+// `batch` has positions in the record's requests. Returns whether any has a new status.
+fn Worker.follow_up_batch(edit self, batch: [Int], edit round: Round) -> Bool {
+  statuses = tasks.map(batch, max_tasks: max_calls, index => {
     request = @record.requests[index]
     some(@follow_up(request)) catch e {
       Log.line("couldn't follow up the request to {request.colleague}: {e}")
@@ -192,7 +201,7 @@ fn Worker.follow_up_requests(edit self, edit round: Round) {
   })
 
   var has_changed = false
-  for at, index in open {
+  for at, index in batch {
     edit request = @record.requests[index]
     status = statuses[at] else continue
     if status == request.status { continue }
@@ -205,7 +214,7 @@ fn Worker.follow_up_requests(edit self, edit round: Round) {
     }
   }
 
-  if has_changed { @save() }
+  has_changed
 }
 
 table news(status: RequestStatus) -> LogLine {
@@ -221,11 +230,14 @@ table news(status: RequestStatus) -> LogLine {
 
 fn Worker.make_moves(edit self, next: Plan, edit round: Round) {
   if next.moves.is_empty() { return }
-  if @mover.make_moves(edit @record, @services.systems, next.moves) { round.has_advanced = true }
-  @save()
 
   // A transfer can uncover more items, in any system, and one that failed has to be tried again.
   round.needs_plan = true
+
+  // Reading the chart may have taken a long time.
+  if @look_at_sign_in() is not :suspended { return }
+  if @mover.make_moves(edit @record, @services.systems, next.moves) { round.has_advanced = true }
+  @save()
 }
 
 fn Worker.confirm_transfers(edit self, inventory: Inventory, edit round: Round) {
@@ -277,12 +289,15 @@ fn Worker.close_empty_accounts(edit self) -> Inventory {
   inventory
 }
 
-// Says why each empty account is still there when the run ends.
-fn Worker.explain_empty_accounts(edit self) {
+// Says why each empty account is still there when the run ends, and each item if it was stopped.
+fn Worker.explain_open_accounts(edit self) {
   reason = reason_to_keep(@record.sign_in)
   for system in @services.systems {
     edit account = @record.account(system.name)
     if account.seems_empty() { account.problem = "it's empty, but {reason}" }
+    if @record.sign_in is :restored {
+      for _, edit item in account.items_left { item.reason = reason }
+    }
   }
 }
 
