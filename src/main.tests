@@ -617,6 +617,25 @@ test "a request that's called off is only settled when the inbox says how it end
   })
 }
 
+test "what turns up while a request is being called off is followed up before any deletion" {
+  with_company(main, () => {
+    Peers.things = [Thing { system: "docs", id: "a" }]
+    Peers.attitudes["ravi"] = :ignores
+    first = start_command("dana")
+    wait(1s)
+    first.signal(:kill)
+    wait(1s)
+
+    Peers.things = []
+    Peers.fails_to_withdraw = true
+    second = start_command("dana --answer-within 1h")
+    wait(30m)
+    Peers.things = chain(["jobs", "spend"])
+    Peers.fails_to_withdraw = false
+    expect second.wait_for_exit(2h) == 0 and Peers.owners() == ["0:tess", "1:tess"]
+  })
+}
+
 test "a time that makes no sense is refused" {
   with_company(main, () => {
     option = each("--poll-every 0s", "--answer-within 99999999h")
@@ -918,6 +937,26 @@ test "a transfer that's made after it was reported to have failed is recorded" {
     Peers.things = billing_things()
     set_peer_behavior("jobs", Behavior { path: "/transfers", response: :late(20s) })
     expect finish().exit_code == 0 and recorded("done") == ["a:ravi", "b:ravi"]
+  })
+}
+
+// Each is in the next of these systems, and is uncovered by the one before it.
+fn chain(systems: [Str]) -> List<Thing> {
+  List.filled_by(systems.size, n => {
+    Thing { system: systems[n], id: "{n}", uncovered_by: if n > 0 { "{n - 1}" } else { none } }
+  })
+}
+
+test "what such a transfer uncovers is followed up before any account is closed" {
+  with_company(main, () => {
+    Peers.things = chain(["docs", "jobs", "spend"])
+
+    // The first transfer is made after the next listing of jobs, and before that of docs.
+    set_peer_behavior("docs", Behavior { path: "/transfers", response: :late(20s) })
+    process = start_command("dana --poll-every 1s")
+    wait(500ms)
+    set_peer("docs", :slow(25s))
+    expect process.wait_for_exit(1h) == 0 and Peers.owners() == ["0:ravi", "1:ravi", "2:ravi"]
   })
 }
 
