@@ -226,6 +226,9 @@ fn Company.transfer(edit self, system: Str, request: PeerRequest) -> FakeRespons
   expect not thing.requesters.any(each => each.equals_no_case_ascii(to))  // Rule 2.
   if thing.barred.has(to) { return FakeResponse { status: 422 } }
   thing.owner = to
+
+  // What this uncovers mustn't be in an account that the run has already deleted.
+  expect @things.all(hidden => hidden.uncovered_by != id or @accounts.has(hidden.system))
   FakeResponse { status: 204 }
 }
 

@@ -960,6 +960,27 @@ test "what such a transfer uncovers is followed up before any account is closed"
   })
 }
 
+type Seconds = Int where 0 <= it <= 25
+
+test "a chain of items is handed over whole, however late or slow each system is" (
+  lateness: Seconds,
+  delays: [Seconds; 3],
+) {
+  with_company(main, () => {
+    Peers.things = chain(["docs", "jobs", "spend", "docs"])
+    late = Behavior { path: "/transfers", response: :late(Duration.from_seconds(lateness)) }
+    set_peer_behavior("docs", late)
+    process = start_command("dana --poll-every 1s")
+    wait(500ms)
+    for place in Place.all {
+      set_peer(place.name, :slow(Duration.from_seconds(delays[Int(place)])))
+    }
+
+    expect process.wait_for_exit(1h) == 0 and Peers.accounts.is_empty()
+    expect recorded("done") == ["0:ravi", "1:ravi", "2:ravi", "3:ravi"]
+  })
+}
+
 test "a transfer is in the record before it's sent, and done as soon as it's confirmed" {
   with_company(main, () => {
     Peers.things = [Thing { system: "docs", id: "a" }]
