@@ -31,7 +31,7 @@
 - A request on which no item is waiting any longer is withdrawn, which isn't a refusal. The systems aren't listed while the worker only waits, so this may not be noticed until an answer comes.
 - Someone who was asked stays a candidate if the chart is reorganized.
 - `--ask-again` also tries again a successor whom a system had rejected.
-- No account is deleted while an answer is awaited.
+- No account is deleted while an answer is awaited, or until every system has been listed since the last request or transfer was settled.
 - An account that a run has found closed or missing isn't listed again until the next run.
 - A transfer that was never confirmed is recorded as `unconfirmed`, then as `done` if the successor has the item, or as `overtaken` if it has gone elsewhere. The owner's id is matched ignoring ASCII case. If an overtaken item comes back, its transfer begins again.
 - A system that's taken out of company.json keeps its last status in the record, and is still reported if that wasn't closed.

@@ -92,7 +92,7 @@ fn Worker.save(self) { @file.save(@record) }
 // How one round of work went.
 data Round {
   has_advanced: Bool = false,  // A request or a transfer was settled.
-  needs_plan: Bool = false,    // The systems have to be listed again.
+  needs_plan: Bool = false,    // The systems have to be listed again, even if nothing was.
 }
 
 // With the first two, no more transfers are in prospect.
@@ -108,7 +108,9 @@ fn Worker.find_successors(edit self) -> Ending {
   loop {
     began = Clock.now()
     round = @work_a_round(needs_plan)
-    needs_plan = round.needs_plan
+
+    // Whatever was settled, the inventory is now out of date, so no account may be closed on it.
+    needs_plan = round.needs_plan or round.has_advanced
     if round.has_advanced {
       ending = :advanced
       stuck_since = none
@@ -208,10 +210,7 @@ fn Worker.follow_up_batch(edit self, batch: [Int], edit round: Round) -> Bool {
     request.status = status
     has_changed = true
     Log.line("request to {request.colleague} for {request.group}: {news(status)}")
-    if status is :accepted | :declined | :unanswered {
-      round.has_advanced = true
-      round.needs_plan = true
-    }
+    if not request.is_open() { round.has_advanced = true }
   }
 
   has_changed
