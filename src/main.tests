@@ -384,6 +384,20 @@ test "an account that an earlier run closed is looked at again" {
   })
 }
 
+test "an account that's made while an answer is awaited isn't reported as missing" {
+  with_company(main, () => {
+    Peers.things = [Thing { system: "docs", id: "a" }]
+    Peers.accounts.swap_remove("spend")
+    Peers.thinking_time = 30m
+    process = start_command(hurried)
+    wait(5m)
+    Peers.accounts.add("spend")
+    Peers.things.push(expenses([]))
+    expect process.wait_for_exit(2h) == 0 and Peers.owners() == ["a:ravi", "e:ravi"]
+    expect Peers.accounts.is_empty()
+  })
+}
+
 test "a record that can't be used is left alone, and doesn't hold up the suspension" {
   with_company(main, () => {
     contents = each(`{"employee":`, `{"employee":"tess","suspended_at":"2027-01-01T00:00:00Z"}`)
