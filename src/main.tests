@@ -398,6 +398,46 @@ test "an account that's made while an answer is awaited isn't reported as missin
   })
 }
 
+data AccountStory { exists_at_first: Bool, exists_later: Bool, goes_down: Bool }
+
+test "an account is only reported as gone if it is, whatever changes during a wait" (
+  jobs: AccountStory,
+  spend: AccountStory,
+  waits_after_deletions: Bool,
+) {
+  with_company(main, () => {
+    stories: [(Str, AccountStory)] = [("jobs", jobs), ("spend", spend)]
+    appears_after_listings = if waits_after_deletions { 1 } else { 0 }
+    Peers.things = [Thing { system: "docs", id: "a", appears_after_listings }]
+    Peers.thinking_time = 30m
+    for (system, story) in stories {
+      if not story.exists_at_first { Peers.accounts.swap_remove(system) }
+    }
+
+    process = start_command(hurried)
+    wait(25m)
+    for (system, story) in stories {
+      if story.exists_later {
+        Peers.accounts.add(system)
+      } else {
+        Peers.accounts.swap_remove(system)
+      }
+
+      if story.goes_down { set_peer(system, :down) }
+    }
+
+    is_any_down = jobs.goes_down or spend.goes_down
+    expect process.wait_for_exit(2h) == if is_any_down { 1 } else { 0 }
+    for (system, story) in stories {
+      status = saved_record().at("accounts").at(system).at("status").text()
+      is_known_gone = not story.goes_down and not Peers.accounts.has(system)
+      expect (status == "closed" or status == "no_account") == is_known_gone
+    }
+
+    if not is_any_down { expect Peers.accounts.is_empty() }
+  })
+}
+
 test "a record that can't be used is left alone, and doesn't hold up the suspension" {
   with_company(main, () => {
     contents = each(`{"employee":`, `{"employee":"tess","suspended_at":"2027-01-01T00:00:00Z"}`)
