@@ -84,6 +84,11 @@ pub fn Account.note_gone(edit self) {
   self = Account { status: if @was_found { :closed } else { :no_account }, was_found: @was_found }
 }
 
+pub fn Account.note_problem(edit self, problem: Str) {
+  if not @status.may_be_open { @status = :unknown }
+  @problem = problem
+}
+
 pub fn Account.note_open(edit self, items: [Item]) {
   items_left = Map.of(items, item => (item.key.id, Leftover { kind: item.kind, title: item.title }))
   self = Account { status: :open, was_found: true, items_left }

@@ -253,8 +253,9 @@ data Inventory { items: List<Item> = [], failed: Set<Text> = Set() }
 
 type Finding = listed(Listing) | failed(Text) | sign_in_restored
 
+// An account that had gone is listed too, since it may have been made again.
 fn Worker.take_inventory(edit self) -> Inventory {
-  systems = @services.systems.filter(system => @record.account(system.name).status.may_be_open)
+  systems = copy @services.systems
   findings = tasks.map(systems, system => {
     Finding.listed(system.list(@record.employee)) catch e {
       :failed("couldn't list it: {e.operator_message()}")
@@ -319,7 +320,7 @@ fn Worker.note_findings(edit self, systems: [System], take findings: List<Findin
       }
       :failed(problem) => {
         if account.problem != problem { Log.line("{name}: {unquoted_line(problem)}") }
-        account.problem = problem
+        account.note_problem(problem)
         inventory.failed.add(name)
       }
       :sign_in_restored => {}
