@@ -840,6 +840,16 @@ test "each outage gets the whole time to come back" {
   })
 }
 
+test "a system that fails for a few minutes at the deletion is tried again" {
+  with_company(main, () => {
+    Peers.puts_off_deletion = 503
+    process = start_command("dana")
+    wait(3m)
+    Peers.puts_off_deletion = none
+    expect process.wait_for_exit(2m) == 0 and Peers.accounts.is_empty()
+  })
+}
+
 test "a system that stays down holds up the deletions, but not the others' transfers" {
   with_company(main, () => {
     Peers.things = billing_things()
