@@ -63,6 +63,9 @@ pub shared type Company {
   pub messages: Map<Text, Message> = Map(),
   pub fails_to_withdraw: Bool = false,  // It answers that the request is still pending.
   pub puts_off_deletion: Int? = none,   // It answers with this status, and keeps the account.
+  pub calls: Int = 0,
+  pub outage_at_call: Int? = none,  // The service that gets this call fails for 14 minutes.
+  pub down_until: Map<Text, Moment> = Map(),
   pub listings: Map<Text, Int> = Map(),
   pub listed_empty_at: Map<Text, Moment> = Map(),
 }
@@ -70,6 +73,12 @@ pub shared type Company {
 pub Company is Peers {
   fn respond(edit self, request: PeerRequest) -> FakeResponse {
     expect request.header("authorization") == "Bearer token-for-{request.peer}"
+    @calls += 1
+    if @outage_at_call == @calls { @down_until[request.peer] = request.at + 14m }
+    if @down_until.get(request.peer) is some(until) and request.at < until {
+      return FakeResponse { status: 500 }
+    }
+
     if request.peer == "directory" { return @respond_as_directory(request) }
     if request.peer == "inbox" { return @respond_as_inbox(request) }
     @respond_as_system(request.peer, request)

@@ -850,6 +850,18 @@ test "a system that fails for a few minutes at the deletion is tried again" {
   })
 }
 
+test "so is any service that comes back in time, at whichever call after the suspension it fails" {
+  with_company(main, () => {
+    Peers.things = billing_things()
+    Peers.outage_at_call = each(2..=40)
+    expect finish("dana").exit_code == 0 and Peers.accounts.is_empty()
+    expect recorded("done") == ["a:ravi", "b:ravi"]
+
+    // The choices reach the end of the run.
+    if Peers.outage_at_call == 40 { expect Peers.down_until.is_empty() }
+  })
+}
+
 test "a system that stays down holds up the deletions, but not the others' transfers" {
   with_company(main, () => {
     Peers.things = billing_things()
