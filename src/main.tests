@@ -185,7 +185,7 @@ test "each try at a deletion checks the suspension again" {
   with_company(main, () => {
     Peers.puts_off_deletion = 503
     since = checkpoint()
-    process = start_command("dana")
+    process = start_command("dana --poll-every 2s")
     wait(500ms)
     Peers.set_status("dana", "active")
     expect process.wait_for_exit(3s) == 5 and since.outgoing_calls("DELETE").size == 3
@@ -326,10 +326,12 @@ test "each try at a deletion has a listing of its own" {
     Peers.accounts = Set.of(["docs"])
     Peers.puts_off_deletion = 503
     since = checkpoint()
-    run = run_command("dana")
+    run = finish("dana --give-up-after 4m")
     expect run.exit_code == 1 and run.stdout.contains("docs: couldn't confirm its deletion")
     expect since.outgoing_calls("DELETE").size == 5
-    expect since.outgoing_calls("GET /accounts").size == 3 + 5
+
+    // That's besides an inventory of the three systems.
+    expect since.outgoing_calls("GET /accounts").size == 5 * (3 + 1)
   })
 }
 

@@ -1,5 +1,4 @@
 // The internal systems in which an employee may have an account.
-import backoff
 import error
 import json { Json }
 import web
@@ -117,17 +116,7 @@ pub fn System.owner_of(self, item_id: Str) -> PersonId? {
 
 // Deletes the account if its holder is still suspended and it owns nothing, and returns what's
 // there afterward.
-pub fn System.close_if_empty(self, account: PersonId, staff: Directory) -> Listing {
-  var retries = backoff.Backoff.new(max_attempts: 5, first_delay: 2s)
-  loop {
-    return @try_to_close(account, staff) catch error.Error(e) {
-      if retries.wait() { continue }
-      fail e
-    }
-  }
-}
-
-fn System.try_to_close(self, account: PersonId, staff: Directory) -> Listing {
+pub fn System.try_to_close(self, account: PersonId, staff: Directory) -> Listing {
   // It only says that the account has gone if the system said so.
   claim if succeeds and result is :no_account {
     System.list returned :no_account or System.delete_account returned _

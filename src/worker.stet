@@ -5,6 +5,7 @@ import tasks
 import ./directory { Directory, SignInRestored }
 import ./inbox { Inbox }
 import ./items { Item }
+import ./patience { Patience }
 import ./people { Person }
 import ./plan { Plan }
 import ./record { Record, SignIn }
@@ -52,7 +53,7 @@ pub fn Worker.run(edit self) {
 
   sign_in = {
     @hand_over()
-    @look_at_sign_in()
+    @take_last_look()
   } catch SignInRestored(_) {
     :restored
   }
@@ -63,14 +64,30 @@ pub fn Worker.run(edit self) {
 }
 
 fn Worker.hand_over(edit self) {
-  var ending = @find_successors()
-  var may_go_again = true
-  while ending is not :gave_up {
-    // The listing before a deletion may show new items, which need successors in their turn.
+  var patience = Patience.new(@pace.give_up_after)
+  loop {
+    match @find_successors() {
+      :gave_up => return
+      :advanced => patience.renew()
+      :nothing_to_do => {}
+    }
+
+    // A deletion may fail, or its listing may show new items, which need successors in their turn.
     found = @close_empty_accounts()
-    if found.items.is_empty() or not may_go_again { return }
-    ending = @find_successors()
-    may_go_again = ending is :advanced
+    if found.items.is_empty() and found.failed.is_empty() { return }
+    if patience.runs_out() { return }
+    @pause()
+  }
+}
+
+fn Worker.take_last_look(self) -> SignIn {
+  claim if succeeds and result is :suspended { last Worker.look_at_sign_in returned :suspended }
+
+  var patience = Patience.new(@pace.give_up_after)
+  loop {
+    sign_in = @look_at_sign_in()
+    if sign_in is :suspended or patience.runs_out() { return sign_in }
+    @pause()
   }
 }
 
@@ -89,6 +106,9 @@ fn Worker.look_at_sign_in(self) -> SignIn {
 
 fn Worker.save(self) { @file.save(@record) }
 
+// Nothing cancels the worker, so this always waits.
+fn Worker.pause(self) { _ = tasks.sleep(@pace.poll_every) }
+
 // How one round of work went.
 data Round {
   has_advanced: Bool = false,  // A request or a transfer was settled.
@@ -104,7 +124,7 @@ fn Worker.find_successors(edit self) -> Ending {
   claim if succeeds and result is not :gave_up { is_settled(@record.requests) }
 
   var needs_plan = true, ending = Ending.nothing_to_do
-  var stuck_since: MonotonicTime? = none
+  var patience = Patience.new(@pace.give_up_after)
   loop {
     began = Clock.now()
     round = @work_a_round(needs_plan)
@@ -113,20 +133,18 @@ fn Worker.find_successors(edit self) -> Ending {
     needs_plan = round.needs_plan or round.has_advanced
     if round.has_advanced {
       ending = :advanced
-      stuck_since = none
+      patience.renew()
       continue
     }
 
     if @record.requests.any(request => request.status is :waiting(due) and began < due) {
-      stuck_since = none
+      patience.renew()
     } else {
       if not needs_plan and not @record.requests.any(request => request.is_open()) { return ending }
-      since = stuck_since else Clock.monotonic()
-      if Clock.monotonic() - since >= @pace.give_up_after { return :gave_up }
-      stuck_since = since
+      if patience.runs_out() { return :gave_up }
     }
 
-    _ = tasks.sleep(@pace.poll_every)  // Nothing cancels the worker, so this always waits.
+    @pause()
   }
 }
 
@@ -265,7 +283,7 @@ fn Worker.take_inventory(edit self) -> Inventory {
   @note_findings(systems, findings)
 }
 
-// Returns what turned up in the accounts that had seemed empty.
+// Makes one try at each account that seems empty. Returns what turned up in them, and what failed.
 fn Worker.close_empty_accounts(edit self) -> Inventory {
   // No account is deleted while an answer is awaited.
   proved require is_settled(@record.requests)
@@ -273,7 +291,7 @@ fn Worker.close_empty_accounts(edit self) -> Inventory {
   systems = @services.systems.filter(system => @record.account(system.name).seems_empty())
 
   findings = tasks.map(systems, system => {
-    Finding.listed(system.close_if_empty(@record.employee, @services.directory)) catch failure {
+    Finding.listed(system.try_to_close(@record.employee, @services.directory)) catch failure {
       match failure {
         SignInRestored(_) => :sign_in_restored
         error.Error(e) => :failed("couldn't confirm its deletion: {e.operator_message()}")
