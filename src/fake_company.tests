@@ -67,6 +67,7 @@ pub shared type Company {
   pub outage_at_call: Int? = none,  // The service that gets this call fails for 14 minutes.
   pub down_until: Map<Text, Moment> = Map(),
   pub listings: Map<Text, Int> = Map(),
+  pub blank_pages: Map<Text, Int> = Map(),  // These follow a system's items, and take 20s each.
   pub listed_empty_at: Map<Text, Moment> = Map(),
 }
 
@@ -203,12 +204,23 @@ fn Company.respond_as_system(edit self, system: Str, request: PeerRequest) -> Fa
 
 fn Company.list(edit self, system: Str, request: PeerRequest) -> FakeResponse {
   cursor = request.query.get("cursor") else ""
+  if cursor.strip_prefix("blank ") is some(number) {
+    return @list_blank(system, number.to_int() else panic("it's a cursor of ours"), request.at)
+  }
+
   rest = @owned_by_dana(system).filter(thing => thing.id > cursor).sorted_by(thing => thing.id)
   items = copy rest.first_items(page_size)
-  next = if rest.size > page_size { items.last()?.id } else { none }
+  var next = if rest.size > page_size { items.last()?.id } else { none }
   if next is none { @listings.increment(system) }
+  if next is none and @blank_pages.has(system) and @accounts.has(system) { next = "blank 1" }
   if cursor == "" and items.is_empty() { @listed_empty_at[system] = request.at }
   FakeResponse { body: json.encode(Page { has_account: @accounts.has(system), items, next }) }
+}
+
+fn Company.list_blank(edit self, system: Str, number: Int, now: Moment) -> FakeResponse {
+  next: Text? = if number < @blank_pages[system] { "blank {number + 1}" } else { none }
+  if next is none and @listed_empty_at.has(system) { @listed_empty_at[system] = now }
+  FakeResponse { body: json.encode(Page { has_account: true, items: [], next }), delay_ms: 20_000 }
 }
 
 // Each thing's owner, as in "a:ravi".

@@ -321,6 +321,28 @@ test "nor is one that's unfinished or partial, on any page" {
   })
 }
 
+test "a slow listing isn't fresh, since an item may have come after its first page" {
+  with_company(main, () => {
+    // The inventory takes 10 minutes, and so does the listing before the deletion.
+    Peers.blank_pages["docs"] = 30
+    Peers.staff = [Employee { id: "dana" }]
+    process = start_command("dana")
+    wait(11m)
+    Peers.things = [Thing { system: "docs", id: "a" }]
+    expect process.wait_for_exit(2h) == 1 and Peers.accounts.keys() == ["docs"]
+  })
+}
+
+test "a listing that never ends doesn't hold up the other systems for good" {
+  with_company(main, () => {
+    Peers.blank_pages["docs"] = 1_000_000
+    Peers.things = [Thing { system: "jobs", id: "b" }]
+    process = start_command("dana")
+    expect process.wait_for_exit(2h) == 1 and Peers.owners() == ["b:ravi"]
+    expect process.stdout().contains("docs: couldn't list it")
+  })
+}
+
 test "each try at a deletion has a listing of its own" {
   with_company(main, () => {
     Peers.accounts = Set.of(["docs"])
