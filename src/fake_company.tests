@@ -68,6 +68,7 @@ pub shared type Company {
   pub down_until: Map<Text, Moment> = Map(),
   pub listings: Map<Text, Int> = Map(),
   pub blank_pages: Map<Text, Int> = Map(),  // These follow a system's items, and take 20s each.
+  pub listing_began_at: Map<Text, Moment> = Map(),
   pub listed_empty_at: Map<Text, Moment> = Map(),
 }
 
@@ -213,6 +214,7 @@ fn Company.list(edit self, system: Str, request: PeerRequest) -> FakeResponse {
   var next = if rest.size > page_size { items.last()?.id } else { none }
   if next is none { @listings.increment(system) }
   if next is none and @blank_pages.has(system) and @accounts.has(system) { next = "blank 1" }
+  if cursor == "" { @listing_began_at[system] = request.at }
   if cursor == "" and items.is_empty() { @listed_empty_at[system] = request.at }
   FakeResponse { body: json.encode(Page { has_account: @accounts.has(system), items, next }) }
 }
@@ -256,6 +258,7 @@ fn Company.transfer(edit self, system: Str, request: PeerRequest) -> FakeRespons
 fn Company.delete(edit self, system: Str, now: Moment) -> FakeResponse {
   // Rule 1. A call may be held up on its way here for 30 seconds.
   expect @listed_empty_at.get(system) is some(listed_at) and now - listed_at <= 1m
+  expect now - @listing_began_at[system] <= 5m + 30s
   expect @owned_by_dana(system).is_empty() and @is_suspended("dana")
   expect @was_shown_suspended_lately(now)
 

@@ -343,6 +343,18 @@ test "a listing that never ends doesn't hold up the other systems for good" {
   })
 }
 
+test "a listing may lead to a deletion for 5 minutes, and go on finding nothing for 15" {
+  with_company(main, () => {
+    pages = each(1, 14, 16, 44, 47, 1_000_000)
+    Peers.blank_pages["docs"] = pages
+    Peers.things = billing_things()
+    run = finish("dana")
+    expect Peers.owners() == [if 20s * pages < 15m { "a:ravi" } else { "a:dana" }, "b:ravi"]
+    kept = if 20s * pages < 5m { 0 } else if 20s * pages < 15m { 1 } else { 3 }
+    expect Peers.accounts.size == kept and run.exit_code == if kept == 0 { 0 } else { 1 }
+  })
+}
+
 test "each try at a deletion has a listing of its own" {
   with_company(main, () => {
     Peers.accounts = Set.of(["docs"])
