@@ -31,6 +31,7 @@
 - A request on which no item is waiting any longer is withdrawn, which isn't a refusal. The systems aren't listed while the worker only waits, so this may not be noticed until an answer comes.
 - Someone who was asked stays a candidate if the chart is reorganized.
 - `--ask-again` also tries again a successor whom a system had rejected.
+- A listing is fresh if it was begun in the last 5 minutes. One that finds no new item for `--give-up-after` counts as a failure.
 - No account is deleted while an answer is awaited, or until every system has been listed since the last request or transfer was settled.
 - Each inventory lists every system, even one whose account had gone. If that fails, the account's status is `unknown`.
 - The suspension is tried for about a minute, so that the operator soon hears if it failed. After it, finding successors, the deletions and the last look at the suspension each get the whole of `--give-up-after`.

@@ -355,6 +355,14 @@ test "a listing may lead to a deletion for 5 minutes, and go on finding nothing 
   })
 }
 
+test "a listing that keeps finding items may take longer than that" {
+  with_company(main, () => {
+    Peers.things = List.filled_by(20, n => Thing { system: "docs", id: "a{n}" })
+    set_peer("docs", :slow(20s))
+    expect finish("dana --give-up-after 30s").exit_code == 0
+  })
+}
+
 test "each try at a deletion has a listing of its own" {
   with_company(main, () => {
     Peers.accounts = Set.of(["docs"])

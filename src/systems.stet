@@ -4,9 +4,13 @@ import json { Json }
 import web
 import ./directory { Directory }
 import ./items { Item, ItemKey }
+import ./patience { Patience }
 import ./people { PersonId }
 import ./replies
 import ./succession { Move }
+
+// A listing is only fresh enough for a deletion if it was begun within this time.
+const max_listing_age = 5m
 
 pub data System { name: Text, api: web.Client }
 
@@ -25,8 +29,9 @@ data ListedItem {
   version: Text,
 }
 
-// Lists all that the account owns. It fails unless it has read every page.
-pub fn System.list(self, account: PersonId) -> Listing {
+// Lists all that the account owns. It fails unless it has read every page, and gives up on pages
+// that go on with nothing new.
+pub fn System.list(self, account: PersonId, give_up_after: Duration) -> Listing {
   claim if succeeds {
     every web.Client.request returned response { response.status == 200 }
   }
@@ -40,7 +45,7 @@ pub fn System.list(self, account: PersonId) -> Listing {
 
   claim if succeeds and result is :owns(items) and items.is_empty() { were_all_pages_empty() }
 
-  var found = Map<Text, Item>(), cursors = Set<Text>()
+  var found = Map<Text, Item>(), cursors = Set<Text>(), patience = Patience.new(give_up_after)
   var page = replies.get<Page>(@api, "/accounts/{account}/items")
   if not page.has_account and page.items.is_empty() and page.next is none { return :no_account }
 
@@ -48,15 +53,17 @@ pub fn System.list(self, account: PersonId) -> Listing {
     invariant if found.is_empty() and page.items.is_empty() { were_all_pages_empty() }
 
     if not page.has_account { fail error.other("its listing contradicts itself") }
-    spec had_none = found.is_empty()
+    size_before = found.size
     for at, listed in page.items {
-      invariant found.is_empty() == (had_none and at == 0)
+      invariant found.is_empty() == (size_before == 0 and at == 0)
 
       found[listed.id] = @item_from(listed)
     }
 
     cursor = page.next else return :owns(found.values())
     if not cursors.add(cursor) { fail error.other("its listing goes round in circles") }
+    if found.size > size_before { patience.renew() }
+    if patience.runs_out() { fail error.other("its listing goes on with nothing new") }
     page = replies.get<Page>(@api, "/accounts/{account}/items?cursor={cursor}")
   }
 }
@@ -116,7 +123,12 @@ pub fn System.owner_of(self, item_id: Str) -> PersonId? {
 
 // Deletes the account if its holder is still suspended and it owns nothing, and returns what's
 // there afterward.
-pub fn System.try_to_close(self, account: PersonId, staff: Directory) -> Listing {
+pub fn System.try_to_close(
+  self,
+  account: PersonId,
+  staff: Directory,
+  give_up_after: Duration,
+) -> Listing {
   // It only says that the account has gone if the system said so.
   claim if succeeds and result is :no_account {
     System.list returned :no_account or System.delete_account returned _
@@ -124,8 +136,10 @@ pub fn System.try_to_close(self, account: PersonId, staff: Directory) -> Listing
 
   // The listing comes last, so that a slow directory can't make it stale.
   staff.confirm_suspension(account)
-  listing = @list(account)
+  fresh_until = Clock.monotonic() + max_listing_age
+  listing = @list(account, give_up_after)
   if listing is :owns(items) and items.is_empty() {
+    if Clock.monotonic() > fresh_until { fail error.other("its listing was too slow to be fresh") }
     @delete_account(account)
     return :no_account
   }

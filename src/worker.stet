@@ -275,7 +275,7 @@ type Finding = listed(Listing) | failed(Text) | sign_in_restored
 fn Worker.take_inventory(edit self) -> Inventory {
   systems = copy @services.systems
   findings = tasks.map(systems, system => {
-    Finding.listed(system.list(@record.employee)) catch e {
+    Finding.listed(system.list(@record.employee, @pace.give_up_after)) catch e {
       :failed("couldn't list it: {e.operator_message()}")
     }
   })
@@ -291,7 +291,9 @@ fn Worker.close_empty_accounts(edit self) -> Inventory {
   systems = @services.systems.filter(system => @record.account(system.name).seems_empty())
 
   findings = tasks.map(systems, system => {
-    Finding.listed(system.try_to_close(@record.employee, @services.directory)) catch failure {
+    Finding.listed(
+      system.try_to_close(@record.employee, @services.directory, @pace.give_up_after)
+    ) catch failure {
       match failure {
         SignInRestored(_) => :sign_in_restored
         error.Error(e) => :failed("couldn't confirm its deletion: {e.operator_message()}")
