@@ -63,6 +63,8 @@ pub shared type Company {
   pub messages: Map<Text, Message> = Map(),
   pub fails_to_withdraw: Bool = false,  // It answers that the request is still pending.
   pub puts_off_deletion: Int? = none,   // It answers with this status, and keeps the account.
+  pub ignores_case: Bool = false,       // The services take ids in capitals too.
+  pub capitals: List<Bool> = [],        // whether each of the directory's next replies has them so
   pub calls: Int = 0,
   pub outage_at_call: Int? = none,  // The service that gets this call fails for 14 minutes.
   pub down_until: Map<Text, Moment> = Map(),
@@ -81,10 +83,29 @@ pub Company is Peers {
       return FakeResponse { status: 500 }
     }
 
-    if request.peer == "directory" { return @respond_as_directory(request) }
-    if request.peer == "inbox" { return @respond_as_inbox(request) }
-    @respond_as_system(request.peer, request)
+    call = if @ignores_case { @in_lower_case(request) } else { request }
+    if call.peer == "directory" { return @respell(@respond_as_directory(call)) }
+    if call.peer == "inbox" { return @respond_as_inbox(call) }
+    @respond_as_system(call.peer, call)
   }
+}
+
+fn Company.in_lower_case(self, take request: PeerRequest) -> PeerRequest {
+  for person in @staff {
+    for edit part in request.route { part = part.replace(person.id.upper_ascii(), person.id) }
+    request.body = request.body.replace(person.id.upper_ascii(), person.id)
+  }
+
+  request
+}
+
+fn Company.respell(edit self, take response: FakeResponse) -> FakeResponse {
+  if @capitals.is_empty() or not @capitals.remove(0) { return response }
+  for person in @staff {
+    response.body = response.body.replace(person.id, person.id.upper_ascii())
+  }
+
+  response
 }
 
 // ## The directory

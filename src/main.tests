@@ -1275,6 +1275,32 @@ test "it gets there when every service is flaky" {
   })
 }
 
+// ## Ids in another case
+
+test "a run goes on from the record, though the directory now spells the leaver another way" {
+  with_company(main, () => {
+    Peers.ignores_case = true
+    Peers.things = [expenses(["tess", "meg", "vic"])]
+    Peers.attitudes["ravi"] = :declines
+    expect finish().exit_code == 1
+
+    Peers.capitals = [true]
+    expect finish("DANA").exit_code == 1 and Peers.asked() == ["ravi: spend/e"]
+  })
+}
+
+test "an acceptance counts, though the directory now spells the colleague another way" {
+  with_company(main, () => {
+    Peers.ignores_case = true
+    Peers.things = billing_things()
+    Peers.thinking_time = 30m
+    process = start_command(hurried)
+    wait(5m)
+    Peers.capitals = List.filled(100, true)
+    expect process.wait_for_exit(3h) == 0 and Peers.asked() == ["ravi: docs/a jobs/b"]
+  })
+}
+
 // ## A model
 
 // In the order in which they're asked.
