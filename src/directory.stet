@@ -63,7 +63,7 @@ fn is_refusal(e: error.Error) -> Bool {
 // puts near the leaver, since a team is often reorganized when somebody leaves.
 pub fn Directory.colleagues(self, leaver: PersonId, already_asked: [PersonId]) -> List<Person> {
   claim if succeeds {
-    every person in result { person.id != leaver }
+    every person in result { person.id.lower_ascii() != leaver.lower_ascii() }
   }
 
   var line = @reports_of(leaver)

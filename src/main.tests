@@ -1301,6 +1301,27 @@ test "an acceptance counts, though the directory now spells the colleague anothe
   })
 }
 
+test "the case of the directory's ids changes nothing, through a kill and a rival run" (
+  capitals: [Bool; 80],
+) {
+  with_company(main, () => {
+    Peers.ignores_case = true
+    Peers.capitals = copy capitals[..]
+    set_up_a_tangle()
+    Peers.thinking_time = 15m
+    first = start_command(hurried)
+    wait(25m)
+    expect run_command("DANA").exit_code == 4
+    first.signal(:kill)
+    wait(1s)
+
+    run = finish()
+    expect run.exit_code == 0 and Peers.owners() == ["a:tess", "b:tess", "e:meg"]
+    expect run.stdout.lower_ascii().contains("billing: 2 items to tess\n  travel: 1 item to meg")
+    expect_nobody_asked_twice()
+  })
+}
+
 // ## A model
 
 // In the order in which they're asked.
