@@ -18,7 +18,7 @@
 8. A handover only touches the person who was named, and only goes on while the directory shows them as suspended.
 
 ## Other rules
-- The directory may spell the leaver's id in another ASCII case. A reply about any other id counts as a failure.
+- The directory may spell an id in another ASCII case. A reply about any other id counts as a failure. The record's file, and each colleague who has been asked, keep their first spelling.
 - The suspension is checked at each poll, before each plan, before each try at a deletion and when the run ends. No transfer or call to the inbox is begun more than 5 minutes after a check, so while the directory is down no answers are collected.
 - A colleague is eligible for an item if they're active and not leaving, aren't one of its requesters (ignoring ASCII case), and its system hasn't rejected them as its owner. That's checked again after they accept.
 - A group is offered whole, less any items for which the colleague isn't eligible. Those go on to the next colleague at once.

@@ -71,12 +71,17 @@ pub fn Directory.colleagues(self, leaver: PersonId, already_asked: [PersonId]) -
   if managers.first() is some(manager) { line += @reports_of(manager.id) }
   line += managers
   for id in already_asked {
-    if not line.any(person => person.id == id) and @find(id) is some(person) { line.push(person) }
+    // They keep the spelling that their requests have in the record.
+    if edit line.first_where(person => people.is_same_id(person.id, id)) is some(person) {
+      person.id = id
+    } else if @find(id) is some(person) {
+      line.push(Person { ..person, id })
+    }
   }
 
-  var seen = Set<PersonId>()
-  line.retain(person => seen.add(person.id))
-  line.filter(person => person.id != leaver)
+  var seen = Set<Text>()
+  line.retain(person => seen.add(person.id.lower_ascii()))
+  line.filter(person => not people.is_same_id(person.id, leaver))
 }
 
 // The nearest comes first. A chart with a cycle in it is followed once round.

@@ -10,11 +10,22 @@ pub type RecordFile { path: Path, lock: io.Lock }
 
 pub fn RecordFile.open(folder: Path, employee: PersonId) -> RecordFile {
   io.make_folders(folder)
-  lock = io.lock("{folder}/{employee}.lock", 0s) catch io.Error { reason: :busy, .. } {
+  lock = io.lock(
+    "{folder}/{employee.lower_ascii()}.lock",
+    0s,
+  ) catch io.Error { reason: :busy, .. } {
     fail error.other("another run is working on it")
   }
 
-  RecordFile { path: "{folder}/{employee}.json", lock }
+  RecordFile { path: "{folder}/{file_name(folder, employee)}", lock }
+}
+
+// An earlier run may have been given the id in another case.
+fn file_name(folder: Path, employee: PersonId) -> Text {
+  exact = "{employee}.json"
+  names = io.list_names(folder)
+  if names.has(exact) { return exact }
+  names.first_where(name => name.equals_no_case_ascii(exact)) else exact
 }
 
 // Returns what earlier runs saved, or none if there were none.
@@ -26,8 +37,11 @@ pub fn RecordFile.load(self, employee: PersonId) -> Record? {
 
   saved = io.read(@path) catch io.Error { reason: :missing, .. } { return none }
   record = json.decode_saved<Record>(saved)
-  if record.employee != employee { fail error.other("it's about {record.employee}") }
-  record
+  if not people.is_same_id(record.employee, employee) {
+    fail error.other("it's about {record.employee}")
+  }
+
+  Record { ..record, employee }
 }
 
 pub fn RecordFile.save(self, record: Record) {
