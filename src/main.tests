@@ -1186,6 +1186,19 @@ test "an overtaken transfer is followed up again if its item comes back" {
   })
 }
 
+test "a transfer that was made stays in the record, though its item comes back and is rejected" {
+  with_company(main, () => {
+    Peers.things = [Thing { system: "docs", id: "a" }]
+    Peers.puts_off_deletion = 503
+    expect finish().exit_code == 1 and recorded("done") == ["a:ravi"]
+
+    Peers.things = [Thing { system: "docs", id: "a", barred: ["ravi"] }]
+    Peers.puts_off_deletion = none
+    expect finish().exit_code == 0 and recorded("done") == ["a:ravi", "a:tess"]
+    expect recorded("rejected") == ["a:ravi"]
+  })
+}
+
 test "a transfer that's only queued isn't recorded as done, until the successor has the item" {
   with_company(main, () => {
     Peers.things = billing_things()
