@@ -36,5 +36,6 @@
 - Each inventory lists every system, even one whose account had gone. If that fails, the account's status is `unknown`.
 - The suspension is tried for about a minute, so that the operator soon hears if it failed. After it, finding successors, the deletions and the last look at the suspension each get the whole of `--give-up-after`.
 - A transfer that was never confirmed is recorded as `unconfirmed`, then as `done` if the successor has the item, or as `overtaken` if it has gone elsewhere. The owner's id is matched ignoring ASCII case. If an overtaken item comes back, its transfer begins again.
+- An acceptance doesn't expire, so an item that comes back to the leaver goes to the same successor without a new request. The record shows that as one transfer.
 - A system that's taken out of company.json keeps its last status in the record, and is still reported if that wasn't closed.
 - Each of the three times in the options is over 0s and at most a year.

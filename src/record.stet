@@ -10,7 +10,7 @@ pub data Record {
   sign_in: SignIn = :suspended,  // as the latest run left it
   accounts: Map<Text, Account> = Map(),
   requests: List<Request> = [],
-  transfers: Map<ItemKey, List<Transfer>> = Map(),  // at most one to each colleague
+  transfers: Map<ItemKey, List<Transfer>> = Map(),
 }
 
 pub Record is Json { is_saved = true }
@@ -115,10 +115,17 @@ pub fn Record.settle_transfer(
   at: Moment,
 ) -> Bool {
   edit transfers = @transfers.get(key) else panic("a transfer is begun before it's settled")
-  edit transfer = transfers.first_where(each => each.to == to) else panic("it was begun")
-  if transfer.status == status { return false }
-  transfer.status = status
-  transfer.at = at
+  if transfers.any(each => each.to == to and each.status == status) { return false }
+
+  // One that's done stays in the record, even if its item comes back and the next try fails.
+  latest = transfers.find_last_where(each => each.to == to) else panic("it was begun")
+  settled = Transfer { ..transfers[latest], status, at }
+  if transfers[latest].status is :done {
+    transfers.push(settled)
+  } else {
+    transfers[latest] = settled
+  }
+
   true
 }
 
