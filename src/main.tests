@@ -2,8 +2,8 @@
 import json
 import tasks
 import server/scenarios {
-  Behavior, CommandResult, Peers, checkpoint, read_file, remove_file, run_command, set_peer,
-  set_peer_behavior, start_command, wait, write_file,
+  Behavior, CommandResult, Peers, checkpoint, main_host, read_file, remove_file, run_command,
+  set_peer, set_peer_behavior, start_command, wait, write_file,
 }
 import ./fake_company { Attitude, Company, Employee, Thing, with_company }
 
@@ -178,6 +178,24 @@ test "once sign-in is back, an inbox that hangs doesn't keep the run going, or p
     wait(2m)
     Peers.set_status("dana", "active")
     expect process.wait_for_exit(5m) == 5 and Peers.owners().last() == "e:tess"
+  })
+}
+
+test "a restored sign-in gives exit code 5, even if the summary or the record can't be written" {
+  with_company(main, () => {
+    Peers.things = billing_things()
+    Peers.thinking_time = 30m
+    process = start_command(hurried)
+    wait(5m)
+    Peers.set_status("dana", "active")
+    if each(true, false) {
+      process.close_output()
+    } else {
+      main_host().edit_disk((edit disk) => disk.free_bytes = 0)
+    }
+
+    expect process.wait_for_exit(10m) == 5 and process.stderr().contains("dana can sign in again")
+    expect process.stderr().contains("handover: can't")
   })
 }
 
