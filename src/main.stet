@@ -8,7 +8,7 @@ import settings
 import system
 import web
 import ./config { Config }
-import ./directory { Directory }
+import ./directory { Directory, SignInRestored }
 import ./inbox { Inbox }
 import ./people { PersonId }
 import ./plan
@@ -138,6 +138,10 @@ fn run(options: Options) -> u8 {
       and every _, account in shown.accounts { account.status is :closed | :no_account }
   }
 
+  // Any other code would invite another run, which would suspend them again.
+  claim if fails { not was_stopped() }
+  claim if succeeds and was_stopped() { result == 5 }
+
   services = connect(options) catch e { fail Failure.bad_setup("{e}") }
   employee = services.directory.suspend(options.employee) catch e {
     fail Failure.not_suspended(
@@ -161,6 +165,10 @@ fn run(options: Options) -> u8 {
     :unconfirmed => 1
     :restored => report_error(5, "{employee} can sign in again, so the handover was stopped")
   }
+}
+
+spec fn was_stopped() -> Bool {
+  Worker.hand_over failed SignInRestored or Worker.take_last_look failed SignInRestored
 }
 
 fn report_error(exit_code: u8, message: Str) -> u8 {
