@@ -126,7 +126,11 @@ fn hand_over(employee: PersonId, services: Services, options: Options) -> Record
   }
 
   var handover = Worker.new(services, pace, file, so_far)
-  handover.run()
+  handover.run() catch e {
+    if handover.record.sign_in is not :restored { fail e }
+    complain("can't keep the record of {employee}: {e}")
+  }
+
   handover.record
 }
 
@@ -157,7 +161,9 @@ fn run(options: Options) -> u8 {
   }
 
   io.write_stdout(report.summary(outcome)) catch e {
-    fail Failure.unfinished("can't print the summary: {e}")
+    problem = "can't print the summary: {e}"
+    if outcome.sign_in is not :restored { fail Failure.unfinished(problem) }
+    complain(problem)
   }
 
   match outcome.sign_in {
@@ -172,8 +178,11 @@ spec fn was_stopped() -> Bool {
 }
 
 fn report_error(exit_code: u8, message: Str) -> u8 {
-  io.report(exit_code, "handover: {system.unquoted_line(message)}")
+  complain(message)
+  exit_code
 }
+
+fn complain(message: Str) { Log.line("handover: {system.unquoted_line(message)}") }
 
 fn main() -> u8 {
   options = cli.read<Options>("handover") catch e { return cli.report(e) }
