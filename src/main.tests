@@ -109,6 +109,15 @@ test "a missing token is named" {
   })
 }
 
+test "a system's name can't have a slash, which would confuse the keys of its items" {
+  with_company(main, () => {
+    setup = read_file("company.json") else panic("it's part of the setup")
+    write_file("company.json", setup.replace(`"docs":`, `"docs/old":`))
+    run = run_command("dana")
+    expect run.exit_code == 2 and run.stderr.contains("no slash")
+  })
+}
+
 // ## Sign-in that's restored
 
 test "the run stops if the employee can sign in again after an answer was awaited" {
@@ -511,6 +520,25 @@ test "a record that can't be used is left alone, and doesn't hold up the suspens
   })
 }
 
+test "a record that can't be read isn't taken for a missing one" {
+  with_company(main, () => {
+    expect run_command("dana").exit_code == 0
+    main_host().edit_disk((edit disk) => disk.denied = ["records/dana.json"])
+    since = checkpoint()
+    expect run_command("dana").exit_code == 4 and since.outgoing_calls("GET").is_empty()
+  })
+}
+
+test "an account is closed in the record as soon as it's deleted" {
+  with_company(main, () => {
+    Peers.things = [Thing { system: "docs", id: "late", appears_after_listings: 1 }]
+    process = start_command("dana")
+    wait(1s)
+    expect saved_record().at("accounts").at("jobs").at("status").text() == "closed"
+    process.signal(:kill)
+  })
+}
+
 test "a system that's taken out of the setup is still reported" {
   with_company(main, () => {
     Peers.things = [expenses(["ravi", "tess", "meg", "vic"])]
@@ -902,6 +930,22 @@ test "each outage gets the whole time to come back" {
   })
 }
 
+test "so does one at a request's deadline, though an earlier one held up the request" {
+  with_company(main, () => {
+    Peers.things = billing_things()
+    Peers.attitudes["ravi"] = :ignores
+    set_peer("inbox", :down)
+    process = start_command("dana --answer-within 1h")
+    wait(10m)
+    set_peer("inbox", :ok)
+    wait(55m)
+    set_peer("inbox", :down)
+    wait(15m)
+    set_peer("inbox", :ok)
+    expect process.wait_for_exit(2m) == 0 and Peers.owners() == ["a:tess", "b:tess"]
+  })
+}
+
 test "a system that fails for a few minutes at the deletion is tried again" {
   with_company(main, () => {
     Peers.puts_off_deletion = 503
@@ -1170,6 +1214,23 @@ test "a transfer stays in doubt, and every account open, until its system says w
 
     set_peer_behavior("jobs", Behavior {})
     expect finish().exit_code == 0 and recorded("done") == ["a:ravi", "b:ravi"]
+  })
+}
+
+test "nobody is asked who owns an item in a system that couldn't be listed" {
+  with_company(main, () => {
+    lose_a_transfer()
+    set_peer("jobs", :status(500))
+    since = checkpoint()
+    expect finish().exit_code == 1 and since.outgoing_calls("GET /owner").is_empty()
+  })
+}
+
+test "an unconfirmed transfer whose item nobody can take now doesn't keep other accounts open" {
+  with_company(main, () => {
+    lose_a_transfer()
+    Peers.staff = [Employee { id: "dana" }]
+    expect finish().exit_code == 1 and Peers.accounts.keys() == ["jobs"]
   })
 }
 
