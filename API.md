@@ -1,5 +1,5 @@
 # What the services have to do
-Each service speaks JSON over HTTPS (or plain HTTP on the same machine), below its address in `company.json`, and gets its token as `Authorization: Bearer …`. All of them use the directory's ids for people. A call has 30 seconds. A reply with a body to read has to be a 200, or a 201 to a POST or a PUT. Any other 2xx, such as 202 or 206, counts as a failure, and the call is tried again. demo/company.py is a small example.
+Each service speaks JSON over HTTPS (or plain HTTP on the same machine), below its address in `company.json`, and gets its token as `Authorization: Bearer …`. All of them use the directory's ids for people. A call has 30 seconds, and its reply at most 16 MiB. A reply with a body to read has to be a 200, or a 201 to a POST or a PUT. Any other 2xx, such as 202 or 206, counts as a failure, and the call is tried again. demo/company.py is a small example.
 
 ## The directory
 A person is `{"id": "dana", "status": "active", "manager": "meg"}`. The status is `active`, `leaving` or `suspended`, and the manager may be left out. The leaver has to stay in the directory until the handover is over.
@@ -7,7 +7,7 @@ A person is `{"id": "dana", "status": "active", "manager": "meg"}`. The status i
 | Call | Reply |
 |-|-|
 | `POST /people/ID/suspend` | The person, now `suspended`. It ends their sign-in everywhere but leaves their jobs running, and can be repeated |
-| `GET /people/ID` | The person, or 404 |
+| `GET /people/ID` | The person, or 404 or 410 |
 | `GET /people/ID/reports` | A list of their direct reports, in the order in which to ask them |
 
 ## The inbox
@@ -17,7 +17,7 @@ Each call is answered with `{"status": "pending"}`, or `accepted`, `declined` or
 |-|-|
 | `PUT /requests/KEY` | Shows a request to a colleague, unless this key has been sent before. 422 means that they can't be reached |
 | `GET /requests/KEY` | Nothing |
-| `POST /requests/KEY/withdraw` | Withdraws it if it's still pending. 404 if it never came |
+| `POST /requests/KEY/withdraw` | Withdraws it if it's still pending. 404 or 410 if it never came |
 
     {
       "leaver": "dana", "to": "tess", "group": "billing", "answer_by": "2027-03-03T09:00:00.000Z",
@@ -36,6 +36,7 @@ Each call is answered with `{"status": "pending"}`, or `accepted`, `declined` or
       "next": "500"
     }
 
+- `id` is unique in its system, and isn't used again for another item.
 - `kind` is any word, such as `document`, `job` or `approval`.
 - `group` is the same for related items, in all systems. It may be left out.
 - `requesters` has everyone whose requests the item's owner approves, with teams spelled out. It's required, and `[]` for most items.

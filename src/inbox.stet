@@ -61,7 +61,7 @@ pub fn Inbox.call_off(self, request: Request) -> RequestStatus {
 }
 
 // A request's new status is what the inbox has just said. So one that's still pending isn't taken
-// for silence, and only a 404 or a 422 ends one without a reply.
+// for silence, and only a 404, a 410 or a 422 ends one without a reply.
 spec fn is_inboxs_answer(status: RequestStatus) -> Bool {
   is_reply = last replies.ask<Reply> returned reply and match reply.status {
     :pending => status is :waiting(_)

@@ -671,6 +671,19 @@ test "a request that the inbox has lost moves on at its deadline" {
   })
 }
 
+test "of the errors that a withdrawal may get, only 404 and 410 count as silence" {
+  with_company(main, () => {
+    Peers.things = billing_things()
+    Peers.attitudes["ravi"] = :ignores
+    process = start_command(hurried)
+    wait(55m)
+    status = each(400..=431)
+    key = Peers.messages.keys()[0]
+    set_peer_behavior("inbox", Behavior { path: "/requests/{key}", response: :status(status) })
+    expect process.wait_for_exit(2h) == if status is 404 | 410 { 0 } else { 1 }
+  })
+}
+
 test "a run that's killed while it waits goes on with the same request" {
   with_company(main, () => {
     Peers.things = billing_things()
