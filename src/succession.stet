@@ -70,6 +70,10 @@ pub fn next_step(item: Item, line: [Person], requests: [Request], rejected: [Per
     }
   }
 
+  claim if result is :ask(id) {
+    line.any(person => person.id == id and could_own(person, item, rejected))
+  }
+
   // It only waits for an answer that's owed, and only gives up when everyone eligible has refused.
   claim if result is :wait_for(id) {
     requests.any(each => each.colleague == id and each.status is :unsent | :waiting(_))

@@ -102,6 +102,11 @@ pub fn System.transfer(self, move: Move, from: PersonId) -> TransferAnswer {
     last web.Client.post returned response and response.status is 200 | 204
   }
 
+  // A rejection passes over a willing colleague, so no other failure is taken for one.
+  claim if succeeds and result is :rejected {
+    any web.Client.post failed e { e.code == "422" }
+  }
+
   order = TransferOrder { item: move.item.key.id, version: move.item.version, from, to: move.to }
   response = @api.post("/transfers", :json(json.encode(order))) catch e {
     if e.code == "422" { return :rejected }
