@@ -1,11 +1,15 @@
 # Notes
 
 ## Open questions
-- **What if the leaver's sign-in is restored during the handover?** SPEC.md doesn't say. The departure may have been called off, and a deletion can't be undone, so the run stops with exit code 5 and doesn't suspend them again. Transfers that were made stay made, and open requests stay open. Any new run suspends them and goes on, even one that a supervisor starts after a kill.
+- **What if the leaver's sign-in is restored during the handover?** SPEC.md doesn't say. The departure may have been called off, and a deletion can't be undone, so the run stops with exit code 5 and doesn't suspend them again. Transfers that were made stay made, and open requests stay open. Any new run suspends them and goes on, even one that a supervisor starts after a kill. The alternative is to require an option for that, which would hold up the suspension until somebody gave it.
 - **What do the company's services look like?** SPEC.md names none. The program speaks a small HTTP API of its own (API.md) to a directory, an inbox and each system, so a real system needs an adapter.
 - **Who is asked first?** SPEC.md says only that a request moves along the organization chart. The order chosen is direct reports, teammates, the manager, and then each manager above.
 - **Should the directory have to confirm that the person is leaving?** It doesn't have to, so that an urgent departure isn't held up by paperwork. A mistyped id that belongs to somebody else therefore suspends them.
-- **May an empty account close while another is stuck?** It does if the stuck items have run out of people to ask. It doesn't if the run gave up on a failing service, since a transfer that's still to come may uncover items in it. So one dead system keeps every account open until it's mended or taken out of company.json. On the other hand, a transfer after `--ask-again` could uncover an item in an account that was already closed on an empty listing.
+- **May an empty account close while another is stuck?** It does if the stuck items have run out of people to ask. It doesn't if the run gave up on a failing service, since a transfer that's still to come may uncover items in it. So one dead system keeps every account open until it's mended or taken out of company.json. On the other hand, a transfer after `--ask-again`, or of an item that turns up during the deletions, can uncover an item in an account that was already closed on an empty listing. That item is orphaned, and the run may still exit with 0. Keeping every account open while any item is stuck would prevent the first of these.
+- **Does refusing part of a group refuse all of it?** It does, so that nobody is pestered. A manager who's offered only a duty that the team can't take, and declines, is never offered the group's documents, even if those are then stranded. The alternative is to ask each colleague about every item that they haven't seen.
+- **Can the systems refuse to delete an account that owns something?** API.md doesn't ask them to, so an item that arrives between the listing and the deletion is orphaned. Only a check inside the system can close that gap.
+- **Should answers expire?** They don't. If a departure is called off and the person leaves a year later, the old record's acceptances and refusals still count, unless the operator moves it away.
+- **Should a withdrawal that's answered with 404 count as silence?** It does, since API.md has that mean the request never came. A proxy that answers 404 by mistake at a deadline loses an acceptance that hadn't been collected. The alternative is to keep waiting, and a request that the inbox has really lost would then block the run.
 
 ## Rules that must always hold
 1. My account is deleted only after a fresh listing shows that it owns nothing.
