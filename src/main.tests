@@ -2,8 +2,8 @@
 import json
 import tasks
 import server/scenarios {
-  Behavior, CommandResult, Peers, checkpoint, main_host, read_file, remove_file, run_command,
-  set_peer, set_peer_behavior, start_command, wait, write_file,
+  Behavior, CommandResult, HostProcess, Peers, checkpoint, main_host, read_file, remove_file,
+  run_command, set_peer, set_peer_behavior, start_command, wait, write_file,
 }
 import ./fake_company { Attitude, Company, Employee, Thing, with_company }
 
@@ -249,6 +249,74 @@ test "nothing is deleted, or said to be suspended, while the directory can't con
     expect process.wait_for_exit(14m) is none and process.wait_for_exit(1h) == 1
     expect Peers.accounts == accounts and saved_record().at("sign_in").text() == "unconfirmed"
     expect process.stdout().starts_with("The directory couldn't confirm that dana is still")
+  })
+}
+
+// ## Running it again
+
+test "a run after sign-in was restored changes nothing, unless it's told to suspend again" {
+  with_company(main, () => {
+    Peers.things = [Thing { system: "docs", id: "a" }]
+    Peers.attitudes["ravi"] = :ignores
+    first = start_command(hurried)
+    wait(5m)
+    Peers.set_status("dana", "active")
+    expect first.wait_for_exit(10m) == 5
+
+    Peers.attitudes["ravi"] = :accepts
+    saved = read_file("records/dana.json")
+    since = checkpoint()
+    run = finish("dana")
+    expect run.exit_code == 5 and run.stdout == "" and run.stderr.contains("--suspend-again")
+    expect since.outgoing_calls("").map(call => call.peer) == ["directory"]
+    expect not Peers.is_suspended("dana") and read_file("records/dana.json") == saved
+
+    expect finish("dana --suspend-again").exit_code == 0 and Peers.is_suspended("dana")
+    expect Peers.asked() == ["ravi: docs/a"] and Peers.owners() == ["a:ravi"]
+    expect Peers.accounts.is_empty()
+  })
+}
+
+// Starts a first run, and returns while it's listing docs.
+fn start_first_listing() -> HostProcess {
+  set_peer("docs", :slow(10s))
+  process = start_command("dana")
+  wait(1s)
+  process
+}
+
+fn kill_first_listing() {
+  start_first_listing().signal(:kill)
+  wait(1s)
+}
+
+type FirstRun = killed | killed_with_damaged_record | killed_with_denied_record | alive
+
+test "that's so from the first listing on, even if the record is unreadable or in use" {
+  with_company(main, () => {
+    first_run = each(FirstRun.all)
+    if first_run is :alive { _ = start_first_listing() } else { kill_first_listing() }
+    if first_run is :killed_with_damaged_record { write_file("records/dana.json", "not a record") }
+    if first_run is :killed_with_denied_record {
+      main_host().edit_disk((edit disk) => disk.denied = ["records/dana.json"])
+    }
+
+    Peers.set_status("dana", each("active", "leaving"))
+    run = run_command("DANA")
+    expect run.exit_code == 5 and run.stdout == "" and run.stderr.contains("--suspend-again")
+    expect not Peers.is_suspended("dana") and Peers.accounts.size == 3
+  })
+}
+
+test "a run goes on with no option if the employee has stayed suspended" {
+  with_company(main, () => {
+    Peers.things = billing_things()
+    kill_first_listing()
+    since = checkpoint()
+    run = finish(each("dana", "DANA"))
+    expect run.exit_code == 0 and run.stdout.starts_with("Sign-in is suspended for dana.")
+    expect Peers.owners() == ["a:ravi", "b:ravi"] and Peers.accounts.is_empty()
+    expect since.outgoing_calls("POST /people").is_empty()
   })
 }
 
