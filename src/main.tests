@@ -320,6 +320,71 @@ test "a run goes on with no option if the employee has stayed suspended" {
   })
 }
 
+type Event =
+  | run(in_capitals: Bool)
+  | run_and_suspend_again
+  | wait_a_poll
+  | kill
+  | restore(is_leaving: Bool)
+  | suspend_by_hand
+  | damage_record
+  | move_record_away
+
+type History = List<Event> where it.size <= 12
+
+test "whatever has gone before, only a first run suspends without being told to" (
+  history: History,
+) {
+  with_company(main, () => {
+    // No run gets to the end, since Ravi never answers.
+    Peers.things = billing_things()
+    Peers.attitudes["ravi"] = :ignores
+    set_peer("docs", :slow(10.5s), optional: true)
+    var has_record = false, runs = List<HostProcess>()
+    for event in history {
+      match event {
+        :run(_) | :run_and_suspend_again => {
+          suspends_again = event is :run_and_suspend_again
+          may_suspend = suspends_again or not has_record
+          is_staying = not may_suspend and not Peers.is_suspended("dana")
+          employee = if event is :run(true) { "DANA" } else { "dana" }
+          since = checkpoint()
+          run = start_command("{employee}{if suspends_again { " --suspend-again" } else { "" }}")
+          wait(1s)
+          expect since.outgoing_calls("POST /people").size == if may_suspend { 1 } else { 0 }
+          expect Peers.is_suspended("dana") != is_staying and (run.exit_code() == 5) == is_staying
+          has_record = true
+          runs.push(run)
+        }
+        :wait_a_poll => wait(1m)
+        :kill => kill_all(runs)
+        :restore(is_leaving) =>
+          Peers.set_status("dana", if is_leaving { "leaving" } else { "active" })
+        :suspend_by_hand => Peers.set_status("dana", "suspended")
+        :damage_record => {
+          write_file("records/dana.json", "not a record")
+          has_record = true
+        }
+        :move_record_away => if has_record {
+          kill_all(runs)
+          remove_file("records/dana.json")
+          has_record = false
+        }
+      }
+    }
+
+    kill_all(runs)
+  })
+}
+
+fn kill_all(runs: [HostProcess]) {
+  for run in runs {
+    if run.exit_code() is none { run.signal(:kill) }
+  }
+
+  wait(1s)
+}
+
 // ## Listing and closing accounts
 
 test "empty accounts are closed, however the employee's id is spelled" {
