@@ -1,7 +1,6 @@
 # Notes
 
 ## Open questions
-- **What if the leaver's sign-in is restored during the handover?** SPEC.md doesn't say. The departure may have been called off, and a deletion can't be undone, so the run stops with exit code 5 and doesn't suspend them again. Transfers that were made stay made, and open requests stay open. Any new run suspends them and goes on, even one that a supervisor starts after a kill. The alternative is to require an option for that, which would hold up the suspension until somebody gave it.
 - **What do the company's services look like?** SPEC.md names none. The program speaks a small HTTP API of its own (API.md) to a directory, an inbox and each system, so a real system needs an adapter.
 - **Who is asked first?** SPEC.md says only that a request moves along the organization chart. The order chosen is direct reports, teammates, the manager, and then each manager above.
 - **Should the directory have to confirm that the person is leaving?** It doesn't have to, so that an urgent departure isn't held up by paperwork. A mistyped id that belongs to somebody else therefore suspends them.
@@ -20,9 +19,12 @@
 6. The record tells the truth: every transfer is in it, and every account that may still be open is reported.
 7. If the worker is killed and started again, I am not asked the same thing twice, and my answer still counts.
 8. A handover only touches the person who was named, and only goes on while the directory shows them as suspended.
+9. Once my handover has a record that the run can find, a restored sign-in is only suspended again if the operator asks for that.
 
 ## Other rules
 - The directory may spell an id in another ASCII case. A reply about any other id counts as a failure. The record's file, and each colleague who has been asked, keep their first spelling.
+- A run that stops for a restored sign-in leaves its requests open, and its transfers made.
+- A first run saves its record straight after the suspension, with every account as `unknown`. The lock file beside a record doesn't count as one.
 - The suspension is checked at each poll, before each plan, before each try at a deletion and when the run ends. No transfer or call to the inbox is begun more than 5 minutes after a check, so while the directory is down no answers are collected.
 - A colleague is eligible for an item if they're active and not leaving, aren't one of its requesters (ignoring ASCII case), and its system hasn't rejected them as its owner. That's checked again after they accept.
 - A group is offered whole, less any items for which the colleague isn't eligible. Those go on to the next colleague at once.
@@ -38,7 +40,7 @@
 - A listing is fresh if it was begun in the last 5 minutes. One that finds no new item for `--give-up-after` counts as a failure.
 - No account is deleted while an answer is awaited, or until every system has been listed since the last request or transfer was settled.
 - Each inventory lists every system, even one whose account had gone. If that fails, the account's status is `unknown`.
-- The suspension is tried for about a minute, so that the operator soon hears if it failed. After it, finding successors, the deletions and the last look at the suspension each get the whole of `--give-up-after`.
+- The suspension, or a later run's first look at it, is tried for about a minute, so that the operator soon hears if it failed. A 4xx other than 408 or 429 ends it at once. After it, finding successors, the deletions and the last look at the suspension each get the whole of `--give-up-after`.
 - A transfer that was never confirmed is recorded as `unconfirmed`, then as `done` if the successor has the item, or as `overtaken` if it has gone elsewhere. The owner's id is matched ignoring ASCII case. If an overtaken item comes back, its transfer begins again.
 - An acceptance doesn't expire, so an item that comes back to the leaver goes to the same successor without a new request. The record shows that as one transfer.
 - A system that's taken out of company.json keeps its last status in the record, and is still reported if that wasn't closed.

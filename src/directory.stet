@@ -1,6 +1,7 @@
 // The company's directory, which controls sign-in and knows the organization chart.
 import backoff
 import error
+import tasks
 import web
 import ./people { Person, PersonId }
 import ./replies
@@ -46,6 +47,24 @@ pub fn Directory.confirm_suspension(self, id: PersonId) {
   }
 
   if person.status is not :suspended { fail SignInRestored {} }
+}
+
+// Stands in for `suspend` when that has been done before, and changes nothing. It fails if sign-in
+// has been restored, or if the directory can't say within a minute.
+pub fn Directory.find_suspended(self, id: PersonId) -> PersonId {
+  claim if succeeds {
+    result.lower_ascii() == id.lower_ascii()
+      and last replies.get<Person> returned person
+      and person.id == result
+      and person.status is :suspended
+  }
+
+  person = tasks.limit_waits(1m, () => {
+    backoff.retry(() => @person(id), e => not is_refusal(e), max_attempts: 30, max_delay: 5s)
+  })
+
+  if person.status is not :suspended { fail SignInRestored {} }
+  person.id
 }
 
 fn check_is_about(id: PersonId, reply: Person) {

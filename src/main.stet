@@ -3,6 +3,7 @@
 // Closes a departing employee's accounts, after finding successors for what they own.
 import cli
 import client
+import error
 import io
 import settings
 import system
@@ -30,11 +31,15 @@ claim before System.delete_account(target, account) inside System.try_to_close {
 }
 
 // Sign-in has been suspended before anyone is asked anything, so it can't wait for an answer.
-claim before Inbox.follow_up(_, _, _) { Directory.suspend returned _ }
-claim before Inbox.call_off(_, _) { Directory.suspend returned _ }
+claim before Inbox.follow_up(_, _, _) { was_suspended() }
+claim before Inbox.call_off(_, _) { was_suspended() }
+
+spec fn was_suspended() -> Bool {
+  Directory.suspend returned _ or Directory.find_suspended returned _
+}
 
 // It's also suspended before any deletion. That may be days later, so each try asks again.
-claim before System.delete_account(_, _) { Directory.suspend returned _ }
+claim before System.delete_account(_, _) { was_suspended() }
 
 claim before System.delete_account(_, account) inside System.try_to_close {
   Directory.confirm_suspension(id: account) returned _
@@ -47,8 +52,16 @@ claim before Inbox.call_off(_, _) inside Worker.work_a_round { is_still_suspende
 
 spec fn is_still_suspended() -> Bool { last Directory.confirm_suspension returned _ }
 
+// Once there's a record, a restored sign-in is only suspended again if the operator asks for that.
+claim before Directory.suspend(_, id) {
+  not Directory.suspend called and any cli.read<Options>(_, _, _, _, _) returned options {
+    options.suspend_again or last record_file.is_found(employee: id) returned false
+  }
+}
+
 // The handover is that of the person who was named on the command line, and of nobody else.
 claim before Directory.suspend(_, id) { was_named(id) }
+claim before Directory.find_suspended(_, id) { was_named(id) }
 claim before Directory.confirm_suspension(_, id) { was_named(id) }
 claim before System.list(_, account) { was_named(account) }
 claim before Inbox.follow_up(_, _, leaver) { was_named(leaver) }
@@ -64,6 +77,7 @@ spec fn was_named(id: PersonId) -> Bool {
 // There's no other way to reach the services.
 claim never uses web.Http except [
   Directory.suspend,
+  Directory.find_suspended,
   Directory.confirm_suspension,
   Directory.colleagues,
   Inbox.follow_up,
@@ -89,6 +103,7 @@ data Options {
   poll_every: Interval = 1m,      // how often to look for answers, or try again
   give_up_after: Interval = 15m,  // how long to keep trying a service that fails
   ask_again: Bool,                // ask those who declined or didn't answer in earlier runs
+  suspend_again: Bool,            // suspend them even if their sign-in was restored
 }
 
 type Interval = Duration where 0s < it <= 365 * 24h, "has to be over 0s, and at most a year"
@@ -96,7 +111,7 @@ type Interval = Duration where 0s < it <= 365 * 24h, "has to be over 0s, and at 
 Options is cli.Cli { employee as "EMPLOYEE" }
 
 // The ways that a run can fail. Each one holds the message for the user.
-type Failure = bad_setup(Text) | not_suspended(Text) | unfinished(Text)
+type Failure = bad_setup(Text) | not_suspended(Text) | unfinished(Text) | restored(Text)
 
 fn connect(options: Options) -> Services {
   addresses = settings.load(() => {
@@ -115,9 +130,31 @@ fn connect(options: Options) -> Services {
   }
 }
 
+fn Options.records_folder(self) -> Path { @records?.path() else "records" }
+
+// Returns the id as the directory spells it. Somebody who has a record and can sign in may be
+// staying, so that takes the operator's word.
+fn ensure_suspended(directory: Directory, options: Options) -> PersonId {
+  claim if succeeds {
+    result.lower_ascii() == options.employee.lower_ascii() and was_suspended()
+  }
+
+  if options.suspend_again or not record_file.is_found(options.records_folder(), options.employee) {
+    employee = directory.suspend(options.employee)
+    Log.line("suspended the sign-in of {employee}")
+    return employee
+  }
+
+  employee = directory.find_suspended(options.employee)
+  Log.line("the sign-in of {employee} is still suspended")
+  employee
+}
+
 fn hand_over(employee: PersonId, services: Services, options: Options) -> Record {
-  file = RecordFile.open(options.records?.path() else "records", employee)
-  var so_far = file.load(employee) else Record { employee, suspended_at: Clock.now() }
+  file = RecordFile.open(options.records_folder(), employee)
+  saved = file.load(employee)
+  is_first_run = saved is none
+  var so_far = saved else Record { employee, suspended_at: Clock.now() }
   if options.ask_again { so_far.set_refusals_aside() }
   pace = Pace {
     answer_time: options.answer_within,
@@ -126,6 +163,9 @@ fn hand_over(employee: PersonId, services: Services, options: Options) -> Record
   }
 
   var handover = Worker.new(services, pace, file, so_far)
+
+  // However soon this run is killed, the next one has to know of the suspension.
+  if is_first_run { handover.save() }
   handover.run() catch e {
     if handover.record.sign_in is not :restored { fail e }
     complain("can't keep the record of {employee}: {e}")
@@ -142,18 +182,22 @@ fn run(options: Options) -> u8 {
       and every _, account in shown.accounts { account.status is :closed | :no_account }
   }
 
-  // Any other code would invite another run, which would suspend them again.
+  // Any other code would hide that they can sign in.
   claim if fails { not was_stopped() }
   claim if succeeds and was_stopped() { result == 5 }
 
   services = connect(options) catch e { fail Failure.bad_setup("{e}") }
-  employee = services.directory.suspend(options.employee) catch e {
-    fail Failure.not_suspended(
-      "{options.employee} may still be able to sign in: {e.operator_message()}"
-    )
+  employee = ensure_suspended(services.directory, options) catch failure {
+    match failure {
+      SignInRestored(_) => fail Failure.restored(
+        "{options.employee} can sign in again, so nothing was done. "
+          + "If they're leaving after all, use --suspend-again"
+      )
+      error.Error(e) => fail Failure.not_suspended(
+        "{options.employee} may still be able to sign in: {e.operator_message()}"
+      )
+    }
   }
-
-  Log.line("suspended the sign-in of {employee}")
 
   // The record is opened afterward, so that no trouble with it can hold up the suspension.
   outcome = hand_over(employee, services, options) catch e {
@@ -194,6 +238,7 @@ fn main() -> u8 {
         :bad_setup(message) => report_error(2, message)
         :not_suspended(message) => report_error(3, message)
         :unfinished(message) => report_error(4, message)
+        :restored(message) => report_error(5, message)
       }
     }
   }

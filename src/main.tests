@@ -1,9 +1,10 @@
 // These tests run the real main against a fake company, on a simulated network, disk and clock.
+import file_details
 import json
 import tasks
 import server/scenarios {
-  Behavior, CommandResult, HostProcess, Peers, checkpoint, main_host, read_file, remove_file,
-  run_command, set_peer, set_peer_behavior, start_command, wait, write_file,
+  Behavior, CommandResult, HostProcess, PeerResponse, Peers, checkpoint, main_host, peer_address,
+  read_file, remove_file, run_command, set_peer, set_peer_behavior, start_command, wait, write_file,
 }
 import ./fake_company { Attitude, Company, Employee, Thing, with_company }
 
@@ -141,8 +142,9 @@ test "the run stops if the employee can sign in again after an answer was awaite
 
       """
 
-    // Running it again is the operator's way to say that she's leaving after all.
-    expect finish().exit_code == 0 and saved_record().at("sign_in").text() == "suspended"
+    // She's leaving after all.
+    expect finish("{hurried} --suspend-again").exit_code == 0
+    expect saved_record().at("sign_in").text() == "suspended"
     expect_nobody_asked_twice()
   })
 }
@@ -317,6 +319,101 @@ test "a run goes on with no option if the employee has stayed suspended" {
     expect run.exit_code == 0 and run.stdout.starts_with("Sign-in is suspended for dana.")
     expect Peers.owners() == ["a:ravi", "b:ravi"] and Peers.accounts.is_empty()
     expect since.outgoing_calls("POST /people").is_empty()
+  })
+}
+
+test "it waits out a short outage of the directory to learn that" {
+  with_company(main, () => {
+    kill_first_listing()
+    trouble: PeerResponse = each(:down, :stall, :status(500), :status(429))
+    set_peer("directory", trouble)
+    process = start_command("dana")
+
+    // A call that hangs takes 30 seconds, so the second is the last.
+    wait(each(10s, if trouble is :stall { 29s } else { 50s }))
+    set_peer("directory", :ok)
+    expect process.wait_for_exit(5m) == 0
+  })
+}
+
+test "it does nothing if the directory can't say within a minute" {
+  with_company(main, () => {
+    kill_first_listing()
+    saved = read_file("records/dana.json")
+    behavior = each(
+      Behavior { response: :down },
+      Behavior { response: :stall },
+      Behavior { response: :status(403) },
+      Behavior { response: :status(404) },
+      Behavior { response: :status(500) },
+      Behavior { response: :status(202), body: `{"id":"dana","status":"suspended"}` },
+      Behavior { body: `{"id":"dana"}` },
+      Behavior { body: `{"id":"tess","status":"suspended"}` },
+      Behavior { body: `{"id":"tess","status":"active"}` },
+    )
+    set_peer_behavior("directory", behavior)
+    since = checkpoint()
+    process = start_command("dana")
+    expect process.wait_for_exit(61s) == 3 and process.stdout() == ""
+    expect process.stderr().contains("dana may still be able to sign in")
+    expect since.outgoing_calls("").all(call => call.text.starts_with("GET /people/dana "))
+    expect read_file("records/dana.json") == saved
+  })
+}
+
+test "a run that can't tell whether there's a record suspends at once" {
+  with_company(main, () => {
+    kill_first_listing()
+    Peers.set_status("dana", "active")
+    main_host().run_function(() => file_details.chmod("records", 0o000))
+    expect start_command("dana").wait_for_exit(1s) == 4 and Peers.is_suspended("dana")
+  })
+}
+
+test "but it can tell from a folder that may only be listed, or only be searched" {
+  with_company(main, () => {
+    kill_first_listing()
+    Peers.set_status("dana", "active")
+    mode = each(0o400, 0o100)
+    main_host().run_function(() => file_details.chmod("records", mode))
+    expect run_command("dana").exit_code == 5 and not Peers.is_suspended("dana")
+  })
+}
+
+test "another employee's record, or a lock that was left behind, isn't a record" {
+  with_company(main, () => {
+    write_file("records/{each("tess.json", "dana2.json", "dana.lock", "dana.json.old")}", "")
+    expect run_command("dana").exit_code == 0 and Peers.is_suspended("dana")
+  })
+}
+
+test "--suspend-again doesn't get round a mistake in the setup" {
+  with_company(main, () => {
+    write_file("records/dana.json", "not a record\n")
+    var arguments = "dana --suspend-again", problem = "company.json"
+    match each(0..4) {
+      0 => {
+        arguments = "--suspend-again"
+        problem = "EMPLOYEE"
+      }
+      1 => remove_file("company.json")
+      2 => {
+        write_file(
+          "company.json",
+          `{"directory":"https://a.example","inbox":"https://a.example","systems":{}}`,
+        )
+        arguments = "--suspend-again --ask-again dana"
+        problem = "system"
+      }
+      else => {
+        remove_file("tokens/directory")
+        problem = "token"
+      }
+    }
+
+    run = run_command(arguments)
+    expect run.exit_code == 2 and run.stdout == "" and run.stderr.contains(problem)
+    expect not Peers.is_suspended("dana")
   })
 }
 
@@ -646,7 +743,9 @@ test "a record that can't be used is left alone, and doesn't hold up the suspens
   with_company(main, () => {
     contents = each(`{"employee":`, `{"employee":"tess","suspended_at":"2027-01-01T00:00:00Z"}`)
     write_file("records/dana.json", contents)
-    run = run_command("dana")
+    is_suspended = each(true, false)
+    if is_suspended { Peers.set_status("dana", "suspended") }
+    run = run_command(if is_suspended { "dana" } else { "dana --suspend-again" })
     expect run.exit_code == 4 and run.stderr.contains("can't keep the record of dana")
     expect Peers.is_suspended("dana") and Peers.accounts.size == 3
     expect read_file("records/dana.json") == contents
@@ -658,7 +757,8 @@ test "a record that can't be read isn't taken for a missing one" {
     expect run_command("dana").exit_code == 0
     main_host().edit_disk((edit disk) => disk.denied = ["records/dana.json"])
     since = checkpoint()
-    expect run_command("dana").exit_code == 4 and since.outgoing_calls("GET").is_empty()
+    expect run_command("dana").exit_code == 4
+    expect since.outgoing_calls("").map(call => call.peer) == ["directory"]
   })
 }
 
@@ -672,16 +772,30 @@ test "an account is closed in the record as soon as it's deleted" {
   })
 }
 
+fn take_out_of_setup(system: Str) {
+  setup = read_file("company.json") else panic("it's part of the setup")
+  entry = json.encode(system) + ":" + json.encode(peer_address(system))
+  write_file("company.json", setup.replace("{entry},", "").replace(",{entry}", ""))
+}
+
 test "a system that's taken out of the setup is still reported" {
   with_company(main, () => {
     Peers.things = [expenses(["ravi", "tess", "meg", "vic"])]
     expect finish().exit_code == 1
 
-    setup = read_file("company.json") else panic("it's part of the setup")
-    write_file("company.json", setup.cut_text(`,"spend"`).0 + "}}")
+    take_out_of_setup("spend")
     Peers.things = []
     run = finish()
     expect run.exit_code == 1 and run.stdout.contains("spend: it still owns 1 item")
+  })
+}
+
+test "so is one that a killed first run never listed" {
+  with_company(main, () => {
+    kill_first_listing()
+    take_out_of_setup("docs")
+    run = finish()
+    expect run.exit_code == 1 and run.stdout.contains("docs: it hasn't been listed")
   })
 }
 
@@ -1375,7 +1489,7 @@ test "nobody is asked who owns an item in a system that couldn't be listed" {
 test "an unconfirmed transfer whose item nobody can take now doesn't keep other accounts open" {
   with_company(main, () => {
     lose_a_transfer()
-    Peers.staff = [Employee { id: "dana" }]
+    Peers.staff = [Employee { id: "dana", status: "suspended" }]
     expect finish().exit_code == 1 and Peers.accounts.keys() == ["jobs"]
   })
 }

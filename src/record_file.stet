@@ -20,6 +20,16 @@ pub fn RecordFile.open(folder: Path, employee: PersonId) -> RecordFile {
   RecordFile { path: "{folder}/{file_name(folder, employee)}", lock }
 }
 
+// Whether the employee has a record, even one that's unreadable or in use. It changes nothing, and
+// is false if there's no telling.
+pub fn is_found(folder: Path, employee: PersonId) -> Bool {
+  // A folder may let its names be looked up and not listed, or the other way round.
+  name = "{employee}.json"
+  if (io.exists("{folder}/{name}") catch _ { false }) { return true }
+  names = io.list_names(folder) catch _ { return false }
+  names.any(each => each.equals_no_case_ascii(name))
+}
+
 // An earlier run may have been given the id in another case.
 fn file_name(folder: Path, employee: PersonId) -> Text {
   exact = "{employee}.json"

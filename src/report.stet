@@ -51,7 +51,8 @@ fn listed(label: Str, names: [Text]) -> List<Text> {
 
 fn obstacles(system: Str, account: Account) -> List<Text> {
   owns = "it still owns {account.items_left.size.with_noun("item", "items")}"
-  var lines: List<Text> = ["  {system}: {account.problem else owns}"]
+  state: Text = if account.status is :unknown { "it hasn't been listed" } else { owns }
+  var lines: List<Text> = ["  {system}: {account.problem else state}"]
   for id, item in account.items_left {
     lines.push("    {item.kind} {id} ({item.title}): {item.reason}")
   }

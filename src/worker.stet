@@ -104,7 +104,7 @@ fn Worker.look_at_sign_in(self) -> SignIn {
   :suspended
 }
 
-fn Worker.save(self) { @file.save(@record) }
+pub fn Worker.save(self) { @file.save(@record) }
 
 // Nothing cancels the worker, so this always waits.
 fn Worker.pause(self) { _ = tasks.sleep(@pace.poll_every) }
