@@ -1140,6 +1140,54 @@ test "what a transfer uncovers is offered to the same successor, before any acco
   })
 }
 
+// Nobody takes the document, whose transfer would uncover a job.
+fn strand_a_cover() -> CommandResult {
+  Peers.things = [
+    Thing { system: "docs", id: "a", title: "Plan" },
+    Thing { system: "jobs", id: "b", kind: "job", uncovered_by: "a" },
+  ]
+  for colleague in Colleague.all { Peers.attitudes[colleague.name] = :declines }
+  finish()
+}
+
+test "an item that nobody takes keeps every account open, since it may be hiding others" {
+  with_company(main, () => {
+    run = strand_a_cover()
+    expect run.exit_code == 1 and Peers.accounts.size == 3
+    expect run.stdout == """
+      Sign-in is suspended for dana.
+      Accounts that couldn't be safely closed:
+        docs: it still owns 1 item
+          document a (Plan): no eligible colleague took it
+        jobs: it's empty, but a transfer that's still to come may uncover items in it
+        spend: it's empty, but a transfer that's still to come may uncover items in it
+
+      """
+
+    Peers.attitudes["ravi"] = :accepts
+    expect finish("{hurried} --ask-again").exit_code == 0 and Peers.accounts.is_empty()
+    expect Peers.asked()[4..] == ["ravi: docs/a", "ravi: jobs/b"]
+    expect Peers.owners() == ["a:ravi", "b:ravi"]
+  })
+}
+
+test "it holds up nothing once its system is taken out of the setup" {
+  with_company(main, () => {
+    expect strand_a_cover().exit_code == 1 and Peers.accounts.size == 3
+    take_out_of_setup("docs")
+    run = finish()
+    expect run.exit_code == 1 and Peers.accounts.keys() == ["docs"]
+    expect run.stdout == """
+      Sign-in is suspended for dana.
+      Accounts closed: jobs, spend
+      Accounts that couldn't be safely closed:
+        docs: it still owns 1 item
+          document a (Plan): no eligible colleague took it
+
+      """
+  })
+}
+
 test "an acceptance counts though the chart has been reorganized meanwhile" {
   with_company(main, () => {
     Peers.things = billing_things()
