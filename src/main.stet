@@ -30,6 +30,10 @@ claim before System.delete_account(target, account) inside System.try_to_close {
     and items.is_empty()
 }
 
+// Any item's transfer may uncover more, in any account. So none is deleted unless the latest
+// inventory had an answer from every system, and no items.
+claim before System.delete_account(_, _) { worker.was_inventory_clear() }
+
 // Sign-in has been suspended before anyone is asked anything, so it can't wait for an answer.
 claim before Inbox.follow_up(_, _, _) { was_suspended() }
 claim before Inbox.call_off(_, _) { was_suspended() }

@@ -1762,7 +1762,7 @@ test "each item ends with a willing and eligible colleague, if it has one" (
     }
 
     run = finish()
-    var kept = Set<Text>(), previous_stayed = false
+    var is_any_left = false, previous_stayed = false
     for n, belonging in belongings {
       is_hidden = belonging.is_behind_previous and previous_stayed
       willing = Colleague.all.filter(colleague => {
@@ -1776,7 +1776,7 @@ test "each item ends with a willing and eligible colleague, if it has one" (
       previous_stayed = is_hidden or willing.is_empty()
       if previous_stayed {
         expect owner == "dana"
-        if not is_hidden { kept.add(belonging.system.name) }
+        is_any_left = true
       } else if belonging.is_in_shared_group {
         expect willing.any(colleague => colleague.name == owner)
       } else {
@@ -1784,7 +1784,7 @@ test "each item ends with a willing and eligible colleague, if it has one" (
       }
     }
 
-    expect Peers.accounts == kept and run.exit_code == if kept.is_empty() { 0 } else { 1 }
+    expect (Peers.accounts.size, run.exit_code) == if is_any_left { (3, 1) } else { (0, 0) }
     expect recorded("done") == Peers.owners().filter(each => not each.ends_with(":dana"))
     expect_nobody_asked_twice()
   })

@@ -269,6 +269,12 @@ fn Worker.confirm_transfers(edit self, inventory: Inventory, edit round: Round) 
 // What the systems had to say. `items` leaves out those of a system that `failed`.
 data Inventory { items: List<Item> = [], failed: Set<Text> = Set() }
 
+pub spec fn was_inventory_clear() -> Bool {
+  last Worker.take_inventory returned inventory
+    and inventory.items.is_empty()
+    and inventory.failed.is_empty()
+}
+
 type Finding = listed(Listing) | failed(Text) | sign_in_restored
 
 // An account that had gone is listed too, since it may have been made again.
