@@ -4,7 +4,6 @@
 - **What do the company's services look like?** SPEC.md names none. The program speaks a small HTTP API of its own (API.md) to a directory, an inbox and each system, so a real system needs an adapter.
 - **Who is asked first?** SPEC.md says only that a request moves along the organization chart. The order chosen is direct reports, teammates, the manager, and then each manager above.
 - **Should the directory have to confirm that the person is leaving?** It doesn't have to, so that an urgent departure isn't held up by paperwork. A mistyped id that belongs to somebody else therefore suspends them.
-- **May an empty account close while another is stuck?** It does if the stuck items have run out of people to ask. It doesn't if the run gave up on a failing service, since a transfer that's still to come may uncover items in it. So one dead system keeps every account open until it's mended or taken out of company.json. On the other hand, a transfer after `--ask-again`, or of an item that turns up during the deletions, can uncover an item in an account that was already closed on an empty listing. That item is orphaned, and the run may still exit with 0. Keeping every account open while any item is stuck would prevent the first of these.
 - **Does refusing part of a group refuse all of it?** It does, so that nobody is pestered. A manager who's offered only a duty that the team can't take, and declines, is never offered the group's documents, even if those are then stranded. The alternative is to ask each colleague about every item that they haven't seen.
 - **Can the systems refuse to delete an account that owns something?** API.md doesn't ask them to, so an item that arrives between the listing and the deletion is orphaned. Only a check inside the system can close that gap.
 - **Should answers expire?** They don't. If a departure is called off and the person leaves a year later, the old record's acceptances and refusals still count, unless the operator moves it away.
@@ -20,6 +19,7 @@
 7. If the worker is killed and started again, I am not asked the same thing twice, and my answer still counts.
 8. A handover only touches the person who was named, and only goes on while the directory shows them as suspended.
 9. Once my handover has a record that the run can find, a restored sign-in is only suspended again if the operator asks for that.
+10. None of my accounts is deleted while the latest inventory shows an item of mine in any system.
 
 ## Other rules
 - The directory may spell an id in another ASCII case. A reply about any other id counts as a failure. The record's file, and each colleague who has been asked, keep their first spelling.
@@ -38,7 +38,8 @@
 - Someone who was asked stays a candidate if the chart is reorganized.
 - `--ask-again` also tries again a successor whom a system had rejected.
 - A listing is fresh if it was begun in the last 5 minutes. One that finds no new item for `--give-up-after` counts as a failure.
-- No account is deleted while an answer is awaited, or until every system has been listed since the last request or transfer was settled.
+- No account is deleted while an answer is awaited, or until every system has been listed since the last request or transfer was settled. So one dead system keeps every account open until it's mended or taken out of company.json.
+- The deletions are made in all the systems at once. An item that turns up in the listing just before one of them doesn't stop the others, but holds up any further tries.
 - Each inventory lists every system, even one whose account had gone. If that fails, the account's status is `unknown`.
 - The suspension, or a later run's first look at it, is tried for about a minute, so that the operator soon hears if it failed. A 4xx other than 408 or 429 ends it at once. After it, finding successors, the deletions and the last look at the suspension each get the whole of `--give-up-after`.
 - A transfer that was never confirmed is recorded as `unconfirmed`, then as `done` if the successor has the item, or as `overtaken` if it has gone elsewhere. The owner's id is matched ignoring ASCII case. If an overtaken item comes back, its transfer begins again.

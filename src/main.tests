@@ -503,15 +503,16 @@ test "an account that owns anything stays open, and every page of it is reported
     Peers.staff = [Employee { id: "dana" }]
     Peers.things = ["a", "b/..", "c&d"].map(id => Thing { system: "docs", id, title: "Plan\n" })
     run = run_command("dana")
-    expect run.exit_code == 1 and Peers.accounts.keys() == ["docs"]
+    expect run.exit_code == 1 and Peers.accounts.size == 3
     expect run.stdout == """
       Sign-in is suspended for dana.
-      Accounts closed: jobs, spend
       Accounts that couldn't be safely closed:
         docs: it still owns 3 items
           document a (Plan\u{fffd}): no eligible colleague took it
           document b/.. (Plan\u{fffd}): no eligible colleague took it
           document c&d (Plan\u{fffd}): no eligible colleague took it
+        jobs: it's empty, but a transfer that's still to come may uncover items in it
+        spend: it's empty, but a transfer that's still to come may uncover items in it
 
       """
   })
@@ -664,7 +665,7 @@ fn saved_record() -> json.Doc {
 
 test "a later run finishes the job, and the record remembers what an earlier one closed" {
   with_company(main, () => {
-    Peers.things = [expenses(["ravi", "tess", "meg", "vic"])]
+    Peers.things = [Thing { ..expenses(["ravi", "tess", "meg", "vic"]), appears_after_listings: 1 }]
     expect finish().exit_code == 1
     expect saved_record().at("accounts").at("docs").at("status").text() == "closed"
     expect saved_record().at("accounts").at("spend").at("status").text() == "open"
@@ -823,7 +824,7 @@ test "related items make one request, which refusals and silence move along the 
     Peers.attitudes["vic"] = :declines
     run = finish()
     expect Peers.asked() == ["ravi: docs/a jobs/b", "tess: docs/a jobs/b", "vic: docs/a jobs/b"]
-    expect run.exit_code == 1 and Peers.accounts.keys().sorted() == ["docs", "jobs"]
+    expect run.exit_code == 1 and Peers.accounts.size == 3
     expect run.stdout.contains("job b (Untitled): no eligible colleague took it")
 
     [_, ignored, next] = Peers.messages.values() else panic("there were three")
@@ -1076,7 +1077,7 @@ test "a duty that only its requesters could take keeps its account open" {
   with_company(main, () => {
     Peers.things = [expenses(["ravi", "tess", "meg", "vic"])]
     expect finish().exit_code == 1 and Peers.asked().is_empty()
-    expect Peers.accounts.keys() == ["spend"]
+    expect Peers.accounts.size == 3
   })
 }
 
@@ -1534,11 +1535,11 @@ test "nobody is asked who owns an item in a system that couldn't be listed" {
   })
 }
 
-test "an unconfirmed transfer whose item nobody can take now doesn't keep other accounts open" {
+test "an unconfirmed transfer whose item nobody can take now doesn't keep the run going" {
   with_company(main, () => {
     lose_a_transfer()
     Peers.staff = [Employee { id: "dana", status: "suspended" }]
-    expect finish().exit_code == 1 and Peers.accounts.keys() == ["jobs"]
+    expect start_command(hurried).wait_for_exit(1s) == 1 and Peers.accounts.size == 3
   })
 }
 

@@ -113,15 +113,18 @@ fn Worker.pause(self) { _ = tasks.sleep(@pace.poll_every) }
 data Round {
   has_advanced: Bool = false,  // A request or a transfer was settled.
   needs_plan: Bool = false,    // The systems have to be listed again, even if nothing was.
+  is_clear: Bool = false,      // It listed every system, and found no items.
 }
 
-// With the first two, no more transfers are in prospect.
+// With the first two, no system has any items left.
 type Ending = advanced | nothing_to_do | gave_up
 
 // Works until nothing is left to do, or until no answer is awaited and all that's left has been
 // failing for too long.
 fn Worker.find_successors(edit self) -> Ending {
-  claim if succeeds and result is not :gave_up { is_settled(@record.requests) }
+  claim if succeeds and result is not :gave_up {
+    is_settled(@record.requests) and was_inventory_clear()
+  }
 
   var needs_plan = true, ending = Ending.nothing_to_do
   var patience = Patience.new(@pace.give_up_after)
@@ -140,7 +143,11 @@ fn Worker.find_successors(edit self) -> Ending {
     if @record.requests.any(request => request.status is :waiting(due) and began < due) {
       patience.renew()
     } else {
-      if not needs_plan and not @record.requests.any(request => request.is_open()) { return ending }
+      if not needs_plan and not @record.requests.any(request => request.is_open()) {
+        // An item that nobody took may yet be transferred, and uncover more in any account.
+        return if round.is_clear { ending } else { :gave_up }
+      }
+
       if patience.runs_out() { return :gave_up }
     }
 
@@ -155,6 +162,8 @@ spec fn is_settled(requests: [Request]) -> Bool {
 // While it's only waiting for answers, a round calls none of the systems. The transfers come first,
 // so that a slow inbox can't leave them resting on an old look at who's eligible.
 fn Worker.work_a_round(edit self, needs_plan: Bool) -> Round {
+  claim if succeeds and result.is_clear { was_inventory_clear() }
+
   var round = Round {}
   next = if needs_plan { @make_plan(edit round) } else { Plan {} }
   @make_moves(next, edit round)
@@ -167,6 +176,7 @@ fn Worker.work_a_round(edit self, needs_plan: Bool) -> Round {
 // The plan is saved before it's acted on, so that a later run knows what may have been done.
 fn Worker.make_plan(edit self, edit round: Round) -> Plan {
   inventory = @take_inventory()
+  round.is_clear = inventory.items.is_empty() and inventory.failed.is_empty()
   if not inventory.failed.is_empty() { round.needs_plan = true }
   @confirm_transfers(inventory, edit round)
   var next = Plan {}

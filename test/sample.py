@@ -24,11 +24,13 @@ Sign-in is suspended for dana.
 Handed over:
   billing: 3 items to tess
   travel: 1 item to vic
-Accounts closed: docs, scheduler, expenses
 Accounts that couldn't be safely closed:
+  docs: it's empty, but a transfer that's still to come may uncover items in it
+  scheduler: it's empty, but a transfer that's still to come may uncover items in it
+  expenses: it's empty, but a transfer that's still to come may uncover items in it
   wiki: it still owns 1 item
     document fax (Fax gateway): no eligible colleague took it
 """, run.stdout
-assert list(company.accounts) == ["wiki"]
+assert list(company.accounts) == ["docs", "scheduler", "expenses", "wiki"]
 asked = [(each["to"], item) for each in company.requests.values() for item in each["items"]]
 assert len(asked) == len(set(asked)), asked
