@@ -59,6 +59,7 @@ pub shared type Company {
   pub things: List<Thing> = [],
   pub accounts: Set<Text> = Set.of(system_names),  // the systems in which Dana has one
   pub attitudes: Map<Text, Attitude> = Map(),      // Everyone else accepts.
+  pub minds_only: Map<Text, List<Text>> = Map(),   // They accept a request with none of these ids.
   pub thinking_time: Duration = 0s,
   pub messages: Map<Text, Message> = Map(),
   pub fails_to_withdraw: Bool = false,  // It answers that the request is still pending.
@@ -166,6 +167,17 @@ fn Company.is_truthful(self, message: Message) -> Bool {
     })
 }
 
+// Whether the request has the thing with this id.
+pub fn Message.lists(self, id: Str) -> Bool { @items.any((key, _) => key.ends_with("/{id}")) }
+
+fn Company.attitude_to(self, message: Message) -> Attitude {
+  if @minds_only.get(message.to) is some(ids) and not ids.any(id => message.lists(id)) {
+    return :accepts
+  }
+
+  @attitudes.get(message.to) else :accepts
+}
+
 fn Company.respond_as_inbox(edit self, request: PeerRequest) -> FakeResponse {
   expect @was_suspended  // Rule 3.
   expect @was_shown_suspended_lately(request.at)
@@ -179,9 +191,10 @@ fn Company.respond_as_inbox(edit self, request: PeerRequest) -> FakeResponse {
     @messages[key] = Message { ..sent, sent_at: request.at }
   }
 
-  edit message = @messages.get(key) else return FakeResponse { status: 404 }
+  attitude = @attitude_to(@messages.get(key) else return FakeResponse { status: 404 })
+  edit message = @messages[key]
   if message.status == "pending" and request.at - message.sent_at >= @thinking_time {
-    match @attitudes.get(message.to) else :accepts {
+    match attitude {
       :accepts => message.status = "accepted"
       :declines => message.status = "declined"
       :ignores | :unreachable => {}

@@ -832,6 +832,56 @@ test "related items make one request, which refusals and silence move along the 
   })
 }
 
+// Only the managers are eligible for the duty, and everybody declines everything.
+fn set_up_travel() {
+  Peers.things = [
+    Thing { system: "docs", id: "guide", group: "travel" },
+    Thing { ..expenses(["ravi", "tess"]), id: "duty", group: "travel" },
+  ]
+  for colleague in Colleague.all { Peers.attitudes[colleague.name] = :declines }
+}
+
+const first_offers: List<Text> = [
+  "ravi: docs/guide",
+  "meg: spend/duty",
+  "tess: docs/guide",
+  "vic: spend/duty",
+]
+
+test "an item that's about to be given up is offered to somebody who refused only others" {
+  with_company(main, () => {
+    set_up_travel()
+    Peers.minds_only["meg"] = ["duty"]
+    expect finish().exit_code == 1 and Peers.accounts.size == 3
+    expect Peers.asked().size == 5 and Peers.asked()[..4].sorted() == first_offers.sorted()
+    expect Peers.asked()[4] == "meg: docs/guide" and Peers.owners() == ["guide:meg", "duty:dana"]
+  })
+}
+
+test "and then to the next such colleague, after a refusal or silence, but only once" {
+  with_company(main, () => {
+    set_up_travel()
+    attitude: Attitude = each(:declines, :ignores)
+    for colleague in Colleague.all { Peers.attitudes[colleague.name] = attitude }
+    expect finish().exit_code == 1 and Peers.asked()[..4].sorted() == first_offers.sorted()
+    expect Peers.asked()[4..] == ["meg: docs/guide", "vic: docs/guide"]
+    expect finish().exit_code == 1 and Peers.asked().size == 6
+  })
+}
+
+test "one request holds all such items, even if one of them is offered to somebody else first" {
+  with_company(main, () => {
+    for colleague in Colleague.all { Peers.attitudes[colleague.name] = :declines }
+    Peers.things = [Thing { system: "docs", id: "a" }]
+    expect finish().exit_code == 1 and Peers.asked().size == 4
+
+    Peers.things += [expenses(["ravi"]), Thing { system: "jobs", id: "b" }]
+    Peers.minds_only["tess"] = ["a"]
+    expect finish().exit_code == 1 and Peers.owners() == ["a:dana", "e:tess", "b:tess"]
+    expect Peers.asked()[4..] == ["ravi: jobs/b", "tess: jobs/b spend/e"]
+  })
+}
+
 test "a request says who is leaving, what's offered and by when to answer" {
   with_company(main, () => {
     Peers.things = [
