@@ -6,7 +6,7 @@ import server/scenarios {
   Behavior, CommandResult, HostProcess, PeerResponse, Peers, checkpoint, main_host, peer_address,
   read_file, remove_file, run_command, set_peer, set_peer_behavior, start_command, wait, write_file,
 }
-import ./fake_company { Attitude, Company, Employee, Thing, with_company }
+import ./fake_company { Attitude, Company, Employee, Message, Thing, with_company }
 
 with scenarios
 with Peers = Company {}
@@ -1839,4 +1839,66 @@ test "each item ends with a willing and eligible colleague, if it has one" (
     expect recorded("done") == Peers.owners().filter(each => not each.ends_with(":dana"))
     expect_nobody_asked_twice()
   })
+}
+
+// One of a group of items. A colleague refuses any request that lists something they mind.
+data Member {
+  requester: Colleague?,
+  barred: Colleague?,
+  is_behind_first: Bool,
+  is_minded_by: [Bool; 4],
+}
+
+test "an item is only given up when each eligible colleague has refused that very item" (
+  members: [Member; 5],
+  is_silent: [Bool; 4],
+) {
+  with_company(main, () => {
+    for n, member in members {
+      Peers.things.push(Thing {
+        system: "docs",
+        id: "{n}",
+        requesters: if member.requester is some(colleague) { [colleague.name] } else { [] },
+        barred: if member.barred is some(colleague) { [colleague.name] } else { [] },
+        uncovered_by: if member.is_behind_first and n > 0 { "0" } else { none },
+      })
+    }
+
+    for at, colleague in Colleague.all {
+      Peers.attitudes[colleague.name] = if is_silent[at] { :ignores } else { :declines }
+      Peers.minds_only[colleague.name] = []
+      for n, member in members {
+        if member.is_minded_by[at] { Peers.minds_only[colleague.name].push("{n}") }
+      }
+    }
+
+    run = finish("dana --answer-within 20m --poll-every 10m")
+    things = copy Peers.things
+    messages = Peers.messages.values()
+    expect run.exit_code == if things.any(thing => thing.owner == "dana") { 1 } else { 0 }
+    expect_nobody_asked_twice()
+    for thing in things {
+      is_hidden = things.any(cover => thing.uncovered_by == cover.id and cover.owner == "dana")
+      eligible = Colleague.all
+        .map(each => "{each.name}")
+        .filter(id => not thing.requesters.has(id) and not thing.barred.has(id))
+      offers = messages.filter(message => message.lists(thing.id))
+      if thing.owner == "dana" and not is_hidden {
+        expect eligible.all(id => has_refused_one(id, offers))
+      }
+
+      for at, offer in offers {
+        // It's with one colleague at a time, and those who haven't refused its group come first.
+        expect offers[..at].all(each => (each.withdrawn_at else each.sent_at) <= offer.sent_at)
+        earlier = messages.filter(message => message.sent_at < offer.sent_at)
+        if has_refused_one(offer.to, earlier) {
+          expect eligible.all(id => has_refused_one(id, earlier))
+        }
+      }
+    }
+  })
+}
+
+fn has_refused_one(colleague: Str, messages: [Message]) -> Bool {
+  messages.any(message => message.to == colleague and message.status is "declined" | "withdrawn")
 }

@@ -38,8 +38,8 @@ fn owes_answer(id: PersonId, requests: [Request]) -> Bool {
   requests.any(each => each.colleague == id and each.is_open())
 }
 
-// The claims' own words for eligibility and consent. They share nothing with the code above, so
-// that a slip there can't change them too.
+// The claims' own words for eligibility, consent and refusal. They share nothing with the code
+// above, so that a slip there can't change them too.
 spec fn could_own(person: Person, item: Item, rejected: [PersonId]) -> Bool {
   person.status is :active
     and not rejected.has(person.id)
@@ -49,6 +49,14 @@ spec fn could_own(person: Person, item: Item, rejected: [PersonId]) -> Bool {
 pub spec fn has_agreed(id: PersonId, item: Item, requests: [Request]) -> Bool {
   any request in requests {
     request.colleague == id and request.status is :accepted and request.items.has(item.key)
+  }
+}
+
+spec fn has_turned_down(id: PersonId, item: Item, requests: [Request]) -> Bool {
+  any request in requests {
+    request.colleague == id
+      and request.status is :declined | :unanswered
+      and request.items.has(item.key)
   }
 }
 
@@ -74,16 +82,15 @@ pub fn next_step(item: Item, line: [Person], requests: [Request], rejected: [Per
     line.any(person => person.id == id and could_own(person, item, rejected))
   }
 
-  // It only waits for an answer that's owed, and only gives up when everyone eligible has refused.
+  // It only waits for an answer that's owed, and only gives up when everyone eligible has refused
+  // a request that listed this very item.
   claim if result is :wait_for(id) {
     requests.any(each => each.colleague == id and each.status is :unsent | :waiting(_))
   }
 
   claim if result is :nobody_left {
     every person in line {
-      if could_own(person, item, rejected) {
-        requests.any(each => each.colleague == person.id and each.status is :declined | :unanswered)
-      }
+      if could_own(person, item, rejected) { has_turned_down(person.id, item, requests) }
     }
   }
 
