@@ -4,7 +4,6 @@
 - **What do the company's services look like?** SPEC.md names none. The program speaks a small HTTP API of its own (API.md) to a directory, an inbox and each system, so a real system needs an adapter.
 - **Who is asked first?** SPEC.md says only that a request moves along the organization chart. The order chosen is direct reports, teammates, the manager, and then each manager above.
 - **Should the directory have to confirm that the person is leaving?** It doesn't have to, so that an urgent departure isn't held up by paperwork. A mistyped id that belongs to somebody else therefore suspends them.
-- **Does refusing part of a group refuse all of it?** It does, so that nobody is pestered. A manager who's offered only a duty that the team can't take, and declines, is never offered the group's documents, even if those are then stranded. The alternative is to ask each colleague about every item that they haven't seen.
 - **Can the systems refuse to delete an account that owns something?** API.md doesn't ask them to, so an item that arrives between the listing and the deletion is orphaned. Only a check inside the system can close that gap.
 - **Should answers expire?** They don't. If a departure is called off and the person leaves a year later, the old record's acceptances and refusals still count, unless the operator moves it away.
 - **Should a withdrawal that's answered with 404 count as silence?** It does, since API.md has that mean the request never came. A proxy that answers 404 by mistake at a deadline loses an acceptance that hadn't been collected. The alternative is to keep waiting, and a request that the inbox has really lost would then block the run.
@@ -20,6 +19,7 @@
 8. A handover only touches the person who was named, and only goes on while the directory shows them as suspended.
 9. Once my handover has a record that the run can find, a restored sign-in is only suspended again if the operator asks for that.
 10. None of my accounts is deleted while the latest inventory shows an item of mine in any system.
+11. An item is only given up when every eligible colleague has refused a request that listed that very item.
 
 ## Other rules
 - The directory may spell an id in another ASCII case. A reply about any other id counts as a failure. The record's file, and each colleague who has been asked, keep their first spelling.
@@ -30,7 +30,8 @@
 - A group is offered whole, less any items for which the colleague isn't eligible. Those go on to the next colleague at once.
 - Items with no group make one group for each system.
 - Items that turn up later need a request of their own. It goes first to whoever has taken part of the group.
-- A refusal or silence covers the whole group, including later items, but doesn't undo an earlier acceptance.
+- A refusal or silence puts that colleague last for the rest of the group, including later items, but doesn't undo an earlier acceptance.
+- Before an item is given up, it's offered to each eligible colleague who has refused only other items of its group, in the usual order. These second offers are made one at a time in each group, when it has no other request open, so that one request holds all such items.
 - The time to answer starts with the try at sending that the inbox confirms. If an earlier try got through, the colleague sees an earlier `answer_by`, and never a later one. A request keeps the `--answer-within` of the run that made it.
 - A colleague whom the inbox can't reach counts as silent. So does one whose request the inbox no longer knows at its deadline.
 - An answer that comes after the deadline counts, if the request hasn't been withdrawn yet.

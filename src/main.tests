@@ -882,6 +882,43 @@ test "one request holds all such items, even if one of them is offered to somebo
   })
 }
 
+test "or is still with somebody who hasn't refused the group" {
+  with_company(main, () => {
+    for colleague in Colleague.all { Peers.attitudes[colleague.name] = :declines }
+    Peers.things = [expenses(["vic"])]
+    expect finish().exit_code == 1 and Peers.asked().size == 3
+
+    Peers.things += [
+      Thing { system: "docs", id: "a", requesters: ["vic"] },
+      Thing { system: "jobs", id: "b" },
+    ]
+    set_peer("inbox", :down)
+    expect finish().stdout.contains("a (Untitled): it has yet to be offered to ravi")
+
+    set_peer("inbox", :ok)
+    Peers.minds_only["ravi"] = ["e"]
+    Peers.thinking_time = 30m
+    expect finish().exit_code == 1
+    expect Peers.asked()[3..] == ["vic: jobs/b", "ravi: docs/a jobs/b"]
+  })
+}
+
+test "a second offer that's open when the run ends is reported, and the next run waits for it" {
+  with_company(main, () => {
+    set_up_travel()
+    expect finish().exit_code == 1 and Peers.asked().size == 6
+
+    Peers.things.push(Thing { system: "docs", id: "map", group: "travel" })
+    Peers.minds_only["ravi"] = ["guide"]
+    set_peer("inbox", :late(1s))
+    expect finish("dana --give-up-after 1s").stdout.contains("the request to ravi isn't settled")
+
+    set_peer("inbox", :ok)
+    expect finish().exit_code == 1 and Peers.asked()[6..] == ["ravi: docs/map"]
+    expect Peers.owners().last() == "map:ravi"
+  })
+}
+
 test "a request says who is leaving, what's offered and by when to answer" {
   with_company(main, () => {
     Peers.things = [

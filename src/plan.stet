@@ -31,7 +31,7 @@ pub fn make_plan(
     line = succession.line_for_group(colleagues, requests)
 
     // A group normally makes one request. It makes more if the next colleague can't take all of it.
-    var offers = Map<PersonId, List<Item>>()
+    var offers = Map<PersonId, List<Item>>(), second_offers = Map<PersonId, List<Item>>()
     for item in members {
       invariant are_agreed(plan.moves, old record.requests)
 
@@ -43,9 +43,18 @@ pub fn make_plan(
           plan.moves.push(move)
         }
         :ask(colleague) => offers.get_or_insert(colleague, []).push(item)
+        :second_offer(colleague) => second_offers.get_or_insert(colleague, []).push(item)
         :wait_for(colleague) => awaited.add((group, colleague))
         :nobody_left => {}
       }
+    }
+
+    // Second offers wait for the group's other requests, and go to one colleague at a time, so that
+    // one request holds all the items that will come to them.
+    is_quiet = offers.is_empty() and not requests.any(request => request.is_open())
+    if is_quiet and line.first_where(person => second_offers.has(person.id)) is some(next) {
+      offers[next.id] = second_offers[next.id]
+      for item in offers[next.id] { record.explain(item.key, reason(:ask(next.id))) }
     }
 
     for colleague, offered in offers {
@@ -82,6 +91,7 @@ fn reason(step: Step) -> Text {
   match step {
     :transfer(move) => "{move.to} accepted it, but it's still listed"
     :ask(colleague) | :wait_for(colleague) => "the request to {colleague} isn't settled"
+    :second_offer(colleague) => "it has yet to be offered to {colleague}"
     :nobody_left => "no eligible colleague took it"
   }
 }

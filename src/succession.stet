@@ -9,7 +9,12 @@ pub type Move { pub readonly item: Item, pub readonly to: PersonId }
   claim not @item.requesters.has(@to)
   claim every requester in @item.requesters { requester.lower_ascii() != @to.lower_ascii() }
 
-pub type Step = transfer(Move) | wait_for(PersonId) | ask(PersonId) | nobody_left
+pub type Step =
+  | transfer(Move)
+  | wait_for(PersonId)
+  | ask(PersonId)
+  | second_offer(PersonId)  // to somebody who has refused only other items of the group
+  | nobody_left
 
 // `rejected` has the people to whom the item's system has refused to transfer it.
 fn is_eligible(person: Person, item: Item, rejected: [PersonId]) -> Bool {
@@ -30,8 +35,12 @@ fn is_considering(id: PersonId, item: Item, requests: [Request]) -> Bool {
   requests.any(each => each.colleague == id and each.is_open() and each.items.has(item.key))
 }
 
-fn has_refused(id: PersonId, requests: [Request]) -> Bool {
+fn has_refused_group(id: PersonId, requests: [Request]) -> Bool {
   requests.any(each => each.colleague == id and each.is_refusal())
+}
+
+fn has_refused_item(id: PersonId, item: Item, requests: [Request]) -> Bool {
+  requests.any(each => each.colleague == id and each.is_refusal() and each.items.has(item.key))
 }
 
 fn owes_answer(id: PersonId, requests: [Request]) -> Bool {
@@ -70,16 +79,32 @@ pub fn next_step(item: Item, line: [Person], requests: [Request], rejected: [Per
       and has_agreed(move.to, item, requests)
   }
 
-  // Nobody is asked to approve their own requests, or about a group that they've refused or are
-  // still thinking about.
+  // Nobody is asked to approve their own requests. A first offer isn't about a group that they've
+  // refused or are still thinking about.
   claim if result is :ask(id) {
     not item.requesters.has(id) and every each in requests {
       if each.colleague == id { each.status is :accepted | :withdrawn }
     }
   }
 
-  claim if result is :ask(id) {
+  claim if result is :ask(id) | :second_offer(id) {
     line.any(person => person.id == id and could_own(person, item, rejected))
+  }
+
+  // A second offer never goes to somebody who has refused this item or still owes an answer, and
+  // only comes when everyone eligible has refused some of the group.
+  claim if result is :second_offer(id) {
+    not has_turned_down(id, item, requests) and every each in requests {
+      if each.colleague == id { each.status is not :unsent | :waiting(_) }
+    }
+  }
+
+  claim if result is :second_offer(_) {
+    every person in line {
+      if could_own(person, item, rejected) {
+        requests.any(each => each.colleague == person.id and each.status is :declined | :unanswered)
+      }
+    }
   }
 
   // It only waits for an answer that's owed, and only gives up when everyone eligible has refused
@@ -114,8 +139,15 @@ pub fn next_step(item: Item, line: [Person], requests: [Request], rejected: [Per
   }
 
   for person in line {
-    if is_eligible(person, item, rejected) and not has_refused(person.id, requests) {
+    if is_eligible(person, item, rejected) and not has_refused_group(person.id, requests) {
       return if owes_answer(person.id, requests) { :wait_for(person.id) } else { :ask(person.id) }
+    }
+  }
+
+  for person in line {
+    if is_eligible(person, item, rejected) and not has_refused_item(person.id, item, requests) {
+      if owes_answer(person.id, requests) { return :wait_for(person.id) }
+      return :second_offer(person.id)
     }
   }
 

@@ -55,6 +55,22 @@ test "declining more doesn't take back an acceptance" {
   expect step(item("new"), requests) == :ask("tess")
 }
 
+test "those who refused only other items of the group come last, in the usual order" {
+  refusals = [
+    asked("meg", "b", :declined),
+    asked("ravi", "b", :unanswered),
+    asked("tess", "a", :declined),
+    asked("ravi", "a", :unanswered),
+    asked("meg", "a", :declined),
+  ]
+  expect step(item("a"), refusals[..2]) == :ask("tess")
+  expect step(item("a"), refusals[..3]) == :second_offer("ravi")
+  expect step(item("a", requesters: ["ravi"]), refusals[..3]) == :second_offer("meg")
+  expect step(item("a"), refusals[..3] + [asked("ravi", "c", :unsent)]) == :wait_for("ravi")
+  expect step(item("a"), refusals[..4]) == :second_offer("meg")
+  expect step(item("a"), refusals) == :nobody_left
+}
+
 test "a requester is passed over, even after accepting, and in any spelling" {
   duty = item("a", requesters: [each("ravi", "Ravi")])
   expect step(duty, []) == :ask("tess")
