@@ -763,6 +763,30 @@ test "a record that can't be read isn't taken for a missing one" {
   })
 }
 
+fn mode_of(path: Path) -> Int? {
+  main_host().run_function(() => file_details.metadata(path, follow: true)?.mode)
+}
+
+test "a new record and its folder are private, and existing ones keep their modes" {
+  with_company(main, () => {
+    main_host().edit_disk((edit disk) => disk.default_umask = 0o022)
+    expect run_command("dana").exit_code == 0
+    expect mode_of("records") == 0o700 and mode_of("records/dana.json") == 0o600
+
+    main_host().run_function(() => {
+      file_details.chmod("records", 0o750)
+      file_details.chmod("records/dana.json", 0o640)
+    })
+
+    expect run_command("dana").exit_code == 0
+    expect mode_of("records") == 0o750 and mode_of("records/dana.json") == 0o640
+
+    remove_file("records/dana.json")
+    expect run_command("dana").exit_code == 0
+    expect mode_of("records") == 0o750 and mode_of("records/dana.json") == 0o600
+  })
+}
+
 test "an account is closed in the record as soon as it's deleted" {
   with_company(main, () => {
     Peers.things = [Thing { system: "docs", id: "late", appears_after_listings: 1 }]

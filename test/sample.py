@@ -11,14 +11,18 @@ from company import sample, serving
 
 command = [os.environ["PROGRAM"], "dana", "--answer-within", "2s", "--poll-every", "100ms"]
 company = sample()
+os.umask(0o022)
 with serving(company, pathlib.Path(".")):
     with subprocess.Popen(command, stderr=subprocess.PIPE, text=True) as first:
         assert any("request to meg for travel: sent" in line for line in first.stderr)
         first.kill()
     assert company.people["dana"]["status"] == "suspended"
+    assert [os.stat(path).st_mode & 0o777 for path in ["records", "records/dana.json"]] == [0o700, 0o600]
+    os.chmod("records/dana.json", 0o640)
     run = subprocess.run(command, stdout=subprocess.PIPE, text=True, timeout=60)
 
 assert run.returncode == 1, run
+assert os.stat("records/dana.json").st_mode & 0o777 == 0o640
 assert run.stdout == """\
 Sign-in is suspended for dana.
 Handed over:
