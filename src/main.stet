@@ -233,6 +233,7 @@ fn report_error(exit_code: u8, message: Str) -> u8 {
 fn complain(message: Str) { Log.line("handover: {system.unquoted_line(message)}") }
 
 fn main() -> u8 {
+  system.private_file_modes()  // A record says who's leaving, and names their documents.
   options = cli.read<Options>("handover") catch e { return cli.report(e) }
 
   // The program reports a failed call itself, along with what it was for.
