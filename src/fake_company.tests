@@ -56,6 +56,8 @@ pub shared type Company {
   pub staff: List<Employee> = usual_staff(),
   pub was_suspended: Bool = false,         // Dana was, even if that has since been undone.
   pub shown_suspended_at: Moment? = none,  // when the directory last said so of Dana
+  pub looks: Int = 0,                      // how often the directory has been asked about Dana
+  pub active_at_looks: List<Int> = [],     // She's shown as active at these, counting from 1.
   pub things: List<Thing> = [],
   pub accounts: Set<Text> = Set.of(system_names),  // the systems in which Dana has one
   pub attitudes: Map<Text, Attitude> = Map(),      // Everyone else accepts.
@@ -134,11 +136,17 @@ fn Company.respond_as_directory(edit self, request: PeerRequest) -> FakeResponse
     if person.id == "dana" { @was_suspended = true }
   }
 
-  if person.id == "dana" {
-    @shown_suspended_at = if person.status == "suspended" { request.at } else { none }
+  var shown = copy person
+  if shown.id == "dana" {
+    if method == "GET" {
+      @looks += 1
+      if @active_at_looks.has(@looks) { shown.status = "active" }
+    }
+
+    @shown_suspended_at = if shown.status == "suspended" { request.at } else { none }
   }
 
-  FakeResponse { body: json.encode(person) }
+  FakeResponse { body: json.encode(shown) }
 }
 
 // Rule 8. Work may be begun for 5 minutes after a look at the directory. The rest is for the

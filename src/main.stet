@@ -54,6 +54,9 @@ claim before System.transfer(_, _, _) inside Worker.work_a_round { is_still_susp
 claim before Inbox.follow_up(_, _, _) inside Worker.work_a_round { is_still_suspended() }
 claim before Inbox.call_off(_, _) inside Worker.work_a_round { is_still_suspended() }
 
+// Making a plan can be slow, so its transfers need an answer that came afterward.
+claim before System.transfer(_, _, _) inside Worker.make_moves { is_still_suspended() }
+
 spec fn is_still_suspended() -> Bool { last Directory.confirm_suspension returned _ }
 
 // Once there's a record, a restored sign-in is only suspended again if the operator asks for that.

@@ -210,6 +210,32 @@ test "a restored sign-in gives exit code 5, even if the summary or the record ca
   })
 }
 
+test "a sign-in that's restored while the chart is being read stops the plan's transfers" {
+  with_company(main, () => {
+    Peers.things = [Thing { system: "docs", id: "a" }]
+
+    // Ravi accepts as soon as the first plan is made, and each plan takes 10 seconds.
+    set_peer_behavior("directory", Behavior { path: "/people/dana/reports", delay: 10s })
+    since = checkpoint()
+    process = start_command("dana")
+    wait(15s)
+    expect Peers.messages.values()[0].status == "accepted"
+    expect since.outgoing_calls("GET /people/dana/reports").size == 2
+    Peers.set_status("dana", "active")
+    expect process.wait_for_exit(1m) == 5 and since.outgoing_calls("POST /transfers").is_empty()
+  })
+}
+
+test "a sign-in that only the checks before the deletions see still stops the run" {
+  with_company(main, () => {
+    // The first look is for the plan, and the next three are for the deletions.
+    Peers.active_at_looks = [2, 3, 4]
+    run = finish()
+    expect run.exit_code == 5 and Peers.accounts.size == 3 and Peers.looks == 4
+    expect run.stdout.starts_with("Stopped: dana can sign in again.")
+  })
+}
+
 test "each try at a deletion checks the suspension again" {
   with_company(main, () => {
     Peers.puts_off_deletion = 503

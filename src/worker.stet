@@ -304,6 +304,9 @@ fn Worker.close_empty_accounts(edit self) -> Inventory {
   // No account is deleted while an answer is awaited.
   proved require is_settled(@record.requests)
 
+  // A restored sign-in stops the run, whichever try sees it.
+  claim if succeeds { Directory.confirm_suspension never failed SignInRestored }
+
   systems = @services.systems.filter(system => @record.account(system.name).seems_empty())
 
   findings = tasks.map(systems, system => {
