@@ -236,6 +236,15 @@ test "a sign-in that only the checks before the deletions see still stops the ru
   })
 }
 
+test "an account isn't deleted once the check for another has found sign-in restored" {
+  with_company(main, () => {
+    // Each listing takes 10 seconds, and the checks have all been answered by then.
+    for place in Place.all { set_peer(place.name, :slow(10s)) }
+    Peers.active_at_looks = [4]
+    expect finish().exit_code == 5 and Peers.accounts.size == 3
+  })
+}
+
 test "each try at a deletion checks the suspension again" {
   with_company(main, () => {
     Peers.puts_off_deletion = 503
