@@ -245,6 +245,20 @@ test "an account isn't deleted once the check for another has found sign-in rest
   })
 }
 
+test "whichever check finds it, and however slow each system is, no deletion is begun afterward" (
+  delays: [Seconds; 3],
+) {
+  with_company(main, () => {
+    for at, place in Place.all {
+      set_peer(place.name, :slow(Duration.from_seconds(delays[at])))
+    }
+
+    Peers.active_at_looks = [each(2..=4)]
+    since = checkpoint()
+    expect finish().exit_code == 5 and since.outgoing_calls("DELETE").is_empty()
+  })
+}
+
 test "each try at a deletion checks the suspension again" {
   with_company(main, () => {
     Peers.puts_off_deletion = 503
