@@ -40,7 +40,7 @@
 - `--ask-again` also tries again a successor whom a system had rejected.
 - A listing is fresh if it was begun in the last 5 minutes. One that finds no new item for `--give-up-after` counts as a failure.
 - No account is deleted while an answer is awaited, or until every system has been listed since the last request or transfer was settled. So one dead system keeps every account open until it's mended or taken out of company.json.
-- The deletions are made in all the systems at once. An item that turns up in the listing just before one of them doesn't stop the others, but holds up any further tries.
+- The deletions are made in all the systems at once. An item that turns up in the listing just before one of them doesn't stop the others, but holds up any further tries. A check that finds sign-in restored stops all those that haven't been sent.
 - Each inventory lists every system, even one whose account had gone. If that fails, the account's status is `unknown`.
 - The suspension, or a later run's first look at it, is tried for about a minute, so that the operator soon hears if it failed. A 4xx other than 408 or 429 ends it at once. After it, finding successors, the deletions and the last look at the suspension each get the whole of `--give-up-after`.
 - A transfer that was never confirmed is recorded as `unconfirmed`, then as `done` if the successor has the item, or as `overtaken` if it has gone elsewhere. The owner's id is matched ignoring ASCII case. If an overtaken item comes back, its transfer begins again.

@@ -11,7 +11,7 @@ import ./plan { Plan }
 import ./record { Record, SignIn }
 import ./record_file { RecordFile }
 import ./requests { Request, RequestStatus }
-import ./systems { Listing, System }
+import ./systems { Brake, Deletions, Listing, System }
 import ./transfers { Mover }
 
 // The most calls that are made to the inbox at a time.
@@ -309,16 +309,21 @@ fn Worker.close_empty_accounts(edit self) -> Inventory {
 
   systems = @services.systems.filter(system => @record.account(system.name).seems_empty())
 
-  findings = tasks.map(systems, system => {
-    Finding.listed(
-      system.try_to_close(@record.employee, @services.directory, @pace.give_up_after)
-    ) catch failure {
-      match failure {
-        SignInRestored(_) => :sign_in_restored
-        error.Error(e) => :failed("couldn't confirm its deletion: {e.operator_message()}")
+  findings = with Deletions = Brake {} {
+    tasks.map(systems, system => {
+      Finding.listed(
+        system.try_to_close(@record.employee, @services.directory, @pace.give_up_after)
+      ) catch failure {
+        match failure {
+          SignInRestored(_) => {
+            Deletions.stop()
+            :sign_in_restored
+          }
+          error.Error(e) => :failed("couldn't confirm its deletion: {e.operator_message()}")
+        }
       }
-    }
-  })
+    })
+  }
 
   // Other accounts may have been deleted meanwhile, so that's noted before the run stops.
   must_stop = findings.any(finding => finding is :sign_in_restored)
