@@ -47,3 +47,5 @@ Each call is answered with `{"status": "pending"}`, or `accepted`, `declined` or
 | `POST /transfers` with `{"item": ID, "version": …, "from": "dana", "to": "tess"}` | 200 or 204 once it's done. 409 if the owner or the version is another, checked in the same step as the transfer. 422 if `to` can't own it |
 | `GET /owner?item=ID` | `{"owner": "tess"}`, or `{"owner": null}` if the item no longer exists. The field is required |
 | `DELETE /accounts/ID` | 200 or 204 once it's gone |
+
+We recommend that a system refuse to delete an account that owns something, with a 409, checked in the same step as the deletion. It doesn't have to, but otherwise an item that arrives between the last listing and the deletion is orphaned.

@@ -1,12 +1,9 @@
 # Notes
 
 ## Open questions
-- **What do the company's services look like?** SPEC.md names none. The program speaks a small HTTP API of its own (API.md) to a directory, an inbox and each system, so a real system needs an adapter.
-- **Who is asked first?** SPEC.md says only that a request moves along the organization chart. The order chosen is direct reports, teammates, the manager, and then each manager above.
-- **Should the directory have to confirm that the person is leaving?** It doesn't have to, so that an urgent departure isn't held up by paperwork. A mistyped id that belongs to somebody else therefore suspends them.
-- **Can the systems refuse to delete an account that owns something?** API.md doesn't ask them to, so an item that arrives between the listing and the deletion is orphaned. Only a check inside the system can close that gap.
-- **Should answers expire?** They don't. If a departure is called off and the person leaves a year later, the old record's acceptances and refusals still count, unless the operator moves it away.
-- **Should a withdrawal that's answered with 404 count as silence?** It does, since API.md has that mean the request never came. A proxy that answers 404 by mistake at a deadline loses an acceptance that hadn't been collected. The alternative is to keep waiting, and a request that the inbox has really lost would then block the run.
+- **Should an item's second offer wait for the rest of its group?** It does, since that's the only way for one request to hold all such items. So it can wait out somebody's silence about another item. The alternative is to offer each item as soon as it can be, and sometimes ask a colleague several times about one group.
+- **Should a suspension give up after a minute if the directory hangs?** It makes seven tries, which take about a minute if the directory fails, but about eight if it hangs. Giving up sooner would tell the operator sooner, but leave sign-in working when a later try might have ended it.
+- **What if the records folder is on a mount that hangs?** The look for a record has no time limit, so it holds up the suspension. `--suspend-again` skips that look. A limit would let a slow disk lock out somebody who's staying.
 
 ## Rules that must always hold
 1. My account is deleted only after a fresh listing shows that it owns nothing.
@@ -22,6 +19,7 @@
 11. An item is only given up when every eligible colleague has refused a request that listed that very item.
 
 ## Other rules
+- The directory needn't show the person as leaving, so a mistyped id that belongs to somebody else suspends them.
 - The directory may spell an id in another ASCII case. A reply about any other id counts as a failure. The record's file, and each colleague who has been asked, keep their first spelling.
 - A run that stops for a restored sign-in leaves its requests open, and its transfers made.
 - A first run saves its record straight after the suspension, with every account as `unknown`. The lock file beside a record doesn't count as one.
@@ -33,7 +31,7 @@
 - A refusal or silence puts that colleague last for the rest of the group, including later items, but doesn't undo an earlier acceptance.
 - Before an item is given up, it's offered to each eligible colleague who has refused only other items of its group, in the usual order. These second offers are made one at a time in each group, when it has no other request open, so that one request holds all such items.
 - The time to answer starts with the try at sending that the inbox confirms. If an earlier try got through, the colleague sees an earlier `answer_by`, and never a later one. A request keeps the `--answer-within` of the run that made it.
-- A colleague whom the inbox can't reach counts as silent. So does one whose request the inbox no longer knows at its deadline.
+- A colleague whom the inbox can't reach counts as silent. So does one whose request gets a 404 or a 410 when it's withdrawn at its deadline, even if that was a proxy's mistake.
 - An answer that comes after the deadline counts, if the request hasn't been withdrawn yet.
 - A request on which no item is waiting any longer is withdrawn, which isn't a refusal. The systems aren't listed while the worker only waits, so this may not be noticed until an answer comes.
 - Someone who was asked stays a candidate if the chart is reorganized.
@@ -42,8 +40,8 @@
 - No account is deleted while an answer is awaited, or until every system has been listed since the last request or transfer was settled. So one dead system keeps every account open until it's mended or taken out of company.json.
 - The deletions are made in all the systems at once. An item that turns up in the listing just before one of them doesn't stop the others, but holds up any further tries. A check that finds sign-in restored stops all those that haven't been sent.
 - Each inventory lists every system, even one whose account had gone. If that fails, the account's status is `unknown`.
-- The suspension, or a later run's first look at it, is tried for about a minute, so that the operator soon hears if it failed. A 4xx other than 408 or 429 ends it at once. After it, finding successors, the deletions and the last look at the suspension each get the whole of `--give-up-after`.
+- The suspension is tried seven times, and a later run's first look at it for a minute, so that the operator soon hears if it failed. A 4xx other than 408 or 429 ends it at once. After it, finding successors, the deletions and the last look at the suspension each get the whole of `--give-up-after`.
 - A transfer that was never confirmed is recorded as `unconfirmed`, then as `done` if the successor has the item, or as `overtaken` if it has gone elsewhere. The owner's id is matched ignoring ASCII case. If an overtaken item comes back, its transfer begins again.
-- An acceptance doesn't expire, so an item that comes back to the leaver goes to the same successor without a new request. The record shows that as one transfer.
+- Answers don't expire, so an item that comes back to the leaver goes to the same successor without a new request. The record shows that as one transfer.
 - A system that's taken out of company.json keeps its last status in the record, and is still reported if that wasn't closed.
 - Each of the three times in the options is over 0s and at most a year.
