@@ -171,7 +171,7 @@ fn hand_over(employee: PersonId, services: Services, options: Options) -> Record
 
   var handover = Worker.new(services, pace, file, so_far)
 
-  // However soon this run is killed, the next one has to know of the suspension.
+  // The first listing may be slow, and the next run has to know of this suspension.
   if is_first_run { handover.save() }
   handover.run() catch e {
     if handover.record.sign_in is not :restored { fail e }

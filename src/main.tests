@@ -93,8 +93,12 @@ test "the options say where the setup and the record are" {
   with_company(main, () => {
     for name in ["company.json", "tokens/directory", "tokens/inbox"] { move_to_etc(name) }
     for system in ["docs", "jobs", "spend"] { move_to_etc("tokens/systems/{system}") }
-    run = run_command("dana --config etc/company.json --tokens etc/tokens --records var")
-    expect run.exit_code == 0 and read_file("var/dana.json") is not none
+    command = "dana --config etc/company.json --tokens etc/tokens --records var"
+    expect run_command(command).exit_code == 0 and read_file("var/dana.json") is not none
+
+    // That's where the next run looks for it, too.
+    Peers.set_status("dana", "active")
+    expect run_command(command).exit_code == 5 and not Peers.is_suspended("dana")
   })
 }
 

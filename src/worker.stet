@@ -116,7 +116,8 @@ data Round {
   is_clear: Bool = false,      // It listed every system, and found no items.
 }
 
-// With the first two, no system has any items left.
+// With the first two, no system has any items left. It gives up on a service that keeps failing, or
+// on an item that nobody takes.
 type Ending = advanced | nothing_to_do | gave_up
 
 // Works until nothing is left to do, or until no answer is awaited and all that's left has been
