@@ -253,8 +253,10 @@ test "whichever check finds it, and however slow each system is, no deletion is 
   delays: [Seconds; 3],
 ) {
   with_company(main, () => {
+    // Each listing outlasts the checks. One that didn't could lead to a deletion before the run had
+    // heard of the restored sign-in.
     for at, place in Place.all {
-      set_peer(place.name, :slow(Duration.from_seconds(delays[at])))
+      set_peer(place.name, :slow(100ms + Duration.from_seconds(delays[at])))
     }
 
     Peers.active_at_looks = [each(2..=4)]
