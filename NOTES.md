@@ -1,9 +1,9 @@
 # Notes
 
 ## Open questions
-- **Should an item's second offer wait for the rest of its group?** It does, since that's the only way for one request to hold all such items. So it can wait out somebody's silence about another item. The alternative is to offer each item as soon as it can be, and sometimes ask a colleague several times about one group.
-- **Should a suspension give up after a minute if the directory hangs?** It makes seven tries, which take about a minute if the directory fails, but about eight if it hangs. Giving up sooner would tell the operator sooner, but leave sign-in working when a later try might have ended it.
-- **What if the records folder is on a mount that hangs?** The look for a record has no time limit, so it holds up the suspension. `--suspend-again` skips that look. A limit would let a slow disk lock out somebody who's staying.
+- **Is a retirement still unconfirmed when its item is listed again at another version?** The ticket only settles one by its owner. But this one can no longer be made, so it's recorded as `overtaken`. Otherwise the summary would say "perhaps retired" of an item that it also reports as left.
+- **Does a manager get a new proposal after a run without `--retire-after` withdrew theirs?** They do, since the withdrawal isn't an answer. I take "the same proposal twice" to be about one that's open or was answered. The alternative is to pass over that manager.
+- **Should a group's second offers wait for its open proposal?** They do, as for an open request, since a decline may add items to them. So one can wait out a manager's silence about other items.
 
 ## Rules that must always hold
 1. My account is deleted only after a fresh listing shows that it owns nothing.
@@ -11,25 +11,28 @@
 3. Suspending a leaver's sign-in never waits for a successor's answer.
 4. I am given only the items that I agreed to take.
 5. A refusal or silence never strands an item while there is an eligible colleague left to ask.
-6. The record tells the truth: every transfer is in it, and every account that may still be open is reported.
+6. The record tells the truth: every transfer and retirement is in it, even after a kill, and every account that may still be open is reported.
 7. If the worker is killed and started again, I am not asked the same thing twice, and my answer still counts.
 8. A handover only touches the person who was named, and only goes on while the directory shows them as suspended.
 9. Once my handover has a record that the run can find, a restored sign-in is only suspended again if the operator asks for that.
 10. None of my accounts is deleted while the latest inventory shows an item of mine in any system.
-11. An item is only given up when every eligible colleague has refused a request that listed that very item.
+11. An item is only given up when every eligible colleague has refused a request that listed that very item. Retiring an item isn't giving it up.
+12. My item is only retired if it has no requesters, and a manager approved a proposal that listed it at that very version.
+13. Approving a retirement never makes me an item's owner, and agreeing to take an item never retires it.
+14. Even after a kill, no manager sees the same proposal twice.
 
 ## Other rules
 - The directory needn't show the person as leaving, so a mistyped id that belongs to somebody else suspends them.
 - The directory may spell an id in another ASCII case. A reply about any other id counts as a failure. The record's file, and each colleague who has been asked, keep their first spelling.
 - A run that stops for a restored sign-in leaves its requests open, and its transfers made.
-- A first run saves its record straight after the suspension, with every account as `unknown`. The lock file beside a record doesn't count as one.
-- The suspension is checked at each poll, before each plan, before each try at a deletion and when the run ends. No transfer or call to the inbox is begun more than 5 minutes after a check, so while the directory is down no answers are collected.
+- A first run saves its record straight after the suspension, with every account as `unknown`. The lock file beside a record doesn't count as one. The look for a record has no time limit.
+- The suspension is checked at each poll, before each plan, before each try at a deletion and when the run ends. No transfer, retirement or call to the inbox is begun more than 5 minutes after a check, so while the directory is down no answers are collected.
 - A colleague is eligible for an item if they're active and not leaving, aren't one of its requesters (ignoring ASCII case), and its system hasn't rejected them as its owner. That's checked again after they accept.
 - A group is offered whole, less any items for which the colleague isn't eligible. Those go on to the next colleague at once.
 - Items with no group make one group for each system.
 - Items that turn up later need a request of their own. It goes first to whoever has taken part of the group.
 - A refusal or silence puts that colleague last for the rest of the group, including later items, but doesn't undo an earlier acceptance.
-- Before an item is given up, it's offered to each eligible colleague who has refused only other items of its group, in the usual order. These second offers are made one at a time in each group, when it has no other request open, so that one request holds all such items.
+- Before an item is given up, it's offered to each eligible colleague who has refused only other items of its group, in the usual order. These second offers are made one at a time in each group, when it has no other request or proposal open, so that one request holds all such items.
 - The time to answer starts with the try at sending that the inbox confirms. If an earlier try got through, the colleague sees an earlier `answer_by`, and never a later one. A request keeps the `--answer-within` of the run that made it.
 - A colleague whom the inbox can't reach counts as silent. So does one whose request gets a 404 or a 410 when it's withdrawn at its deadline, even if that was a proxy's mistake.
 - An answer that comes after the deadline counts, if the request hasn't been withdrawn yet.
@@ -37,11 +40,25 @@
 - Someone who was asked stays a candidate if the chart is reorganized.
 - `--ask-again` also tries again a successor whom a system had rejected.
 - A listing is fresh if it was begun in the last 5 minutes. One that finds no new item for `--give-up-after` counts as a failure.
-- No account is deleted while an answer is awaited, or until every system has been listed since the last request or transfer was settled. So one dead system keeps every account open until it's mended or taken out of company.json.
+- No account is deleted while an answer is awaited, or until every system has been listed since the last request, proposal, transfer or retirement was settled. So one dead system keeps every account open until it's mended or taken out of company.json.
 - The deletions are made in all the systems at once. An item that turns up in the listing just before one of them doesn't stop the others, but holds up any further tries. A check that finds sign-in restored stops all those that haven't been sent.
 - Each inventory lists every system, even one whose account had gone. If that fails, the account's status is `unknown`.
-- The suspension is tried seven times, and a later run's first look at it for a minute, so that the operator soon hears if it failed. A 4xx other than 408 or 429 ends it at once. After it, finding successors, the deletions and the last look at the suspension each get the whole of `--give-up-after`.
+- The suspension is tried seven times, and a later run's first look at it for a minute, so that the operator soon hears if it failed. Seven tries take about eight minutes if the directory hangs. A 4xx other than 408 or 429 ends it at once. After it, finding successors, the deletions and the last look at the suspension each get the whole of `--give-up-after`.
 - A transfer that was never confirmed is recorded as `unconfirmed`, then as `done` if the successor has the item, or as `overtaken` if it has gone elsewhere. The owner's id is matched ignoring ASCII case. If an overtaken item comes back, its transfer begins again.
 - Answers don't expire, so an item that comes back to the leaver goes to the same successor without a new request. The record shows that as one transfer.
 - A system that's taken out of company.json keeps its last status in the record, and is still reported if that wasn't closed.
 - Each of the three times in the options is over 0s and at most a year.
+
+### Retiring
+- A proposal has a request's rules for its deadline, for a manager who can't be reached, and for being withdrawn once its items have gone.
+- An open proposal runs its course, even if its items or the chart change, or a later run has another `--retire-after` or `--ask-again`. A new one, including the one that follows a silence, only lists items that are due in that run.
+- An item that falls due while its group has a proposal open waits for the next one, and is offered to nobody.
+- A manager's silence only counts for the items that were listed. If a group's due items have reached different managers, those for the nearest go first.
+- An item that has changed since any proposal listed it isn't passed up to the next manager. A withdrawn proposal doesn't count for this.
+- Once an item has found no manager left, one who turns up later isn't asked until `--ask-again`.
+- An approval counts whether or not the item is still due, and through `--ask-again`. But if the item changed or got a 422, it needs a new one.
+- Once a run without `--retire-after` has saved that it's withdrawing a proposal, any later run finishes that. An answer that came first counts. Such a run offers approved items to colleagues like any others.
+- Refusals and proposals follow an item into another group. If somebody accepted it in its old group, it's only due when it would otherwise be given up.
+- A retirement's time is when its system confirmed it. If that reply was lost, it's when the last try was planned.
+- A retired item that comes back at the same version is retired again without a new proposal. The record shows that as one retirement.
+- With `--retire-after`, an item that's given up and has requesters has that as its reason for not being retired.
