@@ -3,7 +3,7 @@ import backoff
 import error
 import tasks
 import web
-import ./people { Person, PersonId }
+import ./people { Chart, Person, PersonId }
 import ./replies
 
 pub data Directory { api: web.Client }
@@ -77,12 +77,14 @@ fn is_refusal(e: error.Error) -> Bool {
   e.code.to_int() is some(status) and 400 <= status < 500 and status is not 408 | 429
 }
 
-// Returns the leaver's colleagues in the order in which they're asked: direct reports, teammates,
-// the manager and each manager above. Last come any of `already_asked` whom the chart no longer
-// puts near the leaver, since a team is often reorganized when somebody leaves.
-pub fn Directory.colleagues(self, leaver: PersonId, already_asked: [PersonId]) -> List<Person> {
+// The leaver's colleagues are asked in this order: direct reports, teammates, the manager and each
+// manager above. Last come any of `already_asked` whom the chart no longer puts near the leaver,
+// since a team is often reorganized when somebody leaves.
+pub fn Directory.chart(self, leaver: PersonId, already_asked: [PersonId]) -> Chart {
   claim if succeeds {
-    every person in result { person.id.lower_ascii() != leaver.lower_ascii() }
+    every person in result.colleagues + result.managers {
+      person.id.lower_ascii() != leaver.lower_ascii()
+    }
   }
 
   var line = @reports_of(leaver)
@@ -100,7 +102,10 @@ pub fn Directory.colleagues(self, leaver: PersonId, already_asked: [PersonId]) -
 
   var seen = Set<Text>()
   line.retain(person => seen.add(person.id.lower_ascii()))
-  line.filter(person => not people.is_same_id(person.id, leaver))
+  Chart {
+    colleagues: line.filter(person => not people.is_same_id(person.id, leaver)),
+    managers: managers.filter(person => not people.is_same_id(person.id, leaver)),
+  }
 }
 
 // The nearest comes first. A chart with a cycle in it is followed once round.

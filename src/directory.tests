@@ -11,7 +11,7 @@ fn print_line() -> u8 {
   {
     addresses = settings.load(() => settings.read_json<Config>("company.json"))
     api = config.connect("directory", addresses.directory, "tokens/directory")
-    line = Directory { api }.colleagues("dana", ["zoe", "tess"])
+    line = Directory { api }.chart("dana", ["zoe", "tess"]).colleagues
     Console.print(line.map(person => person.id).join(" "))
     0
   } catch _ {

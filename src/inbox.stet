@@ -5,7 +5,7 @@ import web
 import ./items { ItemKey }
 import ./people { PersonId }
 import ./replies
-import ./requests { Request, RequestStatus }
+import ./requests { Request, RequestStatus, Tray }
 
 pub data Inbox { api: web.Client }
 
@@ -21,10 +21,11 @@ data Reply is Json { status: Answer }
 type Answer = pending | accepted | declined | withdrawn
 
 // Sends an open request, looks for its answer or ends it, and returns its new status.
-pub fn Inbox.follow_up(self, request: Request, leaver: PersonId) -> RequestStatus {
+pub fn Inbox.follow_up(self, tray: Tray, request: Request, leaver: PersonId) -> RequestStatus {
   // The colleague is shown the request as it is in the record.
-  claim before Inbox.show(_, key, message) {
-    key == request.key
+  claim before Inbox.show(_, shown_in, key, message) {
+    shown_in == tray
+      and key == request.key
       and message.leaver == leaver
       and message.to == request.colleague
       and message.group == request.group
@@ -35,28 +36,28 @@ pub fn Inbox.follow_up(self, request: Request, leaver: PersonId) -> RequestStatu
   claim if succeeds and result is :waiting(due) {
     request.status == result
       or (request.status is not :waiting(_)
-        and any Inbox.show(_, _, message) returned _ { message.answer_by == due })
+        and any Inbox.show(_, _, _, message) returned _ { message.answer_by == due })
   }
 
   // Silence only counts once that time has come.
-  claim before Inbox.withdraw(_, _) {
+  claim before Inbox.withdraw(_, _, _) {
     request.status is :waiting(due) and any Clock.now() returned now { now >= due }
   }
 
   claim if succeeds { is_inboxs_answer(result) and result is not :withdrawn }
 
-  :waiting(due) = request.status else return @send(request, leaver)
-  if Clock.now() >= due { return @withdraw(request) }
-  status_from(replies.get<Reply>(@api, "/requests/{request.key}").status, due)
+  :waiting(due) = request.status else return @send(tray, request, leaver)
+  if Clock.now() >= due { return @withdraw(tray, request) }
+  status_from(replies.get<Reply>(@api, "/{tray.name}/{request.key}").status, due)
 }
 
 // Takes back an open request whose items have gone elsewhere, and returns its new status.
-pub fn Inbox.call_off(self, request: Request) -> RequestStatus {
+pub fn Inbox.call_off(self, tray: Tray, request: Request) -> RequestStatus {
   claim if succeeds {
     is_inboxs_answer(result) and result is not :waiting(_) | :unanswered
   }
 
-  status = @withdraw(request)
+  status = @withdraw(tray, request)
   if status is :unanswered { :withdrawn } else { status }
 }
 
@@ -75,7 +76,7 @@ spec fn is_inboxs_answer(status: RequestStatus) -> Bool {
 }
 
 // The key was saved beforehand, so sending a request again never makes a second one.
-fn Inbox.send(self, request: Request, leaver: PersonId) -> RequestStatus {
+fn Inbox.send(self, tray: Tray, request: Request, leaver: PersonId) -> RequestStatus {
   due = Clock.now() + request.answer_time
   message = Message {
     leaver,
@@ -85,7 +86,7 @@ fn Inbox.send(self, request: Request, leaver: PersonId) -> RequestStatus {
     items: request.items,
   }
 
-  answer = @show(request.key, message) catch e {
+  answer = @show(tray, request.key, message) catch e {
     if e.code == "422" { return :unanswered }  // The inbox has no way to reach them.
     fail e
   }
@@ -93,15 +94,15 @@ fn Inbox.send(self, request: Request, leaver: PersonId) -> RequestStatus {
   status_from(answer, due)
 }
 
-fn Inbox.show(self, key: Str, message: Message) -> Answer {
-  replies.ask<Reply>(@api, "/requests/{key}", "PUT", :json(json.encode(message))).status
+fn Inbox.show(self, tray: Tray, key: Str, message: Message) -> Answer {
+  replies.ask<Reply>(@api, "/{tray.name}/{key}", "PUT", :json(json.encode(message))).status
 }
 
 // The inbox keeps an answer that came first, so one that's given at the last moment still counts.
-fn Inbox.withdraw(self, request: Request) -> RequestStatus {
+fn Inbox.withdraw(self, tray: Tray, request: Request) -> RequestStatus {
   reply = replies.ask<Reply>(
     @api,
-    "/requests/{request.key}/withdraw",
+    "/{tray.name}/{request.key}/withdraw",
     "POST",
     :json(`{}`),
   ) catch error.Error { cause: :missing, .. } {

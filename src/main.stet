@@ -35,8 +35,8 @@ claim before System.delete_account(target, account) inside System.try_to_close {
 claim before System.delete_account(_, _) { worker.was_inventory_clear() }
 
 // Sign-in has been suspended before anyone is asked anything, so it can't wait for an answer.
-claim before Inbox.follow_up(_, _, _) { was_suspended() }
-claim before Inbox.call_off(_, _) { was_suspended() }
+claim before Inbox.follow_up(_, _, _, _) { was_suspended() }
+claim before Inbox.call_off(_, _, _) { was_suspended() }
 
 spec fn was_suspended() -> Bool {
   Directory.suspend returned _ or Directory.find_suspended returned _
@@ -51,8 +51,8 @@ claim before System.delete_account(_, account) inside System.try_to_close {
 
 // So does each round that makes transfers or calls the inbox, and the latest answer counts.
 claim before System.transfer(_, _, _) inside Worker.work_a_round { is_still_suspended() }
-claim before Inbox.follow_up(_, _, _) inside Worker.work_a_round { is_still_suspended() }
-claim before Inbox.call_off(_, _) inside Worker.work_a_round { is_still_suspended() }
+claim before Inbox.follow_up(_, _, _, _) inside Worker.work_a_round { is_still_suspended() }
+claim before Inbox.call_off(_, _, _) inside Worker.work_a_round { is_still_suspended() }
 
 // Making a plan can be slow, so its transfers need an answer that came afterward.
 claim before System.transfer(_, _, _) inside Worker.make_moves { is_still_suspended() }
@@ -71,7 +71,7 @@ claim before Directory.suspend(_, id) { was_named(id) }
 claim before Directory.find_suspended(_, id) { was_named(id) }
 claim before Directory.confirm_suspension(_, id) { was_named(id) }
 claim before System.list(_, account) { was_named(account) }
-claim before Inbox.follow_up(_, _, leaver) { was_named(leaver) }
+claim before Inbox.follow_up(_, _, _, leaver) { was_named(leaver) }
 claim before System.transfer(_, _, from) { was_named(from) }
 claim before System.delete_account(_, account) { was_named(account) }
 
@@ -86,7 +86,7 @@ claim never uses web.Http except [
   Directory.suspend,
   Directory.find_suspended,
   Directory.confirm_suspension,
-  Directory.colleagues,
+  Directory.chart,
   Inbox.follow_up,
   Inbox.call_off,
   System.list,

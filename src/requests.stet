@@ -16,6 +16,13 @@ pub data Request {
   answer_time: time.Seconds = 48h,
 }
 
+// The inbox keeps requests to take items apart from proposals to retire them. Each tray's name is
+// its address.
+pub table Tray | noun: LogLine {
+  requests     | "request"
+  proposals    | "proposal"
+}
+
 pub type RequestStatus =
   | unsent  // or sent without a confirmation
   | waiting(due: Moment)

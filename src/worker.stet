@@ -6,7 +6,7 @@ import ./directory { Directory, SignInRestored }
 import ./inbox { Inbox }
 import ./items { Item }
 import ./patience { Patience }
-import ./people { Person }
+import ./people { Chart }
 import ./plan { Plan }
 import ./record { Record, SignIn }
 import ./record_file { RecordFile }
@@ -183,8 +183,8 @@ fn Worker.make_plan(edit self, edit round: Round) -> Plan {
   var next = Plan {}
   {
     @services.directory.confirm_suspension(@record.employee)
-    colleagues = if inventory.items.is_empty() { [] } else { @colleagues() }
-    next = plan.make_plan(edit @record, inventory.items, colleagues, @pace.answer_time)
+    chart = if inventory.items.is_empty() { Chart {} } else { @chart() }
+    next = plan.make_plan(edit @record, inventory.items, chart.colleagues, @pace.answer_time)
   } catch error.Error(e) {
     problem = "couldn't read the organization chart: {e.operator_message()}"
     Log.line("{unquoted_line(problem)}")
@@ -198,14 +198,14 @@ fn Worker.make_plan(edit self, edit round: Round) -> Plan {
   next
 }
 
-fn Worker.colleagues(self) -> List<Person> {
+fn Worker.chart(self) -> Chart {
   asked = Set.of(@record.requests.map(request => request.colleague))
-  @services.directory.colleagues(@record.employee, asked.keys())
+  @services.directory.chart(@record.employee, asked.keys())
 }
 
 fn Worker.follow_up(self, request: Request) -> RequestStatus {
-  if @needless.has(request.key) { return @services.inbox.call_off(request) }
-  @services.inbox.follow_up(request, @record.employee)
+  if @needless.has(request.key) { return @services.inbox.call_off(:requests, request) }
+  @services.inbox.follow_up(:requests, request, @record.employee)
 }
 
 fn Worker.follow_up_requests(edit self, edit round: Round) {
