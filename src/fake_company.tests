@@ -47,6 +47,7 @@ pub data Message is Json {
   sent_at: Moment = Moment.epoch(),
   withdrawn_at: Moment? = none,
   status: Text = "pending",
+  versions: Map<Text, Text> = Map(),  // of its things, when it came
 }
 
 const system_names: List<Text> = ["docs", "jobs", "spend"]
@@ -64,10 +65,12 @@ pub shared type Company {
   pub minds_only: Map<Text, List<Text>> = Map(),   // They accept a request with none of these ids.
   pub thinking_time: Duration = 0s,
   pub messages: Map<Text, Message> = Map(),
+  pub proposals: Map<Text, Message> = Map(),
+  pub verdicts: Map<Text, Attitude> = Map(),  // on proposals. Every other manager approves.
   pub fails_to_withdraw: Bool = false,  // It answers that the request is still pending.
-  pub puts_off_deletion: Int? = none,   // It answers with this status, and keeps the account.
-  pub ignores_case: Bool = false,       // The services take ids in capitals too.
-  pub capitals: List<Bool> = [],        // whether each of the directory's next replies has them so
+  pub puts_off_deletion: Int? = none,  // It answers with this status, and keeps the account.
+  pub ignores_case: Bool = false,  // The services take ids in capitals too.
+  pub capitals: List<Bool> = [],  // whether each of the directory's next replies has them so
   pub calls: Int = 0,
   pub outage_at_call: Int? = none,  // The service that gets this call fails for 14 minutes.
   pub down_until: Map<Text, Moment> = Map(),
@@ -158,9 +161,12 @@ fn Company.was_shown_suspended_lately(self, now: Moment) -> Bool {
 // ## The inbox
 
 // Each request so far, in order, as in "ravi: docs/a jobs/b".
-pub fn Company.asked(self) -> List<Text> {
-  @messages.map((_, message) => "{message.to}: {message.items.keys().join(" ")}")
-}
+pub fn Company.asked(self) -> List<Text> { @messages.map((_, message) => message.outline()) }
+
+// The same for the proposals.
+pub fn Company.proposed(self) -> List<Text> { @proposals.map((_, message) => message.outline()) }
+
+fn Message.outline(self) -> Text { "{@to}: {@items.keys().join(" ")}" }
 
 // A colleague agrees to what the request says, so it has to say whose things they are, and what.
 fn Company.is_truthful(self, message: Message) -> Bool {
@@ -186,21 +192,47 @@ fn Company.attitude_to(self, message: Message) -> Attitude {
   @attitudes.get(message.to) else :accepts
 }
 
+// A group has one proposal open at a time, and it lists nothing that has requesters or is on offer.
+fn Company.check_proposal(self, proposal: Message) {
+  expect not @proposals.any((_, each) => each.group == proposal.group and each.status == "pending")
+  for thing in @things.filter(thing => proposal.lists(thing.id)) {
+    expect thing.requesters.is_empty()
+    expect not @messages.any((_, each) => each.lists(thing.id) and each.status == "pending")
+  }
+}
+
+// Nothing is offered while it's proposed.
+fn Company.check_request(self, request: Message) {
+  for _, proposal in @proposals {
+    if proposal.status == "pending" {
+      expect not proposal.items.any((key, _) => request.items.has(key))
+    }
+  }
+}
+
 fn Company.respond_as_inbox(edit self, request: PeerRequest) -> FakeResponse {
   expect @was_suspended  // Rule 3.
   expect @was_shown_suspended_lately(request.at)
-  [method, "requests", key, ..] = request.route else return FakeResponse { status: 404 }
-  is_new = method == "PUT" and not @messages.has(key)
+  [method, "requests" | "proposals", key, ..] = request.route
+    else return FakeResponse { status: 404 }
+  is_proposal = request.route[1] == "proposals"
+  is_new = method == "PUT" and not (if is_proposal { @proposals } else { @messages }).has(key)
   if is_new {
     sent = json.try_decode<Message>(request.body) else return FakeResponse { status: 400 }
     expect @is_truthful(sent)     // Rule 4.
     expect @is_suspended("dana")  // Rule 8.
-    if @attitudes.get(sent.to) == :unreachable { return FakeResponse { status: 422 } }
-    @messages[key] = Message { ..sent, sent_at: request.at }
+    attitudes = if is_proposal { @verdicts } else { @attitudes }
+    if attitudes.get(sent.to) == :unreachable { return FakeResponse { status: 422 } }
+    versions = Map.of(@things, thing => ("{thing.system}/{thing.id}", thing.version))
+    if is_proposal { @check_proposal(sent) } else { @check_request(sent) }
+    edit tray = if is_proposal { @proposals } else { @messages }
+    tray[key] = Message { ..sent, sent_at: request.at, versions }
   }
 
-  attitude = @attitude_to(@messages.get(key) else return FakeResponse { status: 404 })
-  edit message = @messages[key]
+  found = (if is_proposal { @proposals } else { @messages }).get(key)
+    else return FakeResponse { status: 404 }
+  attitude = if is_proposal { @verdicts.get(found.to) else :accepts } else { @attitude_to(found) }
+  edit message = if is_proposal { @proposals[key] } else { @messages[key] }
   if message.status == "pending" and request.at - message.sent_at >= @thinking_time {
     match attitude {
       :accepts => message.status = "accepted"

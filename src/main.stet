@@ -111,11 +111,14 @@ data Options {
   give_up_after: Interval = 15m,  // how long to keep trying a service that fails
   ask_again: Bool,                // ask those who declined or didn't answer in earlier runs
   suspend_again: Bool,            // suspend them even if their sign-in was restored
+  retire_after: Count?,           // propose retiring an item once N colleagues have refused it
 }
+
+type Count = Int where it >= 1, "has to be 1 or more"
 
 type Interval = Duration where 0s < it <= 365 * 24h, "has to be over 0s, and at most a year"
 
-Options is cli.Cli { employee as "EMPLOYEE" }
+Options is cli.Cli { employee as "EMPLOYEE", retire_after as "--retire-after N" }
 
 // The ways that a run can fail. Each one holds the message for the user.
 type Failure = bad_setup(Text) | not_suspended(Text) | unfinished(Text) | restored(Text)
@@ -163,13 +166,14 @@ fn hand_over(employee: PersonId, services: Services, options: Options) -> Record
   is_first_run = saved is none
   var so_far = saved else Record { employee, suspended_at: Clock.now() }
   if options.ask_again { so_far.set_refusals_aside() }
+  if options.retire_after is none { so_far.call_off_proposals() }
   pace = Pace {
     answer_time: options.answer_within,
     poll_every: options.poll_every,
     give_up_after: options.give_up_after,
   }
 
-  var handover = Worker.new(services, pace, file, so_far)
+  var handover = Worker.new(services, pace, options.retire_after, file, so_far)
 
   // The first listing may be slow, and the next run has to know of this suspension.
   if is_first_run { handover.save() }

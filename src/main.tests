@@ -2018,3 +2018,206 @@ test "an item is only given up when each eligible colleague has refused that ver
 fn has_refused_one(colleague: Str, messages: [Message]) -> Bool {
   messages.any(message => message.to == colleague and message.status is "declined" | "withdrawn")
 }
+
+// ## Proposing retirements
+
+const retiring = "dana --answer-within 1h --poll-every 10m --retire-after 2"
+const drafts_declined: List<Text> = ["ravi: docs/a docs/b", "tess: docs/a docs/b"]
+
+fn draft(id: Str) -> Thing { Thing { system: "docs", id, group: "drafts" } }
+
+// Everybody declines every request, and managers approve every proposal.
+fn set_up_drafts() {
+  Peers.things = [draft("a"), draft("b")]
+  for colleague in Colleague.all { Peers.attitudes[colleague.name] = :declines }
+}
+
+// Returns while Meg has the first proposal, and hasn't answered.
+fn start_proposing(arguments: Str = retiring) -> HostProcess {
+  Peers.verdicts["meg"] = :ignores
+  process = start_command(arguments)
+  wait(1m)
+  expect Peers.proposals.values().map(proposal => proposal.status) == ["pending"]
+  process
+}
+
+test "--retire-after takes a whole number, 1 or more" {
+  with_company(main, () => {
+    run = run_command("dana --retire-after {each("0", "48h", "-1", "1.5", "two", "")}")
+    expect run.exit_code == 2 and run.stdout == "" and run.stderr.contains("retire-after")
+    expect not Peers.is_suspended("dana")
+  })
+}
+
+test "--retire-after doesn't get round a mistake in the setup" {
+  with_company(main, () => {
+    (arguments, missing, problem) = each(
+      ("dana --retire-after 1", "company.json", "company.json"),
+      ("--retire-after 25 --ask-again --suspend-again dana", "tokens/directory", "token"),
+    )
+    remove_file(missing)
+    run = run_command(arguments)
+    expect run.exit_code == 2 and run.stdout == "" and run.stderr.contains(problem)
+  })
+}
+
+test "after a decline the search goes on where it left off, and that manager may take the items" {
+  with_company(main, () => {
+    set_up_drafts()
+    Peers.verdicts["meg"] = :declines
+    Peers.attitudes["meg"] = :accepts
+    expect finish(retiring).exit_code == 0 and Peers.owners() == ["a:meg", "b:meg"]
+    expect Peers.proposed() == ["meg: docs/a docs/b"]
+    expect Peers.asked() == drafts_declined + ["meg: docs/a docs/b"]
+  })
+}
+
+test "a decline is final, until the operator says to ask again" {
+  with_company(main, () => {
+    set_up_drafts()
+    Peers.verdicts["meg"] = :declines
+    for _ in 0..2 {
+      run = finish(retiring)
+      expect run.exit_code == 1 and Peers.accounts.size == 3
+      expect Peers.owners() == ["a:dana", "b:dana"] and Peers.proposed() == ["meg: docs/a docs/b"]
+      expect Peers.asked() == drafts_declined + ["meg: docs/a docs/b", "vic: docs/a docs/b"]
+      expect run.stdout.contains(given_up("a", "a manager declined the proposal"))
+    }
+
+    Peers.verdicts["meg"] = :ignores
+    process = start_command("{retiring} --ask-again")
+    wait(1m)
+    expect Peers.asked()[4..] == drafts_declined
+    expect Peers.proposed() == ["meg: docs/a docs/b", "meg: docs/a docs/b"]
+    process.signal(:kill)
+  })
+}
+
+fn given_up(id: Str, why: Str) -> Text {
+  " {id} (Untitled): no eligible colleague took it, and it wasn't retired because {why}\n"
+}
+
+test "silence passes a proposal up at its deadline, until no manager is left" {
+  with_company(main, () => {
+    set_up_drafts()
+    for manager in ["meg", "vic"] { Peers.verdicts[manager] = :ignores }
+    run = finish(retiring)
+    expect Peers.proposed() == ["meg: docs/a docs/b", "vic: docs/a docs/b"]
+    [first, second] = Peers.proposals.values() else panic("there were two")
+    expect 1h - 1s <= first.answer_by - first.sent_at <= 1h
+    expect first.withdrawn_at is some(ended) and first.answer_by <= ended <= second.sent_at
+    expect run.exit_code == 1 and Peers.asked().size == 4
+    expect run.stdout.contains(given_up("a", "no manager was left to approve that"))
+
+    // That's final too.
+    Peers.staff.push(Employee { id: "zoe" })
+    Peers.staff[0].manager = "zoe"
+    Peers.attitudes["zoe"] = :declines
+    expect finish(retiring).exit_code == 1 and Peers.proposed().size == 2
+  })
+}
+
+test "an item that falls due during its group's proposal waits, and goes to the nearest manager" {
+  with_company(main, () => {
+    set_up_drafts()
+    Peers.verdicts["vic"] = :ignores
+    first = start_proposing()
+    wait(65m)
+    kill_all([first])
+
+    // Meg and Vic haven't refused the group, so they're asked about this while Vic has the others.
+    Peers.things.push(draft("c"))
+    second = start_command(retiring)
+    wait(1m)
+    expect Peers.asked() == drafts_declined + ["meg: docs/c", "vic: docs/c"]
+    expect Peers.proposed() == ["meg: docs/a docs/b", "vic: docs/a docs/b"]
+    expect second.wait_for_exit(24h) == 1
+    expect Peers.proposed()[2..] == ["meg: docs/c", "vic: docs/c"]
+  })
+}
+
+test "due items that have reached different managers are brought together" {
+  with_company(main, () => {
+    set_up_drafts()
+    Peers.verdicts["vic"] = :declines
+    kill_all([start_proposing()])
+    Peers.things.push(draft("c"))
+    expect finish(retiring).exit_code == 1
+    expect Peers.proposed() == ["meg: docs/a docs/b", "meg: docs/c", "vic: docs/a docs/b docs/c"]
+  })
+}
+
+test "second offers wait for their group's proposal, so that one request holds all such items" {
+  with_company(main, () => {
+    set_up_drafts()
+    kill_all([start_proposing()])
+    Peers.things.push(Thing { ..expenses(["meg", "vic"]), group: "drafts" })
+    second = start_command(retiring)
+    wait(1m)
+    expect Peers.asked() == drafts_declined
+
+    Peers.verdicts["meg"] = :declines
+    expect second.wait_for_exit(1h) == 1
+      and Peers.asked()[4..] == ["ravi: spend/e", "tess: spend/e"]
+  })
+}
+
+test "a run without the option withdraws an open proposal, which isn't an answer" {
+  with_company(main, () => {
+    set_up_drafts()
+    kill_all([start_proposing()])
+    if each(true, false) { set_peer("jobs", :down) }
+    run = finish()
+    expect run.exit_code == 1
+      and run.stdout.contains("a (Untitled): no eligible colleague took it\n")
+    expect Peers.proposals.values().map(proposal => proposal.status) == ["withdrawn"]
+    expect Peers.asked().size == 4
+
+    Peers.verdicts["meg"] = :declines
+    expect finish(retiring).exit_code == 1
+    expect Peers.proposed() == ["meg: docs/a docs/b", "meg: docs/a docs/b"]
+  })
+}
+
+test "nor is it silence if that run never heard that it was withdrawn" {
+  with_company(main, () => {
+    set_up_drafts()
+    kill_all([start_proposing()])
+    set_peer("inbox", :late(1s))
+    expect finish().stdout.contains("the proposal to meg isn't settled")
+    expect Peers.proposals.values()[0].status == "withdrawn" and Peers.asked() == drafts_declined
+
+    set_peer("inbox", :ok)
+    Peers.verdicts["meg"] = :declines
+    expect finish(retiring).exit_code == 1
+    expect Peers.proposed() == ["meg: docs/a docs/b", "meg: docs/a docs/b"]
+  })
+}
+
+test "a proposal whose items have gone is called off, and no account is deleted until it has been" {
+  with_company(main, () => {
+    set_up_drafts()
+    kill_all([start_proposing()])
+    Peers.things = []
+    Peers.fails_to_withdraw = true
+    second = start_command("dana --retire-after 2")
+    expect second.wait_for_exit(5m) is none and Peers.accounts.size == 3
+
+    Peers.fails_to_withdraw = false
+    expect second.wait_for_exit(2m) == 0 and Peers.proposals.values()[0].status == "withdrawn"
+  })
+}
+
+test "an acceptance wins over an open proposal" {
+  with_company(main, () => {
+    set_up_drafts()
+    Peers.attitudes["ravi"] = :accepts
+    for edit thing in Peers.things { thing.barred = ["ravi"] }
+    kill_all([start_proposing("dana --retire-after 1")])
+
+    for edit thing in Peers.things { thing.barred = [] }
+    expect finish("dana --retire-after 1 --ask-again").exit_code == 0
+    expect Peers.owners() == ["a:ravi", "b:ravi"]
+      and Peers.proposals.values()[0].status == "withdrawn"
+  })
+}

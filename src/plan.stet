@@ -1,21 +1,25 @@
-// Turns an inventory into the next requests and transfers, and notes them in the record.
+// Turns an inventory into the next requests, proposals and transfers, and notes them in the record.
 import uuid
 import ./items { Item }
-import ./people { Person, PersonId }
+import ./people { Chart, PersonId }
+import ./proposals { Proposal }
 import ./record { Record }
 import ./requests { Request }
+import ./retirement { History }
 import ./succession { Move, Step }
 
 pub data Plan {
   moves: List<Move> = [],
-  needless: Set<Text> = Set(),  // the keys of open requests on which no item is waiting
+  // the keys of open requests and proposals on which no item is waiting
+  needless: Set<Text> = Set(),
 }
 
 pub fn make_plan(
   edit record: Record,
   items: [Item],
-  colleagues: [Person],
+  chart: Chart,
   answer_time: Duration,
+  retire_after: Int?,
 ) -> Plan {
   // An item only goes to a colleague whose acceptance of it is in the record.
   claim are_agreed(result.moves, old record.requests)
@@ -23,20 +27,40 @@ pub fn make_plan(
   var plan = Plan {}, awaited = Set<(Text, PersonId)>()
   requests_by_group =
     record.requests.filter(request => not request.is_set_aside).group_by(request => request.group)
+  past_requests = if retire_after is none { [] } else { copy record.requests }
+  past_proposals = copy record.proposals
+  histories = retirement.histories(past_requests, past_proposals)
+  var proposing = Set<Text>(), awaited_proposals = Set<Text>()
+  for proposal in past_proposals {
+    if proposal.request.is_open() { proposing.add(proposal.request.group) }
+  }
+
   for group, members in items.group_by(item => item.group) {
     invariant are_agreed(plan.moves, old record.requests)
 
     requests = requests_by_group.get(group) else []
     prove every request in requests { (old record.requests).has(request) }
-    line = succession.line_for_group(colleagues, requests)
+    line = succession.line_for_group(chart.colleagues, requests)
 
     // A group normally makes one request. It makes more if the next colleague can't take all of it.
     var offers = Map<PersonId, List<Item>>(), second_offers = Map<PersonId, List<Item>>()
+    var due = Map<PersonId, List<Item>>()
     for item in members {
       invariant are_agreed(plan.moves, old record.requests)
 
       step = succession.next_step(item, line, requests, record.rejected_owners(item.key))
-      record.explain(item.key, reason(step))
+      history = histories.get(item.key) else History {}
+      obstacle = record.not_retired.get(item.key)
+      fate = retirement.next_step(item, step, history, obstacle, chart.managers, retire_after)
+      record.explain(item.key, reason(step, fate))
+      match fate {
+        :ruled_out(found) => record.not_retired[item.key] = found
+        :propose(manager) => due.get_or_insert(manager, []).push(item)
+        :wait_for_proposal(key, _) => awaited_proposals.add(key)
+        :search | :has_requesters | :wait_for_request(_) | :retire(_) => {}
+      }
+
+      if not fate.lets_search_go_on() { continue }
       match take step {
         :transfer(move) => {
           record.begin_transfer(item, move.to, Clock.now())
@@ -49,12 +73,21 @@ pub fn make_plan(
       }
     }
 
-    // Second offers wait for the group's other requests, and go to one colleague at a time, so that
-    // one request holds all the items that will come to them.
-    is_quiet = offers.is_empty() and not requests.any(request => request.is_open())
+    // A group has one proposal open at a time. The nearest manager's items go first, so that
+    // silence brings them together with the rest.
+    if chart.managers.first_where(person => due.has(person.id)) is some(manager)
+        and proposing.add(group) {
+      propose(edit record, manager.id, group, due[manager.id], answer_time)
+    }
+
+    // Second offers wait for the group's other requests and its proposal, and go to one colleague
+    // at a time, so that one request holds all the items that will come to them.
+    is_quiet = offers.is_empty()
+      and not proposing.has(group)
+      and not requests.any(request => request.is_open())
     if is_quiet and line.first_where(person => second_offers.has(person.id)) is some(next) {
       offers[next.id] = second_offers[next.id]
-      for item in offers[next.id] { record.explain(item.key, reason(:ask(next.id))) }
+      for item in offers[next.id] { record.explain(item.key, search_reason(:ask(next.id))) }
     }
 
     for colleague, offered in offers {
@@ -67,6 +100,11 @@ pub fn make_plan(
     if request.is_open() and not awaited.has((request.group, request.colleague)) {
       plan.needless.add(request.key)
     }
+  }
+
+  for proposal in past_proposals {
+    key = proposal.request.key
+    if proposal.request.is_open() and not awaited_proposals.has(key) { plan.needless.add(key) }
   }
 
   plan
@@ -86,8 +124,39 @@ fn new_request(colleague: PersonId, group: Str, items: [Item], answer_time: Dura
   }
 }
 
+fn propose(edit record: Record, id: PersonId, group: Str, items: [Item], answer_time: Duration) {
+  // A manager keeps their first spelling.
+  earlier: read Proposal? =
+    record.proposals.first_where(each => people.is_same_id(each.request.colleague, id))
+  request = new_request(earlier?.request.colleague else id, group, items, answer_time)
+  for item in items { record.explain(item.key, unsettled_proposal(id)) }
+  record.proposals.push(Proposal {
+    request,
+    versions: Map.of(items, item => (item.key, item.version)),
+  })
+}
+
 // Why an item is still with the leaver.
-fn reason(step: Step) -> Text {
+fn reason(step: Step, fate: retirement.Step) -> Text {
+  match fate {
+    :search => search_reason(step)
+    :ruled_out(obstacle) => reason_not_retired(step, obstacle.reason)
+    :has_requesters => reason_not_retired(step, "it has requesters")
+    :wait_for_request(colleague) => search_reason(:wait_for(colleague))
+    :propose(manager) => "it has yet to be proposed to {manager}"
+    :wait_for_proposal(_, manager) => unsettled_proposal(manager)
+    :retire(warrant) => "{warrant.approver} approved its retirement, but it's still listed"
+  }
+}
+
+fn unsettled_proposal(manager: PersonId) -> Text { "the proposal to {manager} isn't settled" }
+
+fn reason_not_retired(step: Step, why: Str) -> Text {
+  if step is not :nobody_left { return search_reason(step) }
+  "{search_reason(step)}, and it wasn't retired because {why}"
+}
+
+fn search_reason(step: Step) -> Text {
   match step {
     :transfer(move) => "{move.to} accepted it, but it's still listed"
     :ask(colleague) | :wait_for(colleague) => "the request to {colleague} isn't settled"

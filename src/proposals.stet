@@ -6,6 +6,10 @@ pub data Proposal {
   request: Request,                 // Its colleague is the manager, and `accepted` means approved.
   versions: Map<ItemKey, Text>,     // as they were when it was made
   set_aside: Set<ItemKey> = Set(),  // the items that were ruled out, and may be proposed again
+
+  // It's saved before the inbox is called, so that a later run can't take the withdrawal for
+  // silence.
+  is_called_off: Bool = false,
 }
 
 // Whether it has a say in what happens to the item. A withdrawal isn't an answer.

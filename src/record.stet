@@ -2,7 +2,8 @@
 import json { Json }
 import ./items { Item, ItemKey }
 import ./people { PersonId }
-import ./requests { Request }
+import ./proposals { Obstacle, Proposal }
+import ./requests { Request, Tray }
 
 pub data Record {
   employee: PersonId,
@@ -11,6 +12,8 @@ pub data Record {
   accounts: Map<Text, Account> = Map(),
   requests: List<Request> = [],
   transfers: Map<ItemKey, List<Transfer>> = Map(),
+  proposals: List<Proposal> = [],
+  not_retired: Map<ItemKey, Obstacle> = Map(),
 }
 
 pub Record is Json { is_saved = true }
@@ -44,7 +47,8 @@ pub type TransferStatus =
   | rejected   // The system won't let this colleague own the item.
   | overtaken  // It was never confirmed, and the item has since gone elsewhere or been deleted.
 
-// Lets those who refused be asked again, and those whom a system rejected be tried again.
+// Lets those who refused be asked again, and those whom a system rejected be tried again. Items
+// whose retirement was ruled out may be proposed again, and need a new approval.
 pub fn Record.set_refusals_aside(edit self) {
   for edit request in @requests {
     if request.is_refusal() { request.is_set_aside = true }
@@ -52,6 +56,45 @@ pub fn Record.set_refusals_aside(edit self) {
 
   for _, edit transfers in @transfers { transfers.retain(each => each.status is not :rejected) }
   @transfers.retain((_, transfers) => not transfers.is_empty())
+
+  for edit proposal in @proposals {
+    if proposal.request.is_refusal() {
+      proposal.request.is_set_aside = true
+    } else {
+      proposal.set_aside.extend(proposal.versions.keys().filter(key => @not_retired.has(key)))
+    }
+  }
+
+  @not_retired.clear()
+}
+
+// ## Requests and proposals
+
+// Where a request is in the record, or the request that a proposal makes.
+pub data Slot { tray: Tray, index: Int }
+
+pub fn Record.request_in(self, slot: Slot) -> edit Request {
+  match slot.tray {
+    :requests => @requests[slot.index]
+    :proposals => @proposals[slot.index].request
+  }
+}
+
+pub fn Record.open_slots(self) -> List<Slot> {
+  slots = List.filled_by(@requests.size, index => Slot { tray: :requests, index })
+    + List.filled_by(@proposals.size, index => Slot { tray: :proposals, index })
+  slots.filter(slot => @request_in(slot).is_open())
+}
+
+// Whether the test holds for any request, in either tray.
+pub fn Record.any_request(self, test: fn(Request) -> Bool) -> Bool {
+  @requests.any(request => test(request)) or @proposals.any(proposal => test(proposal.request))
+}
+
+pub fn Record.call_off_proposals(edit self) {
+  for edit proposal in @proposals {
+    if proposal.request.is_open() { proposal.is_called_off = true }
+  }
 }
 
 // ## Accounts

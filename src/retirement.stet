@@ -13,8 +13,6 @@ pub type Warrant {
   pub readonly approver: PersonId,
 }
 
-// With `search`, `ruled_out` and `has_requesters`, the search for a successor goes on. With the
-// others, the item is offered to nobody.
 pub type Step =
   | search
   | ruled_out(Obstacle)
@@ -23,6 +21,9 @@ pub type Step =
   | propose(PersonId)
   | wait_for_proposal(key: Text, manager: PersonId)
   | retire(Warrant)
+
+// If not, the item is offered to nobody.
+pub fn Step.lets_search_go_on(self) -> Bool { self is :search | :ruled_out(_) | :has_requesters }
 
 // The requests and proposals that have listed an item, in whichever group it was at the time.
 pub data History { requests: List<read Request> = [], proposals: List<read Proposal> = [] }

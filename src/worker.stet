@@ -8,9 +8,9 @@ import ./items { Item }
 import ./patience { Patience }
 import ./people { Chart }
 import ./plan { Plan }
-import ./record { Record, SignIn }
+import ./record { Record, SignIn, Slot }
 import ./record_file { RecordFile }
-import ./requests { Request, RequestStatus }
+import ./requests { RequestStatus }
 import ./systems { Brake, Deletions, Listing, System }
 import ./transfers { Mover }
 
@@ -28,21 +28,23 @@ pub data Pace { answer_time: Duration, poll_every: Duration, give_up_after: Dura
 pub type Worker {
   services: Services,
   pace: Pace,
+  retire_after: Int?,  // refusals. With none, nothing is proposed or retired.
   file: RecordFile,
   pub readonly record: Record,
   mover: Mover = Mover.new(),
-  needless: Set<Text> = Set(),  // the requests that the latest plan would call off
+  needless: Set<Text> = Set(),  // the requests and proposals that the latest plan would call off
 }
 
 pub fn Worker.new(
   take services: Services,
   pace: Pace,
+  retire_after: Int?,
   take file: RecordFile,
   take record: Record,
 ) -> Worker {
   for system in services.systems { record.expect_account(system.name) }
   record.sign_in = :suspended
-  Worker { services, pace, file, record }
+  Worker { services, pace, retire_after, file, record }
 }
 
 pub fn Worker.run(edit self) {
@@ -123,9 +125,7 @@ type Ending = advanced | nothing_to_do | gave_up
 // Works until nothing is left to do, or until no answer is awaited and all that's left has been
 // failing for too long.
 fn Worker.find_successors(edit self) -> Ending {
-  claim if succeeds and result is not :gave_up {
-    is_settled(@record.requests) and was_inventory_clear()
-  }
+  claim if succeeds and result is not :gave_up { is_settled(@record) and was_inventory_clear() }
 
   var needs_plan = true, ending = Ending.nothing_to_do
   var patience = Patience.new(@pace.give_up_after)
@@ -141,10 +141,10 @@ fn Worker.find_successors(edit self) -> Ending {
       continue
     }
 
-    if @record.requests.any(request => request.status is :waiting(due) and began < due) {
+    if @record.any_request(request => request.status is :waiting(due) and began < due) {
       patience.renew()
     } else {
-      if not needs_plan and not @record.requests.any(request => request.is_open()) {
+      if not needs_plan and not @record.any_request(request => request.is_open()) {
         // An item that nobody took may yet be transferred, and uncover more in any account.
         return if round.is_clear { ending } else { :gave_up }
       }
@@ -156,8 +156,9 @@ fn Worker.find_successors(edit self) -> Ending {
   }
 }
 
-spec fn is_settled(requests: [Request]) -> Bool {
-  every request in requests { request.status is not :unsent | :waiting(_) }
+spec fn is_settled(record: Record) -> Bool {
+  every request in record.requests { request.status is not :unsent | :waiting(_) }
+    and every proposal in record.proposals { proposal.request.status is not :unsent | :waiting(_) }
 }
 
 // While it's only waiting for answers, a round calls none of the systems. The transfers come first,
@@ -184,7 +185,7 @@ fn Worker.make_plan(edit self, edit round: Round) -> Plan {
   {
     @services.directory.confirm_suspension(@record.employee)
     chart = if inventory.items.is_empty() { Chart {} } else { @chart() }
-    next = plan.make_plan(edit @record, inventory.items, chart.colleagues, @pace.answer_time)
+    next = plan.make_plan(edit @record, inventory.items, chart, @pace.answer_time, @retire_after)
   } catch error.Error(e) {
     problem = "couldn't read the organization chart: {e.operator_message()}"
     Log.line("{unquoted_line(problem)}")
@@ -203,15 +204,18 @@ fn Worker.chart(self) -> Chart {
   @services.directory.chart(@record.employee, asked.keys())
 }
 
-fn Worker.follow_up(self, request: Request) -> RequestStatus {
-  if @needless.has(request.key) { return @services.inbox.call_off(:requests, request) }
-  @services.inbox.follow_up(:requests, request, @record.employee)
+fn Worker.follow_up(self, slot: Slot) -> RequestStatus {
+  request = @record.request_in(slot)
+  is_called_off = slot.tray is :proposals and @record.proposals[slot.index].is_called_off
+  if is_called_off or @needless.has(request.key) {
+    return @services.inbox.call_off(slot.tray, request)
+  }
+
+  @services.inbox.follow_up(slot.tray, request, @record.employee)
 }
 
 fn Worker.follow_up_requests(edit self, edit round: Round) {
-  open = List
-    .filled_by(@record.requests.size, index => index)
-    .filter(index => @record.requests[index].is_open())
+  open = @record.open_slots()
   var has_changed = false
   for batch in open.chunks(batch_size) {
     if @look_at_sign_in() is not :suspended { break }
@@ -221,24 +225,24 @@ fn Worker.follow_up_requests(edit self, edit round: Round) {
   if has_changed { @save() }
 }
 
-// `batch` has positions in the record's requests. Returns whether any has a new status.
-fn Worker.follow_up_batch(edit self, batch: [Int], edit round: Round) -> Bool {
-  statuses = tasks.map(batch, max_tasks: max_calls, index => {
-    request = @record.requests[index]
-    some(@follow_up(request)) catch e {
-      Log.line("couldn't follow up the request to {request.colleague}: {e}")
+// Returns whether any has a new status.
+fn Worker.follow_up_batch(edit self, batch: [Slot], edit round: Round) -> Bool {
+  statuses = tasks.map(batch, max_tasks: max_calls, slot => {
+    request = @record.request_in(slot)
+    some(@follow_up(slot)) catch e {
+      Log.line("couldn't follow up the {slot.tray.noun} to {request.colleague}: {e}")
       none
     }
   })
 
   var has_changed = false
-  for at, index in batch {
-    edit request = @record.requests[index]
+  for at, slot in batch {
+    edit request = @record.request_in(slot)
     status = statuses[at] else continue
     if status == request.status { continue }
     request.status = status
     has_changed = true
-    Log.line("request to {request.colleague} for {request.group}: {news(status)}")
+    Log.line("{slot.tray.noun} to {request.colleague} for {request.group}: {news(status)}")
     if not request.is_open() { round.has_advanced = true }
   }
 
@@ -303,7 +307,7 @@ fn Worker.take_inventory(edit self) -> Inventory {
 // Makes one try at each account that seems empty. Returns what turned up in them, and what failed.
 fn Worker.close_empty_accounts(edit self) -> Inventory {
   // No account is deleted while an answer is awaited.
-  proved require is_settled(@record.requests)
+  proved require is_settled(@record)
 
   // A restored sign-in stops the run, whichever try sees it.
   claim if succeeds { Directory.confirm_suspension never failed SignInRestored }
