@@ -20,7 +20,7 @@ fn usual_staff() -> List<Employee> {
 pub data Thing is Json {
   system: Text,
   id: Text,
-  owner: Text = "dana",
+  owner: Text = "dana",  // or "retired"
   kind: Text = "document",
   title: Text = "Untitled",
   group: Text? = "billing",
@@ -31,6 +31,7 @@ pub data Thing is Json {
   flickers: Bool = false,           // It is only in every second listing.
   is_stuck: Bool = false,           // Its transfers hang, and then fail.
   barred: List<Text> = [],          // people whom its system won't accept as its owner
+  can_retire: Bool = true,
 }
 
 data Page is Json { has_account: Bool, items: List<Thing>, next: Text? }
@@ -267,10 +268,12 @@ fn Company.respond_as_system(edit self, system: Str, request: PeerRequest) -> Fa
   match request.route {
     ["GET", "accounts", "dana", "items"] => @list(system, request)
     ["POST", "transfers"] => @transfer(system, request)
+    ["POST", "retirements"] => @retire(system, request)
     ["GET", "owner"] => {
       thing =
         @things.first_where(each => each.system == system and request.query.get("item") == each.id)
-      FakeResponse { body: json.object().put("owner", thing?.owner).finish() }
+      owner = if thing?.owner == "retired" { none } else { thing?.owner }
+      FakeResponse { body: json.object().put("owner", owner).finish() }
     }
     ["DELETE", "accounts", "dana"] => @delete(system, request.at)
     else => FakeResponse { status: 404 }
@@ -329,12 +332,37 @@ fn Company.transfer(edit self, system: Str, request: PeerRequest) -> FakeRespons
   FakeResponse { status: 204 }
 }
 
+fn Company.retire(edit self, system: Str, request: PeerRequest) -> FakeResponse {
+  id = request.text_at("item")
+  expect @is_suspended("dana") and @was_shown_suspended_lately(request.at)  // Rule 8.
+
+  edit thing = @things.first_where(each => each.system == system and each.id == id)
+    else return FakeResponse { status: 404 }
+  if thing.is_stuck { return FakeResponse { status: 500, delay_ms: 29_000 } }
+  if thing.owner != request.text_at("from") or thing.version != request.text_at("version") {
+    return FakeResponse { status: 409 }
+  }
+
+  // Rules 12 and 13.
+  expect thing.requesters.is_empty() and @proposals.any((_, proposal) => {
+    proposal.status == "accepted"
+      and proposal.lists(id)
+      and proposal.versions["{system}/{id}"] == thing.version
+  })
+
+  if not thing.can_retire { return FakeResponse { status: 422 } }
+  thing.owner = "retired"
+  expect @things.all(hidden => hidden.uncovered_by != id or @accounts.has(hidden.system))
+  FakeResponse { status: 204 }
+}
+
 fn Company.delete(edit self, system: Str, now: Moment) -> FakeResponse {
   // Rule 1. A call may be held up on its way here for 30 seconds.
   expect @listed_empty_at.get(system) is some(listed_at) and now - listed_at <= 1m
   expect now - @listing_began_at[system] <= 5m + 30s
   expect @owned_by_dana(system).is_empty() and @is_suspended("dana")
   expect @was_shown_suspended_lately(now)
+  expect @proposals.all((_, proposal) => proposal.status != "pending")
 
   if @puts_off_deletion is some(status) { return FakeResponse { status } }
   FakeResponse { status: if @accounts.swap_remove(system) { 204 } else { 404 } }

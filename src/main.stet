@@ -91,6 +91,7 @@ claim never uses web.Http except [
   Inbox.call_off,
   System.list,
   System.transfer,
+  System.retire,
   System.owner_of,
   System.delete_account,
 ]

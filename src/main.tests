@@ -2221,3 +2221,199 @@ test "an acceptance wins over an open proposal" {
       and Peers.proposals.values()[0].status == "withdrawn"
   })
 }
+
+// ## Retiring
+
+// The id of each item that has a retirement in the record with this status.
+fn retirements(status: Str) -> List<Text> {
+  var found = List<Text>()
+  saved = saved_record()
+  for member in saved.at("retirements").entries() {
+    for retirement in member.value.items() {
+      if retirement.at("status").text() == status { found.push(member.name.cut('/').1 else "") }
+    }
+  }
+
+  found.sorted()
+}
+
+const both_retired: List<Text> = ["a:retired", "b:retired"]
+
+test "what enough colleagues have refused is retired once a manager approves" {
+  with_company(main, () => {
+    set_up_drafts()
+    Peers.things[0].title = "Old plan"
+    Peers.things.push(Thing { system: "jobs", id: "j", kind: "job" })
+    Peers.minds_only["ravi"] = ["a", "b"]
+    Peers.thinking_time = 5m
+    run = finish("dana --retire-after 2")
+    expect run.exit_code == 0 and run.stdout == """
+      Sign-in is suspended for dana.
+      Handed over:
+        billing: 1 item to ravi
+      Retired:
+        drafts: 2 items, approved by meg
+      Accounts closed: docs, jobs, spend
+
+      """
+    expect Peers.asked().sorted() == (drafts_declined + ["ravi: jobs/j"]).sorted()
+    expect Peers.proposed() == ["meg: docs/a docs/b"]
+      and Peers.owners() == both_retired + ["j:ravi"]
+
+    saved = saved_record()
+    proposal = saved.at("proposals").item(0).at("request").tree()
+    expect proposal.at("colleague").text() == "meg" and proposal.at("status").text() == "accepted"
+    retirement = saved.at("retirements").at("docs/a").item(0).tree()
+    expect ["kind", "title", "approved_by", "status"].map(name => retirement.at(name).text())
+      == ["document", "Old plan", "meg", "done"]
+    expect 5m <= retirement.at("at").decode<Moment>() - Peers.proposals.values()[0].sent_at <= 7m
+  })
+}
+
+test "the next manager up may approve it" {
+  with_company(main, () => {
+    set_up_drafts()
+    meg = each("silent", "unreachable", "leaving")
+    match meg {
+      "silent" => Peers.verdicts["meg"] = :ignores
+      "unreachable" => Peers.verdicts["meg"] = :unreachable
+      else => Peers.set_status("meg", "leaving")
+    }
+
+    run = finish(retiring)
+    expect run.exit_code == 0 and run.stdout.contains("  drafts: 2 items, approved by vic\n")
+    expect Peers.proposals.values().map(each => "{each.to} {each.status}")
+      == if meg == "silent" { ["meg withdrawn", "vic accepted"] } else { ["vic accepted"] }
+  })
+}
+
+test "an item with requesters is neither proposed nor retired" {
+  with_company(main, () => {
+    set_up_travel()
+    Peers.things[1].requesters = ["vic"]
+    run = finish(retiring)
+    expect Peers.proposed() == ["meg: docs/guide"]
+    expect Peers.asked()
+      == ["ravi: docs/guide spend/duty", "tess: docs/guide spend/duty", "meg: spend/duty"]
+    expect run.exit_code == 1 and Peers.accounts.size == 3
+    expect Peers.owners() == ["guide:retired", "duty:dana"]
+    expect run.stdout.contains(given_up("duty", "it has requesters"))
+  })
+}
+
+test "an item that has changed, or can't be retired, goes on to the other colleagues" {
+  with_company(main, () => {
+    set_up_drafts()
+    process = start_proposing()
+    has_changed = each(true, false)
+    if has_changed { Peers.things[1].version = "2" } else { Peers.things[1].can_retire = false }
+    Peers.verdicts["meg"] = :accepts
+    expect process.wait_for_exit(1h) == 1 and Peers.owners() == ["a:retired", "b:dana"]
+    why = if has_changed {
+      "it changed after it was proposed"
+    } else {
+      "its system can't retire it"
+    }
+
+    expect process.stdout().contains(given_up("b", why))
+    expect process.stdout().contains("Retired:\n  drafts: 1 item, approved by meg\nAccounts that")
+
+    // It stays that way, whatever becomes of the item.
+    Peers.things[1] = draft("b")
+    expect finish(retiring).exit_code == 1 and Peers.proposed() == ["meg: docs/a docs/b"]
+    expect Peers.asked() == drafts_declined + ["meg: docs/b", "vic: docs/b"]
+
+    expect finish("{retiring} --ask-again").exit_code == 0 and retirements("done") == ["a", "b"]
+    expect Peers.asked()[4..] == ["ravi: docs/b", "tess: docs/b"]
+    expect Peers.proposed()[1..] == ["meg: docs/b"]
+  })
+}
+
+test "what a retirement uncovers is offered, and then has a proposal of its own" {
+  with_company(main, () => {
+    set_up_drafts()
+    Peers.things.push(Thing { ..draft("c"), system: "jobs", kind: "job", uncovered_by: "a" })
+    run = finish(retiring)
+    expect run.exit_code == 0 and run.stdout.contains("  drafts: 3 items, approved by meg\n")
+    expect Peers.asked() == drafts_declined + ["meg: jobs/c", "vic: jobs/c"]
+    expect Peers.proposed() == ["meg: docs/a docs/b", "meg: jobs/c"]
+  })
+}
+
+test "an earlier run's refusals count, and what it gave up is proposed at once" {
+  with_company(main, () => {
+    set_up_drafts()
+    first = finish("dana")
+    expect first.exit_code == 1 and Peers.asked().size == 4 and Peers.proposed().is_empty()
+    expect first.stdout == """
+      Sign-in is suspended for dana.
+      Accounts that couldn't be safely closed:
+        docs: it still owns 2 items
+          document a (Untitled): no eligible colleague took it
+          document b (Untitled): no eligible colleague took it
+        jobs: it's empty, but a transfer that's still to come may uncover items in it
+        spend: it's empty, but a transfer that's still to come may uncover items in it
+
+      """
+    expect start_command("dana --retire-after 9").wait_for_exit(1s) == 0
+    expect Peers.asked().size == 4 and Peers.proposed() == ["meg: docs/a docs/b"]
+    expect Peers.owners() == both_retired and Peers.accounts.is_empty()
+  })
+}
+
+test "a run without the option retires nothing, and the approval counts in a later one" {
+  with_company(main, () => {
+    set_up_drafts()
+    kill_all([start_proposing()])
+    Peers.verdicts["meg"] = :accepts
+    expect finish().exit_code == 1 and Peers.owners() == ["a:dana", "b:dana"]
+    expect Peers.asked().size == 4
+
+    // Neither of these undoes it.
+    Peers.staff[2].manager = "vic"
+    expect finish("dana --retire-after 9{each("", " --ask-again")}").exit_code == 0
+    expect Peers.owners() == both_retired and Peers.asked().size == 4 and Peers.proposed().size == 1
+  })
+}
+
+test "nothing is retired if sign-in is restored while the proposal is open" {
+  with_company(main, () => {
+    set_up_drafts()
+    process = start_proposing()
+    Peers.set_status("dana", "active")
+    Peers.verdicts["meg"] = :accepts
+    expect process.wait_for_exit(10m) == 5 and Peers.owners() == ["a:dana", "b:dana"]
+  })
+}
+
+test "or while the chart is being read for the plan that would retire it" {
+  with_company(main, () => {
+    set_up_drafts()
+    process = start_proposing()
+    Peers.verdicts["meg"] = :accepts
+    set_peer_behavior("directory", Behavior { path: "/people/dana/reports", delay: 20s })
+    wait(9m + 10s)
+    expect Peers.proposals.values()[0].status == "accepted"
+    since = checkpoint()
+    Peers.set_status("dana", "active")
+    expect process.wait_for_exit(1m) == 5 and since.outgoing_calls("POST /retirements").is_empty()
+  })
+}
+
+test "the summary has a sorted line for each group and approver, however they're spelled" {
+  with_company(main, () => {
+    Peers.ignores_case = true
+    set_up_drafts()
+    Peers.things += [
+      Thing { ..draft("c"), uncovered_by: "a" },
+      Thing { ..draft("d"), group: "archive", uncovered_by: "a" },
+    ]
+    process = start_proposing()
+    Peers.capitals = List.filled(200, true)
+    Peers.verdicts["meg"] = :accepts
+    expect process.wait_for_exit(1h) == 0
+    expect process.stdout().contains(
+      "Retired:\n  archive: 1 item, approved by meg\n  drafts: 3 items, approved by meg\n"
+    )
+  })
+}

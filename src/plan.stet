@@ -1,15 +1,17 @@
-// Turns an inventory into the next requests, proposals and transfers, and notes them in the record.
+// Turns an inventory into the next requests, proposals, transfers and retirements, and notes them
+// in the record.
 import uuid
 import ./items { Item }
 import ./people { Chart, PersonId }
 import ./proposals { Proposal }
 import ./record { Record }
 import ./requests { Request }
-import ./retirement { History }
+import ./retirement { History, Warrant }
 import ./succession { Move, Step }
 
 pub data Plan {
   moves: List<Move> = [],
+  warrants: List<Warrant> = [],
   // the keys of open requests and proposals on which no item is waiting
   needless: Set<Text> = Set(),
 }
@@ -57,7 +59,11 @@ pub fn make_plan(
         :ruled_out(found) => record.not_retired[item.key] = found
         :propose(manager) => due.get_or_insert(manager, []).push(item)
         :wait_for_proposal(key, _) => awaited_proposals.add(key)
-        :search | :has_requesters | :wait_for_request(_) | :retire(_) => {}
+        :retire(warrant) => {
+          record.begin_retirement(warrant, Clock.now())
+          plan.warrants.push(warrant)
+        }
+        :search | :has_requesters | :wait_for_request(_) => {}
       }
 
       if not fate.lets_search_go_on() { continue }

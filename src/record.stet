@@ -4,6 +4,7 @@ import ./items { Item, ItemKey }
 import ./people { PersonId }
 import ./proposals { Obstacle, Proposal }
 import ./requests { Request, Tray }
+import ./retirement { Warrant }
 
 pub data Record {
   employee: PersonId,
@@ -13,6 +14,7 @@ pub data Record {
   requests: List<Request> = [],
   transfers: Map<ItemKey, List<Transfer>> = Map(),
   proposals: List<Proposal> = [],
+  retirements: Map<ItemKey, List<Retirement>> = Map(),
   not_retired: Map<ItemKey, Obstacle> = Map(),
 }
 
@@ -46,6 +48,23 @@ pub type TransferStatus =
   | done
   | rejected   // The system won't let this colleague own the item.
   | overtaken  // It was never confirmed, and the item has since gone elsewhere or been deleted.
+
+pub data Retirement {
+  kind: Text,
+  title: Text,
+  group: Text,
+  version: Text,
+  proposal: Text,  // its key
+  approved_by: PersonId,
+  status: RetirementStatus,
+  at: Moment,  // when its system answered, or else when it was last tried
+}
+
+pub type RetirementStatus =
+  | unconfirmed  // It was about to be made, and may have been.
+  | done
+  | rejected   // The system can't retire the item.
+  | overtaken  // It was never confirmed, and the item has since changed or gone to somebody else.
 
 // Lets those who refused be asked again, and those whom a system rejected be tried again. Items
 // whose retirement was ruled out may be proposed again, and need a new approval.
@@ -189,4 +208,43 @@ pub fn Record.doubtful_transfers(self, system: Str) -> List<(ItemKey, PersonId)>
   }
 
   doubtful
+}
+
+// ## Retirements
+
+// An item has one retirement for each approval that has been acted on.
+pub fn Record.begin_retirement(edit self, warrant: Warrant, at: Moment) {
+  item = warrant.item
+  edit retirements = @retirements.get_or_insert(item.key, [])
+
+  // One that's done stays in the record, even if its item comes back and the next try fails.
+  retirements.retain(each => each.proposal != warrant.proposal or each.status is :done)
+  if retirements.any(each => each.proposal == warrant.proposal) { return }
+  retirements.push(Retirement {
+    kind: item.kind,
+    title: item.title,
+    group: item.group,
+    version: item.version,
+    proposal: warrant.proposal,
+    approved_by: warrant.approver,
+    status: :unconfirmed,
+    at,
+  })
+}
+
+// Returns whether that's news, which it isn't if a system goes on listing what it has retired. With
+// no time, the retirement keeps that of its last try.
+pub fn Record.settle_retirement(
+  edit self,
+  key: ItemKey,
+  status: RetirementStatus,
+  at: Moment?,
+) -> Bool {
+  if status is :rejected { @not_retired[key] = :rejected }
+  edit retirements = @retirements.get(key) else panic("a retirement is begun before it's settled")
+  edit open =
+    retirements.last_where(each => each.status is :unconfirmed) else return status is :rejected
+  open.status = status
+  open.at = at else open.at
+  true
 }

@@ -1,11 +1,13 @@
 // The summary of a record that's printed when a run ends.
 import printf
-import ./record { Account, AccountStatus, Record, TransferStatus }
+import ./record { Account, AccountStatus, Record, RetirementStatus, TransferStatus }
 
 pub fn summary(record: Record) -> Text {
   var lines: List<Text> = [headline(record)]
   lines += transfers(record, :done, "Handed over:")
   lines += transfers(record, :unconfirmed, "Perhaps handed over, but not confirmed:")
+  lines += retirements(record, :done, "Retired:")
+  lines += retirements(record, :unconfirmed, "Perhaps retired, but not confirmed:")
   lines += listed("Accounts closed", systems_where(record, :closed))
   lines += listed("No account in", systems_where(record, :no_account))
   if not record.is_complete() { lines.push("Accounts that couldn't be safely closed:") }
@@ -33,9 +35,27 @@ fn transfers(record: Record, status: TransferStatus, heading: Str) -> List<Text>
     }
   }
 
+  section(heading, counts, " to ")
+}
+
+fn retirements(record: Record, status: RetirementStatus, heading: Str) -> List<Text> {
+  var counts = Map<(Text, Text), Int>()
+  for _, of_item in record.retirements {
+    matching = of_item.filter(retirement => retirement.status == status)
+    for line in Set.of(matching.map(each => (each.group, each.approved_by))) {
+      counts.increment(line)
+    }
+  }
+
+  section(heading, counts, ", approved by ")
+}
+
+// `counts` has the number of items for each group and person, and `link` comes before the person.
+fn section(heading: Str, counts: Map<(Text, Text), Int>, link: Str) -> List<Text> {
   if counts.is_empty() { return [] }
-  var lines =
-    counts.map(((group, to), count) => "  {group}: {count.with_noun("item", "items")} to {to}")
+  var lines = counts.map(
+    ((group, person), count) => "  {group}: {count.with_noun("item", "items")}{link}{person}"
+  )
   lines.sort()
   lines.insert(0, heading)
   lines

@@ -7,6 +7,7 @@ import ./items { Item, ItemKey }
 import ./patience { Patience }
 import ./people { PersonId }
 import ./replies
+import ./retirement { Warrant }
 import ./succession { Move }
 
 // A listing is only fresh enough for a deletion if it was begun within this time.
@@ -85,12 +86,13 @@ fn System.item_from(self, listed: ListedItem) -> Item {
 
 data TransferOrder is Json { item: Text, version: Text, from: PersonId, to: PersonId }
 
-// `rejected` means that this person can't own the item, perhaps for lack of an account there.
-pub type TransferAnswer = done | rejected
+// `rejected` means that the item can't be retired, or that this person can't own it, perhaps for
+// lack of an account there.
+pub type Answer = done | rejected
 
 // The system refuses it if the item has changed since it was listed, and so may have a requester
 // that the move wasn't checked against.
-pub fn System.transfer(self, move: Move, from: PersonId) -> TransferAnswer {
+pub fn System.transfer(self, move: Move, from: PersonId) -> Answer {
   claim before json.encode<TransferOrder>(order) {
     order.item == move.item.key.id
       and order.version == move.item.version
@@ -108,7 +110,19 @@ pub fn System.transfer(self, move: Move, from: PersonId) -> TransferAnswer {
   }
 
   order = TransferOrder { item: move.item.key.id, version: move.item.version, from, to: move.to }
-  response = @api.post("/transfers", :json(json.encode(order))) catch e {
+  @send_order("/transfers", json.encode(order))
+}
+
+data RetirementOrder is Json { item: Text, version: Text, from: PersonId }
+
+// The system refuses it if the item is no longer at the version that was approved.
+pub fn System.retire(self, warrant: Warrant, from: PersonId) -> Answer {
+  order = RetirementOrder { item: warrant.item.key.id, version: warrant.item.version, from }
+  @send_order("/retirements", json.encode(order))
+}
+
+fn System.send_order(self, path: Url, order: Str) -> Answer {
+  response = @api.post(path, :json(order)) catch e {
     if e.code == "422" { return :rejected }
     fail e
   }

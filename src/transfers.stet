@@ -1,8 +1,11 @@
-// Makes a plan's transfers, in all the systems at once, and notes how each one went.
+// Makes a plan's transfers and retirements, in all the systems at once, and notes how each one
+// went.
 import tasks
 import ./items { ItemKey }
 import ./people { PersonId }
+import ./plan { Plan }
 import ./record { Record, TransferStatus }
+import ./retirement { Warrant }
 import ./succession { Move }
 import ./systems { System }
 
@@ -12,6 +15,16 @@ const max_calls_per_system = 8
 // no transfer rests on an old look at the directory. The next plan takes up the rest.
 const round_time_limit = 5m
 
+// What a system is told to do with an item.
+type Order = transfer(read Move) | retire(read Warrant)
+
+fn Order.key(self) -> read ItemKey {
+  match self {
+    :transfer(move) => move.item.key
+    :retire(warrant) => warrant.item.key
+  }
+}
+
 type Attempt = done(at: Moment) | rejected(at: Moment) | failed(Text) | postponed
 
 // Items that keep failing go last, or they could use up every round.
@@ -20,18 +33,20 @@ pub type Mover { failures: Map<ItemKey, Int> }
 pub fn Mover.new() -> Mover { Mover { failures: Map() } }
 
 // Returns whether the record has a new outcome.
-pub fn Mover.make_moves(edit self, edit record: Record, systems: [System], moves: [Move]) -> Bool {
+pub fn Mover.make_moves(edit self, edit record: Record, systems: [System], next: Plan) -> Bool {
+  orders = next.moves.map(move => Order.transfer(move))
+    + next.warrants.map(warrant => Order.retire(warrant))
   lanes = systems.map(system => {
-    var lane = moves.filter(move => move.item.key.system == system.name)
-    lane.sort_by_int(move => @failures.get(move.item.key) else 0)
+    var lane = orders.filter(order => order.key().system == system.name)
+    lane.sort_by_int(order => @failures.get(order.key()) else 0)
     lane
   })
 
   deadline = Clock.monotonic() + round_time_limit
   results = tasks.map_index(systems.size, lane => {
-    tasks.map(lanes[lane], max_tasks: max_calls_per_system, move => {
+    tasks.map(lanes[lane], max_tasks: max_calls_per_system, order => {
       if Clock.monotonic() >= deadline { return Attempt.postponed }
-      try_move(systems[lane], record.employee, move)
+      try_order(systems[lane], record.employee, order)
     })
   })
 
@@ -43,31 +58,48 @@ pub fn Mover.make_moves(edit self, edit record: Record, systems: [System], moves
 
     done = attempts.count(attempt => attempt is :done(_))
     if not attempts.is_empty() {
-      Log.line("transfers in {systems[lane].name}: {done} of {attempts.size} done")
+      Log.line("{log_name(lanes[lane])} in {systems[lane].name}: {done} of {attempts.size} done")
     }
   }
 
   has_news
 }
 
-fn try_move(system: System, leaver: PersonId, move: Move) -> Attempt {
-  claim if result is :done(_) { System.transfer returned :done }
+fn log_name(orders: [Order]) -> LogLine {
+  if orders.all(order => order is :transfer(_)) { return "transfers" }
+  if orders.all(order => order is :retire(_)) { "retirements" } else { "transfers and retirements" }
+}
 
-  answer = system.transfer(move, leaver) catch e { return :failed(e.operator_message()) }
+fn try_order(system: System, leaver: PersonId, order: Order) -> Attempt {
+  claim if result is :done(_) and order is :transfer(_) { System.transfer returned :done }
+
+  answer = {
+    match order {
+      :transfer(move) => system.transfer(move, leaver)
+      :retire(warrant) => system.retire(warrant, leaver)
+    }
+  } catch e {
+    return :failed(e.operator_message())
+  }
+
   match answer {
     :done => :done(Clock.now())
     :rejected => :rejected(Clock.now())
   }
 }
 
-fn Mover.note(edit self, edit record: Record, move: Move, attempt: Attempt) -> Bool {
-  match attempt {
-    :done(at) => record.settle_transfer(move.item.key, move.to, :done, at)
-    :rejected(at) => record.settle_transfer(move.item.key, move.to, :rejected, at)
-    :postponed => false
-    :failed(problem) => {
-      @failures.increment(move.item.key)
-      record.explain(move.item.key, "couldn't confirm its transfer to {move.to}: {problem}")
+fn Mover.note(edit self, edit record: Record, order: Order, attempt: Attempt) -> Bool {
+  key = order.key()
+  match (order, attempt) {
+    (:transfer(move), :done(at)) => record.settle_transfer(key, move.to, :done, at)
+    (:transfer(move), :rejected(at)) => record.settle_transfer(key, move.to, :rejected, at)
+    (:retire(_), :done(at)) => record.settle_retirement(key, :done, at)
+    (:retire(_), :rejected(at)) => record.settle_retirement(key, :rejected, at)
+    (_, :postponed) => false
+    (_, :failed(problem)) => {
+      @failures.increment(key)
+      what: Text = if order is :transfer(move) { "transfer to {move.to}" } else { "retirement" }
+      record.explain(key, "couldn't confirm its {what}: {problem}")
       false
     }
   }

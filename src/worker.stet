@@ -113,7 +113,7 @@ fn Worker.pause(self) { _ = tasks.sleep(@pace.poll_every) }
 
 // How one round of work went.
 data Round {
-  has_advanced: Bool = false,  // A request or a transfer was settled.
+  has_advanced: Bool = false,  // A request, proposal, transfer or retirement was settled.
   needs_plan: Bool = false,    // The systems have to be listed again, even if nothing was.
   is_clear: Bool = false,      // It listed every system, and found no items.
 }
@@ -258,17 +258,17 @@ table news(status: RequestStatus) -> LogLine {
   :withdrawn  => "no longer needed"
 }
 
-// ## Transfers
+// ## Transfers and retirements
 
 fn Worker.make_moves(edit self, next: Plan, edit round: Round) {
-  if next.moves.is_empty() { return }
+  if next.moves.is_empty() and next.warrants.is_empty() { return }
 
-  // A transfer can uncover more items, in any system, and one that failed has to be tried again.
+  // Either can uncover more items, in any system, and one that failed has to be tried again.
   round.needs_plan = true
 
   // Reading the chart may have taken a long time.
   if @look_at_sign_in() is not :suspended { return }
-  if @mover.make_moves(edit @record, @services.systems, next.moves) { round.has_advanced = true }
+  if @mover.make_moves(edit @record, @services.systems, next) { round.has_advanced = true }
   @save()
 }
 
