@@ -2417,3 +2417,167 @@ test "the summary has a sorted line for each group and approver, however they're
     )
   })
 }
+
+// ## Retirements in trouble
+
+test "after each kill it goes on with the same proposal, and records each retirement once" {
+  with_company(main, () => {
+    set_up_drafts()
+    set_peer_behavior("inbox", Behavior { path: "/proposals", delay: 20s })
+    first = start_command(retiring)
+    wait(10s)
+    expect Peers.proposed().size == 1
+    kill_all([first])
+
+    set_peer_behavior("inbox", Behavior {})
+    set_peer_behavior("docs", Behavior { path: "/retirements", delay: 20s })
+    second = start_command(retiring)
+    wait(10s)
+    expect Peers.things[0].owner == "retired" and retirements("unconfirmed") == ["a", "b"]
+    kill_all([second])
+
+    wait(5h)
+    expect finish(retiring).exit_code == 0 and Peers.proposed() == ["meg: docs/a docs/b"]
+    expect retirements("done") == ["a", "b"] and retirements("unconfirmed").is_empty()
+
+    // That's when it was retired, and not when the run found out.
+    at = saved_record().at("retirements").at("docs/a").item(0).at("at").decode<Moment>()
+    expect 0s <= at - Peers.proposals.values()[0].sent_at <= 1m
+  })
+}
+
+// Leaves the retirement of "a" unconfirmed, and not made.
+fn lose_a_retirement(response: PeerResponse = :drop) {
+  set_up_drafts()
+  Peers.things[1].system = "jobs"
+  set_peer_behavior("docs", Behavior { path: "/retirements", response })
+  run = finish(retiring)
+  expect run.exit_code == 1 and run.stdout.contains("couldn't confirm its retirement")
+  expect run.stdout.contains("""
+    Retired:
+      drafts: 1 item, approved by meg
+    Perhaps retired, but not confirmed:
+      drafts: 1 item, approved by meg
+
+    """)
+  expect Peers.asked().size == 2 and Peers.accounts.size == 3
+  set_peer_behavior("docs", Behavior {})
+}
+
+test "a retirement that fails, or is only queued, is neither done nor rejected, and is tried again" {
+  with_company(main, () => {
+    lose_a_retirement(:status(each(201, 202, 400, 404, 409, 429, 500)))
+    expect finish(retiring).exit_code == 0 and retirements("done") == ["a", "b"]
+    expect retirements("unconfirmed").is_empty() and Peers.proposed().size == 1
+  })
+}
+
+test "an unconfirmed retirement is settled by its owner, with or without the option" {
+  with_company(main, () => {
+    lose_a_retirement()
+    Peers.things[0].owner = each("retired", "vic")
+    run = finish(each(retiring, hurried, "{retiring} --ask-again"))
+    expect run.exit_code == 0 and not run.stdout.contains("Perhaps")
+    expect retirements("done") == if Peers.things[0].owner == "vic" { ["b"] } else { ["a", "b"] }
+    expect retirements("overtaken") == if Peers.things[0].owner == "vic" { ["a"] } else { [] }
+  })
+}
+
+test "it stays in doubt, and every account open, until its system says who has the item" {
+  with_company(main, () => {
+    lose_a_retirement()
+    Peers.things[0].owner = "retired"
+    behavior = each(
+      Behavior { response: :status(404) },
+      Behavior { response: :status(202), body: `{"owner":null}` },
+      Behavior { body: `{}` },
+      Behavior { body: `{"owner":"Dana"}` },
+    )
+    set_peer_behavior("docs", Behavior { ..behavior, path: "/owner" })
+    expect finish(retiring).exit_code == 1 and Peers.accounts.size == 3
+    expect retirements("unconfirmed") == ["a"]
+  })
+}
+
+test "it's overtaken if a run without the option hands the item over" {
+  with_company(main, () => {
+    lose_a_retirement()
+    Peers.attitudes["meg"] = :accepts
+    expect finish().exit_code == 0 and Peers.owners() == ["a:meg", "b:retired"]
+    expect retirements("overtaken") == ["a"]
+  })
+}
+
+test "an item that changes between the listing and its retirement isn't retired, even perhaps" {
+  with_company(main, () => {
+    set_up_drafts()
+    set_peer_behavior("docs", Behavior { path: "/retirements", response: :slow(10s) })
+    process = start_command(retiring)
+    wait(5s)
+    expect retirements("unconfirmed") == ["a", "b"]
+    Peers.things[1] = Thing { ..draft("b"), version: "2", requesters: each([], ["ravi"]) }
+    expect process.wait_for_exit(1h) == 1 and Peers.owners() == ["a:retired", "b:dana"]
+    expect retirements("overtaken") == ["b"] and not process.stdout().contains("Perhaps")
+  })
+}
+
+test "what a late retirement uncovers is followed up before any account is closed" {
+  with_company(main, () => {
+    set_up_drafts()
+    Peers.things[1] = Thing { ..draft("b"), system: "jobs", uncovered_by: "a" }
+    set_peer_behavior("docs", Behavior { path: "/retirements", response: :late(20s) })
+    expect finish(retiring).exit_code == 0 and retirements("done") == ["a", "b"]
+  })
+}
+
+test "a system that says yes and retires nothing keeps its account, and the run ends" {
+  with_company(main, () => {
+    set_up_drafts()
+    set_peer_behavior("docs", Behavior { path: "/retirements", response: :status(200) })
+    run = finish(retiring)
+    expect run.exit_code == 1 and Peers.accounts.size == 3 and retirements("done") == ["a", "b"]
+    expect run.stdout.contains("meg approved its retirement, but it's still listed")
+  })
+}
+
+test "retirements that hang don't go on being sent long after the employee can sign in again" {
+  with_company(main, () => {
+    set_up_drafts()
+    Peers.things = List.filled_by(200, n => Thing { ..draft("a{n}"), is_stuck: true })
+    process = start_command("dana --poll-every 1s --retire-after 1")
+    wait(1m)
+    expect retirements("unconfirmed").size == 200
+
+    set_peer_behavior("directory", Behavior { body: `{"id":"dana","status":"active"}` })
+    expect process.wait_for_exit(5m) == 5
+  })
+}
+
+test "whatever fails, running it again finishes the retirements, and proposes nothing twice" {
+  set_time_limit(120s)
+  with_company(main, () => {
+    set_up_drafts()
+    Peers.things[1].system = "jobs"
+    command = "{impatient} --retire-after 1"
+    first = if each(true, false) {
+      simulate(only: [:crash, :power_loss, :error], () => run_command(command))
+    } else {
+      simulate(except: [:crash, :power_loss, :error], () => run_command(command))
+    }
+
+    if first.exit_code == 0 { expect Peers.accounts.is_empty() }
+    run = finish(command)
+    expect run.exit_code == 0 and run.stdout == """
+      Sign-in is suspended for dana.
+      Retired:
+        drafts: 2 items, approved by meg
+      Accounts closed: docs, jobs, spend
+
+      """
+    expect Peers.owners() == both_retired and retirements("done") == ["a", "b"]
+    expect Peers.proposed().all(each => each.starts_with("meg: "))
+    expect Peers.proposals.values().flat_map(each => each.items.keys()).sorted()
+      == ["docs/a", "jobs/b"]
+    expect_nobody_asked_twice()
+  })
+}

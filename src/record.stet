@@ -41,13 +41,7 @@ pub table AccountStatus | may_be_open: Bool {
 
 pub data Leftover { kind: Text, title: Text, reason: Text = "no successor has been sought yet" }
 
-pub data Transfer { to: PersonId, group: Text, status: TransferStatus, at: Moment }
-
-pub type TransferStatus =
-  | unconfirmed  // It was about to be made, and may have been.
-  | done
-  | rejected   // The system won't let this colleague own the item.
-  | overtaken  // It was never confirmed, and the item has since gone elsewhere or been deleted.
+pub data Transfer { to: PersonId, group: Text, status: OrderStatus, at: Moment }
 
 pub data Retirement {
   kind: Text,
@@ -56,15 +50,16 @@ pub data Retirement {
   version: Text,
   proposal: Text,  // its key
   approved_by: PersonId,
-  status: RetirementStatus,
+  status: OrderStatus,
   at: Moment,  // when its system answered, or else when it was last tried
 }
 
-pub type RetirementStatus =
+// How a transfer or a retirement went.
+pub type OrderStatus =
   | unconfirmed  // It was about to be made, and may have been.
   | done
-  | rejected   // The system can't retire the item.
-  | overtaken  // It was never confirmed, and the item has since changed or gone to somebody else.
+  | rejected   // The system won't let this colleague own the item, or can't retire it.
+  | overtaken  // It was never confirmed, and something else has since happened to the item.
 
 // Lets those who refused be asked again, and those whom a system rejected be tried again. Items
 // whose retirement was ruled out may be proposed again, and need a new approval.
@@ -173,7 +168,7 @@ pub fn Record.settle_transfer(
   edit self,
   key: ItemKey,
   to: PersonId,
-  status: TransferStatus,
+  status: OrderStatus,
   at: Moment,
 ) -> Bool {
   edit transfers = @transfers.get(key) else panic("a transfer is begun before it's settled")
@@ -234,12 +229,7 @@ pub fn Record.begin_retirement(edit self, warrant: Warrant, at: Moment) {
 
 // Returns whether that's news, which it isn't if a system goes on listing what it has retired. With
 // no time, the retirement keeps that of its last try.
-pub fn Record.settle_retirement(
-  edit self,
-  key: ItemKey,
-  status: RetirementStatus,
-  at: Moment?,
-) -> Bool {
+pub fn Record.settle_retirement(edit self, key: ItemKey, status: OrderStatus, at: Moment?) -> Bool {
   if status is :rejected { @not_retired[key] = :rejected }
   edit retirements = @retirements.get(key) else panic("a retirement is begun before it's settled")
   edit open =
@@ -247,4 +237,26 @@ pub fn Record.settle_retirement(
   open.status = status
   open.at = at else open.at
   true
+}
+
+// A retirement can't be made, and hasn't been, once its item is listed at another version.
+pub fn Record.note_version(edit self, item: Item) {
+  edit retirements = @retirements.get(item.key) else return
+  for edit retirement in retirements {
+    if retirement.status is :unconfirmed and retirement.version != item.version {
+      retirement.status = :overtaken
+    }
+  }
+}
+
+// The items that have left a system's latest listing while their retirements were unconfirmed.
+pub fn Record.doubtful_retirements(self, system: Str) -> List<ItemKey> {
+  var doubtful = List<ItemKey>()
+  account = @account(system)
+  for key, retirements in @retirements {
+    if key.system != system or account.items_left.has(key.id) { continue }
+    if retirements.any(each => each.status is :unconfirmed) { doubtful.push(key) }
+  }
+
+  doubtful
 }

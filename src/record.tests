@@ -19,7 +19,7 @@ test "the record keeps each transfer that was made, and each rejection until it'
       :transfer(to, outcome) => {
         if rejected.has(to.name) { continue }  // They aren't eligible.
         record.begin_transfer(item, to.name, Moment.epoch())
-        status = TransferStatus.from_name(outcome.name) else continue  // A lost one isn't settled.
+        status = OrderStatus.from_name(outcome.name) else continue  // A lost one isn't settled.
         _ = record.settle_transfer(key, to.name, status, Moment.epoch())
         if status is :done { owners.add(to.name) }
         if status is :rejected { rejected.add(to.name) }

@@ -1,6 +1,6 @@
 // The summary of a record that's printed when a run ends.
 import printf
-import ./record { Account, AccountStatus, Record, RetirementStatus, TransferStatus }
+import ./record { Account, AccountStatus, OrderStatus, Record }
 
 pub fn summary(record: Record) -> Text {
   var lines: List<Text> = [headline(record)]
@@ -27,7 +27,7 @@ fn headline(record: Record) -> Text {
   }
 }
 
-fn transfers(record: Record, status: TransferStatus, heading: Str) -> List<Text> {
+fn transfers(record: Record, status: OrderStatus, heading: Str) -> List<Text> {
   var counts = Map<(Text, Text), Int>()
   for _, of_item in record.transfers {
     for transfer in of_item {
@@ -38,7 +38,7 @@ fn transfers(record: Record, status: TransferStatus, heading: Str) -> List<Text>
   section(heading, counts, " to ")
 }
 
-fn retirements(record: Record, status: RetirementStatus, heading: Str) -> List<Text> {
+fn retirements(record: Record, status: OrderStatus, heading: Str) -> List<Text> {
   var counts = Map<(Text, Text), Int>()
   for _, of_item in record.retirements {
     matching = of_item.filter(retirement => retirement.status == status)

@@ -4,7 +4,7 @@ import tasks
 import ./items { ItemKey }
 import ./people { PersonId }
 import ./plan { Plan }
-import ./record { Record, TransferStatus }
+import ./record { OrderStatus, Record }
 import ./retirement { Warrant }
 import ./succession { Move }
 import ./systems { System }
@@ -105,25 +105,37 @@ fn Mover.note(edit self, edit record: Record, order: Order, attempt: Attempt) ->
   }
 }
 
-// ## Transfers whose replies were lost
+// ## Orders whose replies were lost
+
+// `to` is the item's owner if the order was carried out, which is nobody for a retirement.
+data Doubt { key: ItemKey, to: PersonId? }
+
+fn doubts_in(record: Record, system: Str) -> List<Doubt> {
+  record.doubtful_transfers(system).map(((key, to)) => Doubt { key, to })
+    + record.doubtful_retirements(system).map(key => Doubt { key, to: none })
+}
 
 // Asks who owns each item that has left the listing without a confirmation. `systems` are those
 // that were just listed. Returns how many were settled, and how many are still in doubt.
 pub fn confirm_doubtful(edit record: Record, systems: [System]) -> (Int, Int) {
-  lanes = systems.map(system => record.doubtful_transfers(system.name))
+  lanes = systems.map(system => doubts_in(record, system.name))
   deadline = Clock.monotonic() + round_time_limit
   results = tasks.map_index(systems.size, lane => {
-    tasks.map(lanes[lane], max_tasks: max_calls_per_system, ((key, to)) => {
+    tasks.map(lanes[lane], max_tasks: max_calls_per_system, doubt => {
       if Clock.monotonic() >= deadline { return none }
-      look_up(systems[lane], key, record.employee, to)
+      look_up(systems[lane], doubt.key, record.employee, doubt.to)
     })
   })
 
   var settled = 0, in_doubt = 0
   for lane, statuses in results {
-    for index, (key, to) in lanes[lane] {
+    for index, doubt in lanes[lane] {
       if statuses[index] is some(status) {
-        _ = record.settle_transfer(key, to, status, Clock.now())
+        _ = match doubt.to {
+          some(to) => record.settle_transfer(doubt.key, to, status, Clock.now())
+          none => record.settle_retirement(doubt.key, status, none)
+        }
+
         settled += 1
       } else {
         in_doubt += 1
@@ -135,11 +147,11 @@ pub fn confirm_doubtful(edit record: Record, systems: [System]) -> (Int, Int) {
 }
 
 // Returns none if it's still in doubt.
-fn look_up(system: System, key: ItemKey, leaver: PersonId, to: PersonId) -> TransferStatus? {
-  claim if result == :done {
+fn look_up(system: System, key: ItemKey, leaver: PersonId, to: PersonId?) -> OrderStatus? {
+  claim if result == :done and to is some(successor) {
     last System.owner_of(_, id) returned some(holder)
       and id == key.id
-      and holder.lower_ascii() == to.lower_ascii()
+      and holder.lower_ascii() == successor.lower_ascii()
   }
 
   found = system.owner_of(key.id) catch e {
@@ -147,7 +159,7 @@ fn look_up(system: System, key: ItemKey, leaver: PersonId, to: PersonId) -> Tran
     return none
   }
 
-  owner = found else return :overtaken
+  owner = found else return if to is none { :done } else { :overtaken }
   if people.is_same_id(owner, leaver) { return none }
-  if people.is_same_id(owner, to) { :done } else { :overtaken }
+  if to is some(successor) and people.is_same_id(owner, successor) { :done } else { :overtaken }
 }

@@ -180,7 +180,7 @@ fn Worker.make_plan(edit self, edit round: Round) -> Plan {
   inventory = @take_inventory()
   round.is_clear = inventory.items.is_empty() and inventory.failed.is_empty()
   if not inventory.failed.is_empty() { round.needs_plan = true }
-  @confirm_transfers(inventory, edit round)
+  @confirm_orders(inventory, edit round)
   var next = Plan {}
   {
     @services.directory.confirm_suspension(@record.employee)
@@ -272,7 +272,8 @@ fn Worker.make_moves(edit self, next: Plan, edit round: Round) {
   @save()
 }
 
-fn Worker.confirm_transfers(edit self, inventory: Inventory, edit round: Round) {
+fn Worker.confirm_orders(edit self, inventory: Inventory, edit round: Round) {
+  for item in inventory.items { @record.note_version(item) }
   systems = @services.systems.filter(system => not inventory.failed.has(system.name))
   (settled, in_doubt) = transfers.confirm_doubtful(edit @record, systems)
   if settled > 0 { round.has_advanced = true }
