@@ -24,6 +24,8 @@ Each call is answered with `{"status": "pending"}`, or `accepted`, `declined` or
       "items": { "docs/runbook": "document: Billing runbook" }
     }
 
+A proposal asks a manager to approve the retirement of the items that it lists. It has the same three calls under `/proposals` in place of `/requests`, with the same body and answers. There `accepted` means approved, and not that the manager will take the items. Only a run with `--retire-after` sends one, but any run may withdraw it.
+
 ## A system
 `GET /accounts/ID/items` lists everything that would be orphaned or stop running without the account. If there's a `next`, the following page is at `?cursor=NEXT`. With no account, the reply is `{"has_account": false, "items": []}`, and not a 404.
 
@@ -40,12 +42,13 @@ Each call is answered with `{"status": "pending"}`, or `accepted`, `declined` or
 - `kind` is any word, such as `document`, `job` or `approval`.
 - `group` is the same for related items, in all systems. It may be left out.
 - `requesters` has everyone whose requests the item's owner approves, with teams spelled out. It's required, and `[]` for most items.
-- `version` has to change whenever `requesters` does.
+- `version` has to change whenever `requesters` does. An approval only covers the version that was proposed, so it should change whenever the item does.
 
 | Call | Reply |
 |-|-|
 | `POST /transfers` with `{"item": ID, "version": …, "from": "dana", "to": "tess"}` | 200 or 204 once it's done. 409 if the owner or the version is another, checked in the same step as the transfer. 422 if `to` can't own it |
-| `GET /owner?item=ID` | `{"owner": "tess"}`, or `{"owner": null}` if the item no longer exists. The field is required |
+| `POST /retirements` with `{"item": ID, "version": …, "from": "dana"}` | 200 or 204 once the item is archived or stopped. 409 if the owner or the version is another, checked in the same step. 422 if it can't be retired. A retired item leaves the listing, and may uncover others |
+| `GET /owner?item=ID` | `{"owner": "tess"}`, or `{"owner": null}` if the item is retired or no longer exists. The field is required |
 | `DELETE /accounts/ID` | 200 or 204 once it's gone |
 
 We recommend that a system refuse to delete an account that owns something, with a 409, checked in the same step as the deletion. It doesn't have to, but otherwise an item that arrives between the last listing and the deletion is orphaned.

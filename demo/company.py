@@ -29,10 +29,12 @@ class Company:
         }
         self.accounts = {system: {} for system in systems}  # Dana's items in each, by id
         self.systems = list(systems)
-        self.owners = {}  # by (system, id), of the items that have been transferred
-        self.hidden = {}  # by (system, id), what a transfer uncovers
+        self.owners = {}  # by (system, id), of the items that have been transferred, or retired (None)
+        self.hidden = {}  # by (system, id), what a transfer or a retirement uncovers
         self.answers = {}  # by (colleague, group). The others accept.
         self.requests = {}
+        self.verdicts = {}  # on proposals, by (manager, group). The others approve.
+        self.proposals = {}
 
     def add(self, system, id, kind, title, group, requesters=(), uncovered_by=None):
         item = dict(id=id, kind=kind, title=title, group=group, requesters=requesters, version="1")
@@ -53,11 +55,17 @@ class Company:
             case "inbox", "PUT", ["requests", key]:
                 return 200, {"status": self.requests.setdefault(key, body).setdefault("status", "pending")}
             case "inbox", _, ["requests", key, *action] if key in self.requests:
-                return 200, {"status": self.answer(self.requests[key], action == ["withdraw"])}
+                return 200, {"status": self.answer(self.requests[key], self.answers, action == ["withdraw"])}
+            case "inbox", "PUT", ["proposals", key]:
+                return 200, {"status": self.proposals.setdefault(key, body).setdefault("status", "pending")}
+            case "inbox", _, ["proposals", key, *action] if key in self.proposals:
+                return 200, {"status": self.answer(self.proposals[key], self.verdicts, action == ["withdraw"])}
             case system, "GET", ["accounts", "dana", "items"]:
                 return 200, self.page(system, int(query.get("cursor", 0)))
             case system, "POST", ["transfers"]:
-                return self.transfer(system, body), {}
+                return self.move(system, body, body["to"]), {}
+            case system, "POST", ["retirements"]:
+                return self.move(system, body, None), {}
             case system, "GET", ["owner"]:
                 is_danas = query["item"] in self.accounts.get(system, {})
                 return 200, {"owner": "dana" if is_danas else self.owners.get((system, query["item"]))}
@@ -66,9 +74,9 @@ class Company:
                 return 200, {}
         return 404, {}
 
-    def answer(self, request, is_withdrawal):
+    def answer(self, request, answers, is_withdrawal):
         if request["status"] == "pending":
-            request["status"] = self.answers.get((request["to"], request["group"]), "accepted")
+            request["status"] = answers.get((request["to"], request["group"]), "accepted")
         if request["status"] == "pending" and is_withdrawal:
             request["status"] = "withdrawn"
         return request["status"]
@@ -82,13 +90,15 @@ class Company:
             "next": str(end) if end < len(owned) else None,
         }
 
-    def transfer(self, system, order):
+    def move(self, system, order, to):
+        """Transfers an item, or retires it if `to` is None."""
         item = self.accounts[system].get(order["item"])
         if item is None or item["version"] != order["version"]:
             return 409
-        assert order["to"] not in item["requesters"], "they'd approve their own requests"
+        assert to not in item["requesters"], "they'd approve their own requests"
+        assert to or not item["requesters"], "nobody would approve their requests"
         del self.accounts[system][item["id"]]
-        self.owners[system, item["id"]] = order["to"]
+        self.owners[system, item["id"]] = to
         if (system, item["id"]) in self.hidden:
             other, uncovered = self.hidden.pop((system, item["id"]))
             self.accounts[other][uncovered["id"]] = uncovered
