@@ -50,8 +50,8 @@
 - Each of the three times in the options is over 0s and at most a year.
 
 ### Retiring
-- A proposal has a request's rules for its deadline, for a manager who can't be reached, and for being withdrawn once its items have gone.
-- An open proposal runs its course, even if its items or the chart change, or a later run has another `--retire-after` or `--ask-again`. A new one, including the one that follows a silence, only lists items that are due in that run.
+- A proposal has a request's rules for its deadline, for a manager who can't be reached, and for being withdrawn once all its items have gone or have requesters.
+- Otherwise an open proposal runs its course with the same list, even if its items or the chart change, or a later run has another `--retire-after` or `--ask-again`. A new one, including the one that follows a silence, only lists items that are due in that run.
 - An item that falls due while its group has a proposal open waits for the next one, and is offered to nobody.
 - A manager's silence only counts for the items that were listed. If a group's due items have reached different managers, those for the nearest go first.
 - An item that has changed since any proposal listed it isn't passed up to the next manager. A withdrawn proposal doesn't count for this.

@@ -16,6 +16,7 @@ import ./plan
 import ./record { Record }
 import ./record_file { RecordFile }
 import ./report
+import ./retirement
 import ./succession
 import ./systems { System }
 import ./worker { Pace, Services, Worker }
@@ -49,13 +50,16 @@ claim before System.delete_account(_, account) inside System.try_to_close {
   Directory.confirm_suspension(id: account) returned _
 }
 
-// So does each round that makes transfers or calls the inbox, and the latest answer counts.
+// So does each round that makes transfers or retirements, or calls the inbox, and the latest answer
+// counts.
 claim before System.transfer(_, _, _) inside Worker.work_a_round { is_still_suspended() }
+claim before System.retire(_, _, _) inside Worker.work_a_round { is_still_suspended() }
 claim before Inbox.follow_up(_, _, _, _) inside Worker.work_a_round { is_still_suspended() }
 claim before Inbox.call_off(_, _, _) inside Worker.work_a_round { is_still_suspended() }
 
-// Making a plan can be slow, so its transfers need an answer that came afterward.
+// Making a plan can be slow, so its orders need an answer that came afterward.
 claim before System.transfer(_, _, _) inside Worker.make_moves { is_still_suspended() }
+claim before System.retire(_, _, _) inside Worker.make_moves { is_still_suspended() }
 
 spec fn is_still_suspended() -> Bool { last Directory.confirm_suspension returned _ }
 
@@ -66,6 +70,13 @@ claim before Directory.suspend(_, id) {
   }
 }
 
+// Nothing is retired unless the operator asked for that, or before the plan has been saved.
+claim before System.retire(_, _, _) {
+  any cli.read<Options>(_, _, _, _, _) returned options { options.retire_after is not none }
+}
+
+claim before System.retire(_, _, _) inside Worker.work_a_round { RecordFile.save returned _ }
+
 // The handover is that of the person who was named on the command line, and of nobody else.
 claim before Directory.suspend(_, id) { was_named(id) }
 claim before Directory.find_suspended(_, id) { was_named(id) }
@@ -73,6 +84,7 @@ claim before Directory.confirm_suspension(_, id) { was_named(id) }
 claim before System.list(_, account) { was_named(account) }
 claim before Inbox.follow_up(_, _, _, leaver) { was_named(leaver) }
 claim before System.transfer(_, _, from) { was_named(from) }
+claim before System.retire(_, _, from) { was_named(from) }
 claim before System.delete_account(_, account) { was_named(account) }
 
 spec fn was_named(id: PersonId) -> Bool {
@@ -96,8 +108,10 @@ claim never uses web.Http except [
   System.delete_account,
 ]
 
-// Nor can other code choose a transfer, or delete an account, and so get round the claims on these.
+// Nor can other code choose a transfer or a retirement, or delete an account, and so get round the
+// claims on these.
 claim never uses succession.next_step except [plan.make_plan]
+claim never uses retirement.next_step except [plan.make_plan]
 claim never uses System.delete_account except [Worker.close_empty_accounts]
 
 // Suspends a departing employee's sign-in, finds successors for what they own, and closes their

@@ -2208,6 +2208,19 @@ test "a proposal whose items have gone is called off, and no account is deleted 
   })
 }
 
+test "one that an outage held up isn't sent, if all its items have requesters by then" {
+  with_company(main, () => {
+    set_up_drafts()
+    set_peer_behavior("inbox", Behavior { path: "/proposals", response: :status(500) })
+    expect finish(retiring).stdout.contains("the proposal to meg isn't settled")
+
+    set_peer_behavior("inbox", Behavior {})
+    for edit thing in Peers.things { thing.requesters = ["vic"] }
+    expect finish(retiring).stdout.contains(given_up("a", "it has requesters"))
+    expect Peers.proposed().is_empty()
+  })
+}
+
 test "an acceptance wins over an open proposal" {
   with_company(main, () => {
     set_up_drafts()

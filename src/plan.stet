@@ -26,6 +26,12 @@ pub fn make_plan(
   // An item only goes to a colleague whose acceptance of it is in the record.
   claim are_agreed(result.moves, old record.requests)
 
+  // It's only retired on an approval that's in the record.
+  claim are_approved(result.warrants, old record.proposals)
+  claim if retire_after is none {
+    result.warrants.is_empty() and record.proposals.size == (old record.proposals).size
+  }
+
   var plan = Plan {}, awaited = Set<(Text, PersonId)>()
   requests_by_group =
     record.requests.filter(request => not request.is_set_aside).group_by(request => request.group)
@@ -39,6 +45,10 @@ pub fn make_plan(
 
   for group, members in items.group_by(item => item.group) {
     invariant are_agreed(plan.moves, old record.requests)
+    invariant are_approved(plan.warrants, old record.proposals)
+    invariant if retire_after is none {
+      plan.warrants.is_empty() and record.proposals.size == past_proposals.size
+    }
 
     requests = requests_by_group.get(group) else []
     prove every request in requests { (old record.requests).has(request) }
@@ -49,16 +59,19 @@ pub fn make_plan(
     var due = Map<PersonId, List<Item>>()
     for item in members {
       invariant are_agreed(plan.moves, old record.requests)
+      invariant are_approved(plan.warrants, old record.proposals)
+      invariant if retire_after is none { plan.warrants.is_empty() and due.is_empty() }
 
       step = succession.next_step(item, line, requests, record.rejected_owners(item.key))
       history = histories.get(item.key) else History {}
+      prove every each in history.proposals { (old record.proposals).has(each) }
       obstacle = record.not_retired.get(item.key)
       fate = retirement.next_step(item, step, history, obstacle, chart.managers, retire_after)
       record.explain(item.key, reason(step, fate))
       match fate {
         :ruled_out(found) => record.not_retired[item.key] = found
         :propose(manager) => due.get_or_insert(manager, []).push(item)
-        :wait_for_proposal(key, _) => awaited_proposals.add(key)
+        :wait_for_proposal(key, _) => if item.requesters.is_empty() { awaited_proposals.add(key) }
         :retire(warrant) => {
           record.begin_retirement(warrant, Clock.now())
           plan.warrants.push(warrant)
@@ -118,6 +131,12 @@ pub fn make_plan(
 
 spec fn are_agreed(moves: [Move], requests: [Request]) -> Bool {
   every move in moves { succession.has_agreed(move.to, move.item, requests) }
+}
+
+spec fn are_approved(warrants: [Warrant], proposals: [Proposal]) -> Bool {
+  every warrant in warrants {
+    any proposal in proposals { retirement.approves(proposal, warrant) }
+  }
 }
 
 fn new_request(colleague: PersonId, group: Str, items: [Item], answer_time: Duration) -> Request {

@@ -14,7 +14,7 @@ pub data Proposal {
 
 // Whether it has a say in what happens to the item. A withdrawal isn't an answer.
 pub fn Proposal.counts_for(self, key: ItemKey) -> Bool {
-  @versions.has(key)
+  @request.items.has(key)
     and not @set_aside.has(key)
     and not @request.is_set_aside
     and @request.status is not :withdrawn

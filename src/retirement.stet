@@ -12,6 +12,7 @@ pub type Warrant {
   pub readonly proposal: Text,  // its key
   pub readonly approver: PersonId,
 }
+  claim @item.requesters.is_empty()
 
 pub type Step =
   | search
@@ -29,6 +30,8 @@ pub fn Step.lets_search_go_on(self) -> Bool { self is :search | :ruled_out(_) | 
 pub data History { requests: List<read Request> = [], proposals: List<read Proposal> = [] }
 
 pub fn histories(requests: [Request], proposals: [Proposal]) -> Map<ItemKey, History> {
+  claim are_drawn_from(result, proposals)
+
   var by_item = Map<ItemKey, History>()
   for request in requests {
     for key, _ in request.items {
@@ -37,12 +40,34 @@ pub fn histories(requests: [Request], proposals: [Proposal]) -> Map<ItemKey, His
   }
 
   for proposal in proposals {
-    for key, _ in proposal.versions {
+    for key, _ in proposal.request.items {
       by_item.get_or_insert(key, History {}).proposals.push(proposal)
     }
   }
 
   by_item
+}
+
+pub spec fn are_drawn_from(by_item: Map<ItemKey, History>, proposals: [Proposal]) -> Bool {
+  every _, history in by_item {
+    every each in history.proposals { proposals.has(each) }
+  }
+}
+
+// The claims' own words for an approval, and for a proposal that still stands. They share nothing
+// with the code, so that a slip there can't change them too.
+pub spec fn approves(proposal: Proposal, warrant: Warrant) -> Bool {
+  proposal.request.status is :accepted
+    and proposal.request.key == warrant.proposal
+    and proposal.request.colleague == warrant.approver
+    and proposal.request.items.has(warrant.item.key)
+    and proposal.versions.get(warrant.item.key) == warrant.item.version
+}
+
+spec fn stands(proposal: Proposal, item: Item) -> Bool {
+  proposal.request.items.has(item.key)
+    and proposal.request.status is not :withdrawn
+    and not (proposal.request.is_set_aside or proposal.set_aside.has(item.key))
 }
 
 // Decides whether an item is on its way to being retired. `search` is what would happen to it
@@ -55,6 +80,40 @@ pub fn next_step(
   managers: [Person],
   retire_after: Int?,
 ) -> Step {
+  // An item is only retired at the very version that was approved.
+  claim if result is :retire(warrant) {
+    warrant.item == item and any each in history.proposals { approves(each, warrant) }
+  }
+
+  // Nothing is proposed or retired without the option, if it has requesters or has been ruled out,
+  // or while anybody is thinking about it.
+  claim if result is :propose(_) | :retire(_) {
+    retire_after is not none
+      and item.requesters.is_empty()
+      and obstacle is none
+      and every each in history.requests { each.status is not :unsent | :waiting(_) }
+      and every each in history.proposals { each.request.status is not :unsent | :waiting(_) }
+  }
+
+  // An acceptance always wins. Otherwise an open proposal holds the item.
+  claim if search is :transfer(_) {
+    result is :search
+  } else if any each in history.proposals { each.request.status is :unsent | :waiting(_) } {
+    result is :wait_for_proposal(_, _)
+  }
+
+  // A proposal goes to an active manager who hasn't had one for this item, and only if all those
+  // who have were silent.
+  claim if result is :propose(id) {
+    any manager in managers { manager.id == id and manager.status is :active }
+      and every each in history.proposals {
+        if stands(each, item) {
+          each.request.status is :unanswered
+            and each.request.colleague.lower_ascii() != id.lower_ascii()
+        }
+      }
+  }
+
   if search is :transfer(_) { return :search }
   if history.proposals.first_where(each => each.request.is_open()) is some(open) {
     return :wait_for_proposal(open.request.key, open.request.colleague)
@@ -83,17 +142,19 @@ fn find_obstacle(item: Item, history: History) -> Obstacle? {
   for proposal in history.proposals {
     if not proposal.counts_for(item.key) { continue }
     if proposal.request.status is :declined { return :declined }
-    if proposal.versions[item.key] != item.version { return :changed }
+    if proposal.versions.get(item.key) != item.version { return :changed }
   }
 
   none
 }
 
 fn find_warrant(item: Item, history: History) -> Warrant? {
+  proved require item.requesters.is_empty()
+
   approval = try history.proposals.first_where(each => {
     each.counts_for(item.key)
       and each.request.status is :accepted
-      and each.versions[item.key] == item.version
+      and each.versions.get(item.key) == item.version
   })
 
   Warrant { item, proposal: approval.request.key, approver: approval.request.colleague }

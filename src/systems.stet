@@ -117,6 +117,20 @@ data RetirementOrder is Json { item: Text, version: Text, from: PersonId }
 
 // The system refuses it if the item is no longer at the version that was approved.
 pub fn System.retire(self, warrant: Warrant, from: PersonId) -> Answer {
+  claim before json.encode<RetirementOrder>(order) {
+    order.item == warrant.item.key.id
+      and order.version == warrant.item.version
+      and order.from == from
+  }
+
+  claim if succeeds and result is :done {
+    last web.Client.post returned response and response.status is 200 | 204
+  }
+
+  claim if succeeds and result is :rejected {
+    any web.Client.post failed e { e.code == "422" }
+  }
+
   order = RetirementOrder { item: warrant.item.key.id, version: warrant.item.version, from }
   @send_order("/retirements", json.encode(order))
 }

@@ -72,6 +72,14 @@ fn log_name(orders: [Order]) -> LogLine {
 
 fn try_order(system: System, leaver: PersonId, order: Order) -> Attempt {
   claim if result is :done(_) and order is :transfer(_) { System.transfer returned :done }
+  claim if result is :done(_) and order is :retire(_) { System.retire returned :done }
+
+  // An acceptance never retires an item, and an approval never transfers it.
+  claim if order is :transfer(_) {
+    System.retire never called
+  } else {
+    System.transfer never called
+  }
 
   answer = {
     match order {
@@ -152,6 +160,10 @@ fn look_up(system: System, key: ItemKey, leaver: PersonId, to: PersonId?) -> Ord
     last System.owner_of(_, id) returned some(holder)
       and id == key.id
       and holder.lower_ascii() == successor.lower_ascii()
+  }
+
+  claim if result == :done and to is none {
+    last System.owner_of(_, id) returned none and id == key.id
   }
 
   found = system.owner_of(key.id) catch e {
