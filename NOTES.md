@@ -1,9 +1,9 @@
 # Notes
 
 ## Open questions
-- **Is a retirement still unconfirmed when its item is listed again at another version?** The ticket only settles one by its owner. But this one can no longer be made, so it's recorded as `overtaken`. Otherwise the summary would say "perhaps retired" of an item that it also reports as left.
-- **Does a manager get a new proposal after a run without `--retire-after` withdrew theirs?** They do, since the withdrawal isn't an answer. I take "the same proposal twice" to be about one that's open or was answered. The alternative is to pass over that manager.
-- **Should a group's second offers wait for its open proposal?** They do, as for an open request, since a decline may add items to them. So one can wait out a manager's silence about other items.
+- **With `--spread`, who is asked when everybody who's left to ask is busy?** The ticket only says to skip them, but giving the item up would break rules 5 and 11. So a busy colleague is asked after all: the one who holds the fewest groups, and of those the first in the usual order. N is therefore not a hard limit. They're asked at once. The alternative is to wait and see whether a refusal gives somebody room.
+- **Does a second offer come before asking somebody who's busy?** It does, since the ticket skips the busy, and those who refused only other items of the group are next in the usual order. So a colleague with room may hear about a group again before a busy one has heard about it at all.
+- **Should an item that turns up later wait for whoever is thinking about its group?** It goes by the usual order, as the ticket says. So if somebody who was skipped has room by then, they're asked, and the group may be split.
 
 ## Rules that must always hold
 1. My account is deleted only after a fresh listing shows that it owns nothing.
@@ -20,6 +20,8 @@
 12. My item is only retired if it has no requesters, and a manager approved a proposal that listed it at that very version.
 13. Approving a retirement never makes me an item's owner, and agreeing to take an item never retires it.
 14. Even after a kill, no manager sees the same proposal twice.
+15. Being busy never costs me a group that I've accepted, or a request that I'm still thinking about.
+16. After a kill, I'm counted as holding the same groups as before it.
 
 ## Other rules
 - The directory needn't show the person as leaving, so a mistyped id that belongs to somebody else suspends them.
@@ -59,6 +61,15 @@
 - An approval counts whether or not the item is still due, and through `--ask-again`. But if the item changed or got a 422, it needs a new one.
 - Once a run without `--retire-after` has saved that it's withdrawing a proposal, any later run finishes that. An answer that came first counts. Such a run offers approved items to colleagues like any others.
 - Refusals and proposals follow an item into another group. If somebody accepted it in its old group, it's only due when it would otherwise be given up.
+- A manager whose proposal was withdrawn may get a new one for the same items.
+- An unconfirmed retirement whose item is listed at another version is recorded as `overtaken`.
 - A retirement's time is when its system confirmed it. If that reply was lost, it's when the last try was planned.
 - A retired item that comes back at the same version is retired again without a new proposal. The record shows that as one retirement.
 - With `--retire-after`, an item that's given up and has requesters has that as its reason for not being retired.
+
+### Spreading
+- Who holds what goes by the record. A request counts from when it's planned, even if the inbox hasn't got it yet, until the run has heard that it was refused or withdrawn.
+- An accepted group counts for good, even if its items have gone, their system rejected the colleague, or the colleague refused more of it. `--ask-again` doesn't change that.
+- A group is known by the name that its request had. An item that moves to another group is offered as part of that one, for which its old holder may be busy.
+- Being skipped doesn't bring an item closer to retirement. It's only "otherwise given up" once the busy colleagues have refused it too.
+- Among busy colleagues too, those who have refused other items of the group come last.
