@@ -70,8 +70,15 @@ spec fn has_turned_down(id: PersonId, item: Item, requests: [Request]) -> Bool {
 }
 
 // Decides what happens to an item next. `line` has the colleagues in the order in which they're
-// asked, and `requests` are those that have been made for the item's group.
-pub fn next_step(item: Item, line: [Person], requests: [Request], rejected: [PersonId]) -> Step {
+// asked, and `requests` are those that have been made for the item's group. Those who are `busy`
+// are skipped while there's anybody else to ask.
+pub fn next_step(
+  item: Item,
+  line: [Person],
+  requests: [Request],
+  rejected: [PersonId],
+  busy: Set<PersonId> = Set(),
+) -> Step {
   // An item goes only to an eligible colleague who accepted a request that listed it.
   claim if result is :transfer(move) {
     move.item == item
@@ -92,16 +99,16 @@ pub fn next_step(item: Item, line: [Person], requests: [Request], rejected: [Per
   }
 
   // A second offer never goes to somebody who has refused this item or still owes an answer, and
-  // only comes when everyone eligible has refused some of the group.
+  // only comes when everyone eligible has refused some of the group, or was skipped as busy.
   claim if result is :second_offer(id) {
     not has_turned_down(id, item, requests) and every each in requests {
       if each.colleague == id { each.status is not :unsent | :waiting(_) }
     }
   }
 
-  claim if result is :second_offer(_) {
+  claim if result is :second_offer(id) {
     every person in line {
-      if could_own(person, item, rejected) {
+      if could_own(person, item, rejected) and (busy.has(id) or not busy.has(person.id)) {
         requests.any(each => each.colleague == person.id and each.status is :declined | :unanswered)
       }
     }
@@ -138,20 +145,36 @@ pub fn next_step(item: Item, line: [Person], requests: [Request], rejected: [Per
     }
   }
 
+  // Being skipped isn't a refusal, so the busy are asked before the item is given up.
+  next_to_ask(item, line, requests, rejected, id => not busy.has(id))
+    else next_to_ask(item, line, requests, rejected, id => busy.has(id))
+    else :nobody_left
+}
+
+// Only looks at those for whom `may_ask` holds.
+fn next_to_ask(
+  item: Item,
+  line: [Person],
+  requests: [Request],
+  rejected: [PersonId],
+  may_ask: fn(PersonId) -> Bool,
+) -> Step? {
   for person in line {
+    if not may_ask(person.id) { continue }
     if is_eligible(person, item, rejected) and not has_refused_group(person.id, requests) {
       return if owes_answer(person.id, requests) { :wait_for(person.id) } else { :ask(person.id) }
     }
   }
 
   for person in line {
+    if not may_ask(person.id) { continue }
     if is_eligible(person, item, rejected) and not has_refused_item(person.id, item, requests) {
       if owes_answer(person.id, requests) { return :wait_for(person.id) }
       return :second_offer(person.id)
     }
   }
 
-  :nobody_left
+  none
 }
 
 // Puts those who have taken part of a group first, so that what turns up later joins the rest.

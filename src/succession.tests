@@ -13,9 +13,9 @@ fn asked(colleague: PersonId, id: Str, status: RequestStatus) -> Request {
 
 fn active(id: PersonId) -> Person { Person { id, status: :active, manager: none } }
 
-fn step(item: Item, requests: [Request], rejected: [PersonId] = []) -> Step {
+fn step(item: Item, requests: [Request], rejected: [PersonId] = [], busy: [PersonId] = []) -> Step {
   line = line_for_group([active("ravi"), active("tess"), active("meg")], requests)
-  next_step(item, line, requests, rejected)
+  next_step(item, line, requests, rejected, Set.of(busy))
 }
 
 test "refusals and silence move the request along the line" {
@@ -88,3 +88,38 @@ test "and so is somebody who's on their way out" {
 }
 
 expect next_step(item("a"), [], [], []) == :nobody_left
+
+test "those who are busy are skipped" {
+  expect step(item("a"), [], busy: ["ravi"]) == :ask("tess")
+  expect step(item("a"), [asked("tess", "a", :declined)], busy: ["ravi"]) == :ask("meg")
+}
+
+test "but they're asked before the item is given up" {
+  refusals = [
+    asked("tess", "a", :declined),
+    asked("ravi", "a", :unanswered),
+    asked("meg", "a", :declined),
+  ]
+  expect step(item("a"), [], busy: ["ravi", "tess", "meg"]) == :ask("ravi")
+  expect step(item("a", requesters: ["ravi", "tess"]), [], busy: ["meg"]) == :ask("meg")
+  expect step(item("a"), refusals[..1], busy: ["ravi", "meg"]) == :ask("ravi")
+  expect step(item("a"), refusals[..2], busy: ["ravi", "meg"]) == :ask("meg")
+  expect step(item("a"), refusals, busy: ["ravi", "meg"]) == :nobody_left
+}
+
+test "a second offer skips the busy too, and is the last thing that they're asked" {
+  requests = [
+    asked("ravi", "b", :declined),
+    asked("meg", "b", :declined),
+    asked("meg", "a", :declined),
+    asked("tess", "a", :declined),
+  ]
+  expect step(item("a"), requests[..2], busy: ["ravi", "tess"]) == :second_offer("meg")
+  expect step(item("a"), requests[..3], busy: ["ravi", "tess"]) == :ask("tess")
+  expect step(item("a"), requests, busy: ["ravi", "tess"]) == :second_offer("ravi")
+}
+
+test "being busy undoes no acceptance, and no open request" {
+  expect step(item("a"), [asked("meg", "a", :accepted)], busy: ["meg"]) is :transfer(_)
+  expect step(item("a"), [asked("meg", "a", :unsent)], busy: ["meg"]) == :wait_for("meg")
+}
