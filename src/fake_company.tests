@@ -169,6 +169,18 @@ pub fn Company.proposed(self) -> List<Text> { @proposals.map((_, message) => mes
 
 fn Message.outline(self) -> Text { "{@to}: {@items.keys().join(" ")}" }
 
+// Answers a colleague's open request for a group, whatever their attitude.
+pub fn Company.answer(edit self, colleague: Str, group: Str, status: Str) {
+  for _, edit message in @messages {
+    if message.to == colleague and message.group == group and message.status == "pending" {
+      message.status = status
+      return
+    }
+  }
+
+  panic("{colleague} has no open request for {group}")
+}
+
 // A colleague agrees to what the request says, so it has to say whose things they are, and what.
 fn Company.is_truthful(self, message: Message) -> Bool {
   message.leaver == "dana"

@@ -127,13 +127,16 @@ data Options {
   ask_again: Bool,                // ask those who declined or didn't answer in earlier runs
   suspend_again: Bool,            // suspend them even if their sign-in was restored
   retire_after: Count?,           // propose retiring an item once N colleagues have refused it
+  spread: Count?,                 // skip colleagues who hold N groups, unless nobody else is left
 }
 
 type Count = Int where it >= 1, "has to be 1 or more"
 
 type Interval = Duration where 0s < it <= 365 * 24h, "has to be over 0s, and at most a year"
 
-Options is cli.Cli { employee as "EMPLOYEE", retire_after as "--retire-after N" }
+Options is cli.Cli {
+  employee as "EMPLOYEE", retire_after as "--retire-after N", spread as "--spread N"
+}
 
 // The ways that a run can fail. Each one holds the message for the user.
 type Failure = bad_setup(Text) | not_suspended(Text) | unfinished(Text) | restored(Text)
@@ -188,7 +191,7 @@ fn hand_over(employee: PersonId, services: Services, options: Options) -> Record
     give_up_after: options.give_up_after,
   }
 
-  var handover = Worker.new(services, pace, options.retire_after, file, so_far)
+  var handover = Worker.new(services, pace, options.retire_after, options.spread, file, so_far)
 
   // The first listing may be slow, and the next run has to know of this suspension.
   if is_first_run { handover.save() }

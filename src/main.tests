@@ -2758,3 +2758,167 @@ test "through kills and changes, nobody sees an item twice, and none is given up
     }
   })
 }
+
+// ## Spreading the groups
+
+const spreading = "dana --answer-within 1h --poll-every 10m --spread 1"
+const one_each: List<Text> = ["ravi: docs/3", "omar: docs/2", "tess: docs/1"]
+
+// Omar reports to Dana too, after Ravi. She has a document in each group, listed in this order.
+fn set_up_team(groups: [Str] = ["gamma", "beta", "alpha"]) {
+  Peers.staff.push(Employee { id: "omar", manager: "dana" })
+  for n, group in groups {
+    Peers.things.push(Thing { system: "docs", id: "{n + 1}", group })
+  }
+}
+
+// Returns once the first requests are open. For half an hour, only `Peers.answer` answers them.
+fn start_asking(arguments: Str = spreading) -> HostProcess {
+  Peers.thinking_time = 30m
+  process = start_command(arguments)
+  wait(1s)
+  process
+}
+
+// The summary of a run that finished, with these lines of transfers.
+fn handed_over(lines: [Str]) -> Text {
+  listed = lines.map(line => "  {line}\n").join("")
+  "Sign-in is suspended for dana.\nHanded over:\n{listed}Accounts closed: docs, jobs, spend\n"
+}
+
+test "--spread takes a whole number, 1 or more" {
+  with_company(main, () => {
+    run = run_command("dana --spread {each("0", "1.5", "-1", "48h", "two", "")}")
+    expect run.exit_code == 2 and run.stdout == "" and run.stderr.contains("spread")
+    expect not Peers.is_suspended("dana")
+  })
+}
+
+test "--spread doesn't get round a mistake in the setup" {
+  with_company(main, () => {
+    (arguments, missing, problem) = each(
+      ("dana --spread 1", "company.json", "company.json"),
+      ("--spread 30 --retire-after 2 --ask-again dana", "tokens/inbox", "token"),
+    )
+    remove_file(missing)
+    run = run_command(arguments)
+    expect run.exit_code == 2 and run.stdout == "" and run.stderr.contains(problem)
+  })
+}
+
+test "the groups are shared out by name, before anyone has answered" {
+  with_company(main, () => {
+    set_up_team()
+    process = start_asking("dana --spread 1")
+    expect Peers.asked().sorted() == one_each.sorted()
+    expect process.wait_for_exit(1h) == 0 and process.stdout() == """
+      Sign-in is suspended for dana.
+      Handed over:
+        alpha: 1 item to ravi
+        beta: 1 item to omar
+        gamma: 1 item to tess
+      Accounts closed: docs, jobs, spend
+
+      """
+  })
+}
+
+test "each colleague gets as many as the option says" {
+  with_company(main, () => {
+    set_up_team()
+    run = finish("dana --spread 2")
+    expect run.exit_code == 0 and Peers.owners() == ["1:omar", "2:ravi", "3:ravi"]
+  })
+}
+
+test "without it the first gets them all, in the order of the listing" {
+  with_company(main, () => {
+    set_up_team()
+    expect finish("dana").exit_code == 0 and Peers.owners() == ["1:ravi", "2:ravi", "3:ravi"]
+    saved = saved_record()
+    expect [0, 1, 2].map(at => saved.at("requests").item(at).at("group").text())
+      == ["gamma", "beta", "alpha"]
+  })
+}
+
+test "names are compared by their bytes" {
+  with_company(main, () => {
+    set_up_team(["é", "a9", "z", "a10", "B"])
+    expect finish(spreading).exit_code == 0
+    expect Peers.owners() == ["1:vic", "2:tess", "3:meg", "4:omar", "5:ravi"]
+  })
+}
+
+test "a refused group skips the busy, and whoever refused it has room again" {
+  with_company(main, () => {
+    set_up_team()
+    process = start_asking()
+    Peers.answer("ravi", "alpha", "declined")
+    wait(10m)
+    expect Peers.asked()[3..] == ["meg: docs/3"]
+
+    Peers.answer("omar", "beta", "declined")
+    expect process.wait_for_exit(2h) == 0 and Peers.asked()[4..] == ["ravi: docs/2"]
+    expect Peers.owners() == ["1:tess", "2:ravi", "3:meg"]
+  })
+}
+
+test "a colleague who's leaving gets no share" {
+  with_company(main, () => {
+    set_up_team()
+    Peers.set_status("ravi", "leaving")
+    expect finish(spreading).exit_code == 0 and Peers.owners() == ["1:meg", "2:tess", "3:omar"]
+  })
+}
+
+test "what turns up later goes to the colleague who holds its group" {
+  with_company(main, () => {
+    set_up_team()
+    Peers.things.push(Thing {
+      system: "jobs",
+      id: "j",
+      kind: "job",
+      group: "alpha",
+      uncovered_by: "3",
+    })
+
+    run = finish(spreading)
+    expect run.exit_code == 0 and Peers.asked()[3..] == ["ravi: jobs/j"]
+    expect run.stdout
+      == handed_over(["alpha: 2 items to ravi", "beta: 1 item to omar", "gamma: 1 item to tess"])
+  })
+}
+
+test "a killed run's requests count in the next, even if they were never confirmed" {
+  with_company(main, () => {
+    set_up_team()
+    if each(true, false) { set_peer_behavior("inbox", Behavior { delay: 20s }) }
+    kill_all([start_asking()])
+    expect Peers.asked().size == 3
+
+    set_peer_behavior("inbox", Behavior {})
+    Peers.things.push(Thing { system: "docs", id: "4", group: "delta" })
+    expect finish(spreading).exit_code == 0 and Peers.asked()[3..] == ["meg: docs/4"]
+    expect Peers.owners() == ["1:tess", "2:omar", "3:ravi", "4:meg"]
+  })
+}
+
+test "no open request is withdrawn to even things out" {
+  with_company(main, () => {
+    set_up_team()
+    kill_all([start_asking(hurried)])
+    expect finish(spreading).exit_code == 0 and Peers.owners() == ["1:ravi", "2:ravi", "3:ravi"]
+    expect Peers.messages.values().map(each => each.status) == ["accepted", "accepted", "accepted"]
+  })
+}
+
+test "being skipped doesn't count toward retiring an item" {
+  with_company(main, () => {
+    set_up_team(["beta", "alpha"])
+    for colleague in ["omar", "tess"] { Peers.attitudes[colleague] = :declines }
+    run = finish("{spreading} --retire-after 2")
+    expect run.exit_code == 0 and run.stdout.contains("  beta: 1 item, approved by meg\n")
+    expect recipients(Peers.messages, "1") == ["omar", "tess"]
+    expect Peers.proposed() == ["meg: docs/1"] and Peers.owners() == ["1:retired", "2:ravi"]
+  })
+}

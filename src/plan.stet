@@ -8,6 +8,7 @@ import ./record { Record }
 import ./requests { Request }
 import ./retirement { History, Warrant }
 import ./succession { Move, Step }
+import ./workload { Workload }
 
 pub data Plan {
   moves: List<Move> = [],
@@ -22,6 +23,7 @@ pub fn make_plan(
   chart: Chart,
   answer_time: Duration,
   retire_after: Int?,
+  spread: Int?,
 ) -> Plan {
   // An item only goes to a colleague whose acceptance of it is in the record.
   claim are_agreed(result.moves, old record.requests)
@@ -43,7 +45,11 @@ pub fn make_plan(
     if proposal.request.is_open() { proposing.add(proposal.request.group) }
   }
 
-  for group, members in items.group_by(item => item.group) {
+  // When groups compete for colleagues, their names decide, and not the order of the listings.
+  items_by_group = items.group_by(item => item.group)
+  groups = if spread is none { items_by_group.keys() } else { items_by_group.keys().sorted() }
+  var load = Workload(record.requests)
+  for group in groups {
     invariant are_agreed(plan.moves, old record.requests)
     invariant are_approved(plan.warrants, old record.proposals)
     invariant if retire_after is none {
@@ -52,17 +58,19 @@ pub fn make_plan(
 
     requests = requests_by_group.get(group) else []
     prove every request in requests { (old record.requests).has(request) }
-    line = succession.line_for_group(chart.colleagues, requests)
+    busy = load.busy_for(group, spread)
+    var line = succession.line_for_group(chart.colleagues, requests)
+    load.put_busy_last(edit line, busy)
 
     // A group normally makes one request. It makes more if the next colleague can't take all of it.
     var offers = Map<PersonId, List<Item>>(), second_offers = Map<PersonId, List<Item>>()
     var due = Map<PersonId, List<Item>>()
-    for item in members {
+    for item in items_by_group[group] {
       invariant are_agreed(plan.moves, old record.requests)
       invariant are_approved(plan.warrants, old record.proposals)
       invariant if retire_after is none { plan.warrants.is_empty() and due.is_empty() }
 
-      step = succession.next_step(item, line, requests, record.rejected_owners(item.key))
+      step = succession.next_step(item, line, requests, record.rejected_owners(item.key), busy)
       history = histories.get(item.key) else History {}
       prove every each in history.proposals { (old record.proposals).has(each) }
       obstacle = record.not_retired.get(item.key)
@@ -110,7 +118,9 @@ pub fn make_plan(
     }
 
     for colleague, offered in offers {
-      record.requests.push(new_request(colleague, group, offered, answer_time))
+      request = new_request(colleague, group, offered, answer_time)
+      load.note(request)
+      record.requests.push(request)
       awaited.add((group, colleague))
     }
   }

@@ -29,6 +29,7 @@ pub type Worker {
   services: Services,
   pace: Pace,
   retire_after: Int?,  // refusals. With none, nothing is proposed or retired.
+  spread: Int?,        // the groups that make a colleague busy. With none, nobody is.
   file: RecordFile,
   pub readonly record: Record,
   mover: Mover = Mover.new(),
@@ -39,12 +40,13 @@ pub fn Worker.new(
   take services: Services,
   pace: Pace,
   retire_after: Int?,
+  spread: Int?,
   take file: RecordFile,
   take record: Record,
 ) -> Worker {
   for system in services.systems { record.expect_account(system.name) }
   record.sign_in = :suspended
-  Worker { services, pace, retire_after, file, record }
+  Worker { services, pace, retire_after, spread, file, record }
 }
 
 pub fn Worker.run(edit self) {
@@ -185,7 +187,14 @@ fn Worker.make_plan(edit self, edit round: Round) -> Plan {
   {
     @services.directory.confirm_suspension(@record.employee)
     chart = if inventory.items.is_empty() { Chart {} } else { @chart() }
-    next = plan.make_plan(edit @record, inventory.items, chart, @pace.answer_time, @retire_after)
+    next = plan.make_plan(
+      edit @record,
+      inventory.items,
+      chart,
+      @pace.answer_time,
+      @retire_after,
+      @spread,
+    )
   } catch error.Error(e) {
     problem = "couldn't read the organization chart: {e.operator_message()}"
     Log.line("{unquoted_line(problem)}")
