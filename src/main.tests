@@ -1965,29 +1965,32 @@ data Member {
   is_minded_by: [Bool; 4],
 }
 
+fn set_up_members(members: [Member], is_silent: [Bool]) {
+  for n, member in members {
+    Peers.things.push(Thing {
+      system: "docs",
+      id: "{n}",
+      requesters: if member.requester is some(colleague) { [colleague.name] } else { [] },
+      barred: if member.barred is some(colleague) { [colleague.name] } else { [] },
+      uncovered_by: if member.is_behind_first and n > 0 { "0" } else { none },
+    })
+  }
+
+  for at, colleague in Colleague.all {
+    Peers.attitudes[colleague.name] = if is_silent[at] { :ignores } else { :declines }
+    Peers.minds_only[colleague.name] = []
+    for n, member in members {
+      if member.is_minded_by[at] { Peers.minds_only[colleague.name].push("{n}") }
+    }
+  }
+}
+
 test "an item is only given up when each eligible colleague has refused that very item" (
   members: [Member; 5],
   is_silent: [Bool; 4],
 ) {
   with_company(main, () => {
-    for n, member in members {
-      Peers.things.push(Thing {
-        system: "docs",
-        id: "{n}",
-        requesters: if member.requester is some(colleague) { [colleague.name] } else { [] },
-        barred: if member.barred is some(colleague) { [colleague.name] } else { [] },
-        uncovered_by: if member.is_behind_first and n > 0 { "0" } else { none },
-      })
-    }
-
-    for at, colleague in Colleague.all {
-      Peers.attitudes[colleague.name] = if is_silent[at] { :ignores } else { :declines }
-      Peers.minds_only[colleague.name] = []
-      for n, member in members {
-        if member.is_minded_by[at] { Peers.minds_only[colleague.name].push("{n}") }
-      }
-    }
-
+    set_up_members(members, is_silent)
     run = finish("dana --answer-within 20m --poll-every 10m")
     things = copy Peers.things
     messages = Peers.messages.values()
@@ -2920,5 +2923,215 @@ test "being skipped doesn't count toward retiring an item" {
     expect run.exit_code == 0 and run.stdout.contains("  beta: 1 item, approved by meg\n")
     expect recipients(Peers.messages, "1") == ["omar", "tess"]
     expect Peers.proposed() == ["meg: docs/1"] and Peers.owners() == ["1:retired", "2:ravi"]
+  })
+}
+
+test "when everybody is busy, those who hold the fewest groups are asked after all" {
+  with_company(main, () => {
+    set_up_team(["a", "b", "c", "d", "e", "f", "g"])
+    process = start_asking("{spreading}{each("", " --retire-after 1")}")
+    expect Peers.asked().size == 7
+    expect process.wait_for_exit(1h) == 0 and Peers.proposed().is_empty()
+    expect Peers.owners() == ["1:ravi", "2:omar", "3:tess", "4:meg", "5:vic", "6:ravi", "7:omar"]
+  })
+}
+
+test "an item that only a busy colleague can or will take isn't given up" {
+  with_company(main, () => {
+    set_up_team(["alpha", "beta"])
+    others: List<Text> = ["omar", "tess", "meg", "vic"]
+    if each(true, false) {
+      Peers.things[1].requesters = others
+    } else {
+      for colleague in others { Peers.attitudes[colleague] = :declines }
+    }
+
+    expect finish(spreading).exit_code == 0 and Peers.owners() == ["1:ravi", "2:ravi"]
+  })
+}
+
+test "a group that was handed over in an earlier run still counts, however its holder is spelled" {
+  with_company(main, () => {
+    Peers.ignores_case = true
+    set_up_team(["alpha"])
+    expect finish().exit_code == 0
+
+    Peers.accounts.add("docs")
+    Peers.things.push(Thing { system: "docs", id: "2", group: "beta" })
+    Peers.capitals = List.filled(100, each(true, false))
+    expect finish("{spreading}{each("", " --ask-again")}").exit_code == 0
+    expect Peers.owners() == ["1:ravi", "2:omar"]
+  })
+}
+
+test "a proposal doesn't make its manager busy, whether it's open or approved" {
+  with_company(main, () => {
+    set_up_drafts()
+    kill_all([start_proposing()])
+    Peers.attitudes["meg"] = :accepts
+    if each(true, false) {
+      Peers.verdicts["meg"] = :accepts
+      expect finish(retiring).exit_code == 0
+      Peers.accounts.add("spend")
+    }
+
+    Peers.things.push(expenses(["ravi", "tess"]))
+    kill_all([start_asking("{retiring} --spread 1")])
+    expect Peers.asked() == drafts_declined + ["meg: spend/e"]
+  })
+}
+
+test "a later item goes by the usual order, and its group's open request stays open" {
+  with_company(main, () => {
+    set_up_team(["alpha", "beta"])
+    process = start_asking()
+    Peers.things.push(Thing { system: "docs", id: "3", group: "beta" })
+    Peers.answer("ravi", "alpha", "declined")
+    expect process.wait_for_exit(2h) == 0 and Peers.owners() == ["1:tess", "2:omar", "3:ravi"]
+    expect Peers.asked().size == 4
+  })
+}
+
+test "whatever fails, running it again shares the groups out in the same way" {
+  set_time_limit(120s)
+  with_company(main, () => {
+    set_up_team(["beta", "alpha"])
+    command = "{impatient} --spread 1"
+    if each(true, false) {
+      _ = simulate(only: [:crash, :power_loss, :error], () => run_command(command))
+    } else {
+      _ = simulate(except: [:crash, :power_loss, :error], () => run_command(command))
+    }
+
+    run = finish(command)
+    expect run.exit_code == 0
+    expect run.stdout == handed_over(["alpha: 1 item to ravi", "beta: 1 item to omar"])
+    expect Peers.asked().sorted() == ["omar: docs/1", "ravi: docs/2"]
+  })
+}
+
+// ## A model of spreading
+
+type Share = Int where 1 <= it <= 3
+type Pick = Int where 0 <= it <= 9
+
+// A group with one item. Its id is also the group's name.
+data Lot { id: Text, requester: Colleague? }
+
+data Offer { to: Colleague, lot: Text, status: Text = "pending" }
+
+data Ledger { lots: List<Lot> = [], offers: List<Offer> = [], spread: Share? }
+
+fn Ledger.held_by(self, colleague: Colleague) -> Int {
+  @offers.count(offer => offer.to == colleague and offer.status != "declined")
+}
+
+// Makes a request for each group that needs one.
+fn Ledger.ask(edit self) {
+  for lot in @lots.sorted_by(lot => lot.id) {
+    if @offers.any(offer => offer.lot == lot.id and offer.status != "declined") { continue }
+    left = Colleague.all.filter(colleague => {
+      lot.requester != colleague
+        and not @offers.any(offer => offer.lot == lot.id and offer.to == colleague)
+    })
+
+    with_room = left.filter(each => @spread is not some(limit) or @held_by(each) < limit)
+    to = (with_room.first() else left.min_by(each => @held_by(each))) else continue
+    @offers.push(Offer { to, lot: lot.id })
+  }
+}
+
+// The ids don't come in the order of their names.
+fn Ledger.add_lot(edit self, pick: Pick, requester: Colleague?) {
+  id = "{pick}-{@lots.size}"
+  @lots.push(Lot { id, requester })
+  requesters: List<Text> = if requester is some(colleague) { [colleague.name] } else { [] }
+  Peers.things.push(Thing { system: "docs", id, group: id, requesters })
+  Peers.accounts.add("docs")
+}
+
+fn Ledger.start(self) -> HostProcess {
+  start_command(if @spread is some(limit) { "dana --spread {limit}" } else { "dana" })
+}
+
+fn Ledger.expect_same_requests(edit self) {
+  @ask()
+  expect Peers.messages.values().map(each => "{each.group} {each.to} {each.status}").sorted()
+    == @offers.map(each => "{each.lot} {each.to.name} {each.status}").sorted()
+}
+
+type Turn = accept(Pick) | decline(Pick) | restart(Share?) | restart_with_lot(Pick, Colleague?)
+
+type Turns = List<Turn> where it.size <= 12
+
+test "through answers and kills, each request goes where the model says, and none is withdrawn" (
+  lots: [(Pick, Colleague?); 5],
+  spread: Share,
+  turns: Turns,
+) {
+  with_company(main, () => {
+    for colleague in Colleague.all { Peers.attitudes[colleague.name] = :ignores }
+    var ledger = Ledger { spread }
+    for (pick, requester) in lots { ledger.add_lot(pick, requester) }
+    var process = ledger.start()
+    wait(1s)
+    ledger.expect_same_requests()
+    for turn in turns {
+      match turn {
+        :accept(pick) | :decline(pick) => {
+          open = ledger.offers.filter(offer => offer.status == "pending")
+          if open.is_empty() { continue }
+          chosen = open[pick % open.size]
+          status = if turn is :accept(_) { "accepted" } else { "declined" }
+          Peers.answer(chosen.to.name, chosen.lot, status)
+          for edit offer in ledger.offers {
+            if offer == chosen { offer.status = status }
+          }
+        }
+        :restart(_) | :restart_with_lot(_, _) => {
+          kill_all([process])
+          if turn is :restart(limit) { ledger.spread = limit }
+          if turn is :restart_with_lot(pick, requester) { ledger.add_lot(pick, requester) }
+          process = ledger.start()
+        }
+      }
+
+      wait(70s)
+      ledger.expect_same_requests()
+    }
+
+    kill_all([process])
+    expect Peers.owners() == ledger.lots.map(lot => {
+      taken = ledger.offers.first_where(offer => offer.lot == lot.id and offer.status == "accepted")
+      "{lot.id}:{taken?.to.name else "dana"}"
+    })
+  })
+}
+
+// Here the groups have several items, so there are split groups, later items and second offers.
+test "however busy they are, an item is only given up when each eligible colleague has refused it" (
+  members: [(Member, Share); 6],
+  is_silent: [Bool; 4],
+) {
+  with_company(main, () => {
+    set_up_members(members.map(each => each.0), is_silent)
+    for n, (_, group) in members { Peers.things[n].group = "group {group}" }
+    run = finish("dana --answer-within 20m --poll-every 10m --spread 1")
+    things = copy Peers.things
+    messages = Peers.messages.values()
+    expect run.exit_code == if things.any(thing => thing.owner == "dana") { 1 } else { 0 }
+    expect_nobody_asked_twice()
+    expect messages.all(each => (each.withdrawn_at else each.answer_by) >= each.answer_by)
+    for thing in things {
+      offers = messages.filter(message => message.lists(thing.id))
+      takers = offers.filter(each => each.status == "accepted" and not thing.barred.has(each.to))
+      expect takers.map(each => each.to) == if thing.owner == "dana" { [] } else { [thing.owner] }
+      is_hidden = things.any(cover => thing.uncovered_by == cover.id and cover.owner == "dana")
+      if thing.owner != "dana" or is_hidden { continue }
+      for colleague in Colleague.all {
+        expect (thing.requesters + thing.barred).has(colleague.name)
+          or has_refused_one(colleague.name, offers)
+      }
+    }
   })
 }
