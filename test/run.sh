@@ -3,6 +3,7 @@
 set -eu
 
 "$PROGRAM" --help | grep -q 'usage: handover'
+"$PROGRAM" --help | grep -q -e '--spread N'
 
 code=0
 "$PROGRAM" dana 2> err || code=$?
