@@ -45,6 +45,8 @@ pub fn RecordFile.load(self, employee: PersonId) -> Record? {
     any io.read failed e { e.reason is :missing }
   }
 
+  claim if succeeds and result is some(found) { found.employee == employee }
+
   saved = io.read(@path) catch io.Error { reason: :missing, .. } { return none }
   record = json.decode_saved<Record>(saved)
   if not people.is_same_id(record.employee, employee) {

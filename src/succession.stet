@@ -69,6 +69,14 @@ spec fn has_turned_down(id: PersonId, item: Item, requests: [Request]) -> Bool {
   }
 }
 
+spec fn is_thinking_about(id: PersonId, item: Item, requests: [Request]) -> Bool {
+  any request in requests {
+    request.colleague == id
+      and request.status is :unsent | :waiting(_)
+      and request.items.has(item.key)
+  }
+}
+
 // Decides what happens to an item next. `line` has the colleagues in the order in which they're
 // asked, and `requests` are those that have been made for the item's group. Those who are `busy`
 // are skipped while there's anybody else to ask.
@@ -130,6 +138,23 @@ pub fn next_step(
   claim every person in line {
     if could_own(person, item, rejected) and has_agreed(person.id, item, requests) {
       result is :transfer(_)
+    }
+  }
+
+  // Whoever is busy, an item that an eligible colleague is thinking about is offered to nobody
+  // else. Unless it has been accepted, it waits for somebody who has it in an open request.
+  claim every person in line {
+    if could_own(person, item, rejected) and is_thinking_about(person.id, item, requests) {
+      result is :transfer(_) or (result is :wait_for(id) and is_thinking_about(id, item, requests))
+    }
+  }
+
+  // Somebody who's busy is only asked once everyone eligible who has room has refused this item.
+  claim if result is :ask(id) | :second_offer(id) and busy.has(id) {
+    every person in line {
+      if could_own(person, item, rejected) and not busy.has(person.id) {
+        has_turned_down(person.id, item, requests)
+      }
     }
   }
 

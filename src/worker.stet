@@ -44,6 +44,9 @@ pub fn Worker.new(
   take file: RecordFile,
   take record: Record,
 ) -> Worker {
+  claim result.retire_after == retire_after
+  claim result.record.employee == (old record).employee
+
   for system in services.systems { record.expect_account(system.name) }
   record.sign_in = :suspended
   Worker { services, pace, retire_after, spread, file, record }
@@ -53,6 +56,11 @@ pub fn Worker.run(edit self) {
   // The record only ends with sign-in as suspended if that was the directory's last word.
   claim if succeeds and @record.sign_in is :suspended {
     last Worker.look_at_sign_in returned :suspended
+  }
+
+  // It only retires the leaver's items, and only if it was told to.
+  claim before System.retire(_, _, from) {
+    from == old @record.employee and old @retire_after is not none
   }
 
   sign_in = {
