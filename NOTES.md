@@ -33,7 +33,7 @@
 - A group is offered whole, less any items for which the colleague isn't eligible. Those go on to the next colleague at once.
 - Items with no group make one group for each system.
 - Items that turn up later need a request of their own. It goes first to whoever has taken part of the group.
-- A refusal or silence puts that colleague last for the rest of the group, including later items, but doesn't undo an earlier acceptance.
+- A refusal or silence puts that colleague last for the rest of the group, including later items, but doesn't undo an earlier acceptance. With `--spread`, those who are busy come after them.
 - Before an item is given up, it's offered to each eligible colleague who has refused only other items of its group, in the usual order. These second offers are made one at a time in each group, when it has no other request or proposal open, so that one request holds all such items.
 - The time to answer starts with the try at sending that the inbox confirms. If an earlier try got through, the colleague sees an earlier `answer_by`, and never a later one. A request keeps the `--answer-within` of the run that made it.
 - A colleague whom the inbox can't reach counts as silent. So does one whose request gets a 404 or a 410 when it's withdrawn at its deadline, even if that was a proxy's mistake.
