@@ -38,3 +38,52 @@ README.md or NOTES.md names each of these gaps, so they aren't counted as bugs, 
 - 400 random companies, with requesters, uncovered items, rejections, silence, 500s before and after a call took effect, kills, `--spread` and `--retire-after`. The record matched the systems, nobody was asked twice or given what they hadn't accepted, and nothing was given up too soon. Nobody's status changed during these.
 - Good and bad values of `--spread`; item ids and cursors with slashes, URL characters or 9,000 bytes; groups with control characters; redirects at a transfer and a deletion; a system named twice; a record that's cut short, empty or a link; and two runs at once. Two odd inputs fail safely: a leaver whose id has a slash is suspended but can't have a record (exit code 4), and `"next": ""` is taken for a cursor, not the last page.
 - 100,000 items in 40 systems and 26 groups, which all 16 colleagues declined, took 22 s and 860 MB. A second run read the 91 MB record and retired them all, in 28 s and 1.1 GB.
+
+## 2027-01-07, a second review, at e65b961
+Two more bugs were found. Neither loses an item. The code hasn't changed since the first review, so its two bugs are still open. The company and the way of trying things are as above.
+
+### Bug 3: the summary and the record say that the leaver still owns what was just transferred or retired
+**Input.** `handover dana`. Dana owns the documents `a` in alpha and `b` in beta. Ravi accepts alpha, and is still thinking about beta. Dana's sign-in is restored while `a` is being transferred.
+
+**The right answer.** Exit code 5, with `docs: it still owns 1 item`, which is `b`. The run knows that `a` has gone, and "the record tells the truth" (rule 6). Somebody who's staying needs this list to learn what they still have.
+
+**What it did.** It reported `a` both ways, and the record has it in `items_left`:
+
+    Handed over:
+      alpha: 1 item to ravi
+    Accounts that couldn't be safely closed:
+      docs: it still owns 2 items
+        document a (A): the handover was stopped
+        document b (B): the handover was stopped
+
+That's the only place where the summary names single items. It also shows in these ways:
+- **With retirements.** With `--retire-after 1`, 800 documents in alpha that Ravi declined and Meg approved, and beta still open, it said `it still owns 801 items`. It listed each retired document with `the handover was stopped`. Dana owned one. Running it again exits with 5 and leaves that record as it is.
+- **With no restored sign-in.** Docs confirms a retirement, and then answers 503 to everything. The summary has the item under `Retired:`, and also as `meg approved its retirement, but it's still listed`, though no listing has shown it since.
+
+### Bug 4: `--ask-again` doesn't get a new proposal for an approved item that has since changed
+**Input.** Every colleague declines, and Meg approves every proposal.
+1. Run `handover dana --retire-after 1`. The document gains a requester as Meg approves, so the run rightly gives it up, `because it has requesters`.
+2. Take the requester off, which gives it a new version.
+3. Run `handover dana --retire-after 1 --ask-again`.
+
+**The right answer.** Meg gets a new proposal, the document is retired, and the exit code is 0. README.md says that `--ask-again` "lets items be proposed again", and that a changed item "isn't proposed again until `--ask-again`". Here the option came after the change.
+
+**What it did.** It asked all five colleagues again, which could take ten days, and proposed nothing. It ended with `it wasn't retired because it changed after it was proposed`, left every account open and exited with 1. The very same command, run once more, proposed the document and retired it.
+
+It needs no requesters. The same happens if the document is edited after the first run gave up on a system that answered its retirement with 500, or after a run without `--retire-after` collected the approval. But if a run with `--retire-after` and no `--ask-again` comes between the edit and step 3, then step 3 works.
+
+### For the owner to decide
+README.md or NOTES.md allows each of these, but they could hurt.
+- **Should a restored sign-in stop the retirements that are already planned?** They may go on for 5 minutes. Dana's was restored at the first of 800, and all 800 were retired over the next 10 s before the run noticed. In the same way, Ravi was suspended at the first of 800 transfers and got them all, with exit code 0.
+- **Should running the same `--ask-again` command after a kill ask everybody once more?** It does, since the killed run counts as an earlier one. Ravi had declined in that run, and got the same request again. Meg had declined its proposal, and got that again too. Rules 7 and 14 make no exception for this, and README.md doesn't say to leave the option off when going on.
+- **Should somebody who never saw a request count toward `--retire-after`?** The inbox answered 422 for Ravi and Omar, and `--retire-after 2` retired a document that no colleague had been shown. Tess would have taken it. With `--retire-after 1`, an inbox that failed from just after Ravi's request until past his deadline had the same result.
+- **Should a run undo what a person has put back?** A retired document was restored at the same version while another group was open, and the run retired it again. One that Ravi handed back was transferred to him again, unasked. The summary mentions neither.
+- **Should an account that somebody else deleted with items in it count as closed?** One run gave up on a document, and the docs account was then deleted by hand. The next said `Accounts closed: docs, jobs, spend`, exited with 0, and dropped the document from the record's `items_left` without a word.
+- **Should deleting accounts need the directory to have shown the person as `leaving`?** NOTES.md says that a mistyped id suspends somebody else. It also deletes their accounts if they own nothing, which took under a second for an `active` person.
+
+### What else was tried
+- 500 random companies, of five runs each, in which people's status and managers changed during the runs, and items arrived, vanished, were edited, or changed groups or requesters. They had kills and 500s, and each run had its own `--spread`, `--retire-after` and `--ask-again`. Nothing panicked or hung. Every transfer had been accepted, every retirement was approved at its version, the record had exactly those that were made, and no request was left open. These checks wouldn't have seen bug 1.
+- Services that speak HTTP/1.0, send no length, close connections without saying so, drop a DELETE's connection, or limit transfers with 429; addresses with a last slash or a query; unknown fields, and a title cut inside an emoji; people's ids with `\`, `@`, `+`, `|`, spaces or accents; and system names that differ only in case.
+- SIGTERM, SIGINT and SIGHUP; a standard error that's closed or full; and a records folder that's a link, or is moved during a run (exit code 4, before any transfer).
+- Some things fail safely. One teammate with an unknown status, or `"manager": ""` at the top of the chart, stops every request. A token that's replaced during a run isn't read again, so the run only gives up after its open requests' deadlines. A token that's a link out of its folder exits with 2.
+- 20,000 groups, each declined, proposed and retired, took 19 s of user time. 10,000 items that 100 colleagues declined in turn took 44 s and 500 MB. A chain of 500 uncovered items, and 300 slow systems, took 2 s or less.
