@@ -69,6 +69,8 @@ pub shared type Company {
   pub proposals: Map<Text, Message> = Map(),
   pub verdicts: Map<Text, Attitude> = Map(),  // on proposals. Every other manager approves.
   pub fails_to_withdraw: Bool = false,  // It answers that the request is still pending.
+  pub withdrawal_status: Int? = none,  // It carries a withdrawal out, but answers with this.
+  pub withdrawal_delay: Duration = 0s,  // between carrying one out and answering
   pub puts_off_deletion: Int? = none,  // It answers with this status, and keeps the account.
   pub ignores_case: Bool = false,  // The services take ids in capitals too.
   pub capitals: List<Bool> = [],  // whether each of the directory's next replies has them so
@@ -260,6 +262,14 @@ fn Company.respond_as_inbox(edit self, request: PeerRequest) -> FakeResponse {
   }
 
   body = json.object().put("status", message.status).finish()
+  if method == "POST" {
+    return FakeResponse {
+      status: @withdrawal_status else 200,
+      body,
+      delay_ms: @withdrawal_delay.ms(),
+    }
+  }
+
   FakeResponse { status: if is_new { 201 } else { 200 }, body }
 }
 

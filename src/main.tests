@@ -3135,3 +3135,87 @@ test "however busy they are, an item is only given up when each eligible colleag
     }
   })
 }
+
+// ## Requests and proposals that are taken back
+
+// Kills a run once the inbox has carried out its withdrawals, and before it has replied.
+fn kill_at_withdrawal(arguments: Str) {
+  Peers.withdrawal_delay = 20s
+  kill_all([start_asking(arguments)])
+  Peers.withdrawal_delay = 0s
+}
+
+// Ravi is suspended while he's thinking, so Omar is asked, and Ravi's request is withdrawn.
+fn lose_a_withdrawal() {
+  set_up_team(["alpha"])
+  kill_all([start_asking("dana --retire-after 2")])
+  Peers.set_status("ravi", "suspended")
+  kill_at_withdrawal("dana --retire-after 2")
+  expect Peers.messages.values().map(each => "{each.to} {each.status}")
+    == ["ravi withdrawn", "omar pending"]
+}
+
+test "a request that was taken back isn't silence after a kill, even past its deadline" {
+  with_company(main, () => {
+    lose_a_withdrawal()
+    Peers.set_status("ravi", "active")
+    Peers.answer("omar", "alpha", "declined")
+    wait(each(1s, 49h))
+    run = finish("dana --retire-after 2")
+    expect run.exit_code == 0 and run.stdout == handed_over(["alpha: 1 item to ravi"])
+    expect recipients(Peers.messages, "1") == ["ravi", "omar", "ravi"]
+    expect Peers.proposed().is_empty()
+  })
+}
+
+test "nor is it while a system can't be listed" {
+  with_company(main, () => {
+    lose_a_withdrawal()
+    Peers.set_status("ravi", "leaving")
+    Peers.answer("omar", "alpha", "declined")
+    set_peer("jobs", :status(503))
+    process = start_asking("dana --retire-after 2")
+    set_peer("jobs", :ok)
+    expect process.wait_for_exit(1h) == 0
+    expect process.stdout() == handed_over(["alpha: 1 item to tess"])
+  })
+}
+
+test "nor is it if the inbox answers each try at the withdrawal with 504" {
+  with_company(main, () => {
+    set_up_team(["alpha", "beta"])
+    for colleague in ["omar", "tess", "meg", "vic"] { Peers.attitudes[colleague] = :declines }
+    Peers.withdrawal_status = 504
+    set_peer_behavior("docs", Behavior { path: "/transfers", delay: 20s })
+    process = start_asking("dana")
+    Peers.answer("ravi", "beta", "accepted")
+    wait(70s)
+    expect Peers.owners() == ["1:dana", "2:ravi"]
+
+    Peers.set_status("ravi", "suspended")
+    wait(5m)
+    expect Peers.messages.any((_, each) => each.to == "ravi" and each.status == "withdrawn")
+
+    Peers.set_status("ravi", "active")
+    expect process.wait_for_exit(3h) == 0
+    expect process.stdout() == handed_over(["alpha: 1 item to ravi", "beta: 1 item to ravi"])
+    expect recipients(Peers.messages, "1") == ["ravi", "omar", "ravi"]
+  })
+}
+
+test "a proposal that was taken back isn't silence after a kill either" {
+  with_company(main, () => {
+    set_up_drafts()
+    Peers.things = [draft("a")]
+    kill_all([start_proposing("dana --retire-after 1")])
+    Peers.things = [Thing { ..draft("a"), requesters: ["vic"], version: "2" }]
+    kill_at_withdrawal("dana --retire-after 1")
+    expect Peers.proposals.values().map(each => each.status) == ["withdrawn"]
+
+    Peers.things = [Thing { ..draft("a"), version: "3" }]
+    Peers.verdicts["meg"] = :accepts
+    wait(each(1s, 49h))
+    expect finish("dana --retire-after 1").exit_code == 0 and Peers.owners() == ["a:retired"]
+    expect Peers.proposed() == ["meg: docs/a", "meg: docs/a"]
+  })
+}
