@@ -3219,3 +3219,60 @@ test "a proposal that was taken back isn't silence after a kill either" {
     expect Peers.proposed() == ["meg: docs/a", "meg: docs/a"]
   })
 }
+
+type Trouble = gateway_error | no_reply | not_withdrawn | jobs_down | late_start | no_trouble
+
+// One short run, which is then killed. If what's open isn't needed, that's because whoever has the
+// request is suspended, and the item has a requester.
+data Spell { is_needed: Bool, trouble: Trouble }
+
+fn Spell.run(self) {
+  for colleague in Colleague.all {
+    is_asked =
+      Peers.messages.any((_, each) => each.to == colleague.name and each.status == "pending")
+    Peers.set_status(
+      colleague.name,
+      if is_asked and not @is_needed { "suspended" } else { "active" },
+    )
+  }
+
+  Peers.things[0].requesters = if @is_needed { [] } else { ["vic"] }
+  Peers.things[0].version = "{@is_needed}"
+  Peers.withdrawal_status = if @trouble is :gateway_error { 504 } else { none }
+  Peers.withdrawal_delay = if @trouble is :no_reply { 20s } else { 0s }
+  Peers.fails_to_withdraw = @trouble is :not_withdrawn
+  set_peer("jobs", if @trouble is :jobs_down { :status(500) } else { :ok }, optional: true)
+  if @trouble is :late_start { wait(2h) }
+  process = start_command("dana --answer-within 1h --poll-every 4s --retire-after 1")
+  wait(10s)
+  kill_all([process])
+}
+
+// The keys of the requests and proposals that the record has as unanswered.
+fn recorded_silences() -> List<Text> {
+  saved = json.decode_saved<Record>(read_file("records/dana.json") else panic("it was saved"))
+  requests = saved.requests + saved.proposals.map(proposal => proposal.request)
+  requests.filter(request => request.status is :unanswered).map(request => request.key)
+}
+
+test "whatever changes or is lost, nobody is recorded as silent who didn't have their full time" (
+  ravi_declines: Bool,
+  spells: [Spell; 6],
+) {
+  with_company(main, () => {
+    Peers.things = [draft("a")]
+    for colleague in Colleague.all {
+      Peers.attitudes[colleague.name] = :ignores
+      Peers.verdicts[colleague.name] = :ignores
+    }
+
+    if ravi_declines { Peers.attitudes["ravi"] = :declines }
+    for spell in spells {
+      spell.run()
+      for key in recorded_silences() {
+        message = Peers.messages.get(key) else Peers.proposals[key]
+        expect message.withdrawn_at is some(ended) and ended >= message.answer_by
+      }
+    }
+  })
+}
