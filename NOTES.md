@@ -1,9 +1,7 @@
 # Notes
 
 ## Open questions
-- **With `--spread`, who is asked when everybody who's left to ask is busy?** The ticket only says to skip them, but giving the item up would break rules 5 and 11. So a busy colleague is asked after all: the one who holds the fewest groups, and of those the first in the usual order. N is therefore not a hard limit. They're asked at once. The alternative is to wait and see whether a refusal gives somebody room.
-- **Does a second offer come before asking somebody who's busy?** It does, since the ticket skips the busy, and those who refused only other items of the group are next in the usual order. So a colleague with room may hear about a group again before a busy one has heard about it at all.
-- **Should an item that turns up later wait for whoever is thinking about its group?** It goes by the usual order, as the ticket says. So if somebody who was skipped has room by then, they're asked, and the group may be split.
+- **What about a withdrawal whose reply an earlier version lost?** That version's records don't say that a request was no longer needed, so it can't be told from silence, and still counts as that. `--ask-again` gets past it.
 
 ## Rules that must always hold
 1. My account is deleted only after a fresh listing shows that it owns nothing.
@@ -22,6 +20,7 @@
 14. Even after a kill, no manager sees the same proposal twice.
 15. Being busy never costs me a group that I've accepted, or a request that I'm still thinking about.
 16. After a kill, I'm counted as holding the same groups as before it.
+17. A request or proposal that was taken back as no longer needed never counts as my refusal or silence, even after a kill.
 
 ## Other rules
 - The directory needn't show the person as leaving, so a mistyped id that belongs to somebody else suspends them.
@@ -39,6 +38,7 @@
 - A colleague whom the inbox can't reach counts as silent. So does one whose request gets a 404 or a 410 when it's withdrawn at its deadline, even if that was a proxy's mistake.
 - An answer that comes after the deadline counts, if the request hasn't been withdrawn yet.
 - A request on which no item is waiting any longer is withdrawn, which isn't a refusal. The systems aren't listed while the worker only waits, so this may not be noticed until an answer comes.
+- Once a run has saved that it's withdrawing a request or a proposal, any later run finishes that, even if it's needed again by then. An answer that came first counts. Otherwise that person may get a new one for the same items, after whoever has been asked meanwhile.
 - Someone who was asked stays a candidate if the chart is reorganized.
 - `--ask-again` also tries again a successor whom a system had rejected.
 - A listing is fresh if it was begun in the last 5 minutes. One that finds no new item for `--give-up-after` counts as a failure.
@@ -59,9 +59,8 @@
 - An item that has changed since any proposal listed it isn't passed up to the next manager. A withdrawn proposal doesn't count for this.
 - Once an item has found no manager left, one who turns up later isn't asked until `--ask-again`.
 - An approval counts whether or not the item is still due, and through `--ask-again`. But if the item changed or got a 422, it needs a new one.
-- Once a run without `--retire-after` has saved that it's withdrawing a proposal, any later run finishes that. An answer that came first counts. Such a run offers approved items to colleagues like any others.
+- A run without `--retire-after` offers approved items to colleagues like any others.
 - Refusals and proposals follow an item into another group. If somebody accepted it in its old group, it's only due when it would otherwise be given up.
-- A manager whose proposal was withdrawn may get a new one for the same items.
 - An unconfirmed retirement whose item is listed at another version is recorded as `overtaken`.
 - A retirement's time is when its system confirmed it. If that reply was lost, it's when the last try was planned.
 - A retired item that comes back at the same version is retired again without a new proposal. The record shows that as one retirement.
@@ -73,3 +72,5 @@
 - A group is known by the name that its request had. An item that moves to another group is offered as part of that one, for which its old holder may be busy.
 - Being skipped doesn't bring an item closer to retirement. It's only "otherwise given up" once the busy colleagues have refused it too.
 - Among busy colleagues too, those who have refused other items of the group come last.
+- If everybody who's left to ask is busy, one of them is asked at once, with no wait to see whether a refusal gives somebody room. A second offer to somebody with room comes before that.
+- An item that turns up later goes by the usual order, even while somebody is thinking about its group. So if a colleague who was skipped has room by then, the group may be split.

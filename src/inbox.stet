@@ -1,11 +1,15 @@
 // The service that puts a request in front of a colleague, and holds their answer.
 import error
 import json { Json }
+import tasks
 import web
 import ./items { ItemKey }
 import ./people { PersonId }
 import ./replies
 import ./requests { Request, RequestStatus, Tray }
+
+// Calling a request off may take two calls, which share the minute that one has with its retries.
+const call_off_step = 30s
 
 pub data Inbox { api: web.Client }
 
@@ -22,6 +26,9 @@ type Answer = pending | accepted | declined | withdrawn
 
 // Sends an open request, looks for its answer or ends it, and returns its new status.
 pub fn Inbox.follow_up(self, tray: Tray, request: Request, leaver: PersonId) -> RequestStatus {
+  // This takes a withdrawn request for silence, which one that was called off never is.
+  proved require not request.is_called_off
+
   // The colleague is shown the request as it is in the record.
   claim before Inbox.show(_, shown_in, key, message) {
     shown_in == tray
@@ -48,16 +55,25 @@ pub fn Inbox.follow_up(self, tray: Tray, request: Request, leaver: PersonId) -> 
 
   :waiting(due) = request.status else return @send(tray, request, leaver)
   if Clock.now() >= due { return @withdraw(tray, request) }
-  status_from(replies.get<Reply>(@api, "/{tray.name}/{request.key}").status, due)
+  status_from(@look_at(tray, request), due)
 }
 
-// Takes back an open request whose items have gone elsewhere, and returns its new status.
+// Takes back an open request that's no longer needed, and returns its new status.
 pub fn Inbox.call_off(self, tray: Tray, request: Request) -> RequestStatus {
+  // Otherwise nothing would say why it was withdrawn, if the reply were lost.
+  proved require request.is_called_off
+
   claim if succeeds {
     is_inboxs_answer(result) and result is not :waiting(_) | :unanswered
   }
 
-  status = @withdraw(tray, request)
+  status = tasks.limit_waits(call_off_step, () => @withdraw(tray, request)) catch e {
+    // Only the reply may have been lost, and its items may be waiting to hear how it ended.
+    answer = tasks.limit_waits(call_off_step, () => @look_at(tray, request)) catch _ { fail e }
+    if answer is :pending { fail e }
+    status_from(answer, Clock.now())
+  }
+
   if status is :unanswered { :withdrawn } else { status }
 }
 
@@ -96,6 +112,10 @@ fn Inbox.send(self, tray: Tray, request: Request, leaver: PersonId) -> RequestSt
 
 fn Inbox.show(self, tray: Tray, key: Str, message: Message) -> Answer {
   replies.ask<Reply>(@api, "/{tray.name}/{key}", "PUT", :json(json.encode(message))).status
+}
+
+fn Inbox.look_at(self, tray: Tray, request: Request) -> Answer {
+  replies.get<Reply>(@api, "/{tray.name}/{request.key}").status
 }
 
 // The inbox keeps an answer that came first, so one that's given at the last moment still counts.

@@ -718,6 +718,10 @@ fn saved_record() -> json.Doc {
   json.parse(read_file("records/dana.json") else panic("no record was saved"))
 }
 
+fn decoded_record() -> Record {
+  json.decode_saved<Record>(read_file("records/dana.json") else panic("no record was saved"))
+}
+
 test "a later run finishes the job, and the record remembers what an earlier one closed" {
   with_company(main, () => {
     Peers.things = [Thing { ..expenses(["ravi", "tess", "meg", "vic"]), appears_after_listings: 1 }]
@@ -3168,7 +3172,34 @@ test "a request that was taken back isn't silence after a kill, even past its de
   })
 }
 
-test "nor is it while a system can't be listed" {
+test "it doesn't cost the next colleague their request, though the first is active again" {
+  with_company(main, () => {
+    lose_a_withdrawal()
+    Peers.set_status("ravi", "active")
+    expect finish("dana --retire-after 2").stdout == handed_over(["alpha: 1 item to omar"])
+    expect recipients(Peers.messages, "1") == ["ravi", "omar"]
+  })
+}
+
+test "an answer that came before the withdrawal still counts" {
+  with_company(main, () => {
+    set_up_team(["alpha"])
+    kill_all([start_asking("dana")])
+    accepts = each(true, false)
+    Peers.answer("ravi", "alpha", if accepts { "accepted" } else { "declined" })
+    Peers.set_status("ravi", "suspended")
+    kill_at_withdrawal("dana")
+
+    Peers.set_status("ravi", "active")
+    Peers.answer("omar", "alpha", "declined")
+    if each(true, false) { Peers.withdrawal_status = 504 }
+    expect finish("dana").exit_code == 0
+    expect Peers.owners() == [if accepts { "1:ravi" } else { "1:tess" }]
+    expect recipients(Peers.messages, "1").count(id => id == "ravi") == 1
+  })
+}
+
+test "a request that was taken back isn't silence while a system can't be listed" {
   with_company(main, () => {
     lose_a_withdrawal()
     Peers.set_status("ravi", "leaving")
@@ -3220,6 +3251,21 @@ test "a proposal that was taken back isn't silence after a kill either" {
   })
 }
 
+test "nor is one that an older record has as called off" {
+  with_company(main, () => {
+    set_up_drafts()
+    kill_all([start_proposing()])
+    kill_at_withdrawal(hurried)
+    var saved = decoded_record()
+    saved.proposals[0].request.is_called_off = false
+    saved.proposals[0].is_called_off = true
+    write_file("records/dana.json", json.encode(saved))
+
+    Peers.verdicts["meg"] = :accepts
+    expect finish(retiring).stdout.contains("drafts: 2 items, approved by meg")
+  })
+}
+
 type Trouble = gateway_error | no_reply | not_withdrawn | jobs_down | late_start | no_trouble
 
 // One short run, which is then killed. If what's open isn't needed, that's because whoever has the
@@ -3250,7 +3296,7 @@ fn Spell.run(self) {
 
 // The keys of the requests and proposals that the record has as unanswered.
 fn recorded_silences() -> List<Text> {
-  saved = json.decode_saved<Record>(read_file("records/dana.json") else panic("it was saved"))
+  saved = decoded_record()
   requests = saved.requests + saved.proposals.map(proposal => proposal.request)
   requests.filter(request => request.status is :unanswered).map(request => request.key)
 }

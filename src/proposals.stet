@@ -7,8 +7,7 @@ pub data Proposal {
   versions: Map<ItemKey, Text>,     // as they were when it was made
   set_aside: Set<ItemKey> = Set(),  // the items that were ruled out, and may be proposed again
 
-  // It's saved before the inbox is called, so that a later run can't take the withdrawal for
-  // silence.
+  // Only older records have this here. Loading one moves it to the request.
   is_called_off: Bool = false,
 }
 

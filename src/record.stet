@@ -105,10 +105,16 @@ pub fn Record.any_request(self, test: fn(Request) -> Bool) -> Bool {
   @requests.any(request => test(request)) or @proposals.any(proposal => test(proposal.request))
 }
 
-pub fn Record.call_off_proposals(edit self) {
-  for edit proposal in @proposals {
-    if proposal.request.is_open() { proposal.is_called_off = true }
+// Marks the open requests and proposals that have these keys, so that they'll be withdrawn.
+pub fn Record.call_off(edit self, keys: Set<Text>) {
+  for slot in @open_slots() {
+    edit request = @request_in(slot)
+    if keys.has(request.key) { request.is_called_off = true }
   }
+}
+
+pub fn Record.call_off_proposals(edit self) {
+  @call_off(Set.of(@proposals.map(proposal => proposal.request.key)))
 }
 
 // ## Accounts

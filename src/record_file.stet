@@ -48,9 +48,13 @@ pub fn RecordFile.load(self, employee: PersonId) -> Record? {
   claim if succeeds and result is some(found) { found.employee == employee }
 
   saved = io.read(@path) catch io.Error { reason: :missing, .. } { return none }
-  record = json.decode_saved<Record>(saved)
+  var record = json.decode_saved<Record>(saved)
   if not people.is_same_id(record.employee, employee) {
     fail error.other("it's about {record.employee}")
+  }
+
+  for edit proposal in record.proposals {
+    if replace(edit proposal.is_called_off, false) { proposal.request.is_called_off = true }
   }
 
   Record { ..record, employee }

@@ -14,6 +14,10 @@ pub data Request {
   // It's fixed before the first try at sending, since the inbox may be showing that try's deadline.
   // The default is for records that were saved without one.
   answer_time: time.Seconds = 48h,
+
+  // It's no longer needed. This is saved before the inbox is called, and never undone, so that a
+  // withdrawal whose reply is lost can't be taken for silence.
+  is_called_off: Bool = false,
 }
 
 // The inbox keeps requests to take items apart from proposals to retire them. Each tray's name is

@@ -35,6 +35,10 @@ fn is_considering(id: PersonId, item: Item, requests: [Request]) -> Bool {
   requests.any(each => each.colleague == id and each.is_open() and each.items.has(item.key))
 }
 
+fn is_called_off(id: PersonId, requests: [Request]) -> Bool {
+  requests.any(each => each.colleague == id and each.is_open() and each.is_called_off)
+}
+
 fn has_refused_group(id: PersonId, requests: [Request]) -> Bool {
   requests.any(each => each.colleague == id and each.is_refusal())
 }
@@ -164,10 +168,12 @@ pub fn next_step(
     }
   }
 
-  for person in line {
-    if is_considering(person.id, item, requests) and is_eligible(person, item, rejected) {
-      return :wait_for(person.id)
-    }
+  // A request that isn't waited for is called off, so one that already has been comes last.
+  considering = line.filter(
+    person => is_considering(person.id, item, requests) and is_eligible(person, item, rejected)
+  )
+  if considering.min_by(person => is_called_off(person.id, requests)) is some(person) {
+    return :wait_for(person.id)
   }
 
   // Being skipped isn't a refusal, so the busy are asked before the item is given up.

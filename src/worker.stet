@@ -33,7 +33,6 @@ pub type Worker {
   file: RecordFile,
   pub readonly record: Record,
   mover: Mover = Mover.new(),
-  needless: Set<Text> = Set(),  // the requests and proposals that the latest plan would call off
 }
 
 pub fn Worker.new(
@@ -211,7 +210,7 @@ fn Worker.make_plan(edit self, edit round: Round) -> Plan {
   }
 
   // A system that couldn't be listed may still have items that are waiting on a request.
-  @needless = if inventory.failed.is_empty() { next.needless } else { Set() }
+  if inventory.failed.is_empty() { @record.call_off(next.needless) }
   @save()
   next
 }
@@ -223,11 +222,7 @@ fn Worker.chart(self) -> Chart {
 
 fn Worker.follow_up(self, slot: Slot) -> RequestStatus {
   request = @record.request_in(slot)
-  is_called_off = slot.tray is :proposals and @record.proposals[slot.index].is_called_off
-  if is_called_off or @needless.has(request.key) {
-    return @services.inbox.call_off(slot.tray, request)
-  }
-
+  if request.is_called_off { return @services.inbox.call_off(slot.tray, request) }
   @services.inbox.follow_up(slot.tray, request, @record.employee)
 }
 
