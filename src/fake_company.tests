@@ -56,10 +56,13 @@ const page_size = 2
 
 pub shared type Company {
   pub staff: List<Employee> = usual_staff(),
-  pub was_suspended: Bool = false,         // Dana was, even if that has since been undone.
-  pub shown_suspended_at: Moment? = none,  // when the directory last said so of Dana
-  pub looks: Int = 0,                      // how often the directory has been asked about Dana
-  pub active_at_looks: List<Int> = [],     // She's shown as active at these, counting from 1.
+  pub was_suspended: Bool = false,          // Dana was, even if that has since been undone.
+  pub shown_suspended_at: Moment? = none,   // when the directory last said so of Dana
+  pub looks: Int = 0,                       // how often the directory has been asked about Dana
+  pub active_at_looks: List<Int> = [],      // She's shown as active at these, counting from 1.
+  pub restores_at_order: Int? = none,       // This transfer or retirement restores her sign-in.
+  pub orders: Int = 0,                      // the transfers and retirements that have come
+  pub late_orders: Map<Text, Int> = Map(),  // those that came to each system after that one
   pub things: List<Thing> = [],
   pub accounts: Set<Text> = Set.of(system_names),  // the systems in which Dana has one
   pub attitudes: Map<Text, Attitude> = Map(),      // Everyone else accepts.
@@ -327,11 +330,23 @@ fn Company.list_blank(edit self, system: Str, number: Int, now: Moment) -> FakeR
 // Each thing's owner, as in "a:ravi".
 pub fn Company.owners(self) -> List<Text> { @things.map(thing => "{thing.id}:{thing.owner}") }
 
+// Rule 8. Orders that are under way can't be stopped, so a test that restores sign-in among them
+// has to look at how many were late.
+fn Company.note_order(edit self, system: Str, now: Moment) {
+  @orders += 1
+  if @restores_at_order is some(last) and @orders > last {
+    @late_orders.increment(system)
+  } else {
+    expect @is_suspended("dana") and @was_shown_suspended_lately(now)
+  }
+
+  if @restores_at_order == @orders { @set_status("dana", "active") }
+}
+
 fn Company.transfer(edit self, system: Str, request: PeerRequest) -> FakeResponse {
   id = request.text_at("item")
   to = request.text_at("to")
-
-  expect @is_suspended("dana") and @was_shown_suspended_lately(request.at)  // Rule 8.
+  @note_order(system, request.at)
 
   // Rule 4.
   expect @messages.any((_, message) => {
@@ -356,7 +371,7 @@ fn Company.transfer(edit self, system: Str, request: PeerRequest) -> FakeRespons
 
 fn Company.retire(edit self, system: Str, request: PeerRequest) -> FakeResponse {
   id = request.text_at("item")
-  expect @is_suspended("dana") and @was_shown_suspended_lately(request.at)  // Rule 8.
+  @note_order(system, request.at)
 
   edit thing = @things.first_where(each => each.system == system and each.id == id)
     else return FakeResponse { status: 404 }

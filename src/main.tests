@@ -3322,3 +3322,21 @@ test "whatever changes or is lost, nobody is recorded as silent who didn't have 
     }
   })
 }
+
+// ## Sign-in that's restored among the transfers and retirements
+
+test "at most 50 more items go, and a run that suspends again finishes the job" {
+  with_company(main, () => {
+    Peers.things = List.filled_by(100, n => draft("a{n}"))
+    is_retiring = each(true, false)
+    if is_retiring { Peers.attitudes["ravi"] = :declines }
+    Peers.restores_at_order = 1
+    expect finish("dana --retire-after 1").exit_code == 5
+    expect 1 <= Peers.things.count(thing => thing.owner != "dana") <= 1 + 50
+
+    Peers.restores_at_order = none
+    expect finish("dana --retire-after 1 --suspend-again").exit_code == 0
+    expect Peers.things.all(thing => thing.owner == if is_retiring { "retired" } else { "ravi" })
+    expect Peers.asked().size == 1 and Peers.proposed().size == if is_retiring { 1 } else { 0 }
+  })
+}
