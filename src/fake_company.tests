@@ -52,7 +52,6 @@ pub data Message is Json {
 }
 
 const system_names: List<Text> = ["docs", "jobs", "spend"]
-const page_size = 2
 
 pub shared type Company {
   pub staff: List<Employee> = usual_staff(),
@@ -63,6 +62,7 @@ pub shared type Company {
   pub restores_at_order: Int? = none,       // This transfer or retirement restores her sign-in.
   pub orders: Int = 0,                      // the transfers and retirements that have come
   pub late_orders: Map<Text, Int> = Map(),  // those that came to each system after that one
+  pub throttles_late_orders: Bool = false,  // It answers each try at them with 429.
   pub things: List<Thing> = [],
   pub accounts: Set<Text> = Set.of(system_names),  // the systems in which Dana has one
   pub attitudes: Map<Text, Attitude> = Map(),      // Everyone else accepts.
@@ -80,6 +80,7 @@ pub shared type Company {
   pub calls: Int = 0,
   pub outage_at_call: Int? = none,  // The service that gets this call fails for 14 minutes.
   pub down_until: Map<Text, Moment> = Map(),
+  pub page_size: Size = 2,
   pub listings: Map<Text, Int> = Map(),
   pub blank_pages: Map<Text, Int> = Map(),  // These follow a system's items, and take 20s each.
   pub listing_began_at: Map<Text, Moment> = Map(),
@@ -292,8 +293,7 @@ fn Company.owned_by_dana(self, system: Str) -> List<Thing> {
 fn Company.respond_as_system(edit self, system: Str, request: PeerRequest) -> FakeResponse {
   match request.route {
     ["GET", "accounts", "dana", "items"] => @list(system, request)
-    ["POST", "transfers"] => @transfer(system, request)
-    ["POST", "retirements"] => @retire(system, request)
+    ["POST", "transfers" | "retirements"] => @take_order(system, request)
     ["GET", "owner"] => {
       thing =
         @things.first_where(each => each.system == system and request.query.get("item") == each.id)
@@ -312,8 +312,8 @@ fn Company.list(edit self, system: Str, request: PeerRequest) -> FakeResponse {
   }
 
   rest = @owned_by_dana(system).filter(thing => thing.id > cursor).sorted_by(thing => thing.id)
-  items = copy rest.first_items(page_size)
-  var next = if rest.size > page_size { items.last()?.id } else { none }
+  items = copy rest.first_items(@page_size)
+  var next = if rest.size > @page_size { items.last()?.id } else { none }
   if next is none { @listings.increment(system) }
   if next is none and @blank_pages.has(system) and @accounts.has(system) { next = "blank 1" }
   if cursor == "" { @listing_began_at[system] = request.at }
@@ -332,21 +332,26 @@ pub fn Company.owners(self) -> List<Text> { @things.map(thing => "{thing.id}:{th
 
 // Rule 8. Orders that are under way can't be stopped, so a test that restores sign-in among them
 // has to look at how many were late.
-fn Company.note_order(edit self, system: Str, now: Moment) {
+fn Company.take_order(edit self, system: Str, request: PeerRequest) -> FakeResponse {
   @orders += 1
   if @restores_at_order is some(last) and @orders > last {
     @late_orders.increment(system)
+    if @throttles_late_orders { return FakeResponse { status: 429 } }
   } else {
-    expect @is_suspended("dana") and @was_shown_suspended_lately(now)
+    expect @is_suspended("dana") and @was_shown_suspended_lately(request.at)
   }
 
   if @restores_at_order == @orders { @set_status("dana", "active") }
+  if request.route[1] == "transfers" {
+    @transfer(system, request)
+  } else {
+    @retire(system, request)
+  }
 }
 
 fn Company.transfer(edit self, system: Str, request: PeerRequest) -> FakeResponse {
   id = request.text_at("item")
   to = request.text_at("to")
-  @note_order(system, request.at)
 
   // Rule 4.
   expect @messages.any((_, message) => {
@@ -371,8 +376,6 @@ fn Company.transfer(edit self, system: Str, request: PeerRequest) -> FakeRespons
 
 fn Company.retire(edit self, system: Str, request: PeerRequest) -> FakeResponse {
   id = request.text_at("item")
-  @note_order(system, request.at)
-
   edit thing = @things.first_where(each => each.system == system and each.id == id)
     else return FakeResponse { status: 404 }
   if thing.is_stuck { return FakeResponse { status: 500, delay_ms: 29_000 } }

@@ -3340,3 +3340,36 @@ test "at most 50 more items go, and a run that suspends again finishes the job" 
     expect Peers.asked().size == 1 and Peers.proposed().size == if is_retiring { 1 } else { 0 }
   })
 }
+
+// Dana has 80 things in docs and 80 in jobs. Ravi takes the first `kept` in each, and the rest are
+// retired.
+data Rush { kept: Portion, restores_at_order: Turning, delays: [Seconds; 2], is_throttled: Bool }
+
+type Portion = Int where 0 <= it <= 80
+type Turning = Int where 1 <= it <= 160
+
+fn Rush.run(self) -> CommandResult {
+  Peers.page_size = 500
+  for at, system in ["docs", "jobs"] {
+    for n in 0..80 {
+      group = if n < @kept { "billing" } else { "drafts" }
+      Peers.things.push(Thing { system, id: "{system}{n}", group })
+    }
+
+    set_peer(system, :slow(Duration.from_seconds(@delays[at])))
+  }
+
+  Peers.attitudes["ravi"] = :declines
+  Peers.minds_only["ravi"] = ["docs79"]
+  Peers.restores_at_order = @restores_at_order
+  Peers.throttles_late_orders = @is_throttled
+  finish("dana --retire-after 1")
+}
+
+test "whenever sign-in is restored, at most 50 more orders reach each system" (rush: Rush) {
+  set_time_limit(120s)
+  with_company(main, () => {
+    expect rush.run().exit_code == 5 and Peers.accounts.size == 3
+    expect Peers.late_orders.all((_, count) => count <= 50)
+  })
+}
