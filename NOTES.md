@@ -21,13 +21,14 @@
 15. Being busy never costs me a group that I've accepted, or a request that I'm still thinking about.
 16. After a kill, I'm counted as holding the same groups as before it.
 17. A request or proposal that was taken back as no longer needed never counts as my refusal or silence, even after a kill.
+18. Once my sign-in is restored, at most 50 more of my items are transferred or retired in each system.
 
 ## Other rules
 - The directory needn't show the person as leaving, so a mistyped id that belongs to somebody else suspends them.
 - The directory may spell an id in another ASCII case. A reply about any other id counts as a failure. The record's file, and each colleague who has been asked, keep their first spelling.
 - A run that stops for a restored sign-in leaves its requests open, and its transfers made.
 - A first run saves its record straight after the suspension, with every account as `unknown`. The lock file beside a record doesn't count as one. The look for a record has no time limit.
-- The suspension is checked at each poll, before each plan, before each try at a deletion and when the run ends. No transfer, retirement or call to the inbox is begun more than 5 minutes after a check, so while the directory is down no answers are collected.
+- The suspension is checked at each poll, before each plan, before every 16 transfers and retirements in a system, before each try at a deletion and when the run ends. No transfer, retirement or call to the inbox is begun more than 5 minutes after a check, so while the directory is down no answers are collected. A check that finds sign-in restored stops every system's transfers and retirements that haven't been sent.
 - A colleague is eligible for an item if they're active and not leaving, aren't one of its requesters (ignoring ASCII case), and its system hasn't rejected them as its owner. That's checked again after they accept.
 - A group is offered whole, less any items for which the colleague isn't eligible. Those go on to the next colleague at once.
 - Items with no group make one group for each system.

@@ -19,6 +19,7 @@ import ./report
 import ./retirement
 import ./succession
 import ./systems { System }
+import ./transfers
 import ./worker { Pace, Services, Worker }
 
 // An account is deleted only if the latest listing, made for that very try, showed it owning
@@ -50,16 +51,13 @@ claim before System.delete_account(_, account) inside System.try_to_close {
   Directory.confirm_suspension(id: account) returned _
 }
 
-// So does each round that makes transfers or retirements, or calls the inbox, and the latest answer
-// counts.
-claim before System.transfer(_, _, _) inside Worker.work_a_round { is_still_suspended() }
-claim before System.retire(_, _, _) inside Worker.work_a_round { is_still_suspended() }
+// So does each round that calls the inbox, and the latest answer counts.
 claim before Inbox.follow_up(_, _, _, _) inside Worker.work_a_round { is_still_suspended() }
 claim before Inbox.call_off(_, _, _) inside Worker.work_a_round { is_still_suspended() }
 
-// Making a plan can be slow, so its orders need an answer that came afterward.
-claim before System.transfer(_, _, _) inside Worker.make_moves { is_still_suspended() }
-claim before System.retire(_, _, _) inside Worker.make_moves { is_still_suspended() }
+// Every transfer and retirement is part of a batch, which needs an answer of its own.
+claim before System.transfer(_, _, _) inside transfers.send_batch { is_still_suspended() }
+claim before System.retire(_, _, _) inside transfers.send_batch { is_still_suspended() }
 
 spec fn is_still_suspended() -> Bool { last Directory.confirm_suspension returned _ }
 

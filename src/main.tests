@@ -3373,3 +3373,34 @@ test "whenever sign-in is restored, at most 50 more orders reach each system" (r
     expect Peers.late_orders.all((_, count) => count <= 50)
   })
 }
+
+test "nor do more go while the directory can't say whether it has been" {
+  with_company(main, () => {
+    Peers.page_size = 500
+    Peers.things = List.filled_by(100, n => draft("a{n}"))
+    set_peer_behavior("docs", Behavior { path: "/transfers", delay: 2s })
+    process = start_command("dana")
+    wait(1s)
+    set_peer("directory", each(:down, :stall, :status(500)))
+    wait(10m)
+    expect 1 <= Peers.orders <= 50
+
+    set_peer("directory", :ok)
+    expect process.wait_for_exit(5m) == 0 and Peers.orders == 100
+  })
+}
+
+test "one system's look that finds sign-in restored stops the orders of all, and the run" {
+  with_company(main, () => {
+    Peers.page_size = 500
+    for system in ["docs", "jobs"] {
+      Peers.things += List.filled_by(60, n => Thing { system, id: "{system}{n}" })
+      set_peer_behavior(system, Behavior { path: "/transfers", delay: 2s })
+    }
+
+    process = start_command("dana")
+    wait(1s)
+    Peers.active_at_looks = [Peers.looks + 1]
+    expect process.wait_for_exit(5s) == 5 and Peers.orders == 2 * 16
+  })
+}

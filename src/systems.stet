@@ -157,6 +157,9 @@ pub fn System.owner_of(self, item_id: Str) -> PersonId? {
 // The tries at deletions run at the same time. One that finds sign-in restored stops the others.
 pub shared port Deletions = Brake { stop, are_stopped }
 
+// The same goes for the systems' transfers and retirements.
+pub shared port Orders = Brake { stop, are_stopped }
+
 pub data Brake { is_on: Bool = false }
 
 fn Brake.stop(edit self) { @is_on = true }

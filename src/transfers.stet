@@ -1,18 +1,25 @@
 // Makes a plan's transfers and retirements, in all the systems at once, and notes how each one
 // went.
+import error
+import system { unquoted_line }
 import tasks
+import ./directory { Directory, SignInRestored }
 import ./items { ItemKey }
 import ./people { PersonId }
 import ./plan { Plan }
 import ./record { OrderStatus, Record }
 import ./retirement { Warrant }
 import ./succession { Move }
-import ./systems { System }
+import ./systems { Brake, Orders, System }
 
 const max_calls_per_system = 8
 
+// The orders that a system gets after one look at the suspension. At most 50 may reach it once
+// sign-in is restored, and each is tried up to three times if the system answers 429.
+const batch_size = 16
+
 // After this long no more calls are begun, so that a slow system doesn't hold up the requests, and
-// no transfer rests on an old look at the directory. The next plan takes up the rest.
+// no transfer rests on an old look at the chart. The next plan takes up the rest.
 const round_time_limit = 5m
 
 // What a system is told to do with an item.
@@ -32,8 +39,18 @@ pub type Mover { failures: Map<ItemKey, Int> }
 
 pub fn Mover.new() -> Mover { Mover { failures: Map() } }
 
-// Returns whether the record has a new outcome.
-pub fn Mover.make_moves(edit self, edit record: Record, systems: [System], next: Plan) -> Bool {
+// Returns whether the record has a new outcome. If sign-in is restored, it notes how far it got,
+// and then fails.
+pub fn Mover.make_moves(
+  edit self,
+  edit record: Record,
+  systems: [System],
+  staff: Directory,
+  next: Plan,
+) -> Bool {
+  // A restored sign-in stops the run, whichever look sees it.
+  claim if succeeds { Directory.confirm_suspension never failed SignInRestored }
+
   orders = next.moves.map(move => Order.transfer(move))
     + next.warrants.map(warrant => Order.retire(warrant))
   lanes = systems.map(system => {
@@ -43,26 +60,76 @@ pub fn Mover.make_moves(edit self, edit record: Record, systems: [System], next:
   })
 
   deadline = Clock.monotonic() + round_time_limit
-  results = tasks.map_index(systems.size, lane => {
-    tasks.map(lanes[lane], max_tasks: max_calls_per_system, order => {
-      if Clock.monotonic() >= deadline { return Attempt.postponed }
-      try_order(systems[lane], record.employee, order)
+  results = with Orders = Brake {} {
+    tasks.map_index(systems.size, lane => {
+      send_lane(systems[lane], staff, record.employee, lanes[lane], deadline)
     })
-  })
+  }
 
   var has_news = false
-  for lane, attempts in results {
+  for lane, progress in results {
+    attempts = progress.attempts
     for index, attempt in attempts {
       if @note(edit record, lanes[lane][index], attempt) { has_news = true }
     }
 
     done = attempts.count(attempt => attempt is :done(_))
-    if not attempts.is_empty() {
-      Log.line("{log_name(lanes[lane])} in {systems[lane].name}: {done} of {attempts.size} done")
+    if not lanes[lane].is_empty() {
+      Log.line("{log_name(lanes[lane])} in {systems[lane].name}: {done} of {lanes[lane].size} done")
     }
   }
 
+  if results.any(progress => progress.found_restored) { fail SignInRestored {} }
   has_news
+}
+
+// How one system's orders went. Those that come after the `attempts` weren't tried.
+data Progress { attempts: List<Attempt> = [], found_restored: Bool = false }
+
+fn send_lane(
+  system: System,
+  staff: Directory,
+  leaver: PersonId,
+  orders: [Order],
+  deadline: MonotonicTime,
+) -> Progress {
+  var progress = Progress {}
+  for batch in orders.chunks(batch_size) {
+    if Clock.monotonic() >= deadline or Orders.are_stopped() { break }
+    progress.attempts += send_batch(system, staff, leaver, batch, deadline) catch failure {
+      match failure {
+        SignInRestored(_) => {
+          Orders.stop()
+          progress.found_restored = true
+        }
+        error.Error(e) => Log.line("{unquoted_line(e.operator_message())}")
+      }
+
+      break
+    }
+  }
+
+  progress
+}
+
+// It fails, with nothing sent, unless the directory shows the leaver as suspended.
+fn send_batch(
+  system: System,
+  staff: Directory,
+  leaver: PersonId,
+  batch: [Order],
+  deadline: MonotonicTime,
+) -> List<Attempt> {
+  proved require batch.size <= batch_size
+
+  // One look at the suspension never lets more than 50 items go.
+  claim System.transfer.calls.size + System.retire.calls.size <= 50
+
+  staff.confirm_suspension(leaver)
+  tasks.map(batch, max_tasks: max_calls_per_system, order => {
+    if Clock.monotonic() >= deadline or Orders.are_stopped() { return Attempt.postponed }
+    try_order(system, leaver, order)
+  })
 }
 
 fn log_name(orders: [Order]) -> LogLine {

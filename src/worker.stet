@@ -277,10 +277,10 @@ fn Worker.make_moves(edit self, next: Plan, edit round: Round) {
 
   // Either can uncover more items, in any system, and one that failed has to be tried again.
   round.needs_plan = true
+  if @mover.make_moves(edit @record, @services.systems, @services.directory, next) {
+    round.has_advanced = true
+  }
 
-  // Reading the chart may have taken a long time.
-  if @look_at_sign_in() is not :suspended { return }
-  if @mover.make_moves(edit @record, @services.systems, next) { round.has_advanced = true }
   @save()
 }
 
