@@ -55,6 +55,7 @@ const system_names: List<Text> = ["docs", "jobs", "spend"]
 
 pub shared type Company {
   pub staff: List<Employee> = usual_staff(),
+  pub missing_status: Int = 404,            // for somebody who isn't on the staff
   pub was_suspended: Bool = false,          // Dana was, even if that has since been undone.
   pub shown_suspended_at: Moment? = none,   // when the directory last said so of Dana
   pub looks: Int = 0,                       // how often the directory has been asked about Dana
@@ -140,7 +141,7 @@ fn Company.respond_as_directory(edit self, request: PeerRequest) -> FakeResponse
   }
 
   edit person = @staff.first_where(each => each.id == id.lower_ascii())
-    else return FakeResponse { status: 404 }
+    else return FakeResponse { status: @missing_status }
   if method == "POST" {
     person.status = "suspended"
     if person.id == "dana" { @was_suspended = true }

@@ -3404,3 +3404,40 @@ test "one system's look that finds sign-in restored stops the orders of all, and
     expect process.wait_for_exit(5s) == 5 and Peers.orders == 2 * 16
   })
 }
+
+// ## A manager who has left the directory
+
+fn set_up_team_without_meg() {
+  set_up_team(["alpha"])
+  Peers.staff.retain(person => person.id != "meg")
+  Peers.missing_status = each(404, 410)
+  for colleague in ["ravi", "omar"] { Peers.attitudes[colleague] = :declines }
+}
+
+test "a missing manager's reports are still asked, and the log names the manager" {
+  with_company(main, () => {
+    set_up_team_without_meg()
+    run = finish("dana")
+    expect run.exit_code == 0 and run.stdout == handed_over(["alpha: 1 item to tess"])
+    expect recipients(Peers.messages, "1") == ["ravi", "omar", "tess"]
+    expect run.stderr.contains("the manager meg isn't in the directory")
+  })
+}
+
+test "there are no teammates if that list is missing too, but any other failure is one" {
+  with_company(main, () => {
+    set_up_team_without_meg()
+    status = each(404, 410, 403, 500, 206)
+    behavior = Behavior { path: "/people/meg/reports", response: :status(status), body: "[]" }
+    set_peer_behavior("directory", behavior)
+    run = finish("dana")
+    expect run.exit_code == 1
+    if status is 404 | 410 {
+      expect run.stdout.contains("1 (Untitled): no eligible colleague took it")
+      expect recipients(Peers.messages, "1") == ["ravi", "omar"]
+    } else {
+      expect run.stdout.contains("1 (Untitled): couldn't read the organization chart")
+      expect Peers.asked().is_empty()
+    }
+  })
+}
