@@ -72,3 +72,34 @@ test "a reply about somebody else isn't used" {
     expect run_command("").exit_code == 1
   })
 }
+
+type Name = vic | meg | ravi | omar | ann | lee
+
+// Somebody who has gone is still named as the manager of their reports.
+data Post { manager: Name?, reports_to_dana: Bool, has_gone: Bool }
+
+test "in any chart, the line has reports, teammates and the managers who can be found, in order" (
+  danas_manager: Name?,
+  posts: [Post; 6],
+) {
+  with_company(print_line, () => {
+    dana = Employee { id: "dana", manager: danas_manager?.name }
+    var others = List<Employee>()
+    for at, post in posts {
+      manager: Text? = if post.reports_to_dana { "dana" } else { post.manager?.name }
+      if not post.has_gone { others.push(Employee { id: Name.all[at].name, manager }) }
+    }
+
+    Peers.staff = [dana] + others
+    var line = others.filter(each => each.manager == "dana")
+      + others.filter(each => each.manager is not none and each.manager == dana.manager)
+    var above = copy dana.manager
+    for _ in others {
+      manager = others.first_where(each => each.id == above) else break
+      line.push(manager)
+      above = manager.manager
+    }
+
+    expect run_command("").stdout == Set.of(line.map(each => each.id)).keys().join(" ") + "\n"
+  })
+}
