@@ -8,7 +8,7 @@ A person is `{"id": "dana", "status": "active", "manager": "meg"}`. The status i
 |-|-|
 | `POST /people/ID/suspend` | The person, now `suspended`. It ends their sign-in everywhere but leaves their jobs running, and can be repeated |
 | `GET /people/ID` | The person, or 404 or 410 |
-| `GET /people/ID/reports` | A list of their direct reports, in the order in which to ask them |
+| `GET /people/ID/reports` | A list of their direct reports, in the order in which to ask them. For somebody who has left the directory, it's those who still name them as their manager, or 404 or 410 |
 
 ## The inbox
 Each call is answered with `{"status": "pending"}`, or `accepted`, `declined` or `withdrawn`. Only `pending` can change.

@@ -40,6 +40,7 @@
 - An answer that comes after the deadline counts, if the request hasn't been withdrawn yet.
 - A request on which no item is waiting any longer is withdrawn, which isn't a refusal. The systems aren't listed while the worker only waits, so this may not be noticed until an answer comes.
 - Once a run has saved that it's withdrawing a request or a proposal, any later run finishes that, even if it's needed again by then. An answer that came first counts. Otherwise that person may get a new one for the same items, after whoever has been asked meanwhile.
+- If the leaver's manager and that manager's list of reports both give 404 or 410, there are no teammates. Any other failure of a list of reports is a failure to read the chart.
 - Someone who was asked stays a candidate if the chart is reorganized.
 - `--ask-again` also tries again a successor whom a system had rejected.
 - A listing is fresh if it was begun in the last 5 minutes. One that finds no new item for `--give-up-after` counts as a failure.

@@ -88,8 +88,15 @@ pub fn Directory.chart(self, leaver: PersonId, already_asked: [PersonId]) -> Cha
   }
 
   var line = @reports_of(leaver)
-  managers = @managers_of(@person(leaver))
-  if managers.first() is some(manager) { line += @reports_of(manager.id) }
+  employee = @person(leaver)
+  managers = @managers_of(employee)
+  if managers.first() is some(manager) {
+    line += @reports_of(manager.id)
+  } else if employee.manager is some(missing) {
+    // A manager who has left the directory may still have a team.
+    line += @reports_of(missing) catch error.Error { cause: :missing, .. } { [] }
+  }
+
   line += managers
   for id in already_asked {
     // They keep the spelling that their requests have in the record.
@@ -112,7 +119,11 @@ pub fn Directory.chart(self, leaver: PersonId, already_asked: [PersonId]) -> Cha
 fn Directory.managers_of(self, employee: Person) -> List<Person> {
   var managers = List<Person>(), seen = Set<PersonId>(), next = employee.manager
   while next is some(id) and seen.add(id) {
-    manager = @find(id) else break
+    manager = @find(id) else {
+      Log.line("the manager {id} isn't in the directory, so those above them can't be found")
+      break
+    }
+
     next = manager.manager
     managers.push(manager)
   }
