@@ -3441,3 +3441,73 @@ test "there are no teammates if that list is missing too, but any other failure 
     }
   })
 }
+
+// ## What's reported as left
+
+// Ravi has accepted "a", and is still thinking about "b". Returns just before the run hears that.
+fn start_handing_over_alpha() -> HostProcess {
+  Peers.things = [
+    Thing { system: "docs", id: "a", title: "A", group: "alpha" },
+    Thing { system: "docs", id: "b", title: "B", group: "beta" },
+  ]
+  process = start_asking("dana")
+  Peers.answer("ravi", "alpha", "accepted")
+  process
+}
+
+fn ids_left_in(system: Str) -> List<Text> { decoded_record().accounts[system].items_left.keys() }
+
+test "an item that was transferred just before a stop isn't reported as left" {
+  with_company(main, () => {
+    process = start_handing_over_alpha()
+    Peers.restores_at_order = 1
+    expect process.wait_for_exit(2m) == 5 and process.stdout() == """
+      Stopped: dana can sign in again.
+      Handed over:
+        alpha: 1 item to ravi
+      Accounts that couldn't be safely closed:
+        docs: it still owns 1 item
+          document b (B): the handover was stopped
+        jobs: it's empty, but the handover was stopped
+        spend: it's empty, but the handover was stopped
+
+      """
+    expect ids_left_in("docs") == ["b"]
+  })
+}
+
+test "nor is one that was retired just before its system went down" {
+  with_company(main, () => {
+    set_up_drafts()
+    Peers.things = [draft("a")]
+    set_peer_behavior("docs", Behavior { path: "/retirements", delay: 20s })
+    process = start_command("dana --retire-after 1")
+    wait(10s)
+    set_peer("docs", :status(503))
+    expect process.wait_for_exit(1h) == 1 and Peers.accounts.size == 3
+    summary = process.stdout()
+    expect summary.contains("Retired:\n  drafts: 1 item, approved by meg\nAccounts that")
+    expect summary.contains("docs: couldn't list it") and not summary.contains("document a")
+    expect ids_left_in("docs").is_empty()
+  })
+}
+
+test "a transfer that was never sent isn't reported as perhaps made, and its item is left" {
+  with_company(main, () => {
+    process = start_handing_over_alpha()
+    set_peer_behavior("directory", Behavior { path: "/people/dana/reports", delay: 20s })
+    wait(70s)
+    match each("restored", "directory down", "docs down") {
+      "restored" => Peers.set_status("dana", "active")
+      "directory down" =>
+        set_peer_behavior("directory", Behavior { path: "/people/dana", response: :status(500) })
+      else => set_peer("docs", :down)
+    }
+
+    wait(5m)
+    set_peer_behavior("directory", Behavior { body: `{"id":"dana","status":"active"}` }, true)
+    expect process.wait_for_exit(2m) == 5 and Peers.orders == 0
+    expect not process.stdout().contains("Perhaps") and decoded_record().transfers.is_empty()
+    expect process.stdout().contains("document a (A)") and ids_left_in("docs") == ["a", "b"]
+  })
+}
