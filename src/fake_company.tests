@@ -79,6 +79,7 @@ pub shared type Company {
   pub ignores_case: Bool = false,  // The services take ids in capitals too.
   pub capitals: List<Bool> = [],  // whether each of the directory's next replies has them so
   pub calls: Int = 0,
+  pub ordered: Set<Text> = Set(),   // the ids of the things for which any order has been sent
   pub outage_at_call: Int? = none,  // The service that gets this call fails for 14 minutes.
   pub down_until: Map<Text, Moment> = Map(),
   pub page_size: Size = 2,
@@ -92,6 +93,10 @@ pub Company is Peers {
   fn respond(edit self, request: PeerRequest) -> FakeResponse {
     expect request.header("authorization") == "Bearer token-for-{request.peer}"
     @calls += 1
+    if request.route is ["POST", "transfers" | "retirements"] {
+      @ordered.add(request.text_at("item"))
+    }
+
     if @outage_at_call == @calls { @down_until[request.peer] = request.at + 14m }
     if @down_until.get(request.peer) is some(until) and request.at < until {
       return FakeResponse { status: 500 }

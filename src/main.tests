@@ -3363,7 +3363,7 @@ fn Rush.run(self) -> CommandResult {
   Peers.minds_only["ravi"] = ["docs79"]
   Peers.restores_at_order = @restores_at_order
   Peers.throttles_late_orders = @is_throttled
-  finish("dana --retire-after 1")
+  finish("dana --retire-after 1 --give-up-after 2m")
 }
 
 test "whenever sign-in is restored, at most 50 more orders reach each system" (rush: Rush) {
@@ -3509,5 +3509,26 @@ test "a transfer that was never sent isn't reported as perhaps made, and its ite
     expect process.wait_for_exit(2m) == 5 and Peers.orders == 0
     expect not process.stdout().contains("Perhaps") and decoded_record().transfers.is_empty()
     expect process.stdout().contains("document a (A)") and ids_left_in("docs") == ["a", "b"]
+  })
+}
+
+type Call = Int where 2 <= it <= 200
+
+test "however a run is cut short, it reports just what's left, and doubts only what it sent" (
+  rush: Rush,
+  outage_at_call: Call?,
+) {
+  set_time_limit(120s)
+  with_company(main, () => {
+    Peers.outage_at_call = outage_at_call
+    summary = rush.run().stdout
+    listed = Peers.things.filter(thing => Peers.listings.has(thing.system))
+    owned = listed.filter(thing => thing.owner == "dana").map(thing => thing.id).sorted()
+    expect (ids_left_in("docs") + ids_left_in("jobs")).sorted() == owned
+    expect summary.count("    document ") == owned.size
+
+    doubted = retirements("unconfirmed") + recorded("unconfirmed").map(each => copy each.cut(':').0)
+    expect doubted.sorted() == owned.filter(id => Peers.ordered.has(id))
+    expect summary.contains("Perhaps") != doubted.is_empty()
   })
 }
