@@ -22,6 +22,7 @@
 16. After a kill, I'm counted as holding the same groups as before it.
 17. A request or proposal that was taken back as no longer needed never counts as my refusal or silence, even after a kill.
 18. Once my sign-in is restored, at most 50 more of my items are transferred or retired in each system.
+19. I'm never reported as still owning an item whose transfer or retirement was confirmed, unless a later listing showed it.
 
 ## Other rules
 - The directory needn't show the person as leaving, so a mistyped id that belongs to somebody else suspends them.
@@ -49,6 +50,8 @@
 - Each inventory lists every system, even one whose account had gone. If that fails, the account's status is `unknown`.
 - The suspension is tried seven times, and a later run's first look at it for a minute, so that the operator soon hears if it failed. Seven tries take about eight minutes if the directory hangs. A 4xx other than 408 or 429 ends it at once. After it, finding successors, the deletions and the last look at the suspension each get the whole of `--give-up-after`.
 - A transfer that was never confirmed is recorded as `unconfirmed`, then as `done` if the successor has the item, or as `overtaken` if it has gone elsewhere. The owner's id is matched ignoring ASCII case. If an overtaken item comes back, its transfer begins again.
+- A transfer or retirement that a run planned and never sent, or whose connection couldn't be made, is taken out of the record, unless an earlier try is in doubt. After a kill, all of that plan's are in doubt.
+- If a run gives up straight after a system confirmed a transfer or retirement, it lists the systems once more, and reports the item if it's still there.
 - Answers don't expire, so an item that comes back to the leaver goes to the same successor without a new request. The record shows that as one transfer.
 - A system that's taken out of company.json keeps its last status in the record, and is still reported if that wasn't closed.
 - Each of the three times in the options is over 0s and at most a year.

@@ -3532,3 +3532,39 @@ test "however a run is cut short, it reports just what's left, and doubts only w
     expect summary.contains("Perhaps") != doubted.is_empty()
   })
 }
+
+test "an order that an earlier run sent stays in doubt, though this run's try is never sent" {
+  with_company(main, () => {
+    if each(true, false) { lose_a_transfer() } else { lose_a_retirement() }
+    before = decoded_record()
+    Peers.active_at_looks = [Peers.looks + 4]  // They're at the start, for the plan and its chart.
+    run = finish(retiring)
+    expect run.exit_code == 5 and run.stdout.contains("Perhaps") and run.stderr.contains("0 of 1")
+    expect decoded_record().transfers == before.transfers
+    expect decoded_record().retirements == before.retirements
+  })
+}
+
+test "an item that came back and was transferred again isn't reported as left either" {
+  with_company(main, () => {
+    Peers.things = [draft("a")]
+    Peers.puts_off_deletion = 503
+    expect finish().exit_code == 1
+
+    Peers.things = [draft("a")]
+    Peers.restores_at_order = 2
+    expect finish().exit_code == 5 and Peers.owners() == ["a:ravi"]
+    expect ids_left_in("docs").is_empty()
+  })
+}
+
+test "one that a later listing shows is, and the others keep their reasons" {
+  with_company(main, () => {
+    Peers.things = billing_things()
+    set_peer_behavior("docs", Behavior { path: "/transfers", response: :status(200) })
+    set_peer_behavior("jobs", Behavior { path: "/transfers", response: :status(500) })
+    summary = finish().stdout
+    expect summary.contains("a (Untitled): ravi accepted it, but it's still listed")
+    expect summary.contains("b (Untitled): couldn't confirm its transfer to ravi")
+  })
+}

@@ -1,5 +1,5 @@
-// Turns an inventory into the next requests, proposals, transfers and retirements, and notes them
-// in the record.
+// Turns an inventory into the next requests, proposals, transfers and retirements, and notes the
+// requests and proposals in the record.
 import uuid
 import ./items { Item }
 import ./people { Chart, PersonId }
@@ -16,6 +16,8 @@ pub data Plan {
   // the keys of open requests and proposals on which no item is waiting
   needless: Set<Text> = Set(),
 }
+
+pub fn Plan.has_orders(self) -> Bool { not @moves.is_empty() or not @warrants.is_empty() }
 
 pub fn make_plan(
   edit record: Record,
@@ -80,19 +82,13 @@ pub fn make_plan(
         :ruled_out(found) => record.not_retired[item.key] = found
         :propose(manager) => due.get_or_insert(manager, []).push(item)
         :wait_for_proposal(key, _) => if item.requesters.is_empty() { awaited_proposals.add(key) }
-        :retire(warrant) => {
-          record.begin_retirement(warrant, Clock.now())
-          plan.warrants.push(warrant)
-        }
+        :retire(warrant) => plan.warrants.push(warrant)
         :search | :has_requesters | :wait_for_request(_) => {}
       }
 
       if not fate.lets_search_go_on() { continue }
       match take step {
-        :transfer(move) => {
-          record.begin_transfer(item, move.to, Clock.now())
-          plan.moves.push(move)
-        }
+        :transfer(move) => plan.moves.push(move)
         :ask(colleague) => offers.get_or_insert(colleague, []).push(item)
         :second_offer(colleague) => second_offers.get_or_insert(colleague, []).push(item)
         :wait_for(colleague) => awaited.add((group, colleague))

@@ -135,6 +135,14 @@ pub fn Record.explain(edit self, key: ItemKey, reason: Str) {
   item.reason = reason
 }
 
+// Takes items that have gone off their system's list, and returns what it said of them.
+pub fn Record.remove_items(edit self, system: Str, ids: Set<Text>) -> Map<ItemKey, Leftover> {
+  edit left = @account(system).items_left
+  removed = Map.of(ids.keys(), id => (ItemKey { system, id }, left[id]))
+  left.retain((id, _) => not ids.has(id))
+  removed
+}
+
 pub fn Record.is_complete(self) -> Bool {
   @accounts.all((_, account) => not account.status.may_be_open)
 }

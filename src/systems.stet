@@ -145,6 +145,11 @@ fn System.send_order(self, path: Url, order: Str) -> Answer {
   :done
 }
 
+// Whether an order failed with no status and no effect, as when its system refuses the connection.
+pub fn was_never_sent(e: error.Error) -> Bool {
+  e.source is :peer and e.code.to_int() is none and e.had_no_effect()
+}
+
 // A null owner is an answer, but a missing one isn't.
 data Ownership is Json { owner: PersonId?? }
 

@@ -7,7 +7,7 @@ import ./directory { Directory, SignInRestored }
 import ./items { ItemKey }
 import ./people { PersonId }
 import ./plan { Plan }
-import ./record { OrderStatus, Record }
+import ./record { Leftover, OrderStatus, Record }
 import ./retirement { Warrant }
 import ./succession { Move }
 import ./systems { Brake, Orders, System }
@@ -32,33 +32,58 @@ fn Order.key(self) -> read ItemKey {
   }
 }
 
-type Attempt = done(at: Moment) | rejected(at: Moment) | failed(Text) | postponed
+fn Order.begin(self, edit record: Record, at: Moment) {
+  match self {
+    :transfer(move) => record.begin_transfer(move.item, move.to, at)
+    :retire(warrant) => record.begin_retirement(warrant, at)
+  }
+}
+
+fn orders_in(next: Plan) -> List<Order> {
+  next.moves.map(move => Order.transfer(move)) + next.warrants.map(warrant => Order.retire(warrant))
+}
+
+// The record to save before a plan's orders are sent. After a kill, any of them may have been.
+pub fn as_if_sent(take record: Record, next: Plan) -> Record {
+  for order in orders_in(next) { order.begin(edit record, Clock.now()) }
+  record
+}
+
+type Attempt =
+  | done(at: Moment)
+  | rejected(at: Moment)
+  | failed(problem: Text, was_sent: Bool)
+  | postponed
+
+pub data Outcome {
+  has_news: Bool = false,                // An order was settled for the first time.
+  gone: Map<ItemKey, Leftover> = Map(),  // the items whose orders were confirmed
+}
 
 // Items that keep failing go last, or they could use up every round.
 pub type Mover { failures: Map<ItemKey, Int> }
 
 pub fn Mover.new() -> Mover { Mover { failures: Map() } }
 
-// Returns whether the record has a new outcome. If sign-in is restored, it notes how far it got,
-// and then fails.
+// Notes only the orders that it sends. If sign-in is restored, it does that and then fails.
 pub fn Mover.make_moves(
   edit self,
   edit record: Record,
   systems: [System],
   staff: Directory,
   next: Plan,
-) -> Bool {
+) -> Outcome {
   // A restored sign-in stops the run, whichever look sees it.
   claim if succeeds { Directory.confirm_suspension never failed SignInRestored }
 
-  orders = next.moves.map(move => Order.transfer(move))
-    + next.warrants.map(warrant => Order.retire(warrant))
+  orders = orders_in(next)
   lanes = systems.map(system => {
     var lane = orders.filter(order => order.key().system == system.name)
     lane.sort_by_int(order => @failures.get(order.key()) else 0)
     lane
   })
 
+  began = Clock.now()
   deadline = Clock.monotonic() + round_time_limit
   results = with Orders = Brake {} {
     tasks.map_index(systems.size, lane => {
@@ -66,21 +91,25 @@ pub fn Mover.make_moves(
     })
   }
 
-  var has_news = false
+  var outcome = Outcome {}
   for lane, progress in results {
-    attempts = progress.attempts
-    for index, attempt in attempts {
-      if @note(edit record, lanes[lane][index], attempt) { has_news = true }
+    var done = Set<Text>()
+    for index, attempt in progress.attempts {
+      order = lanes[lane][index]
+      if attempt is not :postponed | :failed(_, false) { order.begin(edit record, began) }
+      if @note(edit record, order, attempt) { outcome.has_news = true }
+      if attempt is :done(_) { done.add(order.key().id) }
     }
 
-    done = attempts.count(attempt => attempt is :done(_))
+    name = systems[lane].name
+    for key, item in record.remove_items(name, done) { outcome.gone[key] = item }
     if not lanes[lane].is_empty() {
-      Log.line("{log_name(lanes[lane])} in {systems[lane].name}: {done} of {lanes[lane].size} done")
+      Log.line("{log_name(lanes[lane])} in {name}: {done.size} of {lanes[lane].size} done")
     }
   }
 
   if results.any(progress => progress.found_restored) { fail SignInRestored {} }
-  has_news
+  outcome
 }
 
 // How one system's orders went. Those that come after the `attempts` weren't tried.
@@ -154,7 +183,7 @@ fn try_order(system: System, leaver: PersonId, order: Order) -> Attempt {
       :retire(warrant) => system.retire(warrant, leaver)
     }
   } catch e {
-    return :failed(e.operator_message())
+    return :failed(e.operator_message(), was_sent: not systems.was_never_sent(e))
   }
 
   match answer {
@@ -171,7 +200,7 @@ fn Mover.note(edit self, edit record: Record, order: Order, attempt: Attempt) ->
     (:retire(_), :done(at)) => record.settle_retirement(key, :done, at)
     (:retire(_), :rejected(at)) => record.settle_retirement(key, :rejected, at)
     (_, :postponed) => false
-    (_, :failed(problem)) => {
+    (_, :failed(problem, _)) => {
       @failures.increment(key)
       what: Text = if order is :transfer(move) { "transfer to {move.to}" } else { "retirement" }
       record.explain(key, "couldn't confirm its {what}: {problem}")

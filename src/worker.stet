@@ -4,11 +4,11 @@ import system { unquoted_line }
 import tasks
 import ./directory { Directory, SignInRestored }
 import ./inbox { Inbox }
-import ./items { Item }
+import ./items { Item, ItemKey }
 import ./patience { Patience }
 import ./people { Chart }
 import ./plan { Plan }
-import ./record { Record, SignIn, Slot }
+import ./record { Leftover, Record, SignIn, Slot }
 import ./record_file { RecordFile }
 import ./requests { RequestStatus }
 import ./systems { Brake, Deletions, Listing, System }
@@ -123,8 +123,9 @@ fn Worker.pause(self) { _ = tasks.sleep(@pace.poll_every) }
 // How one round of work went.
 data Round {
   has_advanced: Bool = false,  // A request, proposal, transfer or retirement was settled.
-  needs_plan: Bool = false,    // The systems have to be listed again, even if nothing was.
-  is_clear: Bool = false,      // It listed every system, and found no items.
+  needs_plan: Bool = false,  // The systems have to be listed again, even if nothing was.
+  is_clear: Bool = false,  // It listed every system, and found no items.
+  gone: Map<ItemKey, Leftover> = Map(),  // the items whose transfers or retirements it confirmed
 }
 
 // With the first two, no system has any items left. It gives up on a service that keeps failing, or
@@ -158,7 +159,10 @@ fn Worker.find_successors(edit self) -> Ending {
         return if round.is_clear { ending } else { :gave_up }
       }
 
-      if patience.runs_out() { return :gave_up }
+      if patience.runs_out() {
+        if not round.gone.is_empty() { @take_last_inventory(round.gone) }
+        return :gave_up
+      }
     }
 
     @pause()
@@ -211,7 +215,8 @@ fn Worker.make_plan(edit self, edit round: Round) -> Plan {
 
   // A system that couldn't be listed may still have items that are waiting on a request.
   if inventory.failed.is_empty() { @record.call_off(next.needless) }
-  @save()
+
+  if next.has_orders() { @file.save(transfers.as_if_sent(@record, next)) } else { @save() }
   next
 }
 
@@ -273,14 +278,13 @@ table news(status: RequestStatus) -> LogLine {
 // ## Transfers and retirements
 
 fn Worker.make_moves(edit self, next: Plan, edit round: Round) {
-  if next.moves.is_empty() and next.warrants.is_empty() { return }
+  if not next.has_orders() { return }
 
   // Either can uncover more items, in any system, and one that failed has to be tried again.
   round.needs_plan = true
-  if @mover.make_moves(edit @record, @services.systems, @services.directory, next) {
-    round.has_advanced = true
-  }
-
+  outcome = @mover.make_moves(edit @record, @services.systems, @services.directory, next)
+  if outcome.has_news { round.has_advanced = true }
+  round.gone = outcome.gone
   @save()
 }
 
@@ -315,6 +319,17 @@ fn Worker.take_inventory(edit self) -> Inventory {
   })
 
   @note_findings(systems, findings)
+}
+
+// A system may confirm an order and go on listing its item, which then has to be reported. No plan
+// follows this, so the items keep the reasons that they had.
+fn Worker.take_last_inventory(edit self, gone: Map<ItemKey, Leftover>) {
+  earlier = copy @record.accounts
+  inventory = @take_inventory()
+  for item in inventory.items {
+    known = gone.get(item.key) else earlier[item.key.system].items_left.get(item.key.id)
+    if known is some(leftover) { @record.explain(item.key, leftover.reason) }
+  }
 }
 
 // Makes one try at each account that seems empty. Returns what turned up in them, and what failed.
