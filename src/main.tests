@@ -3568,3 +3568,23 @@ test "one that a later listing shows is, and the others keep their reasons" {
     expect summary.contains("b (Untitled): couldn't confirm its transfer to ravi")
   })
 }
+
+// ## Asking again about an item that has changed
+
+test "asking again gets a new proposal for an approved item that has since changed" {
+  with_company(main, () => {
+    set_up_team(["alpha"])
+    for person in Peers.staff.map(person => person.id) { Peers.attitudes[person] = :declines }
+    first = start_proposing("dana --retire-after 1")
+    Peers.things[0] = Thing { ..Peers.things[0], requesters: ["vic"], version: "2" }
+    Peers.verdicts["meg"] = :accepts
+    expect first.wait_for_exit(1h) == 1
+      and first.stdout().contains(given_up("1", "it has requesters"))
+
+    Peers.things[0] = Thing { ..Peers.things[0], requesters: [], version: "3" }
+    asked = Peers.asked().size
+    expect finish("dana --retire-after 1 --ask-again").exit_code == 0
+    expect Peers.asked()[asked..] == ["ravi: docs/1"] and Peers.owners() == ["1:retired"]
+    expect Peers.proposed() == ["meg: docs/1", "meg: docs/1"]
+  })
+}
