@@ -3588,3 +3588,64 @@ test "asking again gets a new proposal for an approved item that has since chang
     expect Peers.proposed() == ["meg: docs/1", "meg: docs/1"]
   })
 }
+
+type Past =
+  | edit_item
+  | toggle_requester
+  | meg_approves
+  | deadline_passes
+  | short_run(retires: Bool, asks_again: Bool)
+
+type Pasts = List<Past> where it.size <= 6
+
+// Meg has a proposal, and no retirement gets through until the last run.
+test "whatever the earlier runs did, asking again once is enough to retire what nobody wants" (
+  pasts: Pasts,
+  is_interrupted: Bool,
+) {
+  with_company(main, () => {
+    set_up_drafts()
+    Peers.things = [draft("a")]
+    set_peer_behavior("docs", Behavior { path: "/retirements", response: :status(500) }, true)
+    kill_all([start_proposing("dana --retire-after 1")])
+    for past in pasts {
+      match past {
+        :edit_item => Peers.things[0].version += "+"
+        :toggle_requester => toggle_requester()
+        :meg_approves => for _, edit proposal in Peers.proposals {
+          if proposal.status == "pending" { proposal.status = "accepted" }
+        }
+        :deadline_passes => wait(49h)
+        :short_run(retires, asks_again) => {
+          option = if retires { " --retire-after 1" } else { "" }
+          process = start_command("dana{option}{if asks_again { " --ask-again" } else { "" }}")
+          wait(1s)
+          kill_all([process])
+        }
+      }
+    }
+
+    if not Peers.things[0].requesters.is_empty() { toggle_requester() }
+    if is_interrupted {
+      // It's killed before it has listed docs, and the operator goes on without the option.
+      set_peer("docs", :status(500))
+      process = start_command("dana --retire-after 1 --ask-again")
+      wait(1s)
+      kill_all([process])
+    }
+
+    set_peer_behavior("docs", Behavior {})
+    Peers.verdicts["meg"] = :accepts
+    run = finish("dana --retire-after 1{if is_interrupted { "" } else { " --ask-again" }}")
+    expect run.exit_code == 0 and Peers.owners() == ["a:retired"]
+
+    // An approval of the present version counts, so there's never a second.
+    approvals = Peers.proposals.values().filter(each => each.status == "accepted")
+    expect approvals.count(each => each.versions["docs/a"] == Peers.things[0].version) == 1
+  })
+}
+
+fn toggle_requester() {
+  Peers.things[0].requesters = if Peers.things[0].requesters.is_empty() { ["vic"] } else { [] }
+  Peers.things[0].version += "+"
+}
