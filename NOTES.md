@@ -64,6 +64,7 @@
 - An item that has changed since any proposal listed it isn't passed up to the next manager. A withdrawn proposal doesn't count for this.
 - Once an item has found no manager left, one who turns up later isn't asked until `--ask-again`.
 - An approval counts whether or not the item is still due, and through `--ask-again`. But if the item changed or got a 422, it needs a new one.
+- `--ask-again` lets an item be proposed again if it has changed by its next listing, even if that's in a later run, or its proposal is still open. If that proposal is then declined, that's final. A later change needs another `--ask-again`.
 - A run without `--retire-after` offers approved items to colleagues like any others.
 - Refusals and proposals follow an item into another group. If somebody accepted it in its old group, it's only due when it would otherwise be given up.
 - An unconfirmed retirement whose item is listed at another version is recorded as `overtaken`.

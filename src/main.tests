@@ -3649,3 +3649,28 @@ fn toggle_requester() {
   Peers.things[0].requesters = if Peers.things[0].requesters.is_empty() { ["vic"] } else { [] }
   Peers.things[0].version += "+"
 }
+
+test "asking again doesn't cover a change that comes after it" {
+  with_company(main, () => {
+    set_up_drafts()
+    kill_all([start_proposing()])
+    Peers.verdicts["meg"] = :accepts
+    expect finish("{hurried} --ask-again").exit_code == 1
+
+    Peers.things[1].version = "2"
+    expect finish(retiring).stdout.contains(given_up("b", "it changed after it was proposed"))
+    expect Peers.owners() == ["a:retired", "b:dana"] and Peers.proposed().size == 1
+  })
+}
+
+test "nor does it cover a decline that comes after it, though the item has changed" {
+  with_company(main, () => {
+    set_up_drafts()
+    kill_all([start_proposing()])
+    Peers.things[1].version = "2"
+    Peers.verdicts["meg"] = :declines
+    run = finish("{retiring} --ask-again")
+    expect run.stdout.contains(given_up("b", "a manager declined the proposal"))
+    expect Peers.proposed().size == 1
+  })
+}

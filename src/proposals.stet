@@ -7,6 +7,9 @@ pub data Proposal {
   versions: Map<ItemKey, Text>,     // as they were when it was made
   set_aside: Set<ItemKey> = Set(),  // the items that were ruled out, and may be proposed again
 
+  // The operator has said to ask again, and these items have yet to be looked at for changes.
+  to_recheck: Set<ItemKey> = Set(),
+
   // Only older records have this here. Loading one moves it to the request.
   is_called_off: Bool = false,
 }
@@ -17,6 +20,20 @@ pub fn Proposal.counts_for(self, key: ItemKey) -> Bool {
     and not @set_aside.has(key)
     and not @request.is_set_aside
     and @request.status is not :withdrawn
+}
+
+// Sets aside each item of `to_recheck` that's listed at another version, so that it may be proposed
+// again. That waits for an open proposal's answer, since a decline is final.
+pub fn Proposal.recheck(edit self, listed_versions: Map<ItemKey, Str>) {
+  for key in @to_recheck.keys() {
+    version = listed_versions.get(key) else continue
+    if @versions.get(key) != version {
+      if @request.is_open() { continue }
+      if @request.status is not :declined { @set_aside.add(key) }
+    }
+
+    @to_recheck.swap_remove(key)
+  }
 }
 
 // What rules out an item's retirement, until the operator says to ask again.

@@ -62,7 +62,8 @@ pub type OrderStatus =
   | overtaken  // It was never confirmed, and something else has since happened to the item.
 
 // Lets those who refused be asked again, and those whom a system rejected be tried again. Items
-// whose retirement was ruled out may be proposed again, and need a new approval.
+// whose retirement was ruled out may be proposed again, and need a new approval. So may those that
+// have changed, but only their next listing can say which they are.
 pub fn Record.set_refusals_aside(edit self) {
   for edit request in @requests {
     if request.is_refusal() { request.is_set_aside = true }
@@ -76,10 +77,18 @@ pub fn Record.set_refusals_aside(edit self) {
       proposal.request.is_set_aside = true
     } else {
       proposal.set_aside.extend(proposal.versions.keys().filter(key => @not_retired.has(key)))
+      proposal.to_recheck = Set.of(proposal.versions.keys())
     }
   }
 
   @not_retired.clear()
+}
+
+// Finishes that for the items of an inventory.
+pub fn Record.recheck_proposals(edit self, items: [Item]) {
+  if @proposals.all(proposal => proposal.to_recheck.is_empty()) { return }
+  listed_versions = Map.of(items, item => (item.key, item.version[..]))
+  for edit proposal in @proposals { proposal.recheck(listed_versions) }
 }
 
 // ## Requests and proposals

@@ -194,6 +194,7 @@ fn Worker.make_plan(edit self, edit round: Round) -> Plan {
   round.is_clear = inventory.items.is_empty() and inventory.failed.is_empty()
   if not inventory.failed.is_empty() { round.needs_plan = true }
   @confirm_orders(inventory, edit round)
+  @record.recheck_proposals(inventory.items)
   var next = Plan {}
   {
     @services.directory.confirm_suspension(@record.employee)
