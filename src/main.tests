@@ -2068,6 +2068,20 @@ test "--retire-after doesn't get round a mistake in the setup" {
   })
 }
 
+test "nor do the options that go on from an earlier run" {
+  with_company(main, () => {
+    remove_file("tokens/systems/docs")
+    (arguments, problem) = each(
+      ("dana --retire-after 1 --ask-again --answer-within 0s", "answer-within"),
+      ("dana --suspend-again --retire-after 1 --give-up-after 0s", "give-up-after"),
+      ("dana --retire-after 2 --config elsewhere.json", "elsewhere.json"),
+      ("dana --retire-after 1 --ask-again", "docs"),
+    )
+    run = run_command(arguments)
+    expect run.exit_code == 2 and run.stdout == "" and run.stderr.contains(problem)
+  })
+}
+
 test "after a decline the search goes on where it left off, and that manager may take the items" {
   with_company(main, () => {
     set_up_drafts()
@@ -2867,6 +2881,16 @@ test "a refused group skips the busy, and whoever refused it has room again" {
     Peers.answer("omar", "beta", "declined")
     expect process.wait_for_exit(2h) == 0 and Peers.asked()[4..] == ["ravi: docs/2"]
     expect Peers.owners() == ["1:tess", "2:ravi", "3:meg"]
+  })
+}
+
+test "a group that's split between two colleagues makes both of them busy at once" {
+  with_company(main, () => {
+    set_up_team(["alpha", "beta"])
+    Peers.things.push(Thing { ..expenses(["ravi"]), group: "alpha" })
+    process = start_asking("dana --spread 1")
+    expect Peers.asked().sorted() == ["omar: spend/e", "ravi: docs/1", "tess: docs/2"]
+    expect process.wait_for_exit(1h) == 0 and Peers.owners() == ["1:ravi", "2:tess", "e:omar"]
   })
 }
 
