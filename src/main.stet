@@ -51,15 +51,17 @@ claim before System.delete_account(_, account) inside System.try_to_close {
   Directory.confirm_suspension(id: account) returned _
 }
 
-// So does each round that calls the inbox, and the latest answer counts.
-claim before Inbox.follow_up(_, _, _, _) inside Worker.work_a_round { is_still_suspended() }
-claim before Inbox.call_off(_, _, _) inside Worker.work_a_round { is_still_suspended() }
-
-// Every transfer and retirement is part of a batch, which needs an answer of its own.
-claim before System.transfer(_, _, _) inside transfers.send_batch { is_still_suspended() }
-claim before System.retire(_, _, _) inside transfers.send_batch { is_still_suspended() }
+// So does each round's following up of the requests, and the latest answer counts.
+claim before Inbox.follow_up(_, _, _, _) inside Worker.follow_up_requests { is_still_suspended() }
+claim before Inbox.call_off(_, _, _) inside Worker.follow_up_requests { is_still_suspended() }
+claim never uses Inbox.follow_up except [Worker.follow_up_requests]
+claim never uses Inbox.call_off except [Worker.follow_up_requests]
 
 spec fn is_still_suspended() -> Bool { last Directory.confirm_suspension returned _ }
+
+// Every transfer and retirement is part of a batch, which needs an answer of its own.
+claim never uses System.transfer except [transfers.send_batch]
+claim never uses System.retire except [transfers.send_batch]
 
 // Once there's a record, a restored sign-in is only suspended again if the operator asks for that.
 claim before Directory.suspend(_, id) {

@@ -40,6 +40,8 @@ fn Order.begin(self, edit record: Record, at: Moment) {
 }
 
 fn orders_in(next: Plan) -> List<Order> {
+  claim if has_retirement(result) { not next.warrants.is_empty() }
+
   next.moves.map(move => Order.transfer(move)) + next.warrants.map(warrant => Order.retire(warrant))
 }
 
@@ -76,12 +78,15 @@ pub fn Mover.make_moves(
   // A restored sign-in stops the run, whichever look sees it.
   claim if succeeds { Directory.confirm_suspension never failed SignInRestored }
 
+  claim before System.retire(_, _, from) {
+    from == old record.employee and not next.warrants.is_empty()
+  }
+
   orders = orders_in(next)
-  lanes = systems.map(system => {
-    var lane = orders.filter(order => order.key().system == system.name)
-    lane.sort_by_int(order => @failures.get(order.key()) else 0)
-    lane
-  })
+  lanes = systems.map(system => @lane_for(system, orders))
+  prove every lane in lanes {
+    if has_retirement(lane) { has_retirement(orders) }
+  }
 
   began = Clock.now()
   deadline = Clock.monotonic() + round_time_limit
@@ -112,6 +117,15 @@ pub fn Mover.make_moves(
   outcome
 }
 
+fn Mover.lane_for(self, system: System, orders: [Order]) -> List<Order> {
+  from orders
+  claim if has_retirement(result) { has_retirement(orders) }
+
+  var lane = orders.filter(order => order.key().system == system.name)
+  lane.sort_by_int(order => @failures.get(order.key()) else 0)
+  lane
+}
+
 // How one system's orders went. Those that come after the `attempts` weren't tried.
 data Progress { attempts: List<Attempt> = [], found_restored: Bool = false }
 
@@ -122,6 +136,8 @@ fn send_lane(
   orders: [Order],
   deadline: MonotonicTime,
 ) -> Progress {
+  claim before System.retire(_, _, from) { from == leaver and has_retirement(orders) }
+
   var progress = Progress {}
   for batch in orders.chunks(batch_size) {
     if Clock.monotonic() >= deadline or Orders.are_stopped() { break }
@@ -149,16 +165,24 @@ fn send_batch(
   batch: [Order],
   deadline: MonotonicTime,
 ) -> List<Attempt> {
-  proved require batch.size <= batch_size
-
   // One look at the suspension never lets more than 50 items go.
-  claim System.transfer.calls.size + System.retire.calls.size <= 50
+  proved require batch.size <= 50
+
+  // The batch's latest look counts, whatever those of other systems find meanwhile.
+  claim before System.transfer(_, _, _) { last Directory.confirm_suspension(id: leaver) returned _ }
+  claim before System.retire(_, _, _) { last Directory.confirm_suspension(id: leaver) returned _ }
+
+  claim before System.retire(_, _, from) { from == leaver and has_retirement(batch) }
 
   staff.confirm_suspension(leaver)
   tasks.map(batch, max_tasks: max_calls_per_system, order => {
     if Clock.monotonic() >= deadline or Orders.are_stopped() { return Attempt.postponed }
     try_order(system, leaver, order)
   })
+}
+
+spec fn has_retirement(orders: [Order]) -> Bool {
+  any order in orders { order is :retire(_) }
 }
 
 fn log_name(orders: [Order]) -> LogLine {
