@@ -84,7 +84,7 @@ pub fn Record.set_refusals_aside(edit self) {
   @not_retired.clear()
 }
 
-// Finishes that for the items of an inventory.
+// After `set_refusals_aside`, lets those of these items that have changed be proposed again.
 pub fn Record.recheck_proposals(edit self, items: [Item]) {
   if @proposals.all(proposal => proposal.to_recheck.is_empty()) { return }
   listed_versions = Map.of(items, item => (item.key, item.version[..]))

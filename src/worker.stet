@@ -123,9 +123,11 @@ fn Worker.pause(self) { _ = tasks.sleep(@pace.poll_every) }
 // How one round of work went.
 data Round {
   has_advanced: Bool = false,  // A request, proposal, transfer or retirement was settled.
-  needs_plan: Bool = false,  // The systems have to be listed again, even if nothing was.
-  is_clear: Bool = false,  // It listed every system, and found no items.
-  gone: Map<ItemKey, Leftover> = Map(),  // the items whose transfers or retirements it confirmed
+  needs_plan: Bool = false,    // The systems have to be listed again, even if nothing was.
+  is_clear: Bool = false,      // It listed every system, and found no items.
+
+  // The items whose transfers or retirements it confirmed.
+  gone: Map<ItemKey, Leftover> = Map(),
 }
 
 // With the first two, no system has any items left. It gives up on a service that keeps failing, or
