@@ -1,82 +1,80 @@
 # Notes
 
-## Open questions
-- **What about a withdrawal whose reply an earlier version lost?** That version's records don't say that a request was no longer needed, so it can't be told from silence, and still counts as that. `--ask-again` gets past it.
-
 ## Rules that must always hold
-1. My account is deleted only after a fresh listing shows that it owns nothing.
+1. My account is deleted only after a fresh listing shows that it owns nothing, and never while the latest inventory shows an item of mine in any system.
 2. I am never made the approver of my own requests.
 3. Suspending a leaver's sign-in never waits for a successor's answer.
-4. I am given only the items that I agreed to take.
-5. A refusal or silence never strands an item while there is an eligible colleague left to ask.
-6. The record tells the truth: every transfer and retirement is in it, even after a kill, and every account that may still be open is reported.
-7. If the worker is killed and started again, I am not asked the same thing twice, and my answer still counts.
-8. A handover only touches the person who was named, and only goes on while the directory shows them as suspended.
+4. I am given only the items that I agreed to take. Approving a retirement never makes me an item's owner.
+5. An item is only given up when every eligible colleague has refused a request that listed that very item, or stayed silent about it. Retiring an item isn't giving it up.
+6. The record tells the truth. Every transfer and retirement is in it, even after a kill, and every account that may still be open is reported. An item whose transfer or retirement was confirmed isn't reported as mine, unless a later listing showed it.
+7. If a run is killed and started again, I don't get the same request or proposal twice, my answer still counts, and I'm counted as holding the same groups.
+8. A handover only touches the person who was named, and only goes on while the directory shows them as suspended. Once their sign-in is restored, at most 50 more of their items are transferred or retired in each system.
 9. Once my handover has a record that the run can find, a restored sign-in is only suspended again if the operator asks for that.
-10. None of my accounts is deleted while the latest inventory shows an item of mine in any system.
-11. An item is only given up when every eligible colleague has refused a request that listed that very item. Retiring an item isn't giving it up.
-12. My item is only retired if it has no requesters, and a manager approved a proposal that listed it at that very version.
-13. Approving a retirement never makes me an item's owner, and agreeing to take an item never retires it.
-14. Even after a kill, no manager sees the same proposal twice.
-15. Being busy never costs me a group that I've accepted, or a request that I'm still thinking about.
-16. After a kill, I'm counted as holding the same groups as before it.
-17. A request or proposal that was taken back as no longer needed never counts as my refusal or silence, even after a kill.
-18. Once my sign-in is restored, at most 50 more of my items are transferred or retired in each system.
-19. I'm never reported as still owning an item whose transfer or retirement was confirmed, unless a later listing showed it.
+10. My item is only retired if it has no requesters, and a manager approved a proposal that listed it at that very version. Agreeing to take an item never retires it.
+11. Being busy never costs me a group that I've accepted, or a request that I'm still thinking about.
+12. A request or proposal that was called off never counts as my refusal or silence, even after a kill.
 
 ## Other rules
-- The directory needn't show the person as leaving, so a mistyped id that belongs to somebody else suspends them.
-- The directory may spell an id in another ASCII case. A reply about any other id counts as a failure. The record's file, and each colleague who has been asked, keep their first spelling.
-- A run that stops for a restored sign-in leaves its requests open, and its transfers made.
-- A first run saves its record straight after the suspension, with every account as `unknown`. The lock file beside a record doesn't count as one. The look for a record has no time limit.
-- The suspension is checked at each poll, before each plan, before every 16 transfers and retirements in a system, before each try at a deletion and when the run ends. No transfer, retirement or call to the inbox is begun more than 5 minutes after a check, so while the directory is down no answers are collected. A check that finds sign-in restored stops every system's transfers and retirements that haven't been sent.
-- A colleague is eligible for an item if they're active and not leaving, aren't one of its requesters (ignoring ASCII case), and its system hasn't rejected them as its owner. That's checked again after they accept.
-- A group is offered whole, less any items for which the colleague isn't eligible. Those go on to the next colleague at once.
-- Items with no group make one group for each system.
-- Items that turn up later need a request of their own. It goes first to whoever has taken part of the group.
-- A refusal or silence puts that colleague last for the rest of the group, including later items, but doesn't undo an earlier acceptance. With `--spread`, those who are busy come after them.
-- Before an item is given up, it's offered to each eligible colleague who has refused only other items of its group, in the usual order. These second offers are made one at a time in each group, when it has no other request or proposal open, so that one request holds all such items.
-- The time to answer starts with the try at sending that the inbox confirms. If an earlier try got through, the colleague sees an earlier `answer_by`, and never a later one. A request keeps the `--answer-within` of the run that made it.
-- A colleague whom the inbox can't reach counts as silent. So does one whose request gets a 404 or a 410 when it's withdrawn at its deadline, even if that was a proxy's mistake.
-- An answer that comes after the deadline counts, if the request hasn't been withdrawn yet.
-- A request on which no item is waiting any longer is withdrawn, which isn't a refusal. The systems aren't listed while the worker only waits, so this may not be noticed until an answer comes.
-- Once a run has saved that it's withdrawing a request or a proposal, any later run finishes that, even if it's needed again by then. An answer that came first counts. Otherwise that person may get a new one for the same items, after whoever has been asked meanwhile.
-- If the leaver's manager and that manager's list of reports both give 404 or 410, there are no teammates. Any other failure of a list of reports is a failure to read the chart.
-- Someone who was asked stays a candidate if the chart is reorganized.
-- `--ask-again` also tries again a successor whom a system had rejected.
-- A listing is fresh if it was begun in the last 5 minutes. One that finds no new item for `--give-up-after` counts as a failure.
-- No account is deleted while an answer is awaited, or until every system has been listed since the last request, proposal, transfer or retirement was settled. So one dead system keeps every account open until it's mended or taken out of company.json.
-- The deletions are made in all the systems at once. An item that turns up in the listing just before one of them doesn't stop the others, but holds up any further tries. A check that finds sign-in restored stops all those that haven't been sent.
-- Each inventory lists every system, even one whose account had gone. If that fails, the account's status is `unknown`.
-- The suspension is tried seven times, and a later run's first look at it for a minute, so that the operator soon hears if it failed. Seven tries take about eight minutes if the directory hangs. A 4xx other than 408 or 429 ends it at once. After it, finding successors, the deletions and the last look at the suspension each get the whole of `--give-up-after`.
-- A transfer that was never confirmed is recorded as `unconfirmed`, then as `done` if the successor has the item, or as `overtaken` if it has gone elsewhere. The owner's id is matched ignoring ASCII case. If an overtaken item comes back, its transfer begins again.
-- A transfer or retirement that a run planned and never sent, or whose connection couldn't be made, is taken out of the record, unless an earlier try is in doubt. After a kill, all of that plan's are in doubt.
-- If a run gives up straight after a system confirmed a transfer or retirement, it lists the systems once more, and reports the item if it's still there.
-- Answers don't expire, so an item that comes back to the leaver goes to the same successor without a new request. The record shows that as one transfer.
-- A system that's taken out of company.json keeps its last status in the record, and is still reported if that wasn't closed.
 - Each of the three times in the options is over 0s and at most a year.
 
+### Sign-in
+- The directory needn't show the person as leaving, so a mistyped id that belongs to somebody else suspends them.
+- The directory may spell an id in another ASCII case. A reply about any other id counts as a failure. The record's file, and each colleague who has been asked, keep their first spelling.
+- A first run saves its record straight after the suspension, with every account as `unknown`. The lock file beside a record doesn't count as one. The look for a record has no time limit.
+- The suspension is tried seven times, and a later run's first look at it for a minute, so that the operator soon hears if it failed. Seven tries take about eight minutes if the directory hangs. A 4xx other than 408 or 429 ends it at once. After it, finding successors, the deletions and the last look at the suspension each get the whole of `--give-up-after`.
+- The suspension is checked at each poll, before each plan, before every 16 transfers and retirements in a system, before each try at a deletion and when the run ends. No transfer, retirement or call to the inbox is begun more than 5 minutes after a check, so while the directory is down no answers are collected.
+- A check that finds sign-in restored stops the transfers, retirements and deletions that haven't been sent, in every system. The run leaves its requests open, and its transfers made.
+
+### Who is asked
+- A colleague is eligible for an item if they're active and not leaving, aren't one of its requesters (ignoring ASCII case), and its system hasn't rejected them as its owner. That's checked again after they accept.
+- A group is offered whole, less any items for which the colleague isn't eligible. Those go on to the next colleague at once. Items with no group make one group for each system.
+- Items that turn up later need a request of their own. It goes first to whoever has taken part of the group.
+- A refusal or silence puts that colleague last for the rest of the group, including later items, but doesn't undo an earlier acceptance.
+- Before an item is given up, it's offered to each eligible colleague who has refused only other items of its group, in the usual order. These second offers are made one at a time in each group, when it has no other request or proposal open, so that one request holds all such items.
+- If the leaver's manager and that manager's list of reports both give 404 or 410, there are no teammates. Any other failure of a list of reports is a failure to read the chart.
+- Someone who was asked stays a candidate if the chart is reorganized.
+
+### Requests and proposals
+- The time to answer starts with the try at sending that the inbox confirms. If an earlier try got through, the colleague sees an earlier `answer_by`, and never a later one. Each keeps the `--answer-within` of the run that made it.
+- Somebody whom the inbox can't reach counts as silent. So does somebody whose request or proposal gets a 404 or a 410 when it's withdrawn at its deadline, even if that was a proxy's mistake.
+- An answer that comes after the deadline counts, unless the withdrawal came first.
+- A request is called off when no item is waiting on it any longer, and a proposal once all its items have gone, have been accepted or have requesters. The systems aren't listed while the run only waits, so this may not be noticed until an answer comes.
+- Once a run has saved that one is called off, it or any later run withdraws it, even if it's needed again by then. An answer that came first counts. Otherwise that person may get a new one for the same items, after whoever has been asked meanwhile.
+
+### Transfers and retirements
+- One that was never confirmed is recorded as `unconfirmed`. It becomes `done` if its system says that the successor has the item, ignoring ASCII case, or for a retirement that nobody has. It becomes `overtaken` if the item has gone elsewhere, or for a retirement if it's listed at another version. If an overtaken item comes back, its transfer begins again.
+- One that a run planned and never sent, or whose connection couldn't be made, is taken out of the record, unless an earlier try is in doubt. After a kill, all of that plan's are in doubt.
+- If a run gives up straight after a system confirmed one, it lists the systems once more, and reports the item if it's still there.
+- An item that comes back to the leaver goes to the same successor without a new request. A retired one that comes back at the same version is retired again without a new proposal. The record shows either as one transfer or retirement.
+- A retirement's time is when its system confirmed it. If that reply was lost, it's when the last try was planned.
+
+### Accounts
+- Each inventory lists every system, even one whose account had gone. If that fails, the account's status is `unknown`.
+- A listing is fresh if it was begun in the last 5 minutes. One that finds no new item for `--give-up-after` counts as a failure.
+- No account is deleted while an answer is awaited, or until every system has been listed since the last request, proposal, transfer or retirement was settled. So one dead system keeps every account open until it's mended or taken out of company.json.
+- The deletions are made in all the systems at once. An item that turns up in the listing just before one of them doesn't stop the others, but holds up any further tries.
+- A system that's taken out of company.json keeps its last status in the record.
+
 ### Retiring
-- A proposal has a request's rules for its deadline, for a manager who can't be reached, and for being withdrawn once all its items have gone or have requesters.
-- Otherwise an open proposal runs its course with the same list, even if its items or the chart change, or a later run has another `--retire-after` or `--ask-again`. A new one, including the one that follows a silence, only lists items that are due in that run.
+- An open proposal that isn't called off runs its course with the same list, even if its items or the chart change, or a later run has another `--retire-after` or `--ask-again`. A new one, including the one that follows a silence, only lists items that are due in that run.
 - An item that falls due while its group has a proposal open waits for the next one, and is offered to nobody.
 - A manager's silence only counts for the items that were listed. If a group's due items have reached different managers, those for the nearest go first.
 - An item that has changed since any proposal listed it isn't passed up to the next manager. A withdrawn proposal doesn't count for this.
 - Once an item has found no manager left, one who turns up later isn't asked until `--ask-again`.
 - An approval counts whether or not the item is still due, and through `--ask-again`. But if the item changed or got a 422, it needs a new one.
-- `--ask-again` lets an item be proposed again if it has changed by its next listing, even if that's in a later run, or its proposal is still open. If that proposal is then declined, that's final. A later change needs another `--ask-again`.
 - A run without `--retire-after` offers approved items to colleagues like any others.
 - Refusals and proposals follow an item into another group. If somebody accepted it in its old group, it's only due when it would otherwise be given up.
-- An unconfirmed retirement whose item is listed at another version is recorded as `overtaken`.
-- A retirement's time is when its system confirmed it. If that reply was lost, it's when the last try was planned.
-- A retired item that comes back at the same version is retired again without a new proposal. The record shows that as one retirement.
 - With `--retire-after`, an item that's given up and has requesters has that as its reason for not being retired.
+
+### Asking again
+- `--ask-again` also tries again a successor whom a system had rejected.
+- It lets an item be proposed again if it has changed by its next listing, even if that's in a later run, or its proposal is still open. If that proposal is then declined, that's final. A later change needs another `--ask-again`.
 
 ### Spreading
 - Who holds what goes by the record. A request counts from when it's planned, even if the inbox hasn't got it yet, until the run has heard that it was refused or withdrawn.
-- An accepted group counts for good, even if its items have gone, their system rejected the colleague, or the colleague refused more of it. `--ask-again` doesn't change that.
+- An accepted group counts for good, even if its items have gone, their system rejected the colleague, or the colleague refused more of it.
 - A group is known by the name that its request had. An item that moves to another group is offered as part of that one, for which its old holder may be busy.
 - Being skipped doesn't bring an item closer to retirement. It's only "otherwise given up" once the busy colleagues have refused it too.
-- Among busy colleagues too, those who have refused other items of the group come last.
-- If everybody who's left to ask is busy, one of them is asked at once, with no wait to see whether a refusal gives somebody room. A second offer to somebody with room comes before that.
-- An item that turns up later goes by the usual order, even while somebody is thinking about its group. So if a colleague who was skipped has room by then, the group may be split.
+- The busy come after everybody with room, even those who would get a second offer. Among the busy too, those who have refused other items of the group come last.
+- If everybody who's left to ask is busy, one of them is asked at once, with no wait to see whether a refusal gives somebody room.
+- An item that turns up while somebody is thinking about its group goes to a colleague who was skipped, if they have room by then. That splits the group.

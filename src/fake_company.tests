@@ -389,7 +389,7 @@ fn Company.retire(edit self, system: Str, request: PeerRequest) -> FakeResponse 
     return FakeResponse { status: 409 }
   }
 
-  // Rules 12 and 13.
+  // Rule 10.
   expect thing.requesters.is_empty() and @proposals.any((_, proposal) => {
     proposal.status == "accepted"
       and proposal.lists(id)
