@@ -76,6 +76,8 @@ pub shared type Company {
   pub withdrawal_status: Int? = none,  // It carries a withdrawal out, but answers with this.
   pub withdrawal_delay: Duration = 0s,  // between carrying one out and answering
   pub puts_off_deletion: Int? = none,  // It answers with this status, and keeps the account.
+  pub failing_orders: List<Text> = [],  // These systems answer every order with 500.
+  pub fails_directory_reads: Bool = false,  // It answers every GET with 500.
   pub ignores_case: Bool = false,  // The services take ids in capitals too.
   pub capitals: List<Bool> = [],  // whether each of the directory's next replies has them so
   pub calls: Int = 0,
@@ -141,6 +143,7 @@ pub fn Company.set_status(edit self, id: Str, status: Str) {
 
 fn Company.respond_as_directory(edit self, request: PeerRequest) -> FakeResponse {
   [method, "people", id, ..] = request.route else return FakeResponse { status: 404 }
+  if method == "GET" and @fails_directory_reads { return FakeResponse { status: 500 } }
   if request.route.last() == "reports" {
     return FakeResponse { body: json.encode(@staff.filter(each => each.manager == id)) }
   }
@@ -348,6 +351,7 @@ fn Company.take_order(edit self, system: Str, request: PeerRequest) -> FakeRespo
   }
 
   if @restores_at_order == @orders { @set_status("dana", "active") }
+  if @failing_orders.has(system) { return FakeResponse { status: 500 } }
   if request.route[1] == "transfers" {
     @transfer(system, request)
   } else {

@@ -3698,3 +3698,159 @@ test "nor does it cover a decline that comes after it, though the item has chang
     expect Peers.proposed().size == 1
   })
 }
+
+// ## Summaries, reasons and the log
+
+// A document whose title is its id in capitals.
+fn document(system: Str, id: Str, group: Text?) -> Thing {
+  Thing { system, id, title: id.upper_ascii(), group }
+}
+
+test "items with no group make one request, and one line of the summary, for each system" {
+  with_company(main, () => {
+    Peers.accounts.swap_remove("spend")
+    Peers.things = [
+      document("docs", "a", none),
+      document("docs", "b", none),
+      document("jobs", "c", none),
+    ]
+    run = finish("dana")
+    expect Peers.asked().sorted() == ["ravi: docs/a docs/b", "ravi: jobs/c"]
+    expect run.exit_code == 0 and run.stdout == """
+      Sign-in is suspended for dana.
+      Handed over:
+        other items in docs: 2 items to ravi
+        other items in jobs: 1 item to ravi
+      Accounts closed: docs, jobs
+      No account in: spend
+
+      """
+  })
+}
+
+test "the summary has its sections in order, and the log counts a system's orders together" {
+  with_company(main, () => {
+    Peers.accounts.swap_remove("spend")
+    Peers.things = [
+      document("docs", "a", "alpha"),
+      document("jobs", "c", "alpha"),
+      document("docs", "b", "drafts"),
+      document("jobs", "d", "drafts"),
+    ]
+    Peers.attitudes["ravi"] = :declines
+    Peers.minds_only["ravi"] = ["b", "d"]
+    Peers.failing_orders = ["jobs"]
+    run = finish("dana --retire-after 1")
+    expect run.stderr.contains("transfers and retirements in jobs: 0 of 2 done\n")
+    problem = "it isn't known whether the peer carried out the request: 500"
+    expect run.exit_code == 1 and run.stdout == """
+      Sign-in is suspended for dana.
+      Handed over:
+        alpha: 1 item to ravi
+      Perhaps handed over, but not confirmed:
+        alpha: 1 item to ravi
+      Retired:
+        drafts: 1 item, approved by meg
+      Perhaps retired, but not confirmed:
+        drafts: 1 item, approved by meg
+      No account in: spend
+      Accounts that couldn't be safely closed:
+        docs: it's empty, but a transfer that's still to come may uncover items in it
+        jobs: it still owns 2 items
+          document c (C): couldn't confirm its transfer to ravi: {problem}
+          document d (D): couldn't confirm its retirement: {problem}
+
+      """
+  })
+}
+
+test "nothing is proposed if the leaver's manager has left the directory" {
+  with_company(main, () => {
+    Peers.things = [document("docs", "a", "alpha")]
+    Peers.staff.retain(person => person.id != "meg")
+    for colleague in ["ravi", "tess"] { Peers.attitudes[colleague] = :declines }
+    run = finish("dana --retire-after 1")
+    expect Peers.asked() == ["ravi: docs/a", "tess: docs/a"] and Peers.proposed().is_empty()
+    expect run.exit_code == 1
+      and run.stdout.contains(
+        "document a (A): no eligible colleague took it, "
+          + "and it wasn't retired because no manager was left to approve that\n"
+      )
+  })
+}
+
+test "the record tells an item that's in a proposal from one that waits for the next" {
+  with_company(main, () => {
+    Peers.things = [document("docs", "a", "alpha")]
+    for colleague in Colleague.all { Peers.attitudes[colleague.name] = :declines }
+    kill_all([start_proposing("dana --retire-after 1")])
+
+    Peers.things.push(document("docs", "b", "alpha"))
+    second = start_command("dana --retire-after 1")
+    wait(10m)
+    expect Peers.asked() == ["ravi: docs/a", "tess: docs/b"] and Peers.proposed() == ["meg: docs/a"]
+    left = decoded_record().accounts["docs"].items_left
+    expect left["a"].reason == "the proposal to meg isn't settled"
+    expect left["b"].reason == "it has yet to be proposed to meg"
+    kill_all([second])
+  })
+}
+
+test "empty accounts are kept, and the summary says why, if the directory fails after suspending" {
+  with_company(main, () => {
+    Peers.fails_directory_reads = true
+    run = finish("dana")
+    expect run.exit_code == 1 and Peers.accounts.size == 3 and run.stdout == """
+      The directory couldn't confirm that dana is still suspended.
+      Accounts that couldn't be safely closed:
+        docs: it's empty, but the suspension isn't confirmed
+        jobs: it's empty, but the suspension isn't confirmed
+        spend: it's empty, but the suspension isn't confirmed
+
+      """
+  })
+}
+
+// ## The options and the setup
+
+test "--help lists every option" {
+  with_company(main, () => {
+    expect run_command("--help") == CommandResult {
+      exit_code: 0,
+      stdout: """
+        usage: handover [options] EMPLOYEE
+        Suspends a departing employee's sign-in, finds successors for what they own, and closes their
+        accounts.
+          EMPLOYEE              their id in the directory
+          --config PATH         the services' addresses (default: company.json)
+          --tokens PATH         the folder of the services' tokens (default: tokens)
+          --records PATH        the folder of handover records (default: records)
+          --answer-within TIME  how long each colleague has to answer (172800s by default)
+          --poll-every TIME     how often to look for answers, or try again (60s by default)
+          --give-up-after TIME  how long to keep trying a service that fails (900s by default)
+          --ask-again           ask those who declined or didn't answer in earlier runs
+          --suspend-again       suspend them even if their sign-in was restored
+          --retire-after N      propose retiring an item once N colleagues have refused it
+          --spread N            skip colleagues who hold N groups, unless nobody else is left
+          -h, --help
+
+        """,
+    }
+  })
+}
+
+test "a time of over a year, an address without https and an empty token are refused" {
+  with_company(main, () => {
+    (arguments, inbox, token, problem) = each(
+      ("dana --poll-every 8761h", "https://inbox.example", "b\n", "year"),
+      ("dana", "http://inbox.example", "b\n", "https"),
+      ("dana", "https://inbox.example", "", "tokens/inbox"),
+    )
+    setup = read_file("company.json") else panic("it's part of the setup")
+    write_file("company.json", setup.replace(peer_address("inbox"), inbox))
+    write_file("tokens/inbox", token)
+    run = run_command(arguments)
+    expect run.exit_code == 2 and run.stdout == "" and run.stderr.contains(problem)
+    expect not Peers.is_suspended("dana")
+  })
+}
