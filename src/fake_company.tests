@@ -184,6 +184,11 @@ pub fn Company.proposed(self) -> List<Text> { @proposals.map((_, message) => mes
 
 fn Message.outline(self) -> Text { "{@to}: {@items.keys().join(" ")}" }
 
+// Gives everybody on the staff this attitude to requests.
+pub fn Company.set_all_attitudes(edit self, attitude: Attitude) {
+  for person in @staff { @attitudes[person.id] = attitude }
+}
+
 // Answers a colleague's open request for a group, whatever their attitude.
 pub fn Company.answer(edit self, colleague: Str, group: Str, status: Str) {
   for _, edit message in @messages {

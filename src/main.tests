@@ -718,10 +718,6 @@ fn saved_record() -> json.Doc {
   json.parse(read_file("records/dana.json") else panic("no record was saved"))
 }
 
-fn decoded_record() -> Record {
-  json.decode_saved<Record>(read_file("records/dana.json") else panic("no record was saved"))
-}
-
 test "a later run finishes the job, and the record remembers what an earlier one closed" {
   with_company(main, () => {
     Peers.things = [Thing { ..expenses(["ravi", "tess", "meg", "vic"]), appears_after_listings: 1 }]
@@ -921,7 +917,7 @@ fn set_up_travel() {
     Thing { system: "docs", id: "guide", group: "travel" },
     Thing { ..expenses(["ravi", "tess"]), id: "duty", group: "travel" },
   ]
-  for colleague in Colleague.all { Peers.attitudes[colleague.name] = :declines }
+  Peers.set_all_attitudes(:declines)
 }
 
 const first_offers: List<Text> = [
@@ -944,8 +940,7 @@ test "an item that's about to be given up is offered to somebody who refused onl
 test "and then to the next such colleague, after a refusal or silence, but only once" {
   with_company(main, () => {
     set_up_travel()
-    attitude: Attitude = each(:declines, :ignores)
-    for colleague in Colleague.all { Peers.attitudes[colleague.name] = attitude }
+    Peers.set_all_attitudes(each(:declines, :ignores))
     expect finish().exit_code == 1 and Peers.asked()[..4].sorted() == first_offers.sorted()
     expect Peers.asked()[4..] == ["meg: docs/guide", "vic: docs/guide"]
     expect finish().exit_code == 1 and Peers.asked().size == 6
@@ -954,7 +949,7 @@ test "and then to the next such colleague, after a refusal or silence, but only 
 
 test "one request holds all such items, even if one of them is offered to somebody else first" {
   with_company(main, () => {
-    for colleague in Colleague.all { Peers.attitudes[colleague.name] = :declines }
+    Peers.set_all_attitudes(:declines)
     Peers.things = [Thing { system: "docs", id: "a" }]
     expect finish().exit_code == 1 and Peers.asked().size == 4
 
@@ -967,7 +962,7 @@ test "one request holds all such items, even if one of them is offered to somebo
 
 test "or is still with somebody who hasn't refused the group" {
   with_company(main, () => {
-    for colleague in Colleague.all { Peers.attitudes[colleague.name] = :declines }
+    Peers.set_all_attitudes(:declines)
     Peers.things = [expenses(["vic"])]
     expect finish().exit_code == 1 and Peers.asked().size == 3
 
@@ -1317,7 +1312,7 @@ fn strand_a_cover() -> CommandResult {
     Thing { system: "docs", id: "a", title: "Plan" },
     Thing { system: "jobs", id: "b", kind: "job", uncovered_by: "a" },
   ]
-  for colleague in Colleague.all { Peers.attitudes[colleague.name] = :declines }
+  Peers.set_all_attitudes(:declines)
   finish()
 }
 
@@ -1578,14 +1573,18 @@ test "a system that says yes and moves nothing keeps its account, and the run en
 
 // ## Lost replies, kills and power cuts
 
-// Each transfer in the record that has this status, as in "a:ravi".
+// Each order in the record that has this status: "a:ravi" for a transfer, and "a:retired" for a
+// retirement.
 fn recorded(status: Str) -> List<Text> {
   var found = List<Text>()
   saved = saved_record()
-  for member in saved.at("transfers").entries() {
-    for transfer in member.value.items() {
-      if transfer.at("status").text() == status {
-        found.push("{member.name.cut('/').1 else ""}:{transfer.at("to").text()}")
+  for kind in ["transfers", "retirements"] {
+    for item in saved.at(kind).entries() {
+      for order in item.value.items() {
+        owner: Text = if kind == "transfers" { order.at("to").text() } else { "retired" }
+        if order.at("status").text() == status {
+          found.push("{item.name.cut('/').1 else ""}:{owner}")
+        }
       }
     }
   }
@@ -1933,7 +1932,7 @@ test "each item ends with a willing and eligible colleague, if it has one" (
     }
 
     run = finish()
-    var is_any_left = false, previous_stayed = false
+    var previous_stayed = false
     for n, belonging in belongings {
       is_hidden = belonging.is_behind_previous and previous_stayed
       willing = Colleague.all.filter(colleague => {
@@ -1947,7 +1946,6 @@ test "each item ends with a willing and eligible colleague, if it has one" (
       previous_stayed = is_hidden or willing.is_empty()
       if previous_stayed {
         expect owner == "dana"
-        is_any_left = true
       } else if belonging.is_in_shared_group {
         expect willing.any(colleague => colleague.name == owner)
       } else {
@@ -1955,8 +1953,7 @@ test "each item ends with a willing and eligible colleague, if it has one" (
       }
     }
 
-    expect (Peers.accounts.size, run.exit_code) == if is_any_left { (3, 1) } else { (0, 0) }
-    expect recorded("done") == Peers.owners().filter(each => not each.ends_with(":dana"))
+    expect_true_ending(run)
     expect_nobody_asked_twice()
   })
 }
@@ -2036,7 +2033,7 @@ fn draft(id: Str) -> Thing { Thing { system: "docs", id, group: "drafts" } }
 // Everybody declines every request, and managers approve every proposal.
 fn set_up_drafts() {
   Peers.things = [draft("a"), draft("b")]
-  for colleague in Colleague.all { Peers.attitudes[colleague.name] = :declines }
+  Peers.set_all_attitudes(:declines)
 }
 
 // Returns while Meg has the first proposal, and hasn't answered.
@@ -2258,19 +2255,6 @@ test "an acceptance wins over an open proposal" {
 
 // ## Retiring
 
-// The id of each item that has a retirement in the record with this status.
-fn retirements(status: Str) -> List<Text> {
-  var found = List<Text>()
-  saved = saved_record()
-  for member in saved.at("retirements").entries() {
-    for retirement in member.value.items() {
-      if retirement.at("status").text() == status { found.push(member.name.cut('/').1 else "") }
-    }
-  }
-
-  found.sorted()
-}
-
 const both_retired: List<Text> = ["a:retired", "b:retired"]
 
 test "what enough colleagues have refused is retired once a manager approves" {
@@ -2357,7 +2341,7 @@ test "an item that has changed, or can't be retired, goes on to the other collea
     expect finish(retiring).exit_code == 1 and Peers.proposed() == ["meg: docs/a docs/b"]
     expect Peers.asked() == drafts_declined + ["meg: docs/b", "vic: docs/b"]
 
-    expect finish("{retiring} --ask-again").exit_code == 0 and retirements("done") == ["a", "b"]
+    expect finish("{retiring} --ask-again").exit_code == 0 and recorded("done") == both_retired
     expect Peers.asked()[4..] == ["ravi: docs/b", "tess: docs/b"]
     expect Peers.proposed()[1..] == ["meg: docs/b"]
   })
@@ -2467,12 +2451,12 @@ test "after each kill it goes on with the same proposal, and records each retire
     set_peer_behavior("docs", Behavior { path: "/retirements", delay: 20s })
     second = start_command(retiring)
     wait(10s)
-    expect Peers.things[0].owner == "retired" and retirements("unconfirmed") == ["a", "b"]
+    expect Peers.things[0].owner == "retired" and recorded("unconfirmed") == both_retired
     kill_all([second])
 
     wait(5h)
     expect finish(retiring).exit_code == 0 and Peers.proposed() == ["meg: docs/a docs/b"]
-    expect retirements("done") == ["a", "b"] and retirements("unconfirmed").is_empty()
+    expect recorded("done") == both_retired and recorded("unconfirmed").is_empty()
 
     // That's when it was retired, and not when the run found out.
     at = saved_record().at("retirements").at("docs/a").item(0).at("at").decode<Moment>()
@@ -2501,8 +2485,8 @@ fn lose_a_retirement(response: PeerResponse = :drop) {
 test "a retirement that fails, or is only queued, is neither done nor rejected, and is tried again" {
   with_company(main, () => {
     lose_a_retirement(:status(each(201, 202, 400, 404, 409, 429, 500)))
-    expect finish(retiring).exit_code == 0 and retirements("done") == ["a", "b"]
-    expect retirements("unconfirmed").is_empty() and Peers.proposed().size == 1
+    expect finish(retiring).exit_code == 0 and recorded("done") == both_retired
+    expect recorded("unconfirmed").is_empty() and Peers.proposed().size == 1
   })
 }
 
@@ -2512,8 +2496,9 @@ test "an unconfirmed retirement is settled by its owner, with or without the opt
     Peers.things[0].owner = each("retired", "vic")
     run = finish(each(retiring, hurried, "{retiring} --ask-again"))
     expect run.exit_code == 0 and not run.stdout.contains("Perhaps")
-    expect retirements("done") == if Peers.things[0].owner == "vic" { ["b"] } else { ["a", "b"] }
-    expect retirements("overtaken") == if Peers.things[0].owner == "vic" { ["a"] } else { [] }
+    is_vics = Peers.things[0].owner == "vic"
+    expect recorded("done") == if is_vics { ["b:retired"] } else { both_retired }
+    expect recorded("overtaken") == if is_vics { ["a:retired"] } else { [] }
   })
 }
 
@@ -2529,7 +2514,7 @@ test "it stays in doubt, and every account open, until its system says who has t
     )
     set_peer_behavior("docs", Behavior { ..behavior, path: "/owner" })
     expect finish(retiring).exit_code == 1 and Peers.accounts.size == 3
-    expect retirements("unconfirmed") == ["a"]
+    expect recorded("unconfirmed") == ["a:retired"]
   })
 }
 
@@ -2538,7 +2523,7 @@ test "it's overtaken if a run without the option hands the item over" {
     lose_a_retirement()
     Peers.attitudes["meg"] = :accepts
     expect finish().exit_code == 0 and Peers.owners() == ["a:meg", "b:retired"]
-    expect retirements("overtaken") == ["a"]
+    expect recorded("overtaken") == ["a:retired"]
   })
 }
 
@@ -2548,10 +2533,10 @@ test "an item that changes between the listing and its retirement isn't retired,
     set_peer_behavior("docs", Behavior { path: "/retirements", response: :slow(10s) })
     process = start_command(retiring)
     wait(5s)
-    expect retirements("unconfirmed") == ["a", "b"]
+    expect recorded("unconfirmed") == both_retired
     Peers.things[1] = Thing { ..draft("b"), version: "2", requesters: each([], ["ravi"]) }
     expect process.wait_for_exit(1h) == 1 and Peers.owners() == ["a:retired", "b:dana"]
-    expect retirements("overtaken") == ["b"] and not process.stdout().contains("Perhaps")
+    expect recorded("overtaken") == ["b:retired"] and not process.stdout().contains("Perhaps")
   })
 }
 
@@ -2560,7 +2545,7 @@ test "what a late retirement uncovers is followed up before any account is close
     set_up_drafts()
     Peers.things[1] = Thing { ..draft("b"), system: "jobs", uncovered_by: "a" }
     set_peer_behavior("docs", Behavior { path: "/retirements", response: :late(20s) })
-    expect finish(retiring).exit_code == 0 and retirements("done") == ["a", "b"]
+    expect finish(retiring).exit_code == 0 and recorded("done") == both_retired
   })
 }
 
@@ -2569,7 +2554,7 @@ test "a system that says yes and retires nothing keeps its account, and the run 
     set_up_drafts()
     set_peer_behavior("docs", Behavior { path: "/retirements", response: :status(200) })
     run = finish(retiring)
-    expect run.exit_code == 1 and Peers.accounts.size == 3 and retirements("done") == ["a", "b"]
+    expect run.exit_code == 1 and Peers.accounts.size == 3 and recorded("done") == both_retired
     expect run.stdout.contains("meg approved its retirement, but it's still listed")
   })
 }
@@ -2580,7 +2565,7 @@ test "retirements that hang don't go on being sent long after the employee can s
     Peers.things = List.filled_by(200, n => Thing { ..draft("a{n}"), is_stuck: true })
     process = start_command("dana --poll-every 1s --retire-after 1")
     wait(1m)
-    expect retirements("unconfirmed").size == 200
+    expect recorded("unconfirmed").size == 200
 
     set_peer_behavior("directory", Behavior { body: `{"id":"dana","status":"active"}` })
     expect process.wait_for_exit(5m) == 5
@@ -2608,7 +2593,7 @@ test "whatever fails, running it again finishes the retirements, and proposes no
       Accounts closed: docs, jobs, spend
 
       """
-    expect Peers.owners() == both_retired and retirements("done") == ["a", "b"]
+    expect Peers.owners() == both_retired and recorded("done") == both_retired
     expect Peers.proposed().all(each => each.starts_with("meg: "))
     expect Peers.proposals.values().flat_map(each => each.items.keys()).sorted()
       == ["docs/a", "jobs/b"]
@@ -2633,7 +2618,8 @@ test "a record from before there were retirements opens, and its refusals count"
         """,
     )
     expect finish(retiring).exit_code == 0 and Peers.owners() == both_retired
-    expect Peers.asked() == ["tess: docs/a docs/b"] and recorded("done") == ["j:tess"]
+    expect Peers.asked() == ["tess: docs/a docs/b"]
+    expect recorded("done") == both_retired + ["j:tess"]
   })
 }
 
@@ -2728,9 +2714,8 @@ test "each item is offered, proposed and retired as the model says" (
 fn expect_true_ending(run: CommandResult) {
   is_any_left = Peers.things.any(thing => thing.owner == "dana")
   expect (Peers.accounts.size, run.exit_code) == if is_any_left { (3, 1) } else { (0, 0) }
-  expect retirements("done")
-    == Peers.things.filter(thing => thing.owner == "retired").map(thing => thing.id)
-  expect retirements("unconfirmed").is_empty()
+  expect recorded("done") == Peers.owners().filter(each => not each.ends_with(":dana"))
+  expect recorded("unconfirmed").is_empty()
 }
 
 type Interruption = nothing | item_changes(Place) | item_arrives(Candidate)
@@ -3098,7 +3083,7 @@ test "through answers and kills, each request goes where the model says, and non
   turns: Turns,
 ) {
   with_company(main, () => {
-    for colleague in Colleague.all { Peers.attitudes[colleague.name] = :ignores }
+    Peers.set_all_attitudes(:ignores)
     var ledger = Ledger { spread }
     for (pick, requester) in lots { ledger.add_lot(pick, requester) }
     var process = ledger.start()
@@ -3280,7 +3265,7 @@ test "nor is one that an older record has as called off" {
     set_up_drafts()
     kill_all([start_proposing()])
     kill_at_withdrawal(hurried)
-    var saved = decoded_record()
+    var saved = saved_record().root().decode<Record>()
     saved.proposals[0].request.is_called_off = false
     saved.proposals[0].is_called_off = true
     write_file("records/dana.json", json.encode(saved))
@@ -3320,7 +3305,7 @@ fn Spell.run(self) {
 
 // The keys of the requests and proposals that the record has as unanswered.
 fn recorded_silences() -> List<Text> {
-  saved = decoded_record()
+  saved = saved_record().root().decode<Record>()
   requests = saved.requests + saved.proposals.map(proposal => proposal.request)
   requests.filter(request => request.status is :unanswered).map(request => request.key)
 }
@@ -3331,11 +3316,8 @@ test "whatever changes or is lost, nobody is recorded as silent who didn't have 
 ) {
   with_company(main, () => {
     Peers.things = [draft("a")]
-    for colleague in Colleague.all {
-      Peers.attitudes[colleague.name] = :ignores
-      Peers.verdicts[colleague.name] = :ignores
-    }
-
+    Peers.set_all_attitudes(:ignores)
+    for colleague in Colleague.all { Peers.verdicts[colleague.name] = :ignores }
     if ravi_declines { Peers.attitudes["ravi"] = :declines }
     for spell in spells {
       spell.run()
@@ -3479,7 +3461,16 @@ fn start_handing_over_alpha() -> HostProcess {
   process
 }
 
-fn ids_left_in(system: Str) -> List<Text> { decoded_record().accounts[system].items_left.keys() }
+// The record's reason for each item that's left in a system, by id.
+fn left_in(system: Str) -> Map<Text, Text> {
+  var reasons = Map<Text, Text>()
+  saved = saved_record()
+  for item in saved.at("accounts").at(system).at("items_left").entries() {
+    reasons[item.name] = item.value.at("reason").text()
+  }
+
+  reasons
+}
 
 test "an item that was transferred just before a stop isn't reported as left" {
   with_company(main, () => {
@@ -3496,7 +3487,7 @@ test "an item that was transferred just before a stop isn't reported as left" {
         spend: it's empty, but the handover was stopped
 
       """
-    expect ids_left_in("docs") == ["b"]
+    expect left_in("docs").keys() == ["b"]
   })
 }
 
@@ -3512,7 +3503,7 @@ test "nor is one that was retired just before its system went down" {
     summary = process.stdout()
     expect summary.contains("Retired:\n  drafts: 1 item, approved by meg\nAccounts that")
     expect summary.contains("docs: couldn't list it") and not summary.contains("document a")
-    expect ids_left_in("docs").is_empty()
+    expect left_in("docs").is_empty()
   })
 }
 
@@ -3531,8 +3522,9 @@ test "a transfer that was never sent isn't reported as perhaps made, and its ite
     wait(5m)
     set_peer_behavior("directory", Behavior { body: `{"id":"dana","status":"active"}` }, true)
     expect process.wait_for_exit(2m) == 5 and Peers.orders == 0
-    expect not process.stdout().contains("Perhaps") and decoded_record().transfers.is_empty()
-    expect process.stdout().contains("document a (A)") and ids_left_in("docs") == ["a", "b"]
+    expect not process.stdout().contains("Perhaps")
+      and saved_record().at("transfers").json() == `{}`
+    expect process.stdout().contains("document a (A)") and left_in("docs").keys() == ["a", "b"]
   })
 }
 
@@ -3548,10 +3540,10 @@ test "however a run is cut short, it reports just what's left, and doubts only w
     summary = rush.run().stdout
     listed = Peers.things.filter(thing => Peers.listings.has(thing.system))
     owned = listed.filter(thing => thing.owner == "dana").map(thing => thing.id).sorted()
-    expect (ids_left_in("docs") + ids_left_in("jobs")).sorted() == owned
+    expect (left_in("docs").keys() + left_in("jobs").keys()).sorted() == owned
     expect summary.count("    document ") == owned.size
 
-    doubted = retirements("unconfirmed") + recorded("unconfirmed").map(each => copy each.cut(':').0)
+    doubted = recorded("unconfirmed").map(each => copy each.cut(':').0)
     expect doubted.sorted() == owned.filter(id => Peers.ordered.has(id))
     expect summary.contains("Perhaps") != doubted.is_empty()
   })
@@ -3560,12 +3552,13 @@ test "however a run is cut short, it reports just what's left, and doubts only w
 test "an order that an earlier run sent stays in doubt, though this run's try is never sent" {
   with_company(main, () => {
     if each(true, false) { lose_a_transfer() } else { lose_a_retirement() }
-    before = decoded_record()
+    before = saved_record()
     Peers.active_at_looks = [Peers.looks + 4]  // They're at the start, for the plan and its chart.
     run = finish(retiring)
     expect run.exit_code == 5 and run.stdout.contains("Perhaps") and run.stderr.contains("0 of 1")
-    expect decoded_record().transfers == before.transfers
-    expect decoded_record().retirements == before.retirements
+    for kind in ["transfers", "retirements"] {
+      expect saved_record().at(kind).equals(before.at(kind))
+    }
   })
 }
 
@@ -3578,7 +3571,7 @@ test "an item that came back and was transferred again isn't reported as left ei
     Peers.things = [draft("a")]
     Peers.restores_at_order = 2
     expect finish().exit_code == 5 and Peers.owners() == ["a:ravi"]
-    expect ids_left_in("docs").is_empty()
+    expect left_in("docs").is_empty()
   })
 }
 
@@ -3598,7 +3591,7 @@ test "one that a later listing shows is, and the others keep their reasons" {
 test "asking again gets a new proposal for an approved item that has since changed" {
   with_company(main, () => {
     set_up_team(["alpha"])
-    for person in Peers.staff.map(person => person.id) { Peers.attitudes[person] = :declines }
+    Peers.set_all_attitudes(:declines)
     first = start_proposing("dana --retire-after 1")
     Peers.things[0] = Thing { ..Peers.things[0], requesters: ["vic"], version: "2" }
     Peers.verdicts["meg"] = :accepts
@@ -3782,16 +3775,15 @@ test "nothing is proposed if the leaver's manager has left the directory" {
 test "the record tells an item that's in a proposal from one that waits for the next" {
   with_company(main, () => {
     Peers.things = [document("docs", "a", "alpha")]
-    for colleague in Colleague.all { Peers.attitudes[colleague.name] = :declines }
+    Peers.set_all_attitudes(:declines)
     kill_all([start_proposing("dana --retire-after 1")])
 
     Peers.things.push(document("docs", "b", "alpha"))
     second = start_command("dana --retire-after 1")
     wait(10m)
     expect Peers.asked() == ["ravi: docs/a", "tess: docs/b"] and Peers.proposed() == ["meg: docs/a"]
-    left = decoded_record().accounts["docs"].items_left
-    expect left["a"].reason == "the proposal to meg isn't settled"
-    expect left["b"].reason == "it has yet to be proposed to meg"
+    expect left_in("docs")["a"] == "the proposal to meg isn't settled"
+    expect left_in("docs")["b"] == "it has yet to be proposed to meg"
     kill_all([second])
   })
 }
