@@ -69,60 +69,6 @@ test "an unknown employee is reported at once" {
   })
 }
 
-test "a mistake in the setup changes nothing" {
-  with_company(main, () => {
-    match each(0..5) {
-      0 => remove_file("company.json")
-      1 => remove_file("tokens/directory")
-      2 => remove_file("tokens/systems/jobs")
-      3 => write_file(
-        "company.json",
-        `{"directory":"https://a.example","inbox":"https://a.example","systems":{}}`,
-      )
-      else => write_file(
-        "company.json",
-        `{"directory":"nonsense","inbox":"","systems":{"docs":"nonsense"}}`,
-      )
-    }
-
-    expect run_command("dana").exit_code == 2 and not Peers.is_suspended("dana")
-  })
-}
-
-test "the options say where the setup and the record are" {
-  with_company(main, () => {
-    for name in ["company.json", "tokens/directory", "tokens/inbox"] { move_to_etc(name) }
-    for system in ["docs", "jobs", "spend"] { move_to_etc("tokens/systems/{system}") }
-    command = "dana --config etc/company.json --tokens etc/tokens --records var"
-    expect run_command(command).exit_code == 0 and read_file("var/dana.json") is not none
-
-    // That's where the next run looks for it, too.
-    Peers.set_status("dana", "active")
-    expect run_command(command).exit_code == 5 and not Peers.is_suspended("dana")
-  })
-}
-
-fn move_to_etc(name: Str) {
-  write_file("etc/{name}", read_file(name) else panic("it's part of the setup"))
-  remove_file(name)
-}
-
-test "a missing token is named" {
-  with_company(main, () => {
-    remove_file("tokens/systems/jobs")
-    expect run_command("dana").stderr.contains("tokens/systems/jobs")
-  })
-}
-
-test "a system's name can't have a slash, which would confuse the keys of its items" {
-  with_company(main, () => {
-    setup = read_file("company.json") else panic("it's part of the setup")
-    write_file("company.json", setup.replace(`"docs":`, `"docs/old":`))
-    run = run_command("dana")
-    expect run.exit_code == 2 and run.stderr.contains("no slash")
-  })
-}
-
 // ## Sign-in that's restored
 
 test "the run stops if the employee can sign in again after an answer was awaited" {
@@ -439,36 +385,6 @@ test "another employee's record, or a lock that was left behind, isn't a record"
   with_company(main, () => {
     write_file("records/{each("tess.json", "dana2.json", "dana.lock", "dana.json.old")}", "")
     expect run_command("dana").exit_code == 0 and Peers.is_suspended("dana")
-  })
-}
-
-test "--suspend-again doesn't get round a mistake in the setup" {
-  with_company(main, () => {
-    write_file("records/dana.json", "not a record\n")
-    var arguments = "dana --suspend-again", problem = "company.json"
-    match each(0..4) {
-      0 => {
-        arguments = "--suspend-again"
-        problem = "EMPLOYEE"
-      }
-      1 => remove_file("company.json")
-      2 => {
-        write_file(
-          "company.json",
-          `{"directory":"https://a.example","inbox":"https://a.example","systems":{}}`,
-        )
-        arguments = "--suspend-again --ask-again dana"
-        problem = "system"
-      }
-      else => {
-        remove_file("tokens/directory")
-        problem = "token"
-      }
-    }
-
-    run = run_command(arguments)
-    expect run.exit_code == 2 and run.stdout == "" and run.stderr.contains(problem)
-    expect not Peers.is_suspended("dana")
   })
 }
 
@@ -1203,13 +1119,6 @@ test "what turns up while a request is being called off is followed up before an
     Peers.things = chain(["jobs", "spend"])
     Peers.fails_to_withdraw = false
     expect second.wait_for_exit(2h) == 0 and Peers.owners() == ["0:tess", "1:tess"]
-  })
-}
-
-test "a time that makes no sense is refused" {
-  with_company(main, () => {
-    option = each("--poll-every 0s", "--answer-within 99999999h")
-    expect run_command("dana {option}").exit_code == 2
   })
 }
 
@@ -2045,40 +1954,6 @@ fn start_proposing(arguments: Str = retiring) -> HostProcess {
   process
 }
 
-test "--retire-after takes a whole number, 1 or more" {
-  with_company(main, () => {
-    run = run_command("dana --retire-after {each("0", "48h", "-1", "1.5", "two", "")}")
-    expect run.exit_code == 2 and run.stdout == "" and run.stderr.contains("retire-after")
-    expect not Peers.is_suspended("dana")
-  })
-}
-
-test "--retire-after doesn't get round a mistake in the setup" {
-  with_company(main, () => {
-    (arguments, missing, problem) = each(
-      ("dana --retire-after 1", "company.json", "company.json"),
-      ("--retire-after 25 --ask-again --suspend-again dana", "tokens/directory", "token"),
-    )
-    remove_file(missing)
-    run = run_command(arguments)
-    expect run.exit_code == 2 and run.stdout == "" and run.stderr.contains(problem)
-  })
-}
-
-test "nor do the options that go on from an earlier run" {
-  with_company(main, () => {
-    remove_file("tokens/systems/docs")
-    (arguments, problem) = each(
-      ("dana --retire-after 1 --ask-again --answer-within 0s", "answer-within"),
-      ("dana --suspend-again --retire-after 1 --give-up-after 0s", "give-up-after"),
-      ("dana --retire-after 2 --config elsewhere.json", "elsewhere.json"),
-      ("dana --retire-after 1 --ask-again", "docs"),
-    )
-    run = run_command(arguments)
-    expect run.exit_code == 2 and run.stdout == "" and run.stderr.contains(problem)
-  })
-}
-
 test "after a decline the search goes on where it left off, and that manager may take the items" {
   with_company(main, () => {
     set_up_drafts()
@@ -2790,26 +2665,6 @@ fn start_asking(arguments: Str = spreading) -> HostProcess {
 fn handed_over(lines: [Str]) -> Text {
   listed = lines.map(line => "  {line}\n").join("")
   "Sign-in is suspended for dana.\nHanded over:\n{listed}Accounts closed: docs, jobs, spend\n"
-}
-
-test "--spread takes a whole number, 1 or more" {
-  with_company(main, () => {
-    run = run_command("dana --spread {each("0", "1.5", "-1", "48h", "two", "")}")
-    expect run.exit_code == 2 and run.stdout == "" and run.stderr.contains("spread")
-    expect not Peers.is_suspended("dana")
-  })
-}
-
-test "--spread doesn't get round a mistake in the setup" {
-  with_company(main, () => {
-    (arguments, missing, problem) = each(
-      ("dana --spread 1", "company.json", "company.json"),
-      ("--spread 30 --retire-after 2 --ask-again dana", "tokens/inbox", "token"),
-    )
-    remove_file(missing)
-    run = run_command(arguments)
-    expect run.exit_code == 2 and run.stdout == "" and run.stderr.contains(problem)
-  })
 }
 
 test "the groups are shared out by name, before anyone has answered" {
@@ -3831,18 +3686,106 @@ test "--help lists every option" {
   })
 }
 
-test "a time of over a year, an address without https and an empty token are refused" {
+fn setup_file(path: Str) -> Text { read_file(path) else panic("it's part of the setup") }
+
+fn edit_config(from: Str, to: Str) {
+  write_file("company.json", setup_file("company.json").replace(from, to))
+}
+
+fn move_to_etc(path: Str) {
+  write_file("etc/{path}", setup_file(path))
+  remove_file(path)
+}
+
+test "the options say where the setup and the record are" {
   with_company(main, () => {
-    (arguments, inbox, token, problem) = each(
-      ("dana --poll-every 8761h", "https://inbox.example", "b\n", "year"),
-      ("dana", "http://inbox.example", "b\n", "https"),
-      ("dana", "https://inbox.example", "", "tokens/inbox"),
+    for name in ["company.json", "tokens/directory", "tokens/inbox"] { move_to_etc(name) }
+    for system in ["docs", "jobs", "spend"] { move_to_etc("tokens/systems/{system}") }
+    command = "dana --config etc/company.json --tokens etc/tokens --records var"
+    expect run_command(command).exit_code == 0 and read_file("var/dana.json") is not none
+
+    // That's where the next run looks for it, too.
+    Peers.set_status("dana", "active")
+    expect run_command(command).exit_code == 5 and not Peers.is_suspended("dana")
+  })
+}
+
+fn expect_refusal(arguments: Str, problem: Str) {
+  run = run_command(arguments)
+  expect run.exit_code == 2 and run.stdout == "" and run.stderr.contains(problem)
+  expect not Peers.is_suspended("dana")
+}
+
+test "a bad option is named, even if a token is missing too, and nothing is done" {
+  with_company(main, () => {
+    (arguments, problem) = each(
+      ("--suspend-again", "EMPLOYEE"),
+      ("dana --poll-every 0s", "poll-every"),
+      ("dana --poll-every 8761h", "year"),
+      ("dana --answer-within 99999999h", "answer-within"),
+      ("dana --retire-after 1 --ask-again --answer-within 0s", "answer-within"),
+      ("dana --suspend-again --retire-after 1 --give-up-after 0s", "give-up-after"),
+      ("dana --retire-after 2 --config elsewhere.json", "elsewhere.json"),
     )
-    setup = read_file("company.json") else panic("it's part of the setup")
-    write_file("company.json", setup.replace(peer_address("inbox"), inbox))
-    write_file("tokens/inbox", token)
-    run = run_command(arguments)
-    expect run.exit_code == 2 and run.stdout == "" and run.stderr.contains(problem)
-    expect not Peers.is_suspended("dana")
+    if each(true, false) { remove_file("tokens/systems/docs") }
+    expect_refusal(arguments, problem)
+  })
+}
+
+test "--retire-after and --spread each take a whole number, 1 or more" {
+  with_company(main, () => {
+    option = each("retire-after", "spread")
+    expect_refusal("dana --{option} {each("0", "-1", "1.5", "48h", "two", "")}", option)
+  })
+}
+
+// Each has a part of the message that reports it.
+table Mistake        | problem: Text {
+  no_config          | "company.json"
+  no_systems         | "system"
+  slash_in_name      | "no slash"  // It would confuse the keys of the system's items.
+  not_urls           | "isn't a URL"
+  plain_http         | "https"
+  no_directory_token | "tokens/directory"
+  no_inbox_token     | "tokens/inbox"
+  no_docs_token      | "tokens/systems/docs"
+  no_jobs_token      | "tokens/systems/jobs"
+  empty_token        | "tokens/inbox"
+}
+
+fn Mistake.make(self) {
+  match self {
+    :no_config | :no_directory_token | :no_inbox_token | :no_docs_token | :no_jobs_token =>
+      remove_file(@problem)
+    :no_systems => write_file(
+      "company.json",
+      `{"directory":"https://a.example","inbox":"https://a.example","systems":{}}`,
+    )
+    :slash_in_name => edit_config(`"docs":`, `"docs/old":`)
+    :not_urls => write_file(
+      "company.json",
+      `{"directory":"nonsense","inbox":"","systems":{"docs":"nonsense"}}`,
+    )
+    :plain_http => edit_config(peer_address("inbox"), "http://inbox.example")
+    :empty_token => write_file("tokens/inbox", "")
+  }
+}
+
+test "a mistake in the setup is named, and nothing is done, whatever the options and the record" {
+  with_company(main, () => {
+    mistake = each(Mistake.all)
+    mistake.make()
+    if each(true, false) { write_file("records/dana.json", "not a record\n") }
+    arguments = each(
+      "dana",
+      "dana --suspend-again",
+      "--suspend-again --ask-again dana",
+      "dana --retire-after 1",
+      "dana --retire-after 1 --ask-again",
+      "--retire-after 25 --ask-again --suspend-again dana",
+      "dana --spread 1",
+      "--spread 30 --retire-after 2 --ask-again dana",
+    )
+    expect_refusal(arguments, mistake.problem)
   })
 }
