@@ -11,6 +11,9 @@ import ./fake_company { Attitude, Company, Employee, Message, Thing, with_compan
 with scenarios
 with Peers = Company {}
 
+// Runs a story in which the command is this program. Other files can't name `main`.
+pub fn with_handover(story: fn()) { with_company(main, story) }
+
 // Short times keep the number of polls small.
 const hurried = "dana --answer-within 1h --poll-every 10m"
 
@@ -23,7 +26,7 @@ fn finish(arguments: Str = hurried) -> CommandResult {
 // ## Suspending sign-in
 
 test "it suspends the employee and nobody else" {
-  with_company(main, () => {
+  with_handover(() => {
     expect run_command("dana").exit_code == 0
     expect Peers.staff.filter(person => person.status != "active").map(person => person.id)
       == ["dana"]
@@ -31,7 +34,7 @@ test "it suspends the employee and nobody else" {
 }
 
 test "it waits out a short outage of the directory" {
-  with_company(main, () => {
+  with_handover(() => {
     set_peer("directory", each(:down, :status(500)))
     process = start_command("dana")
     wait(10s)
@@ -41,7 +44,7 @@ test "it waits out a short outage of the directory" {
 }
 
 test "a suspension that isn't confirmed stops the run" {
-  with_company(main, () => {
+  with_handover(() => {
     set_peer_behavior(
       "directory",
       each(
@@ -63,7 +66,7 @@ test "a suspension that isn't confirmed stops the run" {
 }
 
 test "an unknown employee is reported at once" {
-  with_company(main, () => {
+  with_handover(() => {
     process = start_command("nobody")
     expect process.wait_for_exit(1s) == 3 and process.stderr().contains("404")
   })
@@ -72,7 +75,7 @@ test "an unknown employee is reported at once" {
 // ## Sign-in that's restored
 
 test "the run stops if the employee can sign in again after an answer was awaited" {
-  with_company(main, () => {
+  with_handover(() => {
     Peers.things = [Thing { system: "docs", id: "a" }]
     Peers.attitudes["ravi"] = each(:accepts, :declines, :ignores)
     Peers.thinking_time = 30m
@@ -100,7 +103,7 @@ test "the run stops if the employee can sign in again after an answer was awaite
 }
 
 test "once sign-in is back, a request that an outage held up isn't sent" {
-  with_company(main, () => {
+  with_handover(() => {
     Peers.things = billing_things()
     set_peer("inbox", :down)
     process = start_command("dana")
@@ -112,7 +115,7 @@ test "once sign-in is back, a request that an outage held up isn't sent" {
 }
 
 test "once sign-in is back, the run doesn't wait on and count a colleague as silent" {
-  with_company(main, () => {
+  with_handover(() => {
     Peers.things = billing_things()
     Peers.attitudes["ravi"] = :ignores
     process = start_command(hurried)
@@ -123,7 +126,7 @@ test "once sign-in is back, the run doesn't wait on and count a colleague as sil
 }
 
 test "once sign-in is back, an inbox that hangs doesn't keep the run going, or put off a transfer" {
-  with_company(main, () => {
+  with_handover(() => {
     // It takes 20 minutes to follow up these, eight at a time.
     Peers.things = List.filled_by(160, n => Thing { system: "docs", id: "a{n}", group: "g{n}" })
     Peers.attitudes["ravi"] = :ignores
@@ -143,7 +146,7 @@ test "once sign-in is back, an inbox that hangs doesn't keep the run going, or p
 }
 
 test "a restored sign-in gives exit code 5, even if the summary or the record can't be written" {
-  with_company(main, () => {
+  with_handover(() => {
     Peers.things = billing_things()
     Peers.thinking_time = 30m
     process = start_command(hurried)
@@ -161,7 +164,7 @@ test "a restored sign-in gives exit code 5, even if the summary or the record ca
 }
 
 test "a sign-in that's restored while the chart is being read stops the plan's transfers" {
-  with_company(main, () => {
+  with_handover(() => {
     Peers.things = [Thing { system: "docs", id: "a" }]
 
     // Ravi accepts as soon as the first plan is made, and each plan takes 10 seconds.
@@ -177,7 +180,7 @@ test "a sign-in that's restored while the chart is being read stops the plan's t
 }
 
 test "a sign-in that only the checks before the deletions see still stops the run" {
-  with_company(main, () => {
+  with_handover(() => {
     // The first look is for the plan, and the next three are for the deletions.
     Peers.active_at_looks = [2, 3, 4]
     run = finish()
@@ -187,7 +190,7 @@ test "a sign-in that only the checks before the deletions see still stops the ru
 }
 
 test "an account isn't deleted once the check for another has found sign-in restored" {
-  with_company(main, () => {
+  with_handover(() => {
     // Each listing takes 10 seconds, and the checks have all been answered by then.
     for place in Place.all { set_peer(place.name, :slow(10s)) }
     Peers.active_at_looks = [4]
@@ -198,7 +201,7 @@ test "an account isn't deleted once the check for another has found sign-in rest
 test "whichever check finds it, and however slow each system is, no deletion is begun afterward" (
   delays: [Seconds; 3],
 ) {
-  with_company(main, () => {
+  with_handover(() => {
     // Each listing outlasts the checks. One that didn't could lead to a deletion before the run had
     // heard of the restored sign-in.
     for at, place in Place.all {
@@ -212,7 +215,7 @@ test "whichever check finds it, and however slow each system is, no deletion is 
 }
 
 test "each try at a deletion checks the suspension again" {
-  with_company(main, () => {
+  with_handover(() => {
     Peers.puts_off_deletion = 503
     since = checkpoint()
     process = start_command("dana --poll-every 2s")
@@ -223,7 +226,7 @@ test "each try at a deletion checks the suspension again" {
 }
 
 test "a sign-in that's restored during the last deletion is reported, with what was closed" {
-  with_company(main, () => {
+  with_handover(() => {
     set_peer_behavior("docs", Behavior { delay: 10s })
     process = start_command("dana")
     wait(25s)
@@ -236,7 +239,7 @@ test "a sign-in that's restored during the last deletion is reported, with what 
 }
 
 test "nothing is deleted, or said to be suspended, while the directory can't confirm it" {
-  with_company(main, () => {
+  with_handover(() => {
     behavior = each(
       Behavior { response: :down },
       Behavior { response: :status(404) },
@@ -258,7 +261,7 @@ test "nothing is deleted, or said to be suspended, while the directory can't con
 // ## Running it again
 
 test "a run after sign-in was restored changes nothing, unless it's told to suspend again" {
-  with_company(main, () => {
+  with_handover(() => {
     Peers.things = [Thing { system: "docs", id: "a" }]
     Peers.attitudes["ravi"] = :ignores
     first = start_command(hurried)
@@ -296,7 +299,7 @@ fn kill_first_listing() {
 type FirstRun = killed | killed_with_damaged_record | killed_with_denied_record | alive
 
 test "that's so from the first listing on, even if the record is unreadable or in use" {
-  with_company(main, () => {
+  with_handover(() => {
     first_run = each(FirstRun.all)
     if first_run is :alive { _ = start_first_listing() } else { kill_first_listing() }
     if first_run is :killed_with_damaged_record { write_file("records/dana.json", "not a record") }
@@ -312,7 +315,7 @@ test "that's so from the first listing on, even if the record is unreadable or i
 }
 
 test "a run goes on with no option if the employee has stayed suspended" {
-  with_company(main, () => {
+  with_handover(() => {
     Peers.things = billing_things()
     kill_first_listing()
     since = checkpoint()
@@ -324,7 +327,7 @@ test "a run goes on with no option if the employee has stayed suspended" {
 }
 
 test "it waits out a short outage of the directory to learn that" {
-  with_company(main, () => {
+  with_handover(() => {
     kill_first_listing()
     trouble: PeerResponse = each(:down, :stall, :status(500), :status(429))
     set_peer("directory", trouble)
@@ -338,7 +341,7 @@ test "it waits out a short outage of the directory to learn that" {
 }
 
 test "it does nothing if the directory can't say within a minute" {
-  with_company(main, () => {
+  with_handover(() => {
     kill_first_listing()
     saved = read_file("records/dana.json")
     behavior = each(
@@ -363,7 +366,7 @@ test "it does nothing if the directory can't say within a minute" {
 }
 
 test "a run that can't tell whether there's a record suspends at once" {
-  with_company(main, () => {
+  with_handover(() => {
     kill_first_listing()
     Peers.set_status("dana", "active")
     main_host().run_function(() => file_details.chmod("records", 0o000))
@@ -372,7 +375,7 @@ test "a run that can't tell whether there's a record suspends at once" {
 }
 
 test "but it can tell from a folder that may only be listed, or only be searched" {
-  with_company(main, () => {
+  with_handover(() => {
     kill_first_listing()
     Peers.set_status("dana", "active")
     mode = each(0o400, 0o100)
@@ -382,7 +385,7 @@ test "but it can tell from a folder that may only be listed, or only be searched
 }
 
 test "another employee's record, or a lock that was left behind, isn't a record" {
-  with_company(main, () => {
+  with_handover(() => {
     write_file("records/{each("tess.json", "dana2.json", "dana.lock", "dana.json.old")}", "")
     expect run_command("dana").exit_code == 0 and Peers.is_suspended("dana")
   })
@@ -403,7 +406,7 @@ type History = List<Event> where it.size <= 12
 test "whatever has gone before, only a first run suspends without being told to" (
   history: History,
 ) {
-  with_company(main, () => {
+  with_handover(() => {
     // No run gets to the end, since Ravi never answers.
     Peers.things = billing_things()
     Peers.attitudes["ravi"] = :ignores
@@ -456,7 +459,7 @@ fn kill_all(runs: [HostProcess]) {
 // ## Listing and closing accounts
 
 test "empty accounts are closed, however the employee's id is spelled" {
-  with_company(main, () => {
+  with_handover(() => {
     Peers.accounts.swap_remove("jobs")
     run = run_command(each("dana", "Dana"))
     expect run.exit_code == 0 and Peers.accounts.is_empty()
@@ -470,7 +473,7 @@ test "empty accounts are closed, however the employee's id is spelled" {
 }
 
 test "an account that owns anything stays open, and every page of it is reported" {
-  with_company(main, () => {
+  with_handover(() => {
     Peers.staff = [Employee { id: "dana" }]
     Peers.things = ["a", "b/..", "c&d"].map(id => Thing { system: "docs", id, title: "Plan\n" })
     run = run_command("dana")
@@ -490,7 +493,7 @@ test "an account that owns anything stays open, and every page of it is reported
 }
 
 test "an item that appears after the inventory stops the deletion" {
-  with_company(main, () => {
+  with_handover(() => {
     Peers.staff = [Employee { id: "dana" }]
     Peers.things = [Thing { system: "docs", id: "late", appears_after_listings: 1 }]
     expect run_command("dana").exit_code == 1 and Peers.accounts.keys() == ["docs"]
@@ -498,7 +501,7 @@ test "an item that appears after the inventory stops the deletion" {
 }
 
 test "a listing that can't be trusted is never taken for an empty one" {
-  with_company(main, () => {
+  with_handover(() => {
     behavior = each(
       Behavior { response: :down },
       Behavior { response: :stall },
@@ -517,7 +520,7 @@ test "a listing that can't be trusted is never taken for an empty one" {
 }
 
 test "nor is one that loses its account between pages, or has items and no account" {
-  with_company(main, () => {
+  with_handover(() => {
     Peers.things = ["a", "b", "c"].map(id => Thing { system: "docs", id })
     if each(true, false) {
       body = `{"has_account":false,"items":[]}`
@@ -534,7 +537,7 @@ test "nor is one that loses its account between pages, or has items and no accou
 }
 
 test "nor is one that's unfinished or partial, on any page" {
-  with_company(main, () => {
+  with_handover(() => {
     Peers.things = ["a", "b", "c"].map(id => Thing { system: "docs", id })
     behavior = Behavior {
       path: each("/accounts/dana/items", "/accounts/dana/items?cursor"),
@@ -551,7 +554,7 @@ test "nor is one that's unfinished or partial, on any page" {
 }
 
 test "a slow listing isn't fresh, since an item may have come after its first page" {
-  with_company(main, () => {
+  with_handover(() => {
     // The inventory takes 10 minutes, and so does the listing before the deletion.
     Peers.blank_pages["docs"] = 30
     Peers.staff = [Employee { id: "dana" }]
@@ -563,7 +566,7 @@ test "a slow listing isn't fresh, since an item may have come after its first pa
 }
 
 test "a listing that never ends doesn't hold up the other systems for good" {
-  with_company(main, () => {
+  with_handover(() => {
     Peers.blank_pages["docs"] = 1_000_000
     Peers.things = [Thing { system: "jobs", id: "b" }]
     process = start_command("dana")
@@ -573,7 +576,7 @@ test "a listing that never ends doesn't hold up the other systems for good" {
 }
 
 test "a listing may lead to a deletion for 5 minutes, and go on finding nothing for 15" {
-  with_company(main, () => {
+  with_handover(() => {
     pages = each(1, 14, 16, 44, 47, 1_000_000)
     Peers.blank_pages["docs"] = pages
     Peers.things = billing_things()
@@ -585,7 +588,7 @@ test "a listing may lead to a deletion for 5 minutes, and go on finding nothing 
 }
 
 test "a listing that keeps finding items may take longer than that" {
-  with_company(main, () => {
+  with_handover(() => {
     Peers.things = List.filled_by(20, n => Thing { system: "docs", id: "a{n}" })
     set_peer("docs", :slow(20s))
     expect finish("dana --give-up-after 30s").exit_code == 0
@@ -593,7 +596,7 @@ test "a listing that keeps finding items may take longer than that" {
 }
 
 test "each try at a deletion has a listing of its own" {
-  with_company(main, () => {
+  with_handover(() => {
     Peers.accounts = Set.of(["docs"])
     Peers.puts_off_deletion = 503
     since = checkpoint()
@@ -607,7 +610,7 @@ test "each try at a deletion has a listing of its own" {
 }
 
 test "a deletion that's only queued isn't recorded as done, until the account has gone" {
-  with_company(main, () => {
+  with_handover(() => {
     Peers.accounts = Set.of(["docs"])
     Peers.puts_off_deletion = each(201, 202, 206)
     run = run_command("dana")
@@ -620,7 +623,7 @@ test "a deletion that's only queued isn't recorded as done, until the account ha
 }
 
 test "the systems are listed and closed at the same time" {
-  with_company(main, () => {
+  with_handover(() => {
     for system in ["docs", "jobs", "spend"] { set_peer(system, :slow(10s)) }
 
     // Each one takes two listings and a deletion.
@@ -635,7 +638,7 @@ fn saved_record() -> json.Doc {
 }
 
 test "a later run finishes the job, and the record remembers what an earlier one closed" {
-  with_company(main, () => {
+  with_handover(() => {
     Peers.things = [Thing { ..expenses(["ravi", "tess", "meg", "vic"]), appears_after_listings: 1 }]
     expect finish().exit_code == 1
     expect saved_record().at("accounts").at("docs").at("status").text() == "closed"
@@ -648,7 +651,7 @@ test "a later run finishes the job, and the record remembers what an earlier one
 }
 
 test "an account that an earlier run closed is looked at again" {
-  with_company(main, () => {
+  with_handover(() => {
     expect run_command("dana").exit_code == 0
     Peers.accounts.add("docs")
     set_peer("docs", :down)
@@ -658,7 +661,7 @@ test "an account that an earlier run closed is looked at again" {
 }
 
 test "an account that's made while an answer is awaited isn't reported as missing" {
-  with_company(main, () => {
+  with_handover(() => {
     Peers.things = [Thing { system: "docs", id: "a" }]
     Peers.accounts.swap_remove("spend")
     Peers.thinking_time = 30m
@@ -678,7 +681,7 @@ test "an account is only reported as gone if it is, whatever changes during a wa
   spend: AccountStory,
   waits_after_deletions: Bool,
 ) {
-  with_company(main, () => {
+  with_handover(() => {
     stories: [(Str, AccountStory)] = [("jobs", jobs), ("spend", spend)]
     appears_after_listings = if waits_after_deletions { 1 } else { 0 }
     Peers.things = [Thing { system: "docs", id: "a", appears_after_listings }]
@@ -712,7 +715,7 @@ test "an account is only reported as gone if it is, whatever changes during a wa
 }
 
 test "a record that can't be used is left alone, and doesn't hold up the suspension" {
-  with_company(main, () => {
+  with_handover(() => {
     contents = each(`{"employee":`, `{"employee":"tess","suspended_at":"2027-01-01T00:00:00Z"}`)
     write_file("records/dana.json", contents)
     is_suspended = each(true, false)
@@ -725,7 +728,7 @@ test "a record that can't be used is left alone, and doesn't hold up the suspens
 }
 
 test "a record that can't be read isn't taken for a missing one" {
-  with_company(main, () => {
+  with_handover(() => {
     expect run_command("dana").exit_code == 0
     main_host().edit_disk((edit disk) => disk.denied = ["records/dana.json"])
     since = checkpoint()
@@ -739,7 +742,7 @@ fn mode_of(path: Path) -> Int? {
 }
 
 test "a new record and its folder are private, and existing ones keep their modes" {
-  with_company(main, () => {
+  with_handover(() => {
     main_host().edit_disk((edit disk) => disk.default_umask = 0o022)
     expect run_command("dana").exit_code == 0
     expect mode_of("records") == 0o700 and mode_of("records/dana.json") == 0o600
@@ -759,7 +762,7 @@ test "a new record and its folder are private, and existing ones keep their mode
 }
 
 test "an account is closed in the record as soon as it's deleted" {
-  with_company(main, () => {
+  with_handover(() => {
     Peers.things = [Thing { system: "docs", id: "late", appears_after_listings: 1 }]
     process = start_command("dana")
     wait(1s)
@@ -775,7 +778,7 @@ fn take_out_of_setup(system: Str) {
 }
 
 test "a system that's taken out of the setup is still reported" {
-  with_company(main, () => {
+  with_handover(() => {
     Peers.things = [expenses(["ravi", "tess", "meg", "vic"])]
     expect finish().exit_code == 1
 
@@ -787,7 +790,7 @@ test "a system that's taken out of the setup is still reported" {
 }
 
 test "so is one that a killed first run never listed" {
-  with_company(main, () => {
+  with_handover(() => {
     kill_first_listing()
     take_out_of_setup("docs")
     run = finish()
@@ -796,7 +799,7 @@ test "so is one that a killed first run never listed" {
 }
 
 test "of two runs at once for one employee, only one does the work" {
-  with_company(main, () => {
+  with_handover(() => {
     set_peer("docs", :slow(5s))
     runs = simulate(only: [], () => tasks.map_index(2, _ => run_command("dana")))
     expect runs.map(run => run.exit_code).sorted() == [0, 4] and Peers.accounts.is_empty()
@@ -811,7 +814,7 @@ fn billing_things() -> List<Thing> {
 }
 
 test "related items make one request, which refusals and silence move along the chart" {
-  with_company(main, () => {
+  with_handover(() => {
     Peers.things = billing_things()
     Peers.attitudes["ravi"] = :declines
     Peers.attitudes["tess"] = :ignores
@@ -844,7 +847,7 @@ const first_offers: List<Text> = [
 ]
 
 test "an item that's about to be given up is offered to somebody who refused only others" {
-  with_company(main, () => {
+  with_handover(() => {
     set_up_travel()
     Peers.minds_only["meg"] = ["duty"]
     expect finish().exit_code == 1 and Peers.accounts.size == 3
@@ -854,7 +857,7 @@ test "an item that's about to be given up is offered to somebody who refused onl
 }
 
 test "and then to the next such colleague, after a refusal or silence, but only once" {
-  with_company(main, () => {
+  with_handover(() => {
     set_up_travel()
     Peers.set_all_attitudes(each(:declines, :ignores))
     expect finish().exit_code == 1 and Peers.asked()[..4].sorted() == first_offers.sorted()
@@ -864,7 +867,7 @@ test "and then to the next such colleague, after a refusal or silence, but only 
 }
 
 test "one request holds all such items, even if one of them is offered to somebody else first" {
-  with_company(main, () => {
+  with_handover(() => {
     Peers.set_all_attitudes(:declines)
     Peers.things = [Thing { system: "docs", id: "a" }]
     expect finish().exit_code == 1 and Peers.asked().size == 4
@@ -877,7 +880,7 @@ test "one request holds all such items, even if one of them is offered to somebo
 }
 
 test "or is still with somebody who hasn't refused the group" {
-  with_company(main, () => {
+  with_handover(() => {
     Peers.set_all_attitudes(:declines)
     Peers.things = [expenses(["vic"])]
     expect finish().exit_code == 1 and Peers.asked().size == 3
@@ -898,7 +901,7 @@ test "or is still with somebody who hasn't refused the group" {
 }
 
 test "a second offer that's open when the run ends is reported, and the next run waits for it" {
-  with_company(main, () => {
+  with_handover(() => {
     set_up_travel()
     expect finish().exit_code == 1 and Peers.asked().size == 6
 
@@ -914,7 +917,7 @@ test "a second offer that's open when the run ends is reported, and the next run
 }
 
 test "a request says who is leaving, what's offered and by when to answer" {
-  with_company(main, () => {
+  with_handover(() => {
     Peers.things = [
       Thing { system: "docs", id: "a", title: "Billing runbook" },
       Thing { system: "jobs", id: "b", kind: "job", title: "Nightly invoices" },
@@ -929,7 +932,7 @@ test "a request says who is leaving, what's offered and by when to answer" {
 }
 
 test "a request stays open until the time that it shows, and no longer than one more poll" {
-  with_company(main, () => {
+  with_handover(() => {
     Peers.things = billing_things()
     Peers.attitudes["ravi"] = :ignores
     expect finish("dana --answer-within 1h --poll-every 7m").exit_code == 0
@@ -939,7 +942,7 @@ test "a request stays open until the time that it shows, and no longer than one 
 }
 
 test "a run with less patience doesn't cut short a request that was sent without a confirmation" {
-  with_company(main, () => {
+  with_handover(() => {
     Peers.things = billing_things()
     Peers.attitudes["ravi"] = :ignores
     set_peer("inbox", :late(1s))
@@ -954,7 +957,7 @@ test "a run with less patience doesn't cut short a request that was sent without
 }
 
 test "sign-in is suspended, and every group is asked about, before anyone has answered" {
-  with_company(main, () => {
+  with_handover(() => {
     Peers.things = billing_things() + [Thing { system: "docs", id: "c", group: none }]
     Peers.attitudes["ravi"] = :ignores
     process = start_command("dana")
@@ -966,7 +969,7 @@ test "sign-in is suspended, and every group is asked about, before anyone has an
 }
 
 test "an answer between the last poll and the deadline counts" {
-  with_company(main, () => {
+  with_handover(() => {
     Peers.things = billing_things()
     Peers.thinking_time = 59m
     expect finish().exit_code == 0
@@ -975,7 +978,7 @@ test "an answer between the last poll and the deadline counts" {
 }
 
 test "a request that the inbox hasn't withdrawn isn't silence, and its answer still counts" {
-  with_company(main, () => {
+  with_handover(() => {
     Peers.things = billing_things()
     Peers.attitudes["ravi"] = :ignores
     Peers.fails_to_withdraw = true
@@ -989,7 +992,7 @@ test "a request that the inbox hasn't withdrawn isn't silence, and its answer st
 }
 
 test "a request that the inbox has lost moves on at its deadline" {
-  with_company(main, () => {
+  with_handover(() => {
     Peers.things = billing_things()
     Peers.attitudes["ravi"] = :ignores
     process = start_command(hurried)
@@ -1001,7 +1004,7 @@ test "a request that the inbox has lost moves on at its deadline" {
 }
 
 test "of the errors that a withdrawal may get, only 404 and 410 count as silence" {
-  with_company(main, () => {
+  with_handover(() => {
     Peers.things = billing_things()
     Peers.attitudes["ravi"] = :ignores
     process = start_command(hurried)
@@ -1014,7 +1017,7 @@ test "of the errors that a withdrawal may get, only 404 and 410 count as silence
 }
 
 test "a run that's killed while it waits goes on with the same request" {
-  with_company(main, () => {
+  with_handover(() => {
     Peers.things = billing_things()
     Peers.thinking_time = 30m
     process = start_command(hurried)
@@ -1027,7 +1030,7 @@ test "a run that's killed while it waits goes on with the same request" {
 }
 
 test "it keeps the request's deadline too, even when the operator says to ask again" {
-  with_company(main, () => {
+  with_handover(() => {
     Peers.things = billing_things()
     Peers.attitudes["ravi"] = :ignores
     process = start_command(hurried)
@@ -1042,7 +1045,7 @@ test "it keeps the request's deadline too, even when the operator says to ask ag
 }
 
 test "those who refused aren't asked again, unless the operator says so" {
-  with_company(main, () => {
+  with_handover(() => {
     Peers.things = [Thing { ..expenses(["tess", "vic"]), barred: ["meg"] }]
     Peers.attitudes["ravi"] = each(:declines, :ignores)
     expect finish().exit_code == 1 and Peers.asked() == ["ravi: spend/e", "meg: spend/e"]
@@ -1054,7 +1057,7 @@ test "those who refused aren't asked again, unless the operator says so" {
 }
 
 test "asking again also tries a successor whom the system had rejected" {
-  with_company(main, () => {
+  with_handover(() => {
     Peers.things = [Thing { ..expenses(["ravi", "tess", "vic"]), barred: ["meg"] }]
     expect finish().exit_code == 1
     Peers.things[0].barred = []
@@ -1063,7 +1066,7 @@ test "asking again also tries a successor whom the system had rejected" {
 }
 
 test "a request whose items have gone is called off, unless a system can't be listed" {
-  with_company(main, () => {
+  with_handover(() => {
     Peers.things = [Thing { system: "docs", id: "a" }]
     Peers.attitudes["ravi"] = :ignores
     first = start_command("dana")
@@ -1084,7 +1087,7 @@ test "a request whose items have gone is called off, unless a system can't be li
 }
 
 test "a request that's called off is only settled when the inbox says how it ended" {
-  with_company(main, () => {
+  with_handover(() => {
     Peers.things = [Thing { system: "docs", id: "a" }]
     Peers.attitudes["ravi"] = :ignores
     first = start_command("dana")
@@ -1104,7 +1107,7 @@ test "a request that's called off is only settled when the inbox says how it end
 }
 
 test "what turns up while a request is being called off is followed up before any deletion" {
-  with_company(main, () => {
+  with_handover(() => {
     Peers.things = [Thing { system: "docs", id: "a" }]
     Peers.attitudes["ravi"] = :ignores
     first = start_command("dana")
@@ -1129,7 +1132,7 @@ fn expenses(requesters: List<Text>) -> Thing {
 }
 
 test "a group goes to whoever accepts it, apart from approving their own requests" {
-  with_company(main, () => {
+  with_handover(() => {
     Peers.things = billing_things() + [expenses([each("ravi", "RAVI"), "tess"])]
     run = finish()
     expect run.exit_code == 0 and Peers.accounts.is_empty()
@@ -1148,7 +1151,7 @@ test "a group goes to whoever accepts it, apart from approving their own request
 }
 
 test "a duty that only its requesters could take keeps its account open" {
-  with_company(main, () => {
+  with_handover(() => {
     Peers.things = [expenses(["ravi", "tess", "meg", "vic"])]
     expect finish().exit_code == 1 and Peers.asked().is_empty()
     expect Peers.accounts.size == 3
@@ -1156,7 +1159,7 @@ test "a duty that only its requesters could take keeps its account open" {
 }
 
 test "a listing that doesn't say who an item's requesters are isn't used" {
-  with_company(main, () => {
+  with_handover(() => {
     Peers.things = [expenses(["ravi"])]
     fields = each(
       `"version":"1"`,
@@ -1174,7 +1177,7 @@ test "a listing that doesn't say who an item's requesters are isn't used" {
 }
 
 test "a colleague who stops being eligible while thinking it over doesn't get the item" {
-  with_company(main, () => {
+  with_handover(() => {
     Peers.things = [expenses([])]
     Peers.thinking_time = 30m
     process = start_command(hurried)
@@ -1190,7 +1193,7 @@ test "a colleague who stops being eligible while thinking it over doesn't get th
 }
 
 test "nor does one who becomes a requester between the listing and the transfer" {
-  with_company(main, () => {
+  with_handover(() => {
     Peers.things = [expenses([])]
     set_peer_behavior("spend", Behavior { path: "/transfers", response: :slow(10s) })
     since = checkpoint()
@@ -1203,7 +1206,7 @@ test "nor does one who becomes a requester between the listing and the transfer"
 }
 
 test "what a transfer uncovers is offered to the same successor, before any account is closed" {
-  with_company(main, () => {
+  with_handover(() => {
     Peers.things = [
       expenses(["ravi"]),
       Thing { system: "jobs", id: "b", uncovered_by: "e" },
@@ -1226,7 +1229,7 @@ fn strand_a_cover() -> CommandResult {
 }
 
 test "an item that nobody takes keeps every account open, since it may be hiding others" {
-  with_company(main, () => {
+  with_handover(() => {
     run = strand_a_cover()
     expect run.exit_code == 1 and Peers.accounts.size == 3
     expect run.stdout == """
@@ -1247,7 +1250,7 @@ test "an item that nobody takes keeps every account open, since it may be hiding
 }
 
 test "it holds up nothing once its system is taken out of the setup" {
-  with_company(main, () => {
+  with_handover(() => {
     expect strand_a_cover().exit_code == 1 and Peers.accounts.size == 3
     take_out_of_setup("docs")
     run = finish()
@@ -1264,7 +1267,7 @@ test "it holds up nothing once its system is taken out of the setup" {
 }
 
 test "an acceptance counts though the chart has been reorganized meanwhile" {
-  with_company(main, () => {
+  with_handover(() => {
     Peers.things = billing_things()
     Peers.thinking_time = 30m
     process = start_command(hurried)
@@ -1275,7 +1278,7 @@ test "an acceptance counts though the chart has been reorganized meanwhile" {
 }
 
 test "an item moves on if its system won't have the successor" {
-  with_company(main, () => {
+  with_handover(() => {
     Peers.things = billing_things()
     Peers.things[1].barred = ["ravi"]
     expect finish().exit_code == 0 and Peers.owners() == ["a:ravi", "b:tess"]
@@ -1285,7 +1288,7 @@ test "an item moves on if its system won't have the successor" {
 // ## Services in trouble
 
 test "a service that comes back in time is tried again" {
-  with_company(main, () => {
+  with_handover(() => {
     Peers.things = billing_things()
     Peers.thinking_time = 3m
     process = start_command("dana")
@@ -1299,7 +1302,7 @@ test "a service that comes back in time is tried again" {
 }
 
 test "each outage gets the whole time to come back" {
-  with_company(main, () => {
+  with_handover(() => {
     Peers.things = billing_things()
     Peers.thinking_time = each(0s, 30m)
     set_peer("inbox", :down)
@@ -1314,7 +1317,7 @@ test "each outage gets the whole time to come back" {
 }
 
 test "so does one at a request's deadline, though an earlier one held up the request" {
-  with_company(main, () => {
+  with_handover(() => {
     Peers.things = billing_things()
     Peers.attitudes["ravi"] = :ignores
     set_peer("inbox", :down)
@@ -1330,7 +1333,7 @@ test "so does one at a request's deadline, though an earlier one held up the req
 }
 
 test "a system that fails for a few minutes at the deletion is tried again" {
-  with_company(main, () => {
+  with_handover(() => {
     Peers.puts_off_deletion = 503
     process = start_command("dana")
     wait(3m)
@@ -1340,7 +1343,7 @@ test "a system that fails for a few minutes at the deletion is tried again" {
 }
 
 test "so is any service that comes back in time, at whichever call after the suspension it fails" {
-  with_company(main, () => {
+  with_handover(() => {
     Peers.things = billing_things()
     Peers.outage_at_call = each(2..=40)
     expect finish("dana").exit_code == 0 and Peers.accounts.is_empty()
@@ -1352,7 +1355,7 @@ test "so is any service that comes back in time, at whichever call after the sus
 }
 
 test "a system that stays down holds up the deletions, but not the others' transfers" {
-  with_company(main, () => {
+  with_handover(() => {
     Peers.things = billing_things()
     set_peer("jobs", :down)
     expect finish().exit_code == 1
@@ -1361,7 +1364,7 @@ test "a system that stays down holds up the deletions, but not the others' trans
 }
 
 test "an empty account is kept while an outage holds up a transfer that would uncover its items" {
-  with_company(main, () => {
+  with_handover(() => {
     Peers.things = billing_things()
     Peers.things[1].uncovered_by = "a"
     set_peer("inbox", :down)
@@ -1373,7 +1376,7 @@ test "an empty account is kept while an outage holds up a transfer that would un
 }
 
 test "an inbox that's down isn't taken for a colleague's silence" {
-  with_company(main, () => {
+  with_handover(() => {
     Peers.things = billing_things()
     set_peer("inbox", each(:down, :status(401), :status(404), :status(429)))
     run = finish("{hurried} --give-up-after 3h")
@@ -1385,7 +1388,7 @@ test "an inbox that's down isn't taken for a colleague's silence" {
 }
 
 test "nor is one that fails at the deadline, so the answer that it holds still counts" {
-  with_company(main, () => {
+  with_handover(() => {
     Peers.things = billing_things()
     Peers.thinking_time = 30m
     process = start_command(hurried)
@@ -1399,7 +1402,7 @@ test "nor is one that fails at the deadline, so the answer that it holds still c
 }
 
 test "a transfer that fails isn't taken for a rejection of the successor" {
-  with_company(main, () => {
+  with_handover(() => {
     Peers.things = billing_things()
     status = each(400, 403, 404, 409, 429, 500)
     set_peer_behavior("jobs", Behavior { path: "/transfers", response: :status(status) })
@@ -1411,7 +1414,7 @@ test "a transfer that fails isn't taken for a rejection of the successor" {
 }
 
 test "a request that the inbox has only queued hasn't been sent" {
-  with_company(main, () => {
+  with_handover(() => {
     Peers.things = billing_things()
     set_peer_behavior("inbox", Behavior { response: :status(202), body: `{"status":"pending"}` })
     run = finish("{hurried} --give-up-after 3h")
@@ -1421,14 +1424,14 @@ test "a request that the inbox has only queued hasn't been sent" {
 }
 
 test "an item that turns up just before the deletion gets a successor too" {
-  with_company(main, () => {
+  with_handover(() => {
     Peers.things = [Thing { system: "docs", id: "late", appears_after_listings: 1 }]
     expect finish().exit_code == 0 and Peers.owners() == ["late:ravi"]
   })
 }
 
 test "so does one that turns up before the next try at the deletion" {
-  with_company(main, () => {
+  with_handover(() => {
     Peers.things = [
       Thing { system: "docs", id: "late", appears_after_listings: 1 },
       Thing { system: "docs", id: "later", appears_after_listings: 5 },
@@ -1438,14 +1441,14 @@ test "so does one that turns up before the next try at the deletion" {
 }
 
 test "a system that only shows an item just before each deletion doesn't keep the run going" {
-  with_company(main, () => {
+  with_handover(() => {
     Peers.things = [Thing { system: "docs", id: "shy", flickers: true }]
     expect finish().exit_code == 1 and Peers.accounts.keys() == ["docs"]
   })
 }
 
 test "transfers that hang don't keep the ones behind them from being made" {
-  with_company(main, () => {
+  with_handover(() => {
     // One round has time for 88 of these.
     Peers.things = List.filled_by(100, n => Thing { system: "docs", id: "a{n}", is_stuck: true })
     Peers.things.push(Thing { system: "docs", id: "z" })
@@ -1457,7 +1460,7 @@ test "transfers that hang don't keep the ones behind them from being made" {
 }
 
 test "nor do they go on being sent long after the employee can sign in again" {
-  with_company(main, () => {
+  with_handover(() => {
     Peers.things = List.filled_by(200, n => Thing { system: "docs", id: "a{n}", is_stuck: true })
     process = start_command("dana --poll-every 1s")
     wait(1m)
@@ -1471,7 +1474,7 @@ test "nor do they go on being sent long after the employee can sign in again" {
 }
 
 test "a system that says yes and moves nothing keeps its account, and the run ends" {
-  with_company(main, () => {
+  with_handover(() => {
     Peers.things = billing_things()
     set_peer_behavior("jobs", Behavior { path: "/transfers", response: :status(200) })
     run = finish()
@@ -1502,7 +1505,7 @@ fn recorded(status: Str) -> List<Text> {
 }
 
 test "a transfer that's made after it was reported to have failed is recorded" {
-  with_company(main, () => {
+  with_handover(() => {
     Peers.things = billing_things()
     set_peer_behavior("jobs", Behavior { path: "/transfers", response: :late(20s) })
     expect finish().exit_code == 0 and recorded("done") == ["a:ravi", "b:ravi"]
@@ -1517,7 +1520,7 @@ fn chain(systems: [Str]) -> List<Thing> {
 }
 
 test "what such a transfer uncovers is followed up before any account is closed" {
-  with_company(main, () => {
+  with_handover(() => {
     Peers.things = chain(["docs", "jobs", "spend"])
 
     // The first transfer is made after the next listing of jobs, and before that of docs.
@@ -1535,7 +1538,7 @@ test "a chain of items is handed over whole, however late or slow each system is
   lateness: Seconds,
   delays: [Seconds; 3],
 ) {
-  with_company(main, () => {
+  with_handover(() => {
     Peers.things = chain(["docs", "jobs", "spend", "docs"])
     late = Behavior { path: "/transfers", response: :late(Duration.from_seconds(lateness)) }
     set_peer_behavior("docs", late)
@@ -1551,7 +1554,7 @@ test "a chain of items is handed over whole, however late or slow each system is
 }
 
 test "a transfer is in the record before it's sent, and done as soon as it's confirmed" {
-  with_company(main, () => {
+  with_handover(() => {
     Peers.things = [Thing { system: "docs", id: "a" }]
     set_peer("docs", :slow(10s))
     process = start_command("dana")
@@ -1564,7 +1567,7 @@ test "a transfer is in the record before it's sent, and done as soon as it's con
 }
 
 test "a transfer that can't be confirmed is reported as that, until a later run finds out" {
-  with_company(main, () => {
+  with_handover(() => {
     Peers.things = billing_things()
     set_peer_behavior("jobs", Behavior { path: "/transfers", response: :drop })
     expect finish().stdout.contains("Perhaps handed over, but not confirmed:\n  billing: 1 item")
@@ -1585,7 +1588,7 @@ fn lose_a_transfer() {
 }
 
 test "a transfer stays in doubt, and every account open, until its system says who has the item" {
-  with_company(main, () => {
+  with_handover(() => {
     lose_a_transfer()
     Peers.things[1].owner = "ravi"
     behavior = each(
@@ -1605,7 +1608,7 @@ test "a transfer stays in doubt, and every account open, until its system says w
 }
 
 test "nobody is asked who owns an item in a system that couldn't be listed" {
-  with_company(main, () => {
+  with_handover(() => {
     lose_a_transfer()
     set_peer("jobs", :status(500))
     since = checkpoint()
@@ -1614,7 +1617,7 @@ test "nobody is asked who owns an item in a system that couldn't be listed" {
 }
 
 test "an unconfirmed transfer whose item nobody can take now doesn't keep the run going" {
-  with_company(main, () => {
+  with_handover(() => {
     lose_a_transfer()
     Peers.staff = [Employee { id: "dana", status: "suspended" }]
     expect start_command(hurried).wait_for_exit(1s) == 1 and Peers.accounts.size == 3
@@ -1622,7 +1625,7 @@ test "an unconfirmed transfer whose item nobody can take now doesn't keep the ru
 }
 
 test "asking again forgets no transfer that was made, or may have been" {
-  with_company(main, () => {
+  with_handover(() => {
     lose_a_transfer()
     Peers.things[1].owner = "ravi"
     expect finish("{hurried} --ask-again").exit_code == 0
@@ -1631,7 +1634,7 @@ test "asking again forgets no transfer that was made, or may have been" {
 }
 
 test "a transfer is confirmed however the system spells the successor" {
-  with_company(main, () => {
+  with_handover(() => {
     lose_a_transfer()
     Peers.things[1].owner = "Ravi"
     expect finish().exit_code == 0 and recorded("done") == ["a:ravi", "b:ravi"]
@@ -1639,7 +1642,7 @@ test "a transfer is confirmed however the system spells the successor" {
 }
 
 test "an overtaken transfer is followed up again if its item comes back" {
-  with_company(main, () => {
+  with_handover(() => {
     lose_a_transfer()
     Peers.things[1].owner = "vic"
     Peers.puts_off_deletion = 503
@@ -1653,7 +1656,7 @@ test "an overtaken transfer is followed up again if its item comes back" {
 }
 
 test "a transfer that was made stays in the record, though its item comes back and is rejected" {
-  with_company(main, () => {
+  with_handover(() => {
     Peers.things = [Thing { system: "docs", id: "a" }]
     Peers.puts_off_deletion = 503
     expect finish().exit_code == 1 and recorded("done") == ["a:ravi"]
@@ -1666,7 +1669,7 @@ test "a transfer that was made stays in the record, though its item comes back a
 }
 
 test "a transfer that's only queued isn't recorded as done, until the successor has the item" {
-  with_company(main, () => {
+  with_handover(() => {
     Peers.things = billing_things()
     set_peer_behavior("jobs", Behavior {
       path: "/transfers",
@@ -1715,7 +1718,7 @@ fn expect_next_run_to_finish_tangle(first: CommandResult) {
 
 test "whatever fails, running it again finishes the handover, and the record is true" {
   set_time_limit(120s)
-  with_company(main, () => {
+  with_handover(() => {
     set_up_a_tangle()
     expect_next_run_to_finish_tangle(simulate(() => run_command(impatient)))
   })
@@ -1724,7 +1727,7 @@ test "whatever fails, running it again finishes the handover, and the record is 
 // That run is too long for one simulation to try every single fault, so these two share them out.
 test "it does so after each kill, power cut and error" {
   set_time_limit(120s)
-  with_company(main, () => {
+  with_handover(() => {
     set_up_a_tangle()
     first = simulate(only: [:crash, :power_loss, :error], () => run_command(impatient))
     expect_next_run_to_finish_tangle(first)
@@ -1733,7 +1736,7 @@ test "it does so after each kill, power cut and error" {
 
 test "and after each fault of another kind" {
   set_time_limit(120s)
-  with_company(main, () => {
+  with_handover(() => {
     set_up_a_tangle()
     first = simulate(except: [:crash, :power_loss, :error], () => run_command(impatient))
     expect_next_run_to_finish_tangle(first)
@@ -1742,7 +1745,7 @@ test "and after each fault of another kind" {
 
 test "it gets there when every service is flaky" {
   set_time_limit(120s)
-  with_company(main, () => {
+  with_handover(() => {
     set_up_a_tangle()
     services: [Str] = ["directory", "inbox", "docs", "jobs", "spend"]
     for service in services { set_peer(service, :flaky(25)) }
@@ -1757,7 +1760,7 @@ test "it gets there when every service is flaky" {
 // ## Ids in another case
 
 test "a run goes on from the record, though the directory now spells the leaver another way" {
-  with_company(main, () => {
+  with_handover(() => {
     Peers.ignores_case = true
     Peers.things = [expenses(["tess", "meg", "vic"])]
     Peers.attitudes["ravi"] = :declines
@@ -1769,7 +1772,7 @@ test "a run goes on from the record, though the directory now spells the leaver 
 }
 
 test "an acceptance counts, though the directory now spells the colleague another way" {
-  with_company(main, () => {
+  with_handover(() => {
     Peers.ignores_case = true
     Peers.things = billing_things()
     Peers.thinking_time = 30m
@@ -1783,7 +1786,7 @@ test "an acceptance counts, though the directory now spells the colleague anothe
 test "the case of the directory's ids changes nothing, through a kill and a rival run" (
   capitals: [Bool; 80],
 ) {
-  with_company(main, () => {
+  with_handover(() => {
     Peers.ignores_case = true
     Peers.capitals = copy capitals[..]
     set_up_a_tangle()
@@ -1822,7 +1825,7 @@ test "each item ends with a willing and eligible colleague, if it has one" (
   attitudes: [Attitude; 4],
   leaving: Colleague?,
 ) {
-  with_company(main, () => {
+  with_handover(() => {
     for colleague in Colleague.all { Peers.attitudes[colleague.name] = attitudes[Int(colleague)] }
     Peers.staff = Peers.staff.map(person => {
       Employee { ..person, status: if leaving?.name == person.id { "leaving" } else { "active" } }
@@ -1899,7 +1902,7 @@ test "an item is only given up when each eligible colleague has refused that ver
   members: [Member; 5],
   is_silent: [Bool; 4],
 ) {
-  with_company(main, () => {
+  with_handover(() => {
     set_up_members(members, is_silent)
     run = finish("dana --answer-within 20m --poll-every 10m")
     things = copy Peers.things
@@ -1955,7 +1958,7 @@ fn start_proposing(arguments: Str = retiring) -> HostProcess {
 }
 
 test "after a decline the search goes on where it left off, and that manager may take the items" {
-  with_company(main, () => {
+  with_handover(() => {
     set_up_drafts()
     Peers.verdicts["meg"] = :declines
     Peers.attitudes["meg"] = :accepts
@@ -1966,7 +1969,7 @@ test "after a decline the search goes on where it left off, and that manager may
 }
 
 test "a decline is final, until the operator says to ask again" {
-  with_company(main, () => {
+  with_handover(() => {
     set_up_drafts()
     Peers.verdicts["meg"] = :declines
     for _ in 0..2 {
@@ -1991,7 +1994,7 @@ fn given_up(id: Str, why: Str) -> Text {
 }
 
 test "silence passes a proposal up at its deadline, until no manager is left" {
-  with_company(main, () => {
+  with_handover(() => {
     set_up_drafts()
     for manager in ["meg", "vic"] { Peers.verdicts[manager] = :ignores }
     run = finish(retiring)
@@ -2011,7 +2014,7 @@ test "silence passes a proposal up at its deadline, until no manager is left" {
 }
 
 test "an item that falls due during its group's proposal waits, and goes to the nearest manager" {
-  with_company(main, () => {
+  with_handover(() => {
     set_up_drafts()
     Peers.verdicts["vic"] = :ignores
     first = start_proposing()
@@ -2030,7 +2033,7 @@ test "an item that falls due during its group's proposal waits, and goes to the 
 }
 
 test "due items that have reached different managers are brought together" {
-  with_company(main, () => {
+  with_handover(() => {
     set_up_drafts()
     Peers.verdicts["vic"] = :declines
     kill_all([start_proposing()])
@@ -2041,7 +2044,7 @@ test "due items that have reached different managers are brought together" {
 }
 
 test "second offers wait for their group's proposal, so that one request holds all such items" {
-  with_company(main, () => {
+  with_handover(() => {
     set_up_drafts()
     kill_all([start_proposing()])
     Peers.things.push(Thing { ..expenses(["meg", "vic"]), group: "drafts" })
@@ -2056,7 +2059,7 @@ test "second offers wait for their group's proposal, so that one request holds a
 }
 
 test "a run without the option withdraws an open proposal, which isn't an answer" {
-  with_company(main, () => {
+  with_handover(() => {
     set_up_drafts()
     kill_all([start_proposing()])
     if each(true, false) { set_peer("jobs", :down) }
@@ -2073,7 +2076,7 @@ test "a run without the option withdraws an open proposal, which isn't an answer
 }
 
 test "nor is it silence if that run never heard that it was withdrawn" {
-  with_company(main, () => {
+  with_handover(() => {
     set_up_drafts()
     kill_all([start_proposing()])
     set_peer("inbox", :late(1s))
@@ -2088,7 +2091,7 @@ test "nor is it silence if that run never heard that it was withdrawn" {
 }
 
 test "a proposal whose items have gone is called off, and no account is deleted until it has been" {
-  with_company(main, () => {
+  with_handover(() => {
     set_up_drafts()
     kill_all([start_proposing()])
     Peers.things = []
@@ -2102,7 +2105,7 @@ test "a proposal whose items have gone is called off, and no account is deleted 
 }
 
 test "one that an outage held up isn't sent, if all its items have requesters by then" {
-  with_company(main, () => {
+  with_handover(() => {
     set_up_drafts()
     set_peer_behavior("inbox", Behavior { path: "/proposals", response: :status(500) })
     expect finish(retiring).stdout.contains("the proposal to meg isn't settled")
@@ -2115,7 +2118,7 @@ test "one that an outage held up isn't sent, if all its items have requesters by
 }
 
 test "an acceptance wins over an open proposal" {
-  with_company(main, () => {
+  with_handover(() => {
     set_up_drafts()
     Peers.attitudes["ravi"] = :accepts
     for edit thing in Peers.things { thing.barred = ["ravi"] }
@@ -2133,7 +2136,7 @@ test "an acceptance wins over an open proposal" {
 const both_retired: List<Text> = ["a:retired", "b:retired"]
 
 test "what enough colleagues have refused is retired once a manager approves" {
-  with_company(main, () => {
+  with_handover(() => {
     set_up_drafts()
     Peers.things[0].title = "Old plan"
     Peers.things.push(Thing { system: "jobs", id: "j", kind: "job" })
@@ -2164,7 +2167,7 @@ test "what enough colleagues have refused is retired once a manager approves" {
 }
 
 test "the next manager up may approve it" {
-  with_company(main, () => {
+  with_handover(() => {
     set_up_drafts()
     meg = each("silent", "unreachable", "leaving")
     match meg {
@@ -2181,7 +2184,7 @@ test "the next manager up may approve it" {
 }
 
 test "an item with requesters is neither proposed nor retired" {
-  with_company(main, () => {
+  with_handover(() => {
     set_up_travel()
     Peers.things[1].requesters = ["vic"]
     run = finish(retiring)
@@ -2195,7 +2198,7 @@ test "an item with requesters is neither proposed nor retired" {
 }
 
 test "an item that has changed, or can't be retired, goes on to the other colleagues" {
-  with_company(main, () => {
+  with_handover(() => {
     set_up_drafts()
     process = start_proposing()
     has_changed = each(true, false)
@@ -2223,7 +2226,7 @@ test "an item that has changed, or can't be retired, goes on to the other collea
 }
 
 test "what a retirement uncovers is offered, and then has a proposal of its own" {
-  with_company(main, () => {
+  with_handover(() => {
     set_up_drafts()
     Peers.things.push(Thing { ..draft("c"), system: "jobs", kind: "job", uncovered_by: "a" })
     run = finish(retiring)
@@ -2234,7 +2237,7 @@ test "what a retirement uncovers is offered, and then has a proposal of its own"
 }
 
 test "an earlier run's refusals count, and what it gave up is proposed at once" {
-  with_company(main, () => {
+  with_handover(() => {
     set_up_drafts()
     first = finish("dana")
     expect first.exit_code == 1 and Peers.asked().size == 4 and Peers.proposed().is_empty()
@@ -2255,7 +2258,7 @@ test "an earlier run's refusals count, and what it gave up is proposed at once" 
 }
 
 test "a run without the option retires nothing, and the approval counts in a later one" {
-  with_company(main, () => {
+  with_handover(() => {
     set_up_drafts()
     kill_all([start_proposing()])
     Peers.verdicts["meg"] = :accepts
@@ -2270,7 +2273,7 @@ test "a run without the option retires nothing, and the approval counts in a lat
 }
 
 test "nothing is retired if sign-in is restored while the proposal is open" {
-  with_company(main, () => {
+  with_handover(() => {
     set_up_drafts()
     process = start_proposing()
     Peers.set_status("dana", "active")
@@ -2280,7 +2283,7 @@ test "nothing is retired if sign-in is restored while the proposal is open" {
 }
 
 test "or while the chart is being read for the plan that would retire it" {
-  with_company(main, () => {
+  with_handover(() => {
     set_up_drafts()
     process = start_proposing()
     Peers.verdicts["meg"] = :accepts
@@ -2294,7 +2297,7 @@ test "or while the chart is being read for the plan that would retire it" {
 }
 
 test "the summary has a sorted line for each group and approver, however they're spelled" {
-  with_company(main, () => {
+  with_handover(() => {
     Peers.ignores_case = true
     set_up_drafts()
     Peers.things += [
@@ -2314,7 +2317,7 @@ test "the summary has a sorted line for each group and approver, however they're
 // ## Retirements in trouble
 
 test "after each kill it goes on with the same proposal, and records each retirement once" {
-  with_company(main, () => {
+  with_handover(() => {
     set_up_drafts()
     set_peer_behavior("inbox", Behavior { path: "/proposals", delay: 20s })
     first = start_command(retiring)
@@ -2358,7 +2361,7 @@ fn lose_a_retirement(response: PeerResponse = :drop) {
 }
 
 test "a retirement that fails, or is only queued, is neither done nor rejected, and is tried again" {
-  with_company(main, () => {
+  with_handover(() => {
     lose_a_retirement(:status(each(201, 202, 400, 404, 409, 429, 500)))
     expect finish(retiring).exit_code == 0 and recorded("done") == both_retired
     expect recorded("unconfirmed").is_empty() and Peers.proposed().size == 1
@@ -2366,7 +2369,7 @@ test "a retirement that fails, or is only queued, is neither done nor rejected, 
 }
 
 test "an unconfirmed retirement is settled by its owner, with or without the option" {
-  with_company(main, () => {
+  with_handover(() => {
     lose_a_retirement()
     Peers.things[0].owner = each("retired", "vic")
     run = finish(each(retiring, hurried, "{retiring} --ask-again"))
@@ -2378,7 +2381,7 @@ test "an unconfirmed retirement is settled by its owner, with or without the opt
 }
 
 test "it stays in doubt, and every account open, until its system says who has the item" {
-  with_company(main, () => {
+  with_handover(() => {
     lose_a_retirement()
     Peers.things[0].owner = "retired"
     behavior = each(
@@ -2394,7 +2397,7 @@ test "it stays in doubt, and every account open, until its system says who has t
 }
 
 test "it's overtaken if a run without the option hands the item over" {
-  with_company(main, () => {
+  with_handover(() => {
     lose_a_retirement()
     Peers.attitudes["meg"] = :accepts
     expect finish().exit_code == 0 and Peers.owners() == ["a:meg", "b:retired"]
@@ -2403,7 +2406,7 @@ test "it's overtaken if a run without the option hands the item over" {
 }
 
 test "an item that changes between the listing and its retirement isn't retired, even perhaps" {
-  with_company(main, () => {
+  with_handover(() => {
     set_up_drafts()
     set_peer_behavior("docs", Behavior { path: "/retirements", response: :slow(10s) })
     process = start_command(retiring)
@@ -2416,7 +2419,7 @@ test "an item that changes between the listing and its retirement isn't retired,
 }
 
 test "what a late retirement uncovers is followed up before any account is closed" {
-  with_company(main, () => {
+  with_handover(() => {
     set_up_drafts()
     Peers.things[1] = Thing { ..draft("b"), system: "jobs", uncovered_by: "a" }
     set_peer_behavior("docs", Behavior { path: "/retirements", response: :late(20s) })
@@ -2425,7 +2428,7 @@ test "what a late retirement uncovers is followed up before any account is close
 }
 
 test "a system that says yes and retires nothing keeps its account, and the run ends" {
-  with_company(main, () => {
+  with_handover(() => {
     set_up_drafts()
     set_peer_behavior("docs", Behavior { path: "/retirements", response: :status(200) })
     run = finish(retiring)
@@ -2435,7 +2438,7 @@ test "a system that says yes and retires nothing keeps its account, and the run 
 }
 
 test "retirements that hang don't go on being sent long after the employee can sign in again" {
-  with_company(main, () => {
+  with_handover(() => {
     set_up_drafts()
     Peers.things = List.filled_by(200, n => Thing { ..draft("a{n}"), is_stuck: true })
     process = start_command("dana --poll-every 1s --retire-after 1")
@@ -2449,7 +2452,7 @@ test "retirements that hang don't go on being sent long after the employee can s
 
 test "whatever fails, running it again finishes the retirements, and proposes nothing twice" {
   set_time_limit(120s)
-  with_company(main, () => {
+  with_handover(() => {
     set_up_drafts()
     Peers.things[1].system = "jobs"
     command = "{impatient} --retire-after 1"
@@ -2477,7 +2480,7 @@ test "whatever fails, running it again finishes the retirements, and proposes no
 }
 
 test "a record from before there were retirements opens, and its refusals count" {
-  with_company(main, () => {
+  with_handover(() => {
     set_up_drafts()
     Peers.set_status("dana", "suspended")
     Peers.was_suspended = true
@@ -2570,7 +2573,7 @@ test "each item is offered, proposed and retired as the model says" (
   office: Office,
   retire_after: Refusals,
 ) {
-  with_company(main, () => {
+  with_handover(() => {
     office.set_up()
     for n, candidate in candidates { Peers.things.push(candidate.thing(n, "only {n}")) }
     run = finish("dana --answer-within 20m --poll-every 10m --retire-after {retire_after}")
@@ -2603,7 +2606,7 @@ test "through kills and changes, nobody sees an item twice, and none is given up
   office: Office,
   interruptions: Interruptions,
 ) {
-  with_company(main, () => {
+  with_handover(() => {
     office.set_up()
     Peers.thinking_time = 10m
     for n, candidate in candidates { Peers.things.push(candidate.thing(n, "drafts")) }
@@ -2668,7 +2671,7 @@ fn handed_over(lines: [Str]) -> Text {
 }
 
 test "the groups are shared out by name, before anyone has answered" {
-  with_company(main, () => {
+  with_handover(() => {
     set_up_team()
     process = start_asking("dana --spread 1")
     expect Peers.asked().sorted() == one_each.sorted()
@@ -2685,7 +2688,7 @@ test "the groups are shared out by name, before anyone has answered" {
 }
 
 test "each colleague gets as many as the option says" {
-  with_company(main, () => {
+  with_handover(() => {
     set_up_team()
     run = finish("dana --spread 2")
     expect run.exit_code == 0 and Peers.owners() == ["1:omar", "2:ravi", "3:ravi"]
@@ -2693,7 +2696,7 @@ test "each colleague gets as many as the option says" {
 }
 
 test "without it the first gets them all, in the order of the listing" {
-  with_company(main, () => {
+  with_handover(() => {
     set_up_team()
     expect finish("dana").exit_code == 0 and Peers.owners() == ["1:ravi", "2:ravi", "3:ravi"]
     saved = saved_record()
@@ -2703,7 +2706,7 @@ test "without it the first gets them all, in the order of the listing" {
 }
 
 test "names are compared by their bytes" {
-  with_company(main, () => {
+  with_handover(() => {
     set_up_team(["é", "a9", "z", "a10", "B"])
     expect finish(spreading).exit_code == 0
     expect Peers.owners() == ["1:vic", "2:tess", "3:meg", "4:omar", "5:ravi"]
@@ -2711,7 +2714,7 @@ test "names are compared by their bytes" {
 }
 
 test "a refused group skips the busy, and whoever refused it has room again" {
-  with_company(main, () => {
+  with_handover(() => {
     set_up_team()
     process = start_asking()
     Peers.answer("ravi", "alpha", "declined")
@@ -2725,7 +2728,7 @@ test "a refused group skips the busy, and whoever refused it has room again" {
 }
 
 test "a group that's split between two colleagues makes both of them busy at once" {
-  with_company(main, () => {
+  with_handover(() => {
     set_up_team(["alpha", "beta"])
     Peers.things.push(Thing { ..expenses(["ravi"]), group: "alpha" })
     process = start_asking("dana --spread 1")
@@ -2735,7 +2738,7 @@ test "a group that's split between two colleagues makes both of them busy at onc
 }
 
 test "a colleague who's leaving gets no share" {
-  with_company(main, () => {
+  with_handover(() => {
     set_up_team()
     Peers.set_status("ravi", "leaving")
     expect finish(spreading).exit_code == 0 and Peers.owners() == ["1:meg", "2:tess", "3:omar"]
@@ -2743,7 +2746,7 @@ test "a colleague who's leaving gets no share" {
 }
 
 test "what turns up later goes to the colleague who holds its group" {
-  with_company(main, () => {
+  with_handover(() => {
     set_up_team()
     Peers.things.push(Thing {
       system: "jobs",
@@ -2761,7 +2764,7 @@ test "what turns up later goes to the colleague who holds its group" {
 }
 
 test "a killed run's requests count in the next, even if they were never confirmed" {
-  with_company(main, () => {
+  with_handover(() => {
     set_up_team()
     if each(true, false) { set_peer_behavior("inbox", Behavior { delay: 20s }) }
     kill_all([start_asking()])
@@ -2775,7 +2778,7 @@ test "a killed run's requests count in the next, even if they were never confirm
 }
 
 test "no open request is withdrawn to even things out" {
-  with_company(main, () => {
+  with_handover(() => {
     set_up_team()
     kill_all([start_asking(hurried)])
     expect finish(spreading).exit_code == 0 and Peers.owners() == ["1:ravi", "2:ravi", "3:ravi"]
@@ -2784,7 +2787,7 @@ test "no open request is withdrawn to even things out" {
 }
 
 test "being skipped doesn't count toward retiring an item" {
-  with_company(main, () => {
+  with_handover(() => {
     set_up_team(["beta", "alpha"])
     for colleague in ["omar", "tess"] { Peers.attitudes[colleague] = :declines }
     run = finish("{spreading} --retire-after 2")
@@ -2795,7 +2798,7 @@ test "being skipped doesn't count toward retiring an item" {
 }
 
 test "when everybody is busy, those who hold the fewest groups are asked after all" {
-  with_company(main, () => {
+  with_handover(() => {
     set_up_team(["a", "b", "c", "d", "e", "f", "g"])
     process = start_asking("{spreading}{each("", " --retire-after 1")}")
     expect Peers.asked().size == 7
@@ -2805,7 +2808,7 @@ test "when everybody is busy, those who hold the fewest groups are asked after a
 }
 
 test "an item that only a busy colleague can or will take isn't given up" {
-  with_company(main, () => {
+  with_handover(() => {
     set_up_team(["alpha", "beta"])
     others: List<Text> = ["omar", "tess", "meg", "vic"]
     if each(true, false) {
@@ -2819,7 +2822,7 @@ test "an item that only a busy colleague can or will take isn't given up" {
 }
 
 test "a group that was handed over in an earlier run still counts, however its holder is spelled" {
-  with_company(main, () => {
+  with_handover(() => {
     Peers.ignores_case = true
     set_up_team(["alpha"])
     expect finish().exit_code == 0
@@ -2833,7 +2836,7 @@ test "a group that was handed over in an earlier run still counts, however its h
 }
 
 test "a proposal doesn't make its manager busy, whether it's open or approved" {
-  with_company(main, () => {
+  with_handover(() => {
     set_up_drafts()
     kill_all([start_proposing()])
     Peers.attitudes["meg"] = :accepts
@@ -2850,7 +2853,7 @@ test "a proposal doesn't make its manager busy, whether it's open or approved" {
 }
 
 test "a later item goes by the usual order, and its group's open request stays open" {
-  with_company(main, () => {
+  with_handover(() => {
     set_up_team(["alpha", "beta"])
     process = start_asking()
     Peers.things.push(Thing { system: "docs", id: "3", group: "beta" })
@@ -2862,7 +2865,7 @@ test "a later item goes by the usual order, and its group's open request stays o
 
 test "whatever fails, running it again shares the groups out in the same way" {
   set_time_limit(120s)
-  with_company(main, () => {
+  with_handover(() => {
     set_up_team(["beta", "alpha"])
     command = "{impatient} --spread 1"
     if each(true, false) {
@@ -2937,7 +2940,7 @@ test "through answers and kills, each request goes where the model says, and non
   spread: Share,
   turns: Turns,
 ) {
-  with_company(main, () => {
+  with_handover(() => {
     Peers.set_all_attitudes(:ignores)
     var ledger = Ledger { spread }
     for (pick, requester) in lots { ledger.add_lot(pick, requester) }
@@ -2981,7 +2984,7 @@ test "however busy they are, an item is only given up when each eligible colleag
   members: [(Member, Share); 6],
   is_silent: [Bool; 4],
 ) {
-  with_company(main, () => {
+  with_handover(() => {
     set_up_members(members.map(each => each.0), is_silent)
     for n, (_, group) in members { Peers.things[n].group = "group {group}" }
     run = finish("dana --answer-within 20m --poll-every 10m --spread 1")
@@ -3024,7 +3027,7 @@ fn lose_a_withdrawal() {
 }
 
 test "a request that was taken back isn't silence after a kill, even past its deadline" {
-  with_company(main, () => {
+  with_handover(() => {
     lose_a_withdrawal()
     Peers.set_status("ravi", "active")
     Peers.answer("omar", "alpha", "declined")
@@ -3037,7 +3040,7 @@ test "a request that was taken back isn't silence after a kill, even past its de
 }
 
 test "it doesn't cost the next colleague their request, though the first is active again" {
-  with_company(main, () => {
+  with_handover(() => {
     lose_a_withdrawal()
     Peers.set_status("ravi", "active")
     expect finish("dana --retire-after 2").stdout == handed_over(["alpha: 1 item to omar"])
@@ -3046,7 +3049,7 @@ test "it doesn't cost the next colleague their request, though the first is acti
 }
 
 test "an answer that came before the withdrawal still counts" {
-  with_company(main, () => {
+  with_handover(() => {
     set_up_team(["alpha"])
     kill_all([start_asking("dana")])
     accepts = each(true, false)
@@ -3064,7 +3067,7 @@ test "an answer that came before the withdrawal still counts" {
 }
 
 test "a request that was taken back isn't silence while a system can't be listed" {
-  with_company(main, () => {
+  with_handover(() => {
     lose_a_withdrawal()
     Peers.set_status("ravi", "leaving")
     Peers.answer("omar", "alpha", "declined")
@@ -3077,7 +3080,7 @@ test "a request that was taken back isn't silence while a system can't be listed
 }
 
 test "nor is it if the inbox answers each try at the withdrawal with 504" {
-  with_company(main, () => {
+  with_handover(() => {
     set_up_team(["alpha", "beta"])
     for colleague in ["omar", "tess", "meg", "vic"] { Peers.attitudes[colleague] = :declines }
     Peers.withdrawal_status = 504
@@ -3099,7 +3102,7 @@ test "nor is it if the inbox answers each try at the withdrawal with 504" {
 }
 
 test "a proposal that was taken back isn't silence after a kill either" {
-  with_company(main, () => {
+  with_handover(() => {
     set_up_drafts()
     Peers.things = [draft("a")]
     kill_all([start_proposing("dana --retire-after 1")])
@@ -3116,7 +3119,7 @@ test "a proposal that was taken back isn't silence after a kill either" {
 }
 
 test "nor is one that an older record has as called off" {
-  with_company(main, () => {
+  with_handover(() => {
     set_up_drafts()
     kill_all([start_proposing()])
     kill_at_withdrawal(hurried)
@@ -3169,7 +3172,7 @@ test "whatever changes or is lost, nobody is recorded as silent who didn't have 
   ravi_declines: Bool,
   spells: [Spell; 6],
 ) {
-  with_company(main, () => {
+  with_handover(() => {
     Peers.things = [draft("a")]
     Peers.set_all_attitudes(:ignores)
     for colleague in Colleague.all { Peers.verdicts[colleague.name] = :ignores }
@@ -3187,7 +3190,7 @@ test "whatever changes or is lost, nobody is recorded as silent who didn't have 
 // ## Sign-in that's restored among the transfers and retirements
 
 test "at most 50 more items go, and a run that suspends again finishes the job" {
-  with_company(main, () => {
+  with_handover(() => {
     Peers.things = List.filled_by(100, n => draft("a{n}"))
     is_retiring = each(true, false)
     if is_retiring { Peers.attitudes["ravi"] = :declines }
@@ -3229,14 +3232,14 @@ fn Rush.run(self) -> CommandResult {
 
 test "whenever sign-in is restored, at most 50 more orders reach each system" (rush: Rush) {
   set_time_limit(120s)
-  with_company(main, () => {
+  with_handover(() => {
     expect rush.run().exit_code == 5 and Peers.accounts.size == 3
     expect Peers.late_orders.all((_, count) => count <= 50)
   })
 }
 
 test "nor do more go while the directory can't say whether it has been" {
-  with_company(main, () => {
+  with_handover(() => {
     Peers.page_size = 500
     Peers.things = List.filled_by(100, n => draft("a{n}"))
     set_peer_behavior("docs", Behavior { path: "/transfers", delay: 2s })
@@ -3252,7 +3255,7 @@ test "nor do more go while the directory can't say whether it has been" {
 }
 
 test "one system's look that finds sign-in restored stops the orders of all, and the run" {
-  with_company(main, () => {
+  with_handover(() => {
     Peers.page_size = 500
     for system in ["docs", "jobs"] {
       Peers.things += List.filled_by(60, n => Thing { system, id: "{system}{n}" })
@@ -3276,7 +3279,7 @@ fn set_up_team_without_meg() {
 }
 
 test "a missing manager's reports are still asked, and the log names the manager" {
-  with_company(main, () => {
+  with_handover(() => {
     set_up_team_without_meg()
     run = finish("dana")
     expect run.exit_code == 0 and run.stdout == handed_over(["alpha: 1 item to tess"])
@@ -3286,7 +3289,7 @@ test "a missing manager's reports are still asked, and the log names the manager
 }
 
 test "there are no teammates if that list is missing too, but any other failure is one" {
-  with_company(main, () => {
+  with_handover(() => {
     set_up_team_without_meg()
     status = each(404, 410, 403, 500, 206)
     behavior = Behavior { path: "/people/meg/reports", response: :status(status), body: "[]" }
@@ -3328,7 +3331,7 @@ fn left_in(system: Str) -> Map<Text, Text> {
 }
 
 test "an item that was transferred just before a stop isn't reported as left" {
-  with_company(main, () => {
+  with_handover(() => {
     process = start_handing_over_alpha()
     Peers.restores_at_order = 1
     expect process.wait_for_exit(2m) == 5 and process.stdout() == """
@@ -3347,7 +3350,7 @@ test "an item that was transferred just before a stop isn't reported as left" {
 }
 
 test "nor is one that was retired just before its system went down" {
-  with_company(main, () => {
+  with_handover(() => {
     set_up_drafts()
     Peers.things = [draft("a")]
     set_peer_behavior("docs", Behavior { path: "/retirements", delay: 20s })
@@ -3363,7 +3366,7 @@ test "nor is one that was retired just before its system went down" {
 }
 
 test "a transfer that was never sent isn't reported as perhaps made, and its item is left" {
-  with_company(main, () => {
+  with_handover(() => {
     process = start_handing_over_alpha()
     set_peer_behavior("directory", Behavior { path: "/people/dana/reports", delay: 20s })
     wait(70s)
@@ -3390,7 +3393,7 @@ test "however a run is cut short, it reports just what's left, and doubts only w
   outage_at_call: Call?,
 ) {
   set_time_limit(120s)
-  with_company(main, () => {
+  with_handover(() => {
     Peers.outage_at_call = outage_at_call
     summary = rush.run().stdout
     listed = Peers.things.filter(thing => Peers.listings.has(thing.system))
@@ -3405,7 +3408,7 @@ test "however a run is cut short, it reports just what's left, and doubts only w
 }
 
 test "an order that an earlier run sent stays in doubt, though this run's try is never sent" {
-  with_company(main, () => {
+  with_handover(() => {
     if each(true, false) { lose_a_transfer() } else { lose_a_retirement() }
     before = saved_record()
     Peers.active_at_looks = [Peers.looks + 4]  // They're at the start, for the plan and its chart.
@@ -3418,7 +3421,7 @@ test "an order that an earlier run sent stays in doubt, though this run's try is
 }
 
 test "an item that came back and was transferred again isn't reported as left either" {
-  with_company(main, () => {
+  with_handover(() => {
     Peers.things = [draft("a")]
     Peers.puts_off_deletion = 503
     expect finish().exit_code == 1
@@ -3431,7 +3434,7 @@ test "an item that came back and was transferred again isn't reported as left ei
 }
 
 test "one that a later listing shows is, and the others keep their reasons" {
-  with_company(main, () => {
+  with_handover(() => {
     Peers.things = billing_things()
     set_peer_behavior("docs", Behavior { path: "/transfers", response: :status(200) })
     set_peer_behavior("jobs", Behavior { path: "/transfers", response: :status(500) })
@@ -3444,7 +3447,7 @@ test "one that a later listing shows is, and the others keep their reasons" {
 // ## Asking again about an item that has changed
 
 test "asking again gets a new proposal for an approved item that has since changed" {
-  with_company(main, () => {
+  with_handover(() => {
     set_up_team(["alpha"])
     Peers.set_all_attitudes(:declines)
     first = start_proposing("dana --retire-after 1")
@@ -3475,7 +3478,7 @@ test "whatever the earlier runs did, asking again once is enough to retire what 
   pasts: Pasts,
   is_interrupted: Bool,
 ) {
-  with_company(main, () => {
+  with_handover(() => {
     set_up_drafts()
     Peers.things = [draft("a")]
     set_peer_behavior("docs", Behavior { path: "/retirements", response: :status(500) }, true)
@@ -3523,7 +3526,7 @@ fn toggle_requester() {
 }
 
 test "asking again doesn't cover a change that comes after it" {
-  with_company(main, () => {
+  with_handover(() => {
     set_up_drafts()
     kill_all([start_proposing()])
     Peers.verdicts["meg"] = :accepts
@@ -3536,7 +3539,7 @@ test "asking again doesn't cover a change that comes after it" {
 }
 
 test "nor does it cover a decline that comes after it, though the item has changed" {
-  with_company(main, () => {
+  with_handover(() => {
     set_up_drafts()
     kill_all([start_proposing()])
     Peers.things[1].version = "2"
@@ -3555,7 +3558,7 @@ fn document(system: Str, id: Str, group: Text?) -> Thing {
 }
 
 test "items with no group make one request, and one line of the summary, for each system" {
-  with_company(main, () => {
+  with_handover(() => {
     Peers.accounts.swap_remove("spend")
     Peers.things = [
       document("docs", "a", none),
@@ -3577,7 +3580,7 @@ test "items with no group make one request, and one line of the summary, for eac
 }
 
 test "the summary has its sections in order, and the log counts a system's orders together" {
-  with_company(main, () => {
+  with_handover(() => {
     Peers.accounts.swap_remove("spend")
     Peers.things = [
       document("docs", "a", "alpha"),
@@ -3613,7 +3616,7 @@ test "the summary has its sections in order, and the log counts a system's order
 }
 
 test "nothing is proposed if the leaver's manager has left the directory" {
-  with_company(main, () => {
+  with_handover(() => {
     Peers.things = [document("docs", "a", "alpha")]
     Peers.staff.retain(person => person.id != "meg")
     for colleague in ["ravi", "tess"] { Peers.attitudes[colleague] = :declines }
@@ -3628,7 +3631,7 @@ test "nothing is proposed if the leaver's manager has left the directory" {
 }
 
 test "the record tells an item that's in a proposal from one that waits for the next" {
-  with_company(main, () => {
+  with_handover(() => {
     Peers.things = [document("docs", "a", "alpha")]
     Peers.set_all_attitudes(:declines)
     kill_all([start_proposing("dana --retire-after 1")])
@@ -3644,7 +3647,7 @@ test "the record tells an item that's in a proposal from one that waits for the 
 }
 
 test "empty accounts are kept, and the summary says why, if the directory fails after suspending" {
-  with_company(main, () => {
+  with_handover(() => {
     Peers.fails_directory_reads = true
     run = finish("dana")
     expect run.exit_code == 1 and Peers.accounts.size == 3 and run.stdout == """
@@ -3661,7 +3664,7 @@ test "empty accounts are kept, and the summary says why, if the directory fails 
 // ## The options and the setup
 
 test "--help lists every option" {
-  with_company(main, () => {
+  with_handover(() => {
     expect run_command("--help") == CommandResult {
       exit_code: 0,
       stdout: """
@@ -3698,7 +3701,7 @@ fn move_to_etc(path: Str) {
 }
 
 test "the options say where the setup and the record are" {
-  with_company(main, () => {
+  with_handover(() => {
     for name in ["company.json", "tokens/directory", "tokens/inbox"] { move_to_etc(name) }
     for system in ["docs", "jobs", "spend"] { move_to_etc("tokens/systems/{system}") }
     command = "dana --config etc/company.json --tokens etc/tokens --records var"
@@ -3717,7 +3720,7 @@ fn expect_refusal(arguments: Str, problem: Str) {
 }
 
 test "a bad option is named, even if a token is missing too, and nothing is done" {
-  with_company(main, () => {
+  with_handover(() => {
     (arguments, problem) = each(
       ("--suspend-again", "EMPLOYEE"),
       ("dana --poll-every 0s", "poll-every"),
@@ -3733,7 +3736,7 @@ test "a bad option is named, even if a token is missing too, and nothing is done
 }
 
 test "--retire-after and --spread each take a whole number, 1 or more" {
-  with_company(main, () => {
+  with_handover(() => {
     option = each("retire-after", "spread")
     expect_refusal("dana --{option} {each("0", "-1", "1.5", "48h", "two", "")}", option)
   })
@@ -3772,7 +3775,7 @@ fn Mistake.make(self) {
 }
 
 test "a mistake in the setup is named, and nothing is done, whatever the options and the record" {
-  with_company(main, () => {
+  with_handover(() => {
     mistake = each(Mistake.all)
     mistake.make()
     if each(true, false) { write_file("records/dana.json", "not a record\n") }
