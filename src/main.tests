@@ -1,4 +1,5 @@
-// These tests run the real main against a fake company, on a simulated network, disk and clock.
+// These tests, and those in end_to_end/, run the real main against a fake company, on a simulated
+// network, disk and clock.
 import file_details
 import json
 import tasks
@@ -6,22 +7,23 @@ import server/scenarios {
   Behavior, CommandResult, HostProcess, PeerResponse, Peers, checkpoint, main_host, peer_address,
   read_file, remove_file, run_command, set_peer, set_peer_behavior, start_command, wait, write_file,
 }
-import ./fake_company { Attitude, Company, Employee, Message, Thing, with_company }
+import ./fake_company { Attitude, Company, Employee, Thing, with_company }
+import ./end_to_end/helpers {
+  expect_nobody_asked_twice, expect_true_ending, finish, given_up, handed_over, has_refused_one,
+  hurried, kill_all, kill_at_withdrawal, kill_first_listing, recipients, recorded, retiring,
+  saved_record, spreading, start_asking, start_first_listing, start_proposing,
+}
+import ./end_to_end/setups {
+  Colleague, Place, Rush, Seconds, Share, billing_things, both_retired, chain, document, draft,
+  drafts_declined, expenses, lose_a_retirement, lose_a_transfer, set_up_a_tangle, set_up_drafts,
+  set_up_team, set_up_travel, take_out_of_setup,
+}
 
 with scenarios
 with Peers = Company {}
 
 // Runs a story in which the command is this program. Other files can't name `main`.
 pub fn with_handover(story: fn()) { with_company(main, story) }
-
-// Short times keep the number of polls small.
-const hurried = "dana --answer-within 1h --poll-every 10m"
-
-fn finish(arguments: Str = hurried) -> CommandResult {
-  process = start_command(arguments)
-  exit_code = process.wait_for_exit(24h) else panic("the run didn't end")
-  CommandResult { exit_code, stdout: process.stdout(), stderr: process.stderr() }
-}
 
 // ## Suspending sign-in
 
@@ -283,19 +285,6 @@ test "a run after sign-in was restored changes nothing, unless it's told to susp
   })
 }
 
-// Starts a first run, and returns while it's listing docs.
-fn start_first_listing() -> HostProcess {
-  set_peer("docs", :slow(10s))
-  process = start_command("dana")
-  wait(1s)
-  process
-}
-
-fn kill_first_listing() {
-  start_first_listing().signal(:kill)
-  wait(1s)
-}
-
 type FirstRun = killed | killed_with_damaged_record | killed_with_denied_record | alive
 
 test "that's so from the first listing on, even if the record is unreadable or in use" {
@@ -446,14 +435,6 @@ test "whatever has gone before, only a first run suspends without being told to"
 
     kill_all(runs)
   })
-}
-
-fn kill_all(runs: [HostProcess]) {
-  for run in runs {
-    if run.exit_code() is none { run.signal(:kill) }
-  }
-
-  wait(1s)
 }
 
 // ## Listing and closing accounts
@@ -633,10 +614,6 @@ test "the systems are listed and closed at the same time" {
 
 // ## The record
 
-fn saved_record() -> json.Doc {
-  json.parse(read_file("records/dana.json") else panic("no record was saved"))
-}
-
 test "a later run finishes the job, and the record remembers what an earlier one closed" {
   with_handover(() => {
     Peers.things = [Thing { ..expenses(["ravi", "tess", "meg", "vic"]), appears_after_listings: 1 }]
@@ -771,12 +748,6 @@ test "an account is closed in the record as soon as it's deleted" {
   })
 }
 
-fn take_out_of_setup(system: Str) {
-  setup = read_file("company.json") else panic("it's part of the setup")
-  entry = json.encode(system) + ":" + json.encode(peer_address(system))
-  write_file("company.json", setup.replace("{entry},", "").replace(",{entry}", ""))
-}
-
 test "a system that's taken out of the setup is still reported" {
   with_handover(() => {
     Peers.things = [expenses(["ravi", "tess", "meg", "vic"])]
@@ -809,10 +780,6 @@ test "of two runs at once for one employee, only one does the work" {
 
 // ## Asking colleagues
 
-fn billing_things() -> List<Thing> {
-  [Thing { system: "docs", id: "a" }, Thing { system: "jobs", id: "b", kind: "job" }]
-}
-
 test "related items make one request, which refusals and silence move along the chart" {
   with_handover(() => {
     Peers.things = billing_things()
@@ -828,15 +795,6 @@ test "related items make one request, which refusals and silence move along the 
     [_, ignored, next] = Peers.messages.values() else panic("there were three")
     expect ignored.status == "withdrawn" and 1h <= next.sent_at - ignored.sent_at <= 1h + 11m
   })
-}
-
-// Only the managers are eligible for the duty, and everybody declines everything.
-fn set_up_travel() {
-  Peers.things = [
-    Thing { system: "docs", id: "guide", group: "travel" },
-    Thing { ..expenses(["ravi", "tess"]), id: "duty", group: "travel" },
-  ]
-  Peers.set_all_attitudes(:declines)
 }
 
 const first_offers: List<Text> = [
@@ -1126,10 +1084,6 @@ test "what turns up while a request is being called off is followed up before an
 }
 
 // ## Transfers
-
-fn expenses(requesters: List<Text>) -> Thing {
-  Thing { system: "spend", id: "e", kind: "approval", requesters }
-}
 
 test "a group goes to whoever accepts it, apart from approving their own requests" {
   with_handover(() => {
@@ -1485,37 +1439,11 @@ test "a system that says yes and moves nothing keeps its account, and the run en
 
 // ## Lost replies, kills and power cuts
 
-// Each order in the record that has this status: "a:ravi" for a transfer, and "a:retired" for a
-// retirement.
-fn recorded(status: Str) -> List<Text> {
-  var found = List<Text>()
-  saved = saved_record()
-  for kind in ["transfers", "retirements"] {
-    for item in saved.at(kind).entries() {
-      for order in item.value.items() {
-        owner: Text = if kind == "transfers" { order.at("to").text() } else { "retired" }
-        if order.at("status").text() == status {
-          found.push("{item.name.cut('/').1 else ""}:{owner}")
-        }
-      }
-    }
-  }
-
-  found.sorted()
-}
-
 test "a transfer that's made after it was reported to have failed is recorded" {
   with_handover(() => {
     Peers.things = billing_things()
     set_peer_behavior("jobs", Behavior { path: "/transfers", response: :late(20s) })
     expect finish().exit_code == 0 and recorded("done") == ["a:ravi", "b:ravi"]
-  })
-}
-
-// Each is in the next of these systems, and is uncovered by the one before it.
-fn chain(systems: [Str]) -> List<Thing> {
-  List.filled_by(systems.size, n => {
-    Thing { system: systems[n], id: "{n}", uncovered_by: if n > 0 { "{n - 1}" } else { none } }
   })
 }
 
@@ -1531,8 +1459,6 @@ test "what such a transfer uncovers is followed up before any account is closed"
     expect process.wait_for_exit(1h) == 0 and Peers.owners() == ["0:ravi", "1:ravi", "2:ravi"]
   })
 }
-
-type Seconds = Int where 0 <= it <= 25
 
 test "a chain of items is handed over whole, however late or slow each system is" (
   lateness: Seconds,
@@ -1578,13 +1504,6 @@ test "a transfer that can't be confirmed is reported as that, until a later run 
     expect finish().exit_code == 0
     expect recorded("done") == ["a:ravi"] and recorded("overtaken") == ["b:ravi"]
   })
-}
-
-// Leaves the transfer of "b" to Ravi unconfirmed, and not made.
-fn lose_a_transfer() {
-  Peers.things = billing_things()
-  set_peer_behavior("jobs", Behavior { path: "/transfers", response: :drop })
-  expect finish().exit_code == 1 and recorded("unconfirmed") == ["b:ravi"]
 }
 
 test "a transfer stays in doubt, and every account open, until its system says who has the item" {
@@ -1684,26 +1603,10 @@ test "a transfer that's only queued isn't recorded as done, until the successor 
   })
 }
 
-// The duty has a group of its own, or who is asked next would depend on which answer came first.
-fn set_up_a_tangle() {
-  Peers.things = [
-    Thing { system: "docs", id: "a" },
-    Thing { system: "jobs", id: "b", uncovered_by: "a" },
-    Thing { ..expenses(["tess"]), group: "travel" },
-  ]
-  Peers.attitudes["ravi"] = :declines
-}
-
 fn expect_tangle_handed_over() {
   expect Peers.owners() == ["a:tess", "b:tess", "e:meg"] and Peers.accounts.is_empty()
   expect recorded("done") == Peers.owners() and recorded("unconfirmed").is_empty()
   expect_nobody_asked_twice()
-}
-
-fn expect_nobody_asked_twice() {
-  questions = Peers.messages.values()
-    .flat_map(message => { message.items.keys().map(item => (message.to, item)) })
-  expect Set.of(questions).size == questions.size
 }
 
 const impatient = "dana --poll-every 5s --give-up-after 30s"
@@ -1805,10 +1708,6 @@ test "the case of the directory's ids changes nothing, through a kill and a riva
 }
 
 // ## A model
-
-// In the order in which they're asked.
-type Colleague = ravi | tess | meg | vic
-type Place = docs | jobs | spend
 
 data Belonging {
   system: Place,
@@ -1931,31 +1830,7 @@ test "an item is only given up when each eligible colleague has refused that ver
   })
 }
 
-fn has_refused_one(colleague: Str, messages: [Message]) -> Bool {
-  messages.any(message => message.to == colleague and message.status is "declined" | "withdrawn")
-}
-
 // ## Proposing retirements
-
-const retiring = "dana --answer-within 1h --poll-every 10m --retire-after 2"
-const drafts_declined: List<Text> = ["ravi: docs/a docs/b", "tess: docs/a docs/b"]
-
-fn draft(id: Str) -> Thing { Thing { system: "docs", id, group: "drafts" } }
-
-// Everybody declines every request, and managers approve every proposal.
-fn set_up_drafts() {
-  Peers.things = [draft("a"), draft("b")]
-  Peers.set_all_attitudes(:declines)
-}
-
-// Returns while Meg has the first proposal, and hasn't answered.
-fn start_proposing(arguments: Str = retiring) -> HostProcess {
-  Peers.verdicts["meg"] = :ignores
-  process = start_command(arguments)
-  wait(1m)
-  expect Peers.proposals.values().map(proposal => proposal.status) == ["pending"]
-  process
-}
 
 test "after a decline the search goes on where it left off, and that manager may take the items" {
   with_handover(() => {
@@ -1987,10 +1862,6 @@ test "a decline is final, until the operator says to ask again" {
     expect Peers.proposed() == ["meg: docs/a docs/b", "meg: docs/a docs/b"]
     process.signal(:kill)
   })
-}
-
-fn given_up(id: Str, why: Str) -> Text {
-  " {id} (Untitled): no eligible colleague took it, and it wasn't retired because {why}\n"
 }
 
 test "silence passes a proposal up at its deadline, until no manager is left" {
@@ -2132,8 +2003,6 @@ test "an acceptance wins over an open proposal" {
 }
 
 // ## Retiring
-
-const both_retired: List<Text> = ["a:retired", "b:retired"]
 
 test "what enough colleagues have refused is retired once a manager approves" {
   with_handover(() => {
@@ -2342,24 +2211,6 @@ test "after each kill it goes on with the same proposal, and records each retire
   })
 }
 
-// Leaves the retirement of "a" unconfirmed, and not made.
-fn lose_a_retirement(response: PeerResponse = :drop) {
-  set_up_drafts()
-  Peers.things[1].system = "jobs"
-  set_peer_behavior("docs", Behavior { path: "/retirements", response })
-  run = finish(retiring)
-  expect run.exit_code == 1 and run.stdout.contains("couldn't confirm its retirement")
-  expect run.stdout.contains("""
-    Retired:
-      drafts: 1 item, approved by meg
-    Perhaps retired, but not confirmed:
-      drafts: 1 item, approved by meg
-
-    """)
-  expect Peers.asked().size == 2 and Peers.accounts.size == 3
-  set_peer_behavior("docs", Behavior {})
-}
-
 test "a retirement that fails, or is only queued, is neither done nor rejected, and is tried again" {
   with_handover(() => {
     lose_a_retirement(:status(each(201, 202, 400, 404, 409, 429, 500)))
@@ -2564,10 +2415,6 @@ fn Candidate.thing(self, id: Int, group: Str) -> Thing {
   }
 }
 
-fn recipients(messages: Map<Text, Message>, id: Str) -> List<Text> {
-  messages.values().filter(message => message.lists(id)).map(message => message.to)
-}
-
 test "each item is offered, proposed and retired as the model says" (
   candidates: [Candidate; 3],
   office: Office,
@@ -2587,13 +2434,6 @@ test "each item is offered, proposed and retired as the model says" (
 
     expect_true_ending(run)
   })
-}
-
-fn expect_true_ending(run: CommandResult) {
-  is_any_left = Peers.things.any(thing => thing.owner == "dana")
-  expect (Peers.accounts.size, run.exit_code) == if is_any_left { (3, 1) } else { (0, 0) }
-  expect recorded("done") == Peers.owners().filter(each => not each.ends_with(":dana"))
-  expect recorded("unconfirmed").is_empty()
 }
 
 type Interruption = nothing | item_changes(Place) | item_arrives(Candidate)
@@ -2645,30 +2485,7 @@ test "through kills and changes, nobody sees an item twice, and none is given up
 
 // ## Spreading the groups
 
-const spreading = "dana --answer-within 1h --poll-every 10m --spread 1"
 const one_each: List<Text> = ["ravi: docs/3", "omar: docs/2", "tess: docs/1"]
-
-// Omar reports to Dana too, after Ravi. She has a document in each group, listed in this order.
-fn set_up_team(groups: [Str] = ["gamma", "beta", "alpha"]) {
-  Peers.staff.push(Employee { id: "omar", manager: "dana" })
-  for n, group in groups {
-    Peers.things.push(Thing { system: "docs", id: "{n + 1}", group })
-  }
-}
-
-// Returns once the first requests are open. For half an hour, only `Peers.answer` answers them.
-fn start_asking(arguments: Str = spreading) -> HostProcess {
-  Peers.thinking_time = 30m
-  process = start_command(arguments)
-  wait(1s)
-  process
-}
-
-// The summary of a run that finished, with these lines of transfers.
-fn handed_over(lines: [Str]) -> Text {
-  listed = lines.map(line => "  {line}\n").join("")
-  "Sign-in is suspended for dana.\nHanded over:\n{listed}Accounts closed: docs, jobs, spend\n"
-}
 
 test "the groups are shared out by name, before anyone has answered" {
   with_handover(() => {
@@ -2883,7 +2700,6 @@ test "whatever fails, running it again shares the groups out in the same way" {
 
 // ## A model of spreading
 
-type Share = Int where 1 <= it <= 3
 type Pick = Int where 0 <= it <= 9
 
 // A group with one item. Its id is also the group's name.
@@ -2932,7 +2748,6 @@ fn Ledger.expect_same_requests(edit self) {
 }
 
 type Turn = accept(Pick) | decline(Pick) | restart(Share?) | restart_with_lot(Pick, Colleague?)
-
 type Turns = List<Turn> where it.size <= 12
 
 test "through answers and kills, each request goes where the model says, and none is withdrawn" (
@@ -3008,13 +2823,6 @@ test "however busy they are, an item is only given up when each eligible colleag
 }
 
 // ## Requests and proposals that are taken back
-
-// Kills a run once the inbox has carried out its withdrawals, and before it has replied.
-fn kill_at_withdrawal(arguments: Str) {
-  Peers.withdrawal_delay = 20s
-  kill_all([start_asking(arguments)])
-  Peers.withdrawal_delay = 0s
-}
 
 // Ravi is suspended while he's thinking, so Omar is asked, and Ravi's request is withdrawn.
 fn lose_a_withdrawal() {
@@ -3203,31 +3011,6 @@ test "at most 50 more items go, and a run that suspends again finishes the job" 
     expect Peers.things.all(thing => thing.owner == if is_retiring { "retired" } else { "ravi" })
     expect Peers.asked().size == 1 and Peers.proposed().size == if is_retiring { 1 } else { 0 }
   })
-}
-
-// Dana has 80 things in docs and 80 in jobs. Ravi takes the first `kept` in each, and the rest are
-// retired.
-data Rush { kept: Portion, restores_at_order: Turning, delays: [Seconds; 2], is_throttled: Bool }
-
-type Portion = Int where 0 <= it <= 80
-type Turning = Int where 1 <= it <= 160
-
-fn Rush.run(self) -> CommandResult {
-  Peers.page_size = 500
-  for at, system in ["docs", "jobs"] {
-    for n in 0..80 {
-      group = if n < @kept { "billing" } else { "drafts" }
-      Peers.things.push(Thing { system, id: "{system}{n}", group })
-    }
-
-    set_peer(system, :slow(Duration.from_seconds(@delays[at])))
-  }
-
-  Peers.attitudes["ravi"] = :declines
-  Peers.minds_only["ravi"] = ["docs79"]
-  Peers.restores_at_order = @restores_at_order
-  Peers.throttles_late_orders = @is_throttled
-  finish("dana --retire-after 1 --give-up-after 2m")
 }
 
 test "whenever sign-in is restored, at most 50 more orders reach each system" (rush: Rush) {
@@ -3551,11 +3334,6 @@ test "nor does it cover a decline that comes after it, though the item has chang
 }
 
 // ## Summaries, reasons and the log
-
-// A document whose title is its id in capitals.
-fn document(system: Str, id: Str, group: Text?) -> Thing {
-  Thing { system, id, title: id.upper_ascii(), group }
-}
 
 test "items with no group make one request, and one line of the summary, for each system" {
   with_handover(() => {
