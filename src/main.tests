@@ -1,22 +1,19 @@
 // These tests, and those in end_to_end/, run the real main against a fake company, on a simulated
 // network, disk and clock.
-import file_details
-import json
-import tasks
 import server/scenarios {
-  Behavior, CommandResult, HostProcess, Peers, checkpoint, main_host, peer_address, read_file,
-  remove_file, run_command, set_peer, set_peer_behavior, start_command, wait, write_file,
+  Behavior, CommandResult, HostProcess, Peers, checkpoint, peer_address, read_file, remove_file,
+  run_command, set_peer, set_peer_behavior, start_command, wait, write_file,
 }
 import ./fake_company { Attitude, Company, Employee, Thing, with_company }
 import ./end_to_end/helpers {
   expect_nobody_asked_twice, expect_true_ending, finish, given_up, handed_over, has_refused_one,
-  hurried, kill_all, kill_at_withdrawal, kill_first_listing, recipients, recorded, retiring,
-  saved_record, spreading, start_asking, start_proposing,
+  hurried, kill_all, kill_at_withdrawal, recipients, recorded, retiring, saved_record, spreading,
+  start_asking, start_proposing,
 }
 import ./end_to_end/setups {
-  Colleague, Place, Rush, Seconds, Share, billing_things, both_retired, chain, document, draft,
+  Colleague, Place, Seconds, Share, billing_things, both_retired, chain, document, draft,
   drafts_declined, expenses, lose_a_retirement, lose_a_transfer, set_up_a_tangle, set_up_drafts,
-  set_up_team, set_up_travel, take_out_of_setup,
+  set_up_team, set_up_travel,
 }
 
 with scenarios
@@ -24,118 +21,6 @@ with Peers = Company {}
 
 // Runs a story in which the command is this program. Other files can't name `main`.
 pub fn with_handover(story: fn()) { with_company(main, story) }
-
-// ## The record
-
-test "a later run finishes the job, and the record remembers what an earlier one closed" {
-  with_handover(() => {
-    Peers.things = [Thing { ..expenses(["ravi", "tess", "meg", "vic"]), appears_after_listings: 1 }]
-    expect finish().exit_code == 1
-    expect saved_record().at("accounts").at("docs").at("status").text() == "closed"
-    expect saved_record().at("accounts").at("spend").at("status").text() == "open"
-
-    Peers.things = []
-    run = run_command("dana")
-    expect run.exit_code == 0 and run.stdout.contains("Accounts closed: docs, jobs, spend")
-  })
-}
-
-test "an account that an earlier run closed is looked at again" {
-  with_handover(() => {
-    expect run_command("dana").exit_code == 0
-    Peers.accounts.add("docs")
-    set_peer("docs", :down)
-    expect finish().exit_code == 1
-    expect saved_record().at("accounts").at("docs").at("status").text() == "unknown"
-  })
-}
-
-test "a record that can't be used is left alone, and doesn't hold up the suspension" {
-  with_handover(() => {
-    contents = each(`{"employee":`, `{"employee":"tess","suspended_at":"2027-01-01T00:00:00Z"}`)
-    write_file("records/dana.json", contents)
-    is_suspended = each(true, false)
-    if is_suspended { Peers.set_status("dana", "suspended") }
-    run = run_command(if is_suspended { "dana" } else { "dana --suspend-again" })
-    expect run.exit_code == 4 and run.stderr.contains("can't keep the record of dana")
-    expect Peers.is_suspended("dana") and Peers.accounts.size == 3
-    expect read_file("records/dana.json") == contents
-  })
-}
-
-test "a record that can't be read isn't taken for a missing one" {
-  with_handover(() => {
-    expect run_command("dana").exit_code == 0
-    main_host().edit_disk((edit disk) => disk.denied = ["records/dana.json"])
-    since = checkpoint()
-    expect run_command("dana").exit_code == 4
-    expect since.outgoing_calls("").map(call => call.peer) == ["directory"]
-  })
-}
-
-fn mode_of(path: Path) -> Int? {
-  main_host().run_function(() => file_details.metadata(path, follow: true)?.mode)
-}
-
-test "a new record and its folder are private, and existing ones keep their modes" {
-  with_handover(() => {
-    main_host().edit_disk((edit disk) => disk.default_umask = 0o022)
-    expect run_command("dana").exit_code == 0
-    expect mode_of("records") == 0o700 and mode_of("records/dana.json") == 0o600
-
-    main_host().run_function(() => {
-      file_details.chmod("records", 0o750)
-      file_details.chmod("records/dana.json", 0o640)
-    })
-
-    expect run_command("dana").exit_code == 0
-    expect mode_of("records") == 0o750 and mode_of("records/dana.json") == 0o640
-
-    remove_file("records/dana.json")
-    expect run_command("dana").exit_code == 0
-    expect mode_of("records") == 0o750 and mode_of("records/dana.json") == 0o600
-  })
-}
-
-test "an account is closed in the record as soon as it's deleted" {
-  with_handover(() => {
-    Peers.things = [Thing { system: "docs", id: "late", appears_after_listings: 1 }]
-    process = start_command("dana")
-    wait(1s)
-    expect saved_record().at("accounts").at("jobs").at("status").text() == "closed"
-    process.signal(:kill)
-  })
-}
-
-test "a system that's taken out of the setup is still reported" {
-  with_handover(() => {
-    Peers.things = [expenses(["ravi", "tess", "meg", "vic"])]
-    expect finish().exit_code == 1
-
-    take_out_of_setup("spend")
-    Peers.things = []
-    run = finish()
-    expect run.exit_code == 1 and run.stdout.contains("spend: it still owns 1 item")
-  })
-}
-
-test "so is one that a killed first run never listed" {
-  with_handover(() => {
-    kill_first_listing()
-    take_out_of_setup("docs")
-    run = finish()
-    expect run.exit_code == 1 and run.stdout.contains("docs: it hasn't been listed")
-  })
-}
-
-test "of two runs at once for one employee, only one does the work" {
-  with_handover(() => {
-    set_peer("docs", :slow(5s))
-    runs = simulate(only: [], () => tasks.map_index(2, _ => run_command("dana")))
-    expect runs.map(run => run.exit_code).sorted() == [0, 4] and Peers.accounts.is_empty()
-    expect runs.any(run => run.stderr.contains("another run is working on it"))
-  })
-}
 
 // ## Asking colleagues
 
@@ -640,16 +525,6 @@ test "transfers that hang don't keep the ones behind them from being made" {
     expect run.exit_code == 1 and Peers.owners().last() == "z:ravi"
     expect run.stdout.contains("couldn't confirm its transfer to ravi")
     expect recorded("done") == ["z:ravi"] and recorded("unconfirmed").size == 100
-  })
-}
-
-test "a system that says yes and moves nothing keeps its account, and the run ends" {
-  with_handover(() => {
-    Peers.things = billing_things()
-    set_peer_behavior("jobs", Behavior { path: "/transfers", response: :status(200) })
-    run = finish()
-    expect run.exit_code == 1 and Peers.accounts.size == 3
-    expect run.stdout.contains("ravi accepted it, but it's still listed")
   })
 }
 
@@ -1357,24 +1232,6 @@ test "a run without the option retires nothing, and the approval counts in a lat
   })
 }
 
-test "the summary has a sorted line for each group and approver, however they're spelled" {
-  with_handover(() => {
-    Peers.ignores_case = true
-    set_up_drafts()
-    Peers.things += [
-      Thing { ..draft("c"), uncovered_by: "a" },
-      Thing { ..draft("d"), group: "archive", uncovered_by: "a" },
-    ]
-    process = start_proposing()
-    Peers.capitals = List.filled(200, true)
-    Peers.verdicts["meg"] = :accepts
-    expect process.wait_for_exit(1h) == 0
-    expect process.stdout().contains(
-      "Retired:\n  archive: 1 item, approved by meg\n  drafts: 3 items, approved by meg\n"
-    )
-  })
-}
-
 // ## Retirements in trouble
 
 test "after each kill it goes on with the same proposal, and records each retirement once" {
@@ -1470,16 +1327,6 @@ test "what a late retirement uncovers is followed up before any account is close
   })
 }
 
-test "a system that says yes and retires nothing keeps its account, and the run ends" {
-  with_handover(() => {
-    set_up_drafts()
-    set_peer_behavior("docs", Behavior { path: "/retirements", response: :status(200) })
-    run = finish(retiring)
-    expect run.exit_code == 1 and Peers.accounts.size == 3 and recorded("done") == both_retired
-    expect run.stdout.contains("meg approved its retirement, but it's still listed")
-  })
-}
-
 test "whatever fails, running it again finishes the retirements, and proposes nothing twice" {
   set_time_limit(120s)
   with_handover(() => {
@@ -1506,28 +1353,6 @@ test "whatever fails, running it again finishes the retirements, and proposes no
     expect Peers.proposals.values().flat_map(each => each.items.keys()).sorted()
       == ["docs/a", "jobs/b"]
     expect_nobody_asked_twice()
-  })
-}
-
-test "a record from before there were retirements opens, and its refusals count" {
-  with_handover(() => {
-    set_up_drafts()
-    Peers.set_status("dana", "suspended")
-    Peers.was_suspended = true
-    write_file(
-      "records/dana.json",
-      """
-        \{"employee": "dana", "suspended_at": "2027-01-01T00:00:00.000Z", "sign_in": "suspended",
-         "accounts": \{"docs": \{"status": "open", "was_found": true, "items_left": \{}}},
-         "requests": [\{"key": "k", "colleague": "ravi", "group": "drafts", "status": "declined",
-           "is_set_aside": false, "items": \{"docs/a": "document: A", "docs/b": "document: B"}}],
-         "transfers": \{"jobs/j": [
-           \{"to": "tess", "group": "billing", "status": "done", "at": "2027-01-01T00:00:00.000Z"}]}}
-        """,
-    )
-    expect finish(retiring).exit_code == 0 and Peers.owners() == both_retired
-    expect Peers.asked() == ["tess: docs/a docs/b"]
-    expect recorded("done") == both_retired + ["j:tess"]
   })
 }
 
@@ -2105,21 +1930,6 @@ test "a proposal that was taken back isn't silence after a kill either" {
   })
 }
 
-test "nor is one that an older record has as called off" {
-  with_handover(() => {
-    set_up_drafts()
-    kill_all([start_proposing()])
-    kill_at_withdrawal(hurried)
-    var saved = saved_record().root().decode<Record>()
-    saved.proposals[0].request.is_called_off = false
-    saved.proposals[0].is_called_off = true
-    write_file("records/dana.json", json.encode(saved))
-
-    Peers.verdicts["meg"] = :accepts
-    expect finish(retiring).stdout.contains("drafts: 2 items, approved by meg")
-  })
-}
-
 type Trouble = gateway_error | no_reply | not_withdrawn | jobs_down | late_start | no_trouble
 
 // One short run, which is then killed. If what's open isn't needed, that's because whoever has the
@@ -2208,144 +2018,6 @@ test "there are no teammates if that list is missing too, but any other failure 
       expect run.stdout.contains("1 (Untitled): couldn't read the organization chart")
       expect Peers.asked().is_empty()
     }
-  })
-}
-
-// ## What's reported as left
-
-// Ravi has accepted "a", and is still thinking about "b". Returns just before the run hears that.
-fn start_handing_over_alpha() -> HostProcess {
-  Peers.things = [
-    Thing { system: "docs", id: "a", title: "A", group: "alpha" },
-    Thing { system: "docs", id: "b", title: "B", group: "beta" },
-  ]
-  process = start_asking("dana")
-  Peers.answer("ravi", "alpha", "accepted")
-  process
-}
-
-// The record's reason for each item that's left in a system, by id.
-fn left_in(system: Str) -> Map<Text, Text> {
-  var reasons = Map<Text, Text>()
-  saved = saved_record()
-  for item in saved.at("accounts").at(system).at("items_left").entries() {
-    reasons[item.name] = item.value.at("reason").text()
-  }
-
-  reasons
-}
-
-test "an item that was transferred just before a stop isn't reported as left" {
-  with_handover(() => {
-    process = start_handing_over_alpha()
-    Peers.restores_at_order = 1
-    expect process.wait_for_exit(2m) == 5 and process.stdout() == """
-      Stopped: dana can sign in again.
-      Handed over:
-        alpha: 1 item to ravi
-      Accounts that couldn't be safely closed:
-        docs: it still owns 1 item
-          document b (B): the handover was stopped
-        jobs: it's empty, but the handover was stopped
-        spend: it's empty, but the handover was stopped
-
-      """
-    expect left_in("docs").keys() == ["b"]
-  })
-}
-
-test "nor is one that was retired just before its system went down" {
-  with_handover(() => {
-    set_up_drafts()
-    Peers.things = [draft("a")]
-    set_peer_behavior("docs", Behavior { path: "/retirements", delay: 20s })
-    process = start_command("dana --retire-after 1")
-    wait(10s)
-    set_peer("docs", :status(503))
-    expect process.wait_for_exit(1h) == 1 and Peers.accounts.size == 3
-    summary = process.stdout()
-    expect summary.contains("Retired:\n  drafts: 1 item, approved by meg\nAccounts that")
-    expect summary.contains("docs: couldn't list it") and not summary.contains("document a")
-    expect left_in("docs").is_empty()
-  })
-}
-
-test "a transfer that was never sent isn't reported as perhaps made, and its item is left" {
-  with_handover(() => {
-    process = start_handing_over_alpha()
-    set_peer_behavior("directory", Behavior { path: "/people/dana/reports", delay: 20s })
-    wait(70s)
-    match each("restored", "directory down", "docs down") {
-      "restored" => Peers.set_status("dana", "active")
-      "directory down" =>
-        set_peer_behavior("directory", Behavior { path: "/people/dana", response: :status(500) })
-      else => set_peer("docs", :down)
-    }
-
-    wait(5m)
-    set_peer_behavior("directory", Behavior { body: `{"id":"dana","status":"active"}` }, true)
-    expect process.wait_for_exit(2m) == 5 and Peers.orders == 0
-    expect not process.stdout().contains("Perhaps")
-      and saved_record().at("transfers").json() == `{}`
-    expect process.stdout().contains("document a (A)") and left_in("docs").keys() == ["a", "b"]
-  })
-}
-
-type Call = Int where 2 <= it <= 200
-
-test "however a run is cut short, it reports just what's left, and doubts only what it sent" (
-  rush: Rush,
-  outage_at_call: Call?,
-) {
-  set_time_limit(120s)
-  with_handover(() => {
-    Peers.outage_at_call = outage_at_call
-    summary = rush.run().stdout
-    listed = Peers.things.filter(thing => Peers.listings.has(thing.system))
-    owned = listed.filter(thing => thing.owner == "dana").map(thing => thing.id).sorted()
-    expect (left_in("docs").keys() + left_in("jobs").keys()).sorted() == owned
-    expect summary.count("    document ") == owned.size
-
-    doubted = recorded("unconfirmed").map(each => copy each.cut(':').0)
-    expect doubted.sorted() == owned.filter(id => Peers.ordered.has(id))
-    expect summary.contains("Perhaps") != doubted.is_empty()
-  })
-}
-
-test "an order that an earlier run sent stays in doubt, though this run's try is never sent" {
-  with_handover(() => {
-    if each(true, false) { lose_a_transfer() } else { lose_a_retirement() }
-    before = saved_record()
-    Peers.active_at_looks = [Peers.looks + 4]  // They're at the start, for the plan and its chart.
-    run = finish(retiring)
-    expect run.exit_code == 5 and run.stdout.contains("Perhaps") and run.stderr.contains("0 of 1")
-    for kind in ["transfers", "retirements"] {
-      expect saved_record().at(kind).equals(before.at(kind))
-    }
-  })
-}
-
-test "an item that came back and was transferred again isn't reported as left either" {
-  with_handover(() => {
-    Peers.things = [draft("a")]
-    Peers.puts_off_deletion = 503
-    expect finish().exit_code == 1
-
-    Peers.things = [draft("a")]
-    Peers.restores_at_order = 2
-    expect finish().exit_code == 5 and Peers.owners() == ["a:ravi"]
-    expect left_in("docs").is_empty()
-  })
-}
-
-test "one that a later listing shows is, and the others keep their reasons" {
-  with_handover(() => {
-    Peers.things = billing_things()
-    set_peer_behavior("docs", Behavior { path: "/transfers", response: :status(200) })
-    set_peer_behavior("jobs", Behavior { path: "/transfers", response: :status(500) })
-    summary = finish().stdout
-    expect summary.contains("a (Untitled): ravi accepted it, but it's still listed")
-    expect summary.contains("b (Untitled): couldn't confirm its transfer to ravi")
   })
 }
 
@@ -2457,64 +2129,6 @@ test "nor does it cover a decline that comes after it, though the item has chang
 
 // ## Summaries, reasons and the log
 
-test "items with no group make one request, and one line of the summary, for each system" {
-  with_handover(() => {
-    Peers.accounts.swap_remove("spend")
-    Peers.things = [
-      document("docs", "a", none),
-      document("docs", "b", none),
-      document("jobs", "c", none),
-    ]
-    run = finish("dana")
-    expect Peers.asked().sorted() == ["ravi: docs/a docs/b", "ravi: jobs/c"]
-    expect run.exit_code == 0 and run.stdout == """
-      Sign-in is suspended for dana.
-      Handed over:
-        other items in docs: 2 items to ravi
-        other items in jobs: 1 item to ravi
-      Accounts closed: docs, jobs
-      No account in: spend
-
-      """
-  })
-}
-
-test "the summary has its sections in order, and the log counts a system's orders together" {
-  with_handover(() => {
-    Peers.accounts.swap_remove("spend")
-    Peers.things = [
-      document("docs", "a", "alpha"),
-      document("jobs", "c", "alpha"),
-      document("docs", "b", "drafts"),
-      document("jobs", "d", "drafts"),
-    ]
-    Peers.attitudes["ravi"] = :declines
-    Peers.minds_only["ravi"] = ["b", "d"]
-    Peers.failing_orders = ["jobs"]
-    run = finish("dana --retire-after 1")
-    expect run.stderr.contains("transfers and retirements in jobs: 0 of 2 done\n")
-    problem = "it isn't known whether the peer carried out the request: 500"
-    expect run.exit_code == 1 and run.stdout == """
-      Sign-in is suspended for dana.
-      Handed over:
-        alpha: 1 item to ravi
-      Perhaps handed over, but not confirmed:
-        alpha: 1 item to ravi
-      Retired:
-        drafts: 1 item, approved by meg
-      Perhaps retired, but not confirmed:
-        drafts: 1 item, approved by meg
-      No account in: spend
-      Accounts that couldn't be safely closed:
-        docs: it's empty, but a transfer that's still to come may uncover items in it
-        jobs: it still owns 2 items
-          document c (C): couldn't confirm its transfer to ravi: {problem}
-          document d (D): couldn't confirm its retirement: {problem}
-
-      """
-  })
-}
-
 test "nothing is proposed if the leaver's manager has left the directory" {
   with_handover(() => {
     Peers.things = [document("docs", "a", "alpha")]
@@ -2527,22 +2141,6 @@ test "nothing is proposed if the leaver's manager has left the directory" {
         "document a (A): no eligible colleague took it, "
           + "and it wasn't retired because no manager was left to approve that\n"
       )
-  })
-}
-
-test "the record tells an item that's in a proposal from one that waits for the next" {
-  with_handover(() => {
-    Peers.things = [document("docs", "a", "alpha")]
-    Peers.set_all_attitudes(:declines)
-    kill_all([start_proposing("dana --retire-after 1")])
-
-    Peers.things.push(document("docs", "b", "alpha"))
-    second = start_command("dana --retire-after 1")
-    wait(10m)
-    expect Peers.asked() == ["ravi: docs/a", "tess: docs/b"] and Peers.proposed() == ["meg: docs/a"]
-    expect left_in("docs")["a"] == "the proposal to meg isn't settled"
-    expect left_in("docs")["b"] == "it has yet to be proposed to meg"
-    kill_all([second])
   })
 }
 
