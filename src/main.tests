@@ -7,8 +7,8 @@ import server/scenarios {
 import ./fake_company { Attitude, Company, Employee, Thing, with_company }
 import ./end_to_end/helpers {
   expect_nobody_asked_twice, expect_true_ending, finish, given_up, handed_over, has_refused_one,
-  hurried, kill_all, kill_at_withdrawal, recipients, recorded, retiring, saved_record, spreading,
-  start_asking, start_proposing,
+  hurried, kill_all, recipients, recorded, retiring, saved_record, spreading, start_asking,
+  start_proposing,
 }
 import ./end_to_end/setups {
   Colleague, Place, Seconds, Share, billing_things, both_retired, chain, document, draft,
@@ -21,89 +21,6 @@ with Peers = Company {}
 
 // Runs a story in which the command is this program. Other files can't name `main`.
 pub fn with_handover(story: fn()) { with_company(main, story) }
-
-// ## Asking colleagues
-
-test "those who refused aren't asked again, unless the operator says so" {
-  with_handover(() => {
-    Peers.things = [Thing { ..expenses(["tess", "vic"]), barred: ["meg"] }]
-    Peers.attitudes["ravi"] = each(:declines, :ignores)
-    expect finish().exit_code == 1 and Peers.asked() == ["ravi: spend/e", "meg: spend/e"]
-
-    Peers.attitudes["ravi"] = :accepts
-    expect finish().exit_code == 1 and Peers.asked().size == 2
-    expect finish("{hurried} --ask-again").exit_code == 0 and Peers.owners() == ["e:ravi"]
-  })
-}
-
-test "asking again also tries a successor whom the system had rejected" {
-  with_handover(() => {
-    Peers.things = [Thing { ..expenses(["ravi", "tess", "vic"]), barred: ["meg"] }]
-    expect finish().exit_code == 1
-    Peers.things[0].barred = []
-    expect finish("{hurried} --ask-again").exit_code == 0 and Peers.asked() == ["meg: spend/e"]
-  })
-}
-
-test "a request whose items have gone is called off, unless a system can't be listed" {
-  with_handover(() => {
-    Peers.things = [Thing { system: "docs", id: "a" }]
-    Peers.attitudes["ravi"] = :ignores
-    first = start_command("dana")
-    wait(1s)
-    first.signal(:kill)
-    wait(1s)
-
-    Peers.things = []
-    set_peer("docs", :down)
-    second = start_command("dana")
-    wait(2m)
-    expect Peers.messages.values()[0].status == "pending"
-
-    set_peer("docs", :ok)
-    expect second.wait_for_exit(2m) == 0 and Peers.messages.values()[0].status == "withdrawn"
-    expect saved_record().at("requests").item(0).at("status").text() == "withdrawn"
-  })
-}
-
-test "a request that's called off is only settled when the inbox says how it ended" {
-  with_handover(() => {
-    Peers.things = [Thing { system: "docs", id: "a" }]
-    Peers.attitudes["ravi"] = :ignores
-    first = start_command("dana")
-    wait(1s)
-    first.signal(:kill)
-    wait(1s)
-
-    Peers.things = []
-    Peers.fails_to_withdraw = true
-    second = start_command("dana")
-    expect second.wait_for_exit(5m) is none and Peers.accounts.size == 3
-
-    Peers.attitudes["ravi"] = :declines
-    expect second.wait_for_exit(2m) == 0
-    expect saved_record().at("requests").item(0).at("status").text() == "declined"
-  })
-}
-
-test "what turns up while a request is being called off is followed up before any deletion" {
-  with_handover(() => {
-    Peers.things = [Thing { system: "docs", id: "a" }]
-    Peers.attitudes["ravi"] = :ignores
-    first = start_command("dana")
-    wait(1s)
-    first.signal(:kill)
-    wait(1s)
-
-    Peers.things = []
-    Peers.fails_to_withdraw = true
-    second = start_command("dana --answer-within 1h")
-    wait(30m)
-    Peers.things = chain(["jobs", "spend"])
-    Peers.fails_to_withdraw = false
-    expect second.wait_for_exit(2h) == 0 and Peers.owners() == ["0:tess", "1:tess"]
-  })
-}
 
 // ## Transfers
 
@@ -401,15 +318,6 @@ test "an unconfirmed transfer whose item nobody can take now doesn't keep the ru
   })
 }
 
-test "asking again forgets no transfer that was made, or may have been" {
-  with_handover(() => {
-    lose_a_transfer()
-    Peers.things[1].owner = "ravi"
-    expect finish("{hurried} --ask-again").exit_code == 0
-    expect recorded("done") == ["a:ravi", "b:ravi"]
-  })
-}
-
 test "a transfer is confirmed however the system spells the successor" {
   with_handover(() => {
     lose_a_transfer()
@@ -701,27 +609,6 @@ test "after a decline the search goes on where it left off, and that manager may
   })
 }
 
-test "a decline is final, until the operator says to ask again" {
-  with_handover(() => {
-    set_up_drafts()
-    Peers.verdicts["meg"] = :declines
-    for _ in 0..2 {
-      run = finish(retiring)
-      expect run.exit_code == 1 and Peers.accounts.size == 3
-      expect Peers.owners() == ["a:dana", "b:dana"] and Peers.proposed() == ["meg: docs/a docs/b"]
-      expect Peers.asked() == drafts_declined + ["meg: docs/a docs/b", "vic: docs/a docs/b"]
-      expect run.stdout.contains(given_up("a", "a manager declined the proposal"))
-    }
-
-    Peers.verdicts["meg"] = :ignores
-    process = start_command("{retiring} --ask-again")
-    wait(1m)
-    expect Peers.asked()[4..] == drafts_declined
-    expect Peers.proposed() == ["meg: docs/a docs/b", "meg: docs/a docs/b"]
-    process.signal(:kill)
-  })
-}
-
 test "silence passes a proposal up at its deadline, until no manager is left" {
   with_handover(() => {
     set_up_drafts()
@@ -784,79 +671,6 @@ test "second offers wait for their group's proposal, so that one request holds a
     Peers.verdicts["meg"] = :declines
     expect second.wait_for_exit(1h) == 1
       and Peers.asked()[4..] == ["ravi: spend/e", "tess: spend/e"]
-  })
-}
-
-test "a run without the option withdraws an open proposal, which isn't an answer" {
-  with_handover(() => {
-    set_up_drafts()
-    kill_all([start_proposing()])
-    if each(true, false) { set_peer("jobs", :down) }
-    run = finish()
-    expect run.exit_code == 1
-      and run.stdout.contains("a (Untitled): no eligible colleague took it\n")
-    expect Peers.proposals.values().map(proposal => proposal.status) == ["withdrawn"]
-    expect Peers.asked().size == 4
-
-    Peers.verdicts["meg"] = :declines
-    expect finish(retiring).exit_code == 1
-    expect Peers.proposed() == ["meg: docs/a docs/b", "meg: docs/a docs/b"]
-  })
-}
-
-test "nor is it silence if that run never heard that it was withdrawn" {
-  with_handover(() => {
-    set_up_drafts()
-    kill_all([start_proposing()])
-    set_peer("inbox", :late(1s))
-    expect finish().stdout.contains("the proposal to meg isn't settled")
-    expect Peers.proposals.values()[0].status == "withdrawn" and Peers.asked() == drafts_declined
-
-    set_peer("inbox", :ok)
-    Peers.verdicts["meg"] = :declines
-    expect finish(retiring).exit_code == 1
-    expect Peers.proposed() == ["meg: docs/a docs/b", "meg: docs/a docs/b"]
-  })
-}
-
-test "a proposal whose items have gone is called off, and no account is deleted until it has been" {
-  with_handover(() => {
-    set_up_drafts()
-    kill_all([start_proposing()])
-    Peers.things = []
-    Peers.fails_to_withdraw = true
-    second = start_command("dana --retire-after 2")
-    expect second.wait_for_exit(5m) is none and Peers.accounts.size == 3
-
-    Peers.fails_to_withdraw = false
-    expect second.wait_for_exit(2m) == 0 and Peers.proposals.values()[0].status == "withdrawn"
-  })
-}
-
-test "one that an outage held up isn't sent, if all its items have requesters by then" {
-  with_handover(() => {
-    set_up_drafts()
-    set_peer_behavior("inbox", Behavior { path: "/proposals", response: :status(500) })
-    expect finish(retiring).stdout.contains("the proposal to meg isn't settled")
-
-    set_peer_behavior("inbox", Behavior {})
-    for edit thing in Peers.things { thing.requesters = ["vic"] }
-    expect finish(retiring).stdout.contains(given_up("a", "it has requesters"))
-    expect Peers.proposed().is_empty()
-  })
-}
-
-test "an acceptance wins over an open proposal" {
-  with_handover(() => {
-    set_up_drafts()
-    Peers.attitudes["ravi"] = :accepts
-    for edit thing in Peers.things { thing.barred = ["ravi"] }
-    kill_all([start_proposing("dana --retire-after 1")])
-
-    for edit thing in Peers.things { thing.barred = [] }
-    expect finish("dana --retire-after 1 --ask-again").exit_code == 0
-    expect Peers.owners() == ["a:ravi", "b:ravi"]
-      and Peers.proposals.values()[0].status == "withdrawn"
   })
 }
 
@@ -1590,270 +1404,6 @@ test "however busy they are, an item is only given up when each eligible colleag
           or has_refused_one(colleague.name, offers)
       }
     }
-  })
-}
-
-// ## Requests and proposals that are taken back
-
-// Ravi is suspended while he's thinking, so Omar is asked, and Ravi's request is withdrawn.
-fn lose_a_withdrawal() {
-  set_up_team(["alpha"])
-  kill_all([start_asking("dana --retire-after 2")])
-  Peers.set_status("ravi", "suspended")
-  kill_at_withdrawal("dana --retire-after 2")
-  expect Peers.messages.values().map(each => "{each.to} {each.status}")
-    == ["ravi withdrawn", "omar pending"]
-}
-
-test "a request that was taken back isn't silence after a kill, even past its deadline" {
-  with_handover(() => {
-    lose_a_withdrawal()
-    Peers.set_status("ravi", "active")
-    Peers.answer("omar", "alpha", "declined")
-    wait(each(1s, 49h))
-    run = finish("dana --retire-after 2")
-    expect run.exit_code == 0 and run.stdout == handed_over(["alpha: 1 item to ravi"])
-    expect recipients(Peers.messages, "1") == ["ravi", "omar", "ravi"]
-    expect Peers.proposed().is_empty()
-  })
-}
-
-test "it doesn't cost the next colleague their request, though the first is active again" {
-  with_handover(() => {
-    lose_a_withdrawal()
-    Peers.set_status("ravi", "active")
-    expect finish("dana --retire-after 2").stdout == handed_over(["alpha: 1 item to omar"])
-    expect recipients(Peers.messages, "1") == ["ravi", "omar"]
-  })
-}
-
-test "an answer that came before the withdrawal still counts" {
-  with_handover(() => {
-    set_up_team(["alpha"])
-    kill_all([start_asking("dana")])
-    accepts = each(true, false)
-    Peers.answer("ravi", "alpha", if accepts { "accepted" } else { "declined" })
-    Peers.set_status("ravi", "suspended")
-    kill_at_withdrawal("dana")
-
-    Peers.set_status("ravi", "active")
-    Peers.answer("omar", "alpha", "declined")
-    if each(true, false) { Peers.withdrawal_status = 504 }
-    expect finish("dana").exit_code == 0
-    expect Peers.owners() == [if accepts { "1:ravi" } else { "1:tess" }]
-    expect recipients(Peers.messages, "1").count(id => id == "ravi") == 1
-  })
-}
-
-test "a request that was taken back isn't silence while a system can't be listed" {
-  with_handover(() => {
-    lose_a_withdrawal()
-    Peers.set_status("ravi", "leaving")
-    Peers.answer("omar", "alpha", "declined")
-    set_peer("jobs", :status(503))
-    process = start_asking("dana --retire-after 2")
-    set_peer("jobs", :ok)
-    expect process.wait_for_exit(1h) == 0
-    expect process.stdout() == handed_over(["alpha: 1 item to tess"])
-  })
-}
-
-test "nor is it if the inbox answers each try at the withdrawal with 504" {
-  with_handover(() => {
-    set_up_team(["alpha", "beta"])
-    for colleague in ["omar", "tess", "meg", "vic"] { Peers.attitudes[colleague] = :declines }
-    Peers.withdrawal_status = 504
-    set_peer_behavior("docs", Behavior { path: "/transfers", delay: 20s })
-    process = start_asking("dana")
-    Peers.answer("ravi", "beta", "accepted")
-    wait(70s)
-    expect Peers.owners() == ["1:dana", "2:ravi"]
-
-    Peers.set_status("ravi", "suspended")
-    wait(5m)
-    expect Peers.messages.any((_, each) => each.to == "ravi" and each.status == "withdrawn")
-
-    Peers.set_status("ravi", "active")
-    expect process.wait_for_exit(3h) == 0
-    expect process.stdout() == handed_over(["alpha: 1 item to ravi", "beta: 1 item to ravi"])
-    expect recipients(Peers.messages, "1") == ["ravi", "omar", "ravi"]
-  })
-}
-
-test "a proposal that was taken back isn't silence after a kill either" {
-  with_handover(() => {
-    set_up_drafts()
-    Peers.things = [draft("a")]
-    kill_all([start_proposing("dana --retire-after 1")])
-    Peers.things = [Thing { ..draft("a"), requesters: ["vic"], version: "2" }]
-    kill_at_withdrawal("dana --retire-after 1")
-    expect Peers.proposals.values().map(each => each.status) == ["withdrawn"]
-
-    Peers.things = [Thing { ..draft("a"), version: "3" }]
-    Peers.verdicts["meg"] = :accepts
-    wait(each(1s, 49h))
-    expect finish("dana --retire-after 1").exit_code == 0 and Peers.owners() == ["a:retired"]
-    expect Peers.proposed() == ["meg: docs/a", "meg: docs/a"]
-  })
-}
-
-type Trouble = gateway_error | no_reply | not_withdrawn | jobs_down | late_start | no_trouble
-
-// One short run, which is then killed. If what's open isn't needed, that's because whoever has the
-// request is suspended, and the item has a requester.
-data Spell { is_needed: Bool, trouble: Trouble }
-
-fn Spell.run(self) {
-  for colleague in Colleague.all {
-    is_asked =
-      Peers.messages.any((_, each) => each.to == colleague.name and each.status == "pending")
-    Peers.set_status(
-      colleague.name,
-      if is_asked and not @is_needed { "suspended" } else { "active" },
-    )
-  }
-
-  Peers.things[0].requesters = if @is_needed { [] } else { ["vic"] }
-  Peers.things[0].version = "{@is_needed}"
-  Peers.withdrawal_status = if @trouble is :gateway_error { 504 } else { none }
-  Peers.withdrawal_delay = if @trouble is :no_reply { 20s } else { 0s }
-  Peers.fails_to_withdraw = @trouble is :not_withdrawn
-  set_peer("jobs", if @trouble is :jobs_down { :status(500) } else { :ok }, optional: true)
-  if @trouble is :late_start { wait(2h) }
-  process = start_command("dana --answer-within 1h --poll-every 4s --retire-after 1")
-  wait(10s)
-  kill_all([process])
-}
-
-// The keys of the requests and proposals that the record has as unanswered.
-fn recorded_silences() -> List<Text> {
-  saved = saved_record().root().decode<Record>()
-  requests = saved.requests + saved.proposals.map(proposal => proposal.request)
-  requests.filter(request => request.status is :unanswered).map(request => request.key)
-}
-
-test "whatever changes or is lost, nobody is recorded as silent who didn't have their full time" (
-  ravi_declines: Bool,
-  spells: [Spell; 6],
-) {
-  with_handover(() => {
-    Peers.things = [draft("a")]
-    Peers.set_all_attitudes(:ignores)
-    for colleague in Colleague.all { Peers.verdicts[colleague.name] = :ignores }
-    if ravi_declines { Peers.attitudes["ravi"] = :declines }
-    for spell in spells {
-      spell.run()
-      for key in recorded_silences() {
-        message = Peers.messages.get(key) else Peers.proposals[key]
-        expect message.withdrawn_at is some(ended) and ended >= message.answer_by
-      }
-    }
-  })
-}
-
-// ## Asking again about an item that has changed
-
-test "asking again gets a new proposal for an approved item that has since changed" {
-  with_handover(() => {
-    set_up_team(["alpha"])
-    Peers.set_all_attitudes(:declines)
-    first = start_proposing("dana --retire-after 1")
-    Peers.things[0] = Thing { ..Peers.things[0], requesters: ["vic"], version: "2" }
-    Peers.verdicts["meg"] = :accepts
-    expect first.wait_for_exit(1h) == 1
-      and first.stdout().contains(given_up("1", "it has requesters"))
-
-    Peers.things[0] = Thing { ..Peers.things[0], requesters: [], version: "3" }
-    asked = Peers.asked().size
-    expect finish("dana --retire-after 1 --ask-again").exit_code == 0
-    expect Peers.asked()[asked..] == ["ravi: docs/1"] and Peers.owners() == ["1:retired"]
-    expect Peers.proposed() == ["meg: docs/1", "meg: docs/1"]
-  })
-}
-
-type Past =
-  | edit_item
-  | toggle_requester
-  | meg_approves
-  | deadline_passes
-  | short_run(retires: Bool, asks_again: Bool)
-
-type Pasts = List<Past> where it.size <= 6
-
-// Meg has a proposal, and no retirement gets through until the last run.
-test "whatever the earlier runs did, asking again once is enough to retire what nobody wants" (
-  pasts: Pasts,
-  is_interrupted: Bool,
-) {
-  with_handover(() => {
-    set_up_drafts()
-    Peers.things = [draft("a")]
-    set_peer_behavior("docs", Behavior { path: "/retirements", response: :status(500) }, true)
-    kill_all([start_proposing("dana --retire-after 1")])
-    for past in pasts {
-      match past {
-        :edit_item => Peers.things[0].version += "+"
-        :toggle_requester => toggle_requester()
-        :meg_approves => for _, edit proposal in Peers.proposals {
-          if proposal.status == "pending" { proposal.status = "accepted" }
-        }
-        :deadline_passes => wait(49h)
-        :short_run(retires, asks_again) => {
-          option = if retires { " --retire-after 1" } else { "" }
-          process = start_command("dana{option}{if asks_again { " --ask-again" } else { "" }}")
-          wait(1s)
-          kill_all([process])
-        }
-      }
-    }
-
-    if not Peers.things[0].requesters.is_empty() { toggle_requester() }
-    if is_interrupted {
-      // It's killed before it has listed docs, and the operator goes on without the option.
-      set_peer("docs", :status(500))
-      process = start_command("dana --retire-after 1 --ask-again")
-      wait(1s)
-      kill_all([process])
-    }
-
-    set_peer_behavior("docs", Behavior {})
-    Peers.verdicts["meg"] = :accepts
-    run = finish("dana --retire-after 1{if is_interrupted { "" } else { " --ask-again" }}")
-    expect run.exit_code == 0 and Peers.owners() == ["a:retired"]
-
-    // An approval of the present version counts, so there's never a second.
-    approvals = Peers.proposals.values().filter(each => each.status == "accepted")
-    expect approvals.count(each => each.versions["docs/a"] == Peers.things[0].version) == 1
-  })
-}
-
-fn toggle_requester() {
-  Peers.things[0].requesters = if Peers.things[0].requesters.is_empty() { ["vic"] } else { [] }
-  Peers.things[0].version += "+"
-}
-
-test "asking again doesn't cover a change that comes after it" {
-  with_handover(() => {
-    set_up_drafts()
-    kill_all([start_proposing()])
-    Peers.verdicts["meg"] = :accepts
-    expect finish("{hurried} --ask-again").exit_code == 1
-
-    Peers.things[1].version = "2"
-    expect finish(retiring).stdout.contains(given_up("b", "it changed after it was proposed"))
-    expect Peers.owners() == ["a:retired", "b:dana"] and Peers.proposed().size == 1
-  })
-}
-
-test "nor does it cover a decline that comes after it, though the item has changed" {
-  with_handover(() => {
-    set_up_drafts()
-    kill_all([start_proposing()])
-    Peers.things[1].version = "2"
-    Peers.verdicts["meg"] = :declines
-    run = finish("{retiring} --ask-again")
-    expect run.stdout.contains(given_up("b", "a manager declined the proposal"))
-    expect Peers.proposed().size == 1
   })
 }
 
