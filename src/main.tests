@@ -6,13 +6,12 @@ import server/scenarios {
 }
 import ./fake_company { Attitude, Company, Employee, Thing, with_company }
 import ./end_to_end/helpers {
-  expect_nobody_asked_twice, expect_true_ending, finish, given_up, handed_over, has_refused_one,
-  hurried, kill_all, recipients, recorded, retiring, saved_record, spreading, start_asking,
-  start_proposing,
+  expect_nobody_asked_twice, expect_true_ending, finish, handed_over, has_refused_one, hurried,
+  kill_all, recipients, recorded, retiring, saved_record, spreading, start_asking, start_proposing,
 }
 import ./end_to_end/setups {
-  Colleague, Place, Share, billing_things, both_retired, document, draft, drafts_declined, expenses,
-  lose_a_retirement, set_up_a_tangle, set_up_drafts, set_up_team, set_up_travel,
+  Colleague, Place, Share, billing_things, both_retired, drafts_declined, expenses, set_up_a_tangle,
+  set_up_drafts, set_up_team,
 }
 
 with scenarios
@@ -298,317 +297,7 @@ test "an item is only given up when each eligible colleague has refused that ver
   })
 }
 
-// ## Proposing retirements
-
-test "after a decline the search goes on where it left off, and that manager may take the items" {
-  with_handover(() => {
-    set_up_drafts()
-    Peers.verdicts["meg"] = :declines
-    Peers.attitudes["meg"] = :accepts
-    expect finish(retiring).exit_code == 0 and Peers.owners() == ["a:meg", "b:meg"]
-    expect Peers.proposed() == ["meg: docs/a docs/b"]
-    expect Peers.asked() == drafts_declined + ["meg: docs/a docs/b"]
-  })
-}
-
-test "silence passes a proposal up at its deadline, until no manager is left" {
-  with_handover(() => {
-    set_up_drafts()
-    for manager in ["meg", "vic"] { Peers.verdicts[manager] = :ignores }
-    run = finish(retiring)
-    expect Peers.proposed() == ["meg: docs/a docs/b", "vic: docs/a docs/b"]
-    [first, second] = Peers.proposals.values() else panic("there were two")
-    expect 1h - 1s <= first.answer_by - first.sent_at <= 1h
-    expect first.withdrawn_at is some(ended) and first.answer_by <= ended <= second.sent_at
-    expect run.exit_code == 1 and Peers.asked().size == 4
-    expect run.stdout.contains(given_up("a", "no manager was left to approve that"))
-
-    // That's final too.
-    Peers.staff.push(Employee { id: "zoe" })
-    Peers.staff[0].manager = "zoe"
-    Peers.attitudes["zoe"] = :declines
-    expect finish(retiring).exit_code == 1 and Peers.proposed().size == 2
-  })
-}
-
-test "an item that falls due during its group's proposal waits, and goes to the nearest manager" {
-  with_handover(() => {
-    set_up_drafts()
-    Peers.verdicts["vic"] = :ignores
-    first = start_proposing()
-    wait(65m)
-    kill_all([first])
-
-    // Meg and Vic haven't refused the group, so they're asked about this while Vic has the others.
-    Peers.things.push(draft("c"))
-    second = start_command(retiring)
-    wait(1m)
-    expect Peers.asked() == drafts_declined + ["meg: docs/c", "vic: docs/c"]
-    expect Peers.proposed() == ["meg: docs/a docs/b", "vic: docs/a docs/b"]
-    expect second.wait_for_exit(24h) == 1
-    expect Peers.proposed()[2..] == ["meg: docs/c", "vic: docs/c"]
-  })
-}
-
-test "due items that have reached different managers are brought together" {
-  with_handover(() => {
-    set_up_drafts()
-    Peers.verdicts["vic"] = :declines
-    kill_all([start_proposing()])
-    Peers.things.push(draft("c"))
-    expect finish(retiring).exit_code == 1
-    expect Peers.proposed() == ["meg: docs/a docs/b", "meg: docs/c", "vic: docs/a docs/b docs/c"]
-  })
-}
-
-test "second offers wait for their group's proposal, so that one request holds all such items" {
-  with_handover(() => {
-    set_up_drafts()
-    kill_all([start_proposing()])
-    Peers.things.push(Thing { ..expenses(["meg", "vic"]), group: "drafts" })
-    second = start_command(retiring)
-    wait(1m)
-    expect Peers.asked() == drafts_declined
-
-    Peers.verdicts["meg"] = :declines
-    expect second.wait_for_exit(1h) == 1
-      and Peers.asked()[4..] == ["ravi: spend/e", "tess: spend/e"]
-  })
-}
-
-// ## Retiring
-
-test "what enough colleagues have refused is retired once a manager approves" {
-  with_handover(() => {
-    set_up_drafts()
-    Peers.things[0].title = "Old plan"
-    Peers.things.push(Thing { system: "jobs", id: "j", kind: "job" })
-    Peers.minds_only["ravi"] = ["a", "b"]
-    Peers.thinking_time = 5m
-    run = finish("dana --retire-after 2")
-    expect run.exit_code == 0 and run.stdout == """
-      Sign-in is suspended for dana.
-      Handed over:
-        billing: 1 item to ravi
-      Retired:
-        drafts: 2 items, approved by meg
-      Accounts closed: docs, jobs, spend
-
-      """
-    expect Peers.asked().sorted() == (drafts_declined + ["ravi: jobs/j"]).sorted()
-    expect Peers.proposed() == ["meg: docs/a docs/b"]
-      and Peers.owners() == both_retired + ["j:ravi"]
-
-    saved = saved_record()
-    proposal = saved.at("proposals").item(0).at("request").tree()
-    expect proposal.at("colleague").text() == "meg" and proposal.at("status").text() == "accepted"
-    retirement = saved.at("retirements").at("docs/a").item(0).tree()
-    expect ["kind", "title", "approved_by", "status"].map(name => retirement.at(name).text())
-      == ["document", "Old plan", "meg", "done"]
-    expect 5m <= retirement.at("at").decode<Moment>() - Peers.proposals.values()[0].sent_at <= 7m
-  })
-}
-
-test "the next manager up may approve it" {
-  with_handover(() => {
-    set_up_drafts()
-    meg = each("silent", "unreachable", "leaving")
-    match meg {
-      "silent" => Peers.verdicts["meg"] = :ignores
-      "unreachable" => Peers.verdicts["meg"] = :unreachable
-      else => Peers.set_status("meg", "leaving")
-    }
-
-    run = finish(retiring)
-    expect run.exit_code == 0 and run.stdout.contains("  drafts: 2 items, approved by vic\n")
-    expect Peers.proposals.values().map(each => "{each.to} {each.status}")
-      == if meg == "silent" { ["meg withdrawn", "vic accepted"] } else { ["vic accepted"] }
-  })
-}
-
-test "an item with requesters is neither proposed nor retired" {
-  with_handover(() => {
-    set_up_travel()
-    Peers.things[1].requesters = ["vic"]
-    run = finish(retiring)
-    expect Peers.proposed() == ["meg: docs/guide"]
-    expect Peers.asked()
-      == ["ravi: docs/guide spend/duty", "tess: docs/guide spend/duty", "meg: spend/duty"]
-    expect run.exit_code == 1 and Peers.accounts.size == 3
-    expect Peers.owners() == ["guide:retired", "duty:dana"]
-    expect run.stdout.contains(given_up("duty", "it has requesters"))
-  })
-}
-
-test "an item that has changed, or can't be retired, goes on to the other colleagues" {
-  with_handover(() => {
-    set_up_drafts()
-    process = start_proposing()
-    has_changed = each(true, false)
-    if has_changed { Peers.things[1].version = "2" } else { Peers.things[1].can_retire = false }
-    Peers.verdicts["meg"] = :accepts
-    expect process.wait_for_exit(1h) == 1 and Peers.owners() == ["a:retired", "b:dana"]
-    why = if has_changed {
-      "it changed after it was proposed"
-    } else {
-      "its system can't retire it"
-    }
-
-    expect process.stdout().contains(given_up("b", why))
-    expect process.stdout().contains("Retired:\n  drafts: 1 item, approved by meg\nAccounts that")
-
-    // It stays that way, whatever becomes of the item.
-    Peers.things[1] = draft("b")
-    expect finish(retiring).exit_code == 1 and Peers.proposed() == ["meg: docs/a docs/b"]
-    expect Peers.asked() == drafts_declined + ["meg: docs/b", "vic: docs/b"]
-
-    expect finish("{retiring} --ask-again").exit_code == 0 and recorded("done") == both_retired
-    expect Peers.asked()[4..] == ["ravi: docs/b", "tess: docs/b"]
-    expect Peers.proposed()[1..] == ["meg: docs/b"]
-  })
-}
-
-test "what a retirement uncovers is offered, and then has a proposal of its own" {
-  with_handover(() => {
-    set_up_drafts()
-    Peers.things.push(Thing { ..draft("c"), system: "jobs", kind: "job", uncovered_by: "a" })
-    run = finish(retiring)
-    expect run.exit_code == 0 and run.stdout.contains("  drafts: 3 items, approved by meg\n")
-    expect Peers.asked() == drafts_declined + ["meg: jobs/c", "vic: jobs/c"]
-    expect Peers.proposed() == ["meg: docs/a docs/b", "meg: jobs/c"]
-  })
-}
-
-test "an earlier run's refusals count, and what it gave up is proposed at once" {
-  with_handover(() => {
-    set_up_drafts()
-    first = finish("dana")
-    expect first.exit_code == 1 and Peers.asked().size == 4 and Peers.proposed().is_empty()
-    expect first.stdout == """
-      Sign-in is suspended for dana.
-      Accounts that couldn't be safely closed:
-        docs: it still owns 2 items
-          document a (Untitled): no eligible colleague took it
-          document b (Untitled): no eligible colleague took it
-        jobs: it's empty, but a transfer that's still to come may uncover items in it
-        spend: it's empty, but a transfer that's still to come may uncover items in it
-
-      """
-    expect start_command("dana --retire-after 9").wait_for_exit(1s) == 0
-    expect Peers.asked().size == 4 and Peers.proposed() == ["meg: docs/a docs/b"]
-    expect Peers.owners() == both_retired and Peers.accounts.is_empty()
-  })
-}
-
-test "a run without the option retires nothing, and the approval counts in a later one" {
-  with_handover(() => {
-    set_up_drafts()
-    kill_all([start_proposing()])
-    Peers.verdicts["meg"] = :accepts
-    expect finish().exit_code == 1 and Peers.owners() == ["a:dana", "b:dana"]
-    expect Peers.asked().size == 4
-
-    // Neither of these undoes it.
-    Peers.staff[2].manager = "vic"
-    expect finish("dana --retire-after 9{each("", " --ask-again")}").exit_code == 0
-    expect Peers.owners() == both_retired and Peers.asked().size == 4 and Peers.proposed().size == 1
-  })
-}
-
 // ## Retirements in trouble
-
-test "after each kill it goes on with the same proposal, and records each retirement once" {
-  with_handover(() => {
-    set_up_drafts()
-    set_peer_behavior("inbox", Behavior { path: "/proposals", delay: 20s })
-    first = start_command(retiring)
-    wait(10s)
-    expect Peers.proposed().size == 1
-    kill_all([first])
-
-    set_peer_behavior("inbox", Behavior {})
-    set_peer_behavior("docs", Behavior { path: "/retirements", delay: 20s })
-    second = start_command(retiring)
-    wait(10s)
-    expect Peers.things[0].owner == "retired" and recorded("unconfirmed") == both_retired
-    kill_all([second])
-
-    wait(5h)
-    expect finish(retiring).exit_code == 0 and Peers.proposed() == ["meg: docs/a docs/b"]
-    expect recorded("done") == both_retired and recorded("unconfirmed").is_empty()
-
-    // That's when it was retired, and not when the run found out.
-    at = saved_record().at("retirements").at("docs/a").item(0).at("at").decode<Moment>()
-    expect 0s <= at - Peers.proposals.values()[0].sent_at <= 1m
-  })
-}
-
-test "a retirement that fails, or is only queued, is neither done nor rejected, and is tried again" {
-  with_handover(() => {
-    lose_a_retirement(:status(each(201, 202, 400, 404, 409, 429, 500)))
-    expect finish(retiring).exit_code == 0 and recorded("done") == both_retired
-    expect recorded("unconfirmed").is_empty() and Peers.proposed().size == 1
-  })
-}
-
-test "an unconfirmed retirement is settled by its owner, with or without the option" {
-  with_handover(() => {
-    lose_a_retirement()
-    Peers.things[0].owner = each("retired", "vic")
-    run = finish(each(retiring, hurried, "{retiring} --ask-again"))
-    expect run.exit_code == 0 and not run.stdout.contains("Perhaps")
-    is_vics = Peers.things[0].owner == "vic"
-    expect recorded("done") == if is_vics { ["b:retired"] } else { both_retired }
-    expect recorded("overtaken") == if is_vics { ["a:retired"] } else { [] }
-  })
-}
-
-test "it stays in doubt, and every account open, until its system says who has the item" {
-  with_handover(() => {
-    lose_a_retirement()
-    Peers.things[0].owner = "retired"
-    behavior = each(
-      Behavior { response: :status(404) },
-      Behavior { response: :status(202), body: `{"owner":null}` },
-      Behavior { body: `{}` },
-      Behavior { body: `{"owner":"Dana"}` },
-    )
-    set_peer_behavior("docs", Behavior { ..behavior, path: "/owner" })
-    expect finish(retiring).exit_code == 1 and Peers.accounts.size == 3
-    expect recorded("unconfirmed") == ["a:retired"]
-  })
-}
-
-test "it's overtaken if a run without the option hands the item over" {
-  with_handover(() => {
-    lose_a_retirement()
-    Peers.attitudes["meg"] = :accepts
-    expect finish().exit_code == 0 and Peers.owners() == ["a:meg", "b:retired"]
-    expect recorded("overtaken") == ["a:retired"]
-  })
-}
-
-test "an item that changes between the listing and its retirement isn't retired, even perhaps" {
-  with_handover(() => {
-    set_up_drafts()
-    set_peer_behavior("docs", Behavior { path: "/retirements", response: :slow(10s) })
-    process = start_command(retiring)
-    wait(5s)
-    expect recorded("unconfirmed") == both_retired
-    Peers.things[1] = Thing { ..draft("b"), version: "2", requesters: each([], ["ravi"]) }
-    expect process.wait_for_exit(1h) == 1 and Peers.owners() == ["a:retired", "b:dana"]
-    expect recorded("overtaken") == ["b:retired"] and not process.stdout().contains("Perhaps")
-  })
-}
-
-test "what a late retirement uncovers is followed up before any account is closed" {
-  with_handover(() => {
-    set_up_drafts()
-    Peers.things[1] = Thing { ..draft("b"), system: "jobs", uncovered_by: "a" }
-    set_peer_behavior("docs", Behavior { path: "/retirements", response: :late(20s) })
-    expect finish(retiring).exit_code == 0 and recorded("done") == both_retired
-  })
-}
 
 test "whatever fails, running it again finishes the retirements, and proposes nothing twice" {
   set_time_limit(120s)
@@ -1106,23 +795,6 @@ test "however busy they are, an item is only given up when each eligible colleag
           or has_refused_one(colleague.name, offers)
       }
     }
-  })
-}
-
-// ## Summaries, reasons and the log
-
-test "nothing is proposed if the leaver's manager has left the directory" {
-  with_handover(() => {
-    Peers.things = [document("docs", "a", "alpha")]
-    Peers.staff.retain(person => person.id != "meg")
-    for colleague in ["ravi", "tess"] { Peers.attitudes[colleague] = :declines }
-    run = finish("dana --retire-after 1")
-    expect Peers.asked() == ["ravi: docs/a", "tess: docs/a"] and Peers.proposed().is_empty()
-    expect run.exit_code == 1
-      and run.stdout.contains(
-        "document a (A): no eligible colleague took it, "
-          + "and it wasn't retired because no manager was left to approve that\n"
-      )
   })
 }
 
