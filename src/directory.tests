@@ -51,7 +51,7 @@ test "a directory in trouble isn't taken for an empty chart" {
   })
 }
 
-test "nor is a list of reports that's unfinished or partial" {
+test "a list of reports that's unfinished or partial isn't taken for an empty one" {
   with_company(print_line, () => {
     behavior = Behavior {
       path: "/people/meg/reports",

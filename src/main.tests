@@ -1,5 +1,5 @@
 // These tests, and those in end_to_end/, run the real main against a fake company, on a simulated
-// network, disk and clock.
+// network, disk and clock. The ones here are about the options and the setup.
 import server/scenarios {
   CommandResult, Peers, peer_address, read_file, remove_file, run_command, write_file,
 }
@@ -10,8 +10,6 @@ with Peers = Company {}
 
 // Runs a story in which the command is this program. Other files can't name `main`.
 pub fn with_handover(story: fn()) { with_company(main, story) }
-
-// ## The options and the setup
 
 test "--help lists every option" {
   with_handover(() => {

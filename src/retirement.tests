@@ -51,7 +51,7 @@ test "an item is due once enough different colleagues have refused that very ite
   expect Case { requests: [asked("ravi", :declined), second] }.step() == :search
 }
 
-test "or when it would otherwise be given up" {
+test "an item is due when it would otherwise be given up" {
   requests = Case {}.requests + [asked("meg", :declined), asked("vic", :declined)]
   expect Case { requests, retire_after: 9 }.step() == :propose("meg")
 }

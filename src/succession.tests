@@ -78,11 +78,11 @@ test "a requester is passed over, even after accepting, and in any spelling" {
   expect step(item("a", requesters: ["meg", "tess", "ravi"]), []) == :nobody_left
 }
 
-test "so is somebody whom the system won't have" {
+test "somebody whom the system won't have is passed over, even after accepting" {
   expect step(item("a"), [asked("ravi", "a", :accepted)], rejected: ["ravi"]) == :ask("tess")
 }
 
-test "and so is somebody who's on their way out" {
+test "somebody who's on their way out is passed over, even after accepting" {
   line = [Person { ..active("ravi"), status: each(:leaving, :suspended) }]
   expect next_step(item("a"), line, [asked("ravi", "a", :accepted)], []) == :nobody_left
 }
@@ -94,7 +94,7 @@ test "those who are busy are skipped" {
   expect step(item("a"), [asked("tess", "a", :declined)], busy: ["ravi"]) == :ask("meg")
 }
 
-test "but they're asked before the item is given up" {
+test "those who are busy are asked before the item is given up" {
   refusals = [
     asked("tess", "a", :declined),
     asked("ravi", "a", :unanswered),
@@ -107,7 +107,7 @@ test "but they're asked before the item is given up" {
   expect step(item("a"), refusals, busy: ["ravi", "meg"]) == :nobody_left
 }
 
-test "a second offer skips the busy too, and is the last thing that they're asked" {
+test "a second offer skips the busy, and is the last thing that they're asked" {
   requests = [
     asked("ravi", "b", :declined),
     asked("meg", "b", :declined),

@@ -15,7 +15,7 @@ test "an open or accepted request makes its colleague busy, except for that grou
   expect busy(requests, "beta", each(2, none)) == []
 }
 
-test "one that was declined, unanswered or withdrawn doesn't, and undoes no acceptance" {
+test "a declined, unanswered or withdrawn request makes nobody busy, and undoes no acceptance" {
   ended = asked("ravi", "alpha", each(:declined, :unanswered, :withdrawn))
   expect busy([ended], "beta", 1) == []
   expect busy([asked("ravi", "alpha"), ended], "beta", 1) == ["ravi"]

@@ -22,7 +22,7 @@ test "those who refused aren't asked again, unless the operator says so" {
   })
 }
 
-test "asking again also tries a successor whom the system had rejected" {
+test "asking again tries a successor whom the system had rejected" {
   with_handover(() => {
     Peers.things = [Thing { ..expenses(["ravi", "tess", "vic"]), barred: ["meg"] }]
     expect finish().exit_code == 1
