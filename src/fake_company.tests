@@ -53,54 +53,78 @@ pub data Message is Json {
 
 const system_names: List<Text> = ["docs", "jobs", "spend"]
 
+// The company as it is. A test sets it up, and the program's calls change it.
 pub shared type Company {
   pub staff: List<Employee> = usual_staff(),
-  pub missing_status: Int = 404,            // for somebody who isn't on the staff
-  pub was_suspended: Bool = false,          // Dana was, even if that has since been undone.
-  pub shown_suspended_at: Moment? = none,   // when the directory last said so of Dana
-  pub looks: Int = 0,                       // how often the directory has been asked about Dana
-  pub active_at_looks: List<Int> = [],      // She's shown as active at these, counting from 1.
-  pub restores_at_order: Int? = none,       // This transfer or retirement restores her sign-in.
-  pub orders: Int = 0,                      // the transfers and retirements that have come
-  pub late_orders: Map<Text, Int> = Map(),  // those that came to each system after that one
-  pub throttles_late_orders: Bool = false,  // It answers each try at them with 429.
+  pub missing_status: Int = 404,   // for somebody who isn't on the staff
+  pub ignores_case: Bool = false,  // The services take ids in capitals too.
+
+  pub attitudes: Map<Text, Attitude> = Map(),     // Everyone else accepts.
+  pub minds_only: Map<Text, List<Text>> = Map(),  // They accept a request with none of these ids.
+  pub verdicts: Map<Text, Attitude> = Map(),      // on proposals. Every other manager approves.
+  pub thinking_time: Duration = 0s,
+  pub messages: Map<Text, Message> = Map(),  // the requests, by key
+  pub proposals: Map<Text, Message> = Map(),
+
   pub things: List<Thing> = [],
   pub accounts: Set<Text> = Set.of(system_names),  // the systems in which Dana has one
-  pub attitudes: Map<Text, Attitude> = Map(),      // Everyone else accepts.
-  pub minds_only: Map<Text, List<Text>> = Map(),   // They accept a request with none of these ids.
-  pub thinking_time: Duration = 0s,
-  pub messages: Map<Text, Message> = Map(),
-  pub proposals: Map<Text, Message> = Map(),
-  pub verdicts: Map<Text, Attitude> = Map(),  // on proposals. Every other manager approves.
-  pub fails_to_withdraw: Bool = false,  // It answers that the request is still pending.
-  pub withdrawal_status: Int? = none,  // It carries a withdrawal out, but answers with this.
-  pub withdrawal_delay: Duration = 0s,  // between carrying one out and answering
-  pub puts_off_deletion: Int? = none,  // It answers with this status, and keeps the account.
-  pub failing_orders: List<Text> = [],  // These systems answer every order with 500.
-  pub fails_directory_reads: Bool = false,  // It answers every GET with 500.
-  pub ignores_case: Bool = false,  // The services take ids in capitals too.
-  pub capitals: List<Bool> = [],  // whether each of the directory's next replies has them so
-  pub calls: Int = 0,
-  pub ordered: Set<Text> = Set(),   // the ids of the things for which any order has been sent
-  pub outage_at_call: Int? = none,  // The service that gets this call fails for 14 minutes.
-  pub down_until: Map<Text, Moment> = Map(),
   pub page_size: Size = 2,
-  pub listings: Map<Text, Int> = Map(),
-  pub blank_pages: Map<Text, Int> = Map(),  // These follow a system's items, and take 20s each.
-  pub listing_began_at: Map<Text, Moment> = Map(),
-  pub listed_empty_at: Map<Text, Moment> = Map(),
+
+  pub faults: Faults = Faults {},
+  pub seen: Seen = Seen {},
+}
+
+// What a test wants to go wrong.
+pub data Faults {
+  outage_at_call: Int? = none,  // The service that gets this call fails for 14 minutes.
+
+  // In the directory:
+  active_at_looks: List<Int> = [],      // Dana is shown as active at these, counting from 1.
+  fails_directory_reads: Bool = false,  // It answers every GET with 500.
+  capitals: List<Bool> = [],            // whether each of its next replies has the ids in capitals
+
+  // In the inbox:
+  fails_to_withdraw: Bool = false,  // It answers that the request is still pending.
+  withdrawal_status: Int? = none,   // It carries a withdrawal out, but answers with this.
+  withdrawal_delay: Duration = 0s,  // between carrying one out and answering
+
+  // In the systems:
+  blank_pages: Map<Text, Int> = Map(),  // These follow a system's items, and take 20s each.
+  failing_orders: List<Text> = [],      // These systems answer every order with 500.
+  restores_at_order: Int? = none,       // This transfer or retirement restores Dana's sign-in.
+  throttles_late_orders: Bool = false,  // Each try at one that comes after that gets a 429.
+  puts_off_deletion: Int? = none,       // A deletion gets this status, and the account is kept.
+}
+
+// What the services have noted of the calls so far.
+pub data Seen {
+  calls: Int = 0,
+  down_until: Map<Text, Moment> = Map(),  // the service that got `outage_at_call`
+
+  // By the directory:
+  was_suspended: Bool = false,         // Dana was, even if that has since been undone.
+  shown_suspended_at: Moment? = none,  // when it last said so of her
+  looks: Int = 0,                      // how often it has been asked about her
+
+  // By the systems:
+  listings: Map<Text, Int> = Map(),
+  listing_began_at: Map<Text, Moment> = Map(),
+  listed_empty_at: Map<Text, Moment> = Map(),
+  orders: Int = 0,                      // the transfers and retirements that have come
+  late_orders: Map<Text, Int> = Map(),  // those that came to each system after `restores_at_order`
+  ordered: Set<Text> = Set(),           // the ids of the things for which any order has been sent
 }
 
 pub Company is Peers {
   fn respond(edit self, request: PeerRequest) -> FakeResponse {
     expect request.header("authorization") == "Bearer token-for-{request.peer}"
-    @calls += 1
+    @seen.calls += 1
     if request.route is ["POST", "transfers" | "retirements"] {
-      @ordered.add(request.text_at("item"))
+      @seen.ordered.add(request.text_at("item"))
     }
 
-    if @outage_at_call == @calls { @down_until[request.peer] = request.at + 14m }
-    if @down_until.get(request.peer) is some(until) and request.at < until {
+    if @faults.outage_at_call == @seen.calls { @seen.down_until[request.peer] = request.at + 14m }
+    if @seen.down_until.get(request.peer) is some(until) and request.at < until {
       return FakeResponse { status: 500 }
     }
 
@@ -121,7 +145,7 @@ fn Company.in_lower_case(self, take request: PeerRequest) -> PeerRequest {
 }
 
 fn Company.respell(edit self, take response: FakeResponse) -> FakeResponse {
-  if @capitals.is_empty() or not @capitals.remove(0) { return response }
+  if @faults.capitals.is_empty() or not @faults.capitals.remove(0) { return response }
   for person in @staff {
     response.body = response.body.replace(person.id, person.id.upper_ascii())
   }
@@ -143,7 +167,7 @@ pub fn Company.set_status(edit self, id: Str, status: Str) {
 
 fn Company.respond_as_directory(edit self, request: PeerRequest) -> FakeResponse {
   [method, "people", id, ..] = request.route else return FakeResponse { status: 404 }
-  if method == "GET" and @fails_directory_reads { return FakeResponse { status: 500 } }
+  if method == "GET" and @faults.fails_directory_reads { return FakeResponse { status: 500 } }
   if request.route.last() == "reports" {
     return FakeResponse { body: json.encode(@staff.filter(each => each.manager == id)) }
   }
@@ -152,17 +176,17 @@ fn Company.respond_as_directory(edit self, request: PeerRequest) -> FakeResponse
     else return FakeResponse { status: @missing_status }
   if method == "POST" {
     person.status = "suspended"
-    if person.id == "dana" { @was_suspended = true }
+    if person.id == "dana" { @seen.was_suspended = true }
   }
 
   var shown = copy person
   if shown.id == "dana" {
     if method == "GET" {
-      @looks += 1
-      if @active_at_looks.has(@looks) { shown.status = "active" }
+      @seen.looks += 1
+      if @faults.active_at_looks.has(@seen.looks) { shown.status = "active" }
     }
 
-    @shown_suspended_at = if shown.status == "suspended" { request.at } else { none }
+    @seen.shown_suspended_at = if shown.status == "suspended" { request.at } else { none }
   }
 
   FakeResponse { body: json.encode(shown) }
@@ -171,7 +195,7 @@ fn Company.respond_as_directory(edit self, request: PeerRequest) -> FakeResponse
 // Rule 8. Work may be begun for 5 minutes after a look at the directory. The rest is for the
 // client's retries, and for a reply and a call that are held up.
 fn Company.was_shown_suspended_lately(self, now: Moment) -> Bool {
-  @shown_suspended_at is some(shown_at) and now - shown_at <= 7m
+  @seen.shown_suspended_at is some(shown_at) and now - shown_at <= 7m
 }
 
 // ## The inbox
@@ -244,7 +268,7 @@ fn Company.check_request(self, request: Message) {
 }
 
 fn Company.respond_as_inbox(edit self, request: PeerRequest) -> FakeResponse {
-  expect @was_suspended  // Rule 3.
+  expect @seen.was_suspended  // Rule 3.
   expect @was_shown_suspended_lately(request.at)
   [method, "requests" | "proposals", key, ..] = request.route
     else return FakeResponse { status: 404 }
@@ -274,7 +298,7 @@ fn Company.respond_as_inbox(edit self, request: PeerRequest) -> FakeResponse {
     }
   }
 
-  if method == "POST" and message.status == "pending" and not @fails_to_withdraw {
+  if method == "POST" and message.status == "pending" and not @faults.fails_to_withdraw {
     message.status = "withdrawn"
     message.withdrawn_at = request.at
   }
@@ -282,9 +306,9 @@ fn Company.respond_as_inbox(edit self, request: PeerRequest) -> FakeResponse {
   body = json.object().put("status", message.status).finish()
   if method == "POST" {
     return FakeResponse {
-      status: @withdrawal_status else 200,
+      status: @faults.withdrawal_status else 200,
       body,
-      delay_ms: @withdrawal_delay.ms(),
+      delay_ms: @faults.withdrawal_delay.ms(),
     }
   }
 
@@ -294,7 +318,7 @@ fn Company.respond_as_inbox(edit self, request: PeerRequest) -> FakeResponse {
 // ## The systems
 
 fn Company.owned_by_dana(self, system: Str) -> List<Thing> {
-  listings = @listings.get(system) else 0
+  listings = @seen.listings.get(system) else 0
   @things.filter(thing => {
     thing.system == system
       and thing.owner == "dana"
@@ -328,16 +352,16 @@ fn Company.list(edit self, system: Str, request: PeerRequest) -> FakeResponse {
   rest = @owned_by_dana(system).filter(thing => thing.id > cursor).sorted_by(thing => thing.id)
   items = copy rest.first_items(@page_size)
   var next = if rest.size > @page_size { items.last()?.id } else { none }
-  if next is none { @listings.increment(system) }
-  if next is none and @blank_pages.has(system) and @accounts.has(system) { next = "blank 1" }
-  if cursor == "" { @listing_began_at[system] = request.at }
-  if cursor == "" and items.is_empty() { @listed_empty_at[system] = request.at }
+  if next is none { @seen.listings.increment(system) }
+  if next is none and @faults.blank_pages.has(system) and @accounts.has(system) { next = "blank 1" }
+  if cursor == "" { @seen.listing_began_at[system] = request.at }
+  if cursor == "" and items.is_empty() { @seen.listed_empty_at[system] = request.at }
   FakeResponse { body: json.encode(Page { has_account: @accounts.has(system), items, next }) }
 }
 
 fn Company.list_blank(edit self, system: Str, number: Int, now: Moment) -> FakeResponse {
-  next: Text? = if number < @blank_pages[system] { "blank {number + 1}" } else { none }
-  if next is none and @listed_empty_at.has(system) { @listed_empty_at[system] = now }
+  next: Text? = if number < @faults.blank_pages[system] { "blank {number + 1}" } else { none }
+  if next is none and @seen.listed_empty_at.has(system) { @seen.listed_empty_at[system] = now }
   FakeResponse { body: json.encode(Page { has_account: true, items: [], next }), delay_ms: 20_000 }
 }
 
@@ -347,16 +371,16 @@ pub fn Company.owners(self) -> List<Text> { @things.map(thing => "{thing.id}:{th
 // Rule 8. Orders that are under way can't be stopped, so a test that restores sign-in among them
 // has to look at how many were late.
 fn Company.take_order(edit self, system: Str, request: PeerRequest) -> FakeResponse {
-  @orders += 1
-  if @restores_at_order is some(last) and @orders > last {
-    @late_orders.increment(system)
-    if @throttles_late_orders { return FakeResponse { status: 429 } }
+  @seen.orders += 1
+  if @faults.restores_at_order is some(last) and @seen.orders > last {
+    @seen.late_orders.increment(system)
+    if @faults.throttles_late_orders { return FakeResponse { status: 429 } }
   } else {
     expect @is_suspended("dana") and @was_shown_suspended_lately(request.at)
   }
 
-  if @restores_at_order == @orders { @set_status("dana", "active") }
-  if @failing_orders.has(system) { return FakeResponse { status: 500 } }
+  if @faults.restores_at_order == @seen.orders { @set_status("dana", "active") }
+  if @faults.failing_orders.has(system) { return FakeResponse { status: 500 } }
   if request.route[1] == "transfers" {
     @transfer(system, request)
   } else {
@@ -413,13 +437,13 @@ fn Company.retire(edit self, system: Str, request: PeerRequest) -> FakeResponse 
 
 fn Company.delete(edit self, system: Str, now: Moment) -> FakeResponse {
   // Rule 1. A call may be held up on its way here for 30 seconds.
-  expect @listed_empty_at.get(system) is some(listed_at) and now - listed_at <= 1m
-  expect now - @listing_began_at[system] <= 5m + 30s
+  expect @seen.listed_empty_at.get(system) is some(listed_at) and now - listed_at <= 1m
+  expect now - @seen.listing_began_at[system] <= 5m + 30s
   expect @owned_by_dana(system).is_empty() and @is_suspended("dana")
   expect @was_shown_suspended_lately(now)
   expect @proposals.all((_, proposal) => proposal.status != "pending")
 
-  if @puts_off_deletion is some(status) { return FakeResponse { status } }
+  if @faults.puts_off_deletion is some(status) { return FakeResponse { status } }
   FakeResponse { status: if @accounts.swap_remove(system) { 204 } else { 404 } }
 }
 

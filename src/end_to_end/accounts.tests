@@ -87,7 +87,7 @@ test "a listing that doesn't say who an item's requesters are isn't used" {
 test "a slow listing isn't fresh, since an item may have come after its first page" {
   with_handover(() => {
     // The inventory takes 10 minutes, and so does the listing before the deletion.
-    Peers.blank_pages["docs"] = 30
+    Peers.faults.blank_pages["docs"] = 30
     Peers.staff = [Employee { id: "dana" }]
     process = start_command("dana")
     wait(11m)
@@ -98,7 +98,7 @@ test "a slow listing isn't fresh, since an item may have come after its first pa
 
 test "a listing that never ends doesn't hold up the other systems for good" {
   with_handover(() => {
-    Peers.blank_pages["docs"] = 1_000_000
+    Peers.faults.blank_pages["docs"] = 1_000_000
     Peers.things = [Thing { system: "jobs", id: "b" }]
     process = start_command("dana")
     expect process.wait_for_exit(2h) == 1 and Peers.owners() == ["b:ravi"]
@@ -109,7 +109,7 @@ test "a listing that never ends doesn't hold up the other systems for good" {
 test "a listing may lead to a deletion for 5 minutes, and go on finding nothing for 15" {
   with_handover(() => {
     pages = each(1, 14, 16, 44, 47, 1_000_000)
-    Peers.blank_pages["docs"] = pages
+    Peers.faults.blank_pages["docs"] = pages
     Peers.things = billing_things()
     run = finish("dana")
     expect Peers.owners() == [if 20s * pages < 15m { "a:ravi" } else { "a:dana" }, "b:ravi"]
@@ -154,7 +154,7 @@ test "the systems are listed and closed at the same time" {
 test "each try at a deletion has a listing of its own" {
   with_handover(() => {
     Peers.accounts = Set.of(["docs"])
-    Peers.puts_off_deletion = 503
+    Peers.faults.puts_off_deletion = 503
     since = checkpoint()
     run = finish("dana --give-up-after 4m")
     expect run.exit_code == 1 and run.stdout.contains("docs: couldn't confirm its deletion")
@@ -168,7 +168,7 @@ test "each try at a deletion has a listing of its own" {
 test "a deletion that's only queued isn't recorded as done, until the account has gone" {
   with_handover(() => {
     Peers.accounts = Set.of(["docs"])
-    Peers.puts_off_deletion = each(201, 202, 206)
+    Peers.faults.puts_off_deletion = each(201, 202, 206)
     run = run_command("dana")
     expect run.exit_code == 1 and run.stdout.contains("docs: couldn't confirm its deletion")
     expect saved_record().at("accounts").at("docs").at("status").text() == "open"
@@ -180,10 +180,10 @@ test "a deletion that's only queued isn't recorded as done, until the account ha
 
 test "a system that fails for a few minutes at the deletion is tried again" {
   with_handover(() => {
-    Peers.puts_off_deletion = 503
+    Peers.faults.puts_off_deletion = 503
     process = start_command("dana")
     wait(3m)
-    Peers.puts_off_deletion = none
+    Peers.faults.puts_off_deletion = none
     expect process.wait_for_exit(2m) == 0 and Peers.accounts.is_empty()
   })
 }

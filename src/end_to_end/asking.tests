@@ -219,7 +219,7 @@ test "a request that the inbox hasn't withdrawn isn't silence, and its answer st
   with_handover(() => {
     Peers.things = billing_things()
     Peers.attitudes["ravi"] = :ignores
-    Peers.fails_to_withdraw = true
+    Peers.faults.fails_to_withdraw = true
     run = finish()
     expect run.exit_code == 1 and run.stdout.contains("the request to ravi isn't settled")
     expect Peers.asked() == ["ravi: docs/a jobs/b"] and Peers.accounts.size == 3

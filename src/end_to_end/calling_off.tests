@@ -55,7 +55,7 @@ test "a request that's called off is only settled when the inbox says how it end
     wait(1s)
 
     Peers.things = []
-    Peers.fails_to_withdraw = true
+    Peers.faults.fails_to_withdraw = true
     second = start_command("dana")
     expect second.wait_for_exit(5m) is none and Peers.accounts.size == 3
 
@@ -75,11 +75,11 @@ test "what turns up while a request is being called off is followed up before an
     wait(1s)
 
     Peers.things = []
-    Peers.fails_to_withdraw = true
+    Peers.faults.fails_to_withdraw = true
     second = start_command("dana --answer-within 1h")
     wait(30m)
     Peers.things = chain(["jobs", "spend"])
-    Peers.fails_to_withdraw = false
+    Peers.faults.fails_to_withdraw = false
     expect second.wait_for_exit(2h) == 0 and Peers.owners() == ["0:tess", "1:tess"]
   })
 }
@@ -117,7 +117,7 @@ test "an answer that came before the withdrawal still counts" {
 
     Peers.set_status("ravi", "active")
     Peers.answer("omar", "alpha", "declined")
-    if each(true, false) { Peers.withdrawal_status = 504 }
+    if each(true, false) { Peers.faults.withdrawal_status = 504 }
     expect finish("dana").exit_code == 0
     expect Peers.owners() == [if accepts { "1:ravi" } else { "1:tess" }]
     expect recipients(Peers.messages, "1").count(id => id == "ravi") == 1
@@ -141,7 +141,7 @@ test "a request that was called off isn't silence if each try at its withdrawal 
   with_handover(() => {
     set_up_team(["alpha", "beta"])
     for colleague in ["omar", "tess", "meg", "vic"] { Peers.attitudes[colleague] = :declines }
-    Peers.withdrawal_status = 504
+    Peers.faults.withdrawal_status = 504
     set_peer_behavior("docs", Behavior { path: "/transfers", delay: 20s })
     process = start_asking("dana")
     Peers.answer("ravi", "beta", "accepted")
@@ -198,11 +198,11 @@ test "a proposal whose items have gone is called off, and no account is deleted 
     set_up_drafts()
     kill_all([start_proposing()])
     Peers.things = []
-    Peers.fails_to_withdraw = true
+    Peers.faults.fails_to_withdraw = true
     second = start_command("dana --retire-after 2")
     expect second.wait_for_exit(5m) is none and Peers.accounts.size == 3
 
-    Peers.fails_to_withdraw = false
+    Peers.faults.fails_to_withdraw = false
     expect second.wait_for_exit(2m) == 0 and Peers.proposals.values()[0].status == "withdrawn"
   })
 }
@@ -271,9 +271,9 @@ fn Spell.run(self) {
 
   Peers.things[0].requesters = if @is_needed { [] } else { ["vic"] }
   Peers.things[0].version = "{@is_needed}"
-  Peers.withdrawal_status = if @trouble is :gateway_error { 504 } else { none }
-  Peers.withdrawal_delay = if @trouble is :no_reply { 20s } else { 0s }
-  Peers.fails_to_withdraw = @trouble is :not_withdrawn
+  Peers.faults.withdrawal_status = if @trouble is :gateway_error { 504 } else { none }
+  Peers.faults.withdrawal_delay = if @trouble is :no_reply { 20s } else { 0s }
+  Peers.faults.fails_to_withdraw = @trouble is :not_withdrawn
   set_peer("jobs", if @trouble is :jobs_down { :status(500) } else { :ok }, optional: true)
   if @trouble is :late_start { wait(2h) }
   process = start_command("dana --answer-within 1h --poll-every 4s --retire-after 1")

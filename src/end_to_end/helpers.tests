@@ -61,9 +61,9 @@ pub fn start_proposing(arguments: Str = retiring) -> HostProcess {
 
 // Kills a run once the inbox has carried out its withdrawals, and before it has replied.
 pub fn kill_at_withdrawal(arguments: Str) {
-  Peers.withdrawal_delay = 20s
+  Peers.faults.withdrawal_delay = 20s
   kill_all([start_asking(arguments)])
-  Peers.withdrawal_delay = 0s
+  Peers.faults.withdrawal_delay = 0s
 }
 
 // ## Reading the record and the summary

@@ -60,12 +60,12 @@ test "an outage at a request's deadline gets the whole time, though an earlier o
 test "a service that comes back in time is tried again, at whichever call it fails" {
   with_handover(() => {
     Peers.things = billing_things()
-    Peers.outage_at_call = each(2..=40)
+    Peers.faults.outage_at_call = each(2..=40)
     expect finish("dana").exit_code == 0 and Peers.accounts.is_empty()
     expect recorded("done") == ["a:ravi", "b:ravi"]
 
     // The choices reach the end of the run.
-    if Peers.outage_at_call == 40 { expect Peers.down_until.is_empty() }
+    if Peers.faults.outage_at_call == 40 { expect Peers.seen.down_until.is_empty() }
   })
 }
 

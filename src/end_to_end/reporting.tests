@@ -72,7 +72,7 @@ test "the summary has its sections in order, and the log counts a system's order
     ]
     Peers.attitudes["ravi"] = :declines
     Peers.minds_only["ravi"] = ["b", "d"]
-    Peers.failing_orders = ["jobs"]
+    Peers.faults.failing_orders = ["jobs"]
     run = finish("dana --retire-after 1")
     expect run.stderr.contains("transfers and retirements in jobs: 0 of 2 done\n")
     problem = "it isn't known whether the peer carried out the request: 500"
@@ -106,7 +106,7 @@ test "the summary has a sorted line for each group and approver, however they're
       Thing { ..draft("d"), group: "archive", uncovered_by: "a" },
     ]
     process = start_proposing()
-    Peers.capitals = List.filled(200, true)
+    Peers.faults.capitals = List.filled(200, true)
     Peers.verdicts["meg"] = :accepts
     expect process.wait_for_exit(1h) == 0
     expect process.stdout().contains(
@@ -120,7 +120,7 @@ test "the summary has a sorted line for each group and approver, however they're
 test "an item that was transferred just before a stop isn't reported as left" {
   with_handover(() => {
     process = start_handing_over_alpha()
-    Peers.restores_at_order = 1
+    Peers.faults.restores_at_order = 1
     expect process.wait_for_exit(2m) == 5 and process.stdout() == """
       Stopped: dana can sign in again.
       Handed over:
@@ -155,11 +155,11 @@ test "an item that was retired just before its system went down isn't reported a
 test "an item that came back and was transferred again isn't reported as left" {
   with_handover(() => {
     Peers.things = [draft("a")]
-    Peers.puts_off_deletion = 503
+    Peers.faults.puts_off_deletion = 503
     expect finish().exit_code == 1
 
     Peers.things = [draft("a")]
-    Peers.restores_at_order = 2
+    Peers.faults.restores_at_order = 2
     expect finish().exit_code == 5 and Peers.owners() == ["a:ravi"]
     expect left_in("docs").is_empty()
   })
@@ -230,7 +230,7 @@ test "a transfer that was never sent isn't reported as perhaps made, and its ite
 
     wait(5m)
     set_peer_behavior("directory", Behavior { body: `{"id":"dana","status":"active"}` }, true)
-    expect process.wait_for_exit(2m) == 5 and Peers.orders == 0
+    expect process.wait_for_exit(2m) == 5 and Peers.seen.orders == 0
     expect not process.stdout().contains("Perhaps")
       and saved_record().at("transfers").json() == `{}`
     expect process.stdout().contains("document a (A)") and left_in("docs").keys() == ["a", "b"]
@@ -241,7 +241,9 @@ test "an order that an earlier run sent stays in doubt, though this run's try is
   with_handover(() => {
     if each(true, false) { lose_a_transfer() } else { lose_a_retirement() }
     before = saved_record()
-    Peers.active_at_looks = [Peers.looks + 4]  // They're at the start, for the plan and its chart.
+
+    // They're at the start, for the plan and its chart.
+    Peers.faults.active_at_looks = [Peers.seen.looks + 4]
     run = finish(retiring)
     expect run.exit_code == 5 and run.stdout.contains("Perhaps") and run.stderr.contains("0 of 1")
     for kind in ["transfers", "retirements"] {
@@ -256,15 +258,15 @@ test "however a run is cut short, it reports just what's left, and doubts only w
 ) {
   set_time_limit(120s)
   with_handover(() => {
-    Peers.outage_at_call = outage_at_call
+    Peers.faults.outage_at_call = outage_at_call
     summary = rush.run().stdout
-    listed = Peers.things.filter(thing => Peers.listings.has(thing.system))
+    listed = Peers.things.filter(thing => Peers.seen.listings.has(thing.system))
     owned = listed.filter(thing => thing.owner == "dana").map(thing => thing.id).sorted()
     expect (left_in("docs").keys() + left_in("jobs").keys()).sorted() == owned
     expect summary.count("    document ") == owned.size
 
     doubted = recorded("unconfirmed").map(each => copy each.cut(':').0)
-    expect doubted.sorted() == owned.filter(id => Peers.ordered.has(id))
+    expect doubted.sorted() == owned.filter(id => Peers.seen.ordered.has(id))
     expect summary.contains("Perhaps") != doubted.is_empty()
   })
 }

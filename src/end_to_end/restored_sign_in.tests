@@ -153,11 +153,11 @@ test "once sign-in is back at most 50 more items go, and --suspend-again finishe
     Peers.things = List.filled_by(100, n => draft("a{n}"))
     is_retiring = each(true, false)
     if is_retiring { Peers.attitudes["ravi"] = :declines }
-    Peers.restores_at_order = 1
+    Peers.faults.restores_at_order = 1
     expect finish("dana --retire-after 1").exit_code == 5
     expect 1 <= Peers.things.count(thing => thing.owner != "dana") <= 1 + 50
 
-    Peers.restores_at_order = none
+    Peers.faults.restores_at_order = none
     expect finish("dana --retire-after 1 --suspend-again").exit_code == 0
     expect Peers.things.all(thing => thing.owner == if is_retiring { "retired" } else { "ravi" })
     expect Peers.asked().size == 1 and Peers.proposed().size == if is_retiring { 1 } else { 0 }
@@ -168,7 +168,7 @@ test "whenever sign-in is restored, at most 50 more orders reach each system" (r
   set_time_limit(120s)
   with_handover(() => {
     expect rush.run().exit_code == 5 and Peers.accounts.size == 3
-    expect Peers.late_orders.all((_, count) => count <= 50)
+    expect Peers.seen.late_orders.all((_, count) => count <= 50)
   })
 }
 
@@ -182,8 +182,8 @@ test "one system's look that finds sign-in restored stops the orders of all, and
 
     process = start_command("dana")
     wait(1s)
-    Peers.active_at_looks = [Peers.looks + 1]
-    expect process.wait_for_exit(5s) == 5 and Peers.orders == 2 * 16
+    Peers.faults.active_at_looks = [Peers.seen.looks + 1]
+    expect process.wait_for_exit(5s) == 5 and Peers.seen.orders == 2 * 16
   })
 }
 
@@ -219,9 +219,9 @@ test "retirements that hang don't go on being sent long after the employee can s
 test "a sign-in that only the checks before the deletions see still stops the run" {
   with_handover(() => {
     // The first look is for the plan, and the next three are for the deletions.
-    Peers.active_at_looks = [2, 3, 4]
+    Peers.faults.active_at_looks = [2, 3, 4]
     run = finish()
-    expect run.exit_code == 5 and Peers.accounts.size == 3 and Peers.looks == 4
+    expect run.exit_code == 5 and Peers.accounts.size == 3 and Peers.seen.looks == 4
     expect run.stdout.starts_with("Stopped: dana can sign in again.")
   })
 }
@@ -230,7 +230,7 @@ test "an account isn't deleted once the check for another has found sign-in rest
   with_handover(() => {
     // Each listing takes 10 seconds, and the checks have all been answered by then.
     for place in Place.all { set_peer(place.name, :slow(10s)) }
-    Peers.active_at_looks = [4]
+    Peers.faults.active_at_looks = [4]
     expect finish().exit_code == 5 and Peers.accounts.size == 3
   })
 }
@@ -245,7 +245,7 @@ test "no deletion follows any check that finds sign-in restored, however slow ea
       set_peer(place.name, :slow(100ms + Duration.from_seconds(delays[at])))
     }
 
-    Peers.active_at_looks = [each(2..=4)]
+    Peers.faults.active_at_looks = [each(2..=4)]
     since = checkpoint()
     expect finish().exit_code == 5 and since.outgoing_calls("DELETE").is_empty()
   })
@@ -253,7 +253,7 @@ test "no deletion follows any check that finds sign-in restored, however slow ea
 
 test "each try at a deletion checks the suspension again" {
   with_handover(() => {
-    Peers.puts_off_deletion = 503
+    Peers.faults.puts_off_deletion = 503
     since = checkpoint()
     process = start_command("dana --poll-every 2s")
     wait(500ms)

@@ -138,7 +138,7 @@ test "a record from before there were retirements opens, and its refusals count"
   with_handover(() => {
     set_up_drafts()
     Peers.set_status("dana", "suspended")
-    Peers.was_suspended = true
+    Peers.seen.was_suspended = true
     write_file(
       "records/dana.json",
       """

@@ -138,7 +138,7 @@ pub fn Rush.run(self) -> CommandResult {
 
   Peers.attitudes["ravi"] = :declines
   Peers.minds_only["ravi"] = ["docs79"]
-  Peers.restores_at_order = @restores_at_order
-  Peers.throttles_late_orders = @is_throttled
+  Peers.faults.restores_at_order = @restores_at_order
+  Peers.faults.throttles_late_orders = @is_throttled
   finish("dana --retire-after 1 --give-up-after 2m")
 }

@@ -15,7 +15,7 @@ test "a run goes on from the record, though the directory now spells the leaver 
     Peers.attitudes["ravi"] = :declines
     expect finish().exit_code == 1
 
-    Peers.capitals = [true]
+    Peers.faults.capitals = [true]
     expect finish("DANA").exit_code == 1 and Peers.asked() == ["ravi: spend/e"]
   })
 }
@@ -27,7 +27,7 @@ test "an acceptance counts, though the directory now spells the colleague anothe
     Peers.thinking_time = 30m
     process = start_command(hurried)
     wait(5m)
-    Peers.capitals = List.filled(100, true)
+    Peers.faults.capitals = List.filled(100, true)
     expect process.wait_for_exit(3h) == 0 and Peers.asked() == ["ravi: docs/a jobs/b"]
   })
 }
@@ -45,7 +45,7 @@ test "the case of the directory's ids changes nothing, through a kill and a riva
 ) {
   with_handover(() => {
     Peers.ignores_case = true
-    Peers.capitals = copy capitals[..]
+    Peers.faults.capitals = copy capitals[..]
     set_up_a_tangle()
     Peers.thinking_time = 15m
     first = start_command(hurried)

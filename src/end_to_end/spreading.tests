@@ -152,7 +152,7 @@ test "a group that was handed over in an earlier run still counts, however its h
 
     Peers.accounts.add("docs")
     Peers.things.push(Thing { system: "docs", id: "2", group: "beta" })
-    Peers.capitals = List.filled(100, each(true, false))
+    Peers.faults.capitals = List.filled(100, each(true, false))
     expect finish("{spreading}{each("", " --ask-again")}").exit_code == 0
     expect Peers.owners() == ["1:ravi", "2:omar"]
   })

@@ -145,7 +145,7 @@ test "nothing is deleted, or said to be suspended, while the directory can't con
 
 test "empty accounts are kept, and the summary says why, if the directory fails after suspending" {
   with_handover(() => {
-    Peers.fails_directory_reads = true
+    Peers.faults.fails_directory_reads = true
     run = finish("dana")
     expect run.exit_code == 1 and Peers.accounts.size == 3 and run.stdout == """
       The directory couldn't confirm that dana is still suspended.
@@ -167,9 +167,9 @@ test "at most 50 items go while the directory can't say whether sign-in has been
     wait(1s)
     set_peer("directory", each(:down, :stall, :status(500)))
     wait(10m)
-    expect 1 <= Peers.orders <= 50
+    expect 1 <= Peers.seen.orders <= 50
 
     set_peer("directory", :ok)
-    expect process.wait_for_exit(5m) == 0 and Peers.orders == 100
+    expect process.wait_for_exit(5m) == 0 and Peers.seen.orders == 100
   })
 }

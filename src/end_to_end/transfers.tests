@@ -233,11 +233,11 @@ test "an overtaken transfer is followed up again if its item comes back" {
   with_handover(() => {
     lose_a_transfer()
     Peers.things[1].owner = "vic"
-    Peers.puts_off_deletion = 503
+    Peers.faults.puts_off_deletion = 503
     expect finish().exit_code == 1 and recorded("overtaken") == ["b:ravi"]
 
     Peers.things[1].owner = "dana"
-    Peers.puts_off_deletion = none
+    Peers.faults.puts_off_deletion = none
     set_peer_behavior("jobs", Behavior { path: "/transfers", response: :late(20s) })
     expect finish().exit_code == 0 and recorded("done") == ["a:ravi", "b:ravi"]
   })
@@ -246,11 +246,11 @@ test "an overtaken transfer is followed up again if its item comes back" {
 test "a transfer that was made stays in the record, though its item comes back and is rejected" {
   with_handover(() => {
     Peers.things = [Thing { system: "docs", id: "a" }]
-    Peers.puts_off_deletion = 503
+    Peers.faults.puts_off_deletion = 503
     expect finish().exit_code == 1 and recorded("done") == ["a:ravi"]
 
     Peers.things = [Thing { system: "docs", id: "a", barred: ["ravi"] }]
-    Peers.puts_off_deletion = none
+    Peers.faults.puts_off_deletion = none
     expect finish().exit_code == 0 and recorded("done") == ["a:ravi", "a:tess"]
     expect recorded("rejected") == ["a:ravi"]
   })
