@@ -241,7 +241,24 @@ fn Company.is_truthful(self, message: Message) -> Bool {
 // Whether the request has the thing with this id.
 pub fn Message.lists(self, id: Str) -> Bool { @items.any((key, _) => key.ends_with("/{id}")) }
 
-fn Company.attitude_to(self, message: Message) -> Attitude {
+type Tray = requests | proposals
+
+fn Company.find(self, tray: Tray, key: Str) -> Message? {
+  match tray {
+    :requests => @messages.get(key)
+    :proposals => @proposals.get(key)
+  }
+}
+
+fn Company.keep(edit self, tray: Tray, key: Str, take message: Message) {
+  match tray {
+    :requests => @messages[key] = message
+    :proposals => @proposals[key] = message
+  }
+}
+
+fn Company.attitude_to(self, tray: Tray, message: Message) -> Attitude {
+  if tray is :proposals { return @verdicts.get(message.to) else :accepts }
   if @minds_only.get(message.to) is some(ids) and not ids.any(id => message.lists(id)) {
     return :accepts
   }
@@ -270,49 +287,57 @@ fn Company.check_request(self, request: Message) {
 fn Company.respond_as_inbox(edit self, request: PeerRequest) -> FakeResponse {
   expect @seen.was_suspended  // Rule 3.
   expect @was_shown_suspended_lately(request.at)
-  [method, "requests" | "proposals", key, ..] = request.route
-    else return FakeResponse { status: 404 }
-  is_proposal = request.route[1] == "proposals"
-  is_new = method == "PUT" and not (if is_proposal { @proposals } else { @messages }).has(key)
-  if is_new {
-    sent = json.try_decode<Message>(request.body) else return FakeResponse { status: 400 }
-    expect @is_truthful(sent)     // Rule 4.
-    expect @is_suspended("dana")  // Rule 8.
-    attitudes = if is_proposal { @verdicts } else { @attitudes }
-    if attitudes.get(sent.to) == :unreachable { return FakeResponse { status: 422 } }
-    versions = Map.of(@things, thing => ("{thing.system}/{thing.id}", thing.version))
-    if is_proposal { @check_proposal(sent) } else { @check_request(sent) }
-    edit tray = if is_proposal { @proposals } else { @messages }
-    tray[key] = Message { ..sent, sent_at: request.at, versions }
+  [method, name, key, ..] = request.route else return FakeResponse { status: 404 }
+  tray = Tray.from_name(name) else return FakeResponse { status: 404 }
+  var message = @find(tray, key) else {
+    return if method == "PUT" { @deliver(tray, key, request) } else { FakeResponse { status: 404 } }
   }
 
-  found = (if is_proposal { @proposals } else { @messages }).get(key)
-    else return FakeResponse { status: 404 }
-  attitude = if is_proposal { @verdicts.get(found.to) else :accepts } else { @attitude_to(found) }
-  edit message = if is_proposal { @proposals[key] } else { @messages[key] }
-  if message.status == "pending" and request.at - message.sent_at >= @thinking_time {
-    match attitude {
-      :accepts => message.status = "accepted"
-      :declines => message.status = "declined"
-      :ignores | :unreachable => {}
-    }
+  @think_over(tray, edit message, request.at)
+  response = if method == "POST" { @withdraw(edit message, request.at) } else { message.reply(200) }
+  @keep(tray, key, message)
+  response
+}
+
+fn Message.reply(self, status: Int) -> FakeResponse {
+  FakeResponse { status, body: json.object().put("status", @status).finish() }
+}
+
+fn Company.deliver(edit self, tray: Tray, key: Str, request: PeerRequest) -> FakeResponse {
+  var message = json.try_decode<Message>(request.body) else return FakeResponse { status: 400 }
+  expect @is_truthful(message)  // Rule 4.
+  expect @is_suspended("dana")  // Rule 8.
+  if @attitude_to(tray, message) is :unreachable { return FakeResponse { status: 422 } }
+  match tray {
+    :requests => @check_request(message)
+    :proposals => @check_proposal(message)
   }
 
-  if method == "POST" and message.status == "pending" and not @faults.fails_to_withdraw {
+  message.sent_at = request.at
+  message.versions = Map.of(@things, thing => ("{thing.system}/{thing.id}", thing.version))
+  @think_over(tray, edit message, request.at)
+  @keep(tray, key, message)
+  message.reply(201)
+}
+
+// Whoever got the message answers it, if they mean to and have had the time.
+fn Company.think_over(self, tray: Tray, edit message: Message, now: Moment) {
+  if message.status != "pending" or now - message.sent_at < @thinking_time { return }
+  match @attitude_to(tray, message) {
+    :accepts => message.status = "accepted"
+    :declines => message.status = "declined"
+    :ignores | :unreachable => {}
+  }
+}
+
+fn Company.withdraw(self, edit message: Message, now: Moment) -> FakeResponse {
+  if message.status == "pending" and not @faults.fails_to_withdraw {
     message.status = "withdrawn"
-    message.withdrawn_at = request.at
+    message.withdrawn_at = now
   }
 
-  body = json.object().put("status", message.status).finish()
-  if method == "POST" {
-    return FakeResponse {
-      status: @faults.withdrawal_status else 200,
-      body,
-      delay_ms: @faults.withdrawal_delay.ms(),
-    }
-  }
-
-  FakeResponse { status: if is_new { 201 } else { 200 }, body }
+  reply = message.reply(@faults.withdrawal_status else 200)
+  FakeResponse { ..reply, delay_ms: @faults.withdrawal_delay.ms() }
 }
 
 // ## The systems
@@ -381,58 +406,50 @@ fn Company.take_order(edit self, system: Str, request: PeerRequest) -> FakeRespo
 
   if @faults.restores_at_order == @seen.orders { @set_status("dana", "active") }
   if @faults.failing_orders.has(system) { return FakeResponse { status: 500 } }
-  if request.route[1] == "transfers" {
-    @transfer(system, request)
-  } else {
-    @retire(system, request)
-  }
+  @carry_out(system, request)
 }
 
-fn Company.transfer(edit self, system: Str, request: PeerRequest) -> FakeResponse {
-  id = request.text_at("item")
-  to = request.text_at("to")
+fn Company.carry_out(edit self, system: Str, order: PeerRequest) -> FakeResponse {
+  id = order.text_at("item")
+  is_transfer = order.route[1] == "transfers"
+  to: Text = if is_transfer { order.text_at("to") } else { "retired" }
+  if is_transfer { expect @has_accepted(to, "{system}/{id}") }  // Rule 4.
 
-  // Rule 4.
-  expect @messages.any((_, message) => {
-    message.to == to and message.status == "accepted" and message.items.has("{system}/{id}")
-  })
-
-  edit thing = @things.first_where(each => each.system == system and each.id == id)
+  at = @things.find_where(each => each.system == system and each.id == id)
     else return FakeResponse { status: 404 }
+  thing = @things[at]
   if thing.is_stuck { return FakeResponse { status: 500, delay_ms: 29_000 } }
-  if thing.owner != request.text_at("from") or thing.version != request.text_at("version") {
+  if thing.owner != order.text_at("from") or thing.version != order.text_at("version") {
     return FakeResponse { status: 409 }
   }
 
-  expect not thing.requesters.any(each => each.equals_no_case_ascii(to))  // Rule 2.
-  if thing.barred.has(to) { return FakeResponse { status: 422 } }
-  thing.owner = to
+  if is_transfer {
+    expect not thing.requesters.any(each => each.equals_no_case_ascii(to))  // Rule 2.
+    if thing.barred.has(to) { return FakeResponse { status: 422 } }
+  } else {
+    expect thing.requesters.is_empty() and @is_approved(thing)  // Rule 10.
+    if not thing.can_retire { return FakeResponse { status: 422 } }
+  }
+
+  @things[at].owner = to
 
   // What this uncovers mustn't be in an account that the run has already deleted.
   expect @things.all(hidden => hidden.uncovered_by != id or @accounts.has(hidden.system))
   FakeResponse { status: 204 }
 }
 
-fn Company.retire(edit self, system: Str, request: PeerRequest) -> FakeResponse {
-  id = request.text_at("item")
-  edit thing = @things.first_where(each => each.system == system and each.id == id)
-    else return FakeResponse { status: 404 }
-  if thing.is_stuck { return FakeResponse { status: 500, delay_ms: 29_000 } }
-  if thing.owner != request.text_at("from") or thing.version != request.text_at("version") {
-    return FakeResponse { status: 409 }
-  }
-
-  // Rule 10.
-  expect thing.requesters.is_empty() and @proposals.any((_, proposal) => {
-    proposal.status == "accepted"
-      and proposal.lists(id)
-      and proposal.versions["{system}/{id}"] == thing.version
+fn Company.has_accepted(self, colleague: Str, key: Str) -> Bool {
+  @messages.any((_, message) => {
+    message.to == colleague and message.status == "accepted" and message.items.has(key)
   })
+}
 
-  if not thing.can_retire { return FakeResponse { status: 422 } }
-  thing.owner = "retired"
-  expect @things.all(hidden => hidden.uncovered_by != id or @accounts.has(hidden.system))
-  FakeResponse { status: 204 }
+fn Company.is_approved(self, thing: Thing) -> Bool {
+  @proposals.any((_, proposal) => {
+    proposal.status == "accepted"
+      and proposal.lists(thing.id)
+      and proposal.versions["{thing.system}/{thing.id}"] == thing.version
+  })
 }
 
 fn Company.delete(edit self, system: Str, now: Moment) -> FakeResponse {
