@@ -6,7 +6,6 @@ import ./requests { Request }
 // An item and its new owner. Only `next_step` makes one, and a transfer needs one.
 pub type Move { pub readonly item: Item, pub readonly to: PersonId }
   // Nobody is made the approver of their own requests, in whatever case their id is written.
-  claim not @item.requesters.has(@to)
   claim every requester in @item.requesters { requester.lower_ascii() != @to.lower_ascii() }
 
 pub type Step =
@@ -35,7 +34,7 @@ fn is_considering(id: PersonId, item: Item, requests: [Request]) -> Bool {
   requests.any(each => each.colleague == id and each.is_open() and each.items.has(item.key))
 }
 
-fn is_called_off(id: PersonId, requests: [Request]) -> Bool {
+fn has_called_off_request(id: PersonId, requests: [Request]) -> Bool {
   requests.any(each => each.colleague == id and each.is_open() and each.is_called_off)
 }
 
@@ -98,16 +97,16 @@ pub fn next_step(
       and has_agreed(move.to, item, requests)
   }
 
-  // Nobody is asked to approve their own requests. A first offer isn't about a group that they've
-  // refused or are still thinking about.
-  claim if result is :ask(id) {
-    not item.requesters.has(id) and every each in requests {
-      if each.colleague == id { each.status is :accepted | :withdrawn }
-    }
-  }
-
+  // Only an eligible colleague is asked, so nobody is asked to approve their own requests.
   claim if result is :ask(id) | :second_offer(id) {
     line.any(person => person.id == id and could_own(person, item, rejected))
+  }
+
+  // A first offer isn't about a group that they've refused or are still thinking about.
+  claim if result is :ask(id) {
+    every each in requests {
+      if each.colleague == id { each.status is :accepted | :withdrawn }
+    }
   }
 
   // A second offer never goes to somebody who has refused this item or still owes an answer, and
@@ -172,7 +171,7 @@ pub fn next_step(
   considering = line.filter(
     person => is_considering(person.id, item, requests) and is_eligible(person, item, rejected)
   )
-  if considering.min_by(person => is_called_off(person.id, requests)) is some(person) {
+  if considering.min_by(person => has_called_off_request(person.id, requests)) is some(person) {
     return :wait_for(person.id)
   }
 
