@@ -26,7 +26,7 @@ type Answer = pending | accepted | declined | withdrawn
 
 // Sends an open request, looks for its answer or ends it, and returns its new status.
 pub fn Inbox.follow_up(self, tray: Tray, request: Request, leaver: PersonId) -> RequestStatus {
-  // This takes a withdrawn request for silence, which one that was called off never is.
+  // One that's called off is only ever withdrawn.
   proved require not request.is_called_off
 
   // The colleague is shown the request as it is in the record.
@@ -55,10 +55,10 @@ pub fn Inbox.follow_up(self, tray: Tray, request: Request, leaver: PersonId) -> 
 
   :waiting(due) = request.status else return @send(tray, request, leaver)
   if Clock.now() >= due { return @withdraw(tray, request) }
-  status_from(@look_at(tray, request), due)
+  ending_of(request, @look_at(tray, request)) else :waiting(due)
 }
 
-// Takes back an open request that's no longer needed, and returns its new status.
+// Withdraws an open request that's called off, and returns its new status.
 pub fn Inbox.call_off(self, tray: Tray, request: Request) -> RequestStatus {
   // Otherwise nothing would say why it was withdrawn, if the reply were lost.
   proved require request.is_called_off
@@ -67,14 +67,11 @@ pub fn Inbox.call_off(self, tray: Tray, request: Request) -> RequestStatus {
     is_inboxs_answer(result) and result is not :waiting(_) | :unanswered
   }
 
-  status = tasks.limit_waits(call_off_step, () => @withdraw(tray, request)) catch e {
+  tasks.limit_waits(call_off_step, () => @withdraw(tray, request)) catch e {
     // Only the reply may have been lost, and its items may be waiting to hear how it ended.
     answer = tasks.limit_waits(call_off_step, () => @look_at(tray, request)) catch _ { fail e }
-    if answer is :pending { fail e }
-    status_from(answer, Clock.now())
+    ending_of(request, answer) else fail e
   }
-
-  if status is :unanswered { :withdrawn } else { status }
 }
 
 // A request's new status is what the inbox has just said. So one that's still pending isn't taken
@@ -107,7 +104,7 @@ fn Inbox.send(self, tray: Tray, request: Request, leaver: PersonId) -> RequestSt
     fail e
   }
 
-  status_from(answer, due)
+  ending_of(request, answer) else :waiting(due)
 }
 
 fn Inbox.show(self, tray: Tray, key: Str, message: Message) -> Answer {
@@ -126,18 +123,19 @@ fn Inbox.withdraw(self, tray: Tray, request: Request) -> RequestStatus {
     "POST",
     :json(`{}`),
   ) catch error.Error { cause: :missing, .. } {
-    return :unanswered
+    Reply { status: :withdrawn }  // It never came, or has been lost, so nobody can answer it.
   }
 
-  if reply.status is :pending { fail error.other("the inbox didn't withdraw it") }
-  status_from(reply.status, Clock.now())
+  ending_of(request, reply.status) else fail error.other("the inbox didn't withdraw it")
 }
 
-fn status_from(answer: Answer, due: Moment) -> RequestStatus {
+// How a request has ended, or none if it hasn't. Unless it was called off, it's only withdrawn once
+// its time is up.
+fn ending_of(request: Request, answer: Answer) -> RequestStatus? {
   match answer {
-    :pending => :waiting(due)
+    :pending => none
     :accepted => :accepted
     :declined => :declined
-    :withdrawn => :unanswered
+    :withdrawn => if request.is_called_off { :withdrawn } else { :unanswered }
   }
 }

@@ -14,7 +14,7 @@ pub data Plan {
   moves: List<Move> = [],
   warrants: List<Warrant> = [],
   // the keys of open requests and proposals on which no item is waiting
-  needless: Set<Text> = Set(),
+  to_call_off: Set<Text> = Set(),
 }
 
 pub fn Plan.has_orders(self) -> Bool { not @moves.is_empty() or not @warrants.is_empty() }
@@ -123,13 +123,13 @@ pub fn make_plan(
 
   for request in record.requests {
     if request.is_open() and not awaited.has((request.group, request.colleague)) {
-      plan.needless.add(request.key)
+      plan.to_call_off.add(request.key)
     }
   }
 
   for proposal in past_proposals {
     key = proposal.request.key
-    if proposal.request.is_open() and not awaited_proposals.has(key) { plan.needless.add(key) }
+    if proposal.request.is_open() and not awaited_proposals.has(key) { plan.to_call_off.add(key) }
   }
 
   plan

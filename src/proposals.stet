@@ -10,8 +10,13 @@ pub data Proposal {
   // The operator has said to ask again, and these items have yet to be looked at for changes.
   to_recheck: Set<ItemKey> = Set(),
 
-  // Only older records have this here. Loading one moves it to the request.
-  is_called_off: Bool = false,
+  is_called_off: Bool = false,  // Only `upgrade` uses this.
+}
+
+// An earlier version marked a proposal as called off here, and not in its request.
+pub fn Proposal.upgrade(edit self) {
+  if @is_called_off { @request.is_called_off = true }
+  @is_called_off = false
 }
 
 // Whether it has a say in what happens to the item. A withdrawal isn't an answer.

@@ -61,6 +61,11 @@ pub type OrderStatus =
   | rejected   // The system won't let this colleague own the item, or can't retire it.
   | overtaken  // It was never confirmed, and something else has since happened to the item.
 
+// Brings a record that an earlier version saved into today's form.
+pub fn Record.upgrade(edit self) {
+  for edit proposal in @proposals { proposal.upgrade() }
+}
+
 // Lets those who refused be asked again, and those whom a system rejected be tried again. Items
 // whose retirement was ruled out may be proposed again, and need a new approval. So may those that
 // have changed, but only their next listing can say which they are.

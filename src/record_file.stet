@@ -53,10 +53,7 @@ pub fn RecordFile.load(self, employee: PersonId) -> Record? {
     fail error.other("it's about {record.employee}")
   }
 
-  for edit proposal in record.proposals {
-    if replace(edit proposal.is_called_off, false) { proposal.request.is_called_off = true }
-  }
-
+  record.upgrade()
   Record { ..record, employee }
 }
 

@@ -15,8 +15,9 @@ pub data Request {
   // The default is for records that were saved without one.
   answer_time: time.Seconds = 48h,
 
-  // It's no longer needed. This is saved before the inbox is called, and never undone, so that a
-  // withdrawal whose reply is lost can't be taken for silence.
+  // A request is called off when the program no longer needs its answer, and is then withdrawn from
+  // the inbox. This is saved before the inbox is called, and never undone, so that a withdrawal
+  // whose reply is lost can't be taken for silence.
   is_called_off: Bool = false,
 }
 
@@ -32,8 +33,8 @@ pub type RequestStatus =
   | waiting(due: Moment)
   | accepted
   | declined
-  | unanswered
-  | withdrawn  // because it was no longer needed
+  | unanswered  // Its time ran out, or the colleague couldn't be reached.
+  | withdrawn   // It was called off, and the inbox had no answer to it.
 
 pub fn Request.is_open(self) -> Bool { @status is :unsent | :waiting(_) }
 

@@ -217,7 +217,7 @@ fn Worker.make_plan(edit self, edit round: Round) -> Plan {
   }
 
   // A system that couldn't be listed may still have items that are waiting on a request.
-  if inventory.failed.is_empty() { @record.call_off(next.needless) }
+  if inventory.failed.is_empty() { @record.call_off(next.to_call_off) }
 
   if next.has_orders() { @file.save(transfers.as_if_sent(@record, next)) } else { @save() }
   next
