@@ -8,6 +8,7 @@ import io
 import settings
 import system
 import web
+import ./asking_again
 import ./config { Config }
 import ./directory { Directory, SignInRestored }
 import ./inbox { Inbox }
@@ -183,7 +184,7 @@ fn hand_over(employee: PersonId, services: Services, options: Options) -> Record
   saved = file.load(employee)
   is_first_run = saved is none
   var so_far = saved else Record { employee, suspended_at: Clock.now() }
-  if options.ask_again { so_far.set_refusals_aside() }
+  if options.ask_again { asking_again.begin(edit so_far) }
   if options.retire_after is none { so_far.call_off_proposals() }
   pace = Pace {
     answer_time: options.answer_within,

@@ -3,11 +3,12 @@ import ./items { ItemKey }
 import ./requests { Request }
 
 pub data Proposal {
-  request: Request,                 // Its colleague is the manager, and `accepted` means approved.
-  versions: Map<ItemKey, Text>,     // as they were when it was made
-  set_aside: Set<ItemKey> = Set(),  // the items that were ruled out, and may be proposed again
+  request: Request,              // Its colleague is the manager, and `accepted` means approved.
+  versions: Map<ItemKey, Text>,  // as they were when it was made
 
-  // The operator has said to ask again, and these items have yet to be looked at for changes.
+  // asking_again.stet says how these two are used.
+  set_aside: Set<ItemKey> = Set(),  // the items for which it no longer counts
+  // those that are set aside if their next listing shows a change
   to_recheck: Set<ItemKey> = Set(),
 
   is_called_off: Bool = false,  // Only `upgrade` uses this.
@@ -25,20 +26,6 @@ pub fn Proposal.counts_for(self, key: ItemKey) -> Bool {
     and not @set_aside.has(key)
     and not @request.is_set_aside
     and @request.status is not :withdrawn
-}
-
-// Sets aside each item of `to_recheck` that's listed at another version, so that it may be proposed
-// again. That waits for an open proposal's answer, since a decline is final.
-pub fn Proposal.recheck(edit self, listed_versions: Map<ItemKey, Str>) {
-  for key in @to_recheck.keys() {
-    version = listed_versions.get(key) else continue
-    if @versions.get(key) != version {
-      if @request.is_open() { continue }
-      if @request.status is not :declined { @set_aside.add(key) }
-    }
-
-    @to_recheck.swap_remove(key)
-  }
 }
 
 // What rules out an item's retirement, until the operator says to ask again.

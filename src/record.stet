@@ -15,7 +15,7 @@ pub data Record {
   transfers: Map<ItemKey, List<Transfer>> = Map(),
   proposals: List<Proposal> = [],
   retirements: Map<ItemKey, List<Retirement>> = Map(),
-  not_retired: Map<ItemKey, Obstacle> = Map(),
+  not_retired: Map<ItemKey, Obstacle> = Map(),  // the items that are ruled out until --ask-again
 }
 
 pub Record is Json { is_saved = true }
@@ -64,36 +64,6 @@ pub type OrderStatus =
 // Brings a record that an earlier version saved into today's form.
 pub fn Record.upgrade(edit self) {
   for edit proposal in @proposals { proposal.upgrade() }
-}
-
-// Lets those who refused be asked again, and those whom a system rejected be tried again. Items
-// whose retirement was ruled out may be proposed again, and need a new approval. So may those that
-// have changed, but only their next listing can say which they are.
-pub fn Record.set_refusals_aside(edit self) {
-  for edit request in @requests {
-    if request.is_refusal() { request.is_set_aside = true }
-  }
-
-  for _, edit transfers in @transfers { transfers.retain(each => each.status is not :rejected) }
-  @transfers.retain((_, transfers) => not transfers.is_empty())
-
-  for edit proposal in @proposals {
-    if proposal.request.is_refusal() {
-      proposal.request.is_set_aside = true
-    } else {
-      proposal.set_aside.extend(proposal.versions.keys().filter(key => @not_retired.has(key)))
-      proposal.to_recheck = Set.of(proposal.versions.keys())
-    }
-  }
-
-  @not_retired.clear()
-}
-
-// After `set_refusals_aside`, lets those of these items that have changed be proposed again.
-pub fn Record.recheck_proposals(edit self, items: [Item]) {
-  if @proposals.all(proposal => proposal.to_recheck.is_empty()) { return }
-  listed_versions = Map.of(items, item => (item.key, item.version[..]))
-  for edit proposal in @proposals { proposal.recheck(listed_versions) }
 }
 
 // ## Requests and proposals

@@ -1,3 +1,5 @@
+import ./asking_again
+
 type Successor = ravi | tess
 
 type Outcome = done | rejected | overtaken | lost
@@ -13,7 +15,7 @@ test "the record keeps each transfer that was made, and each rejection until it'
   for event in events {
     match event {
       :ask_again => {
-        record.set_refusals_aside()
+        asking_again.begin(edit record)
         rejected.clear()
       }
       :transfer(to, outcome) => {

@@ -8,7 +8,7 @@ pub data Request {
   colleague: PersonId,
   group: Text,
   status: RequestStatus = :unsent,
-  is_set_aside: Bool = false,  // It was refused, but the colleague may be asked again.
+  is_set_aside: Bool = false,  // It was refused before an --ask-again (asking_again.stet).
   items: Map<ItemKey, Text>,   // each with its description
 
   // It's fixed before the first try at sending, since the inbox may be showing that try's deadline.

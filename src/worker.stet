@@ -2,6 +2,7 @@
 import error
 import system { unquoted_line }
 import tasks
+import ./asking_again
 import ./directory { Directory, SignInRestored }
 import ./inbox { Inbox }
 import ./items { Item, ItemKey }
@@ -196,7 +197,7 @@ fn Worker.make_plan(edit self, edit round: Round) -> Plan {
   round.is_clear = inventory.items.is_empty() and inventory.failed.is_empty()
   if not inventory.failed.is_empty() { round.needs_plan = true }
   @confirm_orders(inventory, edit round)
-  @record.recheck_proposals(inventory.items)
+  asking_again.recheck(edit @record, inventory.items)
   var next = Plan {}
   {
     @services.directory.confirm_suspension(@record.employee)
