@@ -20,7 +20,7 @@ import ./report
 import ./retirement
 import ./succession
 import ./systems { System }
-import ./transfers
+import ./dispatch
 import ./worker { Pace, Services, Worker }
 
 // An account is deleted only if the latest listing, made for that very try, showed it owning
@@ -61,8 +61,8 @@ claim never uses Inbox.call_off except [Worker.follow_up_requests]
 spec fn is_still_suspended() -> Bool { last Directory.confirm_suspension returned _ }
 
 // Every transfer and retirement is part of a batch, which needs an answer of its own.
-claim never uses System.transfer except [transfers.send_batch]
-claim never uses System.retire except [transfers.send_batch]
+claim never uses System.transfer except [dispatch.send_batch]
+claim never uses System.retire except [dispatch.send_batch]
 
 // Once there's a record, a restored sign-in is only suspended again if the operator asks for that.
 claim before Directory.suspend(_, id) {

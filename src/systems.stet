@@ -2,6 +2,7 @@
 import error
 import json { Json }
 import web
+import ./brake { Brake }
 import ./directory { Directory, SignInRestored }
 import ./items { Item, ItemKey }
 import ./patience { Patience }
@@ -159,18 +160,6 @@ pub fn System.owner_of(self, item_id: Str) -> PersonId? {
   ownership.owner else fail error.other("its reply has no owner")
 }
 
-// The tries at deletions run at the same time. One that finds sign-in restored stops the others.
-pub shared port Deletions = Brake { stop, are_stopped }
-
-// The same goes for the systems' transfers and retirements.
-pub shared port Orders = Brake { stop, are_stopped }
-
-pub data Brake { is_on: Bool = false }
-
-fn Brake.stop(edit self) { @is_on = true }
-
-fn Brake.are_stopped(self) -> Bool { @is_on }
-
 // Deletes the account if its holder is still suspended and it owns nothing, and returns what's
 // there afterward.
 pub fn System.try_to_close(
@@ -190,7 +179,7 @@ pub fn System.try_to_close(
   listing = @list(account, give_up_after)
   if listing is :owns(items) and items.is_empty() {
     if Clock.monotonic() > fresh_until { fail error.other("its listing was too slow to be fresh") }
-    if Deletions.are_stopped() { fail SignInRestored {} }
+    if Brake.is_on() { fail SignInRestored {} }
     @delete_account(account)
     return :no_account
   }

@@ -3,6 +3,7 @@ import error
 import system { unquoted_line }
 import tasks
 import ./asking_again
+import ./brake { Brake, Lever }
 import ./directory { Directory, SignInRestored }
 import ./inbox { Inbox }
 import ./items { Item, ItemKey }
@@ -12,8 +13,8 @@ import ./plan { Plan }
 import ./record { Leftover, Record, SignIn, Slot }
 import ./record_file { RecordFile }
 import ./requests { RequestStatus }
-import ./systems { Brake, Deletions, Listing, System }
-import ./transfers { Mover }
+import ./systems { Listing, System }
+import ./dispatch { Dispatcher }
 
 // The most calls that are made to the inbox at a time.
 const max_calls = 8
@@ -33,7 +34,7 @@ pub type Worker {
   spread: Int?,        // the groups that make a colleague busy. With none, nobody is.
   file: RecordFile,
   pub readonly record: Record,
-  mover: Mover = Mover.new(),
+  dispatcher: Dispatcher = Dispatcher.new(),
 }
 
 pub fn Worker.new(
@@ -184,7 +185,7 @@ fn Worker.work_a_round(edit self, needs_plan: Bool) -> Round {
 
   var round = Round {}
   next = if needs_plan { @make_plan(edit round) } else { Plan {} }
-  @make_moves(next, edit round)
+  @send_orders(next, edit round)
   @follow_up_requests(edit round)
   round
 }
@@ -220,7 +221,7 @@ fn Worker.make_plan(edit self, edit round: Round) -> Plan {
   // A system that couldn't be listed may still have items that are waiting on a request.
   if inventory.failed.is_empty() { @record.call_off(next.to_call_off) }
 
-  if next.has_orders() { @file.save(transfers.as_if_sent(@record, next)) } else { @save() }
+  if next.has_orders() { @file.save(dispatch.as_if_sent(@record, next)) } else { @save() }
   next
 }
 
@@ -281,12 +282,12 @@ table news(status: RequestStatus) -> LogLine {
 
 // ## Transfers and retirements
 
-fn Worker.make_moves(edit self, next: Plan, edit round: Round) {
+fn Worker.send_orders(edit self, next: Plan, edit round: Round) {
   if not next.has_orders() { return }
 
   // Either can uncover more items, in any system, and one that failed has to be tried again.
   round.needs_plan = true
-  outcome = @mover.make_moves(edit @record, @services.systems, @services.directory, next)
+  outcome = @dispatcher.send(edit @record, @services.systems, @services.directory, next)
   if outcome.has_news { round.has_advanced = true }
   round.gone = outcome.gone
   @save()
@@ -295,7 +296,7 @@ fn Worker.make_moves(edit self, next: Plan, edit round: Round) {
 fn Worker.confirm_orders(edit self, inventory: Inventory, edit round: Round) {
   for item in inventory.items { @record.note_version(item) }
   systems = @services.systems.filter(system => not inventory.failed.has(system.name))
-  (settled, in_doubt) = transfers.confirm_doubtful(edit @record, systems)
+  (settled, in_doubt) = dispatch.confirm_doubtful(edit @record, systems)
   if settled > 0 { round.has_advanced = true }
   if in_doubt > 0 { round.needs_plan = true }
 }
@@ -346,14 +347,14 @@ fn Worker.close_empty_accounts(edit self) -> Inventory {
 
   systems = @services.systems.filter(system => @record.account(system.name).seems_empty())
 
-  findings = with Deletions = Brake {} {
+  findings = with Brake = Lever {} {
     tasks.map(systems, system => {
       Finding.listed(
         system.try_to_close(@record.employee, @services.directory, @pace.give_up_after)
       ) catch failure {
         match failure {
           SignInRestored(_) => {
-            Deletions.stop()
+            Brake.put_on()
             :sign_in_restored
           }
           error.Error(e) => :failed("couldn't confirm its deletion: {e.operator_message()}")

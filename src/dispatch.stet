@@ -3,6 +3,7 @@
 import error
 import system { unquoted_line }
 import tasks
+import ./brake { Brake, Lever }
 import ./directory { Directory, SignInRestored }
 import ./items { ItemKey }
 import ./people { PersonId }
@@ -10,7 +11,7 @@ import ./plan { Plan }
 import ./record { Leftover, OrderStatus, Record }
 import ./retirement { Warrant }
 import ./succession { Move }
-import ./systems { Brake, Orders, System }
+import ./systems { System }
 
 const max_calls_per_system = 8
 
@@ -63,12 +64,12 @@ pub data Outcome {
 }
 
 // Items that keep failing go last, or they could use up every round.
-pub type Mover { failures: Map<ItemKey, Int> }
+pub type Dispatcher { failures: Map<ItemKey, Int> }
 
-pub fn Mover.new() -> Mover { Mover { failures: Map() } }
+pub fn Dispatcher.new() -> Dispatcher { Dispatcher { failures: Map() } }
 
 // Notes only the orders that it sends. If sign-in is restored, it does that and then fails.
-pub fn Mover.make_moves(
+pub fn Dispatcher.send(
   edit self,
   edit record: Record,
   systems: [System],
@@ -90,7 +91,7 @@ pub fn Mover.make_moves(
 
   began = Clock.now()
   deadline = Clock.monotonic() + round_time_limit
-  results = with Orders = Brake {} {
+  results = with Brake = Lever {} {
     tasks.map_index(systems.size, lane => {
       send_lane(systems[lane], staff, record.employee, lanes[lane], deadline)
     })
@@ -117,7 +118,7 @@ pub fn Mover.make_moves(
   outcome
 }
 
-fn Mover.lane_for(self, system: System, orders: [Order]) -> List<Order> {
+fn Dispatcher.lane_for(self, system: System, orders: [Order]) -> List<Order> {
   from orders
   claim if has_retirement(result) { has_retirement(orders) }
 
@@ -140,11 +141,11 @@ fn send_lane(
 
   var progress = Progress {}
   for batch in orders.chunks(batch_size) {
-    if Clock.monotonic() >= deadline or Orders.are_stopped() { break }
+    if Clock.monotonic() >= deadline or Brake.is_on() { break }
     progress.attempts += send_batch(system, staff, leaver, batch, deadline) catch failure {
       match failure {
         SignInRestored(_) => {
-          Orders.stop()
+          Brake.put_on()
           progress.found_restored = true
         }
         error.Error(e) => Log.line("{unquoted_line(e.operator_message())}")
@@ -176,7 +177,7 @@ fn send_batch(
 
   staff.confirm_suspension(leaver)
   tasks.map(batch, max_tasks: max_calls_per_system, order => {
-    if Clock.monotonic() >= deadline or Orders.are_stopped() { return Attempt.postponed }
+    if Clock.monotonic() >= deadline or Brake.is_on() { return Attempt.postponed }
     try_order(system, leaver, order)
   })
 }
@@ -216,7 +217,7 @@ fn try_order(system: System, leaver: PersonId, order: Order) -> Attempt {
   }
 }
 
-fn Mover.note(edit self, edit record: Record, order: Order, attempt: Attempt) -> Bool {
+fn Dispatcher.note(edit self, edit record: Record, order: Order, attempt: Attempt) -> Bool {
   key = order.key()
   match (order, attempt) {
     (:transfer(move), :done(at)) => record.settle_transfer(key, move.to, :done, at)
