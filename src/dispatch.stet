@@ -1,19 +1,16 @@
-// Makes a plan's transfers and retirements, in all the systems at once, and notes how each one
-// went.
+// Sends a plan's orders, in all the systems at once, and notes how each one went.
 import error
 import system { unquoted_line }
 import tasks
 import ./brake { Brake, Lever }
 import ./directory { Directory, SignInRestored }
 import ./items { ItemKey }
+import ./orders { Order, has_retirement }
 import ./people { PersonId }
-import ./plan { Plan }
-import ./record { Leftover, OrderStatus, Record }
-import ./retirement { Warrant }
-import ./succession { Move }
+import ./record { Leftover, Record }
 import ./systems { System }
 
-const max_calls_per_system = 8
+pub const max_calls_per_system = 8
 
 // The orders that a system gets after one look at the suspension. At most 50 may reach it once
 // sign-in is restored, and each is tried up to three times if the system answers 429.
@@ -21,36 +18,7 @@ const batch_size = 16
 
 // After this long no more calls are begun, so that a slow system doesn't hold up the requests, and
 // no transfer rests on an old look at the chart. The next plan takes up the rest.
-const round_time_limit = 5m
-
-// What a system is told to do with an item.
-type Order = transfer(read Move) | retire(read Warrant)
-
-fn Order.key(self) -> read ItemKey {
-  match self {
-    :transfer(move) => move.item.key
-    :retire(warrant) => warrant.item.key
-  }
-}
-
-fn Order.begin(self, edit record: Record, at: Moment) {
-  match self {
-    :transfer(move) => record.begin_transfer(move.item, move.to, at)
-    :retire(warrant) => record.begin_retirement(warrant, at)
-  }
-}
-
-fn orders_in(next: Plan) -> List<Order> {
-  claim if has_retirement(result) { not next.warrants.is_empty() }
-
-  next.moves.map(move => Order.transfer(move)) + next.warrants.map(warrant => Order.retire(warrant))
-}
-
-// The record to save before a plan's orders are sent. After a kill, any of them may have been.
-pub fn as_if_sent(take record: Record, next: Plan) -> Record {
-  for order in orders_in(next) { order.begin(edit record, Clock.now()) }
-  record
-}
+pub const round_time_limit = 5m
 
 type Attempt =
   | done(at: Moment)
@@ -74,19 +42,16 @@ pub fn Dispatcher.send(
   edit record: Record,
   systems: [System],
   staff: Directory,
-  next: Plan,
+  planned: [Order],
 ) -> Outcome {
   // A restored sign-in stops the run, whichever look sees it.
   claim if succeeds { Directory.confirm_suspension never failed SignInRestored }
 
-  claim before System.retire(_, _, from) {
-    from == old record.employee and not next.warrants.is_empty()
-  }
+  claim before System.retire(_, _, from) { from == old record.employee and has_retirement(planned) }
 
-  orders = orders_in(next)
-  lanes = systems.map(system => @lane_for(system, orders))
+  lanes = systems.map(system => @lane_for(system, planned))
   prove every lane in lanes {
-    if has_retirement(lane) { has_retirement(orders) }
+    if retires(lane) { has_retirement(planned) }
   }
 
   began = Clock.now()
@@ -102,7 +67,7 @@ pub fn Dispatcher.send(
     var done = Set<Text>()
     for index, attempt in progress.attempts {
       order = lanes[lane][index]
-      if attempt is not :postponed | :failed(_, false) { order.begin(edit record, began) }
+      if attempt is not :postponed | :failed(_, false) { orders.begin(edit record, order, began) }
       if @note(edit record, order, attempt) { outcome.has_news = true }
       if attempt is :done(_) { done.add(order.key().id) }
     }
@@ -118,13 +83,23 @@ pub fn Dispatcher.send(
   outcome
 }
 
-fn Dispatcher.lane_for(self, system: System, orders: [Order]) -> List<Order> {
-  from orders
-  claim if has_retirement(result) { has_retirement(orders) }
+// A system's orders, as they're to be sent. Transfers come before retirements.
+fn Dispatcher.lane_for(self, system: System, planned: [Order]) -> List<read Order> {
+  from planned
+  claim if retires(result) { has_retirement(planned) }
 
-  var lane = orders.filter(order => order.key().system == system.name)
+  var lane = List<read Order>()
+  for order in planned {
+    if order.key().system == system.name { lane.push(order) }
+  }
+
+  lane.sort_by_int(order => if order is :transfer(_) { 0 } else { 1 })
   lane.sort_by_int(order => @failures.get(order.key()) else 0)
   lane
+}
+
+spec fn retires(lane: [read Order]) -> Bool {
+  any order in lane { order is :retire(_) }
 }
 
 // How one system's orders went. Those that come after the `attempts` weren't tried.
@@ -134,13 +109,13 @@ fn send_lane(
   system: System,
   staff: Directory,
   leaver: PersonId,
-  orders: [Order],
+  lane: [read Order],
   deadline: MonotonicTime,
 ) -> Progress {
-  claim before System.retire(_, _, from) { from == leaver and has_retirement(orders) }
+  claim before System.retire(_, _, from) { from == leaver and retires(lane) }
 
   var progress = Progress {}
-  for batch in orders.chunks(batch_size) {
+  for batch in lane.chunks(batch_size) {
     if Clock.monotonic() >= deadline or Brake.is_on() { break }
     progress.attempts += send_batch(system, staff, leaver, batch, deadline) catch failure {
       match failure {
@@ -163,7 +138,7 @@ fn send_batch(
   system: System,
   staff: Directory,
   leaver: PersonId,
-  batch: [Order],
+  batch: [read Order],
   deadline: MonotonicTime,
 ) -> List<Attempt> {
   // One look at the suspension never lets more than 50 items go.
@@ -173,7 +148,7 @@ fn send_batch(
   claim before System.transfer(_, _, _) { last Directory.confirm_suspension(id: leaver) returned _ }
   claim before System.retire(_, _, _) { last Directory.confirm_suspension(id: leaver) returned _ }
 
-  claim before System.retire(_, _, from) { from == leaver and has_retirement(batch) }
+  claim before System.retire(_, _, from) { from == leaver and retires(batch) }
 
   staff.confirm_suspension(leaver)
   tasks.map(batch, max_tasks: max_calls_per_system, order => {
@@ -182,13 +157,9 @@ fn send_batch(
   })
 }
 
-spec fn has_retirement(orders: [Order]) -> Bool {
-  any order in orders { order is :retire(_) }
-}
-
-fn log_name(orders: [Order]) -> LogLine {
-  if orders.all(order => order is :transfer(_)) { return "transfers" }
-  if orders.all(order => order is :retire(_)) { "retirements" } else { "transfers and retirements" }
+fn log_name(lane: [read Order]) -> LogLine {
+  if lane.all(order => order is :transfer(_)) { return "transfers" }
+  if lane.all(order => order is :retire(_)) { "retirements" } else { "transfers and retirements" }
 }
 
 fn try_order(system: System, leaver: PersonId, order: Order) -> Attempt {
@@ -219,80 +190,15 @@ fn try_order(system: System, leaver: PersonId, order: Order) -> Attempt {
 
 fn Dispatcher.note(edit self, edit record: Record, order: Order, attempt: Attempt) -> Bool {
   key = order.key()
-  match (order, attempt) {
-    (:transfer(move), :done(at)) => record.settle_transfer(key, move.to, :done, at)
-    (:transfer(move), :rejected(at)) => record.settle_transfer(key, move.to, :rejected, at)
-    (:retire(_), :done(at)) => record.settle_retirement(key, :done, at)
-    (:retire(_), :rejected(at)) => record.settle_retirement(key, :rejected, at)
-    (_, :postponed) => false
-    (_, :failed(problem, _)) => {
+  match attempt {
+    :done(at) => orders.settle(edit record, key, order.action(), :done, at)
+    :rejected(at) => orders.settle(edit record, key, order.action(), :rejected, at)
+    :postponed => false
+    :failed(problem, _) => {
       @failures.increment(key)
       what: Text = if order is :transfer(move) { "transfer to {move.to}" } else { "retirement" }
       record.explain(key, "couldn't confirm its {what}: {problem}")
       false
     }
   }
-}
-
-// ## Orders whose replies were lost
-
-// `to` is the item's owner if the order was carried out, which is nobody for a retirement.
-data Doubt { key: ItemKey, to: PersonId? }
-
-fn doubts_in(record: Record, system: Str) -> List<Doubt> {
-  record.doubtful_transfers(system).map(((key, to)) => Doubt { key, to })
-    + record.doubtful_retirements(system).map(key => Doubt { key, to: none })
-}
-
-// Asks who owns each item that has left the listing without a confirmation. `systems` are those
-// that were just listed. Returns how many were settled, and how many are still in doubt.
-pub fn confirm_doubtful(edit record: Record, systems: [System]) -> (Int, Int) {
-  lanes = systems.map(system => doubts_in(record, system.name))
-  deadline = Clock.monotonic() + round_time_limit
-  results = tasks.map_index(systems.size, lane => {
-    tasks.map(lanes[lane], max_tasks: max_calls_per_system, doubt => {
-      if Clock.monotonic() >= deadline { return none }
-      look_up(systems[lane], doubt.key, record.employee, doubt.to)
-    })
-  })
-
-  var settled = 0, in_doubt = 0
-  for lane, statuses in results {
-    for index, doubt in lanes[lane] {
-      if statuses[index] is some(status) {
-        _ = match doubt.to {
-          some(to) => record.settle_transfer(doubt.key, to, status, Clock.now())
-          none => record.settle_retirement(doubt.key, status, none)
-        }
-
-        settled += 1
-      } else {
-        in_doubt += 1
-      }
-    }
-  }
-
-  (settled, in_doubt)
-}
-
-// Returns none if it's still in doubt.
-fn look_up(system: System, key: ItemKey, leaver: PersonId, to: PersonId?) -> OrderStatus? {
-  claim if result == :done and to is some(successor) {
-    last System.owner_of(_, id) returned some(holder)
-      and id == key.id
-      and holder.lower_ascii() == successor.lower_ascii()
-  }
-
-  claim if result == :done and to is none {
-    last System.owner_of(_, id) returned none and id == key.id
-  }
-
-  found = system.owner_of(key.id) catch e {
-    Log.line("couldn't find out who owns {key}: {e}")
-    return none
-  }
-
-  owner = found else return if to is none { :done } else { :overtaken }
-  if people.is_same_id(owner, leaver) { return none }
-  if to is some(successor) and people.is_same_id(owner, successor) { :done } else { :overtaken }
 }

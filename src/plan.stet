@@ -2,22 +2,20 @@
 // requests and proposals in the record.
 import uuid
 import ./items { Item }
+import ./orders { Order, has_retirement }
 import ./people { Chart, PersonId }
 import ./proposals { Proposal }
 import ./record { Record }
 import ./requests { Request }
-import ./retirement { History, Warrant }
-import ./succession { Move, Step }
+import ./retirement { History }
+import ./succession { Step }
 import ./workload { Workload }
 
 pub data Plan {
-  moves: List<Move> = [],
-  warrants: List<Warrant> = [],
+  orders: List<Order> = [],
   // the keys of open requests and proposals on which no item is waiting
   to_call_off: Set<Text> = Set(),
 }
-
-pub fn Plan.has_orders(self) -> Bool { not @moves.is_empty() or not @warrants.is_empty() }
 
 pub fn make_plan(
   edit record: Record,
@@ -28,12 +26,12 @@ pub fn make_plan(
   spread: Int?,
 ) -> Plan {
   // An item only goes to a colleague whose acceptance of it is in the record.
-  claim are_agreed(result.moves, old record.requests)
+  claim are_agreed(result.orders, old record.requests)
 
   // It's only retired on an approval that's in the record.
-  claim are_approved(result.warrants, old record.proposals)
+  claim are_approved(result.orders, old record.proposals)
   claim if retire_after is none {
-    result.warrants.is_empty() and record.proposals.size == (old record.proposals).size
+    not has_retirement(result.orders) and record.proposals.size == (old record.proposals).size
   }
 
   var plan = Plan {}, awaited = Set<(Text, PersonId)>()
@@ -52,10 +50,10 @@ pub fn make_plan(
   groups = if spread is none { items_by_group.keys() } else { items_by_group.keys().sorted() }
   var load = Workload(record.requests)
   for group in groups {
-    invariant are_agreed(plan.moves, old record.requests)
-    invariant are_approved(plan.warrants, old record.proposals)
+    invariant are_agreed(plan.orders, old record.requests)
+    invariant are_approved(plan.orders, old record.proposals)
     invariant if retire_after is none {
-      plan.warrants.is_empty() and record.proposals.size == past_proposals.size
+      not has_retirement(plan.orders) and record.proposals.size == past_proposals.size
     }
 
     requests = requests_by_group.get(group) else []
@@ -68,9 +66,9 @@ pub fn make_plan(
     var offers = Map<PersonId, List<Item>>(), second_offers = Map<PersonId, List<Item>>()
     var due = Map<PersonId, List<Item>>()
     for item in items_by_group[group] {
-      invariant are_agreed(plan.moves, old record.requests)
-      invariant are_approved(plan.warrants, old record.proposals)
-      invariant if retire_after is none { plan.warrants.is_empty() and due.is_empty() }
+      invariant are_agreed(plan.orders, old record.requests)
+      invariant are_approved(plan.orders, old record.proposals)
+      invariant if retire_after is none { not has_retirement(plan.orders) and due.is_empty() }
 
       step = succession.next_step(item, line, requests, record.rejected_owners(item.key), busy)
       history = histories.get(item.key) else History {}
@@ -82,13 +80,13 @@ pub fn make_plan(
         :ruled_out(found) => record.not_retired[item.key] = found
         :propose(manager) => due.get_or_insert(manager, []).push(item)
         :wait_for_proposal(key, _) => if item.requesters.is_empty() { awaited_proposals.add(key) }
-        :retire(warrant) => plan.warrants.push(warrant)
+        :retire(warrant) => plan.orders.push(:retire(warrant))
         :search | :has_requesters | :wait_for_request(_) => {}
       }
 
       if not fate.lets_search_go_on() { continue }
       match take step {
-        :transfer(move) => plan.moves.push(move)
+        :transfer(move) => plan.orders.push(:transfer(move))
         :ask(colleague) => offers.get_or_insert(colleague, []).push(item)
         :second_offer(colleague) => second_offers.get_or_insert(colleague, []).push(item)
         :wait_for(colleague) => awaited.add((group, colleague))
@@ -135,13 +133,17 @@ pub fn make_plan(
   plan
 }
 
-spec fn are_agreed(moves: [Move], requests: [Request]) -> Bool {
-  every move in moves { succession.has_agreed(move.to, move.item, requests) }
+spec fn are_agreed(planned: [Order], requests: [Request]) -> Bool {
+  every order in planned {
+    if order is :transfer(move) { succession.has_agreed(move.to, move.item, requests) }
+  }
 }
 
-spec fn are_approved(warrants: [Warrant], proposals: [Proposal]) -> Bool {
-  every warrant in warrants {
-    any proposal in proposals { retirement.approves(proposal, warrant) }
+spec fn are_approved(planned: [Order], proposals: [Proposal]) -> Bool {
+  every order in planned {
+    if order is :retire(warrant) {
+      any proposal in proposals { retirement.approves(proposal, warrant) }
+    }
   }
 }
 

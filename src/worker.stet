@@ -5,8 +5,10 @@ import tasks
 import ./asking_again
 import ./brake { Brake, Lever }
 import ./directory { Directory, SignInRestored }
+import ./doubts
 import ./inbox { Inbox }
 import ./items { Item, ItemKey }
+import ./orders
 import ./patience { Patience }
 import ./people { Chart }
 import ./plan { Plan }
@@ -221,7 +223,7 @@ fn Worker.make_plan(edit self, edit round: Round) -> Plan {
   // A system that couldn't be listed may still have items that are waiting on a request.
   if inventory.failed.is_empty() { @record.call_off(next.to_call_off) }
 
-  if next.has_orders() { @file.save(dispatch.as_if_sent(@record, next)) } else { @save() }
+  if next.orders.is_empty() { @save() } else { @file.save(orders.as_if_sent(@record, next.orders)) }
   next
 }
 
@@ -283,11 +285,11 @@ table news(status: RequestStatus) -> LogLine {
 // ## Transfers and retirements
 
 fn Worker.send_orders(edit self, next: Plan, edit round: Round) {
-  if not next.has_orders() { return }
+  if next.orders.is_empty() { return }
 
   // Either can uncover more items, in any system, and one that failed has to be tried again.
   round.needs_plan = true
-  outcome = @dispatcher.send(edit @record, @services.systems, @services.directory, next)
+  outcome = @dispatcher.send(edit @record, @services.systems, @services.directory, next.orders)
   if outcome.has_news { round.has_advanced = true }
   round.gone = outcome.gone
   @save()
@@ -296,9 +298,9 @@ fn Worker.send_orders(edit self, next: Plan, edit round: Round) {
 fn Worker.confirm_orders(edit self, inventory: Inventory, edit round: Round) {
   for item in inventory.items { @record.note_version(item) }
   systems = @services.systems.filter(system => not inventory.failed.has(system.name))
-  (settled, in_doubt) = dispatch.confirm_doubtful(edit @record, systems)
-  if settled > 0 { round.has_advanced = true }
-  if in_doubt > 0 { round.needs_plan = true }
+  tally = doubts.settle(edit @record, systems)
+  if tally.settled > 0 { round.has_advanced = true }
+  if tally.still_in_doubt > 0 { round.needs_plan = true }
 }
 
 // ## Accounts

@@ -1,5 +1,5 @@
 // Retiring the items that a manager has approved.
-import server/scenarios { Behavior, Peers, set_peer_behavior, start_command, wait }
+import server/scenarios { Behavior, Peers, checkpoint, set_peer_behavior, start_command, wait }
 import ../fake_company { Company, Thing }
 import ../main { with_handover }
 import ./helpers {
@@ -96,6 +96,23 @@ test "an item that changes between the listing and its retirement isn't retired,
     Peers.things[1] = Thing { ..draft("b"), version: "2", requesters: each([], ["ravi"]) }
     expect process.wait_for_exit(1h) == 1 and Peers.owners() == ["a:retired", "b:dana"]
     expect recorded("overtaken") == ["b:retired"] and not process.stdout().contains("Perhaps")
+  })
+}
+
+test "a system gets a plan's transfers before its retirements, whichever group is listed first" {
+  with_handover(() => {
+    set_up_drafts()
+    Peers.things = List.filled_by(20, n => draft("a{n}")) + [Thing { system: "docs", id: "z" }]
+    Peers.minds_only["ravi"] = ["a0"]
+
+    // One plan has all the orders, since the first run can't carry any out.
+    Peers.faults.failing_orders = ["docs"]
+    expect finish("{retiring} --give-up-after 1s").exit_code == 1
+    Peers.faults.failing_orders = []
+    since = checkpoint()
+    expect finish(retiring).exit_code == 0
+    sent = since.outgoing_calls("POST")
+    expect sent.size == 21 and sent[..8].any(call => call.text.starts_with("POST /transfers"))
   })
 }
 
