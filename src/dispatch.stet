@@ -20,35 +20,45 @@ const batch_size = 16
 // no transfer rests on an old look at the chart. The next plan takes up the rest.
 pub const round_time_limit = 5m
 
+// How one try at an order went.
 type Attempt =
   | done(at: Moment)
   | rejected(at: Moment)
-  | failed(problem: Text, was_sent: Bool)
+  | unconfirmed(problem: Text)  // It was sent, and may have been carried out.
+  | undelivered(problem: Text)  // The system couldn't be reached.
   | postponed
 
-pub data Outcome {
-  has_news: Bool = false,                // An order was settled for the first time.
-  gone: Map<ItemKey, Leftover> = Map(),  // the items whose orders were confirmed
+table was_sent(attempt: Attempt) -> Bool {
+  :done(_) or :rejected(_) or :unconfirmed(_) => true
+  :undelivered(_) or :postponed               => false
 }
 
-// Items that keep failing go last, or they could use up every round.
-pub type Dispatcher { failures: Map<ItemKey, Int> }
+pub type Dispatcher {
+  // Items that keep failing go last, or they could use up every round.
+  failures: Map<ItemKey, Int> = Map(),
 
-pub fn Dispatcher.new() -> Dispatcher { Dispatcher { failures: Map() } }
+  // What the record said of the items that the latest `send` took off its lists.
+  pub readonly just_gone: Map<ItemKey, Leftover> = Map(),
+}
 
-// Notes only the orders that it sends. If sign-in is restored, it does that and then fails.
+pub fn Dispatcher.new() -> Dispatcher { Dispatcher {} }
+
+// Returns whether any order was settled for the first time. If sign-in is restored, it notes the
+// orders that it has sent, and then fails.
 pub fn Dispatcher.send(
   edit self,
   edit record: Record,
   systems: [System],
   staff: Directory,
   planned: [Order],
-) -> Outcome {
+) -> Bool {
   // A restored sign-in stops the run, whichever look sees it.
   claim if succeeds { Directory.confirm_suspension never failed SignInRestored }
 
   claim before System.retire(_, _, from) { from == old record.employee and has_retirement(planned) }
 
+  @just_gone = Map()
+  if planned.is_empty() { return false }
   lanes = systems.map(system => @lane_for(system, planned))
   prove every lane in lanes {
     if retires(lane) { has_retirement(planned) }
@@ -57,31 +67,24 @@ pub fn Dispatcher.send(
   began = Clock.now()
   deadline = Clock.monotonic() + round_time_limit
   results = with Brake = Lever {} {
-    tasks.map_index(systems.size, lane => {
-      send_lane(systems[lane], staff, record.employee, lanes[lane], deadline)
+    tasks.map_index(systems.size, at => {
+      send_lane(systems[at], staff, record.employee, lanes[at], deadline)
     })
   }
 
-  var outcome = Outcome {}
-  for lane, progress in results {
-    var done = Set<Text>()
-    for index, attempt in progress.attempts {
-      order = lanes[lane][index]
-      if attempt is not :postponed | :failed(_, false) { orders.begin(edit record, order, began) }
-      if @note(edit record, order, attempt) { outcome.has_news = true }
-      if attempt is :done(_) { done.add(order.key().id) }
-    }
-
-    name = systems[lane].name
-    for key, item in record.remove_items(name, done) { outcome.gone[key] = item }
-    if not lanes[lane].is_empty() {
-      Log.line("{log_name(lanes[lane])} in {name}: {done.size} of {lanes[lane].size} done")
-    }
+  var has_news = false
+  for at, progress in results {
+    if @note_attempts(edit record, lanes[at], progress.attempts, began) { has_news = true }
+    done = ids_done(lanes[at], progress.attempts)
+    for key, item in record.remove_items(systems[at].name, done) { @just_gone[key] = item }
+    log_progress(systems[at], lanes[at], done.size)
   }
 
   if results.any(progress => progress.found_restored) { fail SignInRestored {} }
-  outcome
+  has_news
 }
+
+// ## Sending
 
 // A system's orders, as they're to be sent. Transfers come before retirements.
 fn Dispatcher.lane_for(self, system: System, planned: [Order]) -> List<read Order> {
@@ -157,11 +160,6 @@ fn send_batch(
   })
 }
 
-fn log_name(lane: [read Order]) -> LogLine {
-  if lane.all(order => order is :transfer(_)) { return "transfers" }
-  if lane.all(order => order is :retire(_)) { "retirements" } else { "transfers and retirements" }
-}
-
 fn try_order(system: System, leaver: PersonId, order: Order) -> Attempt {
   claim if result is :done(_) and order is :transfer(_) { System.transfer returned :done }
   claim if result is :done(_) and order is :retire(_) { System.retire returned :done }
@@ -179,7 +177,8 @@ fn try_order(system: System, leaver: PersonId, order: Order) -> Attempt {
       :retire(warrant) => system.retire(warrant, leaver)
     }
   } catch e {
-    return :failed(e.operator_message(), was_sent: not systems.was_never_sent(e))
+    problem = e.operator_message()
+    return if systems.was_never_sent(e) { :undelivered(problem) } else { :unconfirmed(problem) }
   }
 
   match answer {
@@ -188,17 +187,55 @@ fn try_order(system: System, leaver: PersonId, order: Order) -> Attempt {
   }
 }
 
+// ## Noting how it went
+
+// An order that wasn't sent is left out of the record. Returns whether any was newly settled.
+fn Dispatcher.note_attempts(
+  edit self,
+  edit record: Record,
+  lane: [read Order],
+  attempts: [Attempt],
+  began: Moment,
+) -> Bool {
+  var has_news = false
+  for at, attempt in attempts {
+    if was_sent(attempt) { orders.begin(edit record, lane[at], began) }
+    if @note(edit record, lane[at], attempt) { has_news = true }
+  }
+
+  has_news
+}
+
 fn Dispatcher.note(edit self, edit record: Record, order: Order, attempt: Attempt) -> Bool {
   key = order.key()
   match attempt {
     :done(at) => orders.settle(edit record, key, order.action(), :done, at)
     :rejected(at) => orders.settle(edit record, key, order.action(), :rejected, at)
     :postponed => false
-    :failed(problem, _) => {
+    :unconfirmed(problem) | :undelivered(problem) => {
       @failures.increment(key)
       what: Text = if order is :transfer(move) { "transfer to {move.to}" } else { "retirement" }
       record.explain(key, "couldn't confirm its {what}: {problem}")
       false
     }
   }
+}
+
+fn ids_done(lane: [read Order], attempts: [Attempt]) -> Set<Text> {
+  var ids = Set<Text>()
+  for at, attempt in attempts {
+    if attempt is :done(_) { ids.add(lane[at].key().id) }
+  }
+
+  ids
+}
+
+fn log_progress(system: System, lane: [read Order], done: Int) {
+  if lane.is_empty() { return }
+  Log.line("{kinds_in(lane)} in {system.name}: {done} of {lane.size} done")
+}
+
+fn kinds_in(lane: [read Order]) -> LogLine {
+  if lane.all(order => order is :transfer(_)) { return "transfers" }
+  if lane.all(order => order is :retire(_)) { "retirements" } else { "transfers and retirements" }
 }

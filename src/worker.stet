@@ -7,12 +7,12 @@ import ./brake { Brake, Lever }
 import ./directory { Directory, SignInRestored }
 import ./doubts
 import ./inbox { Inbox }
-import ./items { Item, ItemKey }
+import ./items { Item }
 import ./orders
 import ./patience { Patience }
 import ./people { Chart }
 import ./plan { Plan }
-import ./record { Leftover, Record, SignIn, Slot }
+import ./record { Record, SignIn, Slot }
 import ./record_file { RecordFile }
 import ./requests { RequestStatus }
 import ./systems { Listing, System }
@@ -129,9 +129,6 @@ data Round {
   has_advanced: Bool = false,  // A request, proposal, transfer or retirement was settled.
   needs_plan: Bool = false,    // The systems have to be listed again, even if nothing was.
   is_clear: Bool = false,      // It listed every system, and found no items.
-
-  // The items whose transfers or retirements it confirmed.
-  gone: Map<ItemKey, Leftover> = Map(),
 }
 
 // With the first two, no system has any items left. It gives up on a service that keeps failing, or
@@ -166,7 +163,7 @@ fn Worker.find_successors(edit self) -> Ending {
       }
 
       if patience.runs_out() {
-        if not round.gone.is_empty() { @take_last_inventory(round.gone) }
+        if not @dispatcher.just_gone.is_empty() { @take_last_inventory() }
         return :gave_up
       }
     }
@@ -186,8 +183,11 @@ fn Worker.work_a_round(edit self, needs_plan: Bool) -> Round {
   claim if succeeds and result.is_clear { was_inventory_clear() }
 
   var round = Round {}
-  next = if needs_plan { @make_plan(edit round) } else { Plan {} }
-  @send_orders(next, edit round)
+  if needs_plan {
+    next = @make_plan(edit round)
+    @send_orders(next, edit round)
+  }
+
   @follow_up_requests(edit round)
   round
 }
@@ -285,13 +285,12 @@ table news(status: RequestStatus) -> LogLine {
 // ## Transfers and retirements
 
 fn Worker.send_orders(edit self, next: Plan, edit round: Round) {
+  has_news = @dispatcher.send(edit @record, @services.systems, @services.directory, next.orders)
+  if has_news { round.has_advanced = true }
   if next.orders.is_empty() { return }
 
-  // Either can uncover more items, in any system, and one that failed has to be tried again.
+  // An order can uncover more items, in any system, and one that failed has to be tried again.
   round.needs_plan = true
-  outcome = @dispatcher.send(edit @record, @services.systems, @services.directory, next.orders)
-  if outcome.has_news { round.has_advanced = true }
-  round.gone = outcome.gone
   @save()
 }
 
@@ -330,11 +329,12 @@ fn Worker.take_inventory(edit self) -> Inventory {
 
 // A system may confirm an order and go on listing its item, which then has to be reported. No plan
 // follows this, so the items keep the reasons that they had.
-fn Worker.take_last_inventory(edit self, gone: Map<ItemKey, Leftover>) {
+fn Worker.take_last_inventory(edit self) {
   earlier = copy @record.accounts
   inventory = @take_inventory()
   for item in inventory.items {
-    known = gone.get(item.key) else earlier[item.key.system].items_left.get(item.key.id)
+    known =
+      @dispatcher.just_gone.get(item.key) else earlier[item.key.system].items_left.get(item.key.id)
     if known is some(leftover) { @record.explain(item.key, leftover.reason) }
   }
 }
