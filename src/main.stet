@@ -112,7 +112,7 @@ claim never uses web.Http except [
 // Nor can other code choose a transfer or a retirement, or delete an account, and so get round the
 // claims on these.
 claim never uses succession.next_step except [plan.make_plan]
-claim never uses retirement.next_step except [plan.make_plan]
+claim never uses retirement.fate_of except [plan.make_plan]
 claim never uses System.delete_account except [Worker.close_empty_accounts]
 
 // Suspends a departing employee's sign-in, finds successors for what they own, and closes their

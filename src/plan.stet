@@ -5,10 +5,11 @@ import ./items { Item }
 import ./orders { Order, has_retirement }
 import ./people { Chart, PersonId }
 import ./proposals { Proposal }
+import ./reasons
 import ./record { Record }
 import ./requests { Request }
 import ./retirement { History }
-import ./succession { Step }
+import ./succession
 import ./workload { Workload }
 
 pub data Plan {
@@ -74,8 +75,8 @@ pub fn make_plan(
       history = histories.get(item.key) else History {}
       prove every each in history.proposals { (old record.proposals).has(each) }
       obstacle = record.not_retired.get(item.key)
-      fate = retirement.next_step(item, step, history, obstacle, chart.managers, retire_after)
-      record.explain(item.key, reason(step, fate))
+      fate = retirement.fate_of(item, step, history, obstacle, chart.managers, retire_after)
+      record.explain(item.key, reasons.for_item(step, fate))
       match fate {
         :ruled_out(found) => record.not_retired[item.key] = found
         :propose(manager) => due.get_or_insert(manager, []).push(item)
@@ -108,7 +109,7 @@ pub fn make_plan(
       and not requests.any(request => request.is_open())
     if is_quiet and line.first_where(person => second_offers.has(person.id)) is some(next) {
       offers[next.id] = second_offers[next.id]
-      for item in offers[next.id] { record.explain(item.key, search_reason(:ask(next.id))) }
+      for item in offers[next.id] { record.explain(item.key, reasons.open_request(next.id)) }
     }
 
     for colleague, offered in offers {
@@ -162,38 +163,9 @@ fn propose(edit record: Record, id: PersonId, group: Str, items: [Item], answer_
   earlier: read Proposal? =
     record.proposals.first_where(each => people.is_same_id(each.request.colleague, id))
   request = new_request(earlier?.request.colleague else id, group, items, answer_time)
-  for item in items { record.explain(item.key, unsettled_proposal(id)) }
+  for item in items { record.explain(item.key, reasons.open_proposal(id)) }
   record.proposals.push(Proposal {
     request,
     versions: Map.of(items, item => (item.key, item.version)),
   })
-}
-
-// Why an item is still with the leaver.
-fn reason(step: Step, fate: retirement.Step) -> Text {
-  match fate {
-    :search => search_reason(step)
-    :ruled_out(obstacle) => reason_not_retired(step, obstacle.reason)
-    :has_requesters => reason_not_retired(step, "it has requesters")
-    :wait_for_request(colleague) => search_reason(:wait_for(colleague))
-    :propose(manager) => "it has yet to be proposed to {manager}"
-    :wait_for_proposal(_, manager) => unsettled_proposal(manager)
-    :retire(warrant) => "{warrant.approver} approved its retirement, but it's still listed"
-  }
-}
-
-fn unsettled_proposal(manager: PersonId) -> Text { "the proposal to {manager} isn't settled" }
-
-fn reason_not_retired(step: Step, why: Str) -> Text {
-  if step is not :nobody_left { return search_reason(step) }
-  "{search_reason(step)}, and it wasn't retired because {why}"
-}
-
-fn search_reason(step: Step) -> Text {
-  match step {
-    :transfer(move) => "{move.to} accepted it, but it's still listed"
-    :ask(colleague) | :wait_for(colleague) => "the request to {colleague} isn't settled"
-    :second_offer(colleague) => "it has yet to be offered to {colleague}"
-    :nobody_left => "no eligible colleague took it"
-  }
 }

@@ -5,7 +5,7 @@ import ./proposals { Obstacle, Proposal }
 import ./requests { Request }
 import ./succession
 
-// An item that may be retired, and on whose word. Only `next_step` makes one, and a retirement
+// An item that may be retired, and on whose word. Only `fate_of` makes one, and a retirement
 // needs one.
 pub type Warrant {
   pub readonly item: Item,
@@ -14,7 +14,8 @@ pub type Warrant {
 }
   claim @item.requesters.is_empty()
 
-pub type Step =
+// What the rules for retiring make of an item.
+pub type Fate =
   | search
   | ruled_out(Obstacle)
   | has_requesters
@@ -24,7 +25,7 @@ pub type Step =
   | retire(Warrant)
 
 // If not, the item is offered to nobody.
-pub fn Step.lets_search_go_on(self) -> Bool { self is :search | :ruled_out(_) | :has_requesters }
+pub fn Fate.lets_search_go_on(self) -> Bool { self is :search | :ruled_out(_) | :has_requesters }
 
 // The requests and proposals that have listed an item, in whichever group it was at the time.
 pub data History { requests: List<read Request> = [], proposals: List<read Proposal> = [] }
@@ -72,14 +73,14 @@ spec fn stands(proposal: Proposal, item: Item) -> Bool {
 
 // Decides whether an item is on its way to being retired. `search` is what would happen to it
 // otherwise, and `managers` are those above the leaver, with the nearest first.
-pub fn next_step(
+pub fn fate_of(
   item: Item,
   search: succession.Step,
   history: History,
   obstacle: Obstacle?,
   managers: [Person],
   retire_after: Int?,
-) -> Step {
+) -> Fate {
   // An item is only retired at the very version that was approved.
   claim if result is :retire(warrant) {
     warrant.item == item and any each in history.proposals { approves(each, warrant) }

@@ -29,18 +29,18 @@ data Case {
   retire_after: Int? = 2,
 }
 
-fn Case.step(self) -> Step {
+fn Case.fate(self) -> Fate {
   line = [active("ravi"), active("tess")] + @managers
   of_group = @requests.filter(each => each.group == @item.group and not each.is_set_aside)
   search = succession.next_step(@item, line, of_group, [])
   by_item = histories(@requests, @proposals)
   history = by_item.get(@item.key) else History {}
-  next_step(@item, search, history, @obstacle, @managers, @retire_after)
+  fate_of(@item, search, history, @obstacle, @managers, @retire_after)
 }
 
 test "an item is due once enough different colleagues have refused that very item" {
-  expect Case {}.step() == :propose("meg")
-  expect Case { retire_after: each(3, none) }.step() == :search
+  expect Case {}.fate() == :propose("meg")
+  expect Case { retire_after: each(3, none) }.fate() == :search
   second = each(
     asked("ravi", :declined),
     asked("RAVI", :declined),
@@ -48,29 +48,29 @@ test "an item is due once enough different colleagues have refused that very ite
     Request { ..asked("tess", :declined), is_set_aside: true },
     Request { ..asked("tess", :declined), items: Map() },
   )
-  expect Case { requests: [asked("ravi", :declined), second] }.step() == :search
+  expect Case { requests: [asked("ravi", :declined), second] }.fate() == :search
 }
 
 test "an item is due when it would otherwise be given up" {
   requests = Case {}.requests + [asked("meg", :declined), asked("vic", :declined)]
-  expect Case { requests, retire_after: 9 }.step() == :propose("meg")
+  expect Case { requests, retire_after: 9 }.fate() == :propose("meg")
 }
 
 test "silence passes a proposal up to the next active manager, and a decline is final" {
   silence = proposed(each("meg", "MEG"), :unanswered)
-  expect Case { proposals: [silence] }.step() == :propose("vic")
-  expect Case { proposals: [silence, proposed("vic", :unanswered)] }.step()
+  expect Case { proposals: [silence] }.fate() == :propose("vic")
+  expect Case { proposals: [silence, proposed("vic", :unanswered)] }.fate()
     == :ruled_out(:no_manager)
-  expect Case { proposals: [proposed("meg", :declined)] }.step() == :ruled_out(:declined)
-  expect Case { proposals: [proposed("meg", :withdrawn)] }.step() == :propose("meg")
+  expect Case { proposals: [proposed("meg", :declined)] }.fate() == :ruled_out(:declined)
+  expect Case { proposals: [proposed("meg", :withdrawn)] }.fate() == :propose("meg")
 
   away = Person { ..active("meg"), status: each(:leaving, :suspended) }
-  expect Case { managers: [away, active("vic")] }.step() == :propose("vic")
+  expect Case { managers: [away, active("vic")] }.fate() == :propose("vic")
 }
 
 test "an open proposal holds its item, even in a run that retires nothing" {
   proposals: List<Proposal> = [proposed("meg", each(:unsent, :waiting(Moment.epoch())))]
-  expect Case { proposals, retire_after: each(2, 9, none) }.step() == :wait_for_proposal("k", "meg")
+  expect Case { proposals, retire_after: each(2, 9, none) }.fate() == :wait_for_proposal("k", "meg")
 }
 
 test "an approval stands, whatever happens to the chart or the count" {
@@ -80,15 +80,15 @@ test "an approval stands, whatever happens to the chart or the count" {
     retire_after: each(2, 9),
   }
 
-  expect approved.step() == :retire(Warrant { item: draft, proposal: "k", approver: "meg" })
-  expect Case { ..approved, retire_after: none }.step() == :search
-  expect Case { ..approved, obstacle: :rejected }.step() == :ruled_out(:rejected)
+  expect approved.fate() == :retire(Warrant { item: draft, proposal: "k", approver: "meg" })
+  expect Case { ..approved, retire_after: none }.fate() == :search
+  expect Case { ..approved, obstacle: :rejected }.fate() == :ruled_out(:rejected)
 }
 
 test "an item that has changed, or has requesters, is neither retired nor passed up" {
   proposals: List<Proposal> = [proposed("meg", each(:accepted, :unanswered))]
-  expect Case { proposals, item: Item { ..draft, version: "2" } }.step() == :ruled_out(:changed)
-  expect Case { proposals, item: Item { ..draft, requesters: ["vic"] } }.step() == :has_requesters
+  expect Case { proposals, item: Item { ..draft, version: "2" } }.fate() == :ruled_out(:changed)
+  expect Case { proposals, item: Item { ..draft, requesters: ["vic"] } }.fate() == :has_requesters
 }
 
 test "an answer that has been set aside no longer counts" {
@@ -99,30 +99,30 @@ test "an answer that has been set aside no longer counts" {
     proposal.set_aside.add(draft.key)
   }
 
-  expect Case { proposals: [proposal] }.step() == :propose("meg")
+  expect Case { proposals: [proposal] }.fate() == :propose("meg")
 }
 
 test "an open request runs its course first, and an acceptance always wins" {
   var case = Case {}
   if each(true, false) { case.proposals = [proposed("meg", :accepted)] }
   case.requests.push(asked("vic", each(:unsent, :accepted)))
-  expect case.step() == :search
+  expect case.fate() == :search
 
   // This is somebody who's no longer eligible.
   case.requests[2] = asked("lee", :unsent)
-  expect case.step() == :wait_for_request("lee")
+  expect case.fate() == :wait_for_request("lee")
 }
 
 test "refusals follow an item into another group, but whoever accepted it is asked again" {
   var case = Case { item: Item { ..draft, group: "notes" } }
-  expect case.step() == :propose("meg")
+  expect case.fate() == :propose("meg")
 
   case.requests.push(asked("meg", :accepted))
-  expect case.step() == :search
+  expect case.fate() == :search
 
   for id in ["ravi", "tess", "meg", "vic"] {
     case.requests.push(Request { ..asked(id, :declined), group: "notes" })
   }
 
-  expect case.step() == :propose("meg")
+  expect case.fate() == :propose("meg")
 }
