@@ -13,7 +13,7 @@ import ./config { Config }
 import ./directory { Directory, SignInRestored }
 import ./inbox { Inbox }
 import ./people { PersonId }
-import ./plan
+import ./plan { Policy }
 import ./record { Record }
 import ./record_file { RecordFile }
 import ./report
@@ -186,13 +186,14 @@ fn hand_over(employee: PersonId, services: Services, options: Options) -> Record
   var so_far = saved else Record { employee, suspended_at: Clock.now() }
   if options.ask_again { asking_again.begin(edit so_far) }
   if options.retire_after is none { so_far.call_off_proposals() }
-  pace = Pace {
+  pace = Pace { poll_every: options.poll_every, give_up_after: options.give_up_after }
+  policy = Policy {
     answer_time: options.answer_within,
-    poll_every: options.poll_every,
-    give_up_after: options.give_up_after,
+    retire_after: options.retire_after,
+    spread: options.spread,
   }
 
-  var handover = Worker.new(services, pace, options.retire_after, options.spread, file, so_far)
+  var handover = Worker.new(services, pace, policy, file, so_far)
 
   // The first listing may be slow, and the next run has to know of this suspension.
   if is_first_run { handover.save() }

@@ -24,9 +24,6 @@ pub type Fate =
   | wait_for_proposal(key: Text, manager: PersonId)
   | retire(Warrant)
 
-// If not, the item is offered to nobody.
-pub fn Fate.lets_search_go_on(self) -> Bool { self is :search | :ruled_out(_) | :has_requesters }
-
 // The requests and proposals that have listed an item, in whichever group it was at the time.
 pub data History { requests: List<read Request> = [], proposals: List<read Proposal> = [] }
 

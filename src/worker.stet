@@ -11,7 +11,7 @@ import ./items { Item }
 import ./orders
 import ./patience { Patience }
 import ./people { Chart }
-import ./plan { Plan }
+import ./plan { Plan, Policy }
 import ./record { Record, SignIn, Slot }
 import ./record_file { RecordFile }
 import ./requests { RequestStatus }
@@ -27,13 +27,12 @@ const batch_size = 5 * max_calls
 
 pub data Services { directory: Directory, inbox: Inbox, systems: List<System> }
 
-pub data Pace { answer_time: Duration, poll_every: Duration, give_up_after: Duration }
+pub data Pace { poll_every: Duration, give_up_after: Duration }
 
 pub type Worker {
   services: Services,
   pace: Pace,
-  retire_after: Int?,  // refusals. With none, nothing is proposed or retired.
-  spread: Int?,        // the groups that make a colleague busy. With none, nobody is.
+  policy: Policy,
   file: RecordFile,
   pub readonly record: Record,
   dispatcher: Dispatcher = Dispatcher.new(),
@@ -42,17 +41,16 @@ pub type Worker {
 pub fn Worker.new(
   take services: Services,
   pace: Pace,
-  retire_after: Int?,
-  spread: Int?,
+  policy: Policy,
   take file: RecordFile,
   take record: Record,
 ) -> Worker {
-  claim result.retire_after == retire_after
+  claim result.policy.retire_after == policy.retire_after
   claim result.record.employee == (old record).employee
 
   for system in services.systems { record.expect_account(system.name) }
   record.sign_in = :suspended
-  Worker { services, pace, retire_after, spread, file, record }
+  Worker { services, pace, policy, file, record }
 }
 
 pub fn Worker.run(edit self) {
@@ -63,7 +61,7 @@ pub fn Worker.run(edit self) {
 
   // It only retires the leaver's items, and only if it was told to.
   claim before System.retire(_, _, from) {
-    from == old @record.employee and old @retire_after is not none
+    from == old @record.employee and old @policy.retire_after is not none
   }
 
   sign_in = {
@@ -205,14 +203,7 @@ fn Worker.make_plan(edit self, edit round: Round) -> Plan {
   {
     @services.directory.confirm_suspension(@record.employee)
     chart = if inventory.items.is_empty() { Chart {} } else { @chart() }
-    next = plan.make_plan(
-      edit @record,
-      inventory.items,
-      chart,
-      @pace.answer_time,
-      @retire_after,
-      @spread,
-    )
+    next = plan.make_plan(edit @record, inventory.items, chart, @policy)
   } catch error.Error(e) {
     problem = "couldn't read the organization chart: {e.operator_message()}"
     Log.line("{unquoted_line(problem)}")
