@@ -11,17 +11,19 @@ import web
 import ./asking_again
 import ./config { Config }
 import ./directory { Directory, SignInRestored }
+import ./dispatch
 import ./inbox { Inbox }
 import ./people { PersonId }
 import ./plan { Policy }
+import ./polling
 import ./record { Record }
 import ./record_file { RecordFile }
 import ./report
 import ./retirement
+import ./services { Services }
 import ./succession
 import ./systems { System }
-import ./dispatch
-import ./worker { Pace, Services, Worker }
+import ./worker { Pace, Worker }
 
 // An account is deleted only if the latest listing, made for that very try, showed it owning
 // nothing.
@@ -53,10 +55,10 @@ claim before System.delete_account(_, account) inside System.try_to_close {
 }
 
 // So does each round's following up of the requests, and the latest answer counts.
-claim before Inbox.follow_up(_, _, _, _) inside Worker.follow_up_requests { is_still_suspended() }
-claim before Inbox.call_off(_, _, _) inside Worker.follow_up_requests { is_still_suspended() }
-claim never uses Inbox.follow_up except [Worker.follow_up_requests]
-claim never uses Inbox.call_off except [Worker.follow_up_requests]
+claim before Inbox.follow_up(_, _, _, _) inside polling.follow_up_all { is_still_suspended() }
+claim before Inbox.call_off(_, _, _) inside polling.follow_up_all { is_still_suspended() }
+claim never uses Inbox.follow_up except [polling.follow_up_all]
+claim never uses Inbox.call_off except [polling.follow_up_all]
 
 spec fn is_still_suspended() -> Bool { last Directory.confirm_suspension returned _ }
 

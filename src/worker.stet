@@ -5,27 +5,18 @@ import tasks
 import ./asking_again
 import ./brake { Brake, Lever }
 import ./directory { Directory, SignInRestored }
+import ./dispatch { Dispatcher }
 import ./doubts
-import ./inbox { Inbox }
 import ./items { Item }
 import ./orders
 import ./patience { Patience }
 import ./people { Chart }
 import ./plan { Plan, Policy }
-import ./record { Record, SignIn, Slot }
+import ./polling
+import ./record { Record, SignIn }
 import ./record_file { RecordFile }
-import ./requests { RequestStatus }
+import ./services { Services }
 import ./systems { Listing, System }
-import ./dispatch { Dispatcher }
-
-// The most calls that are made to the inbox at a time.
-const max_calls = 8
-
-// The requests that are followed up after one look at the suspension. A call to an inbox that hangs
-// takes a minute, so even then they're all begun within 5 minutes.
-const batch_size = 5 * max_calls
-
-pub data Services { directory: Directory, inbox: Inbox, systems: List<System> }
 
 pub data Pace { poll_every: Duration, give_up_after: Duration }
 
@@ -56,7 +47,7 @@ pub fn Worker.new(
 pub fn Worker.run(edit self) {
   // The record only ends with sign-in as suspended if that was the directory's last word.
   claim if succeeds and @record.sign_in is :suspended {
-    last Worker.look_at_sign_in returned :suspended
+    last Services.look_at_sign_in returned :suspended
   }
 
   // It only retires the leaver's items, and only if it was told to.
@@ -94,27 +85,14 @@ fn Worker.hand_over(edit self) {
 }
 
 fn Worker.take_last_look(self) -> SignIn {
-  claim if succeeds and result is :suspended { last Worker.look_at_sign_in returned :suspended }
+  claim if succeeds and result is :suspended { last Services.look_at_sign_in returned :suspended }
 
   var patience = Patience.new(@pace.give_up_after)
   loop {
-    sign_in = @look_at_sign_in()
+    sign_in = @services.look_at_sign_in(@record.employee)
     if sign_in is :suspended or patience.runs_out() { return sign_in }
     @pause()
   }
-}
-
-// The suspension may be days old by the time that the run acts on it, or reports it. This fails if
-// sign-in has been restored.
-fn Worker.look_at_sign_in(self) -> SignIn {
-  claim if succeeds and result is :suspended { last Directory.confirm_suspension returned _ }
-
-  @services.directory.confirm_suspension(@record.employee) catch error.Error(e) {
-    Log.line("{unquoted_line(e.operator_message())}")
-    return :unconfirmed
-  }
-
-  :suspended
 }
 
 pub fn Worker.save(self) { @file.save(@record) }
@@ -186,7 +164,7 @@ fn Worker.work_a_round(edit self, needs_plan: Bool) -> Round {
     @send_orders(next, edit round)
   }
 
-  @follow_up_requests(edit round)
+  @poll_inbox(edit round)
   round
 }
 
@@ -223,54 +201,10 @@ fn Worker.chart(self) -> Chart {
   @services.directory.chart(@record.employee, asked.keys())
 }
 
-fn Worker.follow_up(self, slot: Slot) -> RequestStatus {
-  request = @record.request_in(slot)
-  if request.is_called_off { return @services.inbox.call_off(slot.tray, request) }
-  @services.inbox.follow_up(slot.tray, request, @record.employee)
-}
-
-fn Worker.follow_up_requests(edit self, edit round: Round) {
-  open = @record.open_slots()
-  var has_changed = false
-  for batch in open.chunks(batch_size) {
-    if @look_at_sign_in() is not :suspended { break }
-    if @follow_up_batch(batch, edit round) { has_changed = true }
-  }
-
-  if has_changed { @save() }
-}
-
-// Returns whether any has a new status.
-fn Worker.follow_up_batch(edit self, batch: [Slot], edit round: Round) -> Bool {
-  statuses = tasks.map(batch, max_tasks: max_calls, slot => {
-    request = @record.request_in(slot)
-    some(@follow_up(slot)) catch e {
-      Log.line("couldn't follow up the {slot.tray.noun} to {request.colleague}: {e}")
-      none
-    }
-  })
-
-  var has_changed = false
-  for at, slot in batch {
-    edit request = @record.request_in(slot)
-    status = statuses[at] else continue
-    if status == request.status { continue }
-    request.status = status
-    has_changed = true
-    Log.line("{slot.tray.noun} to {request.colleague} for {request.group}: {news(status)}")
-    if not request.is_open() { round.has_advanced = true }
-  }
-
-  has_changed
-}
-
-table news(status: RequestStatus) -> LogLine {
-  :unsent     => "not sent"
-  :waiting(_) => "sent"
-  :accepted   => "accepted"
-  :declined   => "declined"
-  :unanswered => "unanswered"
-  :withdrawn  => "no longer needed"
+fn Worker.poll_inbox(edit self, edit round: Round) {
+  news = polling.follow_up_all(edit @record, @services)
+  if news.any_ended { round.has_advanced = true }
+  if news.any_changed { @save() }
 }
 
 // ## Transfers and retirements
