@@ -9,10 +9,12 @@ import settings
 import system
 import web
 import ./asking_again
+import ./closing
 import ./config { Config }
 import ./directory { Directory, SignInRestored }
 import ./dispatch
 import ./inbox { Inbox }
+import ./inventory
 import ./people { PersonId }
 import ./plan { Policy }
 import ./polling
@@ -37,7 +39,7 @@ claim before System.delete_account(target, account) inside System.try_to_close {
 
 // Any item's transfer may uncover more, in any account. So none is deleted unless the latest
 // inventory had an answer from every system, and no items.
-claim before System.delete_account(_, _) { worker.was_inventory_clear() }
+claim before System.delete_account(_, _) { inventory.was_clear() }
 
 // Sign-in has been suspended before anyone is asked anything, so it can't wait for an answer.
 claim before Inbox.follow_up(_, _, _, _) { was_suspended() }
@@ -115,7 +117,7 @@ claim never uses web.Http except [
 // claims on these.
 claim never uses succession.next_step except [plan.make_plan]
 claim never uses retirement.fate_of except [plan.make_plan]
-claim never uses System.delete_account except [Worker.close_empty_accounts]
+claim never uses System.delete_account except [closing.close_empty_accounts]
 
 // Suspends a departing employee's sign-in, finds successors for what they own, and closes their
 // accounts.
