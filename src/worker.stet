@@ -1,4 +1,5 @@
-// The worker, which takes one employee's handover from the inventory to the closed accounts.
+// The main loop, which takes one employee's handover from the inventory to the closed accounts. It
+// decides what's done next and when the record is saved, and other modules do each job.
 import error
 import system { unquoted_line }
 import tasks
@@ -8,10 +9,10 @@ import ./directory { SignInRestored }
 import ./dispatch { Dispatcher }
 import ./doubts
 import ./inventory { Inventory }
-import ./orders
+import ./orders { Order }
 import ./patience { Patience }
 import ./people { Chart }
-import ./plan { Plan, Policy }
+import ./plan { Policy }
 import ./polling
 import ./record { Record, SignIn }
 import ./record_file { RecordFile }
@@ -101,13 +102,6 @@ pub fn Worker.save(self) { @file.save(@record) }
 // Nothing cancels the worker, so this always waits.
 fn Worker.pause(self) { _ = tasks.sleep(@pace.poll_every) }
 
-// How one round of work went.
-data Round {
-  has_advanced: Bool = false,  // A request, proposal, transfer or retirement was settled.
-  needs_plan: Bool = false,    // The systems have to be listed again, even if nothing was.
-  is_clear: Bool = false,      // It listed every system, and found no items.
-}
-
 // With the first two, no system has any items left. It gives up on a service that keeps failing, or
 // on an item that nobody takes.
 type Ending = advanced | nothing_to_do | gave_up
@@ -152,76 +146,93 @@ fn Worker.find_successors(edit self) -> Ending {
   }
 }
 
-// While it's only waiting for answers, a round calls none of the systems. The transfers come first,
-// so that a slow inbox can't leave them resting on an old look at who's eligible.
+// ## One round
+
+// How one round of work went.
+data Round {
+  has_advanced: Bool = false,  // A request, proposal, transfer or retirement was settled.
+  needs_plan: Bool = false,    // The systems have to be listed again, even if nothing was.
+  is_clear: Bool = false,      // It listed every system, and found no items.
+}
+
+// While it's only waiting for answers, a round calls none of the systems. The orders come first, so
+// that a slow inbox can't leave them resting on an old look at who's eligible.
 fn Worker.work_a_round(edit self, needs_plan: Bool) -> Round {
   claim if succeeds and result.is_clear { inventory.was_clear() }
 
   var round = Round {}
   if needs_plan {
-    next = @make_plan(edit round)
-    @send_orders(next, edit round)
+    found = @take_inventory(edit round)
+    @update_from(found, edit round)
+    planned = @plan_for(found, edit round)
+    @save_ahead_of(planned)
+    @send_orders(planned, edit round)
   }
 
   @poll_inbox(edit round)
   round
 }
 
-// ## Requests
-
-// The plan is saved before it's acted on, so that a later run knows what may have been done.
-fn Worker.make_plan(edit self, edit round: Round) -> Plan {
+fn Worker.take_inventory(edit self, edit round: Round) -> Inventory {
   found = inventory.list_all(edit @record, @services.systems, @pace.give_up_after)
   round.is_clear = found.is_clear()
   if not found.failed.is_empty() { round.needs_plan = true }
-  @confirm_orders(found, edit round)
+  found
+}
+
+// Settles what was waiting for a listing: orders in doubt, and proposals' items to recheck.
+fn Worker.update_from(edit self, found: Inventory, edit round: Round) {
+  for item in found.items { @record.note_version(item) }
+  listed = @services.systems.filter(system => not found.failed.has(system.name))
+  tally = doubts.settle(edit @record, listed)
+  if tally.settled > 0 { round.has_advanced = true }
+  if tally.still_in_doubt > 0 { round.needs_plan = true }
   asking_again.recheck(edit @record, found.items)
-  var next = Plan {}
-  {
-    @services.directory.confirm_suspension(@record.employee)
-    chart = if found.items.is_empty() { Chart {} } else { @chart() }
-    next = plan.make_plan(edit @record, found.items, chart, @policy)
-  } catch error.Error(e) {
+}
+
+// Puts a plan's requests and proposals in the record, and returns its orders. The inventory is
+// given up, since a large one shouldn't be held while they're sent.
+fn Worker.plan_for(edit self, take found: Inventory, edit round: Round) -> List<Order> {
+  chart = @read_chart(found) catch error.Error(e) {
     problem = "couldn't read the organization chart: {e.operator_message()}"
     Log.line("{unquoted_line(problem)}")
     round.needs_plan = true
     for item in found.items { @record.explain(item.key, problem) }
+    return []
   }
+
+  next = plan.make_plan(edit @record, found.items, chart, @policy)
 
   // A system that couldn't be listed may still have items that are waiting on a request.
   if found.failed.is_empty() { @record.call_off(next.to_call_off) }
-
-  if next.orders.is_empty() { @save() } else { @file.save(orders.as_if_sent(@record, next.orders)) }
-  next
+  next.orders
 }
 
-fn Worker.chart(self) -> Chart {
+// It checks the suspension too, even if there are no items to read the chart for.
+fn Worker.read_chart(self, found: Inventory) -> Chart {
+  @services.directory.confirm_suspension(@record.employee)
+  if found.items.is_empty() { return Chart {} }
   asked = Set.of(@record.requests.map(request => request.colleague))
   @services.directory.chart(@record.employee, asked.keys())
 }
 
-fn Worker.poll_inbox(edit self, edit round: Round) {
-  news = polling.follow_up_all(edit @record, @services)
-  if news.any_ended { round.has_advanced = true }
-  if news.any_changed { @save() }
+// A plan is saved before it's acted on, so that a later run knows what may have been done.
+fn Worker.save_ahead_of(self, planned: [Order]) {
+  if planned.is_empty() { @save() } else { @file.save(orders.as_if_sent(@record, planned)) }
 }
 
-// ## Transfers and retirements
-
-fn Worker.send_orders(edit self, next: Plan, edit round: Round) {
-  has_news = @dispatcher.send(edit @record, @services.systems, @services.directory, next.orders)
+fn Worker.send_orders(edit self, planned: [Order], edit round: Round) {
+  has_news = @dispatcher.send(edit @record, @services.systems, @services.directory, planned)
   if has_news { round.has_advanced = true }
-  if next.orders.is_empty() { return }
+  if planned.is_empty() { return }
 
   // An order can uncover more items, in any system, and one that failed has to be tried again.
   round.needs_plan = true
   @save()
 }
 
-fn Worker.confirm_orders(edit self, found: Inventory, edit round: Round) {
-  for item in found.items { @record.note_version(item) }
-  systems = @services.systems.filter(system => not found.failed.has(system.name))
-  tally = doubts.settle(edit @record, systems)
-  if tally.settled > 0 { round.has_advanced = true }
-  if tally.still_in_doubt > 0 { round.needs_plan = true }
+fn Worker.poll_inbox(edit self, edit round: Round) {
+  news = polling.follow_up_all(edit @record, @services)
+  if news.any_ended { round.has_advanced = true }
+  if news.any_changed { @save() }
 }
