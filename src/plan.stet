@@ -59,6 +59,7 @@ pub fn make_plan(edit record: Record, items: [Item], chart: Chart, policy: Polic
     load.put_busy_last(edit line, busy)
     group = Group { name, items: items_by_group[name], requests, line, busy }
     var needs = group.needs(edit record, histories, chart.managers, policy)
+    prove are_approved(needs.orders, past_proposals)
 
     // A group has one proposal open at a time, and its second offers wait for that.
     has_proposal =
@@ -193,6 +194,8 @@ fn Group.propose(
   managers: [Person],
   policy: Policy,
 ) -> Bool {
+  claim if due.is_empty() { record.proposals.size == (old record.proposals).size }
+
   manager = managers.first_where(person => due.has(person.id)) else return false
   items = due[manager.id]
 
