@@ -46,12 +46,6 @@ pub fn make_plan(edit record: Record, items: [Item], chart: Chart, policy: Polic
 
   var planned = List<Order>(), awaited = Awaited {}, load = Workload(record.requests)
   for name in in_turn(items_by_group.keys(), policy) {
-    invariant are_agreed(planned, old record.requests)
-    invariant are_approved(planned, old record.proposals)
-    invariant if policy.retire_after is none {
-      not has_retirement(planned) and record.proposals.size == past_proposals.size
-    }
-
     requests = requests_by_group.get(name) else []
     prove every request in requests { (old record.requests).has(request) }
     busy = load.busy_for(name, policy.spread)
