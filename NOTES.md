@@ -30,6 +30,7 @@
 - A group is offered whole, less any items for which the colleague isn't eligible. Those go on to the next colleague at once. Items with no group make one group for each system.
 - Items that turn up later need a request of their own. It goes first to whoever has taken part of the group.
 - A refusal or silence puts that colleague last for the rest of the group, including later items, but doesn't undo an earlier acceptance.
+- An item that's in an eligible colleague's open request is offered to nobody else, and a colleague who owes an answer about a group gets no other request for it.
 - Before an item is given up, it's offered to each eligible colleague who has refused only other items of its group, in the usual order. These second offers are made one at a time in each group, when it has no other request or proposal open, so that one request holds all such items.
 - If the leaver's manager and that manager's list of reports both give 404 or 410, there are no teammates. Any other failure of a list of reports is a failure to read the chart.
 - Someone who was asked stays a candidate if the chart is reorganized.
@@ -44,37 +45,39 @@
 ### Transfers and retirements
 - One that was never confirmed is recorded as `unconfirmed`. It becomes `done` if its system says that the successor has the item, ignoring ASCII case, or for a retirement that nobody has. It becomes `overtaken` if the item has gone elsewhere, or for a retirement if it's listed at another version. If an overtaken item comes back, its transfer begins again.
 - One that a run planned and never sent, or whose connection couldn't be made, is taken out of the record, unless an earlier try is in doubt. After a kill, all of that plan's are in doubt.
-- If a run gives up straight after a system confirmed one, it lists the systems once more, and reports the item if it's still there.
+- The items that are reported as left are those of the latest listing, less any that have been confirmed as gone since. If a run gives up straight after a confirmation, it lists the systems once more, and reports the item if it's still there.
 - An item that comes back to the leaver goes to the same successor without a new request. A retired one that comes back at the same version is retired again without a new proposal. The record shows either as one transfer or retirement.
 - A retirement's time is when its system confirmed it. If that reply was lost, it's when the last try was planned.
 
 ### Accounts
 - Each inventory lists every system, even one whose account had gone. If that fails, the account's status is `unknown`.
 - A listing is fresh if it was begun in the last 5 minutes. One that finds no new item for `--give-up-after` counts as a failure.
-- No account is deleted while an answer is awaited, or until every system has been listed since the last request, proposal, transfer or retirement was settled. So one dead system keeps every account open until it's mended or taken out of company.json.
+- No account is deleted until every system has been listed since the last request, proposal, transfer or retirement was settled.
 - The deletions are made in all the systems at once. An item that turns up in the listing just before one of them doesn't stop the others, but holds up any further tries.
 - A system that's taken out of company.json keeps its last status in the record.
 
 ### Retiring
+- An item's open request runs its course before it's proposed or retired. An eligible colleague's acceptance wins, unless the item has changed groups since.
 - An open proposal that isn't called off runs its course with the same list, even if its items or the chart change, or a later run has another `--retire-after` or `--ask-again`. A new one, including the one that follows a silence, only lists items that are due in that run.
 - An item that falls due while its group has a proposal open waits for the next one, and is offered to nobody.
 - A manager's silence only counts for the items that were listed. If a group's due items have reached different managers, those for the nearest go first.
 - An item that has changed since any proposal listed it isn't passed up to the next manager. A withdrawn proposal doesn't count for this.
 - Once an item has found no manager left, one who turns up later isn't asked until `--ask-again`.
 - An approval counts whether or not the item is still due, and through `--ask-again`. But if the item changed or got a 422, it needs a new one.
-- A run without `--retire-after` offers approved items to colleagues like any others.
+- A run without `--retire-after` offers approved items to colleagues like any others, and the approval still counts in a later run that has the option.
 - Refusals and proposals follow an item into another group. If somebody accepted it in its old group, it's only due when it would otherwise be given up.
-- With `--retire-after`, an item that's given up and has requesters has that as its reason for not being retired.
+- The summary lists retirements after transfers, and those with no confirmation under `Perhaps retired, but not confirmed:`. With `--retire-after`, it says why an item that's given up wasn't retired, which may be that it has requesters. The record has `proposals`, `retirements` and the other reasons in `not_retired`.
 
 ### Asking again
 - `--ask-again` also tries again a successor whom a system had rejected.
 - It lets an item be proposed again if it has changed by its next listing, even if that's in a later run, or its proposal is still open. If that proposal is then declined, that's final. A later change needs another `--ask-again`.
 
 ### Spreading
-- Who holds what goes by the record. A request counts from when it's planned, even if the inbox hasn't got it yet, until the run has heard that it was refused or withdrawn.
+- Groups that need a request at the same time are taken in the order of their names, by bytes. No open request is withdrawn to even things out.
+- Who holds what goes by the record, and proposals don't count. A request counts from when it's planned, even if the inbox hasn't got it yet, until the run has heard that it was refused or withdrawn.
 - An accepted group counts for good, even if its items have gone, their system rejected the colleague, or the colleague refused more of it.
 - A group is known by the name that its request had. An item that moves to another group is offered as part of that one, for which its old holder may be busy.
-- Being skipped doesn't bring an item closer to retirement. It's only "otherwise given up" once the busy colleagues have refused it too.
+- Being skipped isn't a refusal, so it doesn't bring an item closer to retirement. It's only "otherwise given up" once the busy colleagues have refused it too.
 - The busy come after everybody with room, even those who would get a second offer. Among the busy too, those who have refused other items of the group come last.
 - If everybody who's left to ask is busy, one of them is asked at once, with no wait to see whether a refusal gives somebody room.
 - An item that turns up while somebody is thinking about its group goes to a colleague who was skipped, if they have room by then. That splits the group.
