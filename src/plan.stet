@@ -34,8 +34,8 @@ pub fn make_plan(edit record: Record, items: [Item], chart: Chart, policy: Polic
     not has_retirement(result.orders) and record.proposals.size == (old record.proposals).size
   }
 
-  // The histories borrow from copies, since the plan adds to the record. An item's requests only
-  // decide whether it's due, so a run that retires nothing saves the time and leaves them out.
+  // The histories borrow from copies, since the plan adds to the record. Without `retire_after` the
+  // rule never reads an item's requests, so they're left out, to save copying and indexing them.
   past_requests = if policy.retire_after is none { [] } else { copy record.requests }
   past_proposals = copy record.proposals
   histories = retirement.histories(past_requests, past_proposals)
